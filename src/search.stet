@@ -1,0 +1,33 @@
+// Searches bytes a block at a time. One vector comparison turns a block into a mask, with a bit for
+// each byte, and the lowest bit that's set is the first match.
+import masks
+
+const block_size = 32
+
+// Returns the position of the first wanted byte at or after `from`, or else the text's size. It's
+// inlined so that it uses the vectors of the `simd fn` that calls it.
+pub inline fn next(text: [u8], from: Size, is_wanted: fn(u8) -> Bool) -> Size {
+  require from <= text.size
+  claim from <= result <= text.size
+
+  var at = from
+  while at + block_size <= text.size {
+    wanted = masks.bitmask_x32(lane => is_wanted(text[at + lane]))
+    if wanted != 0 { return at + wanted.trailing_zeros() }
+    at += block_size
+  }
+
+  while at < text.size and not is_wanted(text[at]) { at += 1 }
+
+  at
+}
+
+pub simd fn count_newlines(text: [u8]) -> Int {
+  var count = 0, at: Size = 0
+  while at + block_size <= text.size {
+    count += masks.bitmask_x32(lane => text[at + lane] == '\n').count_ones()
+    at += block_size
+  }
+
+  count + text[at..].count(byte => byte == '\n')
+}

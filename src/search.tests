@@ -1,0 +1,20 @@
+test "a byte is found in every lane, and after the last whole block" {
+  for place in 0..100 {
+    var text = List.filled(100, u8('.'))
+    text[place] = '<'
+    for from in 0..=100 {
+      expect next(text, from, byte => byte == '<') == if from <= place { place } else { 100 }
+    }
+  }
+}
+
+test "the first of several matches is found" (text: List<u8>, padding: u8, limit: u8) {
+  padded = List.filled(padding, u8(0)) + text + text
+  expect next(padded, 0, byte => byte > limit)
+    == (padded.find_where(byte => byte > limit) else padded.size)
+}
+
+test "newlines are counted" (line_sizes: List<u8>) {
+  text = line_sizes.map(size => "x".repeat(size % 40) + "\n").join("")
+  expect count_newlines(text) == line_sizes.size
+}
