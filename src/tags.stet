@@ -1,0 +1,160 @@
+// Finds the attributes of a page that hold links or name sections. It splits the page as a browser
+// does, but leaps from one delimiter to the next by vector masks, and copies nothing.
+import ./search
+
+pub type Kind =
+  | link        // one address
+  | image_list  // a srcset, which has several addresses
+  | refresh     // the content of a <meta http-equiv=refresh>, which has a delay and an address
+  | base        // the address that the page's relative links start from
+  | section     // a name that a link can have after its #
+
+// An attribute's value is `page[start..end]`, without its quotes.
+pub data Mark { kind: Kind, start: Size, end: Size }
+
+// Returns the marks in the order that they appear in the page.
+pub simd fn scan(page: [u8]) -> List<Mark> {
+  var marks = List<Mark>(), at: Size = 0
+  loop {
+    open = search.next(page, at, byte => byte == '<')
+    if open + 2 >= page.size { return marks }
+    first = page[open + 1]
+    at = if first.is_letter() or first == '/' and page[open + 2].is_letter() {
+      read_tag(page, open + 1, edit marks)
+    } else if page[open..].starts_with("<!--") {
+      comment_end(page, open + 4)
+    } else if first is '!' | '?' | '/' {
+      search.next(page, open, byte => byte == '>')
+    } else {
+      open + 1
+    }
+  }
+}
+
+// Returns the position after the comment whose text begins at `start`. The dashes of its "<!--" can
+// double as those of a "-->", but not as those of a "--!>".
+inline fn comment_end(page: [u8], start: Size) -> Size {
+  var at = start
+  loop {
+    close = search.next(page, at, byte => byte == '>')
+    if close == page.size { return close }
+    at = close + 1
+    if page[..close].ends_with("--") or page[start..close].ends_with("--!") { return at }
+  }
+}
+
+// Reads the start or end tag that follows the "<" before `start`, and returns the position after
+// it.
+inline fn read_tag(page: [u8], start: Size, edit marks: List<Mark>) -> Size {
+  var at = search.next(page, start + 1, ends_name)
+  tag = page[start..at]
+  earlier_marks = marks.size
+  var seen: u32 = 0, is_refresh = false
+  loop {
+    while at < page.size and (is_space(page[at]) or page[at] == '/') { at += 1 }
+    if at == page.size {
+      marks.truncate(earlier_marks)  // A browser drops a tag that's cut off.
+      return at
+    }
+
+    if page[at] == '>' { break }
+    name_end = search.next(page, at + 1, byte => ends_name(byte) | (byte == '='))
+    name = page[at..name_end]
+    value = read_value(page, name_end)
+    at = value.after
+
+    // If an attribute is repeated, only the first counts.
+    attribute = attribute_named(name) else continue
+    bit = u32(1) << Int(attribute)
+    if seen & bit != 0 or page[start] == '/' { continue }
+    seen |= bit
+    if attribute is :http_equiv { is_refresh = spells(page[value.start..value.end], "refresh") }
+    if kind_of(tag, attribute) is some(kind) {
+      marks.push(Mark { kind, start: value.start, end: value.end })
+    }
+  }
+
+  if not is_refresh
+      and marks[earlier_marks..].find_where(mark => mark.kind is :refresh) is some(index) {
+    _ = marks.remove(earlier_marks + index)
+  }
+
+  at + 1
+}
+
+data Value { start: Size, end: Size, after: Size }
+
+// Reads what follows an attribute's name. With no "=", the value is empty.
+inline fn read_value(page: [u8], name_end: Size) -> Value {
+  equals = skip_spaces(page, name_end)
+  if page.get(equals) != '=' {
+    return Value { start: name_end, end: name_end, after: equals }
+  }
+
+  start = skip_spaces(page, equals + 1)
+  if page.get(start) is some(quote) and quote is '"' | '\'' {
+    end = search.next(page, start + 1, byte => byte == quote)
+    return Value { start: start + 1, end, after: if end < page.size { end + 1 } else { end } }
+  }
+
+  end = search.next(page, start, byte => is_space(byte) | (byte == '>'))
+  Value { start, end, after: end }
+}
+
+type Attribute =
+  | href
+  | src
+  | srcset
+  | background
+  | poster
+  | object_data
+  | id
+  | anchor_name
+  | content
+  | http_equiv
+
+inline fn attribute_named(name: [u8]) -> Attribute? {
+  match name.size {
+    2 if spells(name, "id") => :id
+    3 if spells(name, "src") => :src
+    4 if spells(name, "href") => :href
+    4 if spells(name, "name") => :anchor_name
+    4 if spells(name, "data") => :object_data
+    6 if spells(name, "srcset") => :srcset
+    6 if spells(name, "poster") => :poster
+    7 if spells(name, "content") => :content
+    10 if spells(name, "background") => :background
+    10 if spells(name, "http-equiv") => :http_equiv
+    else => none
+  }
+}
+
+inline fn kind_of(tag: [u8], attribute: Attribute) -> Kind? {
+  match attribute {
+    :href if spells(tag, "base") => :base
+    :href | :src | :background | :poster => :link
+    :srcset => :image_list
+    :id => :section
+    :object_data if spells(tag, "object") => :link
+    :anchor_name if spells(tag, "a") => :section
+    :content if spells(tag, "meta") => :refresh
+    :object_data | :anchor_name | :content | :http_equiv => none
+  }
+}
+
+// There's seldom more than one space, so a mask would cost more than it saved.
+inline fn skip_spaces(page: [u8], from: Size) -> Size {
+  var at = from
+  while at < page.size and is_space(page[at]) { at += 1 }
+  at
+}
+
+inline fn spells(name: [u8], word: [u8]) -> Bool {
+  name.size == word.size and name.equals_no_case_ascii(word)
+}
+
+inline fn is_space(byte: u8) -> Bool {
+  (byte == ' ') | (byte == '\n') | (byte == '\t') | (byte == '\r') | (byte == 0x0c)
+}
+
+inline fn ends_name(byte: u8) -> Bool { is_space(byte) | (byte == '/') | (byte == '>') }

@@ -1,0 +1,65 @@
+import random
+import ./plain_scan
+
+fn found(page: Str) -> Text {
+  marks = scan(page)
+  expect marks == plain_scan.scan(page)
+  marks.map(mark => "{mark.kind.name}:{page.bytes[mark.start..mark.end].utf8_lossy()}").join(" ")
+}
+
+test found {
+  `<a href="a"><A HREF='b'><a href = c>`                     => "link:a link:b link:c"
+  `<a title="x > <a href=no>" href="it's">`                  => "link:it's"
+  `<p>It's 5" < 6" <img src=ข่าว/1.gif>`                      => "link:ข่าว/1.gif"
+  `<a title=it's href="a"id='b'>`                            => "link:a section:b"
+  `<a href=a href=b><a href>`                                => "link:a link:"
+  `<a name=a><input name=b><h1 id=c></a href=d>`             => "section:a section:c"
+  `<a data-href=a data=b><object data=c><body background=d>` => "link:c link:d"
+  `<base href=a><video poster=b><img srcset="c 2x">`         => "base:a link:b image_list:c 2x"
+  `<meta content="0;a" id=b http-equiv=Refresh><meta content=c id=d>` => "refresh:0;a section:b section:d"
+  `<a href=a><a href="b" `                                   => "link:a"
+  `<!-- <a href=no> -- > <a href=no> --><a href=a>`          => "link:a"
+  `<!--><a href=a><!---><a href=b><!-- --!><a href=c>`       => "link:a link:b link:c"
+  `<!--!><a href=no>`                                        => ""
+  `<a title="<!--" href=a><a href=b>-->`                     => "link:a link:b"
+  `<!doctype html><?php <a href=no ?><a href=a>`             => "link:a"
+}
+
+// The pieces that random pages are made of, with a | between them.
+const ingredients = "<|>|>|</|/|=|\"|'| |\n|\t|\r|\u{c}|\u{b}|-|--|!|<!--|-->|--!>|<?|<!|x|ข่าว|"
+  + "<a |<A|</a|<base |<meta |<object | href| HREF=| src=\"| id='| name=| data=| srcset=| poster=|"
+  + " background=| content=| http-equiv=refresh |<a href=\"a.html\">|"
+  + "a-run-of-text-that-is-longer-than-one-block"
+
+fn tag_soup(edit rng: random.Rng) -> Text {
+  pieces = ingredients.split('|').list()
+  var soup = ""
+  for _ in 0..rng.below(60) { soup.add(pieces[rng.below(pieces.size)]) }
+  soup
+}
+
+test "the marks of tag soup match a plain scan" (seed: u64) {
+  var rng = random.new(seed)
+  for _ in 0..100 {
+    page = tag_soup(edit rng)
+    expect scan(page) == plain_scan.scan(page)
+  }
+}
+
+test "the marks match a plain scan, whichever byte is changed and wherever the page ends" {
+  sample = `<!-- <a id=a> --><a href="b" id = 'c' name=d/><meta http-equiv=refresh content=e>`
+  for at in 0..sample.size {
+    expect scan(sample.bytes[..at]) == plain_scan.scan(sample.bytes[..at])
+    var page = concat([sample, " ".repeat(32)])
+    for byte in 0..256 {
+      page[at] = u8(byte)
+      expect scan(page) == plain_scan.scan(page)
+    }
+  }
+}
+
+test "nothing inside a comment is found" (seed: u64) {
+  var rng = random.new(seed)
+  inside = tag_soup(edit rng).replace("-->", "-- >").replace("--!>", "--! >")
+  expect found("<a href=a><!-- {inside} --><a href=b>") == "link:a link:b"
+}
