@@ -15,6 +15,10 @@ pub fn scan(page: [u8]) -> List<Mark> {
         at += 1
         tag = read_tag(page, edit at) else break
         marks.append(marks_of(page, tag))
+        name = tag.name.utf8_lossy()
+        if name is "script" | "style" | "title" | "textarea" | "xmp" and page[at - 2] != '/' {
+          skip_raw_text(page, name, edit at)
+        }
       }
       ['<', '/', 'a'..='z' | 'A'..='Z', ..] => {
         at += 2
@@ -45,6 +49,27 @@ fn skip_comment(page: [u8], edit at: Size) {
       else => :inside
     }
   }
+}
+
+fn skip_raw_text(page: [u8], name: Str, edit at: Size) {
+  var escapes = 0  // The standard's "escaped" states are 1, and its "double escaped" ones are 2.
+  while at < page.size {
+    rest = page[at..]
+    if begins_tag(rest, "</{name}") {
+      if escapes < 2 { return }
+      escapes = 1
+    }
+
+    if escapes == 0 and name == "script" and rest.starts_with("<!--") { escapes = 1 }
+    if escapes == 1 and begins_tag(rest, "<script") { escapes = 2 }
+    if rest.starts_with("-->") { escapes = 0 }
+    at += 1
+  }
+}
+
+fn begins_tag(text: [u8], opening: Str) -> Bool {
+  text.starts_with_no_case_ascii(opening)
+    and text.get(opening.size) is some(9 | 10 | 12 | 13 | 32 | '/' | '>')
 }
 
 // Returns none if the page ends inside the tag.

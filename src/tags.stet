@@ -79,7 +79,49 @@ inline fn read_tag(page: [u8], start: Size, edit marks: List<Mark>) -> Size {
     _ = marks.remove(earlier_marks + index)
   }
 
-  at + 1
+  // A tag such as <title/> has no contents in SVG or XHTML, so it mustn't hide the rest of the
+  // page.
+  if holds_raw_text(tag) and page[at - 1] != '/' { raw_text_end(page, at + 1, tag) } else { at + 1 }
+}
+
+// Whether a browser reads the element's contents as text, even where they look like tags.
+inline fn holds_raw_text(tag: [u8]) -> Bool {
+  match tag.size {
+    3 => spells(tag, "xmp")
+    5 => spells(tag, "style") or spells(tag, "title")
+    6 => spells(tag, "script")
+    8 => spells(tag, "textarea")
+    else => false
+  }
+}
+
+// Old pages wrap a script in "<!--" and "-->". In there, it may write out a <script> of its own,
+// whose end tag doesn't end the outer one.
+type ScriptPart = plain | wrapped | inner_script
+
+// Returns the position of the end tag that closes `tag`, or else the page's size.
+inline fn raw_text_end(page: [u8], start: Size, tag: [u8]) -> Size {
+  var part = ScriptPart.plain, from = start
+  loop {
+    is_wrapped = part is not :plain
+    at = search.next(page, from, byte => (byte == '<') | (is_wrapped & (byte == '>')))
+    if at == page.size { return at }
+    from = at + 1
+    if page[at] == '>' {
+      if page[..at].ends_with("--") { part = :plain }
+    } else if page[at..].starts_with("</") and starts_with_name(page[at + 2..], tag) {
+      if part is not :inner_script { return at }
+      part = :wrapped
+    } else if is_wrapped {
+      if starts_with_name(page[from..], "script") { part = :inner_script }
+    } else if page[at..].starts_with("<!--") and spells(tag, "script") {
+      part = :wrapped
+    }
+  }
+}
+
+inline fn starts_with_name(text: [u8], name: [u8]) -> Bool {
+  text.size > name.size and ends_name(text[name.size]) and spells(text[..name.size], name)
 }
 
 data Value { start: Size, end: Size, after: Size }

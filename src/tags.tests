@@ -25,10 +25,21 @@ test found {
   `<!doctype html><?php <a href=no ?><a href=a>`             => "link:a"
 }
 
+test "scripts and other raw text have no links" {
+  expect found(`<script src=a>s = "<a href=no></scripts>"</SCRIPT ><a href=b>`) == "link:a link:b"
+  expect found(`<script><!-- w("<script></script><a href=no>") //--></script><a href=a>`)
+    == "link:a"
+  expect found(`<script><!-- never closed </script><a href=a>`) == "link:a"
+  expect found(`<style><!--</style><textarea><a href=no></textarea><a href=a>`) == "link:a"
+  expect found(`<svg><title/></svg><noframes><a href=a></noframes>`) == "link:a"
+  expect found(`<title><a href=no>`) == ""
+}
+
 // The pieces that random pages are made of, with a | between them.
 const ingredients = "<|>|>|</|/|=|\"|'| |\n|\t|\r|\u{c}|\u{b}|-|--|!|<!--|-->|--!>|<?|<!|x|ข่าว|"
   + "<a |<A|</a|<base |<meta |<object | href| HREF=| src=\"| id='| name=| data=| srcset=| poster=|"
   + " background=| content=| http-equiv=refresh |<a href=\"a.html\">|"
+  + "<script>|<script><!--|</script>|</SCRIPT|<style>|</style>|<title|</title>|<xmp>|<textarea>|"
   + "a-run-of-text-that-is-longer-than-one-block"
 
 fn tag_soup(edit rng: random.Rng) -> Text {
