@@ -1,0 +1,116 @@
+// Works out where a link points, from its text alone.
+import ./names
+
+// A place in the site. Its parts have no escapes left, and its path has no "." or ".." in it.
+pub data Address { path: List<u8>, query: List<u8> = [], section: List<u8>? = none }
+  where path.first() == '/'
+
+pub type Target =
+  | inside(Address)
+  | outside               // another site, or another scheme, such as mailto:
+  | local_file(List<u8>)  // a file on the author's own computer, which no visitor has
+
+const scheme_bytes = ascii_set_where(c => c is 'a'..='z' | 'A'..='Z' | '0'..='9' | '+' | '-' | '.')
+const padding = ascii_set_where(c => c <= ' ')
+const needs_cleaning = ascii_set("\t\n\r\\")
+const after_host = ascii_set("/?#")
+
+pub fn root() -> Address { Address { path: ['/'] } }
+
+// Returns the path and the query, which are what a browser asks the server for.
+pub fn Address.request(self) -> List<u8> {
+  if @query.is_empty() { @path } else { concat([@path, "?", @query]) }
+}
+
+pub fn Address.display(self) -> Text {
+  request = names.display(@request())
+  if @section is some(section) { "{request}#{names.display(section)}" } else { request }
+}
+
+// Resolves a link on the page at `base`. A full URL is inside the site if `hosts` has its host.
+pub fn resolve(written: [u8], base: Target, hosts: [Text]) -> Target {
+  link = written.trim_chars(padding)
+  if link.find_in(needs_cleaning) is none { return resolve_clean(link, base, hosts) }
+  resolve_clean(clean(link), base, hosts)
+}
+
+// A browser drops a link's tabs and line breaks, and reads a backslash in its path as a slash.
+fn clean(link: [u8]) -> List<u8> {
+  var out = List<u8>(), is_path = true
+  for byte in link {
+    if byte is '?' | '#' { is_path = false }
+    if byte is '\t' | '\n' | '\r' { continue }
+    out.push(if is_path and byte == '\\' { '/' } else { byte })
+  }
+
+  out
+}
+
+fn resolve_clean(link: [u8], base: Target, hosts: [Text]) -> Target {
+  scheme = link[..link.skip(0, scheme_bytes)]
+  if link.get(scheme.size) == ':' and link[0].is_letter() {
+    // A scheme of one letter is a Windows drive.
+    if scheme.size == 1 or scheme.equals_no_case_ascii("file") {
+      return :local_file(names.unescape(link))
+    }
+
+    is_web = scheme.equals_no_case_ascii("http") or scheme.equals_no_case_ascii("https")
+    return if is_web { resolve_with_host(link[scheme.size + 1..], hosts) } else { :outside }
+  }
+
+  if link.starts_with("//") { return resolve_with_host(link, hosts) }
+  match base {
+    :inside(page) => :inside(page.join(link))
+    :outside => :outside
+    :local_file(_) => :local_file(names.unescape(link))
+  }
+}
+
+fn resolve_with_host(after_scheme: [u8], hosts: [Text]) -> Target {
+  link = after_scheme.trim_start_chars("/")
+  end = link.find_in_or_end(after_host)
+  host = bare_host(link[..end])
+  if not hosts.any(own => host.equals_no_case_ascii(bare_host(own))) { return :outside }
+  :inside(root().join(link[end..]))
+}
+
+// Leaves out what doesn't change the site: a user's name, a standard port and a final dot.
+fn bare_host(authority: [u8]) -> List<u8> {
+  host = authority.cut_last('@').1 else authority
+  name = host.strip_suffix(":80") else host.strip_suffix(":443") else host
+  names.unescape(name.trim_end_chars("."))
+}
+
+// Resolves a link that has no scheme or host.
+fn Address.join(self, link: [u8]) -> Address {
+  (request, fragment) = link.cut('#')
+  (written_path, query) = request.cut('?')
+  section = fragment.map(name => names.unescape(name))
+  if request.is_empty() { return Address { ..self, section } }
+  path = if written_path.is_empty() {
+    @path
+  } else {
+    join_path(@path, names.unescape(written_path))
+  }
+
+  Address { path, query: names.unescape(query else []), section }
+}
+
+fn join_path(base: [u8], path: [u8]) -> List<u8> {
+  var out = List<u8>()
+  out.reserve(base.size + path.size + 1)
+  if not path.starts_with("/") { out.extend(base.cut_last('/').0) }
+  var is_folder = false
+  for name in path.split('/') {
+    is_folder = name is [] | ['.'] | ['.', '.']
+    if not is_folder {
+      out.push('/')
+      out.extend(name)
+    } else if name is ['.', '.'] and out.find_last('/') is some(slash) {
+      out.truncate(slash)
+    }
+  }
+
+  if is_folder { out.push('/') }
+  out
+}
