@@ -1,0 +1,88 @@
+// Turns a page's marks into its links and the names of its sections.
+import html
+import ./search
+import ./tags
+
+pub data Link { line: Int, written: List<u8> }
+pub data Page { links: List<Link> = [], sections: List<List<u8>> = [], base: List<u8>? = none }
+
+const spaces = ascii_set(" \t\n\r\u{c}")
+const between_images = ascii_set(" \t\n\r\u{c},")
+const delay_bytes = ascii_set(" \t\n\r\u{c}0123456789.")
+
+pub fn parse(contents: [u8]) -> Page {
+  if from_utf16(contents) is some(text) { parse_bytes(text) } else { parse_bytes(contents) }
+}
+
+// Decodes a file that begins with UTF-16's byte order mark, as Notepad's "Unicode" files do.
+pub fn from_utf16(contents: [u8]) -> Text? {
+  mark = try contents.le16(0)
+  if mark is not 0xfeff | 0xfffe { return none }
+  units = contents[2..contents.size - contents.size % 2]
+  Text.from_utf16(units.load_le16s(unit => if mark == 0xfeff { unit } else { unit.swap_bytes() }))
+}
+
+fn parse_bytes(contents: [u8]) -> Page {
+  var page = Page {}, line = 1, counted_to = 0
+  for mark in tags.scan(contents) {
+    line += search.count_newlines(contents[counted_to..mark.start])
+    counted_to = mark.start
+    value = decode_references(contents[mark.start..mark.end])
+    match mark.kind {
+      :link => page.links.push(Link { line, written: value })
+      :image_list => for written in image_addresses(value) {
+        page.links.push(Link { line, written })
+      }
+      :refresh => if refresh_address(value) is some(written) {
+        page.links.push(Link { line, written })
+      }
+      :base => if page.base is none { page.base = value }
+      :section => page.sections.push(value)
+    }
+  }
+
+  page
+}
+
+// Decodes references such as &amp; and &#3585;. The rest of the value needn't be UTF-8.
+fn decode_references(value: [u8]) -> List<u8> {
+  var out = List<u8>(), at = 0
+  while value[at..].find('&') is some(offset) {
+    out.extend(value[at..at + offset])
+    at += offset + 1
+    if html.parse_reference(value[at..], true) is some((text, size)) {
+      out.extend(text)
+      at += size
+    } else {
+      out.push('&')
+    }
+  }
+
+  out.extend(value[at..])
+  out
+}
+
+// Reads a list such as "a.png 1x, b.png 2x". An address may have a comma inside it.
+fn image_addresses(srcset: [u8]) -> List<[u8]> {
+  var found = List<[u8]>(), at = srcset.skip(0, between_images)
+  while at < srcset.size {
+    address = srcset[at..].cut_in(spaces).0.trim_end_chars(",")
+    found.push(address)
+    at += address.size
+    at = srcset.skip(at + srcset[at..].find_or_end(','), between_images)
+  }
+
+  found
+}
+
+// Reads a value such as "5; url='a.html'". It has no address if the page only reloads itself.
+fn refresh_address(content: [u8]) -> [u8]? {
+  var address = content[content.skip(0, delay_bytes)..]
+  if address is [';' | ',', ..] { address = address[1..].trim() }
+  if address.cut('=') is (label, some(rest)) and label.trim().equals_no_case_ascii("url") {
+    address = rest.trim()
+  }
+
+  first = try address.first()
+  if first is '"' | '\'' { address[1..].cut(first).0 } else { address }
+}
