@@ -22,6 +22,8 @@ pub fn Address.request(self) -> List<u8> {
   if @query.is_empty() { @path } else { concat([@path, "?", @query]) }
 }
 
+pub fn Address.key(self) -> names.Key { names.key(@request()) }
+
 pub fn Address.display(self) -> Text {
   request = names.display(@request())
   if @section is some(section) { "{request}#{names.display(section)}" } else { request }

@@ -1,0 +1,80 @@
+// Reads the redirect table. Each line has an old address, a new one and perhaps a status.
+import ./addresses { Address, Target }
+import ./names
+import ./pages
+
+pub data Rule { line: Int, source: Address, target: Target }
+pub data BadLine { line: Int, problem: Problem }
+
+pub table Problem | message: LogLine {
+  malformed       | "expected an old address, a new one and perhaps a 3xx status"
+  outside         | "the old address isn't in the site (name its host with --host)"
+  has_section     | "the old address has a #section, which a server never sees"
+  has_wildcard    | "wildcards aren't supported (write %2A for a * in a name)"
+  conflict        | "an earlier line sends this address somewhere else"
+}
+
+// No two of the rules that it returns have the same old address, however that's spelled.
+pub fn parse(contents: [u8], hosts: [Text]) -> List<Rule> {
+  text = pages.from_utf16(contents)?.into_bytes()
+    else copy (contents.strip_prefix("\u{feff}") else contents)
+  var rules = List<Rule>()
+  for index, line in text.lines() {
+    if line.trim() is [] | ['#', ..] { continue }
+    rules.push(parse_rule(line.trim(), index + 1, hosts) catch problem {
+      fail BadLine { line: index + 1, problem }
+    })
+  }
+
+  without_repeats(without_recodings(rules))
+}
+
+fn parse_rule(text: [u8], line: Int, hosts: [Text]) -> Rule {
+  // If tabs separate the fields, a name may have spaces in it.
+  separator: u8 = if text.has('\t') { '\t' } else { ' ' }
+  fields = text.split(separator).filter(field => not field.trim().is_empty())
+  has_status = fields.size == 3 and fields[2].trim().parse_digits(10) is some(300..=399)
+  if fields.size != 2 and not has_status { fail Problem.malformed }
+
+  root = Target.inside(addresses.root())
+  :inside(source) = addresses.resolve(fields[0], root, hosts) else fail Problem.outside
+  if source.section is not none { fail Problem.has_section }
+  if fields[0].has('*') { fail Problem.has_wildcard }
+  Rule { line, source, target: addresses.resolve(fields[1], root, hosts) }
+}
+
+// A site that moved from TIS-620 to UTF-8 redirects each name to itself in the other encoding.
+// Those have one key, so such a rule would look like a loop. It only is one if another rule leads
+// back.
+fn without_recodings(rules: [Rule]) -> List<Rule> {
+  recoded =
+    Set.of(rules.filter(rule => rule.recodes_to() is not none).map(rule => rule.source.request()))
+  rules.filter(rule => if rule.recodes_to() is some(request) { recoded.has(request) } else { true })
+}
+
+fn Rule.recodes_to(self) -> List<u8>? {
+  :inside(target) = @target else return none
+  if target.key() == @source.key() and target.request() != @source.request() {
+    target.request()
+  } else {
+    none
+  }
+}
+
+// Choosing between two rules for one address could hide a loop, so they have to agree.
+fn without_repeats(rules: [Rule]) -> List<Rule> {
+  var by_source = Map<names.Key, Rule>()
+  for rule in rules {
+    edit first = by_source.get_or_insert(rule.source.key(), rule)
+    if not is_same_place(first.target, rule.target) {
+      fail BadLine { line: rule.line, problem: :conflict }
+    }
+  }
+
+  by_source.values()
+}
+
+fn is_same_place(first: Target, second: Target) -> Bool {
+  (:inside(one), :inside(other)) = (first, second) else return first == second
+  one.key() == other.key() and names.key(one.section else []) == names.key(other.section else [])
+}

@@ -1,0 +1,34 @@
+fn parsed(text: Str) -> List<Text> {
+  parse(text, ["moe.example"]).map(rule => {
+    target = if rule.target is :inside(address) { address.display() } else { "elsewhere" }
+    "{rule.line}: {rule.source.display()} > {target}"
+  })
+}
+
+test "a table may have comments, statuses, tabs and full URLs" {
+  expect parsed("\u{feff}# moved\r\n\r\n/a   b#c 301\r\n") == ["3: /a > /b#c"]
+  expect parsed("/a b\t\t/c d") == ["1: /a b > /c d"]
+  expect parsed("http://moe.example/a?b http://other.example/") == ["1: /a?b > elsewhere"]
+}
+
+test "a bad line is refused by its number" {
+  expect parsed("/a /b\n{each("/c", "/c /d /e", "/c /d 200")}") fails BadLine {
+    line: 2,
+    problem: :malformed,
+  }
+
+  expect parsed("http://other.example/ /a") fails BadLine { line: 1, problem: :outside }
+  expect parsed("/a#b /c") fails BadLine { line: 1, problem: :has_section }
+  expect parsed("/a/* /c") fails BadLine { line: 1, problem: :has_wildcard }
+}
+
+test "two spellings of an old address have to agree" {
+  expect parsed("/ก /b\n/%E0%B8%81 /%62") == ["1: /ก > /b"]
+  expect parsed("/ก /b\n/%E0%B8%81 /c") fails BadLine { line: 2, problem: :conflict }
+}
+
+test "a rule that only changes a name's encoding is dropped, unless it loops" {
+  expect parsed("/%A1 /ก\n/ก /b") == ["2: /ก > /b"]
+  expect parsed("/%A1 /ก\n/ก /%A1") == ["1: /ก > /ก"]
+  expect parsed("/%E0%B8%81 /ก") == ["1: /ก > /ก"]
+}
