@@ -24,6 +24,11 @@ pub fn Address.request(self) -> List<u8> {
 
 pub fn Address.key(self) -> names.Key { names.key(@request()) }
 
+// Returns the path up to and including its last slash.
+pub fn Address.folder(self) -> [u8] { @path[..@path.cut_last('/').0.size + 1] }
+
+pub fn Address.name(self) -> [u8] { @path[@folder().size..] }
+
 pub fn Address.display(self) -> Text {
   request = names.display(@request())
   if @section is some(section) { "{request}#{names.display(section)}" } else { request }

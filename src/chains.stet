@@ -14,3 +14,16 @@ pub fn last_rules(next: [Size?]) -> List<Size?> {
 
   ahead.map(rule => if next[rule] is none { some(rule) } else { none })
 }
+
+// Returns the last marked redirect of the chain that starts at each one, for the chains that end.
+pub fn last_marked(next: [Size?], is_marked: [Bool]) -> List<Size?> {
+  // Stop each chain at its first mark, and then follow chains that only go from mark to mark.
+  stops =
+    last_rules(List.filled_by(next.size, rule => if is_marked[rule] { none } else { next[rule] }))
+  next_marks = next.map(following => if_marked(stops[try following], is_marked))
+  last_rules(next_marks).map(last => if_marked(last, is_marked))
+}
+
+fn if_marked(rule: Size?, is_marked: [Bool]) -> Size? {
+  if is_marked[try rule] { rule } else { none }
+}

@@ -25,3 +25,5 @@ test "a long chain is a loop only if it's closed" {
   next[0] = size - 1
   expect last_rules(next).all(last => last is none)
 }
+
+expect last_marked([1, 2, 3, 4, none], [false, true, false, true, false]) == [3, 3, 3, 3, none]

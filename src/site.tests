@@ -1,0 +1,49 @@
+const saved: List<Text> = [
+  "a.html", "news/index.htm", "news/index.html", "%E0%B8%81.html", "ก.html", "view.php",
+  "view.php?id=1", "50%25.pdf",
+]
+
+fn visit(link: Str, redirect_table: Str = "") -> Text {
+  site = Site(saved, redirects.parse(redirect_table, []), [], ["index.html", "index.htm"])
+  match site.follow(addresses.resolve(link, :inside(addresses.root()), [])) {
+    :file(file, none) => site.files[file].saved_as.join(" ")
+    :file(file, some(section)) => "{site.files[file].saved_as[0]}#{section.utf8_lossy()}"
+    :missing(address) => "no {address.display()}"
+    :redirect_loop => "loop"
+    :outside => "outside"
+    :local_file => "local"
+  }
+}
+
+test "a file is found by any spelling, and by its query" {
+  expect visit(each("ก.html", "%e0%b8%81.html", "%A1.html")) == "%E0%B8%81.html ก.html"
+  expect visit(each("50%25.pdf", "50%2525.pdf")) == "50%25.pdf"
+  expect visit(each("view.php?id=1", "view.php%3Fid=1")) == "view.php?id=1"
+  expect visit("view.php?id=2") == "view.php"
+  expect visit("A.html") == "no /A.html"
+  expect visit("a.html/") == "no /a.html/"
+}
+
+test "a folder is served by its first index page" {
+  expect visit(each("news", "news/", "news?a")) == "news/index.html"
+  expect visit("news/index.html", "/news/index.html /news\n/news /news/") == "news/index.html"
+  expect visit("/") == "no /"
+}
+
+test "redirects are followed to their end" {
+  expect visit("x?q", "/x /ข\n/%E0%B8%82 /a.html") == "a.html"
+  expect visit("x?q", "/x /gone\n/x?q /a.html") == "a.html"
+  expect visit("a.html", "/a.html /gone") == "no /gone"
+  expect visit("x", "/x https://other.example/") == "outside"
+}
+
+test "the last section on the way counts" {
+  expect visit("x#s", "/x /y\n/y /a.html") == "a.html#s"
+  expect visit("x#s", "/x /y#t\n/y /z#u\n/z /a.html") == "a.html#u"
+}
+
+test "a loop is a loop even if a file is in it" {
+  expect visit("a.html", "/a.html /{each("a.html", "%61.html#s", "a.html?q")}") == "loop"
+  expect visit("x", "/x /a.html\n/a.html /ก.html\n/%E0%B8%81.html /a.html") == "loop"
+  expect visit("news", "/news/ /news") == "loop"
+}
