@@ -1,0 +1,53 @@
+import ./redirects
+
+// The first page is home. Returns a line for each broken target, and the unreachable pages.
+fn findings_of(saved: [(Str, Str)], redirect_table: Str = "") -> (List<Text>, List<Text>) {
+  rules = redirects.parse(redirect_table, [])
+  var saved_names: List<Text> = saved.map(page => "{page.0}")
+  saved_names.push("form.pdf")
+  served = Site(saved_names, rules, [], [])
+  surveyed =
+    List.filled_by(saved.size, file => surveys.survey(served, file, saved[file].0, saved[file].1))
+  broken = broken_links(served, surveyed, sections_by_page(surveyed))
+  (broken.map(group => summary(group)), unreachable_pages(served, surveyed, 0))
+}
+
+fn summary(broken: Broken) -> Text {
+  target = if broken.target is :inside(address) { address.display() } else { "local" }
+  places = broken.places.map(place => "{place.saved_as else "table"}:{place.line}")
+  "{target} {places.join(" ")}"
+}
+
+test "broken links are grouped by target, however it's spelled" {
+  saved = [("a", "<a href=b><a href=c>\n<a href=ก#x>"), ("b", "<a href=/%E0%B8%81>")]
+  expect findings_of(saved) == (["/ก a:2 b:1", "/c a:1"], [])
+}
+
+test "a section has to be on the page that the link lands on" {
+  links = "<a href=old#%A1><a href=b#ข><a href=#><a href=b#Top><a href=b#:~:text=x>"
+    + "<a href=form.pdf#page=2>\n<a href=#ก>"
+  saved = [("a", links[..]), ("b", "<p id=ก><a name=%E0%B8%82>")]
+  expect findings_of(saved, "/old /b") == (["/a#ก a:2"], [])
+}
+
+test "a link within a page meets no redirect" {
+  expect findings_of([("a", ""), ("b", "<a id=x href=#x>")], "/b /a") == ([], ["b"])
+}
+
+test "a base applies to all of a page's links" {
+  expect findings_of([("a", "<a href=b><base href=d/>"), ("d/b", "")]) == ([], [])
+}
+
+test "a loop is reported even if nothing links to it" {
+  expect findings_of([("a", "")], "/x /y\n/y /x") == (["/x table:1", "/y table:2"], [])
+}
+
+test "pages that only link to each other are unreachable" {
+  saved = [
+    ("a", "<!-- <a href=b> --><a href=d#x>"),
+    ("b", "<a href=c>"),
+    ("c", "<a href=b>"),
+    ("d", ""),
+  ]
+  expect findings_of(saved) == (["/d#x a:1"], ["b", "c"])
+}
