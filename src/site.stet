@@ -19,7 +19,7 @@ pub type Site {
   section_rule: List<Size?> = [],  // the last rule of each chain that gives a #section
 }
 
-pub type Route = redirect(Size) | file(Size) | nothing
+type Route = redirect(Size) | file(Size) | nothing
 
 // Where a visitor ends up, after any redirects.
 pub type Landing =
@@ -96,8 +96,15 @@ fn index_files(files: [File], index_names: [Text]) -> Map<names.Key, Size> {
   by_key
 }
 
+// An address that matches nothing may be a folder's, without its final slash.
+fn Site.route(self, address: Address) -> Route {
+  exact = @exact_route(address)
+  if exact is not :nothing or address.path.ends_with("/") { return exact }
+  @exact_route(Address { path: concat([address.path, "/"]), query: address.query })
+}
+
 // A redirect comes before a file, and a match with the query before one without it.
-pub fn Site.route(self, address: Address) -> Route {
+fn Site.exact_route(self, address: Address) -> Route {
   request = address.key()
   has_query = not address.query.is_empty()
   if @rule_by_key.get(request) is some(rule) { return :redirect(rule) }
@@ -107,8 +114,7 @@ pub fn Site.route(self, address: Address) -> Route {
 
   if @file_by_key.get(request) is some(file) { return :file(file) }
   if has_query and @file_by_key.get(names.key(address.path)) is some(file) { return :file(file) }
-  if address.path.ends_with("/") { return :nothing }
-  @route(Address { path: concat([address.path, "/"]), query: address.query })
+  :nothing
 }
 
 pub fn Site.first_rule(self, target: Target) -> Size? {

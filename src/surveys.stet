@@ -21,7 +21,7 @@ pub data Survey {
 pub fn survey(site: Site, file: Size, saved_as: Str, contents: [u8]) -> Survey {
   page = pages.parse(contents)
   own = Target.inside(site.files[file].address)
-  base = if page.base is some(written) { addresses.resolve(written, own, site.hosts) } else { own }
+  base = addresses.resolve(page.base else [], own, site.hosts)
   var found = Survey { file, saved_as, link_count: page.links.size }
 
   for link in page.links {
