@@ -29,10 +29,15 @@ pub fn Address.folder(self) -> [u8] { @path[..@path.cut_last('/').0.size + 1] }
 
 pub fn Address.name(self) -> [u8] { @path[@folder().size..] }
 
+// Returns the address as a link that a person can read, with only the escapes that it needs.
 pub fn Address.display(self) -> Text {
-  request = names.display(@request())
-  if @section is some(section) { "{request}#{names.display(section)}" } else { request }
+  var text = display_part(@path).replace("?", "%3F")
+  if not @query.is_empty() { text.add("?{display_part(@query)}") }
+  if @section is some(section) { text.add("#{display_part(section)}") }
+  text
 }
+
+fn display_part(part: [u8]) -> Text { names.display(part.replace("%", "%25")).replace("#", "%23") }
 
 // Resolves a link on the page at `base`. A full URL is inside the site if `hosts` has its host.
 pub fn resolve(written: [u8], base: Target, hosts: [Text]) -> Target {

@@ -26,6 +26,7 @@ const problems = """
     from table:1
 
   /ข่าว.htm: not found
+    try /ข่าว.html
     from 2540.html:1
     from index.html:3
 
@@ -34,6 +35,7 @@ const problems = """
     from table:2
 
   /ข่าว.html#budgte: no such section
+    try /ข่าว.html#budget
     from index.html:2
 
   file:///C:/logo.gif: a file on the author's computer

@@ -86,3 +86,29 @@ fn refresh_address(content: [u8]) -> [u8]? {
   first = try address.first()
   if first is '"' | '\'' { address[1..].cut(first).0 } else { address }
 }
+
+const page_extensions: List<Text> = [
+  "html", "htm", "shtml", "xhtml", "php", "php3", "phtml", "asp", "aspx", "jsp", "cfm",
+]
+
+// What a file's name says about it. One that's unknown is a page if it begins with a tag.
+pub type Kind = page | unknown | other
+
+// A page that was saved with its query is named like view.php?id=1 or view.cgi?id=1.html.
+pub fn kind_of(name: [u8]) -> Kind {
+  before_query = name.cut('?').0
+  if has_page_extension(name) or has_page_extension(before_query) { return :page }
+
+  // Thai abbreviations have dots in them, so it takes a Latin letter to make an extension.
+  extension = before_query.cut_last('.').1 else return :unknown
+  if extension.any(byte => byte.is_letter()) { :other } else { :unknown }
+}
+
+fn has_page_extension(name: [u8]) -> Bool {
+  extension = name.cut_last('.').1 else return false
+  page_extensions.any(known => extension.equals_no_case_ascii(known))
+}
+
+pub fn begins_with_tag(contents: [u8]) -> Bool {
+  (contents.strip_prefix("\u{feff}") else contents).trim_start().starts_with("<")
+}

@@ -27,3 +27,12 @@ test "a page may be in UTF-16" {
 
   expect links_of(contents) == "2:ก"
 }
+
+test kind_of {
+  "INDEX.HTM"          => :page
+  "view.php?id=1.5"    => :page
+  "view.cgi?id=1.html" => :page
+  "about"              => :unknown
+  "พ.ร.บ.2550"         => :unknown
+  "a.html.gif"         => :other
+}

@@ -1,9 +1,10 @@
 // Writes the report that the webmaster reads.
 import system
-import ./addresses { Target }
+import ./addresses { Address, Target }
 import ./findings { Broken, Fault }
 import ./names
 import ./site { Site }
+import ./suggestions
 import ./surveys { Survey }
 
 pub data Report { text: Text, is_clean: Bool }
@@ -16,11 +17,12 @@ const max_shown_hops = 8
 pub fn write(site: Site, surveys: [Survey], home: Size?, table_name: Str) -> Report {
   sections = findings.sections_by_page(surveys)
   broken = findings.broken_links(site, surveys, sections)
+  suggested = suggestions.suggest(site, sections, broken)
   unreachable = home.map(page => findings.unreachable_pages(site, surveys, page))
 
   var text = ""
   if not broken.is_empty() { text.add("Broken links\n\n") }
-  for group in broken { text.add(entry(site, group, table_name)) }
+  for index, group in broken { text.add(entry(site, group, suggested[index], table_name)) }
   if unreachable is some(saved_names) and not saved_names.is_empty() {
     text.add("Pages that can't be reached from home\n\n")
     for name in saved_names { text.add("  {file_name(name)}\n") }
@@ -31,9 +33,10 @@ pub fn write(site: Site, surveys: [Survey], home: Size?, table_name: Str) -> Rep
   Report { text, is_clean: broken.is_empty() and unreachable?.size == 0 }
 }
 
-fn entry(site: Site, broken: Broken, table_name: Str) -> Text {
+fn entry(site: Site, broken: Broken, suggested: [Address], table_name: Str) -> Text {
   var text = "{target_name(broken.target)}: {reason(broken.fault)}\n"
   if broken.via is some(rule) { text.add("  redirects to {hops(site, rule).join(" -> ")}\n") }
+  for address in suggested { text.add("  try {address.display()}\n") }
   for place in broken.places {
     text.add("  from {file_name(place.saved_as else table_name)}:{place.line}\n")
   }

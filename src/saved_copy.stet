@@ -3,12 +3,9 @@ import cores
 import file_details
 import io
 import ./names
+import ./pages
 import ./site { Site }
 import ./surveys { Survey }
-
-const page_extensions: List<Text> = [
-  "html", "htm", "shtml", "xhtml", "php", "php3", "phtml", "asp", "aspx", "jsp", "cfm",
-]
 
 // Returns the paths of the copy's files, sorted. Adds a message to `skipped` for each part that it
 // can't look at.
@@ -78,37 +75,10 @@ pub fn survey_pages(folder: Path, site: Site, edit skipped: List<Text>) -> List<
 
 fn read_page(folder: Path, site: Site, file: Size, name: Str) -> Reading {
   contents = io.read(path_of(folder, name)) catch e { return :failed("{e}") }
-  if kind_of(name) is :unknown and not begins_with_tag(contents) { return :not_a_page }
+  if kind_of(name) is :unknown and not pages.begins_with_tag(contents) { return :not_a_page }
   :page(surveys.survey(site, file, name, contents))
 }
 
-type Kind = page | unknown | other
-
-// A page that was saved with its query is named like view.php?id=1 or view.cgi?id=1.html.
-fn kind_of(saved_name: Str) -> Kind {
-  name = names.unescape(saved_name.cut_last('/').1 else saved_name)
-  before_query = name.cut('?').0
-  if has_page_extension(name) or has_page_extension(before_query) { return :page }
-
-  // Thai abbreviations have dots in them, so it takes a Latin letter to make an extension.
-  extension = before_query.cut_last('.').1 else return :unknown
-  if extension.any(byte => byte.is_letter()) { :other } else { :unknown }
-}
-
-fn has_page_extension(name: [u8]) -> Bool {
-  extension = name.cut_last('.').1 else return false
-  page_extensions.any(known => extension.equals_no_case_ascii(known))
-}
-
-fn begins_with_tag(contents: [u8]) -> Bool {
-  (contents.strip_prefix("\u{feff}") else contents).trim_start().starts_with("<")
-}
-
-test kind_of {
-  "a/INDEX.HTM"        => :page
-  "view.php?id=1.5"    => :page
-  "view.cgi?id=1.html" => :page
-  "a.html/about"       => :unknown
-  "พ.ร.บ.2550"         => :unknown
-  "a.html.gif"         => :other
+fn kind_of(saved_name: Str) -> pages.Kind {
+  pages.kind_of(names.unescape(saved_name.cut_last('/').1 else saved_name))
 }

@@ -12,6 +12,7 @@ pub type Site {
   pub readonly files: List<File>,
   pub readonly rules: List<Rule>,
   pub readonly hosts: List<Text>,
+  pub readonly index_keys: List<names.Key>,
   file_by_key: Map<names.Key, Size>,
   rule_by_key: Map<names.Key, Size>,
   pub readonly next_rule: List<Size?> = [],
@@ -38,10 +39,11 @@ pub fn Site.new(
   index_names: [Text],
 ) -> Site {
   files = group_spellings(saved_names)
-  file_by_key = index_files(files, index_names)
+  index_keys = index_names.map(name => names.key(names.unescape(name)))
+  file_by_key = index_files(files, index_keys)
   var rule_by_key = Map<names.Key, Size>()
   for number, rule in rules { rule_by_key[rule.source.key()] = number }
-  unlinked = Site { files, rules, hosts, file_by_key, rule_by_key }
+  unlinked = Site { files, rules, hosts, index_keys, file_by_key, rule_by_key }
 
   next_rule = unlinked.rules.map(rule => unlinked.first_rule(rule.target))
   has_section = unlinked.rules.map(rule => rule.target is :inside(to) and to.section is not none)
@@ -71,7 +73,7 @@ fn group_spellings(saved_names: [Text]) -> List<File> {
   files.values()
 }
 
-fn index_files(files: [File], index_names: [Text]) -> Map<names.Key, Size> {
+fn index_files(files: [File], index_keys: [names.Key]) -> Map<names.Key, Size> {
   var by_key = Map<names.Key, Size>()
   for number, file in files { by_key[file.address.key()] = number }
 
@@ -84,8 +86,7 @@ fn index_files(files: [File], index_names: [Text]) -> Map<names.Key, Size> {
     }
   }
 
-  for index_name in index_names {
-    index_key = names.key(names.unescape(index_name))
+  for index_key in index_keys {
     for number, file in files {
       if names.key(file.address.name()) != index_key { continue }
       folder = Address { path: file.address.folder(), query: file.address.query }
