@@ -5,7 +5,8 @@
   address and a new one, with no wildcards.
 - **Does the real server ignore case?** For now `News.html` and `news.html` are different pages.
 - **Is a Thai name in TIS-620 the same as that name in UTF-8?** Old Thai pages use TIS-620, and a
-  copy's file names may have been converted, so for now it is. A real server may tell them apart.
+  copy's file names may have been converted, so for now it is. A real server may tell them apart,
+  so a redirect from a name to itself in the other encoding is a loop only if another leads back.
 
 ## Rules that must always hold
 1. A name is the same page whether it's written directly or with percent escapes.

@@ -40,9 +40,15 @@ pub fn broken_links(site: Site, surveys: [Survey], sections: SectionsByPage) -> 
     for visit in survey.doubtful { groups.add_if_broken(visit, survey.saved_as, sections) }
   }
 
-  for number, rule in site.rules {
+  for rule in site.rules {
     target = Target.inside(rule.source)
-    visit = Visit { line: rule.line, target, via: number, landing: site.follow(target) }
+    visit = Visit {
+      line: rule.line,
+      target,
+      via: site.first_rule(target),
+      landing: site.follow(target),
+    }
+
     groups.add_if_broken(visit, none, sections)
   }
 

@@ -51,3 +51,7 @@ test "pages that only link to each other are unreachable" {
   ]
   expect findings_of(saved) == (["/d#x a:1"], ["b", "c"])
 }
+
+test "a redirect that only changes the encoding is broken if its page is missing" {
+  expect findings_of([("ก", "<a href=%A1>")], "/%A1 /ก\n/%A2 /ข") == (["/ข table:2"], [])
+}

@@ -1,5 +1,7 @@
 // These tests run the real main on a simulated machine.
+import random
 import server/scenarios { CommandResult, main_host, run_command, start_command }
+import ./site_model
 
 fn with_site(files: [(Str, [u8])], scene: fn()) {
   scenarios.run(main, autostart: false, files: files, scene)
@@ -56,6 +58,34 @@ test "a site with every kind of problem" with scenarios {
   with_site(files, () => {
     expect run_command("site --redirects table")
       == CommandResult { exit_code: 1, stdout: "{problems}\n\n{totals(3, 7, 1, 5, "1")}" }
+  })
+}
+
+// Reads a report back, as the model's `broken` and `unreachable` give it.
+fn read_report(text: Str) -> (List<(Text, List<Text>)>, List<Text>) {
+  var broken = List<(Text, List<Text>)>(), unreachable = List<Text>()
+  for paragraph in text.split_text("\n\n") {
+    lines = paragraph.lines()
+    if paragraph.starts_with("/") {
+      places = lines.filter_map(line => line.strip_prefix("  from ")).map(place => "{place}")
+      broken.push((lines[0], places.sorted()))
+    } else if paragraph.starts_with("  ") {
+      unreachable = lines.map(line => "{line.trim()}")
+    }
+  }
+
+  (broken.sorted(), unreachable)
+}
+
+test "the report on a random site matches the model's" (seed: u64) with scenarios {
+  var rng = random.new(seed)
+  model = site_model.generate(edit rng)
+  files = model.files(edit rng)
+  with_site(files.map(file => (file.0[..], file.1.bytes)), () => {
+    ran = run_command("site --redirects table")
+    expect read_report(ran.stdout) == (model.broken(), model.unreachable())
+    expect ran.exit_code
+      == if model.broken().is_empty() and model.unreachable().is_empty() { 0 } else { 1 }
   })
 }
 

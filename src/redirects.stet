@@ -3,7 +3,8 @@ import ./addresses { Address, Target }
 import ./names
 import ./pages
 
-pub data Rule { line: Int, source: Address, target: Target }
+// A rule that isn't followed is still checked, since its address may be missing.
+pub data Rule { line: Int, source: Address, target: Target, is_followed: Bool = true }
 pub data BadLine { line: Int, problem: Problem }
 
 pub table Problem | message: LogLine {
@@ -14,7 +15,7 @@ pub table Problem | message: LogLine {
   conflict        | "an earlier line sends this address somewhere else"
 }
 
-// No two of the rules that it returns have the same old address, however that's spelled.
+// No two of the rules that are followed have the same old address, however that's spelled.
 pub fn parse(contents: [u8], hosts: [Text]) -> List<Rule> {
   text = pages.from_utf16(contents)?.into_bytes()
     else copy (contents.strip_prefix("\u{feff}") else contents)
@@ -26,7 +27,8 @@ pub fn parse(contents: [u8], hosts: [Text]) -> List<Rule> {
     })
   }
 
-  without_repeats(without_recodings(rules))
+  set_aside_recodings(edit rules)
+  without_repeats(rules)
 }
 
 fn parse_rule(text: [u8], line: Int, hosts: [Text]) -> Rule {
@@ -46,10 +48,12 @@ fn parse_rule(text: [u8], line: Int, hosts: [Text]) -> Rule {
 // A site that moved from TIS-620 to UTF-8 redirects each name to itself in the other encoding.
 // Those have one key, so such a rule would look like a loop. It only is one if another rule leads
 // back.
-fn without_recodings(rules: [Rule]) -> List<Rule> {
-  recoded =
-    Set.of(rules.filter(rule => rule.recodes_to() is not none).map(rule => rule.source.request()))
-  rules.filter(rule => if rule.recodes_to() is some(request) { recoded.has(request) } else { true })
+fn set_aside_recodings(edit rules: [Rule]) {
+  recodings = rules.filter(rule => rule.recodes_to() is not none)
+  recoded = Set.of(recodings.map(rule => rule.source.request()))
+  for edit rule in rules {
+    if rule.recodes_to() is some(request) { rule.is_followed = recoded.has(request) }
+  }
 }
 
 fn Rule.recodes_to(self) -> List<u8>? {
@@ -65,13 +69,14 @@ fn Rule.recodes_to(self) -> List<u8>? {
 fn without_repeats(rules: [Rule]) -> List<Rule> {
   var by_source = Map<names.Key, Rule>()
   for rule in rules {
+    if not rule.is_followed { continue }
     edit first = by_source.get_or_insert(rule.source.key(), rule)
     if not is_same_place(first.target, rule.target) {
       fail BadLine { line: rule.line, problem: :conflict }
     }
   }
 
-  by_source.values()
+  by_source.values() + rules.filter(rule => not rule.is_followed)
 }
 
 fn is_same_place(first: Target, second: Target) -> Bool {

@@ -1,5 +1,5 @@
 fn parsed(text: Str) -> List<Text> {
-  parse(text, ["moe.example"]).map(rule => {
+  parse(text, ["moe.example"]).filter(rule => rule.is_followed).map(rule => {
     target = if rule.target is :inside(address) { address.display() } else { "elsewhere" }
     "{rule.line}: {rule.source.display()} > {target}"
   })
@@ -27,7 +27,7 @@ test "two spellings of an old address have to agree" {
   expect parsed("/ก /b\n/%E0%B8%81 /c") fails BadLine { line: 2, problem: :conflict }
 }
 
-test "a rule that only changes a name's encoding is dropped, unless it loops" {
+test "a rule that only changes a name's encoding isn't followed, unless it loops" {
   expect parsed("/%A1 /ก\n/ก /b") == ["2: /ก > /b"]
   expect parsed("/%A1 /ก\n/ก /%A1") == ["1: /ก > /ก"]
   expect parsed("/%E0%B8%81 /ก") == ["1: /ก > /ก"]

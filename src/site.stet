@@ -42,7 +42,10 @@ pub fn Site.new(
   index_keys = index_names.map(name => names.key(names.unescape(name)))
   file_by_key = index_files(files, index_keys)
   var rule_by_key = Map<names.Key, Size>()
-  for number, rule in rules { rule_by_key[rule.source.key()] = number }
+  for number, rule in rules {
+    if rule.is_followed { rule_by_key[rule.source.key()] = number }
+  }
+
   unlinked = Site { files, rules, hosts, index_keys, file_by_key, rule_by_key }
 
   next_rule = unlinked.rules.map(rule => unlinked.first_rule(rule.target))
