@@ -1,0 +1,48 @@
+#!/bin/sh
+# Checks a generated site with the built program, $PROGRAM, in the working folder. Set PAGES to a
+# multiple of 100 to try another size.
+set -eu
+pages=${PAGES:-5000}
+
+for number in $(seq 0 $((pages / 100 - 1))); do mkdir -p "site/กอง$number"; done
+echo '<a href="/old0">' > site/index.html
+
+# Each page has about 20 KB and 53 links. The pages form a ring, and every tenth has a typo in a
+# link. The redirects form one chain, which is home's only way into the ring.
+LC_ALL=C awk -v pages="$pages" '
+  function path(n, name) { return "กอง" int(n / 100) "/" name n ".html" }
+  BEGIN {
+    escaped = "%E0%B8%82%E0%B9%88%E0%B8%B2%E0%B8%A7"
+    prose = "ประกาศกระทรวง เรื่องการรับสมัครบุคคลเพื่อเลือกสรรเป็นพนักงานราชการทั่วไป ประจำปีงบประมาณ"
+    for (n = 0; n < pages; n++) {
+      file = "site/" path(n, "ข่าว")
+      print "<title>ข่าว</title><!-- <a href=gone> --><h1 id=summary><a href=\"/\">" > file
+      for (k = 1; k <= 50; k++) {
+        link = "../" path((n + k * k) % pages, k % 2 ? "ข่าว" : escaped) (k % 10 ? "" : "#summary")
+        print "<tr><td class=\"item\" width=200><a href=\"" link "\">" prose "</a></td></tr>" > file
+      }
+      print "<a href=\"https://other.example/\"><a href=/" path(n, n % 10 ? "ข่าว" : "ข้าว") ">" > file
+      close(file)
+      print "/old" n, (n + 1 < pages ? "/old" (n + 1) : "/" path(0, "ข่าว")) > "table"
+    }
+  }'
+
+expect_line() {
+  grep -qxF -- "$1" out || { echo "expected '$1', but the report ends: $(tail out)"; exit 1; }
+}
+
+code=0
+"$PROGRAM" site --redirects table > out || code=$?
+[ "$code" = 1 ]
+expect_line "Links: $((pages * 53 + 1))"
+expect_line "Broken targets: $((pages / 10))"
+expect_line "Unreachable pages: 0"
+expect_line "  try /กอง0/ข่าว10.html"
+
+# Closing the chain makes each of its redirects a loop, and cuts the ring off.
+sed '$s| .*| /old0|' table > looped
+code=0
+"$PROGRAM" site --redirects looped > out || code=$?
+[ "$code" = 1 ]
+[ "$(grep -c ': redirect loop$' out)" = "$pages" ]
+expect_line "Unreachable pages: $pages"
