@@ -1,3 +1,4 @@
+import html
 import random
 import ./plain_scan
 
@@ -54,6 +55,28 @@ test "the marks of tag soup match a plain scan" (seed: u64) {
   for _ in 0..100 {
     page = tag_soup(edit rng)
     expect scan(page) == plain_scan.scan(page)
+  }
+}
+
+// The plain scan shares its author's reading of the standard, and the library's tokenizer doesn't.
+test "tag soup has the links that the library's tokenizer finds" (seed: u64) {
+  var rng = random.new(seed)
+  for _ in 0..50 {
+    // The library turns a CR into an LF, and reads <title/> as <title>.
+    page = tag_soup(edit rng).replace("\r", "\n").replace("/>", "/ >")
+    var expected = List<Text>()
+    for token in html.tokens(page) {
+      :start(tag) = token else continue
+      for (name, value) in tag.attributes {
+        is_link = name is "src" | "poster" | "background"
+          or name == "href" and tag.name != "base"
+          or name == "data" and tag.name == "object"
+        if is_link { expected.push(value) }
+      }
+    }
+
+    links = scan(page).filter(mark => mark.kind is :link)
+    expect links.map(mark => page.bytes[mark.start..mark.end].utf8_lossy()) == expected
   }
 }
 
