@@ -25,6 +25,44 @@ const punctuation: List<(u8, Char)> = [
 // Decodes percent escapes once. As in a browser, a % that doesn't begin an escape is kept.
 pub fn unescape(written: [u8]) -> List<u8> { written.percent_decode_lenient() }
 
+// Whether `written` is `name` with any of its bytes escaped, in either case. A % has to be escaped.
+pub spec fn is_spelling(written: [u8], name: [u8]) -> Bool {
+  decreases name.size
+
+  byte = name.first() else return written.is_empty()
+  match written {
+    ['%', high, low, ..] =>
+      is_hex(high, byte / 16) and is_hex(low, byte % 16) and is_spelling(written[3..], name[1..])
+    [first, ..] => first == byte and first != '%' and is_spelling(written[1..], name[1..])
+    [] => false
+  }
+}
+
+spec fn is_hex(digit: u8, value: Int) -> Bool {
+  if value < 10 {
+    digit == 0x30 + value
+  } else {
+    digit == 0x41 + value - 10 or digit == 0x61 + value - 10
+  }
+}
+
+pub proof fn every_spelling_gives_the_name(written: [u8], name: [u8]) {
+  require is_spelling(written, name)
+  claim unescape(written) == name
+
+  spelling_decodes(written, name)
+}
+
+proof fn spelling_decodes(written: [u8], name: [u8]) {
+  require is_spelling(written, name)
+  decreases name.size
+  claim written.percent_decoded_leniently(false) == name
+
+  if not name.is_empty() {
+    spelling_decodes(written[if written[0] == '%' { 3 } else { 1 }..], name[1..])
+  }
+}
+
 // Returns the key of a path or a name that has no escapes left in it. Each name in a path may have
 // its own encoding.
 pub fn key(path: [u8]) -> Key {

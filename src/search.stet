@@ -9,6 +9,8 @@ const block_size = 32
 pub inline fn next(text: [u8], from: Size, is_wanted: fn(u8) -> Bool) -> Size {
   require from <= text.size
   claim from <= result <= text.size
+  claim result == text.size or is_wanted(text[result])
+  claim every passed in from..result { not is_wanted(text[passed]) }
 
   var at = from
   while at + block_size <= text.size {
