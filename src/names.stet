@@ -49,18 +49,6 @@ spec fn is_hex(digit: u8, value: Int) -> Bool {
 pub proof fn every_spelling_gives_the_name(written: [u8], name: [u8]) {
   require is_spelling(written, name)
   claim unescape(written) == name
-
-  spelling_decodes(written, name)
-}
-
-proof fn spelling_decodes(written: [u8], name: [u8]) {
-  require is_spelling(written, name)
-  decreases name.size
-  claim written.percent_decoded_leniently(false) == name
-
-  if not name.is_empty() {
-    spelling_decodes(written[if written[0] == '%' { 3 } else { 1 }..], name[1..])
-  }
 }
 
 // Returns the key of a path or a name that has no escapes left in it. Each name in a path may have
