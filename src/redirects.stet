@@ -35,8 +35,8 @@ fn parse_rule(text: [u8], line: Int, hosts: [Text]) -> Rule {
   // If tabs separate the fields, a name may have spaces in it.
   separator: u8 = if text.has('\t') { '\t' } else { ' ' }
   fields = text.split(separator).filter(field => not field.trim().is_empty())
-  has_status = fields.size == 3 and fields[2].trim().parse_digits(10) is some(300..=399)
-  if fields.size != 2 and not has_status { fail Problem.malformed }
+  has_status = fields.last() is some(last) and last.trim().parse_digits(10) is some(300..=399)
+  if fields.size != 2 + Int(has_status) { fail Problem.malformed }
 
   root = Target.inside(addresses.root())
   :inside(source) = addresses.resolve(fields[0], root, hosts) else fail Problem.outside

@@ -18,6 +18,7 @@ test "a bad line is refused by its number" {
   }
 
   expect parsed("http://other.example/ /a") fails BadLine { line: 1, problem: :outside }
+  expect parsed("/a /b\t301") fails BadLine { line: 1, problem: :malformed }
   expect parsed("/a#b /c") fails BadLine { line: 1, problem: :has_section }
   expect parsed("/a/* /c") fails BadLine { line: 1, problem: :has_wildcard }
 }
