@@ -16,3 +16,37 @@
 5. Every broken link is reported once, under its target, and no working link is.
 6. A page is listed as unreachable exactly when no links lead to it from home.
 7. The saved copy is never changed, and a check that couldn't read all of it never passes.
+
+## Other rules
+Pages and links:
+- A page is a file with an extension such as .html, .htm, .php or .asp, or a file with no extension
+  that begins with a tag. Other files can be linked to, but are never listed as unreachable.
+- Links are `href`, `src`, `srcset`, `background`, `poster`, an object's `data` and a meta refresh.
+  Forms, CSS and scripts aren't searched.
+- There are no links inside `script`, `style`, `title`, `textarea` or `xmp`, or in a tag that the end
+  of the file cuts off. Those inside `noframes`, `noscript` and `iframe` do count.
+- A page or the table may be in UTF-16 if it has a byte order mark. Lines are counted by LF.
+- A `file:` or `C:\` link is always broken.
+- A section is an `id` or an `<a name>`. `#` and `#top` always work, and a `#` on a file that isn't a
+  page is ignored. A link to a missing section still reaches its page.
+
+Names:
+- Files' own names may have escapes too. Two files whose names are spellings of one name are one
+  page, with the links and sections of both.
+- Each name in a path has one encoding. `%2F` and a backslash are slashes, and `//` in a path is `/`.
+- A link with a query goes to a file that was saved with it, such as `view.php?id=1`, and otherwise
+  to `view.php`. An address that matches nothing is tried again with a final slash.
+- A symbolic link to a file in the copy is a file of its own. One to a folder, or out of the copy, is
+  skipped with a warning, and makes the check incomplete.
+
+Redirects:
+- A redirect wins over a file at its address. One without a query matches any query, and drops it.
+- A link keeps its section through redirects, unless they give one, and then the last one counts.
+- Each line of the table is checked as a link to its old address, but doesn't make a page reachable.
+- A table that sends one address to two places is refused.
+
+The report:
+- The targets with the most links come first. Every link is listed, and up to eight hops of a chain.
+- There are up to three suggestions, from the closest names, ignoring case, folder and extension.
+  A name may be one typo away if it has three characters, and two if it has six.
+- With no home page, the broken links are still reported.

@@ -1,0 +1,3 @@
+# old       new         status
+/news.html  /ข่าว.html  301
+/contact    /contact
