@@ -1,20 +1,21 @@
 // Searches bytes a block at a time. One vector comparison turns a block into a mask, with a bit for
 // each byte, and the lowest bit that's set is the first match.
 import masks
+import cpu/simd512
 
-const block_size = 32
+const block_size = 64
 
 // Returns the position of the first wanted byte at or after `from`, or else the text's size. It's
 // inlined so that it uses the vectors of the `simd fn` that calls it.
 pub inline fn next(text: [u8], from: Size, is_wanted: fn(u8) -> Bool) -> Size {
   require from <= text.size
-  claim from <= result <= text.size
-  claim result == text.size or is_wanted(text[result])
-  claim every passed in from..result { not is_wanted(text[passed]) }
+  tested claim from <= result <= text.size
+  tested claim result == text.size or is_wanted(text[result])
+  tested claim every passed in from..result { not is_wanted(text[passed]) }
 
   var at = from
   while at + block_size <= text.size {
-    wanted = masks.bitmask_x32(lane => is_wanted(text[at + lane]))
+    wanted = masks.bitmask_x64(lane => is_wanted(text[at + lane]))
     if wanted != 0 { return at + wanted.trailing_zeros() }
     at += block_size
   }
@@ -25,9 +26,10 @@ pub inline fn next(text: [u8], from: Size, is_wanted: fn(u8) -> Bool) -> Size {
 }
 
 pub simd fn count_newlines(text: [u8]) -> Int {
+  simd512.enable()
   var count = 0, at: Size = 0
   while at + block_size <= text.size {
-    count += masks.bitmask_x32(lane => text[at + lane] == '\n').count_ones()
+    count += masks.bitmask_x64(lane => text[at + lane] == '\n').count_ones()
     at += block_size
   }
 

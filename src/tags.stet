@@ -1,6 +1,7 @@
 // Finds the attributes of a page that hold links or name sections. It splits the page as a browser
 // does, but leaps from one delimiter to the next by vector masks, and copies nothing.
 import ./search
+import ./skimming
 
 pub type Kind =
   | link        // one address
@@ -13,22 +14,54 @@ pub type Kind =
 pub data Mark { kind: Kind, start: Size, end: Size }
 
 // Returns the marks in the order that they appear in the page.
-pub simd fn scan(page: [u8]) -> List<Mark> {
+pub fn scan(page: [u8]) -> List<Mark> {
   var marks = List<Mark>(), at: Size = 0
+  while at < page.size { at = scan_next(page, at, edit marks) }
+  marks
+}
+
+// Adds the marks of the next tag that has any, and returns where to go on from. `from` has to be
+// between tags.
+pub simd fn scan_next(page: [u8], from: Size, edit marks: List<Mark>) -> Size {
+  earlier_marks = marks.size
+  var at = from
   loop {
-    open = search.next(page, at, byte => byte == '<')
-    if open + 2 >= page.size { return marks }
-    first = page[open + 1]
-    at = if first.is_letter() or first == '/' and page[open + 2].is_letter() {
-      read_tag(page, open + 1, edit marks)
-    } else if page[open..].starts_with("<!--") {
-      comment_end(page, open + 4)
-    } else if first is '!' | '?' | '/' {
-      search.next(page, open, byte => byte == '>')
-    } else {
-      open + 1
+    skimmed = skimming.skim(page, at)
+    at = skimmed.resume
+    while at <= skimmed.hint {
+      open = if page.get(at) == '<' { at } else { search.next(page, at, byte => byte == '<') }
+      if open + 2 >= page.size { return page.size }
+      at = read_markup(page, open, edit marks)
+      if marks.size > earlier_marks { return at }
     }
   }
+}
+
+// Reads whatever the "<" at `open` begins, and returns the position after it.
+inline fn read_markup(page: [u8], open: Size, edit marks: List<Mark>) -> Size {
+  first = page[open + 1]
+  if read_bare_link(page, open) is some(mark) {
+    marks.push(mark)
+    mark.end + 2
+  } else if first.is_letter() or first == '/' and page[open + 2].is_letter() {
+    read_tag(page, open + 1, edit marks)
+  } else if page[open..].starts_with("<!--") {
+    comment_end(page, open + 4)
+  } else if first is '!' | '?' | '/' {
+    search.next(page, open, byte => byte == '>')
+  } else {
+    open + 1
+  }
+}
+
+const link_opening = `<a href="`
+
+// A shortcut for the commonest tag that has a mark, which is <a href="...">.
+inline fn read_bare_link(page: [u8], open: Size) -> Mark? {
+  if not page[open..].starts_with(link_opening) { return none }
+  start = open + link_opening.size
+  end = search.next(page, start, byte => byte == '"')
+  if page.get(end + 1) == '>' { Mark { kind: :link, start, end } } else { none }
 }
 
 // Returns the position after the comment whose text begins at `start`. The dashes of its "<!--" can

@@ -5,6 +5,13 @@ import ./plain_scan
 fn found(page: Str) -> Text {
   marks = scan(page)
   expect marks == plain_scan.scan(page)
+
+  // Only whole blocks are skimmed, so also try the page at every place in a block.
+  for indent in 0..=64 {
+    padded = "{".".repeat(indent)}{page}{".".repeat(70)}"
+    expect scan(padded) == plain_scan.scan(padded)
+  }
+
   marks.map(mark => "{mark.kind.name}:{page.bytes[mark.start..mark.end].utf8_lossy()}").join(" ")
 }
 
@@ -21,6 +28,8 @@ test found {
   `<a href=a><a href="b" `                                   => "link:a"
   `<!-- <a href=no> -- > <a href=no> --><a href=a>`          => "link:a"
   `<!--><a href=a><!---><a href=b><!-- --!><a href=c>`       => "link:a link:b link:c"
+  `<p class="><b " title="<a href=no>"><b x = '><i ' y='<a href=no>'><p a=" b=" c="><b " id=a>` => "section:a"
+  `<p class="><a href=no>"><p class='"><a href=no>'><a src/><a id >` => "link: section:"
   `<!--!><a href=no>`                                        => ""
   `<a title="<!--" href=a><a href=b>-->`                     => "link:a link:b"
   `<!doctype html><?php <a href=no ?><a href=a>`             => "link:a"
