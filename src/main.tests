@@ -1,6 +1,8 @@
 // These tests run the real main on a simulated machine.
 import random
 import server/scenarios { CommandResult, main_host, run_command, start_command }
+import ./odd_sites
+import ./plain_report
 import ./site_model
 
 fn with_site(files: [(Str, [u8])], scene: fn()) {
@@ -86,6 +88,17 @@ test "the report on a random site matches the model's" (seed: u64) with scenario
     expect read_report(ran.stdout) == (model.broken(), model.unreachable())
     expect ran.exit_code
       == if model.broken().is_empty() and model.unreachable().is_empty() { 0 } else { 1 }
+  })
+}
+
+test "the report on an odd site is the plain version's" (seed: u64) with scenarios {
+  var rng = random.new(seed)
+  odd = odd_sites.generate(edit rng)
+  files = odd.saved.map((name, contents) => ("site/{name}", contents)) + [("table", odd.redirects)]
+  with_site(files.map(file => (file.0[..], file.1[..])), () => {
+    ran = run_command("site --redirects table --host moe.example --index index.html --index ก.html")
+    expect ran.stdout
+      == plain_report.check(odd.saved, odd.redirects, ["moe.example"], ["index.html", "ก.html"])
   })
 }
 

@@ -45,7 +45,7 @@ fn parse_bytes(contents: [u8]) -> Page {
 }
 
 // Decodes references such as &amp; and &#3585;. The rest of the value needn't be UTF-8.
-fn decode_references(value: [u8]) -> List<u8> {
+pub fn decode_references(value: [u8]) -> List<u8> {
   var out = List<u8>(), at = 0
   while value[at..].find('&') is some(offset) {
     out.extend(value[at..at + offset])
@@ -63,7 +63,7 @@ fn decode_references(value: [u8]) -> List<u8> {
 }
 
 // Reads a list such as "a.png 1x, b.png 2x". An address may have a comma inside it.
-fn image_addresses(srcset: [u8]) -> List<[u8]> {
+pub fn image_addresses(srcset: [u8]) -> List<[u8]> {
   var found = List<[u8]>(), at = srcset.skip(0, between_images)
   while at < srcset.size {
     address = srcset[at..].cut_in(spaces).0.trim_end_chars(",")
@@ -76,7 +76,7 @@ fn image_addresses(srcset: [u8]) -> List<[u8]> {
 }
 
 // Reads a value such as "5; url='a.html'". It has no address if the page only reloads itself.
-fn refresh_address(content: [u8]) -> [u8]? {
+pub fn refresh_address(content: [u8]) -> [u8]? {
   var address = content[content.skip(0, delay_bytes)..]
   if address is [';' | ',', ..] { address = address[1..].trim() }
   if address.cut('=') is (label, some(rest)) and label.trim().equals_no_case_ascii("url") {

@@ -1,0 +1,118 @@
+// The plain version of findings.stet, for plain_report.
+import graph
+import ./addresses { Address, Target }
+import ./names
+import ./plain_site { Landing, Site }
+import ./plain_surveys { Survey, Visit }
+
+pub type Fault =
+  | missing(Address)
+  | no_section(page: Size, section: List<u8>)
+  | redirect_loop
+  | local_file
+
+// Where a link is written: in the page that's `saved_as` this, or else in the redirect table.
+pub data Place { saved_as: Text?, line: Int }
+
+pub data Broken { target: Target, via: Size?, fault: Fault, places: List<Place> = [] }
+
+// A page's sections, by their keys.
+pub type Sections = Map<names.Key, List<u8>>
+
+// Has an entry for each file that's a page.
+pub type SectionsByPage = Map<Size, Sections>
+
+pub fn sections_by_page(surveys: [Survey]) -> SectionsByPage {
+  var by_page = SectionsByPage()
+  for survey in surveys {
+    edit sections = by_page.get_or_insert(survey.file, Sections())
+    for name in survey.sections { sections[names.key(name)] = name }
+  }
+
+  by_page
+}
+
+// Returns the broken links by target, those with the most links first. Each line of the redirect
+// table counts as a link to its old address, so a loop is found even if no page links to it.
+pub fn broken_links(site: Site, surveys: [Survey], sections: SectionsByPage) -> List<Broken> {
+  var groups = Groups {}
+  for survey in surveys {
+    for visit in survey.doubtful { groups.add_if_broken(visit, survey.saved_as, sections) }
+  }
+
+  for rule in site.rules {
+    target = Target.inside(rule.source)
+    visit = Visit {
+      line: rule.line,
+      target,
+      via: site.first_rule(target),
+      landing: site.follow(target),
+    }
+
+    groups.add_if_broken(visit, none, sections)
+  }
+
+  var entries = groups.by_target.into_list()
+  entries.sort_by(((key, broken)) => (-broken.places.size, key.request[..]))
+  entries.map(entry => entry.1)
+}
+
+data GroupKey { request: names.Key, section: names.Key?, via: Size? }
+type Groups { by_target: Map<GroupKey, Broken> = Map() }
+
+fn Groups.add_if_broken(edit self, visit: Visit, saved_as: Str?, sections: SectionsByPage) {
+  fault = fault_of(visit.landing, sections) else return
+
+  // If the page itself is at fault, the links to all of its sections belong together.
+  var target = visit.target
+  if edit target is :inside(address) and fault is not :no_section(_, _) { address.section = none }
+  key = group_key(target, visit.via)
+  edit broken = @by_target.get_or_insert(key, Broken { target, via: visit.via, fault })
+  broken.places.push(Place { saved_as, line: visit.line })
+}
+
+fn group_key(target: Target, via: Size?) -> GroupKey {
+  match target {
+    :inside(address) => {
+      GroupKey {
+        request: address.key(),
+        section: address.section.map(name => names.key(name)),
+        via,
+      }
+    }
+    :local_file(link) => GroupKey { request: names.key(link), section: none, via }
+    :outside => panic("a link to another site is never broken")
+  }
+}
+
+fn fault_of(landing: Landing, sections: SectionsByPage) -> Fault? {
+  match landing {
+    :missing(address) => :missing(address)
+    :redirect_loop => :redirect_loop
+    :local_file => :local_file
+    :outside | :file(_, none) => none
+
+    // Only pages have sections. In another file, such as a PDF, what follows the # is for its
+    // viewer.
+    :file(file, some(section)) => {
+      if has_section(try sections.get(file), section) { none } else { :no_section(file, section) }
+    }
+  }
+}
+
+// Every page has "#" and "#top". What follows ":~:" is text for the browser to highlight.
+fn has_section(sections: Sections, fragment: [u8]) -> Bool {
+  name = fragment.cut_bytes(":~:").0
+  name.is_empty() or name.equals_no_case_ascii("top") or sections.has(names.key(name))
+}
+
+// Returns the saved names of the pages that no links lead to from `home`.
+pub fn unreachable_pages(site: Site, surveys: [Survey], home: Size) -> List<Text> {
+  var leads_to = List.filled(site.files.size, List<u32>())
+  for survey in surveys {
+    leads_to[survey.file].append(survey.leads_to.map(file => u32(file)))
+  }
+
+  is_reached = graph.Graph.of_u32_lists(leads_to).reached([home])
+  surveys.filter_map(survey => if is_reached[survey.file] { none } else { some(survey.saved_as) })
+}

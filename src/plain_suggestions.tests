@@ -1,0 +1,104 @@
+// The plain version of suggestions.stet, for plain_report.
+import parallel
+import ./addresses { Address }
+import ./plain_findings { Broken, SectionsByPage }
+import ./names
+import ./pages
+import ./plain_site { Site }
+import ./plain_typos
+
+const max_suggestions = 3
+
+// Returns the suggestions for each broken target, best first.
+pub fn suggest(site: Site, sections: SectionsByPage, broken: [Broken]) -> List<List<Address>> {
+  page_index = index_files(site, file => sections.has(file))
+  other_index = index_files(site, file => not sections.has(file))
+  var section_indexes = Map<Size, Index>()
+  for group in broken {
+    :no_section(page, _) = group.fault else continue
+    if not section_indexes.has(page) { section_indexes[page] = index_sections(sections[page]) }
+  }
+
+  parallel.map(broken, group => match group.fault {
+    :missing(address) => {
+      index = if pages.kind_of(address.name()) is :other { other_index } else { page_index }
+      index.best(title(site, address), address.key()).map(file => site.files[file].address)
+    }
+    :no_section(page, section) => {
+      key = names.key(section)
+      section_indexes[page].best(key.lower_ascii(), key).map(number => {
+        Address { ..site.files[page].address, section: sections[page].value_at(number) }
+      })
+    }
+    :redirect_loop | :local_file => List<Address>()
+  })
+}
+
+// A file or a section, by its number. It's looked up by its title, and ranked by its whole key.
+data Candidate { number: Size, key: names.Key }
+type Index { titles: List<names.Key>, candidates: Map<names.Key, List<Candidate>> }
+
+fn Index.new(take candidates: Map<names.Key, List<Candidate>>) -> Index {
+  Index { titles: candidates.keys().sorted(), candidates }
+}
+
+fn index_files(site: Site, is_wanted: fn(Size) -> Bool) -> Index {
+  var candidates = Map<names.Key, List<Candidate>>()
+  for number, file in site.files {
+    // A link to a file that's redirected wouldn't reach it, and might be broken too.
+    if not is_wanted(number) or site.first_rule(:inside(file.address)) is not none { continue }
+    candidate = Candidate { number, key: file.address.key() }
+    candidates.get_or_insert(title(site, file.address), []).push(candidate)
+  }
+
+  Index(candidates)
+}
+
+fn index_sections(sections: plain_findings.Sections) -> Index {
+  var candidates = Map<names.Key, List<Candidate>>()
+  for number, key in sections.keys() {
+    candidates.get_or_insert(key.lower_ascii(), []).push(Candidate { number, key })
+  }
+
+  Index(candidates)
+}
+
+// A file's name in lower case, without its extension. An index page goes by its folder's name.
+fn title(site: Site, address: Address) -> names.Key {
+  name = names.key(address.name()).lower_ascii()
+  if name.is_empty() or site.index_keys.any(index_key => name.equals_no_case_ascii(index_key)) {
+    return names.key(address.folder().trim_end_chars("/").cut_last('/').1 else []).lower_ascii()
+  }
+
+  name.cut_last('.').0
+}
+
+fn Index.best(self, wanted_title: [u8], wanted_key: [u8]) -> List<Size> {
+  // A short name is a typo or two away from too many others.
+  limit = min(wanted_title.size / 3, 2)
+  var best = List<(Int, Size)>()
+  for found in plain_typos.closest(@titles, wanted_title, limit) {
+    for candidate in @candidates[@titles[found]] {
+      ranked = (difference(candidate.key, wanted_key), candidate.number)
+      best.insert(best.partition_point(other => other < ranked), ranked)
+      best.truncate(max_suggestions)
+    }
+  }
+
+  best.map(ranked => ranked.1)
+}
+
+// Counts the bytes that are left in both keys after taking off the start and the end that they
+// share.
+fn difference(first: [u8], second: [u8]) -> Int {
+  start = first.common_prefix(second).size
+  var first_end = first.size, second_end = second.size
+  while first_end > start
+      and second_end > start
+      and first[first_end - 1] == second[second_end - 1] {
+    first_end -= 1
+    second_end -= 1
+  }
+
+  first_end + second_end - 2 * start
+}
