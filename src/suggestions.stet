@@ -6,6 +6,7 @@ import ./findings { Broken, SectionsByPage }
 import ./names
 import ./pages
 import ./site { Site }
+import ./strings { Table }
 import ./typos
 
 const max_suggestions = 3
@@ -37,10 +38,12 @@ pub fn suggest(site: Site, sections: SectionsByPage, broken: [Broken]) -> List<L
 
 // A file or a section, by its number. It's looked up by its title, and ranked by its whole key.
 data Candidate { number: Size, key: names.Key }
-type Index { titles: List<names.Key>, candidates: Map<names.Key, List<Candidate>> }
+type Index { titles: typos.Dictionary, candidates: Map<names.Key, List<Candidate>> }
 
 fn Index.new(take candidates: Map<names.Key, List<Candidate>>) -> Index {
-  Index { titles: candidates.keys().sorted(), candidates }
+  var titles = Table()
+  for title, _ in candidates { _ = titles.add(title) }
+  Index { titles: typos.Dictionary(titles), candidates }
 }
 
 fn index_files(site: Site, is_wanted: fn(Size) -> Bool) -> Index {
@@ -78,8 +81,8 @@ fn Index.best(self, wanted_title: [u8], wanted_key: [u8]) -> List<Size> {
   // A short name is a typo or two away from too many others.
   limit = min(wanted_title.size / 3, 2)
   var best = List<(Int, Size)>()
-  for found in typos.closest(@titles, wanted_title, limit) {
-    for candidate in @candidates[@titles[found]] {
+  for found in @titles.closest(wanted_title, limit) {
+    for candidate in @candidates.value_at(found) {
       ranked = (difference(candidate.key, wanted_key), candidate.number)
       best.insert(best.partition_point(other => other < ranked), ranked)
       best.truncate(max_suggestions)

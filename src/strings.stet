@@ -1,0 +1,102 @@
+// Holds many short strings of bytes end to end, and knows each by its number.
+
+pub type Strings { bytes: List<u8> = [], bounds: List<Size> = [0] }
+
+pub fn Strings.new() -> Strings { Strings {} }
+
+pub fn Strings.count(self) -> Size { @bounds.size - 1 }
+
+pub inline fn Strings.at(self, number: Size) -> [u8] {
+  @bytes[@bounds[number]..@bounds[number + 1]]
+}
+
+pub inline fn Strings.push(edit self, string: [u8]) {
+  @bytes.extend(string)
+  @bounds.push(@bytes.size)
+}
+
+// Strings that all differ, so that each can be looked up.
+//
+// A slot is 0 if it's empty. Otherwise its low bits, which are enough to count the slots, are one
+// more than a string's number, and the rest come from that string's hash.
+pub type Table { pub readonly strings: Strings = Strings {}, slots: List<u32> = [0, 0, 0, 0] }
+
+pub fn Table.new() -> Table { Table {} }
+
+pub fn Table.count(self) -> Size { @strings.count() }
+
+pub inline fn Table.at(self, number: Size) -> [u8] { @strings.at(number) }
+
+pub fn Table.find(self, string: [u8]) -> u32? { @number_in(@slot_for(string, hash(string))) }
+
+// Returns the string's number, which is the next one if it's new.
+pub fn Table.add(edit self, string: [u8]) -> u32 {
+  @make_room(1)
+  @add_hashed(string, hash(string))
+}
+
+inline fn Table.add_hashed(edit self, string: [u8], hashed: u64) -> u32 {
+  slot = @slot_for(string, hashed)
+  if @number_in(slot) is some(known) { return known }
+  number = u32(@count())
+  @slots[slot] = @tag(hashed) | (number + 1)
+  @strings.push(string)
+  number
+}
+
+inline fn Table.make_room(edit self, more: Size) {
+  if 2 * (@count() + more) > @slots.size { @rehash(1 << (2 * (@count() + more)).bit_width()) }
+}
+
+fn Table.rehash(edit self, slot_count: Size) {
+  @slots = List.filled(slot_count, u32(0))
+  for number in 0..@count() {
+    hashed = hash(@at(number))
+    var slot = @first_slot(hashed)
+    while @slots[slot] != 0 { slot = @next_slot(slot) }
+    @slots[slot] = @tag(hashed) | u32(number + 1)
+  }
+}
+
+// Returns the slot that has the string, or else the empty one where it belongs.
+inline fn Table.slot_for(self, string: [u8], hashed: u64) -> u32 {
+  var slot = @likely_slot(@first_slot(hashed), hashed)
+  while @number_in(slot) is some(number) and @at(number) != string {
+    slot = @likely_slot(@next_slot(slot), hashed)
+  }
+
+  slot
+}
+
+// Returns the next slot that's empty or has this hash's tag.
+inline fn Table.likely_slot(self, from: u32, hashed: u64) -> u32 {
+  var slot = from
+  while (@slots[slot] != 0) & (@slots[slot] & ~@mask() != @tag(hashed)) { slot = @next_slot(slot) }
+  slot
+}
+
+inline fn Table.mask(self) -> u32 { u32(@slots.size - 1) }
+
+inline fn Table.first_slot(self, hashed: u64) -> u32 { u32.wrap(hashed) & @mask() }
+
+inline fn Table.next_slot(self, slot: u32) -> u32 { (slot +% 1) & @mask() }
+
+inline fn Table.tag(self, hashed: u64) -> u32 { u32(hashed >> 32) & ~@mask() }
+
+inline fn Table.number_in(self, slot: u32) -> u32? { u32.of(Int(@slots[slot] & @mask()) - 1) }
+
+fn hash(string: [u8]) -> u64 {
+  var state = u64(string.size), at = 0
+  if string.size < 8 { return mix(string.load_le64_padded(), state) }
+  while at + 16 < string.size {
+    state = mix(string.load_le64(at), string.load_le64(at + 8) ^ state)
+    at += 16
+  }
+
+  mix(string.load_le64(max(string.size - 16, 0)), string.load_le64(string.size - 8) ^ state)
+}
+
+pub inline fn mix(first: u64, second: u64) -> u64 {
+  (left, right) = (first ^ 0x9e37_79b9_7f4a_7c15, second ^ 0xd1b5_4a32_d192_ed03)
+  (left *% right) ^ left.mul_high(right)
+}
