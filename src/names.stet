@@ -89,7 +89,7 @@ fn to_windows_874(char: Char) -> u8? {
   punctuation.first_where(pair => pair.1 == char)?.0
 }
 
-fn from_windows_874(byte: u8) -> Char? {
+pub fn from_windows_874(byte: u8) -> Char? {
   if byte < 0x80 { return Char(byte) }
   if is_thai(byte) { return Char.of(u32(byte) + thai_offset) }
   punctuation.first_where(pair => pair.0 == byte)?.1

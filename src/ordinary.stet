@@ -1,0 +1,169 @@
+// Nearly every path is *ordinary*: it has only Thai and everyday ASCII, in one encoding, and no
+// name that's empty or begins with a dot. Its key then says all there is to know about it, so this
+// module goes between the two by vectors, and leaves the other paths to names.stet and
+// addresses.stet.
+import masks
+import cpu/filters
+import cpu/simd512
+import ./names
+
+const block_size = 64
+
+// A block's last byte may begin an escape or a Thai character, which have two more.
+const margin = block_size + 2
+
+// The space that a path is decoded in. It's kept from path to path, so that nothing is allocated.
+pub type Decoder { unescaped: List<u8> = [], recoded: List<u8> = [], key_size: Size = 0 }
+
+pub type Encoding = utf8 | tis_620
+
+pub fn Decoder.new() -> Decoder { Decoder {} }
+
+// The key of the last path, if that was ordinary.
+pub inline fn Decoder.key(self) -> [u8] { @recoded[..@key_size] }
+
+// Decodes "/" and then `text[..size]`, and returns their encoding if they're an ordinary path. It's
+// quicker if the text goes on for another block.
+pub inline fn Decoder.decode(edit self, text: [u8], size: Size) -> Encoding? {
+  if @recoded.size <= size + margin {
+    @unescaped.grow_to(2 * (size + margin), 0)
+    @recoded.grow_to(2 * (size + margin), 0)
+  }
+
+  end = if size + margin <= text.size {
+    unescape(text, size, edit @unescaped)
+  } else {
+    @recoded[..size].copy_from(text[..size])
+    unescape(@recoded, size, edit @unescaped)
+  }
+
+  (key_size, encoding) = try recode(@unescaped, end, edit @recoded)
+  @key_size = key_size
+  encoding
+}
+
+// Writes "/" and the unescaped text, and returns their size.
+simd fn unescape(text: [u8], size: Size, edit out: [u8]) -> Size {
+  simd512.enable()
+  out[0] = '/'
+  var end: Size = 1, spilled: u64 = 0
+  for at in 0..size by block_size {
+    block = text[at..at + margin]
+    escapes = first_bits(size - at - 2) & masks.bitmask_x64(k => {
+      (block[k] == '%') & is_hex(block[k + 1]) & is_hex(block[k + 2])
+    })
+
+    var row = [u8(0); block_size]
+    for k in 0..block_size {
+      escaped = (hex_value(block[k + 1]) <<% 4) | hex_value(block[k + 2])
+      row[k] = if (escapes >> k) & 1 != 0 { escaped } else { block[k] }
+    }
+
+    kept = first_bits(size - at) & ~next_two(escapes, edit spilled)
+    end = filters.append_selected_u8(row, kept, edit out, end)
+  }
+
+  end
+}
+
+// Writes the key of `path[..size]` if that's ordinary, and returns the key's size.
+simd fn recode(path: [u8], size: Size, edit out: [u8]) -> (Size, Encoding)? {
+  simd512.enable()
+  var end: Size = 0, spilled: u64 = 0, unusual: u64 = 0, in_tis_620: u64 = 0
+  for at in 0..size by block_size {
+    block = path[at..at + margin]
+    in_utf8 = first_bits(size - at - 2) & masks.bitmask_x64(k => {
+      (block[k] == 0xe0) & (block[k + 1] | 1 == 0xb9) & (block[k + 2] & 0xc0 == 0x80)
+    })
+
+    var row = [u8(0); block_size]
+    for k in 0..block_size {
+      code = block[k + 2] +% (if block[k + 1] == 0xb9 { u8(0x60) } else { 0x20 })
+      row[k] = if (in_utf8 >> k) & 1 != 0 { code } else { block[k] }
+    }
+
+    kept = first_bits(size - at) & ~next_two(in_utf8, edit spilled)
+    thai = masks.bitmask_x64(k => is_thai(row[k]))
+    in_tis_620 |= kept & thai & ~in_utf8
+    unusual |= kept & ~thai & ~masks.bitmask_x64(k => is_everyday_ascii(block[k]))
+    unusual |= first_bits(size - at - 1) & masks.bitmask_x64(k => {
+      (block[k] == '/') & (block[k + 1] | 1 == '/')  // The second is a slash or a dot.
+    })
+
+    end = filters.append_selected_u8(row, kept, edit out, end)
+  }
+
+  if unusual != 0 { return none }
+  if in_tis_620 == 0 { return (end, :utf8) }
+  if end < size or may_have_accent(path, size) { none } else { (end, :tis_620) }
+}
+
+// The bytes of the é in café are Thai letters in TIS-620, and only the Latin letter beside them
+// says otherwise.
+inline fn may_have_accent(path: [u8], size: Size) -> Bool {
+  var beside: u64 = 0
+  for at in 0..size by block_size {
+    block = path[at..at + margin]
+    beside |= first_bits(size - at - 1) & masks.bitmask_x64(k => {
+      (max(block[k], block[k + 1]) >= 0x80) & ((min(block[k], block[k + 1]) | 0x20) -% 'a' < 26)
+    })
+  }
+
+  beside != 0
+    and path[..size].split('/').any(name => not name.is_ascii() and name.utf8() is not none)
+}
+
+inline fn first_bits(count: Int) -> u64 {
+  if count >= 64 { ~u64(0) } else { (u64(1) << max(count, 0)) - 1 }
+}
+
+// Returns the two bits after each of `firsts`. Those that pass the end of a block spill into the
+// next.
+inline fn next_two(firsts: u64, edit spilled: u64) -> u64 {
+  (firsts <<% 1) | (firsts <<% 2) | replace(edit spilled, (firsts >> 62) | (firsts >> 63))
+}
+
+inline fn is_hex(byte: u8) -> Bool { (byte -% '0' < 10) | ((byte | 0x20) -% 'a' < 6) }
+
+inline fn hex_value(digit: u8) -> u8 {
+  (digit & 15) +% (if digit > '9' { u8(9) } else { 0 })
+}
+
+inline fn is_thai(byte: u8) -> Bool {
+  (byte -% 0xa1 <= 0xda - 0xa1) | (byte -% 0xdf <= 0xfb - 0xdf)
+}
+
+// Leaves out what means something in a link, or has to be escaped in the report.
+inline fn is_everyday_ascii(byte: u8) -> Bool {
+  (byte -% ' ' <= '~' - ' ')
+    & (byte != '#')
+    & (byte != '%')
+    & (byte != '&')
+    & (byte != ':')
+    & (byte != '?')
+    & (byte != '\\')
+}
+
+// Each byte's character in UTF-8, with its size in the top byte.
+const spellings = List.filled_by(256, byte => {
+  spelled = "{names.from_windows_874(u8(byte)) else '?'}"
+  u32(spelled.bytes.load_le64_padded()) | (u32(spelled.size) << 24)
+})
+
+// Adds the UTF-8 spelling of an ordinary key.
+pub fn add_spelling(edit out: List<u8>, key: [u8]) {
+  var end = out.size
+  out.grow_by(3 * key.size + 1, 0)
+  for byte in key {
+    out.store_le32(end, spellings[byte])
+    end += spellings[byte] >> 24
+  }
+
+  out.truncate(end)
+}
+
+pub fn spelling(key: [u8]) -> List<u8> {
+  var out = List<u8>()
+  add_spelling(edit out, key)
+  out
+}
