@@ -2,7 +2,7 @@
 import graph
 import ./addresses { Address, Target }
 import ./names
-import ./site { Landing, Site }
+import ./site { Arrival, Site }
 import ./surveys { Survey, Visit }
 
 pub type Fault =
@@ -85,7 +85,7 @@ fn group_key(target: Target, via: Size?) -> GroupKey {
   }
 }
 
-fn fault_of(landing: Landing, sections: SectionsByPage) -> Fault? {
+fn fault_of(landing: Arrival, sections: SectionsByPage) -> Fault? {
   match landing {
     :missing(address) => :missing(address)
     :redirect_loop => :redirect_loop
@@ -108,7 +108,7 @@ fn has_section(sections: Sections, fragment: [u8]) -> Bool {
 
 // Returns the saved names of the pages that no links lead to from `home`.
 pub fn unreachable_pages(site: Site, surveys: [Survey], home: Size) -> List<Text> {
-  var leads_to = List.filled(site.files.size, List<u32>())
+  var leads_to = List.filled(site.file_count, List<u32>())
   for survey in surveys {
     leads_to[survey.file].append(survey.leads_to.map(file => u32(file)))
   }

@@ -1,3 +1,4 @@
+import ./file_names { Run }
 import ./redirects
 
 // The first page is home. Returns a line for each broken target, and the unreachable pages.
@@ -5,7 +6,7 @@ fn findings_of(saved: [(Str, Str)], redirect_table: Str = "") -> (List<Text>, Li
   rules = redirects.parse(redirect_table, [])
   var saved_names: List<Text> = saved.map(page => "{page.0}")
   saved_names.push("form.pdf")
-  served = Site(saved_names, rules, [], [])
+  served = Site([Run([], saved_names.map(name => name.bytes))], rules, [], [])
   surveyed =
     List.filled_by(saved.size, file => surveys.survey(served, file, saved[file].0, saved[file].1))
   broken = broken_links(served, surveyed, sections_by_page(surveyed))

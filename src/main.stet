@@ -63,8 +63,8 @@ fn check_site(options: Options) -> Verdict {
   }
 
   var skipped = List<Text>()
-  saved_names = saved_copy.list_files(options.folder.path(), edit skipped)
-  served = Site(saved_names, rules, options.hosts, index_names)
+  runs = saved_copy.list_files(options.folder.path(), edit skipped)
+  served = Site(runs, rules, options.hosts, index_names)
   surveyed = saved_copy.survey_pages(options.folder.path(), served, edit skipped)
   for message in skipped { warn("skipped {message}") }
 

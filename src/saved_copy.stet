@@ -2,48 +2,94 @@
 import cores
 import file_details
 import io
-import ./names
+import system
+import unix { FileInfo }
+import ./file_names { Run }
 import ./pages
-import ./site { Site }
+import ./site { Page, Site }
 import ./surveys { Survey }
 
-// Returns the paths of the copy's files, sorted. Adds a message to `skipped` for each part that it
-// can't look at.
-pub fn list_files(folder: Path, edit skipped: List<Text>) -> List<Text> {
-  var files = List<Text>(), level = io.list_names(folder)
+// Returns the copy's files, sorted by path. Adds a message to `skipped` for each part that it can't
+// look at.
+pub fn list_files(top: Path, edit skipped: List<Text>) -> List<Run> {
+  listing = list_folder(top, "")
+  var runs = listing.runs, level = listing.others
   while not level.is_empty() {
-    entries = cores.map(level, name => look_up(folder, name) catch e { Entry.failed("{e}") })
-    var below = List<Text>()
-    for index, entry in entries {
-      match entry {
-        :file => files.push(level[index])
-        :folder(contents) => for name in contents { below.push("{level[index]}/{name}") }
-        :not_served => {}
+    entries = cores.map(level, name => look_up(top, name) catch e { Entry.failed("{e}") })
+    level.clear()
+    for entry in take entries {
+      match take entry {
+        :listed(below) => {
+          runs.append(below.runs)
+          level.append(below.others)
+        }
         :failed(message) => skipped.push(message)
       }
     }
-
-    level = below
   }
 
-  files.sort()
-  files
+  runs.sort_by(((first_path, _)) => first_path[..])
+  var sorted = List<Run>()
+  for (_, run) in take runs { sorted.push(run) }
+  sorted
 }
 
-type Entry = file | folder(List<Text>) | not_served | failed(Text)
+// Each run of files comes with its first path, and no other path sorts between two of its own.
+// `others` are the paths that still have to be looked up, such as folders and symbolic links.
+data Listing { runs: List<(Text, Run)> = [], others: List<Text> = [] }
+type Entry = listed(Listing) | failed(Text)
 
 // io.walk isn't used, since it gives up on a whole folder if it can't look up one of its entries.
-fn look_up(folder: Path, name: Str) -> Entry {
-  path = path_of(folder, name)
+fn look_up(top: Path, name: Str) -> Entry {
+  path = path_of(top, name)
   kind = io.stat(path)?.kind
-  if kind == :file { return :file }
-  if kind != :folder { return :not_served }
+  if kind == :file {
+    return :listed(Listing { runs: [(name, Run([], [system.raw_name_bytes(name)]))] })
+  }
+
+  if kind != :folder { return :listed(Listing {}) }
   if file_details.metadata(path, follow: false)?.kind == :link {
     return :failed("\"{name}\": a symbolic link to a folder isn't followed")
   }
 
-  :folder(io.list_names(path))
+  :listed(list_folder(path, "{name}/"))
 }
+
+// Most systems say which of a folder's entries are files, so that those needn't be looked up.
+fn list_folder(path: Path, prefix: Str) -> Listing {
+  var entries = entries_with_kinds(path)
+    else return Listing { others: io.list_names(path).map(name => "{prefix}{name}") }
+
+  others = entries.filter(entry => entry.kind is not :file).map(entry => "{prefix}{entry.text()}")
+  for edit entry in entries {
+    if entry.kind is :folder { entry.name.push('/') }
+  }
+
+  if entries.all(entry => sorts_as_its_text(entry.name)) {
+    entries.sort_by(entry => entry.name[..])
+  } else {
+    entries.sort_by(entry => entry.text())
+  }
+
+  var runs = List<(Text, Run)>()
+  for files in entries.split_where(entry => entry.kind is not :file) {
+    first = files.first() else continue
+    run = Run(system.raw_name_bytes(prefix), files.map(file => file.name[..]))
+    runs.push(("{prefix}{first.text()}", run))
+  }
+
+  Listing { runs, others: others.sorted() }
+}
+
+// If this fails, listing the folder in the usual way will say why.
+fn entries_with_kinds(path: Path) -> List<unix.Entry>? {
+  folder = io.Folder.open_to_read(path) catch _ { return none }
+  :ok(entries) = FileInfo.read_folder(folder.handle) else return none
+  if entries.any(entry => entry.kind is :unknown) { none } else { entries }
+}
+
+// A name's text has a code point that begins with 0xf4 in place of each byte that isn't UTF-8.
+fn sorts_as_its_text(name: [u8]) -> Bool { name.utf8() is not none and not name.has(0xf4) }
 
 fn path_of(folder: Path, name: Str) -> Path {
   folder.inside(name) else panic("a listed name is inside its folder")
@@ -53,14 +99,7 @@ type Reading = page(Survey) | not_a_page | failed(Text)
 
 // Surveys the pages on all cores. Adds a message to `skipped` for each one that can't be read.
 pub fn survey_pages(folder: Path, site: Site, edit skipped: List<Text>) -> List<Survey> {
-  var saved = List<(Size, Text)>()
-  for number, file in site.files {
-    for name in file.saved_as {
-      if kind_of(name) is not :other { saved.push((number, name)) }
-    }
-  }
-
-  readings = cores.map(saved, ((file, name)) => read_page(folder, site, file, name))
+  readings = cores.map(site.pages, page => read_page(folder, site, page))
   var found = List<Survey>()
   for reading in take readings {
     match take reading {
@@ -73,12 +112,9 @@ pub fn survey_pages(folder: Path, site: Site, edit skipped: List<Text>) -> List<
   found
 }
 
-fn read_page(folder: Path, site: Site, file: Size, name: Str) -> Reading {
+fn read_page(folder: Path, site: Site, page: Page) -> Reading {
+  name = system.decode_file_name(site.saved_as(page))
   contents = io.read(path_of(folder, name)) catch e { return :failed("{e}") }
-  if kind_of(name) is :unknown and not pages.begins_with_tag(contents) { return :not_a_page }
-  :page(surveys.survey(site, file, name, contents))
-}
-
-fn kind_of(saved_name: Str) -> pages.Kind {
-  pages.kind_of(names.unescape(saved_name.cut_last('/').1 else saved_name))
+  if page.kind is :unknown and not pages.begins_with_tag(contents) { return :not_a_page }
+  :page(surveys.survey(site, page.file, name, contents))
 }

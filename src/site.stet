@@ -1,107 +1,184 @@
 // Answers a request as the site's server would, from its files' names and its redirect table.
+import parallel
 import system
 import ./addresses { Address, Target }
 import ./chains
+import ./file_names { Run }
 import ./names
+import ./ordinary
+import ./pages
 import ./redirects { Rule }
+import ./strings { Table }
 
-// A file has several `saved_as` names if the copy has it under several spellings.
-pub data File { address: Address, saved_as: List<Text> }
+// A file on the disk that may be a page. The copy may have one `file` under several spellings.
+pub data Page { file: u32, spelling: u32, kind: pages.Kind }
 
+// `keys` has every request that leads somewhere, and `routes` says where. The files' own come
+// first, so a file has its key's number. Those after `exact_count` only match once a slash is
+// added.
 pub type Site {
-  pub readonly files: List<File>,
+  pub readonly keys: Table = Table(),
+  pub readonly routes: List<Route> = [],
+  pub readonly file_count: Size = 0,
+  exact_count: Size = 0,
+  unusual: Map<Size, List<Text>> = Map(),  // a file's paths, unless it has just the ordinary one
+  pub readonly pages: List<Page> = [],
   pub readonly rules: List<Rule>,
   pub readonly hosts: List<Text>,
   pub readonly index_keys: List<names.Key>,
-  file_by_key: Map<names.Key, Size>,
-  rule_by_key: Map<names.Key, Size>,
   pub readonly next_rule: List<Size?> = [],
-  last_rule: List<Size?> = [],
-  section_rule: List<Size?> = [],  // the last rule of each chain that gives a #section
+  landings: List<Landing> = [],
 }
 
-type Route = redirect(Size) | file(Size) | nothing
+// What happens to a request first.
+pub type Route = redirect(u32) | file(u32) | nothing | outside | local_file
 
-// Where a visitor ends up, after any redirects.
+// Where a visitor ends up, after any redirects. `giver` is the last of those to give a #section.
 pub type Landing =
-  | file(file: Size, section: List<u8>?)
-  | missing(Address)
+  | file(file: u32, giver: u32?)
+  | missing(last_rule: u32?)
   | redirect_loop
   | outside
   | local_file
 
-// `saved_names` are the files' paths in the copy. A folder is served by the first of `index_names`
-// that it has.
+// A folder is served by the first of `index_names` that it has.
 pub fn Site.new(
-  saved_names: [Text],
+  take runs: List<Run>,
   take rules: List<Rule>,
   take hosts: List<Text>,
   index_names: [Text],
 ) -> Site {
-  files = group_spellings(saved_names)
-  index_keys = index_names.map(name => names.key(names.unescape(name)))
-  file_by_key = index_files(files, index_keys)
-  var rule_by_key = Map<names.Key, Size>()
-  for number, rule in rules {
-    if rule.is_followed { rule_by_key[rule.source.key()] = number }
+  var site = Site {
+    rules,
+    hosts,
+    index_keys: index_names.map(name => names.key(names.unescape(name))),
   }
 
-  unlinked = Site { files, rules, hosts, index_keys, file_by_key, rule_by_key }
-
-  next_rule = unlinked.rules.map(rule => unlinked.first_rule(rule.target))
-  has_section = unlinked.rules.map(rule => rule.target is :inside(to) and to.section is not none)
-  last_rule = chains.last_rules(next_rule)
-  section_rule = chains.last_marked(next_rule, has_section)
-  Site { ..unlinked, next_rule, last_rule, section_rule }
+  site.add_files(runs)
+  site.add_literal_names()
+  site.add_folders()
+  site.add_rules()
+  site.add_slashless_folders()
+  site.follow_chains()
+  site
 }
 
-// A tool that saves a site may escape its files' names, and puts a page's query after a ? in them.
-fn address_of(saved_name: Str) -> Address {
-  raw = system.raw_name_bytes("/{saved_name}")
-  name_start = raw.cut_last('/').0.size
-  (name, query) = raw[name_start..].cut('?')
-  Address {
-    path: names.unescape(raw[..name_start + name.size]),
-    query: names.unescape(query else []),
-  }
-}
-
-fn group_spellings(saved_names: [Text]) -> List<File> {
-  var files = Map<names.Key, File>()
-  for name in saved_names {
-    address = address_of(name)
-    files.get_or_insert(address.key(), File { address, saved_as: [] }).saved_as.push(name)
-  }
-
-  files.values()
-}
-
-fn index_files(files: [File], index_keys: [names.Key]) -> Map<names.Key, Size> {
-  var by_key = Map<names.Key, Size>()
-  for number, file in files { by_key[file.address.key()] = number }
-
-  // The server may really have a % in a name, which a link then writes as %25.
-  for number, file in files {
-    for name in file.saved_as {
-      if name.has('%') {
-        _ = by_key.position_or_insert(names.key(system.raw_name_bytes("/{name}")), number)
+fn Site.add_files(edit self, take runs: List<Run>) {
+  @keys.make_room(runs.sum(run => run.kinds.size) + @rules.size)
+  for run in take runs {
+    for index, file in @keys.add_each(run.keys) {
+      var spelling: u32 = 0
+      if file == @routes.size {
+        @routes.push(:file(file))
+        if run.unusual.get(index) is some(path) { @unusual[file] = [path] }
+      } else {
+        usual = ordinary.spelling(@keys.at(file)[1..]).into_text_lossy()
+        edit paths = @unusual.get_or_insert(file, [usual])
+        spelling = u32(paths.size)
+        paths.push(run.unusual.get(index) else usual)
       }
+
+      kind = run.kinds[index]
+      if kind is not :other { @pages.push(Page { file, spelling, kind }) }
     }
   }
 
-  for index_key in index_keys {
-    for number, file in files {
-      if names.key(file.address.name()) != index_key { continue }
-      folder = Address { path: file.address.folder(), query: file.address.query }
-      _ = by_key.position_or_insert(folder.key(), number)
+  @file_count = @keys.count()
+  if @pages.any(page => page.spelling > 0) { @pages.sort_by_int(page => page.file) }
+}
+
+// The server may really have a % in a name, which a link then writes as %25.
+fn Site.add_literal_names(edit self) {
+  for file in @unusual.keys().sorted() {
+    for path in @unusual[file].filter(path => path.has('%')) {
+      @add_route(names.key(system.raw_name_bytes("/{path}")), :file(u32(file)))
     }
   }
+}
 
-  by_key
+fn Site.add_folders(edit self) {
+  ranks = parallel.filled_by(@file_count, file => @index_rank(file))
+  var index_pages = List<(u32, u32)>()
+  for file, rank in ranks {
+    if rank is some(found) { index_pages.push((found, u32(file))) }
+  }
+
+  for (_, file) in index_pages.sorted() {
+    address = @address(file)
+    @add_route(Address { path: address.folder(), query: address.query }.key(), :file(file))
+  }
+}
+
+// Returns which of the index names the file has.
+fn Site.index_rank(self, file: Size) -> u32? {
+  rank = if @is_ordinary(file) {
+    name = @keys.at(file).cut_last('/').1 else []
+    @index_keys.find_where(key => key == name)
+  } else {
+    @index_keys.find(names.key(@address(file).name()))
+  }
+
+  u32(try rank)
+}
+
+// A redirect comes before a file.
+fn Site.add_rules(edit self) {
+  for number, key in parallel.map(@rules, rule => rule.source.key()) {
+    if not @rules[number].is_followed { continue }
+    @add_route(key, :nothing)
+    @routes[@keys.add(key)] = :redirect(u32(number))
+  }
+}
+
+fn Site.add_slashless_folders(edit self) {
+  @exact_count = @keys.count()
+  for number in 0..@exact_count {
+    if @keys.at(number).strip_suffix("/") is some(folder) and not folder.ends_with("/") {
+      @add_route(copy folder, @routes[number])
+    }
+  }
+}
+
+// A key keeps the first route that it's given.
+fn Site.add_route(edit self, key: [u8], route: Route) {
+  if @keys.add(key) == @routes.size { @routes.push(route) }
+}
+
+fn Site.follow_chains(edit self) {
+  onward = parallel.map(@rules, rule => @route(rule.target))
+  @next_rule = onward.map(route => if route is :redirect(rule) { some(Size(rule)) } else { none })
+  has_section = @rules.map(rule => rule.target is :inside(to) and to.section is not none)
+  givers = chains.last_marked(@next_rule, has_section)
+  last_rules = chains.last_rules(@next_rule)
+  @landings = List.filled_by(@rules.size, rule => {
+    last = last_rules[rule] else return Landing.redirect_loop
+    match onward[last] {
+      :file(file) => :file(file, givers[rule].map(giver => u32(giver)))
+      :nothing => :missing(u32(last))
+      :outside => :outside
+      :local_file => :local_file
+      :redirect(_) => panic("a chain's last redirect leads to no other")
+    }
+  })
+}
+
+// Whether the file's key stands for its address and its only path.
+pub fn Site.is_ordinary(self, file: Size) -> Bool { @unusual.is_empty() or not @unusual.has(file) }
+
+pub fn Site.address(self, file: Size) -> Address {
+  paths = @unusual.get(file) else return Address { path: ordinary.spelling(@keys.at(file)) }
+  file_names.address_of(paths[0])
+}
+
+// Returns the page's path in the copy, as the system's bytes.
+pub fn Site.saved_as(self, page: Page) -> List<u8> {
+  paths = @unusual.get(page.file) else return ordinary.spelling(@keys.at(page.file)[1..])
+  system.raw_name_bytes(paths[page.spelling])
 }
 
 // An address that matches nothing may be a folder's, without its final slash.
-fn Site.route(self, address: Address) -> Route {
+pub fn Site.route(self, target: Target) -> Route {
+  :inside(address) = target else return if target is :outside { :outside } else { :local_file }
   exact = @exact_route(address)
   if exact is not :nothing or address.path.ends_with("/") { return exact }
   @exact_route(Address { path: concat([address.path, "/"]), query: address.query })
@@ -109,42 +186,51 @@ fn Site.route(self, address: Address) -> Route {
 
 // A redirect comes before a file, and a match with the query before one without it.
 fn Site.exact_route(self, address: Address) -> Route {
-  request = address.key()
-  has_query = not address.query.is_empty()
-  if @rule_by_key.get(request) is some(rule) { return :redirect(rule) }
-  if has_query and @rule_by_key.get(names.key(address.path)) is some(rule) {
-    return :redirect(rule)
-  }
-
-  if @file_by_key.get(request) is some(file) { return :file(file) }
-  if has_query and @file_by_key.get(names.key(address.path)) is some(file) { return :file(file) }
-  :nothing
+  with_query = @route_of(address.key())
+  if address.query.is_empty() or with_query is :redirect(_) { return with_query }
+  without_query = @route_of(names.key(address.path))
+  if without_query is :redirect(_) or with_query is :nothing { without_query } else { with_query }
 }
+
+fn Site.route_of(self, key: [u8]) -> Route {
+  if @keys.find(key) is some(number) and number < @exact_count { @routes[number] } else { :nothing }
+}
+
+pub inline fn Site.landing(self, route: Route) -> Landing {
+  match route {
+    :file(file) => :file(file, none)
+    :redirect(rule) => @landings[rule]
+    :nothing => :missing(none)
+    :outside => :outside
+    :local_file => :local_file
+  }
+}
+
+// The landing, with the addresses that its numbers stand for.
+pub type Arrival =
+  | file(file: Size, section: List<u8>?)
+  | missing(Address)
+  | redirect_loop
+  | outside
+  | local_file
 
 pub fn Site.first_rule(self, target: Target) -> Size? {
-  if target is :inside(address) and @route(address) is :redirect(rule) { rule } else { none }
-}
-
-pub fn Site.follow(self, target: Target) -> Landing {
-  match target {
-    :outside => :outside
-    :local_file(_) => :local_file
-    :inside(address) => match @route(address) {
-      :nothing => :missing(address)
-      :file(file) => :file(file, address.section)
-      :redirect(rule) => @follow_redirect(rule, address.section)
-    }
-  }
+  if @route(target) is :redirect(rule) { Size(rule) } else { none }
 }
 
 // As in a browser, the link's section is kept unless a redirect gives another.
-fn Site.follow_redirect(self, rule: Size, section: List<u8>?) -> Landing {
-  last = @last_rule[rule] else return :redirect_loop
-  landing = @follow(@rules[last].target)
-  :file(file, _) = landing else return landing
-  if @section_rule[rule] is some(giver) and @rules[giver].target is :inside(given) {
-    return :file(file, given.section)
+pub fn Site.follow(self, target: Target) -> Arrival {
+  match @landing(@route(target)) {
+    :file(file, giver) => :file(file, @sent_to(giver, target).section)
+    :missing(last_rule) => :missing(@sent_to(last_rule, target))
+    :redirect_loop => :redirect_loop
+    :outside => :outside
+    :local_file => :local_file
   }
+}
 
-  :file(file, section)
+fn Site.sent_to(self, rule: u32?, target: Target) -> Address {
+  :inside(address) =
+    (rule.map(number => @rules[number].target) else target) else panic("it's in the site")
+  address
 }

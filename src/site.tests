@@ -3,11 +3,21 @@ const saved: List<Text> = [
   "view.php?id=1", "50%25.pdf",
 ]
 
+fn Site.paths_of(self, file: Size) -> Text {
+  @unusual.get(file)?.join(" ")
+    else @saved_as(Page { file: u32(file), spelling: 0, kind: :page }).utf8_lossy()
+}
+
 fn visit(link: Str, redirect_table: Str = "") -> Text {
-  site = Site(saved, redirects.parse(redirect_table, []), [], ["index.html", "index.htm"])
+  site = Site(
+    [Run([], saved.map(name => name.bytes))],
+    redirects.parse(redirect_table, []),
+    [],
+    ["index.html", "index.htm"],
+  )
   match site.follow(addresses.resolve(link, :inside(addresses.root()), [])) {
-    :file(file, none) => site.files[file].saved_as.join(" ")
-    :file(file, some(section)) => "{site.files[file].saved_as[0]}#{section.utf8_lossy()}"
+    :file(file, none) => site.paths_of(file)
+    :file(file, some(section)) => "{site.paths_of(file)}#{section.utf8_lossy()}"
     :missing(address) => "no {address.display()}"
     :redirect_loop => "loop"
     :outside => "outside"

@@ -35,6 +35,23 @@ pub fn Table.add(edit self, string: [u8]) -> u32 {
   @add_hashed(string, hash(string))
 }
 
+// Adds each of the strings. That's quicker than one at a time, since their slots are fetched
+// together.
+pub fn Table.add_each(edit self, added: Strings) -> List<u32> {
+  @make_room(added.count())
+  hashes = @prefetch_slots(added)
+  List.filled_by(hashes.size, index => @add_hashed(added.at(index), hashes[index]))
+}
+
+// Returns the strings' hashes.
+fn Table.prefetch_slots(self, wanted: Strings) -> List<u64> {
+  List.filled_by(wanted.count(), index => {
+    hashed = hash(wanted.at(index))
+    @slots.prefetch(@first_slot(hashed))
+    hashed
+  })
+}
+
 inline fn Table.add_hashed(edit self, string: [u8], hashed: u64) -> u32 {
   slot = @slot_for(string, hashed)
   if @number_in(slot) is some(known) { return known }
@@ -44,7 +61,7 @@ inline fn Table.add_hashed(edit self, string: [u8], hashed: u64) -> u32 {
   number
 }
 
-inline fn Table.make_room(edit self, more: Size) {
+pub inline fn Table.make_room(edit self, more: Size) {
   if 2 * (@count() + more) > @slots.size { @rehash(1 << (2 * (@count() + more)).bit_width()) }
 }
 

@@ -24,12 +24,12 @@ pub fn suggest(site: Site, sections: SectionsByPage, broken: [Broken]) -> List<L
   parallel.map(broken, group => match group.fault {
     :missing(address) => {
       index = if pages.kind_of(address.name()) is :other { other_index } else { page_index }
-      index.best(title(site, address), address.key()).map(file => site.files[file].address)
+      index.best(title(site, address), address.key()).map(file => site.address(file))
     }
     :no_section(page, section) => {
       key = names.key(section)
       section_indexes[page].best(key.lower_ascii(), key).map(number => {
-        Address { ..site.files[page].address, section: sections[page].value_at(number) }
+        Address { ..site.address(page), section: sections[page].value_at(number) }
       })
     }
     :redirect_loop | :local_file => List<Address>()
@@ -48,11 +48,13 @@ fn Index.new(take candidates: Map<names.Key, List<Candidate>>) -> Index {
 
 fn index_files(site: Site, is_wanted: fn(Size) -> Bool) -> Index {
   var candidates = Map<names.Key, List<Candidate>>()
-  for number, file in site.files {
+  for number in 0..site.file_count {
+    address = site.address(number)
+
     // A link to a file that's redirected wouldn't reach it, and might be broken too.
-    if not is_wanted(number) or site.first_rule(:inside(file.address)) is not none { continue }
-    candidate = Candidate { number, key: file.address.key() }
-    candidates.get_or_insert(title(site, file.address), []).push(candidate)
+    if not is_wanted(number) or site.first_rule(:inside(address)) is not none { continue }
+    candidate = Candidate { number, key: address.key() }
+    candidates.get_or_insert(title(site, address), []).push(candidate)
   }
 
   Index(candidates)

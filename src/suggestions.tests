@@ -1,3 +1,4 @@
+import ./file_names { Run }
 import ./redirects
 import ./surveys
 
@@ -7,7 +8,7 @@ const saved = "index.html ข่าว.html news/index.html news.gif C#.html loo
 // Every page has the sections "budget" and "สรุป", and the link.
 fn suggested(link: Str) -> Text {
   rules = redirects.parse("/looped.html /looped.html\n/moved /old/ข่าว.html", [])
-  served = Site(saved.words().map(name => "{name}"), rules, [], ["index.html"])
+  served = Site([Run([], saved.bytes.words().list())], rules, [], ["index.html"])
   var surveyed = List<surveys.Survey>()
   for number, name in saved.words().list() {
     if not name.ends_with(".html") { continue }

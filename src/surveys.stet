@@ -3,10 +3,10 @@
 import ./addresses { Target }
 import ./names
 import ./pages
-import ./site { Landing, Site }
+import ./site { Arrival, Site }
 
 // A link that has been followed. `via` is the first redirect that it met.
-pub data Visit { line: Int, target: Target, via: Size?, landing: Landing }
+pub data Visit { line: Int, target: Target, via: Size?, landing: Arrival }
 
 pub data Survey {
   file: Size,
@@ -20,7 +20,7 @@ pub data Survey {
 
 pub fn survey(site: Site, file: Size, saved_as: Str, contents: [u8]) -> Survey {
   page = pages.parse(contents)
-  own = Target.inside(site.files[file].address)
+  own = Target.inside(site.address(file))
   base = addresses.resolve(page.base else [], own, site.hosts)
   var found = Survey { file, saved_as, link_count: page.links.size }
 

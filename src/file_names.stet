@@ -1,0 +1,49 @@
+// Turns the paths of the copy's files into keys, a run of them at a time.
+import system
+import ./addresses { Address }
+import ./names
+import ./ordinary { Decoder }
+import ./pages
+import ./strings { Strings }
+
+// A path is only kept if it's `unusual`, since the others are the ordinary spellings of their keys.
+pub type Run {
+  pub readonly keys: Strings = Strings(),
+  pub readonly kinds: List<pages.Kind> = [],
+  pub readonly unusual: Map<Size, Text> = Map(),
+}
+
+// `folder` is empty or ends in a slash.
+pub fn Run.new(folder: [u8], saved_names: [[u8]]) -> Run {
+  var run = Run {}, decoder = Decoder(), path = copy folder
+  for name in saved_names {
+    path.truncate(folder.size)
+    path.extend(name)
+    if not path.has('%') and decoder.decode(path, path.size) == :utf8 {
+      run.keys.push(decoder.key())
+      run.kinds.push(pages.kind_of(decoder.key().cut_last('/').1 else []))
+    } else {
+      saved_as = system.decode_file_name(path)
+      run.unusual[run.keys.count()] = saved_as
+      run.keys.push(address_of(saved_as).key())
+      run.kinds.push(kind_of(saved_as))
+    }
+  }
+
+  run
+}
+
+// A tool that saves a site may escape its files' names, and puts a page's query after a ? in them.
+pub fn address_of(saved_as: Str) -> Address {
+  raw = system.raw_name_bytes("/{saved_as}")
+  name_start = raw.cut_last('/').0.size
+  (name, query) = raw[name_start..].cut('?')
+  Address {
+    path: names.unescape(raw[..name_start + name.size]),
+    query: names.unescape(query else []),
+  }
+}
+
+pub fn kind_of(saved_as: Str) -> pages.Kind {
+  pages.kind_of(names.unescape(saved_as.cut_last('/').1 else saved_as))
+}
