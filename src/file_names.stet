@@ -13,18 +13,33 @@ pub type Run {
   pub readonly unusual: Map<Size, Text> = Map(),
 }
 
+// The decoder reads these as it would in a link, so a path's key wouldn't show them.
+const link_signs = ascii_set("%#")
+
 // `folder` is empty or ends in a slash.
 pub fn Run.new(folder: [u8], saved_names: [[u8]]) -> Run {
-  var run = Run {}, decoder = Decoder(), path = copy folder
+  var run = Run {}, decoder = Decoder(), paths = List<u8>()
   for name in saved_names {
-    path.truncate(folder.size)
-    path.extend(name)
-    if not path.has('%') and decoder.decode(path, path.size) == :utf8 {
-      run.keys.push(decoder.key())
-      run.kinds.push(pages.kind_of(decoder.key().cut_last('/').1 else []))
+    paths.extend(folder)
+    paths.extend(name)
+  }
+
+  var at = 0
+  for name in saved_names {
+    _ = decoder.add(paths[at..], folder.size + name.size)
+    at += folder.size + name.size
+  }
+
+  decoder.finish()
+  has_signs = paths.find_in(link_signs) is not none
+  for number, name in saved_names {
+    if decoder.encoding(number) == :utf8
+        and not (has_signs and concat([folder, name]).find_in(link_signs) is not none) {
+      run.keys.push(decoder.key(number))
+      run.kinds.push(pages.kind_of(name))
     } else {
-      saved_as = system.decode_file_name(path)
-      run.unusual[run.keys.count()] = saved_as
+      saved_as = system.decode_file_name(concat([folder, name]))
+      run.unusual[number] = saved_as
       run.keys.push(address_of(saved_as).key())
       run.kinds.push(kind_of(saved_as))
     }

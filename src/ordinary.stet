@@ -12,43 +12,74 @@ const block_size = 64
 // A block's last byte may begin an escape or a Thai character, which have two more.
 const margin = block_size + 2
 
-// The space that a path is decoded in. It's kept from path to path, so that nothing is allocated.
-pub type Decoder { unescaped: List<u8> = [], recoded: List<u8> = [], key_size: Size = 0 }
+// Decodes many paths at once: `add` each, and then `finish`. Reading a path's bytes straight after
+// they were written would stall the processor.
+pub type Decoder {
+  unescaped: List<u8> = [],
+  recoded: List<u8> = [],
+  // where each path is in `unescaped`, and where its key begins in `recoded`
+  bounds: List<Size> = [0],
+  keys: List<(Size, Encoding?)> = [],
+}
 
 pub type Encoding = utf8 | tis_620
 
 pub fn Decoder.new() -> Decoder { Decoder {} }
 
-// The key of the last path, if that was ordinary.
-pub inline fn Decoder.key(self) -> [u8] { @recoded[..@key_size] }
+pub fn Decoder.clear(edit self) { @bounds.truncate(1) }
 
-// Decodes "/" and then `text[..size]`, and returns their encoding if they're an ordinary path. It's
-// quicker if the text goes on for another block.
-pub inline fn Decoder.decode(edit self, text: [u8], size: Size) -> Encoding? {
-  if @recoded.size <= size + margin {
-    @unescaped.grow_to(2 * (size + margin), 0)
-    @recoded.grow_to(2 * (size + margin), 0)
+// Adds the path that's "/" and then `text[..size]`, up to any #, and returns how many of those
+// bytes it took. It's quicker if the text goes on for another block.
+pub inline fn Decoder.add(edit self, text: [u8], size: Size) -> Size {
+  start = @bounds[@bounds.size - 1]
+  if @recoded.size <= start + size + margin {
+    @unescaped.grow_to(2 * (start + size + margin), 0)
+    @recoded.grow_to(2 * (start + size + margin), 0)
   }
 
-  end = if size + margin <= text.size {
-    unescape(text, size, edit @unescaped)
+  (taken, added) = if size + margin <= text.size {
+    unescape(text, size, edit @unescaped[start..])
   } else {
     @recoded[..size].copy_from(text[..size])
-    unescape(@recoded, size, edit @unescaped)
+    unescape(@recoded, size, edit @unescaped[start..])
   }
 
-  (key_size, encoding) = try recode(@unescaped, end, edit @recoded)
-  @key_size = key_size
-  encoding
+  @bounds.push(start + added)
+  taken
 }
 
-// Writes "/" and the unescaped text, and returns their size.
-simd fn unescape(text: [u8], size: Size, edit out: [u8]) -> Size {
+pub simd fn Decoder.finish(edit self) {
+  simd512.enable()
+  @keys.clear()
+  for path in 1..@bounds.size {
+    start = @bounds[path - 1]
+    @keys.push(recode(@unescaped[start..], @bounds[path] - start, edit @recoded[start..]))
+  }
+}
+
+// Returns none if the path with this number isn't ordinary.
+pub inline fn Decoder.encoding(self, path: Size) -> Encoding? { @keys[path].1 }
+
+pub inline fn Decoder.key(self, path: Size) -> [u8] { @recoded[@bounds[path]..][..@keys[path].0] }
+
+// Returns the key of a path that has no escapes left, if it's ordinary.
+pub fn key_of(path: [u8]) -> List<u8>? {
+  var decoder = Decoder()
+  taken = decoder.add(path[1..], path.size - 1)
+  decoder.finish()
+  if path.has('%') or taken < path.size - 1 or decoder.encoding(0) is none { return none }
+  decoder.key(0)
+}
+
+// Writes "/" and the text before any #, unescaped. Returns how many bytes it read and wrote.
+simd fn unescape(text: [u8], limit: Size, edit out: [u8]) -> (Size, Size) {
   simd512.enable()
   out[0] = '/'
-  var end: Size = 1, spilled: u64 = 0
-  for at in 0..size by block_size {
+  var size = limit, at: Size = 0, end: Size = 1, spilled: u64 = 0
+  while at < size {
     block = text[at..at + margin]
+    section_signs = first_bits(size - at) & masks.bitmask_x64(k => block[k] == '#')
+    if section_signs != 0 { size = at + section_signs.trailing_zeros() }
     escapes = first_bits(size - at - 2) & masks.bitmask_x64(k => {
       (block[k] == '%') & is_hex(block[k + 1]) & is_hex(block[k + 2])
     })
@@ -61,14 +92,14 @@ simd fn unescape(text: [u8], size: Size, edit out: [u8]) -> Size {
 
     kept = first_bits(size - at) & ~next_two(escapes, edit spilled)
     end = filters.append_selected_u8(row, kept, edit out, end)
+    at += block_size
   }
 
-  end
+  (size, end)
 }
 
 // Writes the key of `path[..size]` if that's ordinary, and returns the key's size.
-simd fn recode(path: [u8], size: Size, edit out: [u8]) -> (Size, Encoding)? {
-  simd512.enable()
+inline fn recode(path: [u8], size: Size, edit out: [u8]) -> (Size, Encoding?) {
   var end: Size = 0, spilled: u64 = 0, unusual: u64 = 0, in_tis_620: u64 = 0
   for at in 0..size by block_size {
     block = path[at..at + margin]
@@ -93,9 +124,9 @@ simd fn recode(path: [u8], size: Size, edit out: [u8]) -> (Size, Encoding)? {
     end = filters.append_selected_u8(row, kept, edit out, end)
   }
 
-  if unusual != 0 { return none }
+  if unusual != 0 { return (0, none) }
   if in_tis_620 == 0 { return (end, :utf8) }
-  if end < size or may_have_accent(path, size) { none } else { (end, :tis_620) }
+  if end < size or may_have_accent(path, size) { (0, none) } else { (end, :tis_620) }
 }
 
 // The bytes of the é in café are Thai letters in TIS-620, and only the Latin letter beside them

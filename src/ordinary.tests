@@ -5,16 +5,22 @@ import ./names
 // Also checks that an ordinary path's key stands for it, whatever follows it in the text.
 fn encoding_of(written: [u8]) -> Encoding? {
   var decoder = Decoder()
-  encoding = decoder.decode(written, written.size)
-  path = concat(["/", names.unescape(written)])
-  for following in ["41", "%B8%81", "%81", ".", "a"] {
-    // Leaves bytes behind.
-    _ = decoder.decode(concat([written, following.repeat(70)]), written.size + 6)
-    expect decoder.decode(concat([written, following.repeat(70)]), written.size) == encoding
+  followers = ["", "41", "%B8%81", "%81", "#", ".", "a"]
+  taken = written.find_or_end('#')
+  for following in followers {
+    expect decoder.add(concat([written, following.repeat(70)]), written.size) == taken
+  }
+
+  decoder.finish()
+  encoding = decoder.encoding(0)
+  path = concat(["/", names.unescape(written[..taken])])
+  for number in 0..followers.size {
+    expect decoder.encoding(number) == encoding
     if encoding is none { continue }
-    expect decoder.key() == names.key(path)
-    expect spelling(decoder.key()) == Address { path }.display().bytes
-    expect (spelling(decoder.key()) == path) == (encoding == :utf8)
+    key = decoder.key(number)
+    expect key == names.key(path) and key_of(path) == key
+    expect spelling(key) == Address { path }.display().bytes
+    expect (spelling(key) == path) == (encoding == :utf8)
   }
 
   encoding

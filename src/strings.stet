@@ -15,6 +15,16 @@ pub inline fn Strings.push(edit self, string: [u8]) {
   @bounds.push(@bytes.size)
 }
 
+pub inline fn Strings.push_joined(edit self, start: [u8], rest: [u8]) {
+  @bytes.extend(start)
+  @push(rest)
+}
+
+pub fn Strings.clear(edit self) {
+  @bytes.clear()
+  @bounds.truncate(1)
+}
+
 // Strings that all differ, so that each can be looked up.
 //
 // A slot is 0 if it's empty. Otherwise its low bits, which are enough to count the slots, are one
