@@ -1,0 +1,15 @@
+import graph
+
+type File = u32 where it < 8
+
+test "the same files are reached, in whatever order the pages come" (
+  pages: List<(File, File, File)>,
+) {
+  var reach = Reach(8, 0), leads_to = List.filled(8, List<u32>())
+  for (page, one, other) in pages {
+    reach.add_links(page, [one, other])
+    leads_to[page].extend([one, other])
+  }
+
+  expect reach.is_reached == graph.Graph.of_u32_lists(leads_to).reached([0])
+}
