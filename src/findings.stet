@@ -1,118 +1,208 @@
-// Puts the pages' surveys together, to find the broken links and the unreachable pages.
-import graph
+// Puts the surveys together as they come, to find the broken links and the unreachable pages.
 import ./addresses { Address, Target }
 import ./names
-import ./site { Arrival, Site }
-import ./surveys { Survey, Visit }
+import ./ordinary
+import ./reach { Reach }
+import ./sections { Sections }
+import ./site { Site }
+import ./strings { Table }
+import ./surveys { Aim, Survey, Visit }
 
-pub type Fault =
-  | missing(Address)
-  | no_section(page: Size, section: List<u8>)
-  | redirect_loop
-  | local_file
+// A target, as the first link to it is written. `order` is that link's place among all those in
+// doubt. An `unknown` aim has the target's own number.
+pub data Broken { aim: Aim, section: u32?, order: Int, link_count: Size = 0 }
 
-// Where a link is written: in the page that's `saved_as` this, or else in the redirect table.
-pub data Place { saved_as: Text?, line: Int }
+// Where a broken link is written: in one of the site's pages, or else in the redirect table.
+pub data Place { target: u32, page: u32?, line: Int }
 
-pub data Broken { target: Target, via: Size?, fault: Fault, places: List<Place> = [] }
+data Link { aim: Aim, section: u32?, order: Int, page: u32?, line: Int }
 
-// A page's sections, by their keys.
-pub type Sections = Map<names.Key, List<u8>>
+// A link that works if `file` has the section `wanted`.
+data Waiting { file: u32, wanted: u32, link: Link }
 
-// Has an entry for each file that's a page.
-pub type SectionsByPage = Map<Size, Sections>
-
-pub fn sections_by_page(surveys: [Survey]) -> SectionsByPage {
-  var by_page = SectionsByPage()
-  for survey in surveys {
-    edit sections = by_page.get_or_insert(survey.file, Sections())
-    for name in survey.sections { sections[names.key(name)] = name }
-  }
-
-  by_page
+pub type Findings {
+  targets: Table = Table(),  // a key for each of `broken`, from `target_key`
+  pub readonly broken: List<Broken> = [],
+  pub readonly places: List<Place> = [],
+  pub readonly sections: Sections = Sections(),
+  pub readonly is_page: List<Bool>,  // for each file
+  pub readonly pages: List<u32> = [],
+  pub readonly link_count: Int = 0,
+  pub readonly outside_count: Int = 0,
+  reach: Reach,
+  waiting: List<Waiting> = [],
+  left_waiting: Size = 0,  // how many there were after they were last checked
+  doubt_count: Int = 0,
 }
 
-// Returns the broken links by target, those with the most links first. Each line of the redirect
-// table counts as a link to its old address, so a loop is found even if no page links to it.
-pub fn broken_links(site: Site, surveys: [Survey], sections: SectionsByPage) -> List<Broken> {
-  var groups = Groups {}
-  for survey in surveys {
-    for visit in survey.doubtful { groups.add_if_broken(visit, survey.saved_as, sections) }
+pub fn Findings.new(site: Site, home: u32?) -> Findings {
+  Findings { is_page: List.filled(site.file_count, false), reach: Reach(site.file_count, home) }
+}
+
+// The surveys have to come in the order of the site's pages.
+pub fn Findings.add(edit self, site: Site, take survey: Survey) {
+  @link_count += survey.link_count
+  @outside_count += survey.outside_count
+  renumbered = List.filled_by(
+    survey.section_names.count(),
+    name => @sections.number(survey.section_names.at(name)),
+  )
+  for edit name in survey.defined { name = renumbered[name] }
+
+  var leads_to_start = 0, defined_start = 0
+  for surveyed in survey.pages {
+    file = site.pages[surveyed.page].file
+    @pages.push(surveyed.page)
+    @is_page[file] = true
+    @reach.add_links(file, survey.leads_to[leads_to_start..surveyed.leads_to_end])
+    @sections.define(file, survey.defined[defined_start..surveyed.defined_end])
+    (leads_to_start, defined_start) = (surveyed.leads_to_end, surveyed.defined_end)
   }
 
-  for rule in site.rules {
-    target = Target.inside(rule.source)
-    visit = Visit {
+  unknown_targets = @targets.add_each(survey.unknown_keys)
+  for doubt in take survey.doubts {
+    section = doubt.section.map(name => renumbered[name])
+    link = Link {
+      aim: take doubt.aim,
+      section,
+      order: @doubt_count,
+      page: doubt.page,
+      line: doubt.line,
+    }
+
+    @doubt_count += 1
+    if link.aim is :unknown(key) {
+      target = unknown_targets[key]
+      @add_place(target, Link { ..link, aim: :unknown(target), section: none })
+    } else {
+      @add_link(site, link)
+    }
+  }
+
+  // Waiting until there are a quarter more keeps all the checks to a few for each link.
+  if @waiting.size > @left_waiting + @left_waiting / 4 and @pages.last() is some(latest) {
+    @check_sections(site, before: site.pages[latest].file)
+  }
+}
+
+// Each line of the redirect table counts as a link to its old address, so a loop is found even if
+// no page links to it.
+pub fn Findings.finish(edit self, site: Site) {
+  for number, rule in site.rules {
+    route = site.rule_routes[number]
+    if site.landing(route) is :file(_, none) | :outside { continue }
+    aim = Aim.unusual(Box.of(Visit { target: :inside(rule.source), route }))
+    @add_link(site, Link {
+      aim,
+      section: none,
+      order: @doubt_count + number,
+      page: none,
       line: rule.line,
-      target,
-      via: site.first_rule(target),
-      landing: site.follow(target),
+    })
+  }
+
+  @check_sections(site, before: site.file_count)
+  @waiting.shrink_to_fit()
+}
+
+fn Findings.add_link(edit self, site: Site, take link: Link) {
+  if site.landing(link.aim.route(site)) is :file(file, giver) {
+    // As in a browser, the link's section is kept unless a redirect gives another.
+    wanted =
+      giver.map(rule => @sections.number(site.sent_to(rule).section else [])) else link.section
+    @waiting.push(Waiting {
+      file,
+      wanted: wanted else panic("a doubt about a file has a section"),
+      link,
+    })
+  } else {
+    // The page itself is at fault, so the links to all of its sections belong together.
+    @add_broken(site, Link { ..link, section: none })
+  }
+}
+
+// Checks the links to the files before this one, all of whose pages have been added. Only pages
+// have sections. In another file, such as a PDF, what follows the # is for its viewer.
+fn Findings.check_sections(edit self, site: Site, before: Size) {
+  var waiting = @waiting.take()
+  waiting.retain(next => {
+    if next.file >= before { return true }
+    if @is_page[next.file] and not @sections.has(next.file, next.wanted) {
+      @add_broken(site, next.link)
     }
 
-    groups.add_if_broken(visit, none, sections)
+    false
+  })
+
+  @left_waiting = waiting.size
+  @waiting = waiting
+}
+
+fn Findings.add_broken(edit self, site: Site, link: Link) {
+  @add_place(@targets.add(@target_key(site, link)), link)
+}
+
+inline fn Findings.add_place(edit self, target: u32, link: Link) {
+  @broken.grow_to(target + 1, Broken { aim: :unknown(0), section: none, order: 0 })
+  edit broken = @broken[target]
+  if broken.link_count == 0 {
+    broken = Broken { aim: link.aim, section: link.section, order: link.order }
   }
 
-  var entries = groups.by_target.into_list()
-  entries.sort_by(((key, broken)) => (-broken.places.size, key.request[..]))
-  entries.map(entry => entry.1)
+  broken.link_count += 1
+  @places.push(Place { target, page: link.page, line: link.line })
 }
 
-data GroupKey { request: names.Key, section: names.Key?, via: Size? }
-type Groups { by_target: Map<GroupKey, Broken> = Map() }
-
-fn Groups.add_if_broken(edit self, visit: Visit, saved_as: Str?, sections: SectionsByPage) {
-  fault = fault_of(visit.landing, sections) else return
-
-  // If the page itself is at fault, the links to all of its sections belong together.
-  var target = visit.target
-  if edit target is :inside(address) and fault is not :no_section(_, _) { address.section = none }
-  key = group_key(target, visit.via)
-  edit broken = @by_target.get_or_insert(key, Broken { target, via: visit.via, fault })
-  broken.places.push(Place { saved_as, line: visit.line })
-}
-
-fn group_key(target: Target, via: Size?) -> GroupKey {
-  match target {
-    :inside(address) => {
-      GroupKey {
-        request: address.key(),
-        section: address.section.map(name => names.key(name)),
-        via,
-      }
-    }
-    :local_file(link) => GroupKey { request: names.key(link), section: none, via }
-    :outside => panic("a link to another site is never broken")
-  }
-}
-
-fn fault_of(landing: Arrival, sections: SectionsByPage) -> Fault? {
-  match landing {
-    :missing(address) => :missing(address)
-    :redirect_loop => :redirect_loop
-    :local_file => :local_file
-    :outside | :file(_, none) => none
-
-    // Only pages have sections. In another file, such as a PDF, what follows the # is for its
-    // viewer.
-    :file(file, some(section)) => {
-      if has_section(try sections.get(file), section) { none } else { :no_section(file, section) }
+// Links belong together if they have the same request, section and first redirect. Most have only a
+// request, whose key begins with a slash, and that's then the whole key.
+fn Findings.target_key(self, site: Site, link: Link) -> List<u8> {
+  request = match link.aim {
+    :known(key) => copy site.keys.at(key)
+    :unknown(target) => copy @targets.at(target)
+    :unusual(visit) => match visit.target {
+      :inside(address) => address.key()
+      :local_file(written) => names.key(written)
+      :outside => panic("a link to another site is never broken")
     }
   }
+
+  via = if link.aim.route(site) is :redirect(rule) { rule + 1 } else { 0 }
+  section = link.section.map(name => @sections.key(name) + 1) else 0
+  if via == 0 and section == 0 and request.starts_with("/") { return request }
+  concat(["#", via.le_bytes(), section.le_bytes(), request])
 }
 
-// Every page has "#" and "#top". What follows ":~:" is text for the browser to highlight.
-fn has_section(sections: Sections, fragment: [u8]) -> Bool {
-  name = fragment.cut_bytes(":~:").0
-  name.is_empty() or name.equals_no_case_ascii("top") or sections.has(names.key(name))
+// Returns the key of the request that a broken target makes.
+pub inline fn Findings.request(self, target: Size) -> [u8] {
+  key = @targets.at(target)
+  if key[0] == '/' { key } else { key[9..] }
 }
 
-// Returns the saved names of the pages that no links lead to from `home`.
-pub fn unreachable_pages(site: Site, surveys: [Survey], home: Size) -> List<Text> {
-  var leads_to = List.filled(site.file_count, List<u32>())
-  for survey in surveys {
-    leads_to[survey.file].append(survey.leads_to.map(file => u32(file)))
+pub fn Findings.target(self, target: Size) -> Target {
+  broken = @broken[target]
+  var written = if broken.aim is :unusual(visit) {
+    copy visit.target
+  } else {
+    :inside(Address { path: ordinary.spelling(@request(target)) })
   }
 
-  is_reached = graph.Graph.of_u32_lists(leads_to).reached([home])
-  surveys.filter_map(survey => if is_reached[survey.file] { none } else { some(survey.saved_as) })
+  if edit written is :inside(address) {
+    address.section = broken.section.map(name => copy @sections.spelling(name))
+  }
+
+  written
+}
+
+// Returns the numbers of the broken targets, those with the most links first.
+pub fn Findings.ranked_targets(self) -> List<u32> {
+  var ranked = List.filled_by(@broken.size, target => u32(target))
+  ranked.sort_by_int(target => @broken[target].order)
+  ranked.sort_by(target => @request(target))
+  ranked.sort_by_int(target => -@broken[target].link_count)
+  ranked
+}
+
+// Returns the pages that no links lead to from home.
+pub fn Findings.unreachable_pages(self, site: Site) -> List<u32> {
+  @pages.filter(page => not @reach.is_reached[site.pages[page].file])
 }

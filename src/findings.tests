@@ -1,22 +1,29 @@
 import ./file_names { Run }
 import ./redirects
+import ./surveys { Surveyor }
 
 // The first page is home. Returns a line for each broken target, and the unreachable pages.
 fn findings_of(saved: [(Str, Str)], redirect_table: Str = "") -> (List<Text>, List<Text>) {
-  rules = redirects.parse(redirect_table, [])
-  var saved_names: List<Text> = saved.map(page => "{page.0}")
-  saved_names.push("form.pdf")
-  served = Site([Run([], saved_names.map(name => name.bytes))], rules, [], [])
-  surveyed =
-    List.filled_by(saved.size, file => surveys.survey(served, file, saved[file].0, saved[file].1))
-  broken = broken_links(served, surveyed, sections_by_page(surveyed))
-  (broken.map(group => summary(group)), unreachable_pages(served, surveyed, 0))
-}
+  saved_names = saved.map(page => page.0.bytes) + ["form.pdf".bytes]
+  served = Site([Run([], saved_names)], redirects.parse(redirect_table, []), [], [])
+  var found = Findings(served, 0)
+  for page, (_, contents) in saved {
+    var surveyor = Surveyor(served)
+    surveyor.add_page(served, u32(page), copy contents.bytes)
+    found.add(served, surveyor.finish())
+  }
 
-fn summary(broken: Broken) -> Text {
-  target = if broken.target is :inside(address) { address.display() } else { "local" }
-  places = broken.places.map(place => "{place.saved_as else "table"}:{place.line}")
-  "{target} {places.join(" ")}"
+  found.finish(served)
+  broken = found.ranked_targets().map(target => {
+    name = if found.target(target) is :inside(address) { address.display() } else { "local" }
+    places = found.places.filter(place => place.target == target).map(place => {
+      "{place.page.map(page => saved[page].0) else "table"}:{place.line}"
+    })
+
+    "{name} {places.join(" ")}"
+  })
+
+  (broken, found.unreachable_pages(served).map(page => "{saved[page].0}"))
 }
 
 test "broken links are grouped by target, however it's spelled" {

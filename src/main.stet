@@ -1,13 +1,13 @@
 // linkcheck SITE [--redirects FILE] [--host NAME]... [--home ADDRESS] [--index NAME]...
 import cli
+import cores
 import io
 import system
 import ./addresses
 import ./redirects { Rule }
-import ./report
+import ./report { Report }
 import ./saved_copy
 import ./site { Site }
-import ./surveys { Survey }
 
 // Finds the broken links and the unreachable pages in a saved copy of a website.
 data Options {
@@ -65,17 +65,18 @@ fn check_site(options: Options) -> Verdict {
   var skipped = List<Text>()
   runs = saved_copy.list_files(options.folder.path(), edit skipped)
   served = Site(runs, rules, options.hosts, index_names)
-  surveyed = saved_copy.survey_pages(options.folder.path(), served, edit skipped)
+  home = find_home(served, options.home)
+  found = saved_copy.check_pages(options.folder.path(), served, home, edit skipped)
   for message in skipped { warn("skipped {message}") }
 
-  home = find_home(served, surveyed, options.home)
-  written = report.write(served, surveyed, home, options.redirects?.text() else "")
-  io.with_stdout(add => add(written.text))
-  if home is none {
+  has_home = home is some(file) and found.is_page[file]
+  written = Report(served, found, has_home, options.redirects?.text() else "")
+  print(written)
+  if not has_home {
     fail CannotCheck { message: "no page is at {options.home}, so name the home page with --home" }
   }
 
-  verdict_for(is_complete: skipped.is_empty(), is_clean: written.is_clean)
+  verdict_for(is_complete: skipped.is_empty(), is_clean: written.is_clean())
 }
 
 table verdict_for(is_complete: Bool, is_clean: Bool) -> Verdict {
@@ -91,11 +92,26 @@ fn read_rules(file: cli.File, hosts: [Text]) -> List<Rule> {
   }
 }
 
-fn find_home(served: Site, surveyed: [Survey], address: Str) -> Size? {
+fn find_home(served: Site, address: Str) -> u32? {
   target =
     addresses.resolve(system.raw_name_bytes(address), :inside(addresses.root()), served.hosts)
-  :file(home, _) = served.follow(target) else return none
-  if surveyed.any(survey => survey.file == home) { home } else { none }
+  if served.landing(served.route(target)) is :file(home, _) { home } else { none }
+}
+
+// A part of this size is still in the processor's cache when it's printed.
+const lines_per_part = 1000
+
+fn print(written: Report) {
+  // A fold can't call the function that with_stdout passes, but lost output still fails.
+  io.with_stdout(_ => {
+    _ = cores.fold(
+      written.parts(lines_per_part),
+      :in_order,
+      0,
+      part => written.write(part),
+      (edit _, take text) => Stdout.write(text),
+    )
+  })
 }
 
 fn warn(message: Str) { Log.line("linkcheck: {system.unquoted_line(message)}") }

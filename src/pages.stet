@@ -1,18 +1,9 @@
-// Turns a page's marks into its links and the names of its sections.
+// Tells pages from other files, and reads the links in the values of their attributes.
 import html
-import ./search
-import ./tags
-
-pub data Link { line: Int, written: List<u8> }
-pub data Page { links: List<Link> = [], sections: List<List<u8>> = [], base: List<u8>? = none }
 
 const spaces = ascii_set(" \t\n\r\u{c}")
 const between_images = ascii_set(" \t\n\r\u{c},")
 const delay_bytes = ascii_set(" \t\n\r\u{c}0123456789.")
-
-pub fn parse(contents: [u8]) -> Page {
-  if from_utf16(contents) is some(text) { parse_bytes(text) } else { parse_bytes(contents) }
-}
 
 // Decodes a file that begins with UTF-16's byte order mark, as Notepad's "Unicode" files do.
 pub fn from_utf16(contents: [u8]) -> Text? {
@@ -20,28 +11,6 @@ pub fn from_utf16(contents: [u8]) -> Text? {
   if mark is not 0xfeff | 0xfffe { return none }
   units = contents[2..contents.size - contents.size % 2]
   Text.from_utf16(units.load_le16s(unit => if mark == 0xfeff { unit } else { unit.swap_bytes() }))
-}
-
-fn parse_bytes(contents: [u8]) -> Page {
-  var page = Page {}, line = 1, counted_to = 0
-  for mark in tags.scan(contents) {
-    line += search.count_newlines(contents[counted_to..mark.start])
-    counted_to = mark.start
-    value = decode_references(contents[mark.start..mark.end])
-    match mark.kind {
-      :link => page.links.push(Link { line, written: value })
-      :image_list => for written in image_addresses(value) {
-        page.links.push(Link { line, written })
-      }
-      :refresh => if refresh_address(value) is some(written) {
-        page.links.push(Link { line, written })
-      }
-      :base => if page.base is none { page.base = value }
-      :section => page.sections.push(value)
-    }
-  }
-
-  page
 }
 
 // Decodes references such as &amp; and &#3585;. The rest of the value needn't be UTF-8.

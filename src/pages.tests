@@ -1,3 +1,5 @@
+import ./plain_surveys { parse }
+
 fn links_of(contents: [u8]) -> Text {
   parse(contents).links.map(link => "{link.line}:{link.written.utf8_lossy()}").join(" ")
 }

@@ -19,7 +19,7 @@ pub data Survey {
 }
 
 pub fn survey(site: Site, file: Size, saved_as: Str, contents: [u8]) -> Survey {
-  page = if pages.from_utf16(contents) is some(text) { parse(text) } else { parse(contents) }
+  page = parse(contents)
   own = Target.inside(site.files[file].address)
   base = addresses.resolve(page.base else [], own, site.hosts)
   var found = Survey { file, saved_as, link_count: page.links.size }
@@ -61,10 +61,14 @@ fn Survey.add_link(edit self, site: Site, line: Int, take target: Target) {
   }
 }
 
-data Link { line: Int, written: List<u8> }
-data Page { links: List<Link> = [], sections: List<List<u8>> = [], base: List<u8>? = none }
+pub data Link { line: Int, written: List<u8> }
+pub data Page { links: List<Link> = [], sections: List<List<u8>> = [], base: List<u8>? = none }
 
-fn parse(contents: [u8]) -> Page {
+pub fn parse(contents: [u8]) -> Page {
+  if pages.from_utf16(contents) is some(text) { parse_bytes(text) } else { parse_bytes(contents) }
+}
+
+fn parse_bytes(contents: [u8]) -> Page {
   var page = Page {}, line = 1, counted_to = 0
   for mark in plain_scan.scan(contents) {
     line += contents[counted_to..mark.start].count(byte => byte == '\n')

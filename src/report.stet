@@ -1,54 +1,145 @@
-// Writes the report that the webmaster reads.
+// Writes the report that the webmaster reads. It comes in parts, which can be written side by side
+// and printed as they're ready.
+import parallel
 import system
 import ./addresses { Address, Target }
-import ./findings { Broken, Fault }
+import ./findings { Findings }
+import ./groups { Groups }
 import ./names
-import ./site { Site }
-import ./suggestions
-import ./surveys { Survey }
-
-pub data Report { text: Text, is_clean: Bool }
+import ./ordinary
+import ./site { Landing, Site }
+import ./suggestions { Suggester }
 
 // Each redirect of a long chain has its own entry, so showing whole chains would square the report.
 const max_shown_hops = 8
 
-// `table_name` is what to call the redirect table's file. With no `home`, it only reports the
+pub type Report {
+  site: read Site,
+  found: read Findings,
+  table_name: Text,
+  unreachable: List<u32>?,
+  ranked: List<u32>,
+  places: Groups,
+  suggester: Suggester,
+}
+
+// The numbers are places in `ranked` or in `unreachable`.
+pub type Part = targets(Size, Size) | unreachable_pages(Size, Size) | summary
+
+// `table_name` is what to call the redirect table's file. With no home page, it only reports the
 // broken links, which may show why there's none.
-pub fn write(site: Site, surveys: [Survey], home: Size?, table_name: Str) -> Report {
-  sections = findings.sections_by_page(surveys)
-  broken = findings.broken_links(site, surveys, sections)
-  suggested = suggestions.suggest(site, sections, broken)
-  unreachable = home.map(page => findings.unreachable_pages(site, surveys, page))
+pub fn Report.new(site: Site, found: Findings, has_home: Bool, table_name: Str) -> Report {
+  (suggester, (ranked, places)) = parallel.both_complete(
+    () => Suggester(site, found),
+    () => (
+      found.ranked_targets(),
+      Groups(found.broken.size, found.places.size, place => found.places[place].target),
+    ),
+  )
 
-  var text = ""
-  if not broken.is_empty() { text.add("Broken links\n\n") }
-  for index, group in broken { text.add(entry(site, group, suggested[index], table_name)) }
-  if unreachable is some(saved_names) and not saved_names.is_empty() {
-    text.add("Pages that can't be reached from home\n\n")
-    for name in saved_names { text.add("  {file_name(name)}\n") }
-    text.add("\n")
-  }
-
-  text.add(summary(surveys, broken, unreachable?.size))
-  Report { text, is_clean: broken.is_empty() and unreachable?.size == 0 }
+  unreachable = if has_home { some(found.unreachable_pages(site)) } else { none }
+  shown_name = names.display(system.raw_name_bytes(table_name))
+  Report { site, found, table_name: shown_name, unreachable, ranked, places, suggester }
 }
 
-fn entry(site: Site, broken: Broken, suggested: [Address], table_name: Str) -> Text {
-  var text = "{target_name(broken.target)}: {reason(broken.fault)}\n"
-  if broken.via is some(rule) { text.add("  redirects to {hops(site, rule).join(" -> ")}\n") }
-  for address in suggested { text.add("  try {address.display()}\n") }
-  for place in broken.places {
-    text.add("  from {file_name(place.saved_as else table_name)}:{place.line}\n")
+pub fn Report.is_clean(self) -> Bool { @ranked.is_empty() and @unreachable?.size == 0 }
+
+// A part ends with the target that takes it past `max_lines`.
+pub fn Report.parts(self, max_lines: Size) -> List<Part> {
+  require max_lines > 0
+
+  var parts = List<Part>(), start = 0, lines = 0
+  for rank, target in @ranked {
+    lines += @places.at(target).size + 3
+    if lines < max_lines and rank + 1 < @ranked.size { continue }
+    parts.push(:targets(start, rank + 1))
+    (start, lines) = (rank + 1, 0)
   }
 
-  text + "\n"
+  page_count = @unreachable?.size else 0
+  for first in 0..page_count by max_lines {
+    parts.push(:unreachable_pages(first, min(first + max_lines, page_count)))
+  }
+
+  parts + [Part.summary]
 }
 
-table reason(fault: Fault) -> Str {
-  :missing(_)       => "not found"
-  :no_section(_, _) => "no such section"
-  :redirect_loop    => "redirect loop"
-  :local_file       => "a file on the author's computer"
+pub fn Report.write(self, part: Part) -> List<u8> {
+  var out = List<u8>()
+  match part {
+    :targets(start, end) => {
+      if start == 0 { out.extend("Broken links\n\n") }
+      for target in @ranked[start..end] { @add_entry(edit out, target) }
+    }
+    :unreachable_pages(start, end) => if @unreachable is some(pages) {
+      if start == 0 { out.extend("Pages that can't be reached from home\n\n") }
+      for page in pages[start..end] {
+        out.extend("  ")
+        @add_page_name(edit out, page)
+        out.push('\n')
+      }
+
+      if end == pages.size { out.push('\n') }
+    }
+    :summary => out.extend(@summary())
+  }
+
+  out
+}
+
+fn Report.add_entry(self, edit out: List<u8>, target: u32) {
+  broken = @found.broken[target]
+  route = broken.aim.route(@site)
+  if broken.aim is :unknown(_) {
+    ordinary.add_spelling(edit out, @found.request(target))
+  } else {
+    out.extend(target_name(@found.target(target)))
+  }
+
+  out.extend(": {reason(@site.landing(route))}\n")
+  if route is :redirect(rule) {
+    out.extend("  redirects to {hops(@site, rule).join(" -> ")}\n")
+  }
+
+  for suggestion in @suggester.suggest(@site, @found, target) {
+    out.extend("  try ")
+    section = suggestion.section.map(name => copy @found.sections.spelling(name))
+    if section is none and @site.is_ordinary(suggestion.file) {
+      ordinary.add_spelling(edit out, @site.keys.at(suggestion.file))
+    } else {
+      out.extend(Address { ..@site.address(suggestion.file), section }.display())
+    }
+
+    out.push('\n')
+  }
+
+  for number in @places.at(target) {
+    place = @found.places[number]
+    out.extend("  from ")
+    if place.page is some(page) { @add_page_name(edit out, page) } else { out.extend(@table_name) }
+    out.push(':')
+    out.extend_number(place.line, 10)
+    out.push('\n')
+  }
+
+  out.push('\n')
+}
+
+fn Report.add_page_name(self, edit out: List<u8>, number: u32) {
+  page = @site.pages[number]
+  if @site.is_ordinary(page.file) {
+    ordinary.add_spelling(edit out, @site.keys.at(page.file)[1..])
+  } else {
+    out.extend(names.display(@site.saved_as(page)))
+  }
+}
+
+table reason(landing: Landing) -> Str {
+  :missing(_)    => "not found"
+  :file(_, _)    => "no such section"
+  :redirect_loop => "redirect loop"
+  :local_file    => "a file on the author's computer"
+  :outside       => panic("a link to another site is never broken")
 }
 
 // Returns the addresses that a chain goes through, until it ends or comes back on itself.
@@ -72,15 +163,13 @@ fn target_name(target: Target) -> Text {
   }
 }
 
-fn file_name(saved_as: Str) -> Text { names.display(system.raw_name_bytes(saved_as)) }
-
-fn summary(surveys: [Survey], broken: [Broken], unreachable_count: Int?) -> Text {
+fn Report.summary(self) -> Text {
   """
-    Pages: {surveys.size}
-    Links: {surveys.sum(survey => survey.link_count)}
-    Links that leave the site (not checked): {surveys.sum(survey => survey.outside_count)}
-    Broken targets: {broken.size}
-    Unreachable pages: {unreachable_count.map(count => "{count}") else "not checked"}
+    Pages: {@found.pages.size}
+    Links: {@found.link_count}
+    Links that leave the site (not checked): {@found.outside_count}
+    Broken targets: {@ranked.size}
+    Unreachable pages: {@unreachable.map(pages => "{pages.size}") else "not checked"}
 
     """
 }

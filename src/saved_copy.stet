@@ -5,9 +5,10 @@ import io
 import system
 import unix { FileInfo }
 import ./file_names { Run }
+import ./findings { Findings }
 import ./pages
-import ./site { Page, Site }
-import ./surveys { Survey }
+import ./site { Site }
+import ./surveys { Survey, Surveyor }
 
 // Returns the copy's files, sorted by path. Adds a message to `skipped` for each part that it can't
 // look at.
@@ -95,26 +96,63 @@ fn path_of(folder: Path, name: Str) -> Path {
   folder.inside(name) else panic("a listed name is inside its folder")
 }
 
-type Reading = page(Survey) | not_a_page | failed(Text)
-
 // Surveys the pages on all cores. Adds a message to `skipped` for each one that can't be read.
-pub fn survey_pages(folder: Path, site: Site, edit skipped: List<Text>) -> List<Survey> {
-  readings = cores.map(site.pages, page => read_page(folder, site, page))
-  var found = List<Survey>()
-  for reading in take readings {
-    match take reading {
-      :page(survey) => found.push(survey)
-      :not_a_page => {}
-      :failed(message) => skipped.push(message)
-    }
-  }
+pub fn check_pages(top: Path, site: Site, home: u32?, edit skipped: List<Text>) -> Findings {
+  // A small site still has enough batches to keep every core busy.
+  batch_size = (site.pages.size / 64).clamp(min_batch_size, max_batch_size)
+  starts = List.filled_by(site.pages.size.ceil_div(batch_size), batch => batch * batch_size)
+  var (found, unread) = cores.fold(
+    starts,
+    :in_order,
+    (Findings(site, home), List<Text>()),
+    start => survey_pages(top, site, start, min(start + batch_size, site.pages.size)),
+    (edit all, take batch) => {
+      all.0.add(site, take batch.0)
+      all.1.append(take batch.1)
+    },
+  )
 
+  skipped.append(unread)
+  found.finish(site)
   found
 }
 
-fn read_page(folder: Path, site: Site, page: Page) -> Reading {
-  name = system.decode_file_name(site.saved_as(page))
-  contents = io.read(path_of(folder, name)) catch e { return :failed("{e}") }
-  if page.kind is :unknown and not pages.begins_with_tag(contents) { return :not_a_page }
-  :page(surveys.survey(site, page.file, name, contents))
+const min_batch_size = 8
+const max_batch_size = 128
+
+fn survey_pages(top: Path, site: Site, start: Size, end: Size) -> (Survey, List<Text>) {
+  var surveyor = Surveyor(site), reader = Reader { top }, unread = List<Text>()
+  for number in start..end {
+    page = site.pages[number]
+    contents = reader.read(system.decode_file_name(site.saved_as(page))) catch e {
+      unread.push("{e}")
+      continue
+    }
+
+    if page.kind is :page or pages.begins_with_tag(contents) {
+      surveyor.add_page(site, u32(number), contents)
+    }
+  }
+
+  (surveyor.finish(), unread)
+}
+
+// Keeps the last file's folder open, so that the system needn't look up a whole path for the next.
+type Reader { top: Path, folder_name: Text? = none, folder: io.Folder? = none }
+
+fn Reader.read(edit self, path: Str) -> List<u8> {
+  (folder_name, name) = if path.cut_last('/') is (above, some(last)) {
+    (above, last)
+  } else {
+    ("", path)
+  }
+
+  if @folder_name != folder_name {
+    @folder_name = folder_name
+    folder = if folder_name.is_empty() { @top } else { path_of(@top, folder_name) }
+    @folder = some(io.Folder.open_to_read(folder)) catch _ { none }
+  }
+
+  // A Folder follows no symbolic link, so the whole path decides whatever that can't read.
+  (@folder?.read(name) catch _ { none }) else io.read(path_of(@top, path))
 }

@@ -26,6 +26,7 @@ pub type Site {
   pub readonly rules: List<Rule>,
   pub readonly hosts: List<Text>,
   pub readonly index_keys: List<names.Key>,
+  pub readonly rule_routes: List<Route> = [],  // of their old addresses
   pub readonly next_rule: List<Size?> = [],
   landings: List<Landing> = [],
 }
@@ -145,6 +146,7 @@ fn Site.add_route(edit self, key: [u8], route: Route) {
 }
 
 fn Site.follow_chains(edit self) {
+  @rule_routes = parallel.map(@rules, rule => @route(:inside(rule.source)))
   onward = parallel.map(@rules, rule => @route(rule.target))
   @next_rule = onward.map(route => if route is :redirect(rule) { some(Size(rule)) } else { none })
   has_section = @rules.map(rule => rule.target is :inside(to) and to.section is not none)
@@ -206,31 +208,13 @@ pub inline fn Site.landing(self, route: Route) -> Landing {
   }
 }
 
-// The landing, with the addresses that its numbers stand for.
-pub type Arrival =
-  | file(file: Size, section: List<u8>?)
-  | missing(Address)
-  | redirect_loop
-  | outside
-  | local_file
-
-pub fn Site.first_rule(self, target: Target) -> Size? {
-  if @route(target) is :redirect(rule) { Size(rule) } else { none }
+pub fn Site.is_redirected(self, file: Size) -> Bool {
+  (if @is_ordinary(file) { @routes[file] } else { @route(:inside(@address(file))) }) is :redirect(_)
 }
 
-// As in a browser, the link's section is kept unless a redirect gives another.
-pub fn Site.follow(self, target: Target) -> Arrival {
-  match @landing(@route(target)) {
-    :file(file, giver) => :file(file, @sent_to(giver, target).section)
-    :missing(last_rule) => :missing(@sent_to(last_rule, target))
-    :redirect_loop => :redirect_loop
-    :outside => :outside
-    :local_file => :local_file
-  }
-}
-
-fn Site.sent_to(self, rule: u32?, target: Target) -> Address {
+// Returns where a redirect that's named in a Landing sends its visitors.
+pub fn Site.sent_to(self, rule: u32) -> read Address {
   :inside(address) =
-    (rule.map(number => @rules[number].target) else target) else panic("it's in the site")
+    @rules[rule].target else panic("a landing only names redirects within the site")
   address
 }

@@ -15,10 +15,13 @@ fn visit(link: Str, redirect_table: Str = "") -> Text {
     [],
     ["index.html", "index.htm"],
   )
-  match site.follow(addresses.resolve(link, :inside(addresses.root()), [])) {
-    :file(file, none) => site.paths_of(file)
-    :file(file, some(section)) => "{site.paths_of(file)}#{section.utf8_lossy()}"
-    :missing(address) => "no {address.display()}"
+  :inside(asked) = addresses.resolve(link, :inside(addresses.root()), []) else return "outside"
+  match site.landing(site.route(:inside(asked))) {
+    :file(file, giver) => {
+      section = (giver.map(rule => copy site.sent_to(rule)) else asked).section
+      site.paths_of(file) + (section.map(name => "#{name.utf8_lossy()}") else "")
+    }
+    :missing(last) => "no {(last.map(rule => copy site.sent_to(rule)) else asked).display()}"
     :redirect_loop => "loop"
     :outside => "outside"
     :local_file => "local"

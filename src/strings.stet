@@ -39,6 +39,32 @@ pub inline fn Table.at(self, number: Size) -> [u8] { @strings.at(number) }
 
 pub fn Table.find(self, string: [u8]) -> u32? { @number_in(@slot_for(string, hash(string))) }
 
+// Looks up each of the strings. That's quicker than one at a time, since what they need is fetched
+// from memory together. `prefetch` is first given each number that's likely to be returned.
+pub fn Table.find_each(self, wanted: Strings, prefetch: fn(u32)) -> List<u32?> {
+  hashes = @prefetch_slots(wanted)
+  var found = hashes.map(hashed => {
+    likely = try @number_in(@likely_slot(@first_slot(hashed), hashed))
+    @strings.bounds.prefetch(likely)
+    prefetch(likely)
+    some(likely)
+  })
+
+  for likely in found {
+    number = likely else continue
+    @strings.bytes.prefetch(@strings.bounds[number])
+    @strings.bytes.prefetch(@strings.bounds[number + 1] - 1)
+  }
+
+  for index in 0..found.size {
+    if found[index] is some(likely) and @at(likely) != wanted.at(index) {
+      found[index] = @find(wanted.at(index))
+    }
+  }
+
+  found
+}
+
 // Returns the string's number, which is the next one if it's new.
 pub fn Table.add(edit self, string: [u8]) -> u32 {
   @make_room(1)

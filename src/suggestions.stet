@@ -1,91 +1,140 @@
 // Suggests what a broken link was meant to point to: a file with the same name somewhere else, or
 // in another case or format, or else one whose name is a typo or two away.
 import parallel
-import ./addresses { Address }
-import ./findings { Broken, SectionsByPage }
+import ./findings { Findings }
+import ./groups { Groups }
 import ./names
 import ./pages
+import ./sections { Sections }
 import ./site { Site }
-import ./strings { Table }
+import ./strings { Strings, Table }
 import ./typos
 
 const max_suggestions = 3
 
-// Returns the suggestions for each broken target, best first.
-pub fn suggest(site: Site, sections: SectionsByPage, broken: [Broken]) -> List<List<Address>> {
-  page_index = index_files(site, file => sections.has(file))
-  other_index = index_files(site, file => not sections.has(file))
-  var section_indexes = Map<Size, Index>()
-  for group in broken {
-    :no_section(page, _) = group.fault else continue
-    if not section_indexes.has(page) { section_indexes[page] = index_sections(sections[page]) }
+// A page with more sections is indexed just once, and not for each link that misses one.
+const max_reindexed = 32
+
+pub data Suggestion { file: u32, section: u32? = none }
+
+pub type Suggester { pages: Index, others: Index, long_pages: Map<u32, SectionIndex> }
+
+pub fn Suggester.new(site: Site, found: Findings) -> Suggester {
+  (page_index, other_index) = parallel.both_complete(
+    () => index_files(site, found, are_pages: true),
+    () => index_files(site, found, are_pages: false),
+  )
+
+  var long_pages = Map<u32, SectionIndex>()
+  for broken in found.broken {
+    :file(file, _) = site.landing(broken.aim.route(site)) else continue
+    if found.sections.on(file).size > max_reindexed and not long_pages.has(file) {
+      long_pages[file] = SectionIndex(found.sections, file)
+    }
   }
 
-  parallel.map(broken, group => match group.fault {
-    :missing(address) => {
-      index = if pages.kind_of(address.name()) is :other { other_index } else { page_index }
-      index.best(title(site, address), address.key()).map(file => site.address(file))
-    }
-    :no_section(page, section) => {
-      key = names.key(section)
-      section_indexes[page].best(key.lower_ascii(), key).map(number => {
-        Address { ..site.address(page), section: sections[page].value_at(number) }
-      })
-    }
-    :redirect_loop | :local_file => List<Address>()
-  })
+  Suggester { pages: page_index, others: other_index, long_pages }
 }
 
-// A file or a section, by its number. It's looked up by its title, and ranked by its whole key.
-data Candidate { number: Size, key: names.Key }
-type Index { titles: typos.Dictionary, candidates: Map<names.Key, List<Candidate>> }
+// Returns the suggestions for a broken target, best first.
+pub fn Suggester.suggest(self, site: Site, found: Findings, target: Size) -> List<Suggestion> {
+  broken = found.broken[target]
+  match site.landing(broken.aim.route(site)) {
+    :missing(some(rule)) =>
+      @files_like(site, names.key(site.sent_to(rule).path), site.sent_to(rule).key())
+    :missing(none) => if broken.aim is :unusual(visit) and visit.target is :inside(address) {
+      @files_like(site, names.key(address.path), address.key())
+    } else {
+      @files_like(site, found.request(target), found.request(target))
+    }
+    :file(file, giver) => {
+      given = giver.map(rule => site.sent_to(rule).section else [])
+      key = names.key(
+        given else broken.section.map(name => copy found.sections.spelling(name)) else []
+      )
+      best = @long_pages.get(file)?.best(found.sections, key)
+        else SectionIndex(found.sections, file).best(found.sections, key)
+      best.map(section => Suggestion { file, section })
+    }
+    :redirect_loop | :outside | :local_file => []
+  }
+}
 
-fn Index.new(take candidates: Map<names.Key, List<Candidate>>) -> Index {
-  var titles = Table()
-  for title, _ in candidates { _ = titles.add(title) }
+fn Suggester.files_like(self, site: Site, path_key: [u8], request_key: [u8]) -> List<Suggestion> {
+  index = if pages.kind_of(path_key.cut_last('/').1 else []) is :other { @others } else { @pages }
+  best = index.best(
+    title(site, path_key).lower_ascii(),
+    file => difference(site.keys.at(file), request_key),
+  )
+  best.map(file => Suggestion { file })
+}
+
+// Files or sections, by their numbers. Each is looked up by its title, and ranked by its whole key.
+type Index { titles: typos.Dictionary, candidates: Groups }
+
+fn Index.new(take titles: Table, title_numbers: [u32?]) -> Index {
+  candidates = Groups(titles.count(), title_numbers.size, number => title_numbers[number])
   Index { titles: typos.Dictionary(titles), candidates }
 }
 
-fn index_files(site: Site, is_wanted: fn(Size) -> Bool) -> Index {
-  var candidates = Map<names.Key, List<Candidate>>()
-  for number in 0..site.file_count {
-    address = site.address(number)
-
+fn index_files(site: Site, found: Findings, are_pages: Bool) -> Index {
+  var titles = Table(), lowered = List<u8>()
+  title_numbers = List.filled_by(site.file_count, file => {
     // A link to a file that's redirected wouldn't reach it, and might be broken too.
-    if not is_wanted(number) or site.first_rule(:inside(address)) is not none { continue }
-    candidate = Candidate { number, key: address.key() }
-    candidates.get_or_insert(title(site, address), []).push(candidate)
-  }
+    if found.is_page[file] != are_pages or site.is_redirected(file) { return none }
+    lowered.clear()
+    if site.is_ordinary(file) {
+      lowered.extend(title(site, site.keys.at(file)))
+    } else {
+      lowered.extend(title(site, names.key(site.address(file).path)))
+    }
 
-  Index(candidates)
+    for edit byte in lowered { byte = byte.lower_ascii() }
+    some(titles.add(lowered))
+  })
+
+  Index(titles, title_numbers)
 }
 
-fn index_sections(sections: findings.Sections) -> Index {
-  var candidates = Map<names.Key, List<Candidate>>()
-  for number, key in sections.keys() {
-    candidates.get_or_insert(key.lower_ascii(), []).push(Candidate { number, key })
-  }
+// A file's name without its extension. An index page goes by its folder's name.
+fn title(site: Site, path_key: [u8]) -> [u8] {
+  from path_key
 
-  Index(candidates)
-}
-
-// A file's name in lower case, without its extension. An index page goes by its folder's name.
-fn title(site: Site, address: Address) -> names.Key {
-  name = names.key(address.name()).lower_ascii()
-  if name.is_empty() or site.index_keys.any(index_key => name.equals_no_case_ascii(index_key)) {
-    return names.key(address.folder().trim_end_chars("/").cut_last('/').1 else []).lower_ascii()
+  (folder, some(name)) = path_key.cut_last('/') else panic("a path begins with a slash")
+  if name.is_empty()
+      or site.index_keys.any(key => key.size == name.size and name.equals_no_case_ascii(key)) {
+    return folder.trim_end_chars("/").cut_last('/').1 else []
   }
 
   name.cut_last('.').0
 }
 
-fn Index.best(self, wanted_title: [u8], wanted_key: [u8]) -> List<Size> {
+// `spelled` has the last of the page's names for each of its sections' keys.
+type SectionIndex { index: Index, spelled: Map<u32, u32> }
+
+fn SectionIndex.new(sections: Sections, file: u32) -> SectionIndex {
+  var spelled = Map<u32, u32>(), titles = Table()
+  for name in sections.on(file) { spelled[sections.key(name)] = name }
+  title_numbers = spelled.map((key, _) => some(titles.add(sections.spelling(key).lower_ascii())))
+  SectionIndex { index: Index(titles, title_numbers), spelled }
+}
+
+fn SectionIndex.best(self, sections: Sections, key: [u8]) -> List<u32> {
+  best = @index.best(
+    key.lower_ascii(),
+    number => difference(sections.spelling(@spelled.key_at(number)), key),
+  )
+  best.map(number => @spelled.value_at(number))
+}
+
+fn Index.best(self, wanted_title: [u8], distance: fn(u32) -> Int) -> List<u32> {
   // A short name is a typo or two away from too many others.
   limit = min(wanted_title.size / 3, 2)
-  var best = List<(Int, Size)>()
+  var best = List<(Int, u32)>()
   for found in @titles.closest(wanted_title, limit) {
-    for candidate in @candidates.value_at(found) {
-      ranked = (difference(candidate.key, wanted_key), candidate.number)
+    for candidate in @candidates.at(found) {
+      ranked = (distance(candidate), candidate)
+      if best.size == max_suggestions and best[max_suggestions - 1] < ranked { continue }
       best.insert(best.partition_point(other => other < ranked), ranked)
       best.truncate(max_suggestions)
     }
@@ -98,13 +147,6 @@ fn Index.best(self, wanted_title: [u8], wanted_key: [u8]) -> List<Size> {
 // share.
 fn difference(first: [u8], second: [u8]) -> Int {
   start = first.common_prefix(second).size
-  var first_end = first.size, second_end = second.size
-  while first_end > start
-      and second_end > start
-      and first[first_end - 1] == second[second_end - 1] {
-    first_end -= 1
-    second_end -= 1
-  }
-
-  first_end + second_end - 2 * start
+  end = first[start..].common_suffix(second[start..]).size
+  first.size + second.size - 2 * (start + end)
 }

@@ -1,3 +1,4 @@
+import ./addresses { Address }
 import ./file_names { Run }
 import ./redirects
 import ./surveys
@@ -9,15 +10,20 @@ const saved = "index.html ข่าว.html news/index.html news.gif C#.html loo
 fn suggested(link: Str) -> Text {
   rules = redirects.parse("/looped.html /looped.html\n/moved /old/ข่าว.html", [])
   served = Site([Run([], saved.bytes.words().list())], rules, [], ["index.html"])
-  var surveyed = List<surveys.Survey>()
-  for number, name in saved.words().list() {
-    if not name.ends_with(".html") { continue }
-    surveyed.push(surveys.survey(served, number, name, "<p id=budget><a name=สรุป href={link}>"))
+  var surveyor = surveys.Surveyor(served), found = Findings(served, none)
+  for page in 0..served.pages.size {
+    surveyor.add_page(served, u32(page), "<p id=budget><a name=สรุป href={link}>".into_bytes())
   }
 
-  sections = findings.sections_by_page(surveyed)
-  broken = findings.broken_links(served, surveyed, sections)
-  suggest(served, sections, broken)[0].map(address => address.display()).join(" ")
+  found.add(served, surveyor.finish())
+  found.finish(served)
+  best = Suggester(served, found).suggest(served, found, found.ranked_targets()[0])
+  best
+    .map(suggestion => {
+      section = suggestion.section.map(name => copy found.sections.spelling(name))
+      Address { ..served.address(suggestion.file), section }.display()
+    })
+    .join(" ")
 }
 
 test suggested {
