@@ -6,13 +6,16 @@ import ./surveys { Surveyor }
 fn findings_of(saved: [(Str, Str)], redirect_table: Str = "") -> (List<Text>, List<Text>) {
   saved_names = saved.map(page => page.0.bytes) + ["form.pdf".bytes]
   served = Site([Run([], saved_names)], redirects.parse(redirect_table, []), [], [])
-  var found = Findings(served, 0)
+  var found = Findings(served, 0), surveyor = Surveyor(served)
+  is_one_batch = each(false, true)
   for page, (_, contents) in saved {
-    var surveyor = Surveyor(served)
     surveyor.add_page(served, u32(page), copy contents.bytes)
-    found.add(served, surveyor.finish())
+    if not is_one_batch {
+      found.add(served, replace(edit surveyor, Surveyor(served)).finish())
+    }
   }
 
+  found.add(served, surveyor.finish())
   found.finish(served)
   broken = found.ranked_targets().map(target => {
     name = if found.target(target) is :inside(address) { address.display() } else { "local" }
@@ -44,6 +47,18 @@ test "a link within a page meets no redirect" {
 
 test "a base applies to all of a page's links" {
   expect findings_of([("a", "<a href=b><base href=d/>"), ("d/b", "")]) == ([], [])
+}
+
+test "no link is in the site if its page's base isn't" {
+  menu = `<a href="/a#a-section-that-is-missing">Home page</a><a href=/c></ul></nav></div>`
+  saved = [("a", "<base href=//other.example>{menu}"[..]), ("b", menu), ("c", "")]
+  expect findings_of(saved) == (["/a#a-section-that-is-missing b:1"], ["b", "c"])
+}
+
+test "a menu's relative link may leave the site from one folder, and be broken in another" {
+  menu = `<a href="/form.pdf#page=1234567890">Home page</a><a href=x></ul></nav></div>`
+  expect findings_of([("a", menu), ("d/b", menu)], "/x //other.example")
+    == (["/d/x d/b:1"], ["d/b"])
 }
 
 test "a loop is reported even if nothing links to it" {

@@ -6,7 +6,7 @@ import ./strings { Strings }
 import ./tags { Mark }
 
 // An ordinary link, whose path ends at `path_end` in the page. Anything after that is its #section.
-pub data Link { mark: Size, path_end: Size, folder_size: Size }
+pub data Link { mark: Size, path_end: Size, folder_size: Size, is_relative: Bool }
 
 pub type Resolver {
   roots: List<Text>,  // the usual ways to write the site's top as a full URL
@@ -36,7 +36,12 @@ pub simd fn Resolver.resolve(edit self, page: [u8], marks: [Mark], folder: [u8]?
     (passed, folder_size) = @beginning(page[mark.start..mark.end], folder) else continue
     start = mark.start + passed
     path_end = start + @decoder.add(page[start..], mark.end - start)
-    @links.push(Link { mark: number, path_end, folder_size })
+    @links.push(Link {
+      mark: number,
+      path_end,
+      folder_size: folder_size else 0,
+      is_relative: folder_size is not none,
+    })
   }
 
   @decoder.finish()
@@ -60,12 +65,12 @@ pub fn is_clean(section: [u8]) -> Bool {
   section.find_in(needs_cleaning) is none and section.last() is not some(0..=' ')
 }
 
-// Returns how many of the link's first bytes only say where it starts from, and how many of the
-// folder's name that place.
-inline fn Resolver.beginning(self, link: [u8], folder: [u8]?) -> (Size, Size)? {
-  if link[0] == '/' and link.get(1) != '/' { return (1, 0) }
+// Returns how many of the link's first bytes only say where it starts from. For a relative link, it
+// also returns how much of the folder's key names that place.
+inline fn Resolver.beginning(self, link: [u8], folder: [u8]?) -> (Size, Size?)? {
+  if link[0] == '/' and link.get(1) != '/' { return (1, none) }
   if link.starts_with("http") or link[0] == '/' {
-    return ((try @roots.first_where(root => link.starts_with(root))).size, 0)
+    return ((try @roots.first_where(root => link.starts_with(root))).size, none)
   }
 
   if link[0] <= ' ' or link[0] == '#' { return none }

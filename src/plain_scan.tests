@@ -1,4 +1,4 @@
-// The plain scan that tags.scan has to match. It follows the states of the HTML standard's
+// The plain scan that tags.stet has to match. It follows the states of the HTML standard's
 // tokenizer, a byte at a time, and shares no code with the fast one.
 import ./tags { Kind, Mark }
 

@@ -35,3 +35,16 @@ pub simd fn count_newlines(text: [u8]) -> Int {
 
   count + text[at..].count(byte => byte == '\n')
 }
+
+// Counts the bytes at the start that are the same in both.
+pub simd fn shared_size(first: [u8], second: [u8]) -> Size {
+  simd512.enable()
+  var at: Size = 0
+  while at + block_size <= min(first.size, second.size) {
+    different = masks.bitmask_x64(lane => first[at + lane] != second[at + lane])
+    if different != 0 { return at + different.trailing_zeros() }
+    at += block_size
+  }
+
+  at + first[at..].common_prefix(second[at..]).size
+}

@@ -18,3 +18,8 @@ test "newlines are counted" (line_sizes: List<u8>) {
   text = line_sizes.map(size => "x".repeat(size % 40) + "\n").join("")
   expect count_newlines(text) == line_sizes.size
 }
+
+test "the first difference is found" (shared: u8, first: List<u8>, second: List<u8>) {
+  start = List.filled(shared, u8('.'))
+  expect shared_size(start + first, start + second) == shared + first.common_prefix(second).size
+}

@@ -1,7 +1,7 @@
 // Checks as much of a batch of pages as can be checked without reading the others, so that batches
 // can be surveyed side by side, and working links needn't be kept.
 import ./addresses { Target }
-import ./links { Resolver }
+import ./links { Link, Resolver }
 import ./names
 import ./ordinary
 import ./pages
@@ -9,6 +9,7 @@ import ./search
 import ./site { Route, Site }
 import ./strings { Strings, Table }
 import ./tags { Mark }
+import ./templates { Outcome, Scan, Templates }
 
 // Where a link points, apart from its section. An ordinary link only needs its key's number, which
 // is in the site's keys if it's `known`.
@@ -41,7 +42,9 @@ pub data Survey {
   outside_count: Int = 0,
 }
 
-pub type Surveyor {
+pub type Surveyor { templates: Templates = Templates(), scan: Scan = Scan {}, checker: Checker }
+
+type Checker {
   survey: Survey = Survey {},
   resolver: Resolver,
   page: u32 = 0,                // the one that's being surveyed
@@ -52,37 +55,75 @@ pub type Surveyor {
 // `folder` is as the Resolver takes it.
 data Base { file: u32, target: Target?, folder: List<u8>? }
 
-pub fn Surveyor.new(site: Site) -> Surveyor { Surveyor { resolver: Resolver(site.hosts) } }
+// If it isn't, then even a link from the root leaves the site.
+fn Base.is_inside(self) -> Bool { @target is none | some(:inside(_)) }
 
-pub fn Surveyor.finish(take self) -> Survey { @survey }
+pub fn Surveyor.new(site: Site) -> Surveyor {
+  Surveyor { checker: Checker { resolver: Resolver(site.hosts) } }
+}
+
+pub fn Surveyor.finish(take self) -> Survey { @checker.survey }
 
 pub fn Surveyor.add_page(edit self, site: Site, page: u32, take contents: List<u8>) {
   text = pages.from_utf16(contents)?.into_bytes() else contents
-  marks = tags.scan(text)
+  var base = base_of(site, site.pages[page].file, none)
+  @templates.scan(text, base.folder, edit @scan)
+  if @scan.marks.first_where(mark => mark.kind is :base) is some(mark) {
+    assumed = replace(edit base, base_of(site, base.file, text[mark.start..mark.end]))
+    if not base.is_inside() {
+      Templates().scan(text, none, edit @scan)
+    } else if base.folder != assumed.folder {
+      @templates.scan(text, base.folder, edit @scan)
+    }
+  }
+
+  if @templates.would_keep(@scan) {
+    @templates.keep(
+      text,
+      base.folder,
+      marks => @checker.check(site, page, text, Scan { marks }, base),
+    )
+  } else {
+    _ = @checker.check(site, page, text, @scan, base)
+  }
+}
+
+// Adds a page to the survey, and returns the outcome of each of its marks.
+fn Checker.check(
+  edit self,
+  site: Site,
+  page: u32,
+  text: [u8],
+  scan: Scan,
+  base: Base,
+) -> List<Outcome> {
   @page = page
-  for mark in marks {
+  @survey.leads_to.extend(scan.leads_to)
+  @survey.link_count += scan.leads_to.size + scan.outside_count
+  @survey.outside_count += scan.outside_count
+  for mark in scan.marks {
     if mark.kind is :section { @define(text[mark.start..mark.end]) }
   }
 
   earlier_doubts = @survey.doubts.size
-  @add_links(site, text, marks, base_of(site, site.pages[page].file, text, marks))
+  outcomes = @add_links(site, text, scan.marks, base)
   count_lines(text, edit @survey.doubts[earlier_doubts..])
   @survey.pages.push(Surveyed {
     page,
     leads_to_end: @survey.leads_to.size,
     defined_end: @survey.defined.size,
   })
+
+  outcomes
 }
 
-fn base_of(site: Site, file: u32, text: [u8], marks: [Mark]) -> Base {
-  mark = marks.first_where(mark => mark.kind is :base)
-  if mark is none and site.is_ordinary(file) {
+fn base_of(site: Site, file: u32, written: [u8]?) -> Base {
+  if written is none and site.is_ordinary(file) {
     return Base { file, target: none, folder: site.keys.at(file).cut_last('/').0 }
   }
 
   own = Target.inside(site.address(file))
-  written = mark.map(found => pages.decode_references(text[found.start..found.end]))
-  target = addresses.resolve(written else [], own, site.hosts)
+  target = addresses.resolve(pages.decode_references(written else []), own, site.hosts)
   folder = if target is :inside(address) { ordinary.key_of(address.folder()) } else { none }
   Base {
     file,
@@ -94,28 +135,34 @@ fn base_of(site: Site, file: u32, text: [u8], marks: [Mark]) -> Base {
 const escape_signs = ascii_set("%&")
 
 // A % in a section's name may be an escape, or be meant as it is.
-fn Surveyor.define(edit self, written: [u8]) {
+fn Checker.define(edit self, written: [u8]) {
   if written.find_in(escape_signs) is none { return @define_exactly(written) }
   name = pages.decode_references(written)
   @define_exactly(names.unescape(name))
   if name.has('%') { @define_exactly(name) }
 }
 
-fn Surveyor.define_exactly(edit self, name: [u8]) {
+fn Checker.define_exactly(edit self, name: [u8]) {
   section = @survey.section_names.add(name)
   @survey.defined.push(section)
   @defined_on.grow_to(section + 1, none)
   @defined_on[section] = @page
 }
 
-fn Surveyor.add_links(edit self, site: Site, text: [u8], marks: [Mark], base: Base) {
-  @resolver.resolve(text, marks, base.folder)
+fn Checker.add_links(
+  edit self,
+  site: Site,
+  text: [u8],
+  marks: [Mark],
+  base: Base,
+) -> List<Outcome> {
+  @resolver.resolve(text, if base.is_inside() { marks } else { [] }, base.folder)
   found = site.keys.find_each(@resolver.keys, number => site.routes.prefetch(number))
   var next: Size = 0
-  for number, mark in marks {
+  List.filled_by(marks.size, number => {
+    mark = marks[number]
     if next == found.size or @resolver.links[next].mark != number {
-      @add_other_mark(site, mark, text[mark.start..mark.end], base)
-      continue
+      return @add_other_mark(site, mark, text[mark.start..mark.end], base)
     }
 
     aim: Aim = if found[next] is some(key) {
@@ -125,46 +172,47 @@ fn Surveyor.add_links(edit self, site: Site, text: [u8], marks: [Mark], base: Ba
       :unknown(u32(@survey.unknown_keys.count() - 1))
     }
 
-    path_end = @resolver.links[next].path_end
+    Link { path_end, is_relative, .. } = @resolver.links[next]
     section = if path_end < mark.end { some(@section(text[path_end + 1..mark.end])) } else { none }
-    if not @follow(site, aim.route(site), section) { @doubt(mark, aim, section) }
+    outcome = @follow(site, aim.route(site), section, is_relative)
+    if outcome is :unsettled { @doubt(mark, aim, section) }
     next += 1
-  }
+    outcome
+  })
 }
 
-fn Surveyor.add_other_mark(edit self, site: Site, mark: Mark, written: [u8], base: Base) {
+fn Checker.add_other_mark(edit self, site: Site, mark: Mark, written: [u8], base: Base) -> Outcome {
   match mark.kind {
-    :link
-      if written.starts_with("#")
-        and base.target is none
-        and links.is_clean(written)
-        and @has_own_section(written[1..]) => @survey.link_count += 1
-    :link => @add_unusual_link(site, mark, pages.decode_references(written), base)
+    :link if base.target is none and @is_to_own_section(written) => @survey.link_count += 1
+    :link => return @add_unusual_link(site, mark, pages.decode_references(written), base)
     :image_list => for link in pages.image_addresses(pages.decode_references(written)) {
-      @add_unusual_link(site, mark, link, base)
+      _ = @add_unusual_link(site, mark, link, base)
     }
     :refresh => if pages.refresh_address(pages.decode_references(written)) is some(link) {
-      @add_unusual_link(site, mark, link, base)
+      _ = @add_unusual_link(site, mark, link, base)
     }
     :base | :section => {}
   }
+
+  :unsettled
 }
 
 // Whether the section is plainly there. If it isn't, it may still be there in another spelling.
-fn Surveyor.has_own_section(edit self, written: [u8]) -> Bool {
-  if written is [] | ['t', 'o', 'p'] { return true }
-  section = @section(written)
+fn Checker.is_to_own_section(edit self, written: [u8]) -> Bool {
+  if not written.starts_with("#") or not links.is_clean(written) { return false }
+  if written == "#".bytes or written == "#top".bytes { return true }
+  section = @section(written[1..])
   section < @defined_on.size
     and @defined_on[section] == @page
     and not @survey.section_names.at(section).has('~')
 }
 
-fn Surveyor.section(edit self, written: [u8]) -> u32 {
+fn Checker.section(edit self, written: [u8]) -> u32 {
   if not written.has('%') { return @survey.section_names.add(written) }
   @survey.section_names.add(names.unescape(written))
 }
 
-fn Surveyor.add_unusual_link(edit self, site: Site, mark: Mark, link: [u8], base: Base) {
+fn Checker.add_unusual_link(edit self, site: Site, mark: Mark, link: [u8], base: Base) -> Outcome {
   var target =
     addresses.resolve(link, base.target else :inside(site.address(base.file)), site.hosts)
   name = if edit target is :inside(address) { address.section.take() } else { none }
@@ -173,29 +221,41 @@ fn Surveyor.add_unusual_link(edit self, site: Site, mark: Mark, link: [u8], base
   // A browser moves within a page without asking the server, so no redirect applies.
   is_within = link.starts_with("#") and base.target is none
   route = if is_within { Route.file(base.file) } else { site.route(target) }
-  if not @follow(site, route, section) {
+  is_relative = target is not :outside and not link.starts_with("/")
+  outcome = @follow(site, route, section, is_relative)
+  if outcome is :unsettled {
     @doubt(mark, :unusual(Box.of(Visit { target, route })), section)
   }
+
+  // A link with no path depends on its page's name, and any may depend on its base's host.
+  has_path = link.first() is not (none | some(0..=' ' | '#' | '?'))
+  if has_path and base.is_inside() { outcome } else { :unsettled }
 }
 
-// Counts a link, and returns whether that's all there is to do.
-inline fn Surveyor.follow(edit self, site: Site, route: Route, section: u32?) -> Bool {
+// Counts a link. If it's unsettled, it needs a Doubt.
+inline fn Checker.follow(
+  edit self,
+  site: Site,
+  route: Route,
+  section: u32?,
+  is_relative: Bool,
+) -> Outcome {
   @survey.link_count += 1
   match site.landing(route) {
     :file(file, giver) => {
       @survey.leads_to.push(file)
-      giver is none and section is none
+      if giver is none and section is none { :settled(file, is_relative) } else { :unsettled }
     }
     :outside => {
       @survey.outside_count += 1
-      true
+      :settled(none, is_relative)
     }
-    :missing(_) | :redirect_loop | :local_file => false
+    :missing(_) | :redirect_loop | :local_file => :unsettled
   }
 }
 
 // Its `line` is a position in the page until `count_lines` replaces that.
-fn Surveyor.doubt(edit self, mark: Mark, take aim: Aim, section: u32?) {
+fn Checker.doubt(edit self, mark: Mark, take aim: Aim, section: u32?) {
   @survey.doubts.push(Doubt { page: @page, line: mark.start, aim, section })
 }
 

@@ -13,12 +13,8 @@ pub type Kind =
 // An attribute's value is `page[start..end]`, without its quotes.
 pub data Mark { kind: Kind, start: Size, end: Size }
 
-// Returns the marks in the order that they appear in the page.
-pub fn scan(page: [u8]) -> List<Mark> {
-  var marks = List<Mark>(), at: Size = 0
-  while at < page.size { at = scan_next(page, at, edit marks) }
-  marks
-}
+// What `scan_next` finds can depend on this many bytes after the position that it returns.
+pub const lookahead = "</textarea>".size
 
 // Adds the marks of the next tag that has any, and returns where to go on from. `from` has to be
 // between tags.

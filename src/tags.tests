@@ -1,6 +1,13 @@
 import html
 import random
 import ./plain_scan
+import ./tag_soup
+
+fn scan(page: [u8]) -> List<Mark> {
+  var marks = List<Mark>(), at: Size = 0
+  while at < page.size { at = scan_next(page, at, edit marks) }
+  marks
+}
 
 fn found(page: Str) -> Text {
   marks = scan(page)
@@ -45,24 +52,10 @@ test "scripts and other raw text have no links" {
   expect found(`<title><a href=no>`) == ""
 }
 
-// The pieces that random pages are made of, with a | between them.
-const ingredients = "<|>|>|</|/|=|\"|'| |\n|\t|\r|\u{c}|\u{b}|-|--|!|<!--|-->|--!>|<?|<!|x|ข่าว|"
-  + "<a |<A|</a|<base |<meta |<object | href| HREF=| src=\"| id='| name=| data=| srcset=| poster=|"
-  + " background=| content=| http-equiv=refresh |<a href=\"a.html\">|"
-  + "<script>|<script><!--|</script>|</SCRIPT|<style>|</style>|<title|</title>|<xmp>|<textarea>|"
-  + "a-run-of-text-that-is-longer-than-one-block"
-
-fn tag_soup(edit rng: random.Rng) -> Text {
-  pieces = ingredients.split('|').list()
-  var soup = ""
-  for _ in 0..rng.below(60) { soup.add(pieces[rng.below(pieces.size)]) }
-  soup
-}
-
 test "the marks of tag soup match a plain scan" (seed: u64) {
   var rng = random.new(seed)
   for _ in 0..100 {
-    page = tag_soup(edit rng)
+    page = tag_soup.generate(edit rng)
     expect scan(page) == plain_scan.scan(page)
   }
 }
@@ -72,7 +65,7 @@ test "tag soup has the links that the library's tokenizer finds" (seed: u64) {
   var rng = random.new(seed)
   for _ in 0..50 {
     // The library turns a CR into an LF, and reads <title/> as <title>.
-    page = tag_soup(edit rng).replace("\r", "\n").replace("/>", "/ >")
+    page = tag_soup.generate(edit rng).replace("\r", "\n").replace("/>", "/ >")
     var expected = List<Text>()
     for token in html.tokens(page) {
       :start(tag) = token else continue
@@ -103,6 +96,6 @@ test "the marks match a plain scan, whichever byte is changed and wherever the p
 
 test "nothing inside a comment is found" (seed: u64) {
   var rng = random.new(seed)
-  inside = tag_soup(edit rng).replace("-->", "-- >").replace("--!>", "--! >")
+  inside = tag_soup.generate(edit rng).replace("-->", "-- >").replace("--!>", "--! >")
   expect found("<a href=a><!-- {inside} --><a href=b>") == "link:a link:b"
 }
