@@ -178,6 +178,11 @@ pub inline fn Findings.request(self, target: Size) -> [u8] {
   if key[0] == '/' { key } else { key[9..] }
 }
 
+pub fn Findings.prefetch(self, targets: [u32]) {
+  for target in targets { @broken.prefetch(target) }
+  @targets.strings.prefetch(targets)
+}
+
 pub fn Findings.target(self, target: Size) -> Target {
   broken = @broken[target]
   var written = if broken.aim is :unusual(visit) {

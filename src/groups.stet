@@ -24,3 +24,11 @@ pub fn Groups.new(group_count: Size, count: Size, group_of: fn(Size) -> u32?) ->
 
 // Returns a group's members, lowest first.
 pub fn Groups.at(self, group: Size) -> [u32] { @members[@bounds[group]..@bounds[group + 1]] }
+
+// Returns up to `limit` members of each of these groups, which are fetched from memory together.
+pub fn Groups.first_members(self, groups: [u32], limit: Size) -> List<u32> {
+  for group in groups { @members.prefetch(@bounds[group]) }
+  var members = List<u32>()
+  for group in groups { members.extend(@at(group).first_items(limit)) }
+  members
+}

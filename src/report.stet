@@ -8,7 +8,7 @@ import ./groups { Groups }
 import ./names
 import ./ordinary
 import ./site { Landing, Site }
-import ./suggestions { Suggester }
+import ./suggestions { Suggester, Suggestion }
 
 // Each redirect of a long chain has its own entry, so showing whole chains would square the report.
 const max_shown_hops = 8
@@ -69,7 +69,11 @@ pub fn Report.write(self, part: Part) -> List<u8> {
   match part {
     :targets(start, end) => {
       if start == 0 { out.extend("Broken links\n\n") }
-      for target in @ranked[start..end] { @add_entry(edit out, target) }
+      targets = @ranked[start..end]
+      @found.prefetch(targets)
+      suggested = @suggester.suggest(@site, @found, targets)
+      @prefetch_page_names(targets)
+      for index, target in targets { @add_entry(edit out, target, suggested[index]) }
     }
     :unreachable_pages(start, end) => if @unreachable is some(pages) {
       if start == 0 { out.extend("Pages that can't be reached from home\n\n") }
@@ -87,7 +91,13 @@ pub fn Report.write(self, part: Part) -> List<u8> {
   out
 }
 
-fn Report.add_entry(self, edit out: List<u8>, target: u32) {
+// Finding a place's name takes four lookups, which would each wait for memory in turn.
+fn Report.prefetch_page_names(self, targets: [u32]) {
+  pages = @places.first_members(targets, 1000).filter_map(place => @found.places[place].page)
+  @site.keys.strings.prefetch(pages.map(page => @site.pages[page].file))
+}
+
+fn Report.add_entry(self, edit out: List<u8>, target: u32, suggested: [Suggestion]) {
   broken = @found.broken[target]
   route = broken.aim.route(@site)
   if broken.aim is :unknown(_) {
@@ -101,7 +111,7 @@ fn Report.add_entry(self, edit out: List<u8>, target: u32) {
     out.extend("  redirects to {hops(@site, rule).join(" -> ")}\n")
   }
 
-  for suggestion in @suggester.suggest(@site, @found, target) {
+  for suggestion in suggested {
     out.extend("  try ")
     section = suggestion.section.map(name => copy @found.sections.spelling(name))
     if section is none and @site.is_ordinary(suggestion.file) {

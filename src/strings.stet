@@ -20,6 +20,17 @@ pub inline fn Strings.push_joined(edit self, start: [u8], rest: [u8]) {
   @push(rest)
 }
 
+// Starts fetching these strings from memory, which is far quicker than waiting for each in turn.
+pub fn Strings.prefetch(self, numbers: [u32]) {
+  for number in numbers { @bounds.prefetch(number) }
+  for number in numbers { @prefetch_bytes(number) }
+}
+
+inline fn Strings.prefetch_bytes(self, number: u32) {
+  @bytes.prefetch(@bounds[number])
+  @bytes.prefetch(@bounds[number + 1] - 1)
+}
+
 pub fn Strings.clear(edit self) {
   @bytes.clear()
   @bounds.truncate(1)
@@ -51,9 +62,7 @@ pub fn Table.find_each(self, wanted: Strings, prefetch: fn(u32)) -> List<u32?> {
   })
 
   for likely in found {
-    number = likely else continue
-    @strings.bytes.prefetch(@strings.bounds[number])
-    @strings.bytes.prefetch(@strings.bounds[number + 1] - 1)
+    if likely is some(number) { @strings.prefetch_bytes(number) }
   }
 
   for index in 0..found.size {

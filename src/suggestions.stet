@@ -36,37 +36,79 @@ pub fn Suggester.new(site: Site, found: Findings) -> Suggester {
   Suggester { pages: page_index, others: other_index, long_pages }
 }
 
-// Returns the suggestions for a broken target, best first.
-pub fn Suggester.suggest(self, site: Site, found: Findings, target: Size) -> List<Suggestion> {
-  broken = found.broken[target]
-  match site.landing(broken.aim.route(site)) {
-    :missing(some(rule)) =>
-      @files_like(site, names.key(site.sent_to(rule).path), site.sent_to(rule).key())
-    :missing(none) => if broken.aim is :unusual(visit) and visit.target is :inside(address) {
-      @files_like(site, names.key(address.path), address.key())
-    } else {
-      @files_like(site, found.request(target), found.request(target))
+// Returns the suggestions for each of these broken targets, best first. Their files are looked up
+// together, so that the waits for memory overlap.
+pub fn Suggester.suggest(
+  self,
+  site: Site,
+  found: Findings,
+  targets: [u32],
+) -> List<List<Suggestion>> {
+  var suggested = List.filled(targets.size, List<Suggestion>())
+  var missing_pages = Missing {}, missing_others = Missing {}
+  for position, target in targets {
+    broken = found.broken[target]
+    match site.landing(broken.aim.route(site)) {
+      :missing(last_rule) => {
+        (path_key, request_key) = missing_keys(site, found, target, last_rule)
+        is_other = pages.kind_of(path_key.cut_last('/').1 else []) is :other
+        edit missing = if is_other { missing_others } else { missing_pages }
+        missing.positions.push(position)
+        missing.titles.push(title(site, path_key).lower_ascii())
+        missing.keys.push(request_key)
+      }
+      :file(file, giver) => {
+        key = if giver is some(rule) {
+          names.key(site.sent_to(rule).section else [])
+        } else {
+          names.key(found.sections.spelling(broken.section else panic("it misses a section")))
+        }
+
+        suggested[position] = @sections_like(found.sections, file, key)
+      }
+      :redirect_loop | :outside | :local_file => {}
     }
-    :file(file, giver) => {
-      given = giver.map(rule => site.sent_to(rule).section else [])
-      key = names.key(
-        given else broken.section.map(name => copy found.sections.spelling(name)) else []
-      )
-      best = @long_pages.get(file)?.best(found.sections, key)
-        else SectionIndex(found.sections, file).best(found.sections, key)
-      best.map(section => Suggestion { file, section })
-    }
-    :redirect_loop | :outside | :local_file => []
+  }
+
+  @pages.suggest_files(site, missing_pages, edit suggested)
+  @others.suggest_files(site, missing_others, edit suggested)
+  suggested
+}
+
+// Missing files, each with its position among the targets.
+data Missing { positions: List<Size> = [], titles: Strings = Strings(), keys: Strings = Strings() }
+
+// Returns the keys of a missing address, without its query and with it.
+fn missing_keys(
+  site: Site,
+  found: Findings,
+  target: u32,
+  last_rule: u32?,
+) -> (names.Key, names.Key) {
+  address = if last_rule is some(rule) {
+    site.sent_to(rule)
+  } else if found.broken[target].aim is :unusual(visit) and visit.target is :inside(written) {
+    written
+  } else {
+    return (found.request(target), found.request(target))
+  }
+
+  (names.key(address.path), address.key())
+}
+
+fn Index.suggest_files(self, site: Site, missing: Missing, edit suggested: [List<Suggestion>]) {
+  closest = @closest_titles(missing.titles)
+  site.keys.strings.prefetch(@candidates.first_members(closest.flatten(), 32))
+  for index, position in missing.positions {
+    best = @best(closest[index], file => difference(site.keys.at(file), missing.keys.at(index)))
+    suggested[position] = best.map(file => Suggestion { file })
   }
 }
 
-fn Suggester.files_like(self, site: Site, path_key: [u8], request_key: [u8]) -> List<Suggestion> {
-  index = if pages.kind_of(path_key.cut_last('/').1 else []) is :other { @others } else { @pages }
-  best = index.best(
-    title(site, path_key).lower_ascii(),
-    file => difference(site.keys.at(file), request_key),
-  )
-  best.map(file => Suggestion { file })
+fn Suggester.sections_like(self, sections: Sections, file: u32, key: [u8]) -> List<Suggestion> {
+  best =
+    @long_pages.get(file)?.best(sections, key) else SectionIndex(sections, file).best(sections, key)
+  best.map(section => Suggestion { file, section })
 }
 
 // Files or sections, by their numbers. Each is looked up by its title, and ranked by its whole key.
@@ -120,18 +162,22 @@ fn SectionIndex.new(sections: Sections, file: u32) -> SectionIndex {
 }
 
 fn SectionIndex.best(self, sections: Sections, key: [u8]) -> List<u32> {
-  best = @index.best(
-    key.lower_ascii(),
-    number => difference(sections.spelling(@spelled.key_at(number)), key),
-  )
+  var wanted = Strings()
+  wanted.push(key.lower_ascii())
+  closest = @index.closest_titles(wanted)[0]
+  best = @index.best(closest, number => difference(sections.spelling(@spelled.key_at(number)), key))
   best.map(number => @spelled.value_at(number))
 }
 
-fn Index.best(self, wanted_title: [u8], distance: fn(u32) -> Int) -> List<u32> {
+fn Index.closest_titles(self, wanted: Strings) -> List<List<u32>> {
   // A short name is a typo or two away from too many others.
-  limit = min(wanted_title.size / 3, 2)
+  @titles.closest(wanted, size => min(size / 3, 2))
+}
+
+// Returns the nearest few of the candidates that have one of these titles.
+fn Index.best(self, titles: [u32], distance: fn(u32) -> Int) -> List<u32> {
   var best = List<(Int, u32)>()
-  for found in @titles.closest(wanted_title, limit) {
+  for found in titles {
     for candidate in @candidates.at(found) {
       ranked = (distance(candidate), candidate)
       if best.size == max_suggestions and best[max_suggestions - 1] < ranked { continue }

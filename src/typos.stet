@@ -4,7 +4,7 @@
 // Trying typos near the root of a trie is what takes the time. So the words are in two tries, which
 // read them from opposite ends, and each only looks for the typos that are far from its root.
 import parallel
-import ./strings { Table }
+import ./strings { Strings, Table }
 
 pub type Limit = Int where 0 <= it <= 2
 
@@ -12,26 +12,39 @@ pub type Dictionary { words: Table, forward: Trie, backward: Trie }
 
 // A leaf's words are compared one by one, which is quicker than a few more steps through the trie.
 pub fn Dictionary.new(take words: Table, max_leaf_size: Size = 32) -> Dictionary {
+  letters = parallel.filled_by(words.count(), word => letters_of(words.at(word)))
   (forward, backward) = parallel.both_complete(
-    () => Trie(words, max_leaf_size, is_backward: false),
-    () => Trie(words, max_leaf_size, is_backward: true),
+    () => Trie(words, letters, max_leaf_size, is_backward: false),
+    () => Trie(words, letters, max_leaf_size, is_backward: true),
   )
 
   Dictionary { words, forward, backward }
 }
 
-// Returns the numbers of the words with the fewest typos, if that's no more than `limit`.
-pub fn Dictionary.closest(self, typed: [u8], limit: Limit) -> List<u32> {
-  if @words.find(typed) is some(word) { return [word] }
+// For each of `typed`, returns the numbers of the words with the fewest typos, if that's no more
+// than the limit for its size.
+pub fn Dictionary.closest(self, typed: Strings, limit: fn(Size) -> Limit) -> List<List<u32>> {
+  exact = @words.find_each(typed, _ => {})
+  List.filled_by(exact.size, index => {
+    if exact[index] is some(word) { return [word] }
+    @closest_misspelled(typed.at(index), limit(typed.at(index).size))
+  })
+}
+
+fn Dictionary.closest_misspelled(self, typed: [u8], limit: Limit) -> List<u32> {
   letters = letters_of(typed)
   var found = List<u32>()
   for typos in 1..=limit {
     // Either the last typo begins at `split` or after it, or they all end within a byte of it.
     split = typed.size / 2
-    ahead = Search { typed, letters, typos, earliest: 0, earliest_last: split }
-    behind = Search { ..ahead, earliest: typed.size - split - 1, earliest_last: 0 }
-    @forward.propose(ahead, @forward.nodes[0], 0, typos, edit found)
-    @backward.propose(behind, @backward.nodes[0], 0, typos, edit found)
+    ahead = @forward.leaves_near(Search { typed, earliest: 0, earliest_last: split }, typos)
+    behind = @backward.leaves_near(
+      Search { typed, earliest: typed.size - split - 1, earliest_last: 0 },
+      typos,
+    )
+    @forward.add_likely_words(ahead, letters, typos, edit found)
+    @backward.add_likely_words(behind, letters, typos, edit found)
+    @words.strings.prefetch(found)
     found.sort()
     found.dedup()
     found.retain(word => is_within(@words.at(word), typed, typos))
@@ -64,10 +77,9 @@ fn letters_of(word: [u8]) -> u64 {
   letters
 }
 
-// A node's `start..end` are its children, or for a leaf, its entries.
+// A node's `start..end` are its children, or for a leaf, its places in `words` and `letters`.
 data Node { label: u16, is_leaf: Bool = true, start: u32, end: u32 }
-data Entry { letters: u64, word: u32, label: u16 = 0 }
-type Trie { is_backward: Bool, nodes: List<Node>, entries: List<Entry> }
+type Trie { is_backward: Bool, nodes: List<Node>, words: List<u32>, letters: List<u64> }
 
 const end_of_word: u16 = 256
 
@@ -76,12 +88,11 @@ inline fn label_at(word: [u8], depth: Size, is_backward: Bool) -> u16 {
   word[if is_backward { word.size - 1 - depth } else { depth }]
 }
 
-fn Trie.new(words: Table, max_leaf_size: Size, is_backward: Bool) -> Trie {
-  var entries = List.filled_by(words.count(), word => Entry {
-    letters: letters_of(words.at(word)),
-    word: u32(word),
-  })
+// `label` is the word's byte at the depth that's being sorted.
+data Entry { word: u32, label: u16 = 0 }
 
+fn Trie.new(words: Table, letters: [u64], max_leaf_size: Size, is_backward: Bool) -> Trie {
+  var entries = List.filled_by(words.count(), word => Entry { word: u32(word) })
   var nodes: List<Node> = [Node { label: 0, start: 0, end: u32(entries.size) }]
   var level_start = 0, depth = 0
   while level_start < nodes.size {
@@ -110,34 +121,47 @@ fn Trie.new(words: Table, max_leaf_size: Size, is_backward: Bool) -> Trie {
     depth += 1
   }
 
-  Trie { is_backward, nodes, entries }
+  Trie {
+    is_backward,
+    nodes,
+    words: entries.map(entry => entry.word),
+    letters: entries.map(entry => letters[entry.word]),
+  }
 }
 
 // No typo is tried before the byte `earliest`, and the last one isn't before `earliest_last`.
-data Search { typed: [u8], letters: u64, typos: Int, earliest: Int, earliest_last: Int }
+data Search { typed: [u8], earliest: Int, earliest_last: Int }
 
-// Adds the words below `top` that may match the typed bytes from `from` on, with the typos that are
+fn Trie.leaves_near(self, search: Search, typos: Int) -> List<Node> {
+  var leaves = List<Node>()
+  @explore(search, @nodes[0], 0, typos, edit leaves)
+  for leaf in leaves {
+    for place in leaf.start..leaf.end by 8 { @letters.prefetch(place) }
+  }
+
+  leaves
+}
+
+// Adds the leaves below `top` that the typed bytes from `from` on lead to, with the typos that are
 // left.
-simd fn Trie.propose(
-  self,
-  search: Search,
-  top: Node,
-  from: Size,
-  left: Int,
-  edit found: List<u32>,
-) {
+fn Trie.explore(self, search: Search, top: Node, from: Size, left: Int, edit leaves: List<Node>) {
   var node = top, at = from
   while not node.is_leaf {
     label = label_at(search.typed, at, @is_backward)
     if left > 0 and at >= search.earliest and (left > 1 or at >= search.earliest_last) {
-      @propose(search, node, at + 1, left - 1, edit found)  // A byte was added.
+      @explore(search, node, at + 1, left - 1, edit leaves)  // A byte was added.
       for child in @nodes[node.start..node.end] {
-        @propose(search, child, at, left - 1, edit found)  // One was dropped.
-        if child.is_leaf or child.label == label { continue }
-        @propose(search, child, at + 1, left - 1, edit found)  // One was changed.
+        if child.is_leaf {
+          if child.label != label { leaves.push(child) }
+          continue
+        }
+
+        @explore(search, child, at, left - 1, edit leaves)  // One was dropped.
+        if child.label == label { continue }
+        @explore(search, child, at + 1, left - 1, edit leaves)  // One was changed.
         if child.label == label_at(search.typed, at + 1, @is_backward)
             and @child(child, label) is some(swapped) {
-          @propose(search, swapped, at + 2, left - 1, edit found)
+          @explore(search, swapped, at + 2, left - 1, edit leaves)
         }
       }
     }
@@ -146,8 +170,22 @@ simd fn Trie.propose(
     at += 1
   }
 
-  for entry in @entries[node.start..node.end] {
-    if (entry.letters ^ search.letters).count_ones() <= 2 * search.typos { found.push(entry.word) }
+  leaves.push(node)
+}
+
+simd fn Trie.add_likely_words(
+  self,
+  leaves: [Node],
+  typed_letters: u64,
+  typos: Int,
+  edit found: List<u32>,
+) {
+  for leaf in leaves {
+    for index, letters in @letters[leaf.start..leaf.end] {
+      if (letters ^ typed_letters).count_ones() <= 2 * typos {
+        found.push(@words[leaf.start + index])
+      }
+    }
   }
 }
 

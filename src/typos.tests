@@ -10,9 +10,11 @@ test "the closest words are those that a full table of distances finds" (seed: u
   words = Set.of(List.filled_by(rng.below(60), _ => any_word(edit rng))).keys()
   for word in words { _ = numbered.add(word) }
   dictionaries = [0, 1, 4, 32].map(max_leaf_size => Dictionary(numbered, max_leaf_size))
-  for _ in 0..10 {
-    typed = any_word(edit rng)
-    expected = plain_typos.closest(words, typed, limit).map(word => u32(word))
-    for dictionary in dictionaries { expect dictionary.closest(typed, limit) == expected }
-  }
+  var typed = Strings()
+  expected = List.filled_by(10, index => {
+    typed.push(any_word(edit rng))
+    plain_typos.closest(words, typed.at(index), limit).map(word => u32(word))
+  })
+
+  for dictionary in dictionaries { expect dictionary.closest(typed, _ => limit) == expected }
 }
