@@ -89,9 +89,14 @@ pub fn Findings.add(edit self, site: Site, take survey: Survey) {
 // no page links to it.
 pub fn Findings.finish(edit self, site: Site) {
   for number, rule in site.rules {
-    route = site.rule_routes[number]
+    route = if rule.source is :unusual(source) {
+      site.route(source)
+    } else {
+      :redirect(u32(number))
+    }
+
     if site.landing(route) is :file(_, none) | :outside { continue }
-    aim = Aim.unusual(Box.of(Visit { target: :inside(rule.source), route }))
+    aim = Aim.unusual(Box.of(Visit { target: rule.source.target(), route }))
     @add_link(site, Link {
       aim,
       section: none,

@@ -5,7 +5,8 @@ import ./surveys { Surveyor }
 // The first page is home. Returns a line for each broken target, and the unreachable pages.
 fn findings_of(saved: [(Str, Str)], redirect_table: Str = "") -> (List<Text>, List<Text>) {
   saved_names = saved.map(page => page.0.bytes) + ["form.pdf".bytes]
-  served = Site([Run([], saved_names)], redirects.parse(redirect_table, []), [], [])
+  var served = Site([Run([], saved_names)], [], [])
+  served.add_rules(redirects.parse(redirect_table, []))
   var found = Findings(served, 0), surveyor = Surveyor(served)
   is_one_batch = each(false, true)
   for page, (_, contents) in saved {

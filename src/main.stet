@@ -2,6 +2,7 @@
 import cli
 import cores
 import io
+import parallel
 import system
 import ./addresses
 import ./redirects { Rule }
@@ -55,16 +56,8 @@ fn main() -> u8 {
 }
 
 fn check_site(options: Options) -> Verdict {
-  rules = if options.redirects is some(file) { read_rules(file, options.hosts) } else { [] }
-  index_names = if options.index_names.is_empty() {
-    usual_index_names.words().map(name => "{name}")
-  } else {
-    options.index_names
-  }
-
   var skipped = List<Text>()
-  runs = saved_copy.list_files(options.folder.path(), edit skipped)
-  served = Site(runs, rules, options.hosts, index_names)
+  served = load_site(options, edit skipped)
   home = find_home(served, options.home)
   found = saved_copy.check_pages(options.folder.path(), served, home, edit skipped)
   for message in skipped { warn("skipped {message}") }
@@ -85,10 +78,36 @@ table verdict_for(is_complete: Bool, is_clean: Bool) -> Verdict {
   true  | true  => :clean
 }
 
-fn read_rules(file: cli.File, hosts: [Text]) -> List<Rule> {
-  contents = io.read(file.path())
-  redirects.parse(contents, hosts) catch bad {
-    fail CannotCheck { message: "{file.text()}:{bad.line}: {bad.problem.message}" }
+fn load_site(options: Options, edit skipped: List<Text>) -> Site {
+  redirect_table = if options.redirects is some(file) { io.read(file.path()) } else { [] }
+  var runs = saved_copy.list_files(options.folder.path(), edit skipped) catch e {
+    _ = parse_rules(redirect_table, options)  // If the table is wrong too, that's what is reported.
+    fail e
+  }
+
+  if runs.sum(run => run.keys.count()) >= many_files { cores.use_huge_pages() }
+  index_names = if options.index_names.is_empty() {
+    usual_index_names.words().map(name => "{name}")
+  } else {
+    options.index_names
+  }
+
+  var (served, rules) = parallel.both_complete(
+    () => Site(runs.take(), options.hosts, index_names),
+    () => parse_rules(redirect_table, options),
+  )
+
+  served.add_rules(rules)
+  served
+}
+
+// With this many files, huge pages save more time in lookups than it takes to clear them.
+const many_files = 20_000
+
+fn parse_rules(contents: [u8], options: Options) -> List<Rule> {
+  redirects.parse(contents, options.hosts) catch bad {
+    name = options.redirects?.text() else ""
+    fail CannotCheck { message: "{name}:{bad.line}: {bad.problem.message}" }
   }
 }
 

@@ -4,7 +4,7 @@ import ./addresses { Address, Target }
 import ./plain_findings { Broken, Fault }
 import ./names
 import ./pages
-import ./redirects
+import ./plain_redirects
 import ./plain_site { Site }
 import ./plain_suggestions
 import ./plain_surveys { Survey }
@@ -19,7 +19,8 @@ pub fn check(
   hosts: [Text],
   index_names: [Text],
 ) -> Text {
-  site = Site(saved.keys().sorted(), redirects.parse(redirect_table, hosts), hosts, index_names)
+  site =
+    Site(saved.keys().sorted(), plain_redirects.parse(redirect_table, hosts), hosts, index_names)
   var surveys = List<Survey>()
   for number, file in site.files {
     for name in file.saved_as {

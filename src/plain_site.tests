@@ -3,7 +3,7 @@ import system
 import ./addresses { Address, Target }
 import ./chains
 import ./names
-import ./redirects { Rule }
+import ./plain_redirects { Rule }
 
 // A file has several `saved_as` names if the copy has it under several spellings.
 pub data File { address: Address, saved_as: List<Text> }

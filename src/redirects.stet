@@ -1,10 +1,36 @@
 // Reads the redirect table. Each line has an old address, a new one and perhaps a status.
 import ./addresses { Address, Target }
+import ./links { Resolver }
 import ./names
+import ./ordinary
 import ./pages
+import ./strings { Strings, Table }
+import ./tags { Mark }
+
+// An ordinary address with no section only needs its key.
+pub type Endpoint = ordinary(names.Key) | unusual(Box<Target>)
+
+pub fn Endpoint.target(self) -> Target {
+  match self {
+    :ordinary(key) => :inside(Address { path: ordinary.spelling(key) })
+    :unusual(target) => target
+  }
+}
+
+// It's empty if the address isn't in the site.
+pub fn Endpoint.key(self) -> names.Key {
+  match self {
+    :ordinary(key) => key
+    :unusual(target) => if target is :inside(address) { address.key() } else { [] }
+  }
+}
+
+pub fn Endpoint.has_section(self) -> Bool {
+  self is :unusual(target) and target is :inside(address) and address.section is not none
+}
 
 // A rule that isn't followed is still checked, since its address may be missing.
-pub data Rule { line: Int, source: Address, target: Target, is_followed: Bool = true }
+pub data Rule { line: Int, source: Endpoint, target: Endpoint, is_followed: Bool = true }
 pub data BadLine { line: Int, problem: Problem }
 
 pub table Problem | message: LogLine {
@@ -15,14 +41,18 @@ pub table Problem | message: LogLine {
   conflict        | "an earlier line sends this address somewhere else"
 }
 
-// No two of the rules that are followed have the same old address, however that's spelled.
+// The rules that are followed come first, and no two of them have the same old address, however
+// that's spelled.
 pub fn parse(contents: [u8], hosts: [Text]) -> List<Rule> {
-  text = pages.from_utf16(contents)?.into_bytes()
-    else copy (contents.strip_prefix("\u{feff}") else contents)
-  var rules = List<Rule>()
+  if pages.from_utf16(contents) is some(text) { return parse_bytes(text, hosts) }
+  parse_bytes(contents.strip_prefix("\u{feff}") else contents, hosts)
+}
+
+fn parse_bytes(text: [u8], hosts: [Text]) -> List<Rule> {
+  var rules = List<Rule>(), resolver = Resolver(hosts)
   for index, line in text.lines() {
     if line.trim() is [] | ['#', ..] { continue }
-    rules.push(parse_rule(line.trim(), index + 1, hosts) catch problem {
+    rules.push(parse_rule(line.trim(), index + 1, hosts, edit resolver) catch problem {
       fail BadLine { line: index + 1, problem }
     })
   }
@@ -31,52 +61,72 @@ pub fn parse(contents: [u8], hosts: [Text]) -> List<Rule> {
   without_repeats(rules)
 }
 
-fn parse_rule(text: [u8], line: Int, hosts: [Text]) -> Rule {
+fn parse_rule(text: [u8], line: Int, hosts: [Text], edit resolver: Resolver) -> Rule {
   // If tabs separate the fields, a name may have spaces in it.
   separator: u8 = if text.has('\t') { '\t' } else { ' ' }
   fields = text.split(separator).filter(field => not field.trim().is_empty())
   has_status = fields.last() is some(last) and last.trim().parse_digits(10) is some(300..=399)
   if fields.size != 2 + Int(has_status) { fail Problem.malformed }
 
-  root = Target.inside(addresses.root())
-  :inside(source) = addresses.resolve(fields[0], root, hosts) else fail Problem.outside
-  if source.section is not none { fail Problem.has_section }
+  source = resolve(fields[0], hosts, edit resolver)
+  if source is :unusual(place) and place is not :inside(_) { fail Problem.outside }
+  if source.has_section() { fail Problem.has_section }
   if fields[0].has('*') { fail Problem.has_wildcard }
-  Rule { line, source, target: addresses.resolve(fields[1], root, hosts) }
+  target = resolve(fields[1], hosts, edit resolver)
+  if source.key() != target.key() { return Rule { line, source, target } }
+
+  // Only their spellings say whether this is a loop.
+  Rule {
+    line,
+    source: resolve_in_full(fields[0], hosts),
+    target: resolve_in_full(fields[1], hosts),
+  }
+}
+
+fn resolve(field: [u8], hosts: [Text], edit resolver: Resolver) -> Endpoint {
+  resolver.resolve(field, [Mark { kind: :link, start: 0, end: field.size }], "".bytes)
+  if resolver.links.first()?.path_end == field.size { return :ordinary(resolver.keys.at(0)) }
+  resolve_in_full(field, hosts)
+}
+
+fn resolve_in_full(field: [u8], hosts: [Text]) -> Endpoint {
+  :unusual(Box.of(addresses.resolve(field, :inside(addresses.root()), hosts)))
 }
 
 // A site that moved from TIS-620 to UTF-8 redirects each name to itself in the other encoding.
 // Those have one key, so such a rule would look like a loop. It only is one if another rule leads
 // back.
 fn set_aside_recodings(edit rules: [Rule]) {
-  recodings = rules.filter(rule => rule.recodes_to() is not none)
-  recoded = Set.of(recodings.map(rule => rule.source.request()))
+  recoded = Set.of(rules.filter_map(rule => rule.recoding()?.0))
   for edit rule in rules {
-    if rule.recodes_to() is some(request) { rule.is_followed = recoded.has(request) }
+    if rule.recoding() is some((_, request)) { rule.is_followed = recoded.has(request) }
   }
 }
 
-fn Rule.recodes_to(self) -> List<u8>? {
-  :inside(target) = @target else return none
-  if target.key() == @source.key() and target.request() != @source.request() {
-    target.request()
-  } else {
-    none
-  }
+// Returns the old and new requests, if they only differ in their encodings.
+fn Rule.recoding(self) -> (List<u8>, List<u8>)? {
+  if @source is :ordinary(_) or @target is :ordinary(_) { return none }
+  (:inside(source), :inside(target)) = (@source.target(), @target.target()) else return none
+  if target.key() != source.key() or target.request() == source.request() { return none }
+  (source.request(), target.request())
 }
 
 // Choosing between two rules for one address could hide a loop, so they have to agree.
-fn without_repeats(rules: [Rule]) -> List<Rule> {
-  var by_source = Map<names.Key, Rule>()
-  for rule in rules {
-    if not rule.is_followed { continue }
-    edit first = by_source.get_or_insert(rule.source.key(), rule)
-    if not is_same_place(first.target, rule.target) {
-      fail BadLine { line: rule.line, problem: :conflict }
+fn without_repeats(take rules: List<Rule>) -> List<Rule> {
+  set_aside = rules.filter(rule => not rule.is_followed)
+  rules.retain(rule => rule.is_followed)
+  var sources = Table(), kept = 0
+  for index, first in sources.add_each(Strings.of(rules, rule => rule.source.key())) {
+    if first == kept {
+      rules.swap(kept, index)
+      kept += 1
+    } else if not is_same_place(rules[first].target.target(), rules[index].target.target()) {
+      fail BadLine { line: rules[index].line, problem: :conflict }
     }
   }
 
-  by_source.values() + rules.filter(rule => not rule.is_followed)
+  rules.truncate(kept)
+  rules + set_aside
 }
 
 fn is_same_place(first: Target, second: Target) -> Bool {

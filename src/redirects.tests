@@ -1,7 +1,12 @@
+import random
+import ./odd_sites
+import ./plain_redirects
+
 fn parsed(text: Str) -> List<Text> {
   parse(text, ["moe.example"]).filter(rule => rule.is_followed).map(rule => {
-    target = if rule.target is :inside(address) { address.display() } else { "elsewhere" }
-    "{rule.line}: {rule.source.display()} > {target}"
+    target = if rule.target.target() is :inside(address) { address.display() } else { "elsewhere" }
+    :inside(source) = rule.source.target() else panic("an old address is in the site")
+    "{rule.line}: {source.display()} > {target}"
   })
 }
 
@@ -32,4 +37,26 @@ test "a rule that only changes a name's encoding isn't followed, unless it loops
   expect parsed("/%A1 /ก\n/ก /b") == ["2: /ก > /b"]
   expect parsed("/%A1 /ก\n/ก /%A1") == ["1: /ก > /ก"]
   expect parsed("/%E0%B8%81 /ก") == ["1: /ก > /ก"]
+}
+
+fn refusal(text: [u8]) -> BadLine? {
+  _ = parse(text, ["moe.example"]) catch bad { return bad }
+  none
+}
+
+test "an odd table is refused at the same line as by the plain version" (seed: u64) {
+  var rng = random.new(seed), lines = List<u8>()
+  paths = [concat(["ก"]), [0xa1]]
+  for _ in 0..30 {
+    (source, target) = (odd_sites.any_link(paths, edit rng), odd_sites.any_link(paths, edit rng))
+    longer = concat([lines, source, "\t", target, "\n"])
+    expected = plain_redirects.parse(longer, ["moe.example"]) catch bad {
+      expect refusal(longer) == bad
+      continue
+    }
+
+    expect parse(longer, ["moe.example"]).map(rule => (rule.line, rule.is_followed))
+      == expected.map(rule => (rule.line, rule.is_followed))
+    lines = longer
+  }
 }

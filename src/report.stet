@@ -157,7 +157,7 @@ fn hops(site: Site, first: Size) -> List<Text> {
   var shown = List<Text>(), followed = List<Size>(), next = some(first)
   while next is some(rule) and not followed.has(rule) {
     if shown.size == max_shown_hops { return shown + ["..."] }
-    shown.push(target_name(site.rules[rule].target))
+    shown.push(target_name(site.rules[rule].target.target()))
     followed.push(rule)
     next = site.next_rule[rule]
   }

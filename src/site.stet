@@ -8,7 +8,7 @@ import ./names
 import ./ordinary
 import ./pages
 import ./redirects { Rule }
-import ./strings { Table }
+import ./strings { Strings, Table }
 
 // A file on the disk that may be a page. The copy may have one `file` under several spellings.
 pub data Page { file: u32, spelling: u32, kind: pages.Kind }
@@ -23,10 +23,9 @@ pub type Site {
   exact_count: Size = 0,
   unusual: Map<Size, List<Text>> = Map(),  // a file's paths, unless it has just the ordinary one
   pub readonly pages: List<Page> = [],
-  pub readonly rules: List<Rule>,
+  pub readonly rules: List<Rule> = [],
   pub readonly hosts: List<Text>,
   pub readonly index_keys: List<names.Key>,
-  pub readonly rule_routes: List<Route> = [],  // of their old addresses
   pub readonly next_rule: List<Size?> = [],
   landings: List<Landing> = [],
 }
@@ -42,30 +41,17 @@ pub type Landing =
   | outside
   | local_file
 
-// A folder is served by the first of `index_names` that it has.
-pub fn Site.new(
-  take runs: List<Run>,
-  take rules: List<Rule>,
-  take hosts: List<Text>,
-  index_names: [Text],
-) -> Site {
-  var site = Site {
-    rules,
-    hosts,
-    index_keys: index_names.map(name => names.key(names.unescape(name))),
-  }
-
+// A folder is served by the first of `index_names` that it has. Call `add_rules` next.
+pub fn Site.new(take runs: List<Run>, take hosts: List<Text>, index_names: [Text]) -> Site {
+  var site = Site { hosts, index_keys: index_names.map(name => names.key(names.unescape(name))) }
   site.add_files(runs)
   site.add_literal_names()
   site.add_folders()
-  site.add_rules()
-  site.add_slashless_folders()
-  site.follow_chains()
   site
 }
 
 fn Site.add_files(edit self, take runs: List<Run>) {
-  @keys.make_room(runs.sum(run => run.kinds.size) + @rules.size)
+  @keys.reserve(runs.sum(run => run.keys.count()), runs.sum(run => run.keys.byte_count()))
   for run in take runs {
     for index, file in @keys.add_each(run.keys) {
       var spelling: u32 = 0
@@ -122,13 +108,15 @@ fn Site.index_rank(self, file: Size) -> u32? {
   u32(try rank)
 }
 
-// A redirect comes before a file.
-fn Site.add_rules(edit self) {
-  for number, key in parallel.map(@rules, rule => rule.source.key()) {
-    if not @rules[number].is_followed { continue }
-    @add_route(key, :nothing)
-    @routes[@keys.add(key)] = :redirect(u32(number))
-  }
+// This isn't part of `new`, so that the table can be parsed meanwhile.
+pub fn Site.add_rules(edit self, take rules: List<Rule>) {
+  followed = rules[..rules.count(rule => rule.is_followed)]
+  numbers = @keys.add_each(Strings.of(followed, rule => rule.source.key()))
+  @routes.grow_to(@keys.count(), :nothing)
+  for rule, number in numbers { @routes[number] = :redirect(u32(rule)) }  // It comes before a file.
+  @rules = rules
+  @add_slashless_folders()
+  @follow_chains()
 }
 
 fn Site.add_slashless_folders(edit self) {
@@ -146,10 +134,15 @@ fn Site.add_route(edit self, key: [u8], route: Route) {
 }
 
 fn Site.follow_chains(edit self) {
-  @rule_routes = parallel.map(@rules, rule => @route(:inside(rule.source)))
-  onward = parallel.map(@rules, rule => @route(rule.target))
+  targets =
+    @keys.find_each(Strings.of(@rules, rule => rule.target.key()), key => @routes.prefetch(key))
+  onward = parallel.filled_by(@rules.size, rule => match @rules[rule].target {
+    :ordinary(_) => targets[rule].map(key => @routes[key]) else Route.nothing
+    :unusual(target) => @route(target)
+  })
+
   @next_rule = onward.map(route => if route is :redirect(rule) { some(Size(rule)) } else { none })
-  has_section = @rules.map(rule => rule.target is :inside(to) and to.section is not none)
+  has_section = @rules.map(rule => rule.target.has_section())
   givers = chains.last_marked(@next_rule, has_section)
   last_rules = chains.last_rules(@next_rule)
   @landings = List.filled_by(@rules.size, rule => {
@@ -213,8 +206,8 @@ pub fn Site.is_redirected(self, file: Size) -> Bool {
 }
 
 // Returns where a redirect that's named in a Landing sends its visitors.
-pub fn Site.sent_to(self, rule: u32) -> read Address {
+pub fn Site.sent_to(self, rule: u32) -> Address {
   :inside(address) =
-    @rules[rule].target else panic("a landing only names redirects within the site")
+    @rules[rule].target.target() else panic("a landing only names redirects within the site")
   address
 }

@@ -9,12 +9,8 @@ fn Site.paths_of(self, file: Size) -> Text {
 }
 
 fn visit(link: Str, redirect_table: Str = "") -> Text {
-  site = Site(
-    [Run([], saved.map(name => name.bytes))],
-    redirects.parse(redirect_table, []),
-    [],
-    ["index.html", "index.htm"],
-  )
+  var site = Site([Run([], saved.map(name => name.bytes))], [], ["index.html", "index.htm"])
+  site.add_rules(redirects.parse(redirect_table, []))
   :inside(asked) = addresses.resolve(link, :inside(addresses.root()), []) else return "outside"
   match site.landing(site.route(:inside(asked))) {
     :file(file, giver) => {

@@ -4,6 +4,14 @@ pub type Strings { bytes: List<u8> = [], bounds: List<Size> = [0] }
 
 pub fn Strings.new() -> Strings { Strings {} }
 
+pub fn Strings.of<T>(items: [T], string_of: fn(T) -> List<u8>) -> Strings {
+  var all = Strings {}
+  for item in items { all.push(string_of(item)) }
+  all
+}
+
+pub fn Strings.byte_count(self) -> Size { @bytes.size }
+
 pub fn Strings.count(self) -> Size { @bounds.size - 1 }
 
 pub inline fn Strings.at(self, number: Size) -> [u8] {
@@ -106,7 +114,13 @@ inline fn Table.add_hashed(edit self, string: [u8], hashed: u64) -> u32 {
   number
 }
 
-pub inline fn Table.make_room(edit self, more: Size) {
+pub fn Table.reserve(edit self, string_count: Size, byte_count: Size) {
+  @make_room(string_count)
+  @strings.bounds.reserve_exact(string_count)
+  @strings.bytes.reserve_exact(byte_count)
+}
+
+inline fn Table.make_room(edit self, more: Size) {
   if 2 * (@count() + more) > @slots.size { @rehash(1 << (2 * (@count() + more)).bit_width()) }
 }
 

@@ -9,7 +9,8 @@ const saved = "index.html ข่าว.html news/index.html news.gif C#.html loo
 // Every page has the sections "budget" and "สรุป", and the link.
 fn suggested(link: Str) -> Text {
   rules = redirects.parse("/looped.html /looped.html\n/moved /old/ข่าว.html", [])
-  served = Site([Run([], saved.bytes.words().list())], rules, [], ["index.html"])
+  var served = Site([Run([], saved.bytes.words().list())], [], ["index.html"])
+  served.add_rules(rules)
   var surveyor = surveys.Surveyor(served), found = Findings(served, none)
   for page in 0..served.pages.size {
     surveyor.add_page(served, u32(page), "<p id=budget><a name=สรุป href={link}>".into_bytes())

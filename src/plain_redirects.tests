@@ -1,0 +1,77 @@
+// The plain version of redirects.stet, for plain_report.
+import ./addresses { Address, Target }
+import ./names
+import ./pages
+import ./redirects { BadLine, Problem }
+
+// A rule that isn't followed is still checked, since its address may be missing.
+pub data Rule { line: Int, source: Address, target: Target, is_followed: Bool = true }
+
+// No two of the rules that are followed have the same old address, however that's spelled.
+pub fn parse(contents: [u8], hosts: [Text]) -> List<Rule> {
+  text = pages.from_utf16(contents)?.into_bytes()
+    else copy (contents.strip_prefix("\u{feff}") else contents)
+  var rules = List<Rule>()
+  for index, line in text.lines() {
+    if line.trim() is [] | ['#', ..] { continue }
+    rules.push(parse_rule(line.trim(), index + 1, hosts) catch problem {
+      fail BadLine { line: index + 1, problem }
+    })
+  }
+
+  set_aside_recodings(edit rules)
+  without_repeats(rules)
+}
+
+fn parse_rule(text: [u8], line: Int, hosts: [Text]) -> Rule {
+  // If tabs separate the fields, a name may have spaces in it.
+  separator: u8 = if text.has('\t') { '\t' } else { ' ' }
+  fields = text.split(separator).filter(field => not field.trim().is_empty())
+  has_status = fields.last() is some(last) and last.trim().parse_digits(10) is some(300..=399)
+  if fields.size != 2 + Int(has_status) { fail Problem.malformed }
+
+  root = Target.inside(addresses.root())
+  :inside(source) = addresses.resolve(fields[0], root, hosts) else fail Problem.outside
+  if source.section is not none { fail Problem.has_section }
+  if fields[0].has('*') { fail Problem.has_wildcard }
+  Rule { line, source, target: addresses.resolve(fields[1], root, hosts) }
+}
+
+// A site that moved from TIS-620 to UTF-8 redirects each name to itself in the other encoding.
+// Those have one key, so such a rule would look like a loop. It only is one if another rule leads
+// back.
+fn set_aside_recodings(edit rules: [Rule]) {
+  recodings = rules.filter(rule => rule.recodes_to() is not none)
+  recoded = Set.of(recodings.map(rule => rule.source.request()))
+  for edit rule in rules {
+    if rule.recodes_to() is some(request) { rule.is_followed = recoded.has(request) }
+  }
+}
+
+fn Rule.recodes_to(self) -> List<u8>? {
+  :inside(target) = @target else return none
+  if target.key() == @source.key() and target.request() != @source.request() {
+    target.request()
+  } else {
+    none
+  }
+}
+
+// Choosing between two rules for one address could hide a loop, so they have to agree.
+fn without_repeats(rules: [Rule]) -> List<Rule> {
+  var by_source = Map<names.Key, Rule>()
+  for rule in rules {
+    if not rule.is_followed { continue }
+    edit first = by_source.get_or_insert(rule.source.key(), rule)
+    if not is_same_place(first.target, rule.target) {
+      fail BadLine { line: rule.line, problem: :conflict }
+    }
+  }
+
+  by_source.values() + rules.filter(rule => not rule.is_followed)
+}
+
+fn is_same_place(first: Target, second: Target) -> Bool {
+  (:inside(one), :inside(other)) = (first, second) else return first == second
+  one.key() == other.key() and names.key(one.section else []) == names.key(other.section else [])
+}
