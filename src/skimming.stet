@@ -9,7 +9,7 @@ import cpu/simd512
 const block_size = 64
 
 // A hint is three bytes, each from its own set: the last two letters of a wanted attribute and what
-// follows them, or the start of a script, style, title, textarea or xmp.
+// follows them, or the start of a comment, script, style, title, textarea or xmp.
 const name_ends = "=>/ \t\n\r\u{c}"
 
 const hints: List<[Text; 3]> = [
@@ -19,7 +19,7 @@ const hints: List<[Text; 3]> = [
   ["n", "t", name_ends],
   ["m", "e", name_ends],
   ["t", "a", name_ends],
-  ["<", "stx", "ciem"],
+  ["<", "stx!", "ciem-"],
   ["<", "s", "t"],
 ]
 
@@ -44,30 +44,37 @@ pub data Skim { resume: Size, hint: Size }
 // hints.
 pub inline fn skim(page: [u8], from: Size) -> Skim {
   simd512.enable()
-  var at = from, resume = from, in_double: u64 = 0, in_single: u64 = 0
+  var at = from, in_double: u64 = 0, in_single: u64 = 0
+  var closed_at = from - 1, last_closes: u64 = 0  // the latest block that had a ">"
   while at + block_size + 2 <= page.size {
     // Bit k of each mask is about `block[k + 1]`, so that it has a neighbor on both sides.
     block = page[at..at + block_size + 2]
-    words = masks.bitmask_x64(k => {
+    var found = masks.bitmask_x64(k => {
       shared = firsts[block[k] & 31] & seconds[block[k + 1] & 31] & thirds[block[k + 2] & 31]
-      ((shared != 0) & (i8.wrap(block[k + 1]) >= 0x40))
-        | ((block[k] == '<') & (block[k + 1] == '!'))
+      (shared != 0) & (block[k + 1] < 0x80)
     })
 
     closes = masks.bitmask_x64(k => block[k + 1] == '>')
     may_open = masks.bitmask_x64(k => (block[k] == '=') | (block[k] <= ' '))
-    double = quoted(masks.bitmask_x64(k => block[k + 1] == '"'), may_open, closes, edit in_double)
-    single = quoted(masks.bitmask_x64(k => block[k + 1] == '\''), may_open, closes, edit in_single)
+    found |= quoted(masks.bitmask_x64(k => block[k + 1] == '"'), may_open, closes, edit in_double)
+    singles = masks.bitmask_x64(k => block[k + 1] == '\'')
+    if singles | in_single != 0 { found |= quoted(singles, may_open, closes, edit in_single) }
 
-    found = words | double | single
-    passed = closes & (found -% 1) & ~found
-    after_passed = at + 1 + passed.bit_width()
-    resume = if passed != 0 { after_passed } else { resume }
-    if found != 0 { return Skim { resume, hint: at + found.trailing_zeros() } }
+    if found != 0 {
+      passed = closes & (found - 1) & ~found
+      if passed != 0 { (closed_at, last_closes) = (at, passed) }
+      return Skim {
+        resume: closed_at + 1 + last_closes.bit_width(),
+        hint: at + found.trailing_zeros(),
+      }
+    }
+
+    closed_at = if closes != 0 { at } else { closed_at }
+    last_closes = if closes != 0 { closes } else { last_closes }
     at += block_size
   }
 
-  Skim { resume, hint: page.size }
+  Skim { resume: closed_at + 1 + last_closes.bit_width(), hint: page.size }
 }
 
 // Returns each of `closes` that's the first after a quote that may open a value, with no other
@@ -76,6 +83,6 @@ inline fn quoted(quotes: u64, may_open: u64, closes: u64, edit carry: u64) -> u6
   opening = quotes & may_open
   carrying = ~(quotes | closes) | opening
   sum = carrying +% opening +% carry
-  carry = (opening | (carrying & ~sum)) >> 63
+  carry = u64(Int(sum < carrying))
   sum & closes
 }

@@ -75,7 +75,7 @@ inline fn comment_end(page: [u8], start: Size) -> Size {
 // Reads the start or end tag that follows the "<" before `start`, and returns the position after
 // it.
 inline fn read_tag(page: [u8], start: Size, edit marks: List<Mark>) -> Size {
-  var at = search.next(page, start + 1, ends_name)
+  var at = skip_until(page, start + 1, tag_name_ends)
   tag = page[start..at]
   earlier_marks = marks.size
   var seen: u32 = 0, is_refresh = false
@@ -87,7 +87,7 @@ inline fn read_tag(page: [u8], start: Size, edit marks: List<Mark>) -> Size {
     }
 
     if page[at] == '>' { break }
-    name_end = search.next(page, at + 1, byte => ends_name(byte) | (byte == '='))
+    name_end = skip_until(page, at + 1, attribute_name_ends)
     name = page[at..name_end]
     value = read_value(page, name_end)
     at = value.after
@@ -150,7 +150,7 @@ inline fn raw_text_end(page: [u8], start: Size, tag: [u8]) -> Size {
 }
 
 inline fn starts_with_name(text: [u8], name: [u8]) -> Bool {
-  text.size > name.size and ends_name(text[name.size]) and spells(text[..name.size], name)
+  text.size > name.size and tag_name_ends.has(text[name.size]) and spells(text[..name.size], name)
 }
 
 data Value { start: Size, end: Size, after: Size }
@@ -213,6 +213,16 @@ inline fn kind_of(tag: [u8], attribute: Attribute) -> Kind? {
   }
 }
 
+const tag_name_ends = ascii_set(" \t\n\r\u{c}/>")
+const attribute_name_ends = ascii_set(" \t\n\r\u{c}/>=")
+
+// A name is only a few bytes, so a mask would cost more than it saved.
+inline fn skip_until(page: [u8], from: Size, ends: AsciiSet) -> Size {
+  var at = from
+  while at < page.size and not ends.has(page[at]) { at += 1 }
+  at
+}
+
 // There's seldom more than one space, so a mask would cost more than it saved.
 inline fn skip_spaces(page: [u8], from: Size) -> Size {
   var at = from
@@ -220,12 +230,13 @@ inline fn skip_spaces(page: [u8], from: Size) -> Size {
   at
 }
 
+// `word` is in lower case.
 inline fn spells(name: [u8], word: [u8]) -> Bool {
-  name.size == word.size and name.equals_no_case_ascii(word)
+  name.size == word.size
+    and name[0] | 0x20 == word[0]
+    and (name == word or name.equals_no_case_ascii(word))
 }
 
 inline fn is_space(byte: u8) -> Bool {
   (byte == ' ') | (byte == '\n') | (byte == '\t') | (byte == '\r') | (byte == 0x0c)
 }
-
-inline fn ends_name(byte: u8) -> Bool { is_space(byte) | (byte == '/') | (byte == '>') }
