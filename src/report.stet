@@ -140,7 +140,7 @@ fn Report.add_page_name(self, edit out: List<u8>, number: u32) {
   if @site.is_ordinary(page.file) {
     ordinary.add_spelling(edit out, @site.keys.at(page.file)[1..])
   } else {
-    out.extend(names.display(@site.saved_as(page)))
+    out.extend(names.display(system.raw_name_bytes(@site.saved_as(page))))
   }
 }
 

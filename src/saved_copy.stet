@@ -121,10 +121,10 @@ const min_batch_size = 8
 const max_batch_size = 128
 
 fn survey_pages(top: Path, site: Site, start: Size, end: Size) -> (Survey, List<Text>) {
-  var surveyor = Surveyor(site), reader = Reader { top }, unread = List<Text>()
+  var surveyor = Surveyor(site), unread = List<Text>()
   for number in start..end {
     page = site.pages[number]
-    contents = reader.read(system.decode_file_name(site.saved_as(page))) catch e {
+    contents = io.read(path_of(top, site.saved_as(page))) catch e {
       unread.push("{e}")
       continue
     }
@@ -135,24 +135,4 @@ fn survey_pages(top: Path, site: Site, start: Size, end: Size) -> (Survey, List<
   }
 
   (surveyor.finish(), unread)
-}
-
-// Keeps the last file's folder open, so that the system needn't look up a whole path for the next.
-type Reader { top: Path, folder_name: Text? = none, folder: io.Folder? = none }
-
-fn Reader.read(edit self, path: Str) -> List<u8> {
-  (folder_name, name) = if path.cut_last('/') is (above, some(last)) {
-    (above, last)
-  } else {
-    ("", path)
-  }
-
-  if @folder_name != folder_name {
-    @folder_name = folder_name
-    folder = if folder_name.is_empty() { @top } else { path_of(@top, folder_name) }
-    @folder = some(io.Folder.open_to_read(folder)) catch _ { none }
-  }
-
-  // A Folder follows no symbolic link, so the whole path decides whatever that can't read.
-  (@folder?.read(name) catch _ { none }) else io.read(path_of(@top, path))
 }

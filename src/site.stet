@@ -59,7 +59,7 @@ fn Site.add_files(edit self, take runs: List<Run>) {
         @routes.push(:file(file))
         if run.unusual.get(index) is some(path) { @unusual[file] = [path] }
       } else {
-        usual = ordinary.spelling(@keys.at(file)[1..]).into_text_lossy()
+        usual = @usual_path(file)
         edit paths = @unusual.get_or_insert(file, [usual])
         spelling = u32(paths.size)
         paths.push(run.unusual.get(index) else usual)
@@ -165,10 +165,13 @@ pub fn Site.address(self, file: Size) -> Address {
   file_names.address_of(paths[0])
 }
 
-// Returns the page's path in the copy, as the system's bytes.
-pub fn Site.saved_as(self, page: Page) -> List<u8> {
-  paths = @unusual.get(page.file) else return ordinary.spelling(@keys.at(page.file)[1..])
-  system.raw_name_bytes(paths[page.spelling])
+// Returns the page's path in the copy.
+pub fn Site.saved_as(self, page: Page) -> Text {
+  if @unusual.get(page.file) is some(paths) { paths[page.spelling] } else { @usual_path(page.file) }
+}
+
+fn Site.usual_path(self, file: Size) -> Text {
+  ordinary.spelling(@keys.at(file)[1..]).into_text_lossy()
 }
 
 // An address that matches nothing may be a folder's, without its final slash.

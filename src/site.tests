@@ -3,10 +3,7 @@ const saved: List<Text> = [
   "view.php?id=1", "50%25.pdf",
 ]
 
-fn Site.paths_of(self, file: Size) -> Text {
-  @unusual.get(file)?.join(" ")
-    else @saved_as(Page { file: u32(file), spelling: 0, kind: :page }).utf8_lossy()
-}
+fn Site.paths_of(self, file: Size) -> Text { @unusual.get(file)?.join(" ") else @usual_path(file) }
 
 fn visit(link: Str, redirect_table: Str = "") -> Text {
   var site = Site([Run([], saved.map(name => name.bytes))], [], ["index.html", "index.htm"])
