@@ -1,5 +1,6 @@
 // Puts the surveys together as they come, to find the broken links and the unreachable pages.
 import ./addresses { Address, Target }
+import ./groups { Groups }
 import ./names
 import ./ordinary
 import ./reach { Reach }
@@ -10,7 +11,7 @@ import ./surveys { Aim, Survey, Visit }
 
 // A target, as the first link to it is written. `order` is that link's place among all those in
 // doubt. An `unknown` aim has the target's own number.
-pub data Broken { aim: Aim, section: u32?, order: Int, link_count: Size = 0 }
+pub data Broken { aim: Aim, section: u32?, order: Int }
 
 // Where a broken link is written: in one of the site's pages, or else in the redirect table.
 pub data Place { target: u32, page: u32?, line: Int }
@@ -36,7 +37,10 @@ pub type Findings {
 }
 
 pub fn Findings.new(site: Site, home: u32?) -> Findings {
-  Findings { is_page: List.filled(site.file_count, false), reach: Reach(site.file_count, home) }
+  Findings {
+    is_page: List.filled(site.file_count, false),
+    reach: Reach(site.file_count, site.pages.map(page => page.file), home),
+  }
 }
 
 // The surveys have to come in the order of the site's pages.
@@ -59,7 +63,11 @@ pub fn Findings.add(edit self, site: Site, take survey: Survey) {
     (leads_to_start, defined_start) = (surveyed.leads_to_end, surveyed.defined_end)
   }
 
-  unknown_targets = @targets.add_each(survey.unknown_keys)
+  earlier_targets = @targets.find_each(survey.unknown_keys, _ => {})
+  for doubt in survey.doubts {
+    if doubt.aim is :known(key) { site.routes.prefetch(key) }
+  }
+
   for doubt in take survey.doubts {
     section = doubt.section.map(name => renumbered[name])
     link = Link {
@@ -72,7 +80,7 @@ pub fn Findings.add(edit self, site: Site, take survey: Survey) {
 
     @doubt_count += 1
     if link.aim is :unknown(key) {
-      target = unknown_targets[key]
+      target = earlier_targets[key] else @targets.add(survey.unknown_keys.at(key))
       @add_place(target, Link { ..link, aim: :unknown(target), section: none })
     } else {
       @add_link(site, link)
@@ -148,13 +156,10 @@ fn Findings.add_broken(edit self, site: Site, link: Link) {
 }
 
 inline fn Findings.add_place(edit self, target: u32, link: Link) {
-  @broken.grow_to(target + 1, Broken { aim: :unknown(0), section: none, order: 0 })
-  edit broken = @broken[target]
-  if broken.link_count == 0 {
-    broken = Broken { aim: link.aim, section: link.section, order: link.order }
+  if target == @broken.size {
+    @broken.push(Broken { aim: link.aim, section: link.section, order: link.order })
   }
 
-  broken.link_count += 1
   @places.push(Place { target, page: link.page, line: link.line })
 }
 
@@ -203,16 +208,21 @@ pub fn Findings.target(self, target: Size) -> Target {
   written
 }
 
+// Returns each broken target's numbers in `places`.
+pub fn Findings.places_by_target(self) -> Groups {
+  Groups(@broken.size, @places.size, place => @places[place].target)
+}
+
 // Returns the numbers of the broken targets, those with the most links first.
-pub fn Findings.ranked_targets(self) -> List<u32> {
+pub fn Findings.ranked_targets(self, places: Groups) -> List<u32> {
   var ranked = List.filled_by(@broken.size, target => u32(target))
   ranked.sort_by_int(target => @broken[target].order)
   ranked.sort_by(target => @request(target))
-  ranked.sort_by_int(target => -@broken[target].link_count)
+  ranked.sort_by_int(target => -places.at(target).size)
   ranked
 }
 
 // Returns the pages that no links lead to from home.
 pub fn Findings.unreachable_pages(self, site: Site) -> List<u32> {
-  @pages.filter(page => not @reach.is_reached[site.pages[page].file])
+  @pages.filter(page => not @reach.has(site.pages[page].file))
 }

@@ -2,6 +2,7 @@
 // name that's empty or begins with a dot. Its key then says all there is to know about it, so this
 // module goes between the two by vectors, and leaves the other paths to names.stet and
 // addresses.stet.
+import hint
 import masks
 import cpu/filters
 import cpu/simd512
@@ -79,14 +80,17 @@ simd fn unescape(text: [u8], limit: Size, edit out: [u8]) -> (Size, Size) {
   while at < size {
     block = text[at..at + margin]
     section_signs = first_bits(size - at) & masks.bitmask_x64(k => block[k] == '#')
-    if section_signs != 0 { size = at + section_signs.trailing_zeros() }
-    escapes = first_bits(size - at - 2) & masks.bitmask_x64(k => {
-      (block[k] == '%') & is_hex(block[k + 1]) & is_hex(block[k + 2])
-    })
+    if section_signs != 0 {
+      hint.cold_path()  // Without a branch, each block would wait for the last one's size.
+      size = at + section_signs.trailing_zeros()
+    }
 
+    // A % that isn't an escape's stays a %, so the path is unusual whatever else is dropped.
+    escapes = first_bits(size - at - 2) & masks.bitmask_x64(k => block[k] == '%')
     var row = [u8(0); block_size]
     for k in 0..block_size {
-      escaped = (hex_value(block[k + 1]) <<% 4) | hex_value(block[k + 2])
+      (high, low) = (hex_value(block[k + 1]), hex_value(block[k + 2]))
+      escaped = if high | low < 16 { (high <<% 4) | low } else { block[k] }
       row[k] = if (escapes >> k) & 1 != 0 { escaped } else { block[k] }
     }
 
@@ -144,9 +148,10 @@ inline fn may_have_accent(path: [u8], size: Size) -> Bool {
     and path[..size].split('/').any(name => not name.is_ascii() and name.utf8() is not none)
 }
 
-inline fn first_bits(count: Int) -> u64 {
-  if count >= 64 { ~u64(0) } else { (u64(1) << max(count, 0)) - 1 }
-}
+const low_bits =
+  List.filled_by(65, count => if count == 64 { ~u64(0) } else { (u64(1) << count) - 1 })
+
+inline fn first_bits(count: Int) -> u64 { low_bits[count.clamp(0, 64)] }
 
 // Returns the two bits after each of `firsts`. Those that pass the end of a block spill into the
 // next.
@@ -154,10 +159,9 @@ inline fn next_two(firsts: u64, edit spilled: u64) -> u64 {
   (firsts <<% 1) | (firsts <<% 2) | replace(edit spilled, (firsts >> 62) | (firsts >> 63))
 }
 
-inline fn is_hex(byte: u8) -> Bool { (byte -% '0' < 10) | ((byte | 0x20) -% 'a' < 6) }
-
-inline fn hex_value(digit: u8) -> u8 {
-  (digit & 15) +% (if digit > '9' { u8(9) } else { 0 })
+// It's 16 or more if the byte isn't a hex digit.
+inline fn hex_value(byte: u8) -> u8 {
+  if byte -% '0' < 10 { byte -% '0' } else { min((byte | 0x20) -% 'a', 6) + 10 }
 }
 
 inline fn is_thai(byte: u8) -> Bool {

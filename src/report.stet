@@ -31,10 +31,10 @@ pub type Part = targets(Size, Size) | unreachable_pages(Size, Size) | summary
 pub fn Report.new(site: Site, found: Findings, has_home: Bool, table_name: Str) -> Report {
   (suggester, (ranked, places)) = parallel.both_complete(
     () => Suggester(site, found),
-    () => (
-      found.ranked_targets(),
-      Groups(found.broken.size, found.places.size, place => found.places[place].target),
-    ),
+    () => {
+      by_target = found.places_by_target()
+      (found.ranked_targets(by_target), by_target)
+    },
   )
 
   unreachable = if has_home { some(found.unreachable_pages(site)) } else { none }

@@ -18,7 +18,8 @@ fn suggested(link: Str) -> Text {
 
   found.add(served, surveyor.finish())
   found.finish(served)
-  best = Suggester(served, found).suggest(served, found, found.ranked_targets())[0]
+  best = Suggester(served, found)
+    .suggest(served, found, found.ranked_targets(found.places_by_target()))[0]
   best
     .map(suggestion => {
       section = suggestion.section.map(name => copy found.sections.spelling(name))

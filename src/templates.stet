@@ -24,14 +24,16 @@ type Template {
   outcomes: List<Outcome>,
 }
 
-data Likeness { fingerprint: u32, template: u8, mark: Size }
+// The last mark of a template's tag.
+data Place { template: u8, mark: Size }
 
 const max_templates = 8
 const slot_count = 1024
 
 pub type Templates {
   kept: List<Template> = [],
-  slots: List<Likeness?> = List.filled(slot_count, none),
+  fingerprints: List<u32> = List.filled(slot_count, 0),
+  places: List<Place?> = List.filled(slot_count, none),  // where each fingerprint was taken
 }
 
 pub fn Templates.new() -> Templates { Templates {} }
@@ -48,11 +50,8 @@ pub fn Templates.keep(edit self, text: [u8], folder: [u8]?, settle: fn([Mark]) -
     at = tags.scan_next(text, at, edit marks)
     tag_ends.grow_to(marks.size, at)
     fingerprint = fingerprint_at(text, at) else continue
-    @slots[fingerprint % slot_count] = Likeness {
-      fingerprint,
-      template: u8(@kept.size),
-      mark: marks.size - 1,
-    }
+    @fingerprints[fingerprint % slot_count] = fingerprint
+    @places[fingerprint % slot_count] = Place { template: u8(@kept.size), mark: marks.size - 1 }
   }
 
   outcomes = settle(marks)
@@ -68,8 +67,9 @@ pub fn Templates.scan(self, text: [u8], folder: [u8]?, edit scan: Scan) {
   while at < text.size {
     at = tags.scan_next(text, at, edit scan.marks)
     fingerprint = fingerprint_at(text, at) else continue
-    if @slots[fingerprint % slot_count] is some(like) and like.fingerprint == fingerprint {
-      at = @kept[like.template].replay(like.mark, text, at, folder, edit scan)
+    slot = fingerprint % slot_count
+    if @fingerprints[slot] == fingerprint and @places[slot] is some(place) {
+      at = @kept[place.template].replay(place.mark, text, at, folder, edit scan)
     }
   }
 }
