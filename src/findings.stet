@@ -116,6 +116,7 @@ pub fn Findings.finish(edit self, site: Site) {
 
   @check_sections(site, before: site.file_count)
   @waiting.shrink_to_fit()
+  @reach.finish()
 }
 
 fn Findings.add_link(edit self, site: Site, take link: Link) {
@@ -210,7 +211,7 @@ pub fn Findings.target(self, target: Size) -> Target {
 
 // Returns each broken target's numbers in `places`.
 pub fn Findings.places_by_target(self) -> Groups {
-  Groups(@broken.size, @places.size, place => @places[place].target)
+  Groups(@broken.size, @places.size, place => @places[place].target, place => u32(place))
 }
 
 // Returns the numbers of the broken targets, those with the most links first.

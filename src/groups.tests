@@ -1,9 +1,8 @@
 type Group = u32 where it < 5
 
-test "each group has its members, in order" (chosen: List<Group?>) {
-  groups = Groups(5, chosen.size, member => chosen[member].map(group => u32(group)))
-  members = List.filled_by(chosen.size, member => u32(member))
+test "each group has its members, in order" (chosen: List<(Group, u32)>) {
+  groups = Groups(5, chosen.size, index => chosen[index].0, index => chosen[index].1)
   for group in 0..5 {
-    expect groups.at(group) == members.filter(member => chosen[member] == Group(group))
+    expect groups.at(group) == chosen.filter(pair => pair.0 == group).map(pair => pair.1)
   }
 }

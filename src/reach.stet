@@ -29,3 +29,6 @@ pub fn Reach.add_links(edit self, page: u32, leads_to: [u32]) {
     if @waiting.swap_remove(file) is some(further) { unreached.extend(further) }
   }
 }
+
+// Frees the links that were kept, once there are no more pages.
+pub fn Reach.finish(edit self) { @waiting = Map() }

@@ -118,7 +118,7 @@ pub fn check_pages(top: Path, site: Site, home: u32?, edit skipped: List<Text>) 
 }
 
 const min_batch_size = 8
-const max_batch_size = 128
+const max_batch_size = 256
 
 fn survey_pages(top: Path, site: Site, start: Size, end: Size) -> (Survey, List<Text>) {
   var surveyor = Surveyor(site), unread = List<Text>()

@@ -33,7 +33,11 @@ pub simd fn count_newlines(text: [u8]) -> Int {
     at += block_size
   }
 
-  count + text[at..].count(byte => byte == '\n')
+  if at == 0 { return text.count(byte => byte == '\n') }
+
+  // The last block overlaps the one before it.
+  last = masks.bitmask_x64(lane => text[text.size - block_size + lane] == '\n')
+  count + (last >> 1 >> (block_size - 1 - (text.size - at))).count_ones()
 }
 
 // Counts the bytes at the start that are the same in both.

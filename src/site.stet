@@ -51,7 +51,11 @@ pub fn Site.new(take runs: List<Run>, take hosts: List<Text>, index_names: [Text
 }
 
 fn Site.add_files(edit self, take runs: List<Run>) {
-  @keys.reserve(runs.sum(run => run.keys.count()), runs.sum(run => run.keys.byte_count()))
+  // The spare room is for the keys that come later, and takes no memory unless it's used.
+  (count, byte_count) = (runs.sum(run => run.keys.count()), runs.sum(run => run.keys.byte_count()))
+  @keys.make_room(count)
+  @keys.reserve(2 * count, 2 * byte_count)
+  @routes.reserve(2 * count)
   for run in take runs {
     for index, file in @keys.add_each(run.keys) {
       var spelling: u32 = 0

@@ -39,6 +39,10 @@ inline fn Strings.prefetch_bytes(self, number: u32) {
   @bytes.prefetch(@bounds[number + 1] - 1)
 }
 
+pub fn Strings.lower_ascii(edit self) {
+  for edit byte in @bytes { byte = byte.lower_ascii() }
+}
+
 pub fn Strings.clear(edit self) {
   @bytes.clear()
   @bounds.truncate(1)
@@ -115,12 +119,12 @@ inline fn Table.add_hashed(edit self, string: [u8], hashed: u64) -> u32 {
 }
 
 pub fn Table.reserve(edit self, string_count: Size, byte_count: Size) {
-  @make_room(string_count)
   @strings.bounds.reserve_exact(string_count)
   @strings.bytes.reserve_exact(byte_count)
 }
 
-inline fn Table.make_room(edit self, more: Size) {
+// Makes sure of slots for this many more strings.
+pub inline fn Table.make_room(edit self, more: Size) {
   if 2 * (@count() + more) > @slots.size { @rehash(1 << (2 * (@count() + more)).bit_width()) }
 }
 

@@ -114,28 +114,33 @@ fn Suggester.sections_like(self, sections: Sections, file: u32, key: [u8]) -> Li
 // Files or sections, by their numbers. Each is looked up by its title, and ranked by its whole key.
 type Index { titles: typos.Dictionary, candidates: Groups }
 
-fn Index.new(take titles: Table, title_numbers: [u32?]) -> Index {
-  candidates = Groups(titles.count(), title_numbers.size, number => title_numbers[number])
+// `add_title` adds the title of each of these candidates to the list that it's given.
+fn Index.new(numbers: [u32], add_title: fn(u32, edit Strings)) -> Index {
+  var titles = Table(), batch = Strings()
+  title_numbers = numbers.chunks(64).list().flat_map(chunk => {
+    batch.clear()
+    for number in chunk { add_title(number, edit batch) }
+    batch.lower_ascii()
+    titles.add_each(batch)
+  })
+
+  candidates =
+    Groups(titles.count(), numbers.size, index => title_numbers[index], index => numbers[index])
   Index { titles: typos.Dictionary(titles), candidates }
 }
 
 fn index_files(site: Site, found: Findings, are_pages: Bool) -> Index {
-  var titles = Table(), lowered = List<u8>()
-  title_numbers = List.filled_by(site.file_count, file => {
+  var files = List<u32>()
+  for file in 0..(if found.broken.is_empty() { 0 } else { site.file_count }) {
     // A link to a file that's redirected wouldn't reach it, and might be broken too.
-    if found.is_page[file] != are_pages or site.is_redirected(file) { return none }
-    lowered.clear()
-    if site.is_ordinary(file) {
-      lowered.extend(title(site, site.keys.at(file)))
-    } else {
-      lowered.extend(title(site, names.key(site.address(file).path)))
-    }
+    if found.is_page[file] == are_pages and not site.is_redirected(file) { files.push(u32(file)) }
+  }
 
-    for edit byte in lowered { byte = byte.lower_ascii() }
-    some(titles.add(lowered))
+  Index(files, (file, edit titles) => if site.is_ordinary(file) {
+    titles.push(title(site, site.keys.at(file)))
+  } else {
+    titles.push(title(site, names.key(site.address(file).path)))
   })
-
-  Index(titles, title_numbers)
 }
 
 // A file's name without its extension. An index page goes by its folder's name.
@@ -155,10 +160,12 @@ fn title(site: Site, path_key: [u8]) -> [u8] {
 type SectionIndex { index: Index, spelled: Map<u32, u32> }
 
 fn SectionIndex.new(sections: Sections, file: u32) -> SectionIndex {
-  var spelled = Map<u32, u32>(), titles = Table()
+  var spelled = Map<u32, u32>()
   for name in sections.on(file) { spelled[sections.key(name)] = name }
-  title_numbers = spelled.map((key, _) => some(titles.add(sections.spelling(key).lower_ascii())))
-  SectionIndex { index: Index(titles, title_numbers), spelled }
+  numbers = List.filled_by(spelled.size, number => u32(number))
+  index =
+    Index(numbers, (number, edit titles) => titles.push(sections.spelling(spelled.key_at(number))))
+  SectionIndex { index, spelled }
 }
 
 fn SectionIndex.best(self, sections: Sections, key: [u8]) -> List<u32> {
