@@ -33,6 +33,9 @@ Options is cli.Cli {
 const usual_index_names = "index.html index.htm index.shtml index.php index.asp index.aspx "
   + "index.jsp default.html default.htm default.asp default.aspx Default.htm Default.asp Default.aspx"
 
+// With this many files, huge pages save a few percent of the time, and cost about 10 MB.
+const many_files = 20_000
+
 table Verdict  | exit_code: u8 {
   clean        | 0
   has_problems | 1
@@ -58,6 +61,7 @@ fn main() -> u8 {
 fn check_site(options: Options) -> Verdict {
   var skipped = List<Text>()
   served = load_site(options, edit skipped)
+  if served.file_count >= many_files { cores.use_huge_pages() }
   home = find_home(served, options.home)
   found = saved_copy.check_pages(options.folder.path(), served, home, edit skipped)
   for message in skipped { warn("skipped {message}") }
@@ -85,7 +89,6 @@ fn load_site(options: Options, edit skipped: List<Text>) -> Site {
     fail e
   }
 
-  if runs.sum(run => run.keys.count()) >= many_files { cores.use_huge_pages() }
   index_names = if options.index_names.is_empty() {
     usual_index_names.words().map(name => "{name}")
   } else {
@@ -100,9 +103,6 @@ fn load_site(options: Options, edit skipped: List<Text>) -> Site {
   served.add_rules(rules)
   served
 }
-
-// With this many files, huge pages save more time in lookups than it takes to clear them.
-const many_files = 20_000
 
 fn parse_rules(contents: [u8], options: Options) -> List<Rule> {
   redirects.parse(contents, options.hosts) catch bad {
