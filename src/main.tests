@@ -93,7 +93,23 @@ test "the report on a random site matches the model's" (seed: u64) with scenario
 
 test "the report on an odd site is the plain version's" (seed: u64) with scenarios {
   var rng = random.new(seed)
-  odd = odd_sites.generate(edit rng)
+  expect_plain_report(odd_sites.generate(edit rng))
+}
+
+test "a report of several parts, with many sections and a long chain, is the plain version's"
+    with scenarios {
+  var home = "", chain = "", saved = Map<Text, List<u8>>()
+  for n in 0..50 {
+    home.add("<a id=part{n} href=#prat{n}><a href=ข้าว{n}.html>\n{"<a href=gone{n}>".repeat(20)}")
+    chain.add("/old{n} /old{n + 1}\n")
+    saved["ข่าว{n}.html"] = []
+  }
+
+  saved["index.html"] = home.into_bytes()
+  expect_plain_report(odd_sites.OddSite { saved, redirects: chain.into_bytes() })
+}
+
+fn expect_plain_report(odd: odd_sites.OddSite) {
   files = odd.saved.map((name, contents) => ("site/{name}", contents)) + [("table", odd.redirects)]
   with_site(files.map(file => (file.0[..], file.1[..])), () => {
     ran = run_command("site --redirects table --host moe.example --index index.html --index ก.html")

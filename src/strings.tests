@@ -17,4 +17,7 @@ test "strings whose hashes are the same are told apart" {
   var numbered = Table()
   for number, string in alike { expect numbered.add(string) == number }
   for number, string in alike { expect numbered.find(string) == u32(number) }
+  all = Strings.of(alike, string => string)
+  expect numbered.find_each(all, _ => {}) == numbered.add_each(all).map(number => some(number))
+  expect numbered.count() == alike.size
 }

@@ -19,6 +19,8 @@ pub const lookahead = "</textarea>".size
 // Adds the marks of the next tag that has any, and returns where to go on from. `from` has to be
 // between tags.
 pub simd fn scan_next(page: [u8], from: Size, edit marks: List<Mark>) -> Size {
+  require from <= page.size
+
   earlier_marks = marks.size
   var at = from
   loop {

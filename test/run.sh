@@ -42,6 +42,14 @@ expect_text err outside.html
 expect_text err "a symbolic link to a folder isn't followed"
 expect_text out 'Pages: 2'
 
+# A report that couldn't be written makes the check incomplete.
+if [ -w /dev/full ]; then
+  mkdir small
+  echo '<a href="gone">' > small/index.html
+  expect_exit 2 sh -c '"$PROGRAM" small > /dev/full'
+  expect_text err 'the disk is full'
+fi
+
 expect_exit 2 "$PROGRAM" missing
 expect_text err 'no such file or folder'
 
