@@ -2,7 +2,6 @@
 // name that's empty or begins with a dot. Its key then says all there is to know about it, so this
 // module goes between the two by vectors, and leaves the other paths to names.stet and
 // addresses.stet.
-import hint
 import masks
 import cpu/filters
 import cpu/simd512
@@ -73,17 +72,14 @@ pub fn key_of(path: [u8]) -> List<u8>? {
 }
 
 // Writes "/" and the text before any #, unescaped. Returns how many bytes it read and wrote.
-simd fn unescape(text: [u8], limit: Size, edit out: [u8]) -> (Size, Size) {
+simd fn unescape(text: [u8], size: Size, edit out: [u8]) -> (Size, Size) {
   simd512.enable()
   out[0] = '/'
-  var size = limit, at: Size = 0, end: Size = 1, spilled: u64 = 0
-  while at < size {
+  var end: Size = 1, spilled: u64 = 0
+  for at in 0..size by block_size {
     block = text[at..at + margin]
     section_signs = first_bits(size - at) & masks.bitmask_x64(k => block[k] == '#')
-    if section_signs != 0 {
-      hint.cold_path()  // Without a branch, each block would wait for the last one's size.
-      size = at + section_signs.trailing_zeros()
-    }
+    in_path = first_bits(size - at) & (section_signs -% 1) & ~section_signs
 
     // A % that isn't an escape's stays a %, so the path is unusual whatever else is dropped.
     escapes = first_bits(size - at - 2) & masks.bitmask_x64(k => block[k] == '%')
@@ -94,9 +90,9 @@ simd fn unescape(text: [u8], limit: Size, edit out: [u8]) -> (Size, Size) {
       row[k] = if (escapes >> k) & 1 != 0 { escaped } else { block[k] }
     }
 
-    kept = first_bits(size - at) & ~next_two(escapes, edit spilled)
+    kept = in_path & ~next_two(escapes, edit spilled)
     end = filters.append_selected_u8(row, kept, edit out, end)
-    at += block_size
+    if section_signs != 0 { return (at + section_signs.trailing_zeros(), end) }
   }
 
   (size, end)
