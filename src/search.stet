@@ -9,9 +9,9 @@ const block_size = 64
 // inlined so that it uses the vectors of the `simd fn` that calls it.
 pub inline fn next(text: [u8], from: Size, is_wanted: fn(u8) -> Bool) -> Size {
   require from <= text.size
-  tested claim from <= result <= text.size
-  tested claim result == text.size or is_wanted(text[result])
-  tested claim every passed in from..result { not is_wanted(text[passed]) }
+  claim from <= result <= text.size
+  claim result == text.size or is_wanted(text[result])
+  claim every passed in from..result { not is_wanted(text[passed]) }
 
   var at = from
   while at + block_size <= text.size {
