@@ -53,24 +53,37 @@ The exit code is 0 if nothing is wrong, and 1 if a link is broken or a page is u
 if the check is incomplete: something couldn't be read, an option or the table is wrong, or there's
 no home page.
 
-On four cores, it checks 100,000 cached pages (1.8 GB, with 5.3 million links and 100,000 redirects)
-in about 1.2 seconds and 450 MB. The scanner reads about 3.5 GB a second on one core, which is five
-times as fast as the plain scan.
+## Speed
+On four cores, it checks a generated site of 100,000 cached pages (3 GB, with 11 million links, 20,000
+redirects and 70,000 broken targets) in about 0.55 seconds and 75 MB. Reading the files is about two
+fifths of that. To make that site and time it:
+
+    python3 bench/make_site.py tmp/load
+    time tmp/linkcheck tmp/load/site --redirects tmp/load/redirects.txt --host www.moe.example > tmp/report
+
+A menu that pages repeat byte for byte is only checked a few times. Links with only Thai and everyday
+ASCII in them are resolved by vector code. Others, such as those with a query, take several times as
+long.
 
 ## What's proved and what's tested
 Proved, for every call that returns:
-- Unescaping gives the same name, whichever of its bytes were escaped, in upper or lower case.
-  Finding that name's page, and matching TIS-620 with UTF-8, are only tested.
+- The general unescaping gives the same name, whichever of its bytes were escaped, in upper or lower
+  case. Most links take a vector shortcut instead, which is only tested against it. Finding that
+  name's page, and matching TIS-620 with UTF-8, are only tested too.
 - Following a chain of redirects only gives an end that a visitor really gets to, so a loop is never
   given one. A chain is only called a loop if it's still going after as many hops as there are
   redirects. Matching addresses to redirects, and reporting the loop, are only tested.
-- Each search by masks stops at the first byte that it looks for, as a plain search would. The
-  scanner that's built on those searches is only tested.
+- The mask search for the next delimiter, such as a closing quote, stops at the first byte that it
+  looks for, as a plain search would. The rest of the scanner is only tested, including the masks
+  that let it skip tags.
 
 Only tested:
 - The scanner finds exactly what a plain scan does, and nothing inside comments, on random and
-  damaged pages. It's also compared with the library's HTML tokenizer.
+  damaged pages, and where a page repeats part of another. It's also compared with the library's
+  HTML tokenizer.
 - The broken links and unreachable pages of random sites match a separate model's.
+- On random sites full of odd names and links, the report matches that of a plain version of the
+  check (src/plain_*.tests), byte for byte.
 - Resolving addresses, suggesting replacements and the exit codes.
 
 Enforced as it runs: the program can only read what its command line names, and can't change a file
