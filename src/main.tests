@@ -63,6 +63,82 @@ test "a site with every kind of problem" with scenarios {
   })
 }
 
+// The result for a site of one page, whose only links are to gone.html, on these lines.
+fn gone_from(lines: [Int]) -> CommandResult {
+  places = lines.map(line => "  from index.html:{line}\n").join("")
+  CommandResult {
+    exit_code: 1,
+    stdout: "Broken links\n\n/gone.html: not found\n{places}\n{totals(1, lines.size, 0, 1, "0")}",
+  }
+}
+
+test "a link after a title in capitals is checked" with scenarios {
+  with_site([("site/index.html", "<TITLE>x</TITLE>\n<a href=\"gone.html\">x</a>\n")], () => {
+    expect run_command("site") == gone_from([2])
+  })
+}
+
+test "a start tag needn't have the case of its end tag" with scenarios {
+  home = """
+    <Title><a href=no1></title><a href=gone.html>
+    <SCRIPT>w("<a href=no2>")</Script><a href=gone.html>
+    <Style><a href=no3></STYLE ><a href=gone.html>
+    <TextArea><a href=no4></tEXTAREA><a href=gone.html>
+    <XMP><a href=no5></xmp><a href=gone.html>
+    """
+  with_site([("site/index.html", home)], () => {
+    expect run_command("site") == gone_from([1, 2, 3, 4, 5])
+  })
+}
+
+test "a textarea in capitals that's never closed runs to the end of the page" with scenarios {
+  home = """
+    <A HREF="gone.html">x</A>
+    <TEXTAREA></TITLE><A HREF="no.html">x</A>
+    """
+  with_site([("site/index.html", home)], () => { expect run_command("site") == gone_from([1]) })
+}
+
+test "pages in capitals reach each other" with scenarios {
+  home = """
+    <HTML><HEAD><TITLE>กระทรวง</TITLE></HEAD>
+    <BODY><A HREF="%E0%B8%82%E0%B9%88%E0%B8%B2%E0%B8%A7.html">ข่าว</A> <A HREF="https://other.example/">x</A></BODY></HTML>
+    """
+  news = "<HTML\n><HEAD\n><TITLE\n>ข่าว</TITLE\n></HEAD\n><A\nHREF=\"index.html\"\n>home</A\n>\n"
+  with_site([("site/index.html", home), ("site/ข่าว.html", news)], () => {
+    expect run_command("site") == CommandResult { stdout: totals(2, 3, 1, 0, "0") }
+  })
+}
+
+test "the sections after a style in capitals are found" with scenarios {
+  home = `<a href="plan.html#budget">a</a> <a href="plan.html#สรุป">b</a>`
+  plan = """
+    <STYLE TYPE="text/css">p \{ color: red }</STYLE>
+    <A NAME="budget"></A><H2 ID="สรุป">x</H2>
+    """
+  with_site([("site/index.html", home), ("site/plan.html", plan)], () => {
+    expect run_command("site") == CommandResult { stdout: totals(2, 2, 0, 0, "0") }
+  })
+}
+
+test "a script in capitals may write another, and hides no loop after it" with scenarios {
+  home = """
+    <SCRIPT LANGUAGE="JavaScript"><!--
+    document.write("<SCRIPT SRC=no1.js></SCRIPT><A HREF=no2.html>");
+    //--></SCRIPT>
+    <!-- <A HREF="no3.html"> -->
+    <A HREF="/contact">x</A>
+    """
+  with_site([("site/index.html", home), ("table", "/contact /contact\n")], () => {
+    loop_entry =
+      "/contact: redirect loop\n  redirects to /contact\n  from index.html:5\n  from table:1\n"
+    expect run_command("site --redirects table") == CommandResult {
+      exit_code: 1,
+      stdout: "Broken links\n\n{loop_entry}\n{totals(1, 1, 0, 1, "0")}",
+    }
+  })
+}
+
 // Reads a report back, as the model's `broken` and `unreachable` give it.
 fn read_report(text: Str) -> (List<(Text, List<Text>)>, List<Text>) {
   var broken = List<(Text, List<Text>)>(), unreachable = List<Text>()
