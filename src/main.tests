@@ -1,6 +1,6 @@
 // These tests run the real main on a simulated machine.
 import random
-import server/scenarios { CommandResult, main_host, run_command, start_command }
+import server/scenarios { CommandResult, main_host, run_command, start_command, write_file }
 import ./odd_sites
 import ./plain_report
 import ./site_model
@@ -172,6 +172,17 @@ test "the report on an odd site is the plain version's" (seed: u64) with scenari
   expect_plain_report(odd_sites.generate(edit rng))
 }
 
+test "the case of tag and attribute names changes neither the report nor the exit code" (seed: u64)
+    with scenarios {
+  var rng = random.new(seed)
+  odd = odd_sites.generate(edit rng)
+  with_odd_site(odd, () => {
+    before = run_command(odd_command)
+    for name, page in odd.saved { write_file("site/{name}", odd_sites.recase(page, edit rng)) }
+    expect run_command(odd_command) == before
+  })
+}
+
 test "a report of several parts, with many sections and a long chain, is the plain version's"
     with scenarios {
   var home = "", chain = "", saved = Map<Text, List<u8>>()
@@ -185,11 +196,16 @@ test "a report of several parts, with many sections and a long chain, is the pla
   expect_plain_report(odd_sites.OddSite { saved, redirects: chain.into_bytes() })
 }
 
-fn expect_plain_report(odd: odd_sites.OddSite) {
+const odd_command = "site --redirects table --host moe.example --index index.html --index ก.html"
+
+fn with_odd_site(odd: odd_sites.OddSite, scene: fn()) {
   files = odd.saved.map((name, contents) => ("site/{name}", contents)) + [("table", odd.redirects)]
-  with_site(files.map(file => (file.0[..], file.1[..])), () => {
-    ran = run_command("site --redirects table --host moe.example --index index.html --index ก.html")
-    expect ran.stdout
+  with_site(files.map(file => (file.0[..], file.1[..])), scene)
+}
+
+fn expect_plain_report(odd: odd_sites.OddSite) {
+  with_odd_site(odd, () => {
+    expect run_command(odd_command).stdout
       == plain_report.check(odd.saved, odd.redirects, ["moe.example"], ["index.html", "ก.html"])
   })
 }

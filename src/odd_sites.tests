@@ -3,7 +3,10 @@
 // them, and a ^ and two hex digits stand for that byte.
 import random { Rng }
 import system
+import ./pages
+import ./plain_scan
 import ./redirects
+import ./tag_soup
 
 const folders =
   "|||กอง/|กอง/|กอง/|กอง/2550/|^A1^CD^A7/|%E0%B8%81อง/|แผน/|^E1^BC^B9/|a/|a-b/|a%2F/|%2E%2E/"
@@ -95,11 +98,24 @@ fn any_page(paths: [List<u8>], menu: [List<u8>], edit rng: Rng) -> List<u8> {
   }
 
   for _ in 0..rng.below(6) { page += any_tag(paths, edit rng) }
-  if rng.below(20) > 0 { return page }
+  if rng.below(20) > 0 { page } else { to_utf16(page) }
+}
 
+fn to_utf16(page: [u8]) -> List<u8> {
   var in_utf16: List<u8> = [0xff, 0xfe]
   for char in page.utf8_lossy().chars { in_utf16.put_le16(u16(Int(char))) }
   in_utf16
+}
+
+// Changes the case of everything in a page but the values that hold its links and sections.
+pub fn recase(page: [u8], edit rng: Rng) -> List<u8> {
+  if pages.from_utf16(page) is some(text) { return to_utf16(recase(text, edit rng)) }
+  var changed = tag_soup.mix_case(page, edit rng)
+  for mark in plain_scan.scan(page) {
+    for at in mark.start..mark.end { changed[at] = page[at] }
+  }
+
+  changed
 }
 
 pub fn generate(edit rng: Rng) -> OddSite {

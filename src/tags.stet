@@ -132,8 +132,15 @@ type ScriptPart = plain | wrapped | inner_script
 
 // Returns the position of the end tag that closes `tag`, or else the page's size.
 inline fn raw_text_end(page: [u8], start: Size, tag: [u8]) -> Size {
+  claim start <= result and (result == page.size or is_end_tag(page, result, tag))
+  claim every passed in start..result {
+    if is_end_tag(page, passed, tag) { may_be_wrapped(page, start, passed, tag) }
+  }
+
   var part = ScriptPart.plain, from = start
   loop {
+    invariant part is :plain or may_be_wrapped(page, start, from, tag)
+
     is_wrapped = part is not :plain
     at = search.next(page, from, byte => (byte == '<') | (is_wrapped & (byte == '>')))
     if at == page.size { return at }
@@ -149,6 +156,23 @@ inline fn raw_text_end(page: [u8], start: Size, tag: [u8]) -> Size {
       part = :wrapped
     }
   }
+}
+
+// Whether an end tag for `tag` begins at `at`. Each of them may be in any case.
+spec fn is_end_tag(page: [u8], at: Int, tag: [u8]) -> Bool {
+  name_end = at + 2 + tag.size
+  0 <= at
+    and name_end < page.size
+    and page[at] == '<'
+    and page[at + 1] == '/'
+    and page[at + 2..name_end].equals_no_case_ascii(tag)
+    and page[name_end] is ' ' | '\t' | '\n' | '\r' | 0x0c | '/' | '>'
+}
+
+// Whether the element is a script, with a "<!--" between its `start` and `at`.
+spec fn may_be_wrapped(page: [u8], start: Size, at: Int, tag: [u8]) -> Bool {
+  tag.equals_no_case_ascii("script")
+    and any open in start..at { page.slice(open, open + 4) == "<!--".bytes }
 }
 
 inline fn starts_with_name(text: [u8], name: [u8]) -> Bool {
@@ -234,6 +258,8 @@ inline fn skip_spaces(page: [u8], from: Size) -> Size {
 
 // `word` is in lower case.
 inline fn spells(name: [u8], word: [u8]) -> Bool {
+  claim result == name.equals_no_case_ascii(word)
+
   name.size == word.size
     and name[0] | 0x20 == word[0]
     and (name == word or name.equals_no_case_ascii(word))

@@ -52,6 +52,26 @@ test "scripts and other raw text have no links" {
   expect found(`<title><a href=no>`) == ""
 }
 
+test "raw text ends at its own end tag and no other, in any case" (seed: u64) {
+  var rng = random.new(seed)
+  names = ["script", "style", "title", "textarea", "xmp"]
+  for opened in names {
+    for closed in names {
+      page = "<{opened}><a href=no></{closed}><a id=after>{".".repeat(rng.below(100))}"
+      expected: List<Kind> = if opened == closed { [:section] } else { [] }
+      expect scan(tag_soup.mix_case(page, edit rng)).map(mark => mark.kind) == expected
+    }
+  }
+}
+
+test "the marks of tag soup don't depend on its case" (seed: u64) {
+  var rng = random.new(seed)
+  for _ in 0..50 {
+    page = tag_soup.generate(edit rng)
+    expect scan(tag_soup.mix_case(page, edit rng)) == scan(page)
+  }
+}
+
 test "the marks of tag soup match a plain scan" (seed: u64) {
   var rng = random.new(seed)
   for _ in 0..100 {
