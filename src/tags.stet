@@ -256,12 +256,12 @@ inline fn skip_spaces(page: [u8], from: Size) -> Size {
   at
 }
 
-// `word` is in lower case.
+// Either may be in any case. Their first bytes quickly tell most names apart.
 inline fn spells(name: [u8], word: [u8]) -> Bool {
   claim result == name.equals_no_case_ascii(word)
 
   name.size == word.size
-    and name[0] | 0x20 == word[0]
+    and name[0] | 0x20 == word[0] | 0x20
     and (name == word or name.equals_no_case_ascii(word))
 }
 
