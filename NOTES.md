@@ -1,21 +1,15 @@
 # Notes
 
-## Open questions
-- **What does the redirect table look like?** SPEC.md doesn't say. For now, each line has an old
-  address and a new one, with no wildcards.
-- **Does the real server ignore case?** For now `News.html` and `news.html` are different pages.
-- **Is a Thai name in TIS-620 the same as that name in UTF-8?** Old Thai pages use TIS-620, and a
-  copy's file names may have been converted, so for now it is. A real server may tell them apart,
-  so a redirect from a name to itself in the other encoding is a loop only if another leads back.
-
 ## Rules that must always hold
 1. A name is the same page whether it's written directly or with percent escapes.
 2. A link inside a comment is ignored.
 3. A redirect loop is always reported as broken.
-4. The links that are found are exactly those that a plain scan finds, a byte at a time.
+4. The links and sections that are found are exactly those that a plain scan finds, a byte at a time.
 5. Every broken link is reported once, under its target, and no working link is.
 6. A page is listed as unreachable exactly when no links lead to it from home.
 7. The saved copy is never changed, and a check that couldn't read all of it never passes.
+8. Changing the case of any tag or attribute names in a page never changes the report or the exit
+   code. So a start tag needn't have the same case as its end tag.
 
 ## Other rules
 Pages and links:
@@ -25,12 +19,16 @@ Pages and links:
   Forms, CSS and scripts aren't searched.
 - There are no links inside `script`, `style`, `title`, `textarea` or `xmp`, or in a tag that the end
   of the file cuts off. Those inside `noframes`, `noscript` and `iframe` do count.
+- A `script`, `style`, `title`, `textarea` or `xmp` that's never closed runs to the end of the page.
+  One that's written like `<title/>` is empty.
 - A page or the table may be in UTF-16 if it has a byte order mark. Lines are counted by LF.
 - A `file:` or `C:\` link is always broken.
 - A section is an `id` or an `<a name>`. `#` and `#top` always work, and a `#` on a file that isn't a
   page is ignored. A link to a missing section still reaches its page.
 
 Names:
+- Case matters in paths: `News.html` and `news.html` are different pages.
+- A Thai name is one page in TIS-620 and in UTF-8.
 - Files' own names may have escapes too. Two files whose names are spellings of one name are one
   page, with the links and sections of both.
 - Each name in a path has one encoding. `%2F` and a backslash are slashes, and `//` in a path is `/`.
@@ -40,6 +38,8 @@ Names:
   skipped with a warning, and makes the check incomplete.
 
 Redirects:
+- A line of the table has an old address, a new one and perhaps a 3xx status, with no wildcards.
+- A redirect from a Thai name to itself in the other encoding is a loop only if another leads back.
 - A redirect wins over a file at its address. One without a query matches any query, and drops it.
 - A link keeps its section through redirects, unless they give one, and then the last one counts.
 - Each line of the table is checked as a link to its old address, but doesn't make a page reachable.
