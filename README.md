@@ -74,13 +74,19 @@ Proved, for every call that returns:
   given one. A chain is only called a loop if it's still going after as many hops as there are
   redirects. Matching addresses to redirects, and reporting the loop, are only tested.
 - The mask search for the next delimiter, such as a closing quote, stops at the first byte that it
-  looks for, as a plain search would. The rest of the scanner is only tested, including the masks
-  that let it skip tags.
+  looks for, as a plain search would.
+- The scanner's comparison of two tag or attribute names ignores the case of both, and nothing else.
+- The search for the end of a `title`, `style`, `textarea`, `xmp` or `script` stops at the first end
+  tag of that name, in any case, or else at the end of the page. After a `<!--` in a script it may
+  pass over such tags, and which ones is only tested. So is the rest of the scanner, including
+  finding those elements' start tags, and the masks that let it skip tags.
 
 Only tested:
 - The scanner finds exactly what a plain scan does, and nothing inside comments, on random and
   damaged pages, and where a page repeats part of another. It's also compared with the library's
   HTML tokenizer.
+- Changing the case of tag and attribute names changes neither the report nor the exit code, on
+  random sites.
 - The broken links and unreachable pages of random sites match a separate model's.
 - On random sites full of odd names and links, the report matches that of a plain version of the
   check (src/plain_*.tests), byte for byte.
