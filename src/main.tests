@@ -1,9 +1,10 @@
 // These tests run the real main on a simulated machine.
 import random
 import server/scenarios { CommandResult, main_host, run_command, start_command, write_file }
+import ./model_sites
 import ./odd_sites
 import ./plain_report
-import ./site_model
+import ./site_model { Model }
 
 fn with_site(files: [(Str, [u8])], scene: fn()) {
   scenarios.run(main, autostart: false, files: files, scene)
@@ -139,32 +140,39 @@ test "a script in capitals may write another, and hides no loop after it" with s
   })
 }
 
-// Reads a report back, as the model's `broken` and `unreachable` give it.
-fn read_report(text: Str) -> (List<(Text, List<Text>)>, List<Text>) {
-  var broken = List<(Text, List<Text>)>(), unreachable = List<Text>()
+// Reads a report back, in the form that the model gives it.
+fn read_report(text: Str) -> site_model.Report {
+  var read = site_model.Report {}
   for paragraph in text.split_text("\n\n") {
     lines = paragraph.lines()
     if paragraph.starts_with("/") {
       places = lines.filter_map(line => line.strip_prefix("  from ")).map(place => "{place}")
-      broken.push((lines[0], places.sorted()))
+      read.broken.push((lines[0], places.sorted()))
     } else if paragraph.starts_with("  ") {
-      unreachable = lines.map(line => "{line.trim()}")
+      read.unreachable = lines.map(line => "{line.trim()}").sorted()
+    } else if paragraph.starts_with("Pages: ") {
+      counts = lines.filter_map(line => (try line.cut_last(' ').1).to_int())
+      (read.page_count, read.link_count, read.outside_count) = (counts[0], counts[1], counts[2])
     }
   }
 
-  (broken.sorted(), unreachable)
+  read.broken.sort()
+  read
+}
+
+fn expect_model_report(model: Model, edit rng: random.Rng) {
+  (files, expected) = (model_sites.write(model, edit rng), model.report())
+  with_site(files.map(file => (file.0[..], file.1[..])), () => {
+    ran = run_command("site --redirects table --host moe.example")
+    expect read_report(ran.stdout) == expected
+    expect ran.exit_code
+      == if expected.broken.is_empty() and expected.unreachable.is_empty() { 0 } else { 1 }
+  })
 }
 
 test "the report on a random site matches the model's" (seed: u64) with scenarios {
   var rng = random.new(seed)
-  model = site_model.generate(edit rng)
-  files = model.files(edit rng)
-  with_site(files.map(file => (file.0[..], file.1.bytes)), () => {
-    ran = run_command("site --redirects table")
-    expect read_report(ran.stdout) == (model.broken(), model.unreachable())
-    expect ran.exit_code
-      == if model.broken().is_empty() and model.unreachable().is_empty() { 0 } else { 1 }
-  })
+  expect_model_report(model_sites.generate(edit rng), edit rng)
 }
 
 test "the report on an odd site is the plain version's" (seed: u64) with scenarios {

@@ -1,140 +1,205 @@
-// Makes up a small site, and works out its report from the spec's rules, without any of the
-// program's code. A page is known by its place in `paths`, and the first is home.
-import random
+// Works out a site's report from the rules in SPEC.md and NOTES.md, without any of the program's
+// code. Its names are plain Thai text, and model_sites.tests spells them out for the program.
 
-const paths: List<Text> = ["index.html", "ข่าว.html", "กอง/แผน.html", "กอง/a b.html", "เขต.html"]
+// The path begins with a slash.
+pub data Address { path: Text, query: Text = "" }
 
-type Link { to: Size, wants_section: Bool, is_commented: Bool }
-type Redirect { to: Size, is_from_tis_620: Bool, is_to_tis_620: Bool }
-type Page { is_saved: Bool, has_section: Bool, links: List<Link>, redirect: Redirect? }
-pub type Model { pages: List<Page> }
+// Where a link starts from. `up` is the base's folder, or one that many above it.
+pub type Start = root | own_host | other_host | up(Size) | same_page
 
-pub fn generate(edit rng: random.Rng) -> Model {
-  var pages = List<Page>()
-  for number in 0..paths.size {
-    links = List.filled_by(rng.below(5), _ => Link {
-      to: rng.below(paths.size),
-      wants_section: rng.below(3) == 0,
-      is_commented: rng.below(4) == 0,
-    })
-
-    redirect = Redirect {
-      to: rng.below(paths.size),
-      is_from_tis_620: rng.below(4) == 0,
-      is_to_tis_620: rng.below(4) == 0,
-    }
-
-    is_redirected = number > 0 and rng.below(3) == 0
-    pages.push(Page {
-      is_saved: number == 0 or rng.below(4) > 0,
-      has_section: rng.below(2) == 0,
-      links,
-      redirect: if is_redirected { redirect } else { none },
-    })
-  }
-
-  Model { pages }
+// The path has no first slash, and is empty for the `same_page`.
+pub data Link {
+  start: Start,
+  path: Text = "",
+  query: Text = "",
+  section: Text? = none,
+  is_commented: Bool = false,
 }
 
-// Returns the files of the folder "site", and the redirect table "table".
-pub fn Model.files(self, edit rng: random.Rng) -> List<(Text, Text)> {
-  var files = List<(Text, Text)>(), redirects = ""
-  for number, page in @pages {
-    if page.redirect is some(redirect) {
-      redirects.add("/{spell_in(paths[number], redirect.is_from_tis_620, edit rng)}\t")
-      redirects.add("/{spell_in(paths[redirect.to], redirect.is_to_tis_620, edit rng)}")
-    }
-
-    redirects.add("\n")
-    var contents = if page.has_section { "<p id='{spell("สรุป", edit rng)}'>" } else { "" }
-    for link in page.links {
-      start = if rng.below(2) == 0 { "/" } else if paths[number].has('/') { "../" } else { "" }
-      section = if link.wants_section { "#{spell("สรุป", edit rng)}" } else { "" }
-      tag = "<a href='{start}{spell(paths[link.to], edit rng)}{section}'>"
-      contents.add(if link.is_commented { "<!-- <b> {tag} -->\n" } else { "{tag}\n" })
-    }
-
-    if page.is_saved { files.push(("site/{paths[number]}", contents)) }
-  }
-
-  files + [("table", redirects)]
+// Each link has a line of its own. Several files may have one address.
+pub data File {
+  address: Address,
+  saved_as: Text,
+  base: Link? = none,
+  sections: List<Text> = [],
+  links: List<Link> = [],
 }
 
-fn spell(name: Str, edit rng: random.Rng) -> Text {
-  is_tis_620 = rng.below(4) == 0
-  spell_in(name, is_tis_620, edit rng)
+// With no `to`, it leads to another site.
+pub data Redirect {
+  from: Address,
+  to: Address?,
+  section: Text? = none,
+  is_from_tis_620: Bool = false,
+  is_to_tis_620: Bool = false,
 }
 
-// Escapes the name in TIS-620, or some of its characters in UTF-8.
-fn spell_in(name: Str, is_tis_620: Bool, edit rng: random.Rng) -> Text {
-  var spelled = ""
-  for char in name.chars {
-    if is_tis_620 and Int(char) > 0x0e00 {
-      spelled.add("%{(Int(char) - 0x0e00 + 0xa0).hex(2)}")
-    } else if char != '/' and rng.below(2) == 0 {
-      spelled.add("{char}".percent_encode())
-    } else {
-      spelled.push_char(char)
+pub data Model { files: List<File>, redirects: List<Redirect> = [] }
+
+// A heading for each broken target, with its places, and the unreachable pages. All are sorted.
+pub data Report {
+  broken: List<(Text, List<Text>)> = [],
+  unreachable: List<Text> = [],
+  page_count: Int = 0,
+  link_count: Int = 0,
+  outside_count: Int = 0,
+}
+
+pub fn Address.is_page(self) -> Bool { not @path.ends_with(".pdf") }
+
+fn Address.text(self) -> Text {
+  if @query.is_empty() { @path } else { "{@path}?{@query}" }
+}
+
+// An address is none if it's in another site.
+fn Link.resolve(self, base: Address?) -> Address? {
+  match @start {
+    :other_host => none
+    :own_host => Address { path: "/{@path}", query: @query }
+    :root => base.map(_ => Address { path: "/{@path}", query: @query })
+    :same_page => if @query.is_empty() { base } else { Address { ..try base, query: @query } }
+    :up(steps) => {
+      names = (try base).path.split('/').map(name => "{name}/")
+      Address { path: names[..max(names.size - 1 - steps, 1)].join("") + @path, query: @query }
     }
   }
-
-  spelled
 }
 
 // A redirect from a name to itself in the other encoding doesn't count.
-fn Model.next(self, from: Size) -> Size? {
-  redirect = try @pages[from].redirect
-  only_recodes = redirect.to == from and redirect.is_from_tis_620 != redirect.is_to_tis_620
-  if only_recodes { none } else { redirect.to }
+fn Redirect.only_recodes(self) -> Bool {
+  @to == @from and @is_from_tis_620 != @is_to_tis_620 and not @from.text().is_ascii()
 }
 
-// Returns none for a loop.
-fn Model.landing(self, start: Size) -> Size? {
-  var at = start
-  for _ in 0..100 { at = @next(at) else return at }
+fn Model.file_at(self, address: Address) -> Address? {
+  names = if address.path.ends_with("/") { ["index.html", "default.htm"] } else { ["", ""] }
+  for name in names {
+    saved = Address { ..address, path: address.path + name }
+    if @files.any(file => file.address == saved) { return saved }
+  }
+
   none
 }
 
-fn Model.complaint(self, to: Size, wants_section: Bool) -> Text? {
-  end = @landing(to) else return "/{paths[to]}: redirect loop"
-  if not @pages[end].is_saved { return "/{paths[to]}: not found" }
-  if wants_section and not @pages[end].has_section { return "/{paths[to]}#สรุป: no such section" }
-  none
-}
+type Answer = redirect(Redirect) | file(Address) | missing
 
-// Returns the report's heading for each broken target with its places, all sorted.
-pub fn Model.broken(self) -> List<(Text, List<Text>)> {
-  var places = Map<Text, List<Text>>()
-  for number, page in @pages {
-    if page.redirect is not none and @complaint(number, false) is some(heading) {
-      places.get_or_insert(heading, []).push("table:{number + 1}")
+fn Model.answer(self, asked: Address) -> Answer {
+  for path in [
+    asked.path + "",
+    if asked.path.ends_with("/") { asked.path } else { asked.path + "/" },
+  ] {
+    tried = [Address { path, query: asked.query }, Address { path }]
+    for address in tried {
+      for redirect in @redirects {
+        if redirect.from == address and not redirect.only_recodes() { return :redirect(redirect) }
+      }
     }
 
-    for index, link in page.links {
-      if link.is_commented or not page.is_saved { continue }
-      heading = @complaint(link.to, link.wants_section) else continue
-      places.get_or_insert(heading, []).push("{paths[number]}:{index + 1}")
+    for address in tried {
+      if @file_at(address) is some(file) { return :file(file) }
     }
   }
 
-  places.map((heading, found) => (heading, found.sorted())).sorted()
+  :missing
 }
 
-pub fn Model.unreachable(self) -> List<Text> {
-  var reached: List<Size> = [0]
-  for _ in paths {
-    for number, page in @pages {
-      if not (page.is_saved and reached.has(number)) { continue }
-      for link in page.links {
-        if not link.is_commented and @landing(link.to) is some(end) { reached.push(end) }
+type Landing = file(Address, section: Text?) | missing | outside | endless
+
+fn Model.visit(self, start: Address, first_section: Text?) -> Landing {
+  var address = copy start, section = copy first_section
+  for _ in 0..=@redirects.size {
+    match @answer(address) {
+      :missing => return :missing
+      :file(file) => return :file(file, section)
+      :redirect(redirect) => {
+        address = redirect.to else return :outside
+        if redirect.section is some(given) { section = given }
       }
     }
   }
 
-  var left = List<Text>()
-  for number, page in @pages {
-    if page.is_saved and not reached.has(number) { left.push(paths[number]) }
+  :endless
+}
+
+// `section` is the one that the link has.
+fn Model.complaint(self, asked: Address, section: Text?, landing: Landing) -> Text? {
+  match landing {
+    :missing => "{asked.text()}: not found"
+    :endless => "{asked.text()}: redirect loop"
+    :file(file, some(wanted)) if file.is_page() and not @has_section(file, wanted) =>
+      "{asked.text()}{section.map(name => "#{name}") else ""}: no such section"
+    :file(_, _) | :outside => none
+  }
+}
+
+fn Model.has_section(self, page: Address, name: Text) -> Bool {
+  name is "" | "top" or @files.any(file => file.address == page and file.sections.has(name))
+}
+
+// Links are grouped by their heading, and by whether they meet a redirect.
+type Tally {
+  places: Map<(Text, Bool), List<Text>> = Map(),
+  leads_to: List<(Address, Address)> = [],
+  link_count: Int = 0,
+  outside_count: Int = 0,
+}
+
+fn Tally.add_link(edit self, model: Model, page: File, link: Link, place: Text) {
+  @link_count += 1
+  base = if page.base is some(given) { given.resolve(page.address) } else { page.address }
+  asked = link.resolve(base) else {
+    @outside_count += 1
+    return
   }
 
-  left.sorted()
+  // A browser moves within a page without asking the server.
+  is_within = link.start is :same_page and link.query.is_empty() and page.base is none
+  landing: Landing = if is_within {
+    :file(page.address, link.section)
+  } else {
+    model.visit(asked, link.section)
+  }
+
+  if landing is :outside { @outside_count += 1 }
+  if landing is :file(file, _) { @leads_to.push((page.address, file)) }
+  heading = model.complaint(asked, link.section, landing) else return
+  is_redirected = not is_within and model.answer(asked) is :redirect(_)
+  @places.get_or_insert((heading, is_redirected), []).push(place)
+}
+
+fn Tally.add_redirect(edit self, model: Model, from: Address, place: Text) {
+  heading = model.complaint(from, none, model.visit(from, none)) else return
+  @places.get_or_insert((heading, model.answer(from) is :redirect(_)), []).push(place)
+}
+
+// Home is /index.html, and the table is in the file "table".
+pub fn Model.report(self) -> Report {
+  pages = @files.filter(file => file.address.is_page())
+  var tally = Tally {}
+  for page in pages {
+    for index, link in page.links {
+      if not link.is_commented {
+        tally.add_link(self, page, link, "{page.saved_as}:{index + 1}")
+      }
+    }
+  }
+
+  for index, redirect in @redirects { tally.add_redirect(self, redirect.from, "table:{index + 1}") }
+
+  var reached: List<Address> = [Address { path: "/index.html" }]
+  for _ in pages {
+    for (from, to) in tally.leads_to {
+      if reached.has(from) { reached.push_unique(to) }
+    }
+  }
+
+  Report {
+    broken: tally.places.map((group, places) => (group.0, places.sorted())).sorted(),
+    unreachable: pages
+      .filter(page => not reached.has(page.address))
+      .map(page => page.saved_as)
+      .sorted(),
+    page_count: pages.size,
+    link_count: tally.link_count,
+    outside_count: tally.outside_count,
+  }
 }

@@ -1,0 +1,198 @@
+// Makes up sites for site_model.tests, and writes out their files, with each name in any spelling.
+import random { Rng }
+import ./site_model { Address, File, Link, Model, Redirect, Start }
+
+const folders: List<Text> = ["", "", "กอง/", "กอง/", "กอง/แผน/", "news/"]
+
+const page_names: List<Text> = [
+  "index.html", "default.htm", "ข่าว.html", "เขต.html", "a b.html", "ดู.php", "form.pdf",
+]
+
+const queries: List<Text> = ["", "", "", "", "", "id=1", "id=2"]
+const sections: List<Text> = ["สรุป", "สรุป", "budget", "top", ""]
+
+pub const starts: List<Start> = [:root, :own_host, :other_host, :up(0), :up(1), :up(3), :same_page]
+
+fn pick<T: Copy>(choices: [T], edit rng: Rng) -> T { choices[rng.below(choices.size)] }
+
+fn any_file_address(edit rng: Rng) -> Address {
+  path = "/{pick(folders, edit rng)}{pick(page_names, edit rng)}"
+  Address { path, query: pick(queries, edit rng) }
+}
+
+// Most are among the `known` ones, or are the folder of one, with or without its final slash.
+fn any_address(known: [Address], edit rng: Rng) -> Address {
+  var address = if rng.below(5) == 0 { any_file_address(edit rng) } else { pick(known, edit rng) }
+  folder = copy address.path.cut_last('/').0
+  match rng.below(8) {
+    0 => address.path = "{folder}/"
+    1 if not folder.is_empty() => address.path = folder
+    2 => address.query = pick(queries, edit rng)
+    else => {}
+  }
+
+  address
+}
+
+fn any_section(edit rng: Rng) -> Text? {
+  if rng.below(3) == 0 { pick(sections, edit rng) } else { none }
+}
+
+fn any_link(known: [Address], edit rng: Rng) -> Link {
+  (start, to) = (pick(starts, edit rng), any_address(known, edit rng))
+  is_commented = rng.below(6) == 0
+  if start is :same_page {
+    return Link { start, query: to.query, section: pick(sections, edit rng), is_commented }
+  }
+
+  is_short = start is :up(0) and rng.below(2) == 0
+  path = if is_short { to.path.cut_last('/').1 else "" } else { to.path[1..] }
+  Link { start, path, query: to.query, section: any_section(edit rng), is_commented }
+}
+
+// It never names a page of the site.
+fn any_base(edit rng: Rng) -> Link {
+  start = pick(starts.filter(start => start is not :same_page), edit rng)
+  Link { start, path: pick(folders, edit rng) + pick(["", "base.html"], edit rng) }
+}
+
+pub fn generate(edit rng: Rng) -> Model {
+  saved = [Address { path: "/index.html" }]
+    + List.filled_by(rng.below(12), _ => any_file_address(edit rng))
+  moved = List.filled_by(rng.below(8), _ => any_address(saved, edit rng))
+  known = saved + moved
+  menu = List.filled_by(rng.below(8), _ => any_link(known, edit rng))
+  var model = Model { files: [] }
+  for address in saved {
+    saved_as = saved_name(address, edit rng)
+    if model.files.any(file => file.saved_as == saved_as) { continue }
+    model.files.push(File {
+      address,
+      saved_as,
+      base: if rng.below(4) == 0 { any_base(edit rng) } else { none },
+      sections: List.filled_by(rng.below(3), _ => pick(sections, edit rng)),
+      links: menu + List.filled_by(rng.below(4), _ => any_link(known, edit rng)),
+    })
+  }
+
+  for from in moved {
+    is_home = from == Address { path: "/" }
+    if is_home or model.redirects.any(earlier => earlier.from == from) { continue }
+    model.redirects.push(Redirect {
+      from,
+      to: if rng.below(8) == 0 { none } else { any_address(known + moved, edit rng) },
+      section: any_section(edit rng),
+      is_from_tis_620: rng.below(4) == 0,
+      is_to_tis_620: rng.below(4) == 0,
+    })
+  }
+
+  model
+}
+
+fn saved_name(address: Address, edit rng: Rng) -> Text {
+  (path, is_tis_620) = (address.path[1..], rng.below(2) == 0)
+  name = if rng.below(4) > 0 {
+    copy path
+  } else {
+    escape(encode(path, is_tis_620), byte => byte >= 0x80).utf8_lossy()
+  }
+
+  if address.query.is_empty() { name } else { "{name}?{address.query}" }
+}
+
+// Returns the files of the folder "site", and the redirect table "table". A link is spelled the
+// same way wherever it comes, so that the pages share their menus byte for byte.
+pub fn write(model: Model, edit rng: Rng) -> List<(Text, List<u8>)> {
+  var files = List<(Text, List<u8>)>(), tags = Map<Link, List<u8>>(), lines = List<u8>()
+  for file in model.files {
+    var page = List<u8>()
+    if file.base is some(base) {
+      page += concat([`<base href="`, spell_link(base, edit rng), `">`])
+    }
+
+    for link in file.links { page += tags.get_or_insert(link, any_tag(link, edit rng)) }
+    for name in file.sections {
+      page += concat([`</ul><p id="`, spell_any(name, edit rng), `">`])
+    }
+
+    files.push(("site/{file.saved_as}", page))
+  }
+
+  for redirect in model.redirects {
+    lines += spell_address(redirect.from, redirect.is_from_tis_620, edit rng)
+    lines += "\t"
+    lines += if redirect.to is some(to) {
+      spell_address(to, redirect.is_to_tis_620, edit rng)
+    } else {
+      concat(["https://other.example/"])
+    }
+
+    lines += concat([spell_section(redirect.section, edit rng), "\n"])
+  }
+
+  files + [("table", lines)]
+}
+
+fn any_tag(link: Link, edit rng: Rng) -> List<u8> {
+  (opening, closing) = pick(
+    [(`<a href="`, `">`), (`<A class=menu HREF='`, `'>`), (`<iframe src="`, `"></iframe>`)],
+    edit rng,
+  )
+
+  tag = concat([
+    `<li class="menu-item">`,
+    opening,
+    spell_link(link, edit rng),
+    closing,
+    "หน้าแรก</li>",
+  ])
+  concat(if link.is_commented { ["<!-- ", tag, " -->\n"] } else { ["", tag, "\n"] })
+}
+
+fn spell_link(link: Link, edit rng: Rng) -> List<u8> {
+  start: Text = match link.start {
+    :root => "/"
+    :own_host => pick(["https://moe.example/", "//moe.example/", "HTTP://Moe.example/"], edit rng)
+    :other_host => pick(["https://other.example/", "//moe.example.other/"], edit rng)
+    :up(0) => if link.path.is_empty() or rng.below(4) == 0 { "./" } else { "" }
+    :up(steps) => "../".repeat(steps)
+    :same_page => ""
+  }
+
+  address =
+    spell_address(Address { path: link.path, query: link.query }, rng.below(4) == 0, edit rng)
+  concat([start, address, spell_section(link.section, edit rng)])
+}
+
+fn spell_address(address: Address, is_tis_620: Bool, edit rng: Rng) -> List<u8> {
+  path = spell(address.path, is_tis_620, edit rng)
+  if address.query.is_empty() { return path }
+  concat([path, "?", spell(address.query, is_tis_620, edit rng)])
+}
+
+fn spell_section(section: Text?, edit rng: Rng) -> List<u8> {
+  if section is some(name) { concat(["#", spell_any(name, edit rng)]) } else { [] }
+}
+
+fn spell_any(name: Str, edit rng: Rng) -> List<u8> { spell(name, rng.below(4) == 0, edit rng) }
+
+// Escapes none of the bytes, or some, or all.
+fn spell(name: Str, is_tis_620: Bool, edit rng: Rng) -> List<u8> {
+  escaped_in_two = rng.between(0, 2)
+  escape(encode(name, is_tis_620), byte => byte != '/' and rng.below(2) < escaped_in_two)
+}
+
+fn encode(name: Str, is_tis_620: Bool) -> List<u8> {
+  if not is_tis_620 { return copy name.bytes }
+  name.char_list().map(char => u8(if Int(char) < 0x80 { Int(char) } else { Int(char) - 0x0d60 }))
+}
+
+fn escape(name: [u8], is_escaped: fn(u8) -> Bool) -> List<u8> {
+  var written = List<u8>()
+  for byte in name {
+    if is_escaped(byte) { written.extend("%{byte.hex(2)}") } else { written.push(byte) }
+  }
+
+  written
+}
