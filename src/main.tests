@@ -175,6 +175,15 @@ test "the report on a random site matches the model's" (seed: u64) with scenario
   expect_model_report(model_sites.generate(edit rng), edit rng)
 }
 
+// The first page becomes a template, and the others can reuse what became of its menu's links.
+// Random sites seldom have the two bases that would show a mistake in that.
+test "every kind of link in a menu matches the model, under every pair of bases" with scenarios {
+  bases = model_sites.every_base()
+  var rng = random.new(0)
+  model = model_sites.with_menu(first_base: each(bases), later_bases: bases)
+  expect_model_report(model, edit rng)
+}
+
 test "the report on an odd site is the plain version's" (seed: u64) with scenarios {
   var rng = random.new(seed)
   expect_plain_report(odd_sites.generate(edit rng))

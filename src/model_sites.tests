@@ -11,7 +11,7 @@ const page_names: List<Text> = [
 const queries: List<Text> = ["", "", "", "", "", "id=1", "id=2"]
 const sections: List<Text> = ["สรุป", "สรุป", "budget", "top", ""]
 
-pub const starts: List<Start> = [:root, :own_host, :other_host, :up(0), :up(1), :up(3), :same_page]
+const starts: List<Start> = [:root, :own_host, :other_host, :up(0), :up(1), :up(3), :same_page]
 
 fn pick<T: Copy>(choices: [T], edit rng: Rng) -> T { choices[rng.below(choices.size)] }
 
@@ -88,6 +88,56 @@ pub fn generate(edit rng: Rng) -> Model {
   }
 
   model
+}
+
+pub fn every_base() -> List<Link?> {
+  var bases: List<Link?> = [none]
+  for start in starts {
+    if start is :same_page { continue }
+    bases += [some(Link { start }), Link { start, path: "กอง/base.html" }]
+  }
+
+  bases
+}
+
+// Each page has the same menu, with a link from every start to every kind of target. A batch has
+// eight pages, so every eighth has the `first_base`.
+pub fn with_menu(first_base: Link?, later_bases: [Link?]) -> Model {
+  var menu = List<Link>()
+  for start in starts {
+    for query in ["", "id=1"] {
+      if start is :same_page {
+        menu += [Link { start, query }, Link { start, query, section: "สรุป" }]
+        continue
+      }
+
+      for path in ["", "ข่าว.pdf", "กอง/ข่าว.pdf", "gone", "away"] {
+        menu.push(Link { start, path, query })
+      }
+    }
+  }
+
+  var pages = List<(Text, Link?)>()
+  for folder in ["news/", "กอง/"] {
+    for base in later_bases {
+      if pages.size % 8 == 7 { pages.push((folder, first_base)) }
+      pages.push((folder, base))
+    }
+  }
+
+  var files: List<File> = [file_named("index.html", first_base, menu)]
+  for number, (folder, base) in pages {
+    files.push(file_named("{folder}{number.zero_pad(2)}.html", base, menu))
+  }
+
+  Model {
+    files: files + [file_named("ข่าว.pdf", none, []), file_named("กอง/ข่าว.pdf", none, [])],
+    redirects: [Redirect { from: Address { path: "/away" }, to: none }],
+  }
+}
+
+fn file_named(name: Str, base: Link?, links: [Link]) -> File {
+  File { address: Address { path: "/{name}" }, saved_as: name, base, links }
 }
 
 fn saved_name(address: Address, edit rng: Rng) -> Text {
