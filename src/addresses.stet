@@ -22,7 +22,14 @@ pub fn Address.request(self) -> List<u8> {
   if @query.is_empty() { @path } else { concat([@path, "?", @query]) }
 }
 
-pub fn Address.key(self) -> names.Key { names.key(@request()) }
+// A query has its own encoding. On a page in TIS-620, a browser only sends the path in UTF-8.
+pub fn Address.key(self) -> names.Key {
+  if @query.is_empty() {
+    names.key(@path)
+  } else {
+    concat([names.key(@path), "?", names.key(@query)])
+  }
+}
 
 // Returns the path up to and including its last slash.
 pub fn Address.folder(self) -> [u8] { @path[..@path.cut_last('/').0.size + 1] }

@@ -8,7 +8,7 @@ const page_names: List<Text> = [
   "index.html", "default.htm", "ข่าว.html", "เขต.html", "a b.html", "ดู.php", "form.pdf",
 ]
 
-const queries: List<Text> = ["", "", "", "", "", "id=1", "id=2"]
+const queries: List<Text> = ["", "", "", "", "", "id=1", "หน้า=2"]
 const sections: List<Text> = ["สรุป", "สรุป", "budget", "top", ""]
 
 const starts: List<Start> = [:root, :own_host, :other_host, :up(0), :up(1), :up(3), :same_page]
@@ -210,9 +210,8 @@ fn spell_link(link: Link, edit rng: Rng) -> List<u8> {
     :same_page => ""
   }
 
-  address =
-    spell_address(Address { path: link.path, query: link.query }, rng.below(4) == 0, edit rng)
-  concat([start, address, spell_section(link.section, edit rng)])
+  query = if link.query.is_empty() { [] } else { concat(["?", spell_any(link.query, edit rng)]) }
+  concat([start, spell_any(link.path, edit rng), query, spell_section(link.section, edit rng)])
 }
 
 fn spell_address(address: Address, is_tis_620: Bool, edit rng: Rng) -> List<u8> {

@@ -1,6 +1,6 @@
 const saved: List<Text> = [
   "a.html", "news/index.htm", "news/index.html", "%E0%B8%81.html", "ก.html", "view.php",
-  "view.php?id=1", "50%25.pdf",
+  "view.php?id=1", "50%25.pdf", "ก.php?ข",
 ]
 
 fn Site.paths_of(self, file: Size) -> Text { @unusual.get(file)?.join(" ") else @usual_path(file) }
@@ -28,6 +28,11 @@ test "a file is found by any spelling, and by its query" {
   expect visit("view.php?id=2") == "view.php"
   expect visit("A.html") == "no /A.html"
   expect visit("a.html/") == "no /a.html/"
+}
+
+test "a query needn't have the encoding of its path" {
+  expect visit("{each("ก", "%A1")}.php?{each("ข", "%A2")}") == "ก.php?ข"
+  expect visit("ก?%A4", "/ก?ค /ก?ค") == "loop"
 }
 
 test "a folder is served by its first index page" {
