@@ -103,7 +103,8 @@ pub fn every_base() -> List<Link?> {
 // Each page has the same menu, with a link from every start to every kind of target. A batch has
 // eight pages, so every eighth has the `first_base`.
 pub fn with_menu(first_base: Link?, later_bases: [Link?]) -> Model {
-  var menu = List<Link>()
+  // Unless most of a page's links are settled, it's checked afresh and becomes a template itself.
+  var menu = List.filled(70, Link { start: :root, path: "ข่าว.pdf" })
   for start in starts {
     for query in ["", "id=1"] {
       if start is :same_page {
