@@ -3,7 +3,7 @@ import ./addresses { Address, Target }
 import ./groups { Groups }
 import ./names
 import ./ordinary
-import ./reach { Reach }
+import ./reach { Reach, Web }
 import ./sections { Sections }
 import ./site { Site }
 import ./strings { Table }
@@ -37,14 +37,31 @@ pub type Findings {
 }
 
 pub fn Findings.new(site: Site, home: u32?) -> Findings {
+  claim result.reach.web == Web { pages: site.pages.map(page => page.file), home, links: [] }
+
   Findings {
     is_page: List.filled(site.file_count, false),
     reach: Reach(site.file_count, site.pages.map(page => page.file), home),
   }
 }
 
+// Adds the links of the survey's first `count` pages.
+spec fn with_survey(web: Web, site: Site, survey: Survey, count: Int) -> Web {
+  decreases max(count, 0)
+
+  surveyed = survey.pages.get(count - 1) else return web
+  start = survey.pages.get(count - 2)?.leads_to_end else 0
+  with_survey(web, site, survey, count - 1).with_links(
+    site.pages.get(surveyed.page)?.file else 0,
+    survey.leads_to.slice(start, surveyed.leads_to_end) else [],
+  )
+}
+
 // The surveys have to come in the order of the site's pages.
 pub fn Findings.add(edit self, site: Site, take survey: Survey) {
+  claim @reach.web == with_survey(old @reach.web, site, old survey, (old survey).pages.size)
+  claim @pages == old @pages + (old survey).pages.map(surveyed => surveyed.page)
+
   @link_count += survey.link_count
   @outside_count += survey.outside_count
   renumbered = List.filled_by(
@@ -54,7 +71,11 @@ pub fn Findings.add(edit self, site: Site, take survey: Survey) {
   for edit name in survey.defined { name = renumbered[name] }
 
   var leads_to_start = 0, defined_start = 0
-  for surveyed in survey.pages {
+  for index, surveyed in survey.pages {
+    invariant leads_to_start == (survey.pages.get(index - 1)?.leads_to_end else 0)
+    invariant @reach.web == with_survey(old @reach.web, site, old survey, index)
+    invariant @pages == old @pages + survey.pages[..index].map(earlier => earlier.page)
+
     file = site.pages[surveyed.page].file
     @pages.push(surveyed.page)
     @is_page[file] = true
@@ -96,6 +117,8 @@ pub fn Findings.add(edit self, site: Site, take survey: Survey) {
 // Each line of the redirect table counts as a link to its old address, so a loop is found even if
 // no page links to it.
 pub fn Findings.finish(edit self, site: Site) {
+  claim @reach.web == old @reach.web and @pages == old @pages
+
   for number, rule in site.rules {
     route = if rule.source is :unusual(source) {
       site.route(source)
@@ -225,5 +248,9 @@ pub fn Findings.ranked_targets(self, places: Groups) -> List<u32> {
 
 // Returns the pages that no links lead to from home.
 pub fn Findings.unreachable_pages(self, site: Site) -> List<u32> {
+  claim every page: u32 {
+    result.has(page) == (@pages.has(page) and not @reach.web.leads_to(site.pages[page].file))
+  }
+
   @pages.filter(page => not @reach.has(site.pages[page].file))
 }
