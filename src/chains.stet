@@ -1,8 +1,9 @@
 // Finds where each chain of redirects ends. Redirects are known here only by their numbers:
 // `next[rule]` is the redirect that `rule` sends a visitor on to, if there is one.
+part proofs/chains
 
 // The redirect that a visitor has got to after this many hops, or the last one if there are fewer.
-spec fn after(next: [Size?], rule: Int, hops: Int) -> Int {
+pub spec fn after(next: [Size?], rule: Int, hops: Int) -> Int {
   decreases max(hops, 0)
 
   if hops <= 0 { return rule }
@@ -10,18 +11,17 @@ spec fn after(next: [Size?], rule: Int, hops: Int) -> Int {
   if 0 <= before < next.size and next[before] is some(following) { following } else { before }
 }
 
-spec fn is_last(next: [Size?], rule: Int) -> Bool { 0 <= rule < next.size and next[rule] is none }
-
-proof fn hops_add_up(next: [Size?], rule: Int, first: Int, second: Int) {
-  require first >= 0, second >= 0
-  claim after(next, after(next, rule, first), second) == after(next, rule, first + second)
+pub spec fn is_last(next: [Size?], rule: Int) -> Bool {
+  0 <= rule < next.size and next[rule] is none
 }
 
-proof fn an_end_is_final(next: [Size?], rule: Int, sooner: Int, later: Int) {
-  require 0 <= sooner <= later
-  claim if is_last(next, after(next, rule, sooner)) {
-    after(next, rule, later) == after(next, rule, sooner)
-  }
+pub spec fn ends_at(next: [Size?], rule: Int, last: Int) -> Bool {
+  is_last(next, last) and any hops: Int { after(next, rule, hops) == last }
+}
+
+// A visitor would be redirected forever.
+pub spec fn never_ends(next: [Size?], rule: Int) -> Bool {
+  every hops: Int { not is_last(next, after(next, rule, hops)) }
 }
 
 // Returns the last redirect of the chain that starts at each one, or none if it runs into a loop.
@@ -32,15 +32,12 @@ pub fn last_rules(next: [Size?]) -> List<Size?> {
 
   // A visitor really gets to each end that's returned, so a loop is never missed.
   claim every rule in 0..next.size {
-    if result[rule] is some(last) {
-      is_last(next, last) and any hops: Int { after(next, rule, hops) == last }
-    }
+    if result[rule] is some(last) { ends_at(next, rule, last) }
   }
 
-  // A chain is only called a loop if it's still going after as many hops as there are redirects.
-  claim every rule in 0..next.size {
-    if result[rule] is none { not is_last(next, after(next, rule, next.size)) }
-  }
+  // Only a chain that never ends is called a loop.
+  claim every rule in 0..next.size { (result[rule] is none) == never_ends(next, rule) }
+  claim is_passed_back(next, result)
 
   var ahead = List.filled_by(next.size, rule => next[rule] else Size(rule)), hops = 1
   while hops < next.size {
@@ -58,21 +55,76 @@ pub fn last_rules(next: [Size?]) -> List<Size?> {
   }
 
   prove every rule in 0..next.size {
-    if is_last(next, after(next, rule, next.size)) { is_last(next, ahead[rule]) }
+    if not is_last(next, ahead[rule]) { never_ends(next, rule) }
   } by {
-    an_end_is_final(next, rule, next.size, hops)
+    a_long_chain_never_ends(next, rule, hops)
   }
 
-  ahead.map(rule => if next[rule] is none { some(rule) } else { none })
+  lasts = ahead.map(rule => if next[rule] is none { some(rule) } else { none })
+  prove every rule in 0..next.size {
+    lasts[rule] == if next[rule] is some(following) { lasts[following] } else { some(Size(rule)) }
+  } by {
+    one_hop_later(next, rule, hops)
+  }
+
+  lasts
+}
+
+// Each redirect has the answer of the one that it leads to.
+spec fn is_passed_back(next: [Size?], lasts: [Size?]) -> Bool {
+  lasts.size == next.size and every rule in 0..next.size {
+    if next[rule] is some(following) {
+      following < next.size and lasts[rule] == lasts[following]
+    } else {
+      lasts[rule] is some(last) and last == rule
+    }
+  }
+}
+
+// The last marked redirect that a visitor meets in this many hops.
+pub spec fn last_mark(next: [Size?], is_marked: [Bool], rule: Size, hops: Int) -> Size? {
+  decreases max(hops, 0)
+
+  if hops > 0
+      and next.get(rule) is some(some(following))
+      and last_mark(next, is_marked, following, hops - 1) is some(later) {
+    return later
+  }
+
+  if is_marked.get(rule) == true { rule } else { none }
 }
 
 // Returns the last marked redirect of the chain that starts at each one, for the chains that end.
 pub fn last_marked(next: [Size?], is_marked: [Bool]) -> List<Size?> {
+  require is_marked.size == next.size
+  claim result.size == next.size
+  claim every rule in 0..next.size {
+    every hops: Int {
+      if is_last(next, after(next, rule, hops)) {
+        result[rule] == last_mark(next, is_marked, rule, hops)
+      }
+    }
+  }
+
   // Stop each chain at its first mark, and then follow chains that only go from mark to mark.
   stops =
     last_rules(List.filled_by(next.size, rule => if is_marked[rule] { none } else { next[rule] }))
   next_marks = next.map(following => if_marked(stops[try following], is_marked))
-  last_rules(next_marks).map(last => if_marked(last, is_marked))
+  lasts = last_rules(next_marks)
+  prove are_next_marks(next, is_marked, next_marks)
+  prove every rule in 0..next.size {
+    every hops: Int {
+      if is_last(next, after(next, rule, hops)) {
+        lasts[rule] is some(last)
+          and last_mark(next, is_marked, rule, hops)
+            == if is_marked[last] { some(last) } else { none }
+      }
+    }
+  } by {
+    marks_lead_to_the_last(next, is_marked, next_marks, lasts, rule, hops)
+  }
+
+  lasts.map(last => if_marked(last, is_marked))
 }
 
 fn if_marked(rule: Size?, is_marked: [Bool]) -> Size? {
