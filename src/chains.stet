@@ -35,6 +35,13 @@ pub fn last_rules(next: [Size?]) -> List<Size?> {
     if result[rule] is some(last) { ends_at(next, rule, last) }
   }
 
+  claim every rule in 0..next.size {
+    every hops: Int {
+      end = after(next, rule, hops)
+      if is_last(next, end) { result[rule] is some(last) and last == end }
+    }
+  }
+
   // Only a chain that never ends is called a loop.
   claim every rule in 0..next.size { (result[rule] is none) == never_ends(next, rule) }
   claim is_passed_back(next, result)
@@ -58,6 +65,14 @@ pub fn last_rules(next: [Size?]) -> List<Size?> {
     if not is_last(next, ahead[rule]) { never_ends(next, rule) }
   } by {
     a_long_chain_never_ends(next, rule, hops)
+  }
+
+  prove every rule in 0..next.size {
+    every other: Int {
+      if is_last(next, after(next, rule, other)) { ahead[rule] == after(next, rule, other) }
+    }
+  } by {
+    an_end_is_final(next, rule, min(hops, other), max(hops, other))
   }
 
   lasts = ahead.map(rule => if next[rule] is none { some(rule) } else { none })

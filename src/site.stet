@@ -7,7 +7,7 @@ import ./file_names { Run }
 import ./names
 import ./ordinary
 import ./pages
-import ./redirects { Rule }
+import ./redirects { Endpoint, Rule }
 import ./strings { Strings, Table }
 
 // A file on the disk that may be a page. The copy may have one `file` under several spellings.
@@ -28,7 +28,12 @@ pub type Site {
   pub readonly index_keys: List<names.Key>,
   pub readonly next_rule: List<Size?> = [],
   landings: List<Landing> = [],
+  onward: ProofOnly<List<Route>> = proof_only([]),  // what happens at each rule's new address
 }
+  claim @landings.size == @next_rule.size
+  claim every rule in 0..@landings.size {
+    (@landings[rule] is :redirect_loop) == chains.never_ends(@next_rule, rule)
+  }
 
 // What happens to a request first.
 pub type Route = redirect(u32) | file(u32) | nothing | outside | local_file
@@ -112,20 +117,92 @@ fn Site.index_rank(self, file: Size) -> u32? {
   u32(try rank)
 }
 
+// What happens to a request that has this key.
+pub spec fn Site.route_at(self, key: [u8]) -> Route {
+  number = @keys.strings.items.find_where(item => item == key) else return :nothing
+  @routes.get(number) else Route.nothing
+}
+
+// Whether `route` is what happens first to a request for this address.
+spec fn Site.is_route_to(self, endpoint: Endpoint, route: Route) -> Bool {
+  match endpoint {
+    :ordinary(key) => route == @route_at(key)
+    :unusual(target) => if @route(target) returns found { route == found }
+  }
+}
+
+// Whether each redirect leads on to the one at its new address, and lands where its chain ends.
+pub spec fn Site.follows_its_table(self) -> Bool {
+  @next_rule.size == @rules.size and @onward.size == @rules.size and every rule in 0..@rules.size {
+    @is_route_to(@rules[rule].target, @onward[rule])
+      and @next_rule[rule]
+        == (if @onward[rule] is :redirect(next) { some(Size(next)) } else { none })
+      and every hops: Int {
+        last = chains.after(@next_rule, rule, hops)
+        giver = chains.last_mark(@next_rule, section_givers(@rules), rule, hops)
+        if chains.is_last(@next_rule, last) {
+          is_landing(@landings[rule], last, @onward[last], giver)
+        }
+      }
+  }
+}
+
+spec fn section_givers(rules: [Rule]) -> [Bool] {
+  rules.map(
+    rule => rule.target is :unusual(to) and to is :inside(address) and address.section is not none
+  )
+}
+
+// `end` is what happens at the new address of the chain's `last` redirect.
+spec fn is_landing(landing: Landing, last: Int, end: Route, giver: Size?) -> Bool {
+  match landing {
+    :file(file, named) => end == :file(file) and named.map(rule => Size(rule)) == giver
+    :missing(named) => end is :nothing and named is some(rule) and rule == last
+    :outside => end is :outside
+    :local_file => end is :local_file
+    :redirect_loop => false
+  }
+}
+
 // This isn't part of `new`, so that the table can be parsed meanwhile.
 pub fn Site.add_rules(edit self, take rules: List<Rule>) {
+  claim @rules == old rules and @follows_its_table()
+
+  // A request for an old address meets a redirect from there, even if there's a file too.
+  claim every rule in 0..@rules.count(each => each.is_followed) {
+    @route_at(@rules[rule].source.key()) is :redirect(met)
+      and met < @rules.size
+      and @rules[met].source.key() == @rules[rule].source.key()
+  }
+
   followed = rules[..rules.count(rule => rule.is_followed)]
   numbers = @keys.add_each(Strings.of(followed, rule => rule.source.key()))
   @routes.grow_to(@keys.count(), :nothing)
-  for rule, number in numbers { @routes[number] = :redirect(u32(rule)) }  // It comes before a file.
+  for rule, number in numbers {
+    invariant @routes.size >= @keys.strings.items.size
+    invariant every earlier in 0..rule {
+      @routes[numbers[earlier]] is :redirect(met)
+        and met < rule
+        and numbers[met] == numbers[earlier]
+    }
+
+    @routes[number] = :redirect(u32(rule))
+  }
+
   @rules = rules
   @add_slashless_folders()
   @follow_chains()
 }
 
 fn Site.add_slashless_folders(edit self) {
+  claim (old @keys.strings.items).is_prefix_of(@keys.strings.items)
+  claim (old @routes).is_prefix_of(@routes)
+
   @exact_count = @keys.count()
   for number in 0..@exact_count {
+    invariant (old @keys.strings.items).is_prefix_of(@keys.strings.items)
+    invariant (old @routes).is_prefix_of(@routes)
+
     if @keys.at(number).strip_suffix("/") is some(folder) and not folder.ends_with("/") {
       @add_route(copy folder, @routes[number])
     }
@@ -138,6 +215,8 @@ fn Site.add_route(edit self, key: [u8], route: Route) {
 }
 
 fn Site.follow_chains(edit self) {
+  claim @follows_its_table()
+
   targets =
     @keys.find_each(Strings.of(@rules, rule => rule.target.key()), key => @routes.prefetch(key))
   onward = parallel.filled_by(@rules.size, rule => match @rules[rule].target {
@@ -145,8 +224,10 @@ fn Site.follow_chains(edit self) {
     :unusual(target) => @route(target)
   })
 
+  @onward = proof_only(onward)
   @next_rule = onward.map(route => if route is :redirect(rule) { some(Size(rule)) } else { none })
   has_section = @rules.map(rule => rule.target.has_section())
+  prove has_section == section_givers(@rules)
   givers = chains.last_marked(@next_rule, has_section)
   last_rules = chains.last_rules(@next_rule)
   @landings = List.filled_by(@rules.size, rule => {
@@ -198,7 +279,13 @@ fn Site.route_of(self, key: [u8]) -> Route {
   if @keys.find(key) is some(number) and number < @exact_count { @routes[number] } else { :nothing }
 }
 
+pub spec fn Site.is_loop(self, route: Route) -> Bool {
+  route is :redirect(rule) and chains.never_ends(@next_rule, rule)
+}
+
 pub inline fn Site.landing(self, route: Route) -> Landing {
+  claim (result is :redirect_loop) == @is_loop(route)
+
   match route {
     :file(file) => :file(file, none)
     :redirect(rule) => @landings[rule]
