@@ -5,13 +5,13 @@ import ./names
 import ./ordinary
 import ./reach { Reach, Web }
 import ./sections { Sections }
-import ./site { Site }
+import ./site { Route, Site }
 import ./strings { Table }
-import ./surveys { Aim, Survey, Visit }
+import ./surveys { Aim, Doubt, Survey, Visit }
 
 // A target, as the first link to it is written. `order` is that link's place among all those in
 // doubt. An `unknown` aim has the target's own number.
-pub data Broken { aim: Aim, section: u32?, order: Int }
+pub data Broken { aim: Aim, route: Route, section: u32?, order: Int }
 
 // Where a broken link is written: in one of the site's pages, or else in the redirect table.
 pub data Place { target: u32, page: u32?, line: Int }
@@ -34,6 +34,44 @@ pub type Findings {
   waiting: List<Waiting> = [],
   left_waiting: Size = 0,  // how many there were after they were last checked
   doubt_count: Int = 0,
+}
+  claim @targets.strings.items.size == @broken.size
+  claim every place in @places { place.target < @broken.size }
+  claim every target in 0..@broken.size {
+    via_in(@targets.strings.items[target]) == via_of(@broken[target].route)
+  }
+
+  // What has been found broken stays so.
+  claim every method {
+    (old @places).is_prefix_of(@places) and (old @broken).is_prefix_of(@broken)
+  }
+
+// Whether the link on this line is listed under a target that has this route.
+pub spec fn Findings.lists(self, page: u32?, line: Int, route: Route) -> Bool {
+  any place in @places {
+    place.page == page and place.line == line and @broken.get(place.target)?.route == route
+  }
+}
+
+// Whether each line of the table whose chain never ends is listed under its own redirect.
+pub spec fn Findings.lists_loops(self, site: Site, rule_count: Int) -> Bool {
+  every number, rule in site.rules {
+    if number < rule_count
+        and rule.is_followed
+        and u32.of(number) is some(own)
+        and site.is_loop(:redirect(own)) {
+      @lists(none, rule.line, :redirect(own))
+    }
+  }
+}
+
+// Whether each link to a loop, among the first `count`, is listed under the redirect that it meets.
+spec fn Findings.lists_links_to_loops(self, site: Site, doubts: [Doubt], count: Int) -> Bool {
+  every index, doubt in doubts {
+    if index < count and doubt.aim.route(site) returns route and site.is_loop(route) {
+      @lists(doubt.page, doubt.line, route)
+    }
+  }
 }
 
 pub fn Findings.new(site: Site, home: u32?) -> Findings {
@@ -61,6 +99,7 @@ spec fn with_survey(web: Web, site: Site, survey: Survey, count: Int) -> Web {
 pub fn Findings.add(edit self, site: Site, take survey: Survey) {
   claim @reach.web == with_survey(old @reach.web, site, old survey, (old survey).pages.size)
   claim @pages == old @pages + (old survey).pages.map(surveyed => surveyed.page)
+  claim @lists_links_to_loops(site, (old survey).doubts, (old survey).doubts.size)
 
   @link_count += survey.link_count
   @outside_count += survey.outside_count
@@ -89,7 +128,9 @@ pub fn Findings.add(edit self, site: Site, take survey: Survey) {
     if doubt.aim is :known(key) { site.routes.prefetch(key) }
   }
 
-  for doubt in take survey.doubts {
+  for index, doubt in take survey.doubts {
+    invariant @lists_links_to_loops(site, (old survey).doubts, index)
+
     section = doubt.section.map(name => renumbered[name])
     link = Link {
       aim: take doubt.aim,
@@ -101,8 +142,8 @@ pub fn Findings.add(edit self, site: Site, take survey: Survey) {
 
     @doubt_count += 1
     if link.aim is :unknown(key) {
-      target = earlier_targets[key] else @targets.add(survey.unknown_keys.at(key))
-      @add_place(target, Link { ..link, aim: :unknown(target), section: none })
+      target = earlier_targets[key] else @add_unknown(survey.unknown_keys.at(key), link.order)
+      @places.push(Place { target, page: link.page, line: link.line })
     } else {
       @add_link(site, link)
     }
@@ -118,12 +159,15 @@ pub fn Findings.add(edit self, site: Site, take survey: Survey) {
 // no page links to it.
 pub fn Findings.finish(edit self, site: Site) {
   claim @reach.web == old @reach.web and @pages == old @pages
+  claim @lists_loops(site, site.rules.size)
 
   for number, rule in site.rules {
-    route = if rule.source is :unusual(source) {
-      site.route(source)
-    } else {
+    invariant @lists_loops(site, number)
+
+    route: Route = if rule.is_followed {
       :redirect(u32(number))
+    } else {
+      site.route(rule.source.target())
     }
 
     if site.landing(route) is :file(_, none) | :outside { continue }
@@ -143,6 +187,10 @@ pub fn Findings.finish(edit self, site: Site) {
 }
 
 fn Findings.add_link(edit self, site: Site, take link: Link) {
+  claim if (old link).aim.route(site) returns route and site.is_loop(route) {
+    @lists((old link).page, (old link).line, route)
+  }
+
   if site.landing(link.aim.route(site)) is :file(file, giver) {
     // As in a browser, the link's section is kept unless a redirect gives another.
     wanted =
@@ -176,20 +224,46 @@ fn Findings.check_sections(edit self, site: Site, before: Size) {
 }
 
 fn Findings.add_broken(edit self, site: Site, link: Link) {
-  @add_place(@targets.add(@target_key(site, link)), link)
-}
+  claim if link.aim.route(site) returns route and route is :redirect(_) {
+    @lists(link.page, link.line, route)
+  }
 
-inline fn Findings.add_place(edit self, target: u32, link: Link) {
+  route = link.aim.route(site)
+  target = @targets.add(@target_key(site, link, route))
   if target == @broken.size {
-    @broken.push(Broken { aim: link.aim, section: link.section, order: link.order })
+    @broken.push(Broken { aim: link.aim, route, section: link.section, order: link.order })
   }
 
   @places.push(Place { target, page: link.page, line: link.line })
 }
 
+// Returns the target for a request that matches nothing.
+fn Findings.add_unknown(edit self, request: [u8], order: Int) -> u32 {
+  require request.starts_with("/")
+  claim result < @broken.size
+
+  target = @targets.add(request)
+  if target == @broken.size {
+    @broken.push(Broken { aim: :unknown(target), route: :nothing, section: none, order })
+  }
+
+  target
+}
+
+// One more than the first redirect, or 0 if there's none.
+spec fn via_of(route: Route) -> Int {
+  if route is :redirect(rule) { rule + 1 } else { 0 }
+}
+
+spec fn via_in(key: [u8]) -> Int {
+  if key.first() == '#' { Int(key.le32(1) else 0) } else { 0 }
+}
+
 // Links belong together if they have the same request, section and first redirect. Most have only a
 // request, whose key begins with a slash, and that's then the whole key.
-fn Findings.target_key(self, site: Site, link: Link) -> List<u8> {
+fn Findings.target_key(self, site: Site, link: Link, route: Route) -> List<u8> {
+  claim via_in(result) == via_of(route)
+
   request = match link.aim {
     :known(key) => copy site.keys.at(key)
     :unknown(target) => copy @targets.at(target)
@@ -200,7 +274,7 @@ fn Findings.target_key(self, site: Site, link: Link) -> List<u8> {
     }
   }
 
-  via = if link.aim.route(site) is :redirect(rule) { rule + 1 } else { 0 }
+  via = if route is :redirect(rule) { rule + 1 } else { 0 }
   section = link.section.map(name => @sections.key(name) + 1) else 0
   if via == 0 and section == 0 and request.starts_with("/") { return request }
   concat(["#", via.le_bytes(), section.le_bytes(), request])
@@ -239,6 +313,11 @@ pub fn Findings.places_by_target(self) -> Groups {
 
 // Returns the numbers of the broken targets, those with the most links first.
 pub fn Findings.ranked_targets(self, places: Groups) -> List<u32> {
+  claim result.size == @broken.size
+  claim every target in 0..@broken.size {
+    any ranked in result { ranked == target }
+  }
+
   var ranked = List.filled_by(@broken.size, target => u32(target))
   ranked.sort_by_int(target => @broken[target].order)
   ranked.sort_by(target => @request(target))

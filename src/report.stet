@@ -99,7 +99,7 @@ fn Report.prefetch_page_names(self, targets: [u32]) {
 
 fn Report.add_entry(self, edit out: List<u8>, target: u32, suggested: [Suggestion]) {
   broken = @found.broken[target]
-  route = broken.aim.route(@site)
+  route = broken.route
   if broken.aim is :unknown(_) {
     ordinary.add_spelling(edit out, @found.request(target))
   } else {

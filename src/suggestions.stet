@@ -27,7 +27,7 @@ pub fn Suggester.new(site: Site, found: Findings) -> Suggester {
 
   var long_pages = Map<u32, SectionIndex>()
   for broken in found.broken {
-    :file(file, _) = site.landing(broken.aim.route(site)) else continue
+    :file(file, _) = site.landing(broken.route) else continue
     if found.sections.on(file).size > max_reindexed and not long_pages.has(file) {
       long_pages[file] = SectionIndex(found.sections, file)
     }
@@ -48,7 +48,7 @@ pub fn Suggester.suggest(
   var missing_pages = Missing {}, missing_others = Missing {}
   for position, target in targets {
     broken = found.broken[target]
-    match site.landing(broken.aim.route(site)) {
+    match site.landing(broken.route) {
       :missing(last_rule) => {
         (path_key, request_key) = missing_keys(site, found, target, last_rule)
         is_other = pages.kind_of(path_key.cut_last('/').1 else []) is :other

@@ -240,6 +240,12 @@ inline fn Checker.follow(
   section: u32?,
   is_relative: Bool,
 ) -> Outcome {
+  claim if site.is_loop(route) { result is :unsettled }
+
+  // A link reaches its page even if the section is missing.
+  claim @survey.leads_to
+    == old @survey.leads_to + if site.landing(route) is :file(file, _) { [file] } else { [] }
+
   @survey.link_count += 1
   match site.landing(route) {
     :file(file, giver) => {
