@@ -1,5 +1,6 @@
 // Puts the surveys together as they come, to find the broken links and the unreachable pages.
 import ./addresses { Address, Target }
+import ./chains
 import ./groups { Groups }
 import ./names
 import ./ordinary
@@ -56,11 +57,8 @@ pub spec fn Findings.lists(self, page: u32?, line: Int, route: Route) -> Bool {
 // Whether each line of the table whose chain never ends is listed under its own redirect.
 pub spec fn Findings.lists_loops(self, site: Site, rule_count: Int) -> Bool {
   every number, rule in site.rules {
-    if number < rule_count
-        and rule.is_followed
-        and u32.of(number) is some(own)
-        and site.is_loop(:redirect(own)) {
-      @lists(none, rule.line, :redirect(own))
+    if number < rule_count and rule.is_followed and chains.never_ends(site.next_rule, number) {
+      u32.of(number) is some(own) and @lists(none, rule.line, :redirect(own))
     }
   }
 }

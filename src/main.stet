@@ -5,10 +5,14 @@ import io
 import parallel
 import system
 import ./addresses
+import ./chains
 import ./redirects { Rule }
 import ./report { Report }
 import ./saved_copy
 import ./site { Site }
+
+// The saved copy is never changed.
+claim never uses files except [files.read]
 
 // Finds the broken links and the unreachable pages in a saved copy of a website.
 data Options {
@@ -59,6 +63,15 @@ fn main() -> u8 {
 }
 
 fn check_site(options: Options) -> Verdict {
+  // A check never passes if a chain of redirects never ends.
+  claim if succeeds and result is :clean {
+    any load_site(_, _) returned site {
+      every number, rule in site.rules {
+        not (rule.is_followed and chains.never_ends(site.next_rule, number))
+      }
+    }
+  }
+
   var skipped = List<Text>()
   served = load_site(options, edit skipped)
   if served.file_count >= many_files { cores.use_huge_pages() }
@@ -83,6 +96,8 @@ table verdict_for(is_complete: Bool, is_clean: Bool) -> Verdict {
 }
 
 fn load_site(options: Options, edit skipped: List<Text>) -> Site {
+  claim if succeeds { result.follows_its_table() }
+
   redirect_table = if options.redirects is some(file) { io.read(file.path()) } else { [] }
   var runs = saved_copy.list_files(options.folder.path(), edit skipped) catch e {
     _ = parse_rules(redirect_table, options)  // If the table is wrong too, that's what is reported.

@@ -183,6 +183,8 @@ const spellings = List.filled_by(256, byte => {
 
 // Adds the UTF-8 spelling of an ordinary key.
 pub fn add_spelling(edit out: List<u8>, key: [u8]) {
+  claim out.starts_with(old out)
+
   var end = out.size
   out.grow_by(3 * key.size + 1, 0)
   for byte in key {

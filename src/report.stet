@@ -22,6 +22,10 @@ pub type Report {
   places: Groups,
   suggester: Suggester,
 }
+  claim @ranked.size == @found.broken.size
+  claim every target in 0..@found.broken.size {
+    any ranked in @ranked { ranked == target }
+  }
 
 // The numbers are places in `ranked` or in `unreachable`.
 pub type Part = targets(Size, Size) | unreachable_pages(Size, Size) | summary
@@ -29,6 +33,9 @@ pub type Part = targets(Size, Size) | unreachable_pages(Size, Size) | summary
 // `table_name` is what to call the redirect table's file. With no home page, it only reports the
 // broken links, which may show why there's none.
 pub fn Report.new(site: Site, found: Findings, has_home: Bool, table_name: Str) -> Report {
+  claim identical(result.found, found) and identical(result.site, site)
+  claim result.unreachable == if has_home { some(found.unreachable_pages(site)) } else { none }
+
   (suggester, (ranked, places)) = parallel.both_complete(
     () => Suggester(site, found),
     () => {
@@ -42,14 +49,30 @@ pub fn Report.new(site: Site, found: Findings, has_home: Bool, table_name: Str) 
   Report { site, found, table_name: shown_name, unreachable, ranked, places, suggester }
 }
 
-pub fn Report.is_clean(self) -> Bool { @ranked.is_empty() and @unreachable?.size == 0 }
+pub fn Report.is_clean(self) -> Bool {
+  claim result == (@found.broken.is_empty() and @unreachable is some(pages) and pages.is_empty())
+
+  @ranked.is_empty() and @unreachable?.size == 0
+}
+
+// Whether the parts have each of the first `count` targets once, in order.
+spec fn covers(parts: [Part], count: Int) -> Bool {
+  parts.flat_map(part => if part is :targets(start, end) {
+    range_list(start, max(start, end))
+  } else {
+    []
+  }) == range_list(0, count)
+}
 
 // A part ends with the target that takes it past `max_lines`.
 pub fn Report.parts(self, max_lines: Size) -> List<Part> {
   require max_lines > 0
+  claim covers(result, @ranked.size)
 
   var parts = List<Part>(), start = 0, lines = 0
   for rank, target in @ranked {
+    invariant covers(parts, start) and 0 <= start <= rank and (rank < @ranked.size or start == rank)
+
     lines += @places.at(target).size + 3
     if lines < max_lines and rank + 1 < @ranked.size { continue }
     parts.push(:targets(start, rank + 1))
@@ -58,6 +81,8 @@ pub fn Report.parts(self, max_lines: Size) -> List<Part> {
 
   page_count = @unreachable?.size else 0
   for first in 0..page_count by max_lines {
+    invariant covers(parts, @ranked.size)
+
     parts.push(:unreachable_pages(first, min(first + max_lines, page_count)))
   }
 
@@ -65,6 +90,10 @@ pub fn Report.parts(self, max_lines: Size) -> List<Part> {
 }
 
 pub fn Report.write(self, part: Part) -> List<u8> {
+  claim if part is :targets(start, end) {
+    every rank in start..end { Report.add_entry(target: @ranked[rank]) called }
+  }
+
   var out = List<u8>()
   match part {
     :targets(start, end) => {
@@ -98,6 +127,11 @@ fn Report.prefetch_page_names(self, targets: [u32]) {
 }
 
 fn Report.add_entry(self, edit out: List<u8>, target: u32, suggested: [Suggestion]) {
+  claim out.starts_with(old out)
+  claim if @site.is_loop(@found.broken[target].route) {
+    any at in old out.size..out.size { appears_at(out, ": redirect loop\n", at) }
+  }
+
   broken = @found.broken[target]
   route = broken.route
   if broken.aim is :unknown(_) {
@@ -106,12 +140,18 @@ fn Report.add_entry(self, edit out: List<u8>, target: u32, suggested: [Suggestio
     out.extend(target_name(@found.target(target)))
   }
 
+  spec name_end = out.size
   out.extend(": {reason(@site.landing(route))}\n")
+  spec heading = out
+  prove heading.starts_with(old out)
+  prove if @site.is_loop(route) { appears_at(heading, ": redirect loop\n", name_end) }
   if route is :redirect(rule) {
     out.extend("  redirects to {hops(@site, rule).join(" -> ")}\n")
   }
 
   for suggestion in suggested {
+    invariant out.starts_with(heading)
+
     out.extend("  try ")
     section = suggestion.section.map(name => copy @found.sections.spelling(name))
     if section is none and @site.is_ordinary(suggestion.file) {
@@ -124,6 +164,8 @@ fn Report.add_entry(self, edit out: List<u8>, target: u32, suggested: [Suggestio
   }
 
   for number in @places.at(target) {
+    invariant out.starts_with(heading)
+
     place = @found.places[number]
     out.extend("  from ")
     if place.page is some(page) { @add_page_name(edit out, page) } else { out.extend(@table_name) }
@@ -133,9 +175,12 @@ fn Report.add_entry(self, edit out: List<u8>, target: u32, suggested: [Suggestio
   }
 
   out.push('\n')
+  prove if @site.is_loop(route) { appears_at(out, ": redirect loop\n", name_end) }
 }
 
 fn Report.add_page_name(self, edit out: List<u8>, number: u32) {
+  claim out.starts_with(old out)
+
   page = @site.pages[number]
   if @site.is_ordinary(page.file) {
     ordinary.add_spelling(edit out, @site.keys.at(page.file)[1..])

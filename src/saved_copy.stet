@@ -98,6 +98,9 @@ fn path_of(folder: Path, name: Str) -> Path {
 
 // Surveys the pages on all cores. Adds a message to `skipped` for each one that can't be read.
 pub fn check_pages(top: Path, site: Site, home: u32?, edit skipped: List<Text>) -> Findings {
+  claim if succeeds { result.lists_loops(site, site.rules.size) }
+  claim (old skipped).is_prefix_of(skipped)
+
   // A small site still has enough batches to keep every core busy.
   batch_size = (site.pages.size / 64).clamp(min_batch_size, max_batch_size)
   starts = List.filled_by(site.pages.size.ceil_div(batch_size), batch => batch * batch_size)
