@@ -2,7 +2,7 @@
 // It's only for claims, and shares no code with the scanner that's proved to match it.
 import ./tags { Kind, Mark }
 
-part proofs/markup
+part proofs/markup, proofs/repeats
 
 // A Mark, as a claim sees it.
 pub spec data Found { kind: Kind, start: Int, end: Int }
