@@ -42,6 +42,9 @@ pub simd fn count_newlines(text: [u8]) -> Int {
 
 // Counts the bytes at the start that are the same in both.
 pub simd fn shared_size(first: [u8], second: [u8]) -> Size {
+  claim result <= min(first.size, second.size)
+  claim first[..result] == second[..result]
+
   simd512.enable()
   var at: Size = 0
   while at + block_size <= min(first.size, second.size) {

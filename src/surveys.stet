@@ -81,7 +81,7 @@ pub fn Surveyor.add_page(edit self, site: Site, page: u32, take contents: List<u
     @templates.keep(
       text,
       base.folder,
-      marks => @checker.check(site, page, text, Scan { marks }, base),
+      (kept, marks) => @checker.check(site, page, kept, Scan.of(marks), base),
     )
   } else {
     _ = @checker.check(site, page, text, @scan, base)
@@ -97,6 +97,9 @@ fn Checker.check(
   scan: Scan,
   base: Base,
 ) -> List<Outcome> {
+  // Every page is checked on exactly the marks that a plain scan finds.
+  proved require scan.is_of(text)
+
   @page = page
   @survey.leads_to.extend(scan.leads_to)
   @survey.link_count += scan.leads_to.size + scan.outside_count

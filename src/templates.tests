@@ -4,7 +4,7 @@ import ./tag_soup
 
 fn marks_after(template: [u8], page: [u8]) -> List<Mark> {
   var templates = Templates(), scan = Scan {}
-  templates.keep(template, none, marks => marks.map(_ => Outcome.unsettled))
+  templates.keep(template, none, (_, marks) => marks.map(_ => Outcome.unsettled))
   templates.scan(page, none, edit scan)
   scan.marks
 }
@@ -31,7 +31,7 @@ test "a page may differ from its template at any byte, or end there" {
 test "a menu's links are settled, but its relative ones only in the same folder" {
   menu = `<a href="/the-first-is-scanned">Home page</a><a href=/a><a href=b><a href=//c></ul></nav></div>`
   var templates = Templates(), scan = Scan {}
-  templates.keep(menu, "/x", _ => [
+  templates.keep(menu, "/x", (_, _) => [
     :unsettled,
     :settled(1, false),
     :settled(2, true),
