@@ -3,6 +3,7 @@
 //
 // A key has its Thai in Windows-874. Going the other way would mean guessing a name's encoding, and
 // common words such as เขต and แผน are also valid UTF-8 when they're written in Windows-874.
+part proofs/names
 
 pub type Key = List<u8>
 
@@ -24,6 +25,8 @@ const punctuation: List<(u8, Char)> = [
 
 // Decodes percent escapes once. As in a browser, a % that doesn't begin an escape is kept.
 pub fn unescape(written: [u8]) -> List<u8> { written.percent_decode_lenient() }
+
+pub spec fn unescaped(written: [u8]) -> [u8] { written.percent_decoded_leniently(false) }
 
 // Whether `written` is `name` with any of its bytes escaped, in either case. A % has to be escaped.
 pub spec fn is_spelling(written: [u8], name: [u8]) -> Bool {
@@ -48,16 +51,106 @@ spec fn is_hex(digit: u8, value: Int) -> Bool {
 
 pub proof fn every_spelling_gives_the_name(written: [u8], name: [u8]) {
   require is_spelling(written, name)
-  claim unescape(written) == name
+  claim unescape(written) == name and unescaped(written) == name
+}
+
+// The key of a path that has no escapes left. Each name that's valid UTF-8 is recoded.
+pub spec fn key_for(path: [u8]) -> [u8] {
+  decreases path.size
+
+  end = path.find_or_end('/')
+  name_key(path[..end]) + if end < path.size { ['/'] + key_for(path[end + 1..]) } else { [] }
+}
+
+spec fn name_key(name: [u8]) -> [u8] {
+  if is_utf8(name) { recoded(name) } else { name }
+}
+
+spec fn recoded(text: [u8]) -> [u8] {
+  decreases text.size
+
+  if text.size == 0 or not utf8_whole(text, 0) { return text }
+  size = utf8_width(text[0])
+  (if byte_for(utf8_point(text, 0)) is some(byte) { [byte] } else { text[..size] })
+    + recoded(text[size..])
+}
+
+// The byte that Windows-874 has for this code point.
+spec fn byte_for(point: Int) -> u8? {
+  match point {
+    0..=0x7f | 0xa0 => u8(point)
+    0x0e01..=0x0e3a | 0x0e3f..=0x0e5b => u8(point - 0x0d60)
+    0x20ac => 0x80
+    0x2026 => 0x85
+    0x2018 => 0x91
+    0x2019 => 0x92
+    0x201c => 0x93
+    0x201d => 0x94
+    0x2022 => 0x95
+    0x2013 => 0x96
+    0x2014 => 0x97
+    else => none
+  }
+}
+
+// Whether a character of Unicode's Thai block, in UTF-8, is at this position.
+pub spec fn has_thai_at(path: [u8], at: Int) -> Bool {
+  0 <= at < path.size - 2
+    and path[at] == 0xe0
+    and path[at + 1] is 0xb8 | 0xb9
+    and path[at + 2] is 0x80..=0xbf
+}
+
+pub spec fn tis_620_at(path: [u8], at: Int) -> u8 {
+  (path.get(at + 2) else 0) +% if path.get(at + 1) == 0xb9 { u8(0x60) } else { 0x20 }
+}
+
+pub spec fn is_thai_byte(byte: u8) -> Bool { byte is 0xa1..=0xda | 0xdf..=0xfb }
+
+// Whether these are one path of Thai and ASCII, in each of the two encodings.
+pub spec fn is_same_text(utf8: [u8], tis_620: [u8]) -> Bool {
+  decreases tis_620.size
+
+  byte = tis_620.first() else return utf8.size == 0
+  if byte < 0x80 {
+    return utf8.first() == byte and is_same_text(utf8[1..], tis_620[1..])
+  }
+
+  is_thai_byte(byte)
+    and has_thai_at(utf8, 0)
+    and tis_620_at(utf8, 0) == byte
+    and is_same_text(utf8[3..], tis_620[1..])
+}
+
+// Whether it has only Thai and ASCII in TIS-620, and no part of it could be Thai in UTF-8 too.
+pub spec fn is_plainly_tis_620(path: [u8]) -> Bool {
+  every at in 0..path.size {
+    (path[at] < 0x80 or is_thai_byte(path[at])) and not has_thai_at(path, at)
+  }
+}
+
+pub proof fn both_encodings_have_one_key(utf8: [u8], tis_620: [u8]) {
+  require is_same_text(utf8, tis_620), is_plainly_tis_620(tis_620)
+  claim key(utf8) == key(tis_620)
+
+  utf8_has_tis_620_as_its_key(utf8, tis_620)
+  tis_620_is_its_own_key(tis_620)
 }
 
 // Returns the key of a path or a name that has no escapes left in it. Each name in a path may have
 // its own encoding.
 pub fn key(path: [u8]) -> Key {
+  claim result == key_for(path)
+
+  prove if path.is_ascii() { key_for(path) == path } by { tis_620_is_its_own_key(path) }
   if path.is_ascii() { return copy path }
+  proof keys_of_parts(path)
   var out = Key()
   out.reserve(path.size + 1)
   for name in path.split('/') {
+    invariant out + _rest.remaining().flat_map(later => name_key(later) + ['/'])
+      == key_for(path) + ['/']
+
     if name.utf8() is some(text) { add_recoded(edit out, text) } else { out.extend(name) }
     out.push('/')
   }
@@ -67,8 +160,13 @@ pub fn key(path: [u8]) -> Key {
 }
 
 fn add_recoded(edit out: List<u8>, text: Str) {
+  claim out == old out + recoded(text)
+
   var at = 0
   for char in text.chars {
+    invariant 0 <= at <= text.size and _rest.bytes == text.bytes[at..]
+    invariant out + recoded(text.bytes[at..]) == old out + recoded(text)
+
     end = at + char.utf8_size()
     if to_windows_874(char) is some(byte) {
       out.push(byte)
@@ -83,6 +181,8 @@ fn add_recoded(edit out: List<u8>, text: Str) {
 fn is_thai(code: Int) -> Bool { code is 0xa1..=0xda | 0xdf..=0xfb }
 
 fn to_windows_874(char: Char) -> u8? {
+  claim result == byte_for(Int(char))
+
   code = Int(char)
   if code < 0x80 { return u8(code) }
   if is_thai(code - thai_offset) { return u8(code - thai_offset) }

@@ -1,0 +1,69 @@
+// Lemmas about keys.
+part of names
+
+proof fn keys_of_parts(path: [u8]) {
+  decreases path.size
+  claim path.parts('/').flat_map(name => name_key(name) + ['/']) == key_for(path) + ['/']
+
+  if path.find('/') is some(end) { keys_of_parts(path[end + 1..]) }
+}
+
+proof fn tis_620_is_not_recoded(name: [u8]) {
+  require is_plainly_tis_620(name)
+  decreases name.size
+  claim recoded(name) == name
+
+  if name.size > 0 and utf8_whole(name, 0) {
+    prove not has_thai_at(name, 0)
+    prove name[0] < 0x80 or byte_for(utf8_point(name, 0)) is none
+    a_part_is_tis_620(name, utf8_width(name[0]), name.size)
+    tis_620_is_not_recoded(name[utf8_width(name[0])..])
+  }
+}
+
+proof fn a_part_is_tis_620(path: [u8], start: Int, end: Int) {
+  require is_plainly_tis_620(path), 0 <= start <= end <= path.size
+  claim is_plainly_tis_620(path[start..end])
+
+  prove every at in 0..end - start { not has_thai_at(path[start..end], at) } by {
+    prove not has_thai_at(path, start + at)
+  }
+}
+
+pub proof fn tis_620_is_its_own_key(path: [u8]) {
+  require is_plainly_tis_620(path)
+  decreases path.size
+  claim key_for(path) == path
+
+  end = path.find_or_end('/')
+  a_part_is_tis_620(path, 0, end)
+  tis_620_is_not_recoded(path[..end])
+  if end < path.size {
+    a_part_is_tis_620(path, end + 1, path.size)
+    tis_620_is_its_own_key(path[end + 1..])
+  }
+}
+
+pub proof fn utf8_has_tis_620_as_its_key(utf8: [u8], tis_620: [u8]) {
+  require is_same_text(utf8, tis_620)
+  decreases tis_620.size
+  claim key_for(utf8) == tis_620 and is_utf8(utf8[..utf8.find_or_end('/')])
+
+  if tis_620.first() is some(byte) {
+    size = if byte < 0x80 { 1 } else { 3 }
+    (rest, end) = (utf8[size..], utf8.find_or_end('/'))
+    utf8_has_tis_620_as_its_key(rest, tis_620[1..])
+    if byte != '/' {
+      prove end == size + rest.find_or_end('/')
+      name = utf8[..end]
+      prove name == utf8[..size] + rest[..end - size] and name[size..] == rest[..end - size]
+      prove is_utf8(utf8[..size])
+      utf8_join(utf8[..size], rest[..end - size])
+      prove utf8_whole(name, 0)
+        and utf8_width(name[0]) == size
+        and byte_for(utf8_point(name, 0)) == byte
+      prove recoded(name) == [byte] + recoded(rest[..end - size])
+      prove end == utf8.size or utf8[end + 1..] == rest[end - size + 1..]
+    }
+  }
+}
