@@ -1,8 +1,6 @@
 // Says why a plain scan finds nothing in a stretch that has no hint and ends with a ">".
 part of skimming
 
-spec fn has_bit(mask: u64, k: Int) -> Bool { 0 <= k < 64 and (mask >> k) & 1 == 1 }
-
 // `at` is the middle of the three bytes.
 spec fn is_hint(page: [u8], at: Int) -> Bool {
   1 <= at < page.size - 1 and are_hint(page[at - 1], page[at], page[at + 1])
