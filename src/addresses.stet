@@ -24,6 +24,9 @@ pub fn Address.request(self) -> List<u8> {
 
 // A query has its own encoding. On a page in TIS-620, a browser only sends the path in UTF-8.
 pub fn Address.key(self) -> names.Key {
+  claim result
+    == names.key_for(@path) + if @query.is_empty() { [] } else { ['?'] + names.key_for(@query) }
+
   if @query.is_empty() {
     names.key(@path)
   } else {
@@ -46,17 +49,79 @@ pub fn Address.display(self) -> Text {
 
 fn display_part(part: [u8]) -> Text { names.display(part.replace("%", "%25")).replace("#", "%23") }
 
+pub spec fn before(link: [u8], sign: u8) -> [u8] { link[..link.find_or_end(sign)] }
+
+spec fn after(link: [u8], sign: u8) -> [u8] { link[min(link.find_or_end(sign) + 1, link.size)..] }
+
+pub spec fn path_in(link: [u8]) -> [u8] { before(before(link, '#'), '?') }
+
+pub spec fn query_in(link: [u8]) -> [u8] { after(before(link, '#'), '?') }
+
+// Whether the link has a path, but no scheme or host, and nothing that a browser would drop or
+// replace.
+pub spec fn is_path_link(link: [u8]) -> Bool {
+  path_in(link).size > 0
+    and link[0] > ' '
+    and link[link.size - 1] > ' '
+    and not link.starts_with("//")
+    and (every byte in link { byte is not '\t' | '\n' | '\r' })
+    and every byte in path_in(link) { byte is not ':' | '\\' }
+}
+
+// Where a path that has no escapes left leads, from the page at `base`.
+pub spec fn joined(base: [u8], path: [u8]) -> [u8] {
+  walk(if path.first() == '/' { [] } else { names.parent(base) }, path)
+}
+
+// Follows a path's names, one at a time, from a folder that has no final slash.
+pub spec fn walk(folder: [u8], path: [u8]) -> [u8] {
+  decreases path.size
+
+  name = before(path, '/')
+  is_folder = name.size == 0 or name == ".".bytes or name == "..".bytes
+  next = if name == "..".bytes {
+    names.parent(folder)
+  } else if is_folder {
+    folder
+  } else {
+    folder + ['/'] + name
+  }
+
+  if name.size < path.size {
+    walk(next, path[name.size + 1..])
+  } else if is_folder {
+    next + ['/']
+  } else {
+    next
+  }
+}
+
+// Where a link leads only depends on what its path and its query spell, and not on how.
+pub spec fn Address.is_joined(self, base: Address, link: [u8]) -> Bool {
+  @path == joined(base.path, names.unescaped(path_in(link)))
+    and @query == names.unescaped(query_in(link))
+}
+
 // Resolves a link on the page at `base`. A full URL is inside the site if `hosts` has its host.
 pub fn resolve(written: [u8], base: Target, hosts: [Text]) -> Target {
+  claim if base is :inside(page) and is_path_link(written) {
+    result is :inside(address) and address.is_joined(page, written)
+  }
+
   link = written.trim_chars(padding)
+  prove if is_path_link(written) { link == written }
   if link.find_in(needs_cleaning) is none { return resolve_clean(link, base, hosts) }
   resolve_clean(clean(link), base, hosts)
 }
 
 // A browser drops a link's tabs and line breaks, and reads a backslash in its path as a slash.
 fn clean(link: [u8]) -> List<u8> {
+  claim if is_path_link(link) { result == link }
+
   var out = List<u8>(), is_path = true
-  for byte in link {
+  for at, byte in link {
+    invariant if is_path_link(link) { out == link[..at] and is_path == (at <= path_in(link).size) }
+
     if byte is '?' | '#' { is_path = false }
     if byte is '\t' | '\n' | '\r' { continue }
     out.push(if is_path and byte == '\\' { '/' } else { byte })
@@ -66,7 +131,12 @@ fn clean(link: [u8]) -> List<u8> {
 }
 
 fn resolve_clean(link: [u8], base: Target, hosts: [Text]) -> Target {
+  claim if base is :inside(page) and is_path_link(link) {
+    result is :inside(address) and address.is_joined(page, link)
+  }
+
   scheme = link[..link.skip(0, scheme_bytes)]
+  prove scheme.size <= path_in(link).size
   if link.get(scheme.size) == ':' and link[0].is_letter() {
     // A scheme of one letter is a Windows drive.
     if scheme.size == 1 or scheme.equals_no_case_ascii("file") {
@@ -102,6 +172,8 @@ fn bare_host(authority: [u8]) -> List<u8> {
 
 // Resolves a link that has no scheme or host.
 fn Address.join(self, link: [u8]) -> Address {
+  claim if path_in(link).size > 0 { result.is_joined(self, link) }
+
   (request, fragment) = link.cut('#')
   (written_path, query) = request.cut('?')
   section = fragment.map(name => names.unescape(name))
@@ -116,11 +188,25 @@ fn Address.join(self, link: [u8]) -> Address {
 }
 
 fn join_path(base: [u8], path: [u8]) -> List<u8> {
+  claim result == joined(base, path)
+
   var out = List<u8>()
   out.reserve(base.size + path.size + 1)
   if not path.starts_with("/") { out.extend(base.cut_last('/').0) }
   var is_folder = false
+  spec var at = 0
   for name in path.split('/') {
+    invariant 0 <= at
+      and if at <= path.size {
+        _rest.remaining() == path[at..].parts('/') and walk(out, path[at..]) == joined(base, path)
+      } else {
+        _rest.remaining().is_empty()
+          and out + (if is_folder { ['/'] } else { [] }) == joined(base, path)
+      }
+
+    prove name == before(path[at..], '/')
+    prove at + name.size == path.size or path[at..][name.size + 1..] == path[at + name.size + 1..]
+    spec at += name.size + 1
     is_folder = name is [] | ['.'] | ['.', '.']
     if not is_folder {
       out.push('/')
@@ -132,4 +218,30 @@ fn join_path(base: [u8], path: [u8]) -> List<u8> {
 
   if is_folder { out.push('/') }
   out
+}
+
+// Two links that spell one path and one query make the same request, however they're escaped.
+pub proof fn spellings_lead_to_one_address(
+  first: [u8],
+  second: [u8],
+  path: [u8],
+  query: [u8],
+  page: Address,
+  hosts: [Text],
+) {
+  require is_path_link(first),
+    names.is_spelling(path_in(first), path),
+    names.is_spelling(query_in(first), query)
+  require is_path_link(second),
+    names.is_spelling(path_in(second), path),
+    names.is_spelling(query_in(second), query)
+  claim if resolve(first, :inside(page), hosts) returns one
+      and resolve(second, :inside(page), hosts) returns other {
+    (one, other) is (:inside(a), :inside(b)) and a.path == b.path and a.query == b.query
+  }
+
+  names.every_spelling_gives_the_name(path_in(first), path)
+  names.every_spelling_gives_the_name(path_in(second), path)
+  names.every_spelling_gives_the_name(query_in(first), query)
+  names.every_spelling_gives_the_name(query_in(second), query)
 }

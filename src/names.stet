@@ -62,6 +62,8 @@ pub spec fn key_for(path: [u8]) -> [u8] {
   name_key(path[..end]) + if end < path.size { ['/'] + key_for(path[end + 1..]) } else { [] }
 }
 
+pub spec fn parent(path: [u8]) -> [u8] { path[..path.find_last('/') else path.size] }
+
 spec fn name_key(name: [u8]) -> [u8] {
   if is_utf8(name) { recoded(name) } else { name }
 }

@@ -67,3 +67,51 @@ pub proof fn utf8_has_tis_620_as_its_key(utf8: [u8], tis_620: [u8]) {
     }
   }
 }
+
+pub proof fn keys_join(folder: [u8], rest: [u8]) {
+  decreases folder.size
+  claim key_for(folder + ['/'] + rest) == key_for(folder) + ['/'] + key_for(rest)
+
+  (path, end) = (folder + ['/'] + rest, folder.find_or_end('/'))
+  prove path.find_or_end('/') == end and path[..end] == folder[..end]
+  if end < folder.size {
+    prove path[end + 1..] == folder[end + 1..] + ['/'] + rest
+    keys_join(folder[end + 1..], rest)
+  }
+}
+
+proof fn recoding_adds_no_slash(name: [u8]) {
+  require not name.has('/')
+  decreases name.size
+  claim not recoded(name).has('/')
+
+  if name.size > 0 and utf8_whole(name, 0) { recoding_adds_no_slash(name[utf8_width(name[0])..]) }
+}
+
+pub proof fn the_parent_has_the_parent_key(path: [u8]) {
+  claim key_for(parent(path)) == parent(key_for(path))
+
+  name = path[(path.find_last('/') else -1) + 1..]
+  recoding_adds_no_slash(name)
+  prove key_for(name) == name_key(name) and not key_for(name).has('/')
+  if path.find_last('/') is some(slash) {
+    prove path == path[..slash] + ['/'] + name
+    keys_join(path[..slash], name)
+    prove key_for(path).find_last('/') == key_for(path[..slash]).size
+  }
+}
+
+// Unescaping only removes a % and the hex digits after it.
+pub proof fn other_bytes_are_kept(written: [u8], byte: u8) {
+  require written.has(byte), byte != '%', digit_of(byte) >= 16
+  decreases written.size
+  claim unescaped(written).has(byte)
+
+  if written[0] != byte {
+    is_escape = written[0] == '%'
+      and written.size >= 3
+      and digit_of(written[1]) < 16
+      and digit_of(written[2]) < 16
+    other_bytes_are_kept(written[if is_escape { 3 } else { 1 }..], byte)
+  }
+}
