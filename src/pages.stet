@@ -15,6 +15,8 @@ pub fn from_utf16(contents: [u8]) -> Text? {
 
 // Decodes references such as &amp; and &#3585;. The rest of the value needn't be UTF-8.
 pub fn decode_references(value: [u8]) -> List<u8> {
+  claim if not value.has('&') { result == value }
+
   var out = List<u8>(), at = 0
   while value[at..].find('&') is some(offset) {
     out.extend(value[at..at + offset])
