@@ -96,7 +96,9 @@ table verdict_for(is_complete: Bool, is_clean: Bool) -> Verdict {
 }
 
 fn load_site(options: Options, edit skipped: List<Text>) -> Site {
-  claim if succeeds { result.follows_its_table() }
+  claim if succeeds {
+    result.follows_its_table() and result.has_slashless_folders()
+  }
 
   redirect_table = if options.redirects is some(file) { io.read(file.path()) } else { [] }
   var runs = saved_copy.list_files(options.folder.path(), edit skipped) catch e {

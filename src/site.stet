@@ -10,6 +10,8 @@ import ./pages
 import ./redirects { Endpoint, Rule }
 import ./strings { Strings, Table }
 
+part proofs/site
+
 // A file on the disk that may be a page. The copy may have one `file` under several spellings.
 pub data Page { file: u32, spelling: u32, kind: pages.Kind }
 
@@ -30,6 +32,7 @@ pub type Site {
   landings: List<Landing> = [],
   onward: ProofOnly<List<Route>> = proof_only([]),  // what happens at each rule's new address
 }
+  claim every route in @routes { route is not :nothing }
   claim @landings.size == @next_rule.size
   claim every rule in 0..@landings.size {
     (@landings[rule] is :redirect_loop) == chains.never_ends(@next_rule, rule)
@@ -48,6 +51,15 @@ pub type Landing =
 
 // A folder is served by the first of `index_names` that it has. Call `add_rules` next.
 pub fn Site.new(take runs: List<Run>, take hosts: List<Text>, index_names: [Text]) -> Site {
+  claim result.is_routed()
+
+  // A file is found by its key.
+  claim every run in old runs {
+    every key in run.keys.items {
+      result.route_at(key) is :file(file) and result.keys.is_answer(key, file)
+    }
+  }
+
   var site = Site { hosts, index_keys: index_names.map(name => names.key(names.unescape(name))) }
   site.add_files(runs)
   site.add_literal_names()
@@ -55,14 +67,27 @@ pub fn Site.new(take runs: List<Run>, take hosts: List<Text>, index_names: [Text
   site
 }
 
+pub spec fn Site.is_routed(self) -> Bool { @routes.size == @keys.strings.items.size }
+
 fn Site.add_files(edit self, take runs: List<Run>) {
+  proved require @routes.is_empty() and @is_routed()
+  claim @is_routed() and @has_files(old runs)
+
   // The spare room is for the keys that come later, and takes no memory unless it's used.
   (count, byte_count) = (runs.sum(run => run.keys.count()), runs.sum(run => run.keys.byte_count()))
   @keys.make_room(count)
   @keys.reserve(2 * count, 2 * byte_count)
   @routes.reserve(2 * count)
-  for run in take runs {
-    for index, file in @keys.add_each(run.keys) {
+  for done, run in take runs {
+    invariant @is_routed() and @has_files((old runs)[..done])
+
+    spec first = @routes.size
+    files = @keys.add_each(run.keys)
+    for index, file in files {
+      invariant first <= @routes.size <= @keys.strings.items.size
+        and @has_files((old runs)[..done + 1])
+      invariant every earlier in 0..index { files[earlier] < @routes.size }
+
       var spelling: u32 = 0
       if file == @routes.size {
         @routes.push(:file(file))
@@ -85,14 +110,24 @@ fn Site.add_files(edit self, take runs: List<Run>) {
 
 // The server may really have a % in a name, which a link then writes as %25.
 fn Site.add_literal_names(edit self) {
+  proved require @is_routed()
+  claim @extends(old self)
+
   for file in @unusual.keys().sorted() {
+    invariant @extends(old self)
+
     for path in @unusual[file].filter(path => path.has('%')) {
+      invariant @extends(old self)
+
       @add_route(names.key(system.raw_name_bytes("/{path}")), :file(u32(file)))
     }
   }
 }
 
 fn Site.add_folders(edit self) {
+  proved require @is_routed()
+  claim @extends(old self)
+
   ranks = parallel.filled_by(@file_count, file => @index_rank(file))
   var index_pages = List<(u32, u32)>()
   for file, rank in ranks {
@@ -100,6 +135,8 @@ fn Site.add_folders(edit self) {
   }
 
   for (_, file) in index_pages.sorted() {
+    invariant @extends(old self)
+
     address = @address(file)
     @add_route(Address { path: address.folder(), query: address.query }.key(), :file(file))
   }
@@ -166,7 +203,15 @@ spec fn is_landing(landing: Landing, last: Int, end: Route, giver: Size?) -> Boo
 
 // This isn't part of `new`, so that the table can be parsed meanwhile.
 pub fn Site.add_rules(edit self, take rules: List<Rule>) {
-  claim @rules == old rules and @follows_its_table()
+  require @routes.size == @keys.count()
+  claim @rules == old rules and @follows_its_table() and @has_slashless_folders()
+
+  // The other keys keep their routes.
+  claim every number in 0..old @routes.size {
+    @keys.strings.items[number] == (old @keys.strings.items)[number]
+      and (@routes[number] == (old @routes)[number]
+        or any rule in @rules { rule.source.key() == @keys.strings.items[number] })
+  }
 
   // A request for an old address meets a redirect from there, even if there's a file too.
   claim every rule in 0..@rules.count(each => each.is_followed) {
@@ -179,7 +224,11 @@ pub fn Site.add_rules(edit self, take rules: List<Rule>) {
   numbers = @keys.add_each(Strings.of(followed, rule => rule.source.key()))
   @routes.grow_to(@keys.count(), :nothing)
   for rule, number in numbers {
-    invariant @routes.size >= @keys.strings.items.size
+    invariant @is_routed()
+    invariant every kept in 0..old @routes.size {
+      @routes[kept] == (old @routes)[kept] or any earlier in numbers { earlier == kept }
+    }
+
     invariant every earlier in 0..rule {
       @routes[numbers[earlier]] is :redirect(met)
         and met < rule
@@ -194,14 +243,15 @@ pub fn Site.add_rules(edit self, take rules: List<Rule>) {
   @follow_chains()
 }
 
+pub spec fn Site.has_slashless_folders(self) -> Bool { @has_slashless(@exact_count) }
+
 fn Site.add_slashless_folders(edit self) {
-  claim (old @keys.strings.items).is_prefix_of(@keys.strings.items)
-  claim (old @routes).is_prefix_of(@routes)
+  proved require @is_routed()
+  claim @extends(old self) and @has_slashless_folders()
 
   @exact_count = @keys.count()
   for number in 0..@exact_count {
-    invariant (old @keys.strings.items).is_prefix_of(@keys.strings.items)
-    invariant (old @routes).is_prefix_of(@routes)
+    invariant @extends(old self) and @has_slashless(number)
 
     if @keys.at(number).strip_suffix("/") is some(folder) and not folder.ends_with("/") {
       @add_route(copy folder, @routes[number])
@@ -211,6 +261,11 @@ fn Site.add_slashless_folders(edit self) {
 
 // A key keeps the first route that it's given.
 fn Site.add_route(edit self, key: [u8], route: Route) {
+  proved require @is_routed() and route is not :nothing
+  claim @extends(old self) and @keys.strings.items.has(key)
+  claim @routes == old @routes
+    or @routes == old @routes + [route] and @keys.strings.items[old @routes.size] == key
+
   if @keys.add(key) == @routes.size { @routes.push(route) }
 }
 
@@ -259,9 +314,55 @@ fn Site.usual_path(self, file: Size) -> Text {
   ordinary.spelling(@keys.at(file)[1..]).into_text_lossy()
 }
 
+spec fn query_key(address: Address) -> [u8]? {
+  if address.query.is_empty() { none } else { names.key_for(address.query) }
+}
+
+spec fn Site.exact_route_at(self, key: [u8]) -> Route {
+  is_exact =
+    @keys.strings.items.find_where(item => item == key) is some(number) and number < @exact_count
+  if is_exact { @route_at(key) } else { :nothing }
+}
+
+spec fn Site.exact_route_for(self, path: [u8], query: [u8]?) -> Route {
+  bare = @exact_route_at(path)
+  whole = if query is some(key) { @exact_route_at(path + ['?'] + key) } else { bare }
+  if whole is :redirect(_) or whole is not :nothing and bare is not :redirect(_) {
+    whole
+  } else {
+    bare
+  }
+}
+
+spec fn Site.route_for(self, path: [u8], query: [u8]?) -> Route {
+  exact = @exact_route_for(path, query)
+  if exact is :nothing and path.last() != '/' {
+    @exact_route_for(path + ['/'], query)
+  } else {
+    exact
+  }
+}
+
 // An address that matches nothing may be a folder's, without its final slash.
 pub fn Site.route(self, target: Target) -> Route {
+  // The answer only depends on the keys, so all of an address's spellings have the same one.
+  claim if target is :inside(address) {
+    result == @route_for(names.key_for(address.path), query_key(address))
+  }
+
+  // With no query, it's what an ordinary link finds by just looking up its key.
+  claim if target is :inside(address) and address.query.is_empty() and @has_slashless_folders() {
+    result == @route_at(names.key_for(address.path))
+  }
+
   :inside(address) = target else return if target is :outside { :outside } else { :local_file }
+  proof names.a_final_slash_is_kept(address.path)
+  prove if @has_slashless_folders() {
+    @route_at(names.key_for(address.path)) == @route_for(names.key_for(address.path), none)
+  } by {
+    one_lookup_is_enough(self, names.key_for(address.path))
+  }
+
   exact = @exact_route(address)
   if exact is not :nothing or address.path.ends_with("/") { return exact }
   @exact_route(Address { path: concat([address.path, "/"]), query: address.query })
@@ -269,6 +370,8 @@ pub fn Site.route(self, target: Target) -> Route {
 
 // A redirect comes before a file, and a match with the query before one without it.
 fn Site.exact_route(self, address: Address) -> Route {
+  claim result == @exact_route_for(names.key_for(address.path), query_key(address))
+
   with_query = @route_of(address.key())
   if address.query.is_empty() or with_query is :redirect(_) { return with_query }
   without_query = @route_of(names.key(address.path))
@@ -276,6 +379,8 @@ fn Site.exact_route(self, address: Address) -> Route {
 }
 
 fn Site.route_of(self, key: [u8]) -> Route {
+  claim result == @exact_route_at(key)
+
   if @keys.find(key) is some(number) and number < @exact_count { @routes[number] } else { :nothing }
 }
 

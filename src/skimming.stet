@@ -74,9 +74,16 @@ pub inline fn skim(page: [u8], from: Size) -> Skim {
     found |= quoted(doubles, may_open, closes, edit in_double)
     singles = masks.bitmask_x64(k => block[k + 1] == '\'')
     proof sums_follow_quotes(page, from, '\'', at, singles, may_open, closes, in_single)
+    spec (earlier, by_singles) = (found, carried(singles, may_open, closes, in_single) & closes)
+    prove every k in 0..64 {
+      has_bit(earlier | by_singles, k) == is_loud(page, from, at + k + 1)
+    } by {
+      prove has_bit(earlier | by_singles, k) == (has_bit(earlier, k) or has_bit(by_singles, k))
+    }
+
     if singles | in_single != 0 { found |= quoted(singles, may_open, closes, edit in_single) }
 
-    prove every k in 0..64 { has_bit(found, k) == is_loud(page, from, at + k + 1) }
+    prove found == earlier | by_singles
     if found != 0 {
       passed = closes & (found - 1) & ~found
       if passed != 0 { (closed_at, last_closes) = (at, passed) }

@@ -160,12 +160,23 @@ pub fn Table.add(edit self, string: [u8]) -> u32 {
   @add_hashed(string, hash(string))
 }
 
+// Whether the numbers from `first` to `end` are all given out, and in that order.
+pub spec fn are_in_turn(numbers: [u32], first: Int, end: Int) -> Bool {
+  (every new in first..end {
+    any number in numbers { number == new }
+  })
+    and every index, number in numbers {
+      number <= first or any earlier in 0..index { numbers[earlier] + 1 == number }
+    }
+}
+
 // Adds each of the strings. That's quicker than one at a time, since their slots are fetched
 // together.
 pub fn Table.add_each(edit self, added: Strings) -> List<u32> {
   claim result.size == added.items.size
   claim every index in 0..result.size { @is_answer(added.items[index], result[index]) }
   claim (old @strings.items).is_prefix_of(@strings.items)
+  claim are_in_turn(result, old @strings.items.size, @strings.items.size)
 
   @make_room(added.count())
   hashes = @prefetch_slots(added)
@@ -174,8 +185,11 @@ pub fn Table.add_each(edit self, added: Strings) -> List<u32> {
     invariant 2 * (@strings.items.size + hashes.size - index) <= @slots.entries.size
     invariant (old @strings.items).is_prefix_of(@strings.items) and numbers.size == hashes.size
     invariant every earlier in 0..index { @is_answer(added.items[earlier], numbers[earlier]) }
+    invariant are_in_turn(numbers[..index], old @strings.items.size, @strings.items.size)
 
+    spec earlier_numbers = numbers[..index]
     numbers[index] = @add_hashed(added.at(index), hashed)
+    prove numbers[..index + 1] == earlier_numbers + [numbers[index]]
   }
 
   numbers

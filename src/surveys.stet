@@ -168,13 +168,7 @@ fn Checker.add_links(
       return @add_other_mark(site, mark, text[mark.start..mark.end], base)
     }
 
-    aim: Aim = if found[next] is some(key) {
-      :known(key)
-    } else {
-      @survey.unknown_keys.push(@resolver.keys.at(next))
-      :unknown(u32(@survey.unknown_keys.count() - 1))
-    }
-
+    aim = @survey.aim(site, @resolver.keys, next, found[next])
     Link { path_end, is_relative, .. } = @resolver.links[next]
     section = if path_end < mark.end { some(@section(text[path_end + 1..mark.end])) } else { none }
     outcome = @follow(site, aim.route(site), section, is_relative)
@@ -182,6 +176,16 @@ fn Checker.add_links(
     next += 1
     outcome
   })
+}
+
+// Returns the aim of the ordinary link with this number.
+inline fn Survey.aim(edit self, site: Site, keys: Strings, link: Size, found: u32?) -> Aim {
+  proved require link < keys.items.size and site.keys.is_answer(keys.items[link], found)
+  claim if result.route(site) returns route { route == site.route_at(keys.items[link]) }
+
+  if found is some(key) { return :known(key) }
+  @unknown_keys.push(keys.at(link))
+  :unknown(u32(@unknown_keys.count() - 1))
 }
 
 fn Checker.add_other_mark(edit self, site: Site, mark: Mark, written: [u8], base: Base) -> Outcome {

@@ -1,0 +1,41 @@
+// Says how far a site has been built, and why one lookup finds a folder without its slash.
+part of site
+
+// Whether it only has more keys than the `earlier` site, with a route for each.
+spec fn Site.extends(self, earlier: Site) -> Bool {
+  @is_routed()
+    and earlier.keys.strings.items.is_prefix_of(@keys.strings.items)
+    and earlier.routes.is_prefix_of(@routes)
+}
+
+spec fn Site.has_files(self, runs: [Run]) -> Bool {
+  (every number, route in @routes { route is :file(file) and file == number })
+    and every run in runs {
+      every key in run.keys.items { @keys.strings.items.has(key) }
+    }
+}
+
+// Whether the keys after the exact ones are just those of the first `count` without a final slash.
+spec fn Site.has_slashless(self, count: Int) -> Bool {
+  items = @keys.strings.items
+  @is_routed()
+    and count <= @exact_count <= items.size
+    and (every number in @exact_count..items.size {
+      items[number].last() != '/' and any folder in 0..count {
+        items[folder] == items[number] + ['/'] and @routes[folder] == @routes[number]
+      }
+    })
+    and every folder in 0..count {
+      if items[folder].strip_suffix("/") is some(bare) and bare.last() != '/' { items.has(bare) }
+    }
+}
+
+proof fn one_lookup_is_enough(site: Site, key: [u8]) {
+  require site.has_slashless_folders()
+  claim site.route_at(key) == site.route_for(key, none)
+
+  items = site.keys.strings.items
+  if items.find_where(item => item == key + ['/']) is some(number) {
+    prove items[number][..key.size] == key
+  }
+}
