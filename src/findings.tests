@@ -42,12 +42,46 @@ test "a section has to be on the page that the link lands on" {
   expect findings_of(saved, "/old /b") == (["/a#ก a:2"], [])
 }
 
+test "a missing section is one target, however it's spelled" {
+  expect findings_of([("a", "<a href=#ก><a href=a#%A1>")]) == (["/a#ก a:1 a:1"], [])
+}
+
+test "a section may be in the later of a page's two files" {
+  saved = [("a", "<a href=ก#x>"), ("%E0%B8%81", ""), ("ก", "<p id=x>")]
+  expect findings_of(saved) == ([], [])
+}
+
+test "a % in a section's name may be an escape, or be meant as it is" {
+  expect findings_of([("a", "<p id=%41><a href=#A><a href=#%2541>")]) == ([], [])
+}
+
+test "text to highlight isn't part of a section's name, even on the link's own page" {
+  expect findings_of([("a", "<p id=s:~:x><a href=#s:~:x>")]) == (["/a#s:~:x a:1"], [])
+}
+
+test "targets that tie come in the order of their first links" {
+  expect findings_of([("a", "<a href=#x><a href=#x>\n<a href=a>")], "/a /gone")
+    == (["/a#x a:1 a:1", "/a a:2 table:1"], [])
+}
+
 test "a link within a page meets no redirect" {
   expect findings_of([("a", ""), ("b", "<a id=x href=#x>")], "/b /a") == ([], ["b"])
 }
 
 test "a base applies to all of a page's links" {
   expect findings_of([("a", "<a href=b><base href=d/>"), ("d/b", "")]) == ([], [])
+}
+
+test "a base may have character references" {
+  expect findings_of([("a", "<base href=&#3585;/><a href=b>"), ("ก/b", "")]) == ([], [])
+}
+
+test "a menu's link with no path is to each page that has it" {
+  link = each("", " ", "?q", " ?q", "\n")
+  menu = `<a href="/form.pdf#page=1234567890">Home page</a>`
+    + "<a href='{link}'>{"<a href=/a>".repeat(3)}</ul></nav></div>"
+  (broken, _) = findings_of([("a", menu[..]), ("b", menu[..])], "/b /gone")
+  expect broken.join(", ") == if link.has('?') { "/b table:1, /b?q b:1" } else { "/b b:1 table:1" }
 }
 
 test "no link is in the site if its page's base isn't" {

@@ -40,3 +40,11 @@ test "an odd link is either left alone or resolved as usual" (seed: u64) {
   var rng = random.new(seed)
   for _ in 0..100 { _ = resolved(odd_sites.any_link([], edit rng)) }
 }
+
+test "a host that no URL could name has no shortcut" {
+  host = each("a#b", "a?b", "a&amp;b")
+  var resolver = Resolver([host])
+  link = "//{host}/c"
+  resolver.resolve(link, [Mark { kind: :link, start: 0, end: link.size }], none)
+  expect resolver.links.is_empty()
+}

@@ -260,6 +260,31 @@ test "a check that couldn't read everything doesn't pass" with scenarios {
   })
 }
 
+test "a page that can't be read is reported, whichever batch it's in" with scenarios {
+  names = List.filled_by(20, number => "{number.zero_pad(2)}.html")
+  home = names.map(name => "<a href={name}>").join("")
+  paths = names.map(name => "site/{name}")
+  with_site(paths.map(path => (path[..], "".bytes)) + [("site/index.html", home.bytes)], () => {
+    denied = each(paths)
+    main_host().edit_disk(disk => { disk.denied = [denied] })
+    expect run_command("site") == CommandResult {
+      exit_code: 2,
+      stdout: totals(20, 20, 0, 0, "0"),
+      stderr: "linkcheck: skipped \"{denied}\": access is denied\n",
+    }
+  })
+}
+
+test "a file that isn't a page can't be home" with scenarios {
+  with_site([("site/index.html", ""), ("site/form.pdf", "")], () => {
+    expect run_command("site --home form.pdf") == CommandResult {
+      exit_code: 2,
+      stdout: totals(1, 0, 0, 0, "not checked"),
+      stderr: "linkcheck: no page is at form.pdf, so name the home page with --home\n",
+    }
+  })
+}
+
 test "bad input is refused" with scenarios {
   with_site([("site/index.html", ""), ("table", "/a /b\n/a /c")], () => {
     expect run_command("x")

@@ -17,7 +17,7 @@ test "a table may have comments, statuses, tabs and full URLs" {
 }
 
 test "a bad line is refused by its number" {
-  expect parsed("/a /b\n{each("/c", "/c /d /e", "/c /d 200")}") fails BadLine {
+  expect parsed("/a /b\n{each("/c", "/c /d /e", "/c /d 200", "/c /d 400")}") fails BadLine {
     line: 2,
     problem: :malformed,
   }
