@@ -64,13 +64,23 @@ spec fn covers(parts: [Part], count: Int) -> Bool {
   }) == range_list(0, count)
 }
 
+// The same, for the unreachable pages.
+spec fn covers_pages(parts: [Part], count: Int) -> Bool {
+  parts.flat_map(part => if part is :unreachable_pages(start, end) {
+    range_list(start, max(start, end))
+  } else {
+    []
+  }) == range_list(0, count)
+}
+
 // A part ends with the target that takes it past `max_lines`.
 pub fn Report.parts(self, max_lines: Size) -> List<Part> {
   require max_lines > 0
-  claim covers(result, @ranked.size)
+  claim covers(result, @ranked.size) and covers_pages(result, @unreachable?.size else 0)
 
   var parts = List<Part>(), start = 0, lines = 0
   for rank, target in @ranked {
+    invariant covers_pages(parts, 0)
     invariant covers(parts, start) and 0 <= start <= rank and (rank < @ranked.size or start == rank)
 
     lines += @places.at(target).size + 3
@@ -81,7 +91,7 @@ pub fn Report.parts(self, max_lines: Size) -> List<Part> {
 
   page_count = @unreachable?.size else 0
   for first in 0..page_count by max_lines {
-    invariant covers(parts, @ranked.size)
+    invariant covers(parts, @ranked.size) and covers_pages(parts, min(first, page_count))
 
     parts.push(:unreachable_pages(first, min(first + max_lines, page_count)))
   }
@@ -92,6 +102,10 @@ pub fn Report.parts(self, max_lines: Size) -> List<Part> {
 pub fn Report.write(self, part: Part) -> List<u8> {
   claim if part is :targets(start, end) {
     every rank in start..end { Report.add_entry(target: @ranked[rank]) called }
+  }
+
+  claim if part is :unreachable_pages(start, end) and @unreachable is some(pages) {
+    every index in start..end { Report.add_page_name(number: pages[index]) called }
   }
 
   var out = List<u8>()
