@@ -47,7 +47,7 @@ test "a missing section is one target, however it's spelled" {
 }
 
 test "a section may be in the later of a page's two files" {
-  saved = [("a", "<a href=ก#x>"), ("%E0%B8%81", ""), ("ก", "<p id=x>")]
+  saved = [("a", "<a href=ก#x>"), ("%E0%B8%81", "<a href=ก#x>"), ("ก", "<p id=x>")]
   expect findings_of(saved) == ([], [])
 }
 

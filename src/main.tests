@@ -275,6 +275,24 @@ test "a page that can't be read is reported, whichever batch it's in" with scena
   })
 }
 
+// The batches are surveyed side by side, in any order, while the disk may fail. A run that's killed
+// has no result to look at.
+test "a check either gives the whole report or says that it's incomplete" with scenarios {
+  var rng = random.new(0)
+  model = model_sites.with_menu(first_base: none, later_bases: List.filled(6, none))
+  files = model_sites.write(model, edit rng)
+  with_site(files.map(file => (file.0[..], file.1[..])), () => {
+    simulate(except: [:crash, :power_loss], () => {
+      ran = run_command("site --redirects table --host moe.example")
+      if ran.stderr.is_empty() {
+        expect ran.exit_code == 1 and read_report(ran.stdout) == model.report()
+      } else {
+        expect ran.exit_code == 2
+      }
+    })
+  })
+}
+
 test "a file that isn't a page can't be home" with scenarios {
   with_site([("site/index.html", ""), ("site/form.pdf", "")], () => {
     expect run_command("site --home form.pdf") == CommandResult {
