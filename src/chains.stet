@@ -126,7 +126,6 @@ pub fn last_marked(next: [Size?], is_marked: [Bool]) -> List<Size?> {
     last_rules(List.filled_by(next.size, rule => if is_marked[rule] { none } else { next[rule] }))
   next_marks = next.map(following => if_marked(stops[try following], is_marked))
   lasts = last_rules(next_marks)
-  prove are_next_marks(next, is_marked, next_marks)
   prove every rule in 0..next.size {
     every hops: Int {
       if is_last(next, after(next, rule, hops)) {

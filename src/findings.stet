@@ -110,8 +110,6 @@ pub fn Findings.add(edit self, site: Site, take survey: Survey) {
   var leads_to_start = 0, defined_start = 0
   for index, surveyed in survey.pages {
     invariant leads_to_start == (survey.pages.get(index - 1)?.leads_to_end else 0)
-    invariant @reach.web == with_survey(old @reach.web, site, old survey, index)
-    invariant @pages == old @pages + survey.pages[..index].map(earlier => earlier.page)
 
     file = site.pages[surveyed.page].file
     @pages.push(surveyed.page)

@@ -94,16 +94,6 @@ pub simd fn Resolver.resolve(edit self, page: [u8], marks: [Mark], folder: [u8]?
       is_relative: folder_size is not none,
     })
 
-    prove page[start..][..mark.end - start] == page[mark.start..mark.end][passed..]
-    prove is_begun(
-      page,
-      marks,
-      @roots,
-      folder,
-      @links[starts.size],
-      passed,
-      @decoder.written[starts.size],
-    )
     spec starts = starts + [passed]
   }
 
@@ -113,9 +103,6 @@ pub simd fn Resolver.resolve(edit self, page: [u8], marks: [Mark], folder: [u8]?
   for index in 0..@links.size {
     invariant @links.size == begun.size and @keys.items.size <= index
     invariant every later in index..begun.size { @links[later] == begun[later] }
-    invariant every kept, key in @keys.items {
-      is_resolved(text_of(page, marks, @links[kept]), @roots, folder, key)
-    }
 
     link = @links[index]
     section = page[link.path_end..marks[link.mark].end]
@@ -167,7 +154,6 @@ inline fn Resolver.beginning(self, link: [u8], folder: [u8]?) -> (Size, Size?)? 
     invariant climb(kept, link[passed..])
       == climb(folder else [], link.strip_prefix("./") else link)
 
-    prove link[passed..][3..] == link[passed + 3..]
     kept = kept.cut_last('/').0
     passed += 3
   }

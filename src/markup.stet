@@ -269,11 +269,7 @@ pub proof fn comments_are_ignored(page: [u8], open: Int, end: Int) {
   prove every at in open..end { not has_arrow(page, at) }
 
   a_comment_goes_on(page, open + 4, end)
-  prove after(page, open) >= end
   gets_to_the_end(page, after(page, open))
-  one_step(page, open)
-  join(page, open, after(page, open), page.size)
   join(page, 0, open, page.size)
   found_lies_between(page, 0, open)
-  found_lies_between(page, after(page, open), page.size)
 }

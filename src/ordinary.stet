@@ -90,14 +90,7 @@ pub inline fn Decoder.add(edit self, text: [u8], size: Size) -> Size {
     unescape(text, size, edit @unescaped[start..])
   } else {
     @recoded[..size].copy_from(text[..size])
-    prove @recoded[..size] == text[..size]
     unescape(@recoded, size, edit @unescaped[start..])
-  }
-
-  prove is_unescaped(text[..taken], @unescaped[start..start + added])
-  prove every path in 0..@written.size {
-    @unescaped.slice(@bounds[path], @bounds[path + 1])
-      == (old @unescaped).slice(@bounds[path], @bounds[path + 1])
   }
 
   @bounds.push(start + added)
@@ -114,14 +107,7 @@ pub simd fn Decoder.finish(edit self) {
     invariant @has_keys(path - 1) and @recoded.size == @unescaped.size
 
     start = @bounds[path - 1]
-    spec before = @recoded
     @keys.push(recode(@unescaped[start..], @bounds[path] - start, edit @recoded[start..]))
-    prove @unescaped[start..][..@bounds[path] - start] == @unescaped[start..@bounds[path]]
-    prove every earlier in 0..path - 1 {
-      end = @bounds[earlier] + @keys[earlier].0
-      @keys[earlier].1 is none
-        or @recoded.slice(@bounds[earlier], end) == before.slice(@bounds[earlier], end)
-    }
   }
 }
 
@@ -162,6 +148,8 @@ simd fn unescape(text: [u8], size: Size, edit out: [u8]) -> (Size, Size) {
   for at in 0..size by block_size {
     invariant at <= taken and end <= out.size
     invariant out[..end] == ['/'] + Stage.escapes.output(whole, 0, at)
+
+    // An escape may have begun in the block before.
     invariant Stage.escapes.has_spilled(whole, at, spilled)
 
     block = text[at..at + margin]
@@ -207,8 +195,10 @@ inline fn recode(path: [u8], size: Size, edit out: [u8]) -> (Size, Encoding?) {
   var end: Size = 0, spilled: u64 = 0, unusual: u64 = 0, in_tis_620: u64 = 0
   for at in 0..size by block_size {
     invariant end <= out.size and out[..end] == Stage.thai.output(whole, 0, at)
-    invariant Stage.thai.has_spilled(whole, at, spilled)
     invariant every place in 0..at { is_as_found(whole, place, unusual == 0, in_tis_620 == 0) }
+
+    // A character may have begun in the block before.
+    invariant Stage.thai.has_spilled(whole, at, spilled)
 
     block = path[at..at + margin]
     in_utf8 = first_bits(size - at - 2) & masks.bitmask_x64(k => {

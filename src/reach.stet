@@ -32,6 +32,7 @@ pub type Reach {
   is_finished: Bool = false,
   pub readonly web: ProofOnly<Web>,
 }
+  // A file is reached exactly when the links lead to it.
   claim is_forced(@web, @reached)
   claim are_links(@web, @waiting)
   claim every link in @web.links {
@@ -76,14 +77,7 @@ pub fn Reach.new(file_count: Size, pages: [u32], home: u32?) -> Reach {
   }
 
   if home is some(file) { set(edit reached, file) }
-  spec web = Web { pages, home, links: [] }
-  prove every file: u32 {
-    if web.is_start(file) { web.leads_to(file) }
-  } by {
-    within_is_led_to(web, file, 0)
-  }
-
-  Reach { reached, web: proof_only(web) }
+  Reach { reached, web: proof_only(Web { pages, home, links: [] }) }
 }
 
 pub fn Reach.has(self, file: u32) -> Bool {

@@ -157,7 +157,6 @@ fn Report.add_entry(self, edit out: List<u8>, target: u32, suggested: [Suggestio
   spec name_end = out.size
   out.extend(": {reason(@site.landing(route))}\n")
   spec heading = out
-  prove heading.starts_with(old out)
   prove if @site.is_loop(route) { appears_at(heading, ": redirect loop\n", name_end) }
   if route is :redirect(rule) {
     out.extend("  redirects to {hops(@site, rule).join(" -> ")}\n")

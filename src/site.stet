@@ -117,8 +117,6 @@ fn Site.add_literal_names(edit self) {
     invariant @extends(old self)
 
     for path in @unusual[file].filter(path => path.has('%')) {
-      invariant @extends(old self)
-
       @add_route(names.key(system.raw_name_bytes("/{path}")), :file(u32(file)))
     }
   }
@@ -135,8 +133,6 @@ fn Site.add_folders(edit self) {
   }
 
   for (_, file) in index_pages.sorted() {
-    invariant @extends(old self)
-
     address = @address(file)
     @add_route(Address { path: address.folder(), query: address.query }.key(), :file(file))
   }

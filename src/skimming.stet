@@ -54,10 +54,11 @@ pub inline fn skim(page: [u8], from: Size) -> Skim {
   var closed_at = from - 1, last_closes: u64 = 0  // the latest block that had a ">"
   while at + block_size + 2 <= page.size {
     invariant from <= at and is_quiet(page, from, at + 1)
+    invariant follows_a_close(page, from, closed_at + 1 + last_closes.bit_width())
+
+    // Each carry says whether this block may begin inside a quoted value.
     invariant in_double == u64(Int(may_be_quoted(page, from, '"', at + 1)))
     invariant in_single == u64(Int(may_be_quoted(page, from, '\'', at + 1)))
-    invariant follows_a_close(page, from, closed_at + 1 + last_closes.bit_width())
-    invariant closed_at + 1 + last_closes.bit_width() <= at + 1
 
     // Bit k of each mask is about `block[k + 1]`, so that it has a neighbor on both sides.
     block = page[at..at + block_size + 2]
@@ -69,7 +70,6 @@ pub inline fn skim(page: [u8], from: Size) -> Skim {
     closes = masks.bitmask_x64(k => block[k + 1] == '>')
     may_open = masks.bitmask_x64(k => (block[k] == '=') | (block[k] <= ' '))
     doubles = masks.bitmask_x64(k => block[k + 1] == '"')
-    prove every k in 0..64 { has_bit(found, k) == is_hint(page, at + k + 1) }
     proof sums_follow_quotes(page, from, '"', at, doubles, may_open, closes, in_double)
     found |= quoted(doubles, may_open, closes, edit in_double)
     singles = masks.bitmask_x64(k => block[k + 1] == '\'')
@@ -77,8 +77,6 @@ pub inline fn skim(page: [u8], from: Size) -> Skim {
     spec (earlier, by_singles) = (found, carried(singles, may_open, closes, in_single) & closes)
     prove every k in 0..64 {
       has_bit(earlier | by_singles, k) == is_loud(page, from, at + k + 1)
-    } by {
-      prove has_bit(earlier | by_singles, k) == (has_bit(earlier, k) or has_bit(by_singles, k))
     }
 
     if singles | in_single != 0 { found |= quoted(singles, may_open, closes, edit in_single) }
@@ -88,18 +86,14 @@ pub inline fn skim(page: [u8], from: Size) -> Skim {
       passed = closes & (found - 1) & ~found
       if passed != 0 { (closed_at, last_closes) = (at, passed) }
       proof last_bit_before(closes, found)
-      prove is_quiet(page, from, closed_at + 1 + last_closes.bit_width()) by {
-        masked_is_quiet(page, from, at, found, passed.bit_width())
-      }
+      prove is_quiet(page, from, closed_at + 1 + last_closes.bit_width())
 
-      proof quiet_is_passed(page, from, closed_at + 1 + last_closes.bit_width(), from)
       return Skim {
         resume: closed_at + 1 + last_closes.bit_width(),
         hint: at + found.trailing_zeros(),
       }
     }
 
-    proof masked_is_quiet(page, from, at, found, 64)
     proof last_bit_is_set(closes)
     closed_at = if closes != 0 { at } else { closed_at }
     last_closes = if closes != 0 { closes } else { last_closes }

@@ -129,7 +129,6 @@ pub fn Table.find_each(self, wanted: Strings, prefetch: fn(u32)) -> List<u32?> {
   }
 
   for index in 0..found.size {
-    invariant found.size == wanted.items.size
     invariant every other in 0..found.size {
       if other < index or found[other] is none { @is_answer(wanted.items[other], found[other]) }
     }
@@ -183,13 +182,9 @@ pub fn Table.add_each(edit self, added: Strings) -> List<u32> {
   var numbers = List.filled(hashes.size, u32(0))
   for index, hashed in hashes {
     invariant 2 * (@strings.items.size + hashes.size - index) <= @slots.entries.size
-    invariant (old @strings.items).is_prefix_of(@strings.items) and numbers.size == hashes.size
-    invariant every earlier in 0..index { @is_answer(added.items[earlier], numbers[earlier]) }
     invariant are_in_turn(numbers[..index], old @strings.items.size, @strings.items.size)
 
-    spec earlier_numbers = numbers[..index]
     numbers[index] = @add_hashed(added.at(index), hashed)
-    prove numbers[..index + 1] == earlier_numbers + [numbers[index]]
   }
 
   numbers
@@ -242,18 +237,14 @@ fn slots_for(strings: Strings, bits: Int) -> Slots {
   proved require 2 * strings.items.size <= 1 << bits
   claim result.holds(strings.items) and result.entries.size == 1 << bits
 
-  prove is_slot_count(1 << bits) by { cases bits }
   var slots = Slots { entries: List.filled(1 << bits, u32(0)) }
   for number in 0..strings.count() {
-    invariant slots.holds(strings.items[..number]) and slots.entries.size == 1 << bits
+    // A search finds each of the strings that have been placed.
+    invariant slots.holds(strings.items[..number])
 
     hashed = hash(strings.at(number))
     var slot = slots.first(hashed)
-    while slots.entries[slot] != 0 {
-      invariant slots.has_probed(hashed, slot)
-
-      slot = slots.next(slot)
-    }
+    while slots.entries[slot] != 0 { slot = slots.next(slot) }
 
     slots.fill(
       slot,
@@ -276,7 +267,6 @@ inline fn Table.slot_for(self, string: [u8], hashed: u64) -> u32 {
 
   var slot = @slots.likely(@slots.first(hashed), hashed, proof_only(@strings.items))
   while @slots.number_in(slot) is some(number) and @at(number) != string {
-    invariant @slots.has_probed(hashed, slot)
     invariant every other in 0..@strings.items.size {
       if @strings.items[other] == string { @slots.is_ahead(other, hashed, slot) }
     }
@@ -305,16 +295,7 @@ inline fn Slots.likely(self, from: u32, hashed: u64, items: ProofOnly<List<List<
   }
 
   var slot = from
-  while (@entries[slot] != 0) & (@entries[slot] & ~@mask() != @tag(hashed)) {
-    invariant @has_probed(hashed, slot)
-    invariant every number in 0..items.size {
-      if hash_of(items[number]) == hashed and @is_ahead(number, hashed, from) {
-        @is_ahead(number, hashed, slot)
-      }
-    }
-
-    slot = @next(slot)
-  }
+  while (@entries[slot] != 0) & (@entries[slot] & ~@mask() != @tag(hashed)) { slot = @next(slot) }
 
   slot
 }

@@ -50,7 +50,6 @@ pub simd fn scan_next(page: [u8], from: Size, edit marks: List<Mark>) -> Size {
       }
 
       at = read_markup(page, open, edit marks)
-      proof markup.one_step(page, open)
       proof markup.join(page, from, open, at)
       if marks.size > earlier_marks { return at }
     }
@@ -89,7 +88,6 @@ inline fn read_bare_link(page: [u8], open: Size) -> Mark? {
   if not page[open..].starts_with(link_opening) { return none }
   start = open + link_opening.size
   end = search.next(page, start, byte => byte == '"')
-  prove end == markup.next(page, start, :byte('"'))
   proof a_bare_link(page, open, end)
   if page.get(end + 1) == '>' { Mark { kind: :link, start, end } } else { none }
 }
@@ -102,9 +100,6 @@ inline fn comment_end(page: [u8], start: Size) -> Size {
 
   var at = start
   loop {
-    invariant start <= at <= page.size
-    invariant every passed in start..at { not closes_comment(page, start, passed) }
-
     close = search.next(page, at, byte => byte == '>')
     proof a_comment_ends_at_its_first_close(page, start, close)
     if close == page.size { return close }
@@ -289,12 +284,10 @@ inline fn read_value(page: [u8], name_end: Size, name_start: ProofOnly<Size>) ->
   start = skip_spaces(page, equals + 1)
   if page.get(start) is some(quote) and quote is '"' | '\'' {
     end = search.next(page, start + 1, byte => byte == quote)
-    prove end == markup.next(page, start + 1, :byte(quote))
     return Value { start: start + 1, end, after: if end < page.size { end + 1 } else { end } }
   }
 
   end = search.next(page, start, byte => is_space(byte) | (byte == '>'))
-  prove end == markup.next(page, start, :value_end)
   Value { start, end, after: end }
 }
 

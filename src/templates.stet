@@ -48,7 +48,6 @@ pub spec fn unsettled(marks: [Mark]) -> [(Mark, Outcome)] {
 pub fn Scan.of(take marks: List<Mark>) -> Scan {
   claim result.adds_up() and marks_in(result.all) == as_found(old marks)
 
-  proof none_is_settled(marks)
   Scan { all: proof_only(unsettled(marks)), marks }
 }
 
@@ -114,12 +113,6 @@ pub fn Templates.keep(
   while at < text.size {
     invariant markup.passes(text, 0, at, as_found(marks)) and are_tag_ends(text, marks, tag_ends)
     invariant every end in tag_ends { end <= at }
-    invariant every slot in @places {
-      if slot is some(place) {
-        place.template <= @kept.size
-          and ends_a_tag(@kept.get(place.template)?.tag_ends else tag_ends, place.mark)
-      }
-    }
 
     spec (from, earlier, earlier_ends) = (at, marks, tag_ends)
     at = tags.scan_next(text, at, edit marks)
@@ -145,8 +138,8 @@ pub fn Templates.scan(self, text: [u8], folder: [u8]?, edit scan: Scan) {
   scan.outside_count = 0
   var at: Size = 0
   while at < text.size {
+    // Whether it has read or replayed, it's between tags, with all of the marks so far.
     invariant scan.adds_up() and markup.passes(text, 0, at, marks_in(scan.all))
-    invariant @have_settled(text, folder, scan.all)
 
     at = scan.read_next(text, at)
     fingerprint = fingerprint_at(text, at) else continue
@@ -212,19 +205,13 @@ fn Template.replay(
   from = @tag_ends[last_shared]
   shift = at - from
   limit = from + search.shared_size(@text[from..], text[at..]) - tags.lookahead
-  prove markup.is_repeated(@text, text, shift, from, limit + tags.lookahead)
   is_same_folder = folder is some(key) and @folder is some(own) and own == key
   var number = last_shared + 1
   while number < @marks.size and @tag_ends[number] <= limit {
     invariant last_shared < number <= @marks.size
       and (number == last_shared + 1 or @tag_ends[number - 1] <= limit)
-    invariant scan.adds_up() and (old scan.all).is_prefix_of(scan.all)
     invariant marks_in(scan.all[old scan.all.size..])
       == as_found(@marks[last_shared + 1..number]).map(found => found.moved(shift))
-    invariant every index in old scan.all.size..scan.all.size {
-      (moved, outcome) = scan.all[index]
-      outcome is :unsettled or @has_settled(text, folder, moved, outcome)
-    }
 
     proof a_mark_lies_between(@text, @marks, @tag_ends, last_shared, number)
     spec own_mark = @marks[number]
@@ -234,10 +221,8 @@ fn Template.replay(
       end: own_mark.end + shift,
     }
 
-    prove text[copied.start..copied.end] == @text[own_mark.start..own_mark.end]
     if @outcomes[number] is :settled(end, is_relative) and (is_same_folder or not is_relative) {
       if end is some(file) { scan.leads_to.push(file) } else { scan.outside_count += 1 }
-      prove @has_settled(text, folder, copied, @outcomes[number])
       scan.all = proof_only(scan.all + [(copied, @outcomes[number])])
     } else {
       mark = @marks[number]

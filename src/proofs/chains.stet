@@ -17,11 +17,6 @@ spec fn is_table(next: [Size?]) -> Bool {
   every following in next { (following else 0) < next.size }
 }
 
-proof fn stays_in_the_table(next: [Size?], rule: Int, hops: Int) {
-  require is_table(next), 0 <= rule < next.size
-  claim 0 <= after(next, rule, hops) < next.size
-}
-
 proof fn a_circle_never_ends(next: [Size?], rule: Int, first: Int, again: Int, hops: Int) {
   require 0 <= first < again, after(next, rule, first) == after(next, rule, again)
   require not is_last(next, after(next, rule, again))
@@ -54,10 +49,6 @@ proof fn a_long_chain_never_ends(next: [Size?], rule: Int, hops: Int) {
     }
   }
 
-  prove every met in 0..hops + 1 { 0 <= after(next, rule, met) < next.size } by {
-    stays_in_the_table(next, rule, met)
-  }
-
   if not never_ends(next, rule) {
     pigeonhole_in_range(range_list(0, hops + 1), met => after(next, rule, met), 0, next.size)
   }
@@ -75,7 +66,6 @@ proof fn one_hop_later(next: [Size?], rule: Int, hops: Int) {
     after(next, rule, hops) == rule
   }
 
-  an_end_is_final(next, rule, 0, hops)
   hops_add_up(next, rule, 1, hops)
   if not is_last(next, after(next, rule, hops)) { a_long_chain_never_ends(next, rule, hops) }
 }

@@ -50,7 +50,6 @@ proof fn an_ordinary_path_is_appended(folder: [u8], path: [u8]) {
   name = before(path, '/')
   if name.size < path.size {
     an_ordinary_path_is_appended(folder + ['/'] + name, path[name.size + 1..])
-    prove path == name + ['/'] + path[name.size + 1..]
   }
 }
 
@@ -58,12 +57,6 @@ proof fn the_rest_has_its_key(folder: [u8], rest: [u8], key: [u8]) {
   require ordinary.is_key_of(rest, key)
   claim key_for(addresses.walk(folder, unescaped(rest))) == key_for(folder) + key
   claim unescaped(rest).first() != '/'
-
-  path = ['/'] + unescaped(rest)
-  prove path[0] == '/' and path.get(1) == unescaped(rest).first()
-  prove every at, byte in unescaped(rest) {
-    path[at + 1] == byte and path.get(at + 2) == unescaped(rest).get(at + 1)
-  }
 
   an_ordinary_path_is_appended(folder, unescaped(rest))
   names.keys_join(folder, unescaped(rest))
@@ -78,7 +71,6 @@ proof fn the_rest_is_plain(rest: [u8], key: [u8]) {
   require ordinary.is_key_of(rest, key)
   claim is_plain_text(rest)
 
-  prove every byte in unescaped(rest) { (['/'] + unescaped(rest)).has(byte) }
   prove every byte in rest { byte is not '\t' | '\n' | '\r' | '&' | ':' | '?' | '\\' } by {
     if byte is '\t' | '\n' | '\r' | '&' | ':' | '?' | '\\' {
       names.other_bytes_are_kept(rest, byte)
@@ -100,12 +92,7 @@ proof fn one_step(folder: [u8], link: [u8], size: Int) {
   claim addresses.walk(folder, unescaped(path))
     == addresses.walk(if size == 3 { parent(folder) } else { folder }, unescaped(rest))
 
-  prove path == link[..size] + rest and path[size..] == rest
-  prove unescaped(path[size - 1..]) == ['/'] + unescaped(rest)
-  prove size < 2 or unescaped(path[size - 2..]) == ['.', '/'] + unescaped(rest)
   prove unescaped(path) == link[..size] + unescaped(rest)
-  prove before(unescaped(path), '/') == link[..size - 1]
-    and unescaped(path)[size..] == unescaped(rest)
 }
 
 proof fn climbing_is_walking(folder: [u8], link: [u8], key: [u8]) {
@@ -136,10 +123,7 @@ proof fn climbing_passes_plain_text(folder: [u8], link: [u8]) {
   claim is_plain_text(before(link, '#'))
     and link.size - before(link, '#').size == rest.size - before(rest, '#').size
 
-  if link.starts_with("../") {
-    climbing_passes_plain_text(parent(folder), link[3..])
-    one_step(folder, link, 3)
-  }
+  if link.starts_with("../") { climbing_passes_plain_text(parent(folder), link[3..]) }
 }
 
 proof fn a_path_has_its_key(
@@ -176,10 +160,7 @@ proof fn a_path_is_plain(link: [u8], roots: [Text], folder: [u8]?, passed: Int, 
   claim is_plain_text(before(link, '#'))
     and before(link, '#').size == passed + before(link[passed..], '#').size
 
-  if link[0] == '/' {
-    one_step([], link, 1)
-  } else {
-    if link.starts_with("./") { one_step([], link, 2) }
+  if link[0] == '/' {} else {
     climbing_passes_plain_text(folder else [], link.strip_prefix("./") else link)
   }
 }
@@ -210,9 +191,6 @@ proof fn a_link_is_resolved(
   if not may_be_url(text) {
     the_rest_is_plain(path, key)
     a_path_is_plain(text, roots, folder, passed, link.folder_size)
-    prove text == before(text, '#') + page[link.path_end..marks[link.mark].end]
-    prove addresses.path_in(text) == before(text, '#') and addresses.query_in(text).size == 0
-    prove addresses.is_path_link(text) and not text.has('&')
     prove every base: List<u8> {
       if (folder else key_for(parent(base))) == key_for(parent(base)) {
         whole_key == key_for(addresses.joined(base, unescaped(addresses.path_in(text))))

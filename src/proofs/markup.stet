@@ -89,9 +89,6 @@ pub proof fn found_lies_between(page: [u8], from: Int, to: Int) {
     tag = tag_at(page, from)
     attributes_lie_inside(page, next(page, from + 2, :tag_name_end))
     found_are_values(tag.name, tag.attributes, is_refresh(tag.attributes), from, tag.close)
-    prove every found in found_at(page, from) {
-      from < found.start <= found.end < after(page, from)
-    }
 
     found_lies_between(page, after(page, from), to)
   }

@@ -13,21 +13,7 @@ proof fn tis_620_is_not_recoded(name: [u8]) {
   decreases name.size
   claim recoded(name) == name
 
-  if name.size > 0 and utf8_whole(name, 0) {
-    prove not has_thai_at(name, 0)
-    prove name[0] < 0x80 or byte_for(utf8_point(name, 0)) is none
-    a_part_is_tis_620(name, utf8_width(name[0]), name.size)
-    tis_620_is_not_recoded(name[utf8_width(name[0])..])
-  }
-}
-
-proof fn a_part_is_tis_620(path: [u8], start: Int, end: Int) {
-  require is_plainly_tis_620(path), 0 <= start <= end <= path.size
-  claim is_plainly_tis_620(path[start..end])
-
-  prove every at in 0..end - start { not has_thai_at(path[start..end], at) } by {
-    prove not has_thai_at(path, start + at)
-  }
+  if name.size > 0 and utf8_whole(name, 0) { tis_620_is_not_recoded(name[utf8_width(name[0])..]) }
 }
 
 pub proof fn tis_620_is_its_own_key(path: [u8]) {
@@ -36,12 +22,8 @@ pub proof fn tis_620_is_its_own_key(path: [u8]) {
   claim key_for(path) == path
 
   end = path.find_or_end('/')
-  a_part_is_tis_620(path, 0, end)
   tis_620_is_not_recoded(path[..end])
-  if end < path.size {
-    a_part_is_tis_620(path, end + 1, path.size)
-    tis_620_is_its_own_key(path[end + 1..])
-  }
+  if end < path.size { tis_620_is_its_own_key(path[end + 1..]) }
 }
 
 pub proof fn utf8_has_tis_620_as_its_key(utf8: [u8], tis_620: [u8]) {
@@ -53,18 +35,7 @@ pub proof fn utf8_has_tis_620_as_its_key(utf8: [u8], tis_620: [u8]) {
     size = if byte < 0x80 { 1 } else { 3 }
     (rest, end) = (utf8[size..], utf8.find_or_end('/'))
     utf8_has_tis_620_as_its_key(rest, tis_620[1..])
-    if byte != '/' {
-      prove end == size + rest.find_or_end('/')
-      name = utf8[..end]
-      prove name == utf8[..size] + rest[..end - size] and name[size..] == rest[..end - size]
-      prove is_utf8(utf8[..size])
-      utf8_join(utf8[..size], rest[..end - size])
-      prove utf8_whole(name, 0)
-        and utf8_width(name[0]) == size
-        and byte_for(utf8_point(name, 0)) == byte
-      prove recoded(name) == [byte] + recoded(rest[..end - size])
-      prove end == utf8.size or utf8[end + 1..] == rest[end - size + 1..]
-    }
+    if byte != '/' { utf8_join(utf8[..size], rest[..end - size]) }
   }
 }
 
@@ -74,10 +45,7 @@ pub proof fn keys_join(folder: [u8], rest: [u8]) {
 
   (path, end) = (folder + ['/'] + rest, folder.find_or_end('/'))
   prove path.find_or_end('/') == end and path[..end] == folder[..end]
-  if end < folder.size {
-    prove path[end + 1..] == folder[end + 1..] + ['/'] + rest
-    keys_join(folder[end + 1..], rest)
-  }
+  if end < folder.size { keys_join(folder[end + 1..], rest) }
 }
 
 proof fn recoding_adds_no_slash(name: [u8]) {
@@ -93,12 +61,7 @@ pub proof fn the_parent_has_the_parent_key(path: [u8]) {
 
   name = path[(path.find_last('/') else -1) + 1..]
   recoding_adds_no_slash(name)
-  prove key_for(name) == name_key(name) and not key_for(name).has('/')
-  if path.find_last('/') is some(slash) {
-    prove path == path[..slash] + ['/'] + name
-    keys_join(path[..slash], name)
-    prove key_for(path).find_last('/') == key_for(path[..slash]).size
-  }
+  if path.find_last('/') is some(slash) { keys_join(path[..slash], name) }
 }
 
 // Unescaping only removes a % and the hex digits after it.
@@ -120,12 +83,6 @@ pub proof fn a_final_slash_is_kept(path: [u8]) {
   claim key_for(path + ['/']) == key_for(path) + ['/']
   claim (key_for(path).last() == '/') == (path.last() == '/')
 
-  keys_join(path, [])
   name = path[(path.find_last('/') else -1) + 1..]
   recoding_adds_no_slash(name)
-  prove key_for(name) == name_key(name) and (key_for(name).size == 0) == (name.size == 0)
-  if path.find_last('/') is some(slash) {
-    prove path == path[..slash] + ['/'] + name
-    keys_join(path[..slash], name)
-  }
 }

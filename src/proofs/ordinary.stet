@@ -55,8 +55,6 @@ proof fn the_next_two_are_dropped(stage: Stage, text: [u8], at: Int, runs: u64, 
       == (stage.begins_run(text, at + k - 1) or stage.begins_run(text, at + k - 2))
   }
 
-  prove has_bit(runs, 62) == stage.begins_run(text, at + 62)
-    and has_bit(runs, 63) == stage.begins_run(text, at + 63)
   prove every k in 0..64 {
     has_bit((runs <<% 1) | (runs <<% 2) | spilled, k)
       == (has_bit(runs, k - 1) or has_bit(runs, k - 2) or k < 2 and has_bit(spilled, k))
@@ -82,12 +80,7 @@ proof fn the_path_ends_at_the_first_sign(text: [u8], at: Int, signs: u64, in_tex
   }
 
   first = signs.trailing_zeros()
-  prove signs == 0 or has_bit(signs, first)
-  prove every k in 0..64 {
-    if k < first { not has_bit(signs, k) }
-  }
 
-  prove taken == text.size or not (taken - at < 64) or has_bit(signs, taken - at)
   prove every k in 0..64 {
     has_bit(in_text & (signs -% 1) & ~signs, k) == (has_bit(in_text, k) and k < first)
   }
@@ -115,9 +108,6 @@ proof fn lanes_are_output(
 
   if count > 0 {
     lanes_are_output(stage, text, at, limit, row, kept, count - 1)
-    prove filters.selected(row, kept, count)
-      == filters.selected(row, kept, count - 1)
-        + if has_bit(kept, count - 1) { [row[count - 1]] } else { [] }
     outputs_join(stage, text, at, at + count - 1, at + count)
   }
 }
@@ -138,13 +128,8 @@ proof fn the_rest_is_unescaped(text: [u8], at: Int, taken: Int) {
   claim Stage.escapes.output(text, at, taken) == names.unescaped(text[at..taken])
 
   if at < taken {
-    prove Stage.escapes.byte_at(text, at) != '%'
     step = if text[at] == '%' { 3 } else { 1 }
-    prove at + step <= taken
-    prove Stage.escapes.output(text, at, taken)
-      == [Stage.escapes.byte_at(text, at)] + Stage.escapes.output(text, at + step, taken)
     the_rest_is_unescaped(text, at + step, taken)
-    prove text[at..taken][step..] == text[at + step..taken]
   }
 }
 
@@ -180,13 +165,8 @@ proof fn the_rest_is_recoded(path: [u8], at: Int) {
   claim names.is_same_text(path[at..], Stage.thai.output(path, at, path.size))
 
   if at < path.size {
-    prove is_as_found(path, at, true, true)
     step = if names.has_thai_at(path, at) { 3 } else { 1 }
-    rest = Stage.thai.output(path, at + step, path.size)
-    prove Stage.thai.output(path, at, path.size) == [Stage.thai.byte_at(path, at)] + rest
     the_rest_is_recoded(path, at + step)
-    prove path[at..][step..] == path[at + step..]
-      and Stage.thai.output(path, at, path.size)[1..] == rest
   }
 }
 
@@ -198,10 +178,7 @@ proof fn nothing_was_recoded(path: [u8], at: Int) {
     Stage.thai.keeps(path, place) and not names.has_thai_at(path, place)
   }
 
-  if at < path.size {
-    nothing_was_recoded(path, at + 1)
-    prove at + 1 == path.size or Stage.thai.keeps(path, at + 1)
-  }
+  if at < path.size { nothing_was_recoded(path, at + 1) }
 }
 
 proof fn the_output_is_the_key(path: [u8], is_usual: Bool, is_utf8: Bool) {
@@ -213,22 +190,11 @@ proof fn the_output_is_the_key(path: [u8], is_usual: Bool, is_utf8: Bool) {
   claim if is_usual and (is_utf8 or key.size == path.size) { key == names.key_for(path) }
 
   if is_usual {
-    prove every at, byte in path {
-      byte >= ' '
-        and byte is not '#' | '%' | '&' | ':' | '?' | '\\'
-        and not (byte == '/' and path.get(at + 1) is some('/' | '.'))
-    } by {
-      prove is_as_found(path, at, is_usual, is_utf8)
-    }
-
     if is_utf8 {
       the_rest_is_recoded(path, 0)
       names.utf8_has_tis_620_as_its_key(path, key)
     } else if key.size == path.size {
       nothing_was_recoded(path, 0)
-      prove every at in 0..path.size { path[at] < 0x80 or names.is_thai_byte(path[at]) } by {
-        prove is_as_found(path, at, is_usual, is_utf8) and Stage.thai.keeps(path, at)
-      }
 
       names.tis_620_is_its_own_key(path)
     }

@@ -4,8 +4,6 @@ part of reach
 proof fn within_is_led_to(web: Web, file: u32, clicks: Int) {
   require clicks >= 0, web.is_within(file, clicks)
   claim web.leads_to(file)
-
-  prove web.is_within(file, Clicks { count: clicks }.count)
 }
 
 proof fn one_more_click(web: Web, page: u32, file: u32) {

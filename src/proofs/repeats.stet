@@ -44,8 +44,6 @@ proof fn lowered_repeats(
 ) {
   require is_repeated(page, other, shift, from, to), from <= start <= end <= to
   claim lowered(other, start + shift, end + shift) == lowered(page, start, end)
-
-  prove other[start + shift..end + shift] == page[start..end]
 }
 
 proof fn an_attribute_repeats(page: [u8], other: [u8], shift: Int, from: Int, to: Int, at: Int) {
@@ -61,10 +59,7 @@ proof fn an_attribute_repeats(page: [u8], other: [u8], shift: Int, from: Int, to
   lowered_repeats(page, other, shift, from, to, at, name_end)
   lowered_repeats(page, other, shift, from, to, attribute.start, attribute.end)
   if page[equals] == '=' {
-    next_repeats(page, other, shift, from, to, equals + 1, :not_space)
-    if page[first] is '"' | '\'' {
-      next_repeats(page, other, shift, from, to, first + 1, :byte(page[first]))
-    } else {
+    if page[first] is '"' | '\'' {} else {
       next_repeats(page, other, shift, from, to, first, :value_end)
     }
   }
@@ -101,8 +96,6 @@ proof fn marks_move(
   if attributes.last() is some(last) {
     (earlier, earlier_moved) = (attributes[..attributes.size - 1], moved[..moved.size - 1])
     marks_move(tag, earlier, earlier_moved, refreshes, shift)
-    prove has_attribute(earlier_moved, last.name) == has_attribute(earlier, last.name)
-    prove has_attribute(earlier_moved, "http-equiv") == has_attribute(earlier, "http-equiv")
   }
 }
 
@@ -114,21 +107,6 @@ proof fn a_comment_repeats(page: [u8], other: [u8], shift: Int, from: Int, to: I
   if comment_end(page, at) == comment_end(page, at + 1) {
     a_comment_repeats(page, other, shift, from, to, at + 1)
   }
-}
-
-proof fn a_name_repeats(
-  page: [u8],
-  other: [u8],
-  shift: Int,
-  from: Int,
-  to: Int,
-  at: Int,
-  name: [u8],
-) {
-  require is_repeated(page, other, shift, from, to), from <= at, at + name.size < to
-  claim has_name(other, at + shift, name) == has_name(page, at, name)
-
-  lowered_repeats(page, other, shift, from, to, at, at + name.size)
 }
 
 proof fn an_opening_repeats(page: [u8], other: [u8], shift: Int, from: Int, to: Int, at: Int) {
@@ -154,9 +132,6 @@ proof fn raw_text_repeats(
   decreases to - at
   claim raw_text_end(other, at + shift, tag, state) == raw_text_end(page, at, tag, state) + shift
 
-  an_opening_repeats(page, other, shift, from, to, at)
-  a_name_repeats(page, other, shift, from, to, at + 2, tag)
-  a_name_repeats(page, other, shift, from, to, at + 1, "script")
   if state is not :plain and has_arrow(page, at) {
     raw_text_repeats(page, other, shift, from, to, at + 3, tag, :plain)
   } else {
@@ -187,7 +162,6 @@ proof fn a_step_repeats(page: [u8], other: [u8], shift: Int, from: Int, to: Int,
       (tag, name_end) = (tag_at(page, at), next(page, at + 2, :tag_name_end))
       prove tag.close < after(page, at)
       next_repeats(page, other, shift, from, to, at + 2, :tag_name_end)
-      lowered_repeats(page, other, shift, from, to, at + 1, name_end)
       attributes_repeat(page, other, shift, from, to, name_end)
       marks_move(
         tag.name,
@@ -196,7 +170,6 @@ proof fn a_step_repeats(page: [u8], other: [u8], shift: Int, from: Int, to: Int,
         is_refresh(tag.attributes),
         shift,
       )
-      prove other.get(tag.close + shift - 1) == page.get(tag.close - 1)
       if holds_raw_text(tag.name) and page.get(tag.close - 1) != '/' {
         raw_text_repeats(page, other, shift, from, to, tag.close + 1, tag.name, :plain)
       }

@@ -33,17 +33,6 @@ spec fn follows_a_close(page: [u8], from: Size, end: Int) -> Bool {
   end == from or from < end <= page.size and page[end - 1] == '>'
 }
 
-proof fn masked_is_quiet(page: [u8], from: Size, at: Int, found: u64, count: Int) {
-  require is_quiet(page, from, at + 1), 0 <= count <= 64
-  require every k in 0..64 { has_bit(found, k) == is_loud(page, from, at + k + 1) }
-  require every k in 0..count { not has_bit(found, k) }
-  claim is_quiet(page, from, at + 1 + count)
-
-  prove every place in at + 1..at + 1 + count { not is_loud(page, from, place) } by {
-    prove not has_bit(found, place - at - 1)
-  }
-}
-
 proof fn last_bit_is_set(mask: u64) {
   claim if mask != 0 { has_bit(mask, mask.bit_width() - 1) }
 }
@@ -136,14 +125,12 @@ proof fn sums_follow_quotes(
 
   // The test for a carry out of the sum would fail if every byte opened a value.
   prove not (has_bit(quotes, 0) and has_bit(may_open, 1))
-  prove quotes & may_open != u64.max_value()
 
   carries_follow_quotes(page, from, quote, at, quotes, may_open, closes, carry, 64)
   prove every k in 0..64 {
     has_bit(carried(quotes, may_open, closes, carry) & closes, k)
       == (page[at + k + 1] == '>' and may_be_quoted(page, from, quote, at + k + 1))
   } by {
-    one_carry(quotes, may_open, closes, carry, k)
     carries_follow_quotes(page, from, quote, at, quotes, may_open, closes, carry, k)
   }
 }
@@ -176,20 +163,12 @@ proof fn a_wanted_name_has_a_hint(page: [u8], start: Int, end: Int, tag: [u8], r
   require markup.kind_of(tag, markup.lowered(page, start, end), refreshes) is not none
   claim is_hint(page, end - 1)
 
-  name = markup.lowered(page, start, end)
-  prove name.size == end - start and name.size >= 2
-  prove name[name.size - 2] == lower(page[end - 2]) and name[name.size - 1] == lower(page[end - 1])
   wanted_endings_are_hints(page[end - 2], page[end - 1], page[end])
 }
 
 proof fn a_raw_name_has_a_hint(page: [u8], open: Int, end: Int) {
   require page.get(open) == '<', markup.holds_raw_text(markup.lowered(page, open + 1, end))
   claim is_hint(page, open + 1)
-
-  name = markup.lowered(page, open + 1, end)
-  prove name.size == end - open - 1 and name.size >= 3
-  prove name[0] == lower(page[open + 1]) and name[1] == lower(page[open + 2])
-  special_openings_are_hints(page[open + 1], page[open + 2])
 }
 
 proof fn a_quote_closes_in_time(page: [u8], from: Size, end: Int, quote: u8, at: Int) {
@@ -197,8 +176,6 @@ proof fn a_quote_closes_in_time(page: [u8], from: Size, end: Int, quote: u8, at:
   require quote is '"' | '\'', may_be_quoted(page, from, quote, at)
   decreases end - at
   claim markup.next(page, at, :byte(quote)) < end - 1
-
-  prove not is_loud(page, from, at)
 
   if page[at] != quote { a_quote_closes_in_time(page, from, end, quote, at + 1) }
 }
@@ -212,15 +189,12 @@ proof fn a_quiet_attribute(page: [u8], from: Size, end: Int, at: Int, tag: [u8],
   equals = markup.next(page, name_end, :not_space)
   first = markup.next(page, equals + 1, :not_space)
   prove name_end < end and equals < end
-  prove not is_loud(page, from, name_end - 1)
   if markup.kind_of(tag, markup.lowered(page, at, name_end), refreshes) is not none {
     a_wanted_name_has_a_hint(page, at, name_end, tag, refreshes)
   }
 
   if page[equals] == '=' {
-    prove first < end and markup.next(page, first, :value_end) < end
     if page[first] is '"' | '\'' {
-      prove page[first - 1] == '=' or markup.is_space(page[first - 1])
       a_quote_closes_in_time(page, from, end, page[first], first + 1)
     }
   }
@@ -261,7 +235,6 @@ proof fn a_quiet_step(page: [u8], from: Size, end: Int, at: Int) {
   claim markup.after(page, at) <= end and markup.found_at(page, at) == []
 
   opening = markup.opening_at(page, at)
-  if opening is not :text { prove at + 2 < end and not is_loud(page, from, at + 1) }
   if opening is :comment { special_openings_are_hints('!', '-') }
   if opening is :start_tag | :end_tag {
     (tag, name_end) = (markup.tag_at(page, at), markup.next(page, at + 2, :tag_name_end))

@@ -62,19 +62,6 @@ proof fn one_more_attribute(
     markup.has_attribute(done + [next], attribute.word())
       == (markup.has_attribute(done, attribute.word()) or attribute.word() == next.name)
   }
-
-  prove if markup.kind_of(tag, next.name, true) is not none or next.name == "http-equiv".bytes {
-    next.name == Attribute.href.word()
-      or next.name == Attribute.src.word()
-      or next.name == Attribute.srcset.word()
-      or next.name == Attribute.background.word()
-      or next.name == Attribute.poster.word()
-      or next.name == Attribute.object_data.word()
-      or next.name == Attribute.id.word()
-      or next.name == Attribute.anchor_name.word()
-      or next.name == Attribute.content.word()
-      or next.name == Attribute.http_equiv.word()
-  }
 }
 
 // So a tag that turns out not to refresh only has to drop that one.
@@ -103,30 +90,6 @@ proof fn a_bare_link(page: [u8], open: Size, end: Int) {
     markup.after(page, open) == end + 2
       and markup.found_at(page, open) == [markup.Found { kind: :link, start: open + 9, end }]
   }
-
-  if page.get(end + 1) == '>' {
-    prove page[open] == '<'
-      and page[open + 1] == 'a'
-      and page[open + 2] == ' '
-      and page[open + 3] == 'h'
-      and page[open + 4] == 'r'
-    prove page[open + 5] == 'e'
-      and page[open + 6] == 'f'
-      and page[open + 7] == '='
-      and page[open + 8] == '"'
-    prove markup.next(page, open + 2, :tag_name_end) == open + 2
-    prove markup.next(page, open + 4, :attribute_name_end) == open + 7
-    prove markup.next(page, open + 7, :not_space) == open + 7
-      and markup.next(page, open + 8, :not_space) == open + 8
-    href = markup.attribute_at(page, open + 3)
-    prove href.name == "href".bytes
-      and href.start == open + 9
-      and href.end == end
-      and href.after == end + 1
-    prove markup.attributes_from(page, open + 2) == [href]
-      and markup.tag_close(page, open + 2) == end + 1
-    prove markup.tag_at(page, open).name == "a".bytes
-  }
 }
 
 spec fn closes_comment(page: [u8], start: Size, at: Int) -> Bool {
@@ -140,29 +103,6 @@ proof fn a_comment_ends_at_its_first_close(page: [u8], start: Size, close: Int) 
   require every passed in start..close { not closes_comment(page, start, passed) }
   claim if close == page.size { markup.after(page, start - 4) == close }
   claim if closes_comment(page, start, close) { markup.after(page, start - 4) == close + 1 }
-
-  prove close <= start or not closes_comment(page, start, start)
-  prove close <= start + 1 or not closes_comment(page, start, start + 1)
-
-  end = if close == page.size {
-    close
-  } else if page.get(close - 1) == '!' {
-    close - 3
-  } else {
-    close - 2
-  }
-
-  if close == page.size or closes_comment(page, start, close) {
-    prove every at in start..end {
-      not (markup.has_dashes(page, at)
-        and (page.get(at + 2) == '>' or page.get(at + 2) == '!' and page.get(at + 3) == '>'))
-    } by {
-      prove at + 2 >= close or not closes_comment(page, start, at + 2)
-      prove at + 3 >= close or not closes_comment(page, start, at + 3)
-    }
-
-    markup.a_comment_goes_on(page, start, end)
-  }
 }
 
 spec fn ScriptPart.escape(self) -> markup.Escape {

@@ -39,11 +39,6 @@ proof fn one_more_tag(
   }
 
   markup.join(text, 0, from, to)
-  prove marks == earlier + marks[earlier.size..]
-  prove from < to or marks.size == earlier.size
-  prove every mark in 0..earlier.size {
-    marks[..mark + 1] == earlier[..mark + 1] and tag_ends[mark] == earlier_ends[mark]
-  }
 }
 
 proof fn tags_have_their_marks(text: [u8], marks: [Mark], tag_ends: [Size], first: Int, last: Int) {
@@ -52,8 +47,6 @@ proof fn tags_have_their_marks(text: [u8], marks: [Mark], tag_ends: [Size], firs
   claim markup.passes(text, tag_ends[first], tag_ends[last], as_found(marks[first + 1..last + 1]))
 
   markup.join(text, 0, tag_ends[first], tag_ends[last])
-  prove as_found(marks[..last + 1])
-    == as_found(marks[..first + 1]) + as_found(marks[first + 1..last + 1])
 }
 
 proof fn a_mark_lies_between(text: [u8], marks: [Mark], tag_ends: [Size], first: Int, mark: Int) {
@@ -65,7 +58,6 @@ proof fn a_mark_lies_between(text: [u8], marks: [Mark], tag_ends: [Size], first:
   last = last_of_tag(tag_ends, mark)
   tags_have_their_marks(text, marks, tag_ends, first, last)
   markup.found_lies_between(text, tag_ends[first], tag_ends[last])
-  prove as_found(marks[first + 1..last + 1])[mark - first - 1].start == marks[mark].start
 }
 
 spec fn last_of_tag(tag_ends: [Size], mark: Int) -> Int {
@@ -97,5 +89,4 @@ proof fn the_scan_goes_on(
   claim markup.passes(text, 0, to, marks_in(all))
 
   markup.join(text, 0, from, to)
-  prove all == earlier + all[earlier.size..]
 }
