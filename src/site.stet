@@ -206,7 +206,9 @@ pub fn Site.add_rules(edit self, take rules: List<Rule>) {
   claim every number in 0..old @routes.size {
     @keys.strings.items[number] == (old @keys.strings.items)[number]
       and (@routes[number] == (old @routes)[number]
-        or any rule in @rules { rule.source.key() == @keys.strings.items[number] })
+        or any rule in @rules[..@rules.count(each => each.is_followed)] {
+          rule.source.key() == @keys.strings.items[number]
+        })
   }
 
   // A request for an old address meets a redirect from there, even if there's a file too.
@@ -386,6 +388,9 @@ pub spec fn Site.is_loop(self, route: Route) -> Bool {
 
 pub inline fn Site.landing(self, route: Route) -> Landing {
   claim (result is :redirect_loop) == @is_loop(route)
+  claim if route is :redirect(rule) { result == @landings[rule] }
+  claim if route is :file(file) { result == :file(file, none) }
+  claim if route is :nothing { result is :missing(_) }
 
   match route {
     :file(file) => :file(file, none)
