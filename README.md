@@ -66,31 +66,77 @@ ASCII in them are resolved by vector code. Others, such as those with a query, t
 long.
 
 ## What's proved and what's tested
-Proved, for every call that returns:
-- The general unescaping gives the same name, whichever of its bytes were escaped, in upper or lower
-  case. Most links take a vector shortcut instead, which is only tested against it. Finding that
-  name's page, and matching TIS-620 with UTF-8, are only tested too.
-- Following a chain of redirects only gives an end that a visitor really gets to, so a loop is never
-  given one. A chain is only called a loop if it's still going after as many hops as there are
-  redirects. Matching addresses to redirects, and reporting the loop, are only tested.
-- The mask search for the next delimiter, such as a closing quote, stops at the first byte that it
-  looks for, as a plain search would.
-- The scanner's comparison of two tag or attribute names ignores the case of both, and nothing else.
-- The search for the end of a `title`, `style`, `textarea`, `xmp` or `script` stops at the first end
-  tag of that name, in any case, or else at the end of the page. After a `<!--` in a script it may
-  pass over such tags, and which ones is only tested. So is the rest of the scanner, including
-  finding those elements' start tags, and the masks that let it skip tags.
+The proofs are about calls that return, so they don't rule out a panic.
+
+### Links and comments
+Proved:
+- Every page is checked on exactly the links and sections that a plain scan finds. That includes
+  the masks that skip tags, and the menus that are reused. The plain scan is src/markup.stet, which
+  goes a byte at a time, reads names in lower case and shares no code with the scanner.
+- That scan finds nothing in a comment: from a `<!--` that's between tags to the first `-->` or
+  `--!>`, or else to the end of the page.
+- A link in a menu is only passed over if one with the same text was settled on an earlier page,
+  and in the same folder if it was settled as relative.
 
 Only tested:
-- The scanner finds exactly what a plain scan does, and nothing inside comments, on random and
-  damaged pages, and where a page repeats part of another. It's also compared with the library's
-  HTML tokenizer.
-- Changing the case of tag and attribute names changes neither the report nor the exit code, on
-  random sites.
-- The broken links and unreachable pages of random sites match a separate model's.
+- That the plain scan reads HTML as the standard says. The scanner is compared with a second plain
+  scan and with the library's tokenizer, on random and damaged pages.
+- That a settled link would lead to the same place from the later page. Every kind of link is tried
+  in a menu, under every pair of kinds of `<base>`.
+- Reading UTF-16, character references, `srcset` and meta refreshes, and counting lines.
+- That changing the case of tag and attribute names changes neither the report nor the exit code.
+
+### Spellings of a name
+Proved:
+- Two links that spell the same path and query make the same request, whichever bytes are escaped.
+  That's for relative links and those from the root that have a path with no `:` or backslash in
+  it, no tab or line break anywhere, and no space or control character at either end.
+- A path of Thai and ASCII has one key in UTF-8 and in TIS-620, unless three of its TIS-620 bytes in
+  a row would also be Thai in UTF-8.
+- The vector shortcut gives a relative link, or one from the root, the key that the general code
+  does, if it's given the key of the page's folder. For a full URL, it gives the key of what follows
+  the host.
+- Which file or redirect a request meets depends only on the keys of its path and query, and the
+  shortcut's single lookup meets the same one. Each file is found by its key, unless a redirect is
+  there, whatever the keys' hashes are.
+
+Only tested: making the keys of the saved files and of a page's folder, matching hosts, finding
+sections, folders' index pages, and the links that the first rule leaves out.
+
+### Redirect loops
+Proved:
+- Each redirect leads on to the one that a request for its new address meets, and a redirect wins
+  over a file. A request lands in a loop exactly when its chain never ends. Otherwise it lands where
+  the chain does, with the last section that was given on the way.
+- Every redirect that's followed and whose chain never ends is listed as broken, with its line in
+  the table, and the check then doesn't pass.
+- A link into a loop is never settled. Each one that a page's survey hands on is listed, with its
+  page and line.
+- The report's parts have each broken target once, and a loop's entry says "redirect loop".
+
+Only tested: reading the table, which includes setting aside the redirects that only change a name's
+encoding; that a survey hands on each link that it didn't settle; the rest of each entry; printing
+the parts; and the exit code of a check that doesn't pass.
+
+### Unreachable pages
+Proved:
+- A page is listed as unreachable exactly when no chain of the surveyed links leads to it from home,
+  in whatever order the pages come. A file that isn't a page counts as reached, and has no links.
+- A link that lands on a file counts as leading to it, even if its section is missing.
+- The report's parts have each of those pages once.
+
+Only tested: finding home, that each page's links are surveyed under that page, and that every
+survey is added.
+
+### The report as a whole
+Only tested:
+- That every broken link is reported once, and no working link is. The broken links, unreachable
+  pages, totals and exit code of random sites match a separate model's (src/site_model.tests). Its
+  sites have queries, index pages, bases, hosts, shared menus and redirects that give a section.
 - On random sites full of odd names and links, the report matches that of a plain version of the
   check (src/plain_*.tests), byte for byte.
-- Resolving addresses, suggesting replacements and the exit codes.
+- A check that couldn't read everything exits with 2, including when the disk fails partway.
+- Suggesting replacements.
 
-Enforced as it runs: the program can only read what its command line names, and can't change a file
-or use the network.
+The compiler checks that the program only ever reads files. As it runs, it's also kept to what its
+command line names, and can't use the network.
