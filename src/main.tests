@@ -250,6 +250,24 @@ test "a loop is reported even if home is in it" with scenarios {
   })
 }
 
+test "a redirect to another scheme, host or encoding isn't a loop" with scenarios {
+  redirect_table = each(
+    "http://moe.example/ https://moe.example/ 301",
+    "https://old.example/ก/ข.html https://moe.example/ก/ข.html",
+    "/%A1/%A2.html /ก/%A2.html\n/ก/%A2.html /ก/ข.html",
+  )
+
+  files = [
+    ("site/index.html", "<a href=ก/ข.html>".bytes),
+    ("site/ก/ข.html", "".bytes),
+    ("table", redirect_table.bytes),
+  ]
+  with_site(files, () => {
+    expect run_command("site --redirects table --host moe.example --host old.example")
+      == CommandResult { stdout: totals(2, 1, 0, 0, "0") }
+  })
+}
+
 test "a check that couldn't read everything doesn't pass" with scenarios {
   with_site([("site/index.html", ""), ("site/old/a.html", "")], () => {
     denied = each("site/old", "site/old/a.html")
