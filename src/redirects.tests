@@ -39,6 +39,63 @@ test "a rule that only changes a name's encoding isn't followed, unless it loops
   expect parsed("/%E0%B8%81 /ก") == ["1: /ก > /ก"]
 }
 
+// The addresses of one page, as a server tells them apart. A URL may leave out its first parts.
+data Spelled { scheme: Text, host: Text, path: Text }
+
+const hosts: List<Text> = ["moe.example", "old.example"]
+
+fn any_spelled(edit rng: random.Rng) -> Spelled {
+  parts = rng.below(4)
+  Spelled {
+    scheme: if parts >= 2 { ["http:", "https:"][rng.below(2)] } else { "" },
+    host: if parts >= 1 { "//{hosts[rng.below(2)]}" } else { "" },
+    path: ["/ก/ข", "/%A1/ข", "/%A1/%A2"][rng.below(3)],
+  }
+}
+
+fn Spelled.text(self) -> Text { @scheme + @host + @path }
+
+// Where a browser goes, if it's given this address while it's at `current`.
+fn Spelled.seen_from(self, current: Spelled) -> Spelled {
+  Spelled {
+    scheme: if @scheme.is_empty() { current.scheme } else { @scheme },
+    host: if @host.is_empty() { current.host } else { @host },
+    path: @path,
+  }
+}
+
+// Starts a visitor at every address, and has a server follow any line that matches.
+fn can_redirect_forever(lines: [(Spelled, Spelled)]) -> Bool {
+  var visitors = Set<Spelled>()
+  for scheme in ["http:", "https:"] {
+    for host in hosts {
+      for (from, _) in lines {
+        visitors.add(Spelled { scheme, host: "//{host}", path: from.path })
+      }
+    }
+  }
+
+  for _ in 0..=visitors.size {
+    visitors = Set.of(visitors.keys().flat_map(visitor => {
+      lines
+        .filter(line => line.0.seen_from(visitor) == visitor)
+        .map(line => line.1.seen_from(visitor))
+    }))
+  }
+
+  not visitors.is_empty()
+}
+
+// A rule from a page to itself is a loop if it's followed.
+test "a page's redirects to itself are a loop exactly if a visitor could go round forever" (
+  seed: u64,
+) {
+  var rng = random.new(seed)
+  lines = List.filled_by(rng.between(1, 5), _ => (any_spelled(edit rng), any_spelled(edit rng)))
+  text = lines.map(((from, to)) => "{from.text()} {to.text()}\n").join("")
+  expect parse(text, hosts).any(rule => rule.is_followed) == can_redirect_forever(lines)
+}
+
 fn refusal(text: [u8]) -> BadLine? {
   _ = parse(text, ["moe.example"]) catch bad { return bad }
   none
