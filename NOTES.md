@@ -40,7 +40,9 @@ Names:
 
 Redirects:
 - A line of the table has an old address, a new one and perhaps a 3xx status, with no wildcards.
-- A redirect from a Thai name to itself in the other encoding is a loop only if another leads back.
+- A redirect that only changes the scheme, the host or a Thai name's encoding is a loop only if such
+  redirects lead back. An old address with no host matches every scheme and host, so a redirect from
+  `/a` to `https://www.moe.example/a` is a loop.
 - A redirect wins over a file at its address. One without a query matches any query, and drops it.
 - A link keeps its section through redirects, unless they give one, and then the last one counts.
 - Each line of the table is checked as a link to its old address, but doesn't make a page reachable.

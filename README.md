@@ -114,8 +114,8 @@ Proved:
   page and line.
 - The report's parts have each broken target once, and a loop's entry says "redirect loop".
 
-Only tested: reading the table, which includes setting aside the redirects that only change a name's
-encoding; that a survey hands on each link that it didn't settle; the rest of each entry; printing
+Only tested: reading the table, which includes setting aside the redirects that only change a scheme,
+a host or an encoding; that a survey hands on each link that it didn't settle; the rest of each entry; printing
 the parts; and the exit code of a check that doesn't pass.
 
 ### Unreachable pages

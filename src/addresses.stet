@@ -134,8 +134,7 @@ fn resolve_clean(link: [u8], base: Target, hosts: [Text]) -> Target {
     result is :inside(address) and address.is_joined(page, link)
   }
 
-  scheme = link[..link.skip(0, scheme_bytes)]
-  if link.get(scheme.size) == ':' and link[0].is_letter() {
+  if scheme_of(link) is some(scheme) {
     // A scheme of one letter is a Windows drive.
     if scheme.size == 1 or scheme.equals_no_case_ascii("file") {
       return :local_file(names.unescape(link))
@@ -153,12 +152,21 @@ fn resolve_clean(link: [u8], base: Target, hosts: [Text]) -> Target {
   }
 }
 
+inline fn scheme_of(link: [u8]) -> [u8]? {
+  scheme = link[..link.skip(0, scheme_bytes)]
+  if link.get(scheme.size) == ':' and link[0].is_letter() { scheme } else { none }
+}
+
 fn resolve_with_host(after_scheme: [u8], hosts: [Text]) -> Target {
+  (host, rest) = cut_host(after_scheme)
+  if not hosts.any(own => host.equals_no_case_ascii(bare_host(own))) { return :outside }
+  :inside(root().join(rest))
+}
+
+fn cut_host(after_scheme: [u8]) -> (List<u8>, [u8]) {
   link = after_scheme.trim_start_chars("/")
   end = link.find_in_or_end(after_host)
-  host = bare_host(link[..end])
-  if not hosts.any(own => host.equals_no_case_ascii(bare_host(own))) { return :outside }
-  :inside(root().join(link[end..]))
+  (bare_host(link[..end]), link[end..])
 }
 
 // Leaves out what doesn't change the site: a user's name, a standard port and a final dot.
@@ -166,6 +174,30 @@ fn bare_host(authority: [u8]) -> List<u8> {
   host = authority.cut_last('@').1 else authority
   name = host.strip_suffix(":80") else host.strip_suffix(":443") else host
   names.unescape(name.trim_end_chars("."))
+}
+
+// What a server can tell apart in an address of the site. A part that isn't written is none.
+pub data Url { scheme: List<u8>?, host: List<u8>?, request: List<u8> }
+
+// Fills in the parts that it leaves out, as a browser does that's at `current`.
+pub fn Url.seen_from(self, current: Url) -> Url {
+  Url { scheme: @scheme else current.scheme, host: @host else current.host, request: @request }
+}
+
+// Returns none if the address isn't in the site.
+pub fn url_of(written: [u8], hosts: [Text]) -> Url? {
+  :inside(address) = resolve(written, :inside(root()), hosts) else return none
+  link = clean(written.trim_chars(padding))
+  scheme = scheme_of(link)
+  host = if scheme is some(name) {
+    some(cut_host(link[name.size + 1..]).0.lower_ascii())
+  } else if link.starts_with("//") {
+    cut_host(link).0.lower_ascii()
+  } else {
+    none
+  }
+
+  Url { scheme: scheme?.lower_ascii(), host, request: address.request() }
 }
 
 // Resolves a link that has no scheme or host.

@@ -1,11 +1,19 @@
 // The plain version of redirects.stet, for plain_report.
-import ./addresses { Address, Target }
+import graph
+import ./addresses { Address, Target, Url }
 import ./names
 import ./pages
 import ./redirects { BadLine, Problem }
 
 // A rule that isn't followed is still checked, since its address may be missing.
-pub data Rule { line: Int, source: Address, target: Target, is_followed: Bool = true }
+pub data Rule {
+  line: Int,
+  source: Address,
+  target: Target,
+  from: Url?,
+  to: Url?,
+  is_followed: Bool = true,
+}
 
 // No two of the rules that are followed have the same old address, however that's spelled.
 pub fn parse(contents: [u8], hosts: [Text]) -> List<Rule> {
@@ -19,7 +27,7 @@ pub fn parse(contents: [u8], hosts: [Text]) -> List<Rule> {
     })
   }
 
-  set_aside_recodings(edit rules)
+  set_aside_respellings(edit rules, hosts)
   without_repeats(rules)
 }
 
@@ -34,27 +42,39 @@ fn parse_rule(text: [u8], line: Int, hosts: [Text]) -> Rule {
   :inside(source) = addresses.resolve(fields[0], root, hosts) else fail Problem.outside
   if source.section is not none { fail Problem.has_section }
   if fields[0].has('*') { fail Problem.has_wildcard }
-  Rule { line, source, target: addresses.resolve(fields[1], root, hosts) }
+  Rule {
+    line,
+    source,
+    target: addresses.resolve(fields[1], root, hosts),
+    from: addresses.url_of(fields[0], hosts),
+    to: addresses.url_of(fields[1], hosts),
+  }
 }
 
-// A site that moved from TIS-620 to UTF-8 redirects each name to itself in the other encoding.
-// Those have one key, so such a rule would look like a loop. It only is one if another rule leads
-// back.
-fn set_aside_recodings(edit rules: [Rule]) {
-  recodings = rules.filter(rule => rule.recodes_to() is not none)
-  recoded = Set.of(recodings.map(rule => rule.source.request()))
+// A rule from an address to another spelling of it is only followed if such rules lead back.
+fn set_aside_respellings(edit rules: [Rule], hosts: [Text]) {
+  respellings = rules.filter(rule => rule.is_respelling())
+  tops = ["/"] + hosts.flat_map(host => ["http://{host}/", "https://{host}/"])
   for edit rule in rules {
-    if rule.recodes_to() is some(request) { rule.is_followed = recoded.has(request) }
+    if not rule.is_respelling() { continue }
+    rule.is_followed = tops.any(top => {
+      start = seen_from(rule.from, addresses.url_of(top, hosts))
+      reached = graph.reachable([seen_from(rule.to, start)], url => {
+        respellings
+          .filter(next => seen_from(next.from, url) == url)
+          .map(next => seen_from(next.to, url))
+      })
+
+      reached.has(start)
+    })
   }
 }
 
-fn Rule.recodes_to(self) -> List<u8>? {
-  :inside(target) = @target else return none
-  if target.key() == @source.key() and target.request() != @source.request() {
-    target.request()
-  } else {
-    none
-  }
+fn Rule.is_respelling(self) -> Bool { @target is :inside(to) and to.key() == @source.key() }
+
+fn seen_from(written: Url?, current: Url?) -> Url {
+  url = written else panic("both of a respelling's addresses are in the site")
+  Url { ..url, scheme: url.scheme else current?.scheme, host: url.host else current?.host }
 }
 
 // Choosing between two rules for one address could hide a loop, so they have to agree.

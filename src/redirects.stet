@@ -1,9 +1,10 @@
 // Reads the redirect table. Each line has an old address, a new one and perhaps a status.
-import ./addresses { Address, Target }
+import ./addresses { Address, Target, Url }
 import ./links { Resolver }
 import ./names
 import ./ordinary
 import ./pages
+import ./respellings { Respelling }
 import ./strings { Strings, Table }
 import ./tags { Mark }
 
@@ -48,67 +49,60 @@ pub fn parse(contents: [u8], hosts: [Text]) -> List<Rule> {
   parse_bytes(contents.strip_prefix("\u{feff}") else contents, hosts)
 }
 
+// A rule, with its two addresses as they're written.
+data Line { rule: Rule, from: [u8], to: [u8] }
+
 fn parse_bytes(text: [u8], hosts: [Text]) -> List<Rule> {
-  var rules = List<Rule>(), resolver = Resolver(hosts)
+  var lines = List<Line>(), resolver = Resolver(hosts)
   for index, line in text.lines() {
     if line.trim() is [] | ['#', ..] { continue }
-    rules.push(parse_rule(line.trim(), index + 1, hosts, edit resolver) catch problem {
+    lines.push(parse_line(line.trim(), index + 1, hosts, edit resolver) catch problem {
       fail BadLine { line: index + 1, problem }
     })
   }
 
-  set_aside_recodings(edit rules)
-  without_repeats(rules)
+  set_aside_respellings(edit lines, hosts)
+  without_repeats(lines.map(line => line.rule))
 }
 
-fn parse_rule(text: [u8], line: Int, hosts: [Text], edit resolver: Resolver) -> Rule {
+fn parse_line(text: [u8], line: Int, hosts: [Text], edit resolver: Resolver) -> Line {
   // If tabs separate the fields, a name may have spaces in it.
   separator: u8 = if text.has('\t') { '\t' } else { ' ' }
   fields = text.split(separator).filter(field => not field.trim().is_empty())
   has_status = fields.last() is some(last) and last.trim().parse_digits(10) is some(300..=399)
   if fields.size != 2 + Int(has_status) { fail Problem.malformed }
 
-  source = resolve(fields[0], hosts, edit resolver)
+  (from, to) = (fields[0], fields[1])
+  source = resolve(from, hosts, edit resolver)
   if source is :unusual(place) and place is not :inside(_) { fail Problem.outside }
   if source.has_section() { fail Problem.has_section }
-  if fields[0].has('*') { fail Problem.has_wildcard }
-  target = resolve(fields[1], hosts, edit resolver)
-  if source.key() != target.key() { return Rule { line, source, target } }
-
-  // Only their spellings say whether this is a loop.
-  Rule {
-    line,
-    source: resolve_in_full(fields[0], hosts),
-    target: resolve_in_full(fields[1], hosts),
-  }
+  if from.has('*') { fail Problem.has_wildcard }
+  Line { rule: Rule { line, source, target: resolve(to, hosts, edit resolver) }, from, to }
 }
 
 fn resolve(field: [u8], hosts: [Text], edit resolver: Resolver) -> Endpoint {
   resolver.resolve(field, [Mark { kind: :link, start: 0, end: field.size }], "".bytes)
   if resolver.links.first()?.path_end == field.size { return :ordinary(resolver.keys.at(0)) }
-  resolve_in_full(field, hosts)
-}
-
-fn resolve_in_full(field: [u8], hosts: [Text]) -> Endpoint {
   :unusual(Box.of(addresses.resolve(field, :inside(addresses.root()), hosts)))
 }
 
-// A site that moved from TIS-620 to UTF-8 redirects each name to itself in the other encoding.
-// Those have one key, so such a rule would look like a loop. It only is one if another rule leads
-// back.
-fn set_aside_recodings(edit rules: [Rule]) {
-  recoded = Set.of(rules.filter_map(rule => rule.recoding()?.0))
-  for edit rule in rules {
-    if rule.recoding() is some((_, request)) { rule.is_followed = recoded.has(request) }
+// A rule whose two addresses have one key is a loop if it's followed, so it's only followed if it
+// really is one.
+fn set_aside_respellings(edit lines: [Line], hosts: [Text]) {
+  var numbers = List<Size>(), found = List<Respelling>()
+  for number, line in lines {
+    if line.rule.source.key() != line.rule.target.key() { continue }
+    numbers.push(number)
+    found.push(Respelling { from: url_of(line.from, hosts), to: url_of(line.to, hosts) })
+  }
+
+  for index, is_in_loop in respellings.are_in_loops(found, hosts) {
+    lines[numbers[index]].rule.is_followed = is_in_loop
   }
 }
 
-// Returns the old and new requests, if they only differ in their encodings.
-fn Rule.recoding(self) -> (List<u8>, List<u8>)? {
-  if @source is :ordinary(_) or @target is :ordinary(_) { return none }
-  (:inside(source), :inside(target)) = (@source.target(), @target.target()) else return none
-  if target.key() != source.key() or target.request() == source.request() { return none }
-  (source.request(), target.request())
+fn url_of(field: [u8], hosts: [Text]) -> Url {
+  addresses.url_of(field, hosts) else panic("an address that has a key is in the site")
 }
 
 // Choosing between two rules for one address could hide a loop, so they have to agree.

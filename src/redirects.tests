@@ -39,6 +39,11 @@ test "a rule that only changes a name's encoding isn't followed, unless it loops
   expect parsed("/%E0%B8%81 /ก") == ["1: /ก > /ก"]
 }
 
+test "a scheme or a host that's only written differently doesn't get out of a loop" {
+  target = each("HTTP://Moe.Example.:80/a", `http:\\moe.example\a`, "//u@moe.example/a", "a")
+  expect parsed("http://moe.example/a {target}") == ["1: /a > /a"]
+}
+
 // The addresses of one page, as a server tells them apart. A URL may leave out its first parts.
 data Spelled { scheme: Text, host: Text, path: Text }
 
