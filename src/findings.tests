@@ -113,3 +113,7 @@ test "pages that only link to each other are unreachable" {
 test "a redirect that only changes the encoding is broken if its page is missing" {
   expect findings_of([("ก", "<a href=%A1>")], "/%A1 /ก\n/%A2 /ข") == (["/ข table:2"], [])
 }
+
+test "a redirect that only changes the encoding is broken if the section that it gives is missing" {
+  expect findings_of([("ก", "<p id=x>")], "/%A1 /ก#y") == (["/ก#y table:1"], [])
+}

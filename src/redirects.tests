@@ -39,6 +39,10 @@ test "a rule that only changes a name's encoding isn't followed, unless it loops
   expect parsed("/%E0%B8%81 /ก") == ["1: /ก > /ก"]
 }
 
+test "a rule that isn't followed still can't send its address to a second place" {
+  expect parsed("/%A1 /ก\n/%A1 /b") fails BadLine { line: 2, problem: :conflict }
+}
+
 test "a scheme or a host that's only written differently doesn't get out of a loop" {
   target = each("HTTP://Moe.Example.:80/a", `http:\\moe.example\a`, "//u@moe.example/a", "a")
   expect parsed("http://moe.example/a {target}") == ["1: /a > /a"]
