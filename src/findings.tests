@@ -117,3 +117,12 @@ test "a redirect that only changes the encoding is broken if its page is missing
 test "a redirect that only changes the encoding is broken if the section that it gives is missing" {
   expect findings_of([("ก", "<p id=x>")], "/%A1 /ก#y") == (["/ก#y table:1"], [])
 }
+
+test "a line of the table is broken exactly when a link to its new address is" {
+  old_path = each("/%A1", "/%A2", "/old")
+  new_address = each("/ก", "/ข", "/form.pdf") + each("", "#x", "#y", "#top")
+  saved = [("a", "<a href={new_address}>"[..]), ("ก", "<p id=x>")]
+  (by_link, _) = findings_of(saved)
+  (by_line, _) = findings_of([("a", ""), saved[1]], "{old_path} {new_address}")
+  expect by_line.size == by_link.size
+}

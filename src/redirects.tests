@@ -105,8 +105,19 @@ test "a page's redirects to itself are a loop exactly if a visitor could go roun
   expect parse(text, hosts).any(rule => rule.is_followed) == can_redirect_forever(lines)
 }
 
-fn refusal(text: [u8]) -> BadLine? {
-  _ = parse(text, ["moe.example"]) catch bad { return bad }
+test "two lines for one old address are refused exactly if they lead to different places" (
+  seed: u64,
+) {
+  var rng = random.new(seed)
+  from = any_spelled(edit rng).text()
+  endings = List.filled_by(2, _ => ["", "", "#s", "/other"][rng.below(4)])
+  text = endings.map(ending => "{from} {any_spelled(edit rng).text()}{ending}\n").join("")
+  expect refusal(text, hosts)
+    == if endings[0] == endings[1] { none } else { some(BadLine { line: 2, problem: :conflict }) }
+}
+
+fn refusal(text: [u8], own_hosts: [Text]) -> BadLine? {
+  _ = parse(text, own_hosts) catch bad { return bad }
   none
 }
 
@@ -117,7 +128,7 @@ test "an odd table is refused at the same line as by the plain version" (seed: u
     (source, target) = (odd_sites.any_link(paths, edit rng), odd_sites.any_link(paths, edit rng))
     longer = concat([lines, source, "\t", target, "\n"])
     expected = plain_redirects.parse(longer, ["moe.example"]) catch bad {
-      expect refusal(longer) == bad
+      expect refusal(longer, ["moe.example"]) == bad
       continue
     }
 
