@@ -41,12 +41,14 @@ Names:
 Redirects:
 - A line of the table has an old address, a new one and perhaps a 3xx status, with no wildcards.
 - A redirect that only changes the scheme, the host or a Thai name's encoding is a loop only if such
-  redirects lead back. An old address with no host matches every scheme and host, so a redirect from
-  `/a` to `https://www.moe.example/a` is a loop.
+  redirects lead back. Otherwise links pass it by, and its line is checked with any section that it
+  gives. An old address with no host matches every scheme and host, so a redirect from `/a` to
+  `https://www.moe.example/a` is a loop.
 - A redirect wins over a file at its address. One without a query matches any query, and drops it.
 - A link keeps its section through redirects, unless they give one, and then the last one counts.
 - Each line of the table is checked as a link to its old address, but doesn't make a page reachable.
-- A table that sends one address to two places is refused.
+- A table that sends one address to two places is refused, though all other sites count as one
+  place. A line that only repeats an earlier one isn't listed again.
 
 The report:
 - The targets with the most links come first. Every link is listed, and up to eight hops of a chain.

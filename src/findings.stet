@@ -166,11 +166,14 @@ pub fn Findings.finish(edit self, site: Site) {
       site.route(rule.source.target())
     }
 
-    if site.landing(route) is :file(_, none) | :outside { continue }
+    // The landing of a rule that's followed already has the section that it gives.
+    given = if rule.is_followed { none } else { rule.target.section() }
+    landing = site.landing(route)
+    if landing is :outside or landing is :file(_, none) and given is none { continue }
     aim = Aim.unusual(Box.of(Visit { target: rule.source.target(), route }))
     @add_link(site, Link {
       aim,
-      section: none,
+      section: given.map(name => @sections.number(name)),
       order: @doubt_count + number,
       page: none,
       line: rule.line,

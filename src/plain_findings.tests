@@ -41,7 +41,8 @@ pub fn broken_links(site: Site, surveys: [Survey], sections: SectionsByPage) -> 
   }
 
   for rule in site.rules {
-    target = Target.inside(rule.source)
+    given = if not rule.is_followed and rule.target is :inside(to) { to.section } else { none }
+    target = Target.inside(Address { ..rule.source, section: given })
     visit = Visit {
       line: rule.line,
       target,

@@ -5,7 +5,7 @@ import ./names
 import ./pages
 import ./redirects { BadLine, Problem }
 
-// A rule that isn't followed is still checked, since its address may be missing.
+// A rule that isn't followed is still checked, since its page or its section may be missing.
 pub data Rule {
   line: Int,
   source: Address,
@@ -28,6 +28,14 @@ pub fn parse(contents: [u8], hosts: [Text]) -> List<Rule> {
   }
 
   set_aside_respellings(edit rules, hosts)
+  for later, rule in rules {
+    is_refused = rules.any(other => not other.is_followed) and rules[..later].any(earlier => {
+      earlier.from == rule.from and not is_same_place(earlier.target, rule.target)
+    })
+
+    if is_refused { fail BadLine { line: rule.line, problem: :conflict } }
+  }
+
   without_repeats(rules)
 }
 

@@ -26,11 +26,15 @@ pub fn Endpoint.key(self) -> names.Key {
   }
 }
 
+pub fn Endpoint.section(self) -> List<u8>? {
+  if @target() is :inside(address) { address.section } else { none }
+}
+
 pub fn Endpoint.has_section(self) -> Bool {
   self is :unusual(target) and target is :inside(address) and address.section is not none
 }
 
-// A rule that isn't followed is still checked, since its address may be missing.
+// A rule that isn't followed is still checked, since its page or its section may be missing.
 pub data Rule { line: Int, source: Endpoint, target: Endpoint, is_followed: Bool = true }
 pub data BadLine { line: Int, problem: Problem }
 
@@ -62,6 +66,7 @@ fn parse_bytes(text: [u8], hosts: [Text]) -> List<Rule> {
   }
 
   set_aside_respellings(edit lines, hosts)
+  if lines.any(line => not line.rule.is_followed) { refuse_conflicts(lines, hosts) }
   without_repeats(lines.map(line => line.rule))
 }
 
@@ -98,6 +103,17 @@ fn set_aside_respellings(edit lines: [Line], hosts: [Text]) {
 
   for index, is_in_loop in respellings.are_in_loops(found, hosts) {
     lines[numbers[index]].rule.is_followed = is_in_loop
+  }
+}
+
+// A rule that's set aside only has to agree with those whose old address is spelled as its own is.
+fn refuse_conflicts(lines: [Line], hosts: [Text]) {
+  var first_lines = Map<Url, Size>()
+  for number, line in lines {
+    first = first_lines.get_or_insert(url_of(line.from, hosts), number)
+    if not is_same_place(lines[first].rule.target.target(), line.rule.target.target()) {
+      fail BadLine { line: line.rule.line, problem: :conflict }
+    }
   }
 }
 

@@ -166,8 +166,9 @@ fn Tally.add_link(edit self, model: Model, page: File, link: Link, place: Text) 
   @places.get_or_insert((heading, is_redirected), []).push(place)
 }
 
-fn Tally.add_redirect(edit self, model: Model, from: Address, place: Text) {
-  heading = model.complaint(from, none, model.visit(from, none)) else return
+fn Tally.add_redirect(edit self, model: Model, redirect: Redirect, place: Text) {
+  (from, section) = (redirect.from, if redirect.only_recodes() { redirect.section } else { none })
+  heading = model.complaint(from, section, model.visit(from, section)) else return
   @places.get_or_insert((heading, model.answer(from) is :redirect(_)), []).push(place)
 }
 
@@ -183,7 +184,7 @@ pub fn Model.report(self) -> Report {
     }
   }
 
-  for index, redirect in @redirects { tally.add_redirect(self, redirect.from, "table:{index + 1}") }
+  for index, redirect in @redirects { tally.add_redirect(self, redirect, "table:{index + 1}") }
 
   var reached: List<Address> = [Address { path: "/index.html" }]
   for _ in pages {
