@@ -16,6 +16,14 @@ test "a table may have comments, statuses, tabs and full URLs" {
   expect parsed("http://moe.example/a?b http://other.example/") == ["1: /a?b > elsewhere"]
 }
 
+test "a comment ends at a CR, as an old Mac writes it" {
+  expect parsed("# moved\r/a /a\r") == ["2: /a > /a"]
+}
+
+test "two tables can be joined, each with its byte order mark" {
+  expect parsed("\u{feff}/a /b\n\u{feff}/b /a\n") == ["1: /a > /b", "2: /b > /a"]
+}
+
 test "a bad line is refused by its number" {
   expect parsed("/a /b\n{each("/c", "/c /d /e", "/c /d 200", "/c /d 400")}") fails BadLine {
     line: 2,
