@@ -101,7 +101,7 @@ fn any_page(paths: [List<u8>], menu: [List<u8>], edit rng: Rng) -> List<u8> {
   if rng.below(20) > 0 { page } else { to_utf16(page) }
 }
 
-fn to_utf16(page: [u8]) -> List<u8> {
+pub fn to_utf16(page: [u8]) -> List<u8> {
   var in_utf16: List<u8> = [0xff, 0xfe]
   for char in page.utf8_lossy().chars { in_utf16.put_le16(u16(Int(char))) }
   in_utf16

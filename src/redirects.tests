@@ -24,6 +24,18 @@ test "two tables can be joined, each with its byte order mark" {
   expect parsed("\u{feff}/a /b\n\u{feff}/b /a\n") == ["1: /a > /b", "2: /b > /a"]
 }
 
+test "a table has the same rules, however it was saved or joined" (seed: u64) {
+  var rng = random.new(seed), plain = "", saved = ""
+  for number in 0..rng.below(8) {
+    line = ["# a comment", " ", "/ก{number} /b", "/a {number}\t/b\t301"][rng.below(4)]
+    plain.add("{line}\n")
+    saved.add(["", "\u{feff}"][rng.below(2)] + line + ["\n", "\r\n", "\r"][rng.below(3)])
+  }
+
+  contents = if rng.below(2) == 0 { copy saved.bytes } else { odd_sites.to_utf16(saved) }
+  expect parse(contents, []) == parse(plain, [])
+}
+
 test "a bad line is refused by its number" {
   expect parsed("/a /b\n{each("/c", "/c /d /e", "/c /d 200", "/c /d 400")}") fails BadLine {
     line: 2,
