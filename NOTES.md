@@ -21,7 +21,8 @@ Pages and links:
   of the file cuts off. Those inside `noframes`, `noscript` and `iframe` do count.
 - A `script`, `style`, `title`, `textarea` or `xmp` that's never closed runs to the end of the page.
   One that's written like `<title/>` is empty.
-- A page or the table may be in UTF-16 if it has a byte order mark. Lines are counted by LF.
+- A page or the table may be in UTF-16 if it has a byte order mark. A page's lines are counted by
+  LF. The table's may end in a CR too, and any of them may begin with a byte order mark.
 - A `file:` or `C:\` link is always broken.
 - A section is an `id` or an `<a name>`. `#` and `#top` always work, and a `#` on a file that isn't a
   page is ignored. A link to a missing section still reaches its page.

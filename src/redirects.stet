@@ -49,18 +49,13 @@ pub table Problem | message: LogLine {
 // The rules that are followed come first, and no two of them have the same old address, however
 // that's spelled.
 pub fn parse(contents: [u8], hosts: [Text]) -> List<Rule> {
-  if pages.from_utf16(contents) is some(text) { return parse_bytes(text, hosts) }
-  parse_bytes(contents.strip_prefix("\u{feff}") else contents, hosts)
-}
-
-// A rule, with its two addresses as they're written.
-data Line { rule: Rule, from: [u8], to: [u8] }
-
-fn parse_bytes(text: [u8], hosts: [Text]) -> List<Rule> {
+  text = pages.from_utf16(contents)?.into_bytes() else copy contents
   var lines = List<Line>(), resolver = Resolver(hosts)
-  for index, line in text.lines() {
-    if line.trim() is [] | ['#', ..] { continue }
-    lines.push(parse_line(line.trim(), index + 1, hosts, edit resolver) catch problem {
+  for index, written in text.lines().flat_map(line => line.split('\r').list()) {
+    // In tables that were joined, each part may have its own byte order mark.
+    line = (written.strip_prefix("\u{feff}") else written).trim()
+    if line is [] | ['#', ..] { continue }
+    lines.push(parse_line(line, index + 1, hosts, edit resolver) catch problem {
       fail BadLine { line: index + 1, problem }
     })
   }
@@ -69,6 +64,9 @@ fn parse_bytes(text: [u8], hosts: [Text]) -> List<Rule> {
   if lines.any(line => not line.rule.is_followed) { refuse_conflicts(lines, hosts) }
   without_repeats(lines.map(line => line.rule))
 }
+
+// A rule, with its two addresses as they're written.
+data Line { rule: Rule, from: [u8], to: [u8] }
 
 fn parse_line(text: [u8], line: Int, hosts: [Text], edit resolver: Resolver) -> Line {
   // If tabs separate the fields, a name may have spaces in it.
