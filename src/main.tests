@@ -140,6 +140,13 @@ test "a script in capitals may write another, and hides no loop after it" with s
   })
 }
 
+test "a link in TIS-620 may have a reference to a dash, which that encoding lacks" with scenarios {
+  home = concat([`<a href="`, [0xa2, 0xe8, 0xd2, 0xc7], ` &#8211; 2550.html">`])
+  with_site([("site/index.html", home[..]), ("site/ข่าว – 2550.html", "".bytes)], () => {
+    expect run_command("site") == CommandResult { stdout: totals(2, 1, 0, 0, "0") }
+  })
+}
+
 // Reads a report back, in the form that the model gives it.
 fn read_report(text: Str) -> site_model.Report {
   var read = site_model.Report {}
