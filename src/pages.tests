@@ -1,3 +1,6 @@
+import random
+import ./addresses
+import ./names
 import ./plain_surveys { parse }
 
 fn links_of(contents: [u8]) -> Text {
@@ -11,6 +14,44 @@ test links_of {
   `<meta http-equiv=refresh content="0.5 ; URL = 'a b'">` => "1:a b"
   `<meta http-equiv=refresh content="0;2550.php?a=b">`    => "1:2550.php?a=b"
   `<meta http-equiv=refresh content="30">`                => ""
+}
+
+// Each character, with its byte in Windows-874.
+const characters: List<(Char, u8)> = [
+  ('a', 0x61),
+  ('ก', 0xa1),
+  ('\u{0e48}', 0xe8),
+  ('า', 0xd2),
+  ('เ', 0xe0),
+  ('–', 0x96),
+  ('\u{a0}', 0xa0),
+]
+
+// Returns a name's key, and the name in one encoding, with any characters as escapes or references.
+fn any_name(edit rng: random.Rng) -> (List<u8>, List<u8>) {
+  var key = List<u8>(), written = List<u8>()
+  is_utf8 = rng.below(2) == 0
+  for _ in 0..rng.between(1, 6) {
+    (char, byte) = characters[rng.below(characters.size)]
+    encoded = if is_utf8 { concat(["{char}"]) } else { concat([[byte]]) }
+    key.push(byte)
+    written += match rng.below(3) {
+      0 => concat(["&#{Int(char)};"])
+      1 => concat([encoded.percent_encode()])
+      else => encoded
+    }
+  }
+
+  (key, written)
+}
+
+test "writing characters as references never changes where a link leads" (seed: u64) {
+  var rng = random.new(seed)
+  [folder, name, query, section] = List.filled_by(4, _ => any_name(edit rng)) else panic("four")
+  link = decode_references(concat([folder.1, "/", name.1, "?", query.1, "#", section.1]))
+  :inside(address) = addresses.resolve(link, :inside(addresses.root()), []) else panic("relative")
+  expect address.key() == concat(["/", folder.0, "/", name.0, "?", query.0])
+  expect names.key(address.section else []) == section.0
 }
 
 test "a page has all of its sections, and its first base" {
