@@ -32,7 +32,8 @@ Names:
 - A Thai name is one page in TIS-620 and in UTF-8.
 - Files' own names may have escapes too. Two files whose names are spellings of one name are one
   page, with the links and sections of both.
-- Each name in a path has one encoding, and so does the query, which needn't be the same one.
+- Each name in a path has one encoding, and so does the query, which needn't be the same one. A
+  character reference, such as `&#8211;`, takes the encoding of the name that it's in.
 - `%2F` and a backslash are slashes, and `//` in a path is `/`.
 - A link with a query goes to a file that was saved with it, such as `view.php?id=1`, and otherwise
   to `view.php`. An address that matches nothing is tried again with a final slash.

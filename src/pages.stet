@@ -1,5 +1,6 @@
 // Tells pages from other files, and reads the links in the values of their attributes.
 import html
+import ./names
 
 const spaces = ascii_set(" \t\n\r\u{c}")
 const between_images = ascii_set(" \t\n\r\u{c},")
@@ -13,16 +14,35 @@ pub fn from_utf16(contents: [u8]) -> Text? {
   Text.from_utf16(units.load_le16s(unit => if mark == 0xfeff { unit } else { unit.swap_bytes() }))
 }
 
-// Decodes references such as &amp; and &#3585;. The rest of the value needn't be UTF-8.
+// Each name in a path has its own encoding, and so do the query and the section.
+const name_ends = ascii_set("/?#")
+
+// Decodes references such as &amp; and &#3585;, each in the encoding of the name that it's in.
 pub fn decode_references(value: [u8]) -> List<u8> {
   claim if not value.has('&') { result == value }
 
+  if not value.has('&') { return copy value }
+  in_utf8 = replace_references(value, text => copy text.bytes)
+  if in_utf8.is_ascii() { return in_utf8 }
+  in_windows_874 = replace_references(value, text => names.key(text))
+  var out = List<u8>(), at = 0
+  for recoded in in_windows_874.split_in(name_ends) {
+    name = in_utf8[at..].cut_in(name_ends).0
+    out.extend(if names.unescape(name).utf8() is none { recoded } else { name })
+    at += name.size + 1
+    if in_utf8.get(at - 1) is some(sign) { out.push(sign) }
+  }
+
+  out
+}
+
+fn replace_references(value: [u8], encode: fn(Str) -> List<u8>) -> List<u8> {
   var out = List<u8>(), at = 0
   while value[at..].find('&') is some(offset) {
     out.extend(value[at..at + offset])
     at += offset + 1
     if html.parse_reference(value[at..], true) is some((text, size)) {
-      out.extend(text)
+      out.extend(encode(text))
       at += size
     } else {
       out.push('&')
