@@ -147,6 +147,29 @@ test "a link in TIS-620 may have a reference to a dash, which that encoding lack
   })
 }
 
+fn expect_checked_as_a_page(name: Str, contents: [u8]) {
+  home = "<a href='{name}'>"
+  with_site([("site/index.html", home.bytes), ("site/{name}", contents)], () => {
+    entry = "/gone: not found\n  from {name}:1\n"
+    expect run_command("site") == CommandResult {
+      exit_code: 1,
+      stdout: "Broken links\n\n{entry}\n{totals(2, 2, 0, 1, "0")}",
+    }
+  })
+}
+
+test "a page with no extension may be in UTF-16" with scenarios {
+  expect_checked_as_a_page("about", odd_sites.to_utf16("<a href=gone>"))
+}
+
+test "a dot in a page's name needn't begin an extension" with scenarios {
+  expect_checked_as_a_page(each("พ.ร.บ.คอมพิวเตอร์ICT", "v1.0-news"), "<a href=gone>")
+}
+
+test "a page may come from any usual kind of server script" with scenarios {
+  expect_checked_as_a_page(each("view.cgi?id=1", "list.do", "a.php5", "a.shtm"), "<a href=gone>")
+}
+
 // Reads a report back, in the form that the model gives it.
 fn read_report(text: Str) -> site_model.Report {
   var read = site_model.Report {}
