@@ -1,11 +1,13 @@
 // Makes up sites for site_model.tests, and writes out their files, with each name in any spelling.
 import random { Rng }
+import ./odd_sites
 import ./site_model { Address, File, Link, Model, Redirect, Start }
 
 const folders: List<Text> = ["", "", "กอง/", "กอง/", "กอง/แผน/", "news/"]
 
 const page_names: List<Text> = [
-  "index.html", "default.htm", "ข่าว.html", "เขต.html", "a b.html", "ดู.php", "form.pdf",
+  "index.html", "default.htm", "ข่าว.html", "เขต.html", "a b.html", "ดู.php", "form.pdf", "ติดต่อ",
+  "พ.ร.บ.2550-ict", "ดู.cgi",
 ]
 
 const queries: List<Text> = ["", "", "", "", "", "id=1", "หน้า=2"]
@@ -157,7 +159,7 @@ fn saved_name(address: Address, edit rng: Rng) -> Text {
 pub fn write(model: Model, edit rng: Rng) -> List<(Text, List<u8>)> {
   var files = List<(Text, List<u8>)>(), tags = Map<Link, List<u8>>(), lines = List<u8>()
   for file in model.files {
-    var page = List<u8>()
+    var page = concat(["<html>"])
     if file.base is some(base) {
       page += concat([`<base href="`, spell_link(base, edit rng), `">`])
     }
@@ -167,6 +169,7 @@ pub fn write(model: Model, edit rng: Rng) -> List<(Text, List<u8>)> {
       page += concat([`</ul><p id="`, spell_any(name, edit rng), `">`])
     }
 
+    if page.utf8() is not none and rng.below(4) == 0 { page = odd_sites.to_utf16(page) }
     files.push(("site/{file.saved_as}", page))
   }
 
