@@ -13,8 +13,10 @@
 
 ## Other rules
 Pages and links:
-- A page is a file with an extension such as .html, .htm, .php or .asp, or a file with no extension
-  that begins with a tag. Other files can be linked to, but are never listed as unreachable.
+- A page is a file with an extension such as .html, .htm, .php or .asp. So is one that begins with a
+  tag, if it has no extension or a script's, such as .cgi or .do. Other files can be linked to, but
+  are never listed as unreachable.
+- An extension has a Latin letter, and no Thai, space or hyphen, so `v1.0-news` has none.
 - Links are `href`, `src`, `srcset`, `background`, `poster`, an object's `data` and a meta refresh.
   Forms, CSS and scripts aren't searched.
 - There are no links inside `script`, `style`, `title`, `textarea` or `xmp`, or in a tag that the end

@@ -79,8 +79,12 @@ pub fn refresh_address(content: [u8]) -> [u8]? {
 }
 
 const page_extensions: List<Text> = [
-  "html", "htm", "shtml", "xhtml", "php", "php3", "phtml", "asp", "aspx", "jsp", "cfm",
+  "html", "htm", "shtml", "shtm", "xhtml", "php", "php3", "php4", "php5", "phtml", "asp", "aspx",
+  "jsp", "cfm",
 ]
+
+// These scripts send pictures and downloads as well as pages.
+const script_extensions: List<Text> = ["cgi", "pl", "do", "action", "jsf", "jspx", "nsf", "ashx"]
 
 // What a file's name says about it. One that's unknown is a page if it begins with a tag.
 pub type Kind = page | unknown | other
@@ -88,18 +92,29 @@ pub type Kind = page | unknown | other
 // A page that was saved with its query is named like view.php?id=1 or view.cgi?id=1.html.
 pub fn kind_of(name: [u8]) -> Kind {
   before_query = name.cut('?').0
-  if has_page_extension(name) or has_page_extension(before_query) { return :page }
+  if has_extension(name, page_extensions) or has_extension(before_query, page_extensions) {
+    return :page
+  }
 
-  // Thai abbreviations have dots in them, so it takes a Latin letter to make an extension.
-  extension = before_query.cut_last('.').1 else return :unknown
-  if extension.any(byte => byte.is_letter()) { :other } else { :unknown }
+  ending = before_query.cut_last('.').1 else return :unknown
+  if is_extension(ending) and not has_extension(before_query, script_extensions) {
+    :other
+  } else {
+    :unknown
+  }
 }
 
-fn has_page_extension(name: [u8]) -> Bool {
+// Thai abbreviations and version numbers have dots in them too.
+fn is_extension(ending: [u8]) -> Bool {
+  ending.any(byte => byte.is_letter()) and not ending.any(byte => byte is ' ' | '-' | 0x80..=0xff)
+}
+
+fn has_extension(name: [u8], extensions: [Text]) -> Bool {
   extension = name.cut_last('.').1 else return false
-  page_extensions.any(known => extension.equals_no_case_ascii(known))
+  extensions.any(known => extension.equals_no_case_ascii(known))
 }
 
 pub fn begins_with_tag(contents: [u8]) -> Bool {
+  if from_utf16(contents) is some(text) { return begins_with_tag(text) }
   (contents.strip_prefix("\u{feff}") else contents).trim_start().starts_with("<")
 }

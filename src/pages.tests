@@ -77,5 +77,8 @@ test kind_of {
   "view.cgi?id=1.html" => :page
   "about"              => :unknown
   "พ.ร.บ.2550"         => :unknown
+  "count.CGI?a.gif"    => :unknown
+  "a.7z"               => :other
+  "logo.svg@v=1"       => :other
   "a.html.gif"         => :other
 }
