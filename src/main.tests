@@ -170,6 +170,19 @@ test "a page may come from any usual kind of server script" with scenarios {
   expect_checked_as_a_page(each("view.cgi?id=1", "list.do", "a.php5", "a.shtm"), "<a href=gone>")
 }
 
+test "a missing page isn't confused with the same path under a file: base" with scenarios {
+  files = [
+    ("site/a.html", "<base href=file:///C:/web/><a href=/gone>".bytes),
+    ("site/index.html", "<a href=a.html><a href=/gone>".bytes),
+  ]
+  with_site(files, () => {
+    expect read_report(run_command("site").stdout).broken == [
+      ("/gone: a file on the author's computer", ["a.html:1"]),
+      ("/gone: not found", ["index.html:1"]),
+    ]
+  })
+}
+
 // Reads a report back, in the form that the model gives it.
 fn read_report(text: Str) -> site_model.Report {
   var read = site_model.Report {}
