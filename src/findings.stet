@@ -223,7 +223,8 @@ fn Findings.check_sections(edit self, site: Site, before: Size) {
 }
 
 fn Findings.add_broken(edit self, site: Site, link: Link) {
-  claim if link.aim.route(site) returns route and route is :redirect(_) {
+  // Such a link never gets the reason of one that goes another way.
+  claim if link.aim.route(site) returns route and route is :redirect(_) | :local_file {
     @lists(link.page, link.line, route)
   }
 
