@@ -250,17 +250,18 @@ fn Findings.add_unknown(edit self, request: [u8], order: Int) -> u32 {
   target
 }
 
-// One more than the first redirect, or 0 if there's none.
+// Links only share a target if their routes have the same number here.
 spec fn via_of(route: Route) -> Int {
-  if route is :redirect(rule) { rule + 1 } else { 0 }
+  if route is :redirect(rule) { rule + 2 } else { Int(route is :local_file) }
 }
 
 spec fn via_in(key: [u8]) -> Int {
   if key.first() == '#' { Int(key.le32(1) else 0) } else { 0 }
 }
 
-// Links belong together if they have the same request, section and first redirect. Most have only a
-// request, whose key begins with a slash, and that's then the whole key.
+// Links belong together if they have the same request, section and first redirect, and are both in
+// the site or both on the author's computer. Most have only a request in the site, whose key begins
+// with a slash, and that's then the whole key.
 fn Findings.target_key(self, site: Site, link: Link, route: Route) -> List<u8> {
   claim via_in(result) == via_of(route)
 
@@ -274,7 +275,7 @@ fn Findings.target_key(self, site: Site, link: Link, route: Route) -> List<u8> {
     }
   }
 
-  via = if route is :redirect(rule) { rule + 1 } else { 0 }
+  via = if route is :redirect(rule) { rule + 2 } else { u32(Int(route is :local_file)) }
   section = link.section.map(name => @sections.key(name) + 1) else 0
   if via == 0 and section == 0 and request.starts_with("/") { return request }
   concat(["#", via.le_bytes(), section.le_bytes(), request])

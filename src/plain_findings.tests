@@ -58,7 +58,7 @@ pub fn broken_links(site: Site, surveys: [Survey], sections: SectionsByPage) -> 
   entries.map(entry => entry.1)
 }
 
-data GroupKey { request: names.Key, section: names.Key?, via: Size? }
+data GroupKey { request: names.Key, section: names.Key?, via: Size?, is_local: Bool = false }
 type Groups { by_target: Map<GroupKey, Broken> = Map() }
 
 fn Groups.add_if_broken(edit self, visit: Visit, saved_as: Str?, sections: SectionsByPage) {
@@ -81,7 +81,7 @@ fn group_key(target: Target, via: Size?) -> GroupKey {
         via,
       }
     }
-    :local_file(link) => GroupKey { request: names.key(link), section: none, via }
+    :local_file(link) => GroupKey { request: names.key(link), section: none, via, is_local: true }
     :outside => panic("a link to another site is never broken")
   }
 }
