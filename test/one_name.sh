@@ -1,0 +1,27 @@
+#!/bin/sh
+# Checks sites where very many things have one name, and as many links just miss them, with the built
+# program, $PROGRAM. Each takes under a second, unless every link is compared with all of them.
+set -eu
+count=80000
+
+# Prints a format once for each number from $2 on.
+numbered() {
+  awk -v format="$1" -v first="$2" -v count="$count" \
+    'BEGIN { for (n = first; n < first + count; n++) printf format "\n", n }'
+}
+
+# Checks the folder $1 in ten seconds of processor time, and expects the line $3 after the line $2.
+expect_suggestion() {
+  code=0
+  (ulimit -t 10; exec "$PROGRAM" "$1") > out || code=$?
+  [ "$code" = 1 ] || { echo "$1: expected exit code 1, but got $code"; exit 1; }
+  grep -qxF "Broken targets: $count" out || { echo "$1: the report ends: $(tail out)"; exit 1; }
+  suggested=$(grep -xF -A1 -- "$2" out | tail -n 1)
+  [ "$suggested" = "$3" ] || { echo "$1: expected '$3', but got '$suggested'"; exit 1; }
+}
+
+# Every article is view.php with a query, and the links have a stray digit.
+mkdir queries
+numbered 'queries/view.php?id=%d' 100000 | tr '\n' '\0' | xargs -0 touch
+numbered '<a href="view.php?id=%d0">' 100000 > queries/index.html
+expect_suggestion queries '/view.php?id=1543210: not found' '  try /view.php?id=154321'
