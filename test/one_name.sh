@@ -25,3 +25,22 @@ mkdir queries
 numbered 'queries/view.php?id=%d' 100000 | tr '\n' '\0' | xargs -0 touch
 numbered '<a href="view.php?id=%d0">' 100000 > queries/index.html
 expect_suggestion queries '/view.php?id=1543210: not found' '  try /view.php?id=154321'
+
+# Each album's folder has a thumb.jpg, and they've all moved.
+mkdir -p moved/album
+numbered 'moved/album/%d' 100000 | xargs mkdir
+numbered 'moved/album/%d/thumb.jpg' 100000 | xargs touch
+numbered '<img src="photos/%d/thumb.jpg">' 100000 > moved/index.html
+expect_suggestion moved '/photos/154321/thumb.jpg: not found' '  try /album/154321/thumb.jpg'
+
+# The sections' names only differ in case, and the links have a stray letter.
+mkdir sections
+awk -v count="$count" 'BEGIN {
+  for (n = 0; n < count; n++) {
+    name = ""
+    for (bit = 0; bit < 17; bit++) name = name sprintf("%c", 97 + bit - 32 * (int(n / 2 ^ bit) % 2))
+    print "<a id=" name " href=#" name "z>"
+  }
+}' > sections/index.html
+expect_suggestion sections '/index.html#AbCdefghijklmnopqz: no such section' \
+  '  try /index.html#AbCdefghijklmnopq'
