@@ -57,5 +57,6 @@ Redirects:
 The report:
 - The targets with the most links come first. Every link is listed, and up to eight hops of a chain.
 - There are up to three suggestions, from the closest names, ignoring case, folder and extension.
-  A name may be one typo away if it has three characters, and two if it has six.
+  A name may be one typo away if it has three characters, and two if it has six. If more than 256
+  files share a name, only those whose addresses begin or end most like the link's are considered.
 - With no home page, the broken links are still reported.

@@ -15,6 +15,9 @@ const max_suggestions = 3
 // A page with more sections is indexed just once, and not for each link that misses one.
 const max_reindexed = 32
 
+// Of the candidates that share a title, no more than this many are compared with a missing address.
+const max_compared = 256
+
 pub data Suggestion { file: u32, section: u32? = none }
 
 pub type Suggester { pages: Index, others: Index, long_pages: Map<u32, SectionIndex> }
@@ -100,7 +103,8 @@ fn Index.suggest_files(self, site: Site, missing: Missing, edit suggested: [List
   closest = @closest_titles(missing.titles)
   site.keys.strings.prefetch(@candidates.first_members(closest.flatten(), 32))
   for index, position in missing.positions {
-    best = @best(closest[index], file => difference(site.keys.at(file), missing.keys.at(index)))
+    key = missing.keys.at(index)
+    best = @best(closest[index], key, file => difference(site.keys.at(file), key))
     suggested[position] = best.map(file => Suggestion { file })
   }
 }
@@ -112,10 +116,14 @@ fn Suggester.sections_like(self, sections: Sections, file: u32, key: [u8]) -> Li
 }
 
 // Files or sections, by their numbers. Each is looked up by its title, and ranked by its whole key.
-type Index { titles: typos.Dictionary, candidates: Groups }
+type Index { titles: typos.Dictionary, candidates: Groups, crowds: Map<u32, Crowd> }
 
 // `add_title` adds the title of each of these candidates to the list that it's given.
-fn Index.new(numbers: [u32], add_title: fn(u32, edit Strings)) -> Index {
+fn Index.new(
+  numbers: [u32],
+  add_title: fn(u32, edit Strings),
+  key_of: fn(u32) -> names.Key,
+) -> Index {
   var titles = Table(), batch = Strings()
   title_numbers = numbers.chunks(64).list().flat_map(chunk => {
     batch.clear()
@@ -126,7 +134,33 @@ fn Index.new(numbers: [u32], add_title: fn(u32, edit Strings)) -> Index {
 
   candidates =
     Groups(titles.count(), numbers.size, index => title_numbers[index], index => numbers[index])
-  Index { titles: typos.Dictionary(titles), candidates }
+  var crowds = Map<u32, Crowd>()
+  for number in 0..titles.count() {
+    sharing = candidates.at(number)
+    if sharing.size > max_compared { crowds[u32(number)] = Crowd(sharing, key_of) }
+  }
+
+  Index { titles: typos.Dictionary(titles), candidates, crowds }
+}
+
+// Too many candidates with one title to compare them all, such as each view.php?id=N of a site.
+// They're sorted by their keys, and by their keys reversed.
+type Crowd { by_start: List<(names.Key, u32)>, by_end: List<(names.Key, u32)> }
+
+fn Crowd.new(candidates: [u32], key_of: fn(u32) -> names.Key) -> Crowd {
+  keyed = candidates.map(candidate => (key_of(candidate), candidate))
+  by_end = keyed.map(((key, candidate)) => (key.reversed(), candidate)).sorted()
+  Crowd { by_start: keyed.sorted(), by_end }
+}
+
+// Returns those whose keys have the most of this one's start, and the most of its end.
+fn Crowd.near(self, key: [u8]) -> List<u32> {
+  neighbors(@by_start, key) + neighbors(@by_end, key.reversed())
+}
+
+fn neighbors(sorted: [(names.Key, u32)], key: [u8]) -> List<u32> {
+  at = sorted.partition_point(entry => entry.0 < key)
+  sorted[max(at - max_compared / 4, 0)..].first_items(max_compared / 2).map(entry => entry.1)
 }
 
 fn index_files(site: Site, found: Findings, are_pages: Bool) -> Index {
@@ -136,11 +170,15 @@ fn index_files(site: Site, found: Findings, are_pages: Bool) -> Index {
     if found.is_page[file] == are_pages and not site.is_redirected(file) { files.push(u32(file)) }
   }
 
-  Index(files, (file, edit titles) => if site.is_ordinary(file) {
-    titles.push(title(site, site.keys.at(file)))
-  } else {
-    titles.push(title(site, names.key(site.address(file).path)))
-  })
+  Index(
+    files,
+    (file, edit titles) => if site.is_ordinary(file) {
+      titles.push(title(site, site.keys.at(file)))
+    } else {
+      titles.push(title(site, names.key(site.address(file).path)))
+    },
+    file => copy site.keys.at(file),
+  )
 }
 
 // A file's name without its extension. An index page goes by its folder's name.
@@ -163,8 +201,12 @@ fn SectionIndex.new(sections: Sections, file: u32) -> SectionIndex {
   var spelled = Map<u32, u32>()
   for name in sections.on(file) { spelled[sections.key(name)] = name }
   numbers = List.filled_by(spelled.size, number => u32(number))
-  index =
-    Index(numbers, (number, edit titles) => titles.push(sections.spelling(spelled.key_at(number))))
+  index = Index(
+    numbers,
+    (number, edit titles) => titles.push(sections.spelling(spelled.key_at(number))),
+    number => copy sections.spelling(spelled.key_at(number)),
+  )
+
   SectionIndex { index, spelled }
 }
 
@@ -172,7 +214,8 @@ fn SectionIndex.best(self, sections: Sections, key: [u8]) -> List<u32> {
   var wanted = Strings()
   wanted.push(key.lower_ascii())
   closest = @index.closest_titles(wanted)[0]
-  best = @index.best(closest, number => difference(sections.spelling(@spelled.key_at(number)), key))
+  best =
+    @index.best(closest, key, number => difference(sections.spelling(@spelled.key_at(number)), key))
   best.map(number => @spelled.value_at(number))
 }
 
@@ -181,13 +224,15 @@ fn Index.closest_titles(self, wanted: Strings) -> List<List<u32>> {
   @titles.closest(wanted, size => min(size / 3, 2))
 }
 
-// Returns the nearest few of the candidates that have one of these titles.
-fn Index.best(self, titles: [u32], distance: fn(u32) -> Int) -> List<u32> {
+// Returns the few that are nearest to `key`, of the candidates that have one of these titles.
+fn Index.best(self, titles: [u32], key: [u8], distance: fn(u32) -> Int) -> List<u32> {
   var best = List<(Int, u32)>()
   for found in titles {
-    for candidate in @candidates.at(found) {
+    near = @crowds.get(found)?.near(key)
+    for candidate in if near is some(few) { few[..] } else { @candidates.at(found) } {
       ranked = (distance(candidate), candidate)
       if best.size == max_suggestions and best[max_suggestions - 1] < ranked { continue }
+      if best.has(ranked) { continue }  // A crowd may give it for both of its ends.
       best.insert(best.partition_point(other => other < ranked), ranked)
       best.truncate(max_suggestions)
     }

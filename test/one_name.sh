@@ -20,11 +20,11 @@ expect_suggestion() {
   [ "$suggested" = "$3" ] || { echo "$1: expected '$3', but got '$suggested'"; exit 1; }
 }
 
-# Every article is view.php with a query, and the links have a stray digit.
+# Every article is view.php with a query, and the links have a stray letter.
 mkdir queries
 numbered 'queries/view.php?id=%d' 100000 | tr '\n' '\0' | xargs -0 touch
-numbered '<a href="view.php?id=%d0">' 100000 > queries/index.html
-expect_suggestion queries '/view.php?id=1543210: not found' '  try /view.php?id=154321'
+numbered '<a href="view.php?id=%dx">' 100000 > queries/index.html
+expect_suggestion queries '/view.php?id=154321x: not found' '  try /view.php?id=154321'
 
 # Each album's folder has a thumb.jpg, and they've all moved.
 mkdir -p moved/album
