@@ -1,5 +1,26 @@
 # Notes
 
+## Open questions
+- **Is a redirect for one host meant for all of them?** For now every scheme and `--host` is one site.
+  So a redirect from `http://old.example/` to `https://www.moe.example/old/` moves the home page too,
+  and one from `http://…/news/` to `https://…/news` is a loop. Each host could have its own redirects.
+- **Where does a relative new address start?** For now at the root, so `/news/a.html a.html` leads to
+  `/a.html`. If the server sends it as it's written, that's a loop. Such lines could be refused.
+- **Are pages that refresh to each other a redirect loop?** For now a meta refresh is just a link, so
+  they pass. One with no delay, such as `content="no-cache"`, is a link too, though browsers ignore it.
+- **Should `view.php?id=9` work if only `view.php` was saved?** For now it does, which hides a missing
+  article. It could be broken wherever other queries of that page were saved. And a page that was
+  saved as `view.php?id=9.html` isn't found by `view.php?id=9`.
+- **Should every file that begins with a tag be a page?** For now one with an unknown extension, such
+  as `พ.ร.บ.ICT`, is skipped without a word. Otherwise every file would have to be opened, and SVG and
+  XML files would be listed as unreachable.
+- **Can one name mix raw TIS-620 with UTF-8 escapes?** A browser follows such a link, but for now it's
+  reported as not found. Matching it means guessing, which would break names such as เอเธนส์. A short
+  TIS-620 name that's also Thai in UTF-8, such as เธน, is already misread.
+- **Should three rare forms be read as a browser does?** For now `http:news.html` leaves the site, so
+  it isn't checked. Any `<script>` tag that ends in `/>` is empty, even if the slash ends an unquoted
+  address. And in a page whose lines end in CR alone, every link is on line 1.
+
 ## Rules that must always hold
 1. A name is the same page whether it's written directly or with percent escapes.
 2. A link inside a comment is ignored.

@@ -70,15 +70,17 @@ The proofs are about calls that return, so they don't rule out a panic.
 
 ### Links and comments
 Proved:
-- Every page is checked on exactly the links and sections that a plain scan finds. That includes
-  the masks that skip tags, and the menus that are reused. The plain scan is src/markup.stet, which
-  goes a byte at a time, reads names in lower case and shares no code with the scanner.
+- The links and sections that are found on a page are exactly those that a plain scan finds. That
+  includes the masks that skip tags, and the menus that are reused. The plain scan is
+  src/markup.stet, which goes a byte at a time, reads names in lower case and shares no code with
+  the scanner.
 - That scan finds nothing in a comment: from a `<!--` that's between tags to the first `-->` or
   `--!>`, or else to the end of the page.
 - A link in a menu is only passed over if one with the same text was settled on an earlier page,
   and in the same folder if it was settled as relative.
 
 Only tested:
+- Which files are pages, that each of them is scanned, and that each link that's found is checked.
 - That the plain scan reads HTML as the standard says. The scanner is compared with a second plain
   scan and with the library's tokenizer, on random and damaged pages.
 - That a settled link would lead to the same place from the later page. Every kind of link is tried
@@ -88,9 +90,10 @@ Only tested:
 
 ### Spellings of a name
 Proved:
-- Two links that spell the same path and query make the same request, whichever bytes are escaped.
-  That's for relative links and those from the root that have a path with no `:` or backslash in
-  it, no tab or line break anywhere, and no space or control character at either end.
+- Two links that spell the same path and query in the same encoding make the same request, whichever
+  bytes are escaped. That's for relative links and those from the root that have a path with no `:`
+  or backslash in it, no tab or line break anywhere, and no space or control character at either
+  end.
 - A path of Thai and ASCII has one key in UTF-8 and in TIS-620, unless three of its TIS-620 bytes in
   a row would also be Thai in UTF-8.
 - The vector shortcut gives a relative link, or one from the root, the key that the general code
@@ -114,9 +117,11 @@ Proved:
   page and line.
 - The report's parts have each broken target once, and a loop's entry says "redirect loop".
 
-Only tested: reading the table, which includes setting aside the redirects that only change a scheme,
-a host or an encoding; that a survey hands on each link that it didn't settle; the rest of each entry; printing
-the parts; and the exit code of a check that doesn't pass.
+Only tested:
+- Reading the table, and choosing which redirects to follow. One that only changes a scheme, a host
+  or an encoding is followed only if it's part of a loop, which is compared with a model of a server.
+- That a survey hands on each link that it didn't settle.
+- The rest of each entry, printing the parts, and the exit code of a check that doesn't pass.
 
 ### Unreachable pages
 Proved:
@@ -136,7 +141,7 @@ Only tested:
 - On random sites full of odd names and links, the report matches that of a plain version of the
   check (src/plain_*.tests), byte for byte.
 - A check that couldn't read everything exits with 2, including when the disk fails partway.
-- Suggesting replacements.
+- Suggesting replacements, and that it stays quick when very many files share a name.
 
 The compiler checks that the program only ever reads files. As it runs, it's also kept to what its
 command line names, and can't use the network.
