@@ -183,6 +183,40 @@ test "a missing page isn't confused with the same path under a file: base" with 
   })
 }
 
+test "a missing article isn't found, though its script was saved" with scenarios {
+  home = """
+    <a href="view.php">x</a>
+    <a href="view.php?id=%31">x</a>
+    <a href="view.php?id=9">x</a>
+    <a href="view.php?id=9#top">x</a>
+    """
+  with_site([("site/index.html", home), ("site/view.php", ""), ("site/view.php?id=1", "")], () => {
+    entry = "/view.php?id=9: not found\n  try /view.php?id=1\n  try /view.php\n"
+      + "  from index.html:3\n  from index.html:4\n"
+    expect run_command("site") == CommandResult {
+      exit_code: 1,
+      stdout: "Broken links\n\n{entry}\n{totals(3, 4, 0, 1, "0")}",
+    }
+  })
+}
+
+test "a query may be empty, redirected, or on a file that was saved with none" with scenarios {
+  home = `<a href="view.php?"><a href="view.php?id=9"><a href="list.php?page=4">`
+    + `<a href="site.css?v=2">`
+  files = [
+    ("site/index.html", home.bytes),
+    ("site/view.php", "".bytes),
+    ("site/view.php?id=1", "".bytes),
+    ("site/list.php", "".bytes),
+    ("site/site.css", "".bytes),
+    ("table", "/view.php?id=9 /view.php?id=1\n".bytes),
+  ]
+  with_site(files, () => {
+    expect run_command("site --redirects table")
+      == CommandResult { stdout: totals(4, 4, 0, 0, "0") }
+  })
+}
+
 // Reads a report back, in the form that the model gives it.
 fn read_report(text: Str) -> site_model.Report {
   var read = site_model.Report {}

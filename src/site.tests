@@ -25,7 +25,8 @@ test "a file is found by any spelling, and by its query" {
   expect visit(each("ก.html", "%e0%b8%81.html", "%A1.html")) == "%E0%B8%81.html ก.html"
   expect visit(each("50%25.pdf", "50%2525.pdf")) == "50%25.pdf"
   expect visit(each("view.php?id=1", "view.php%3Fid=1")) == "view.php?id=1"
-  expect visit("view.php?id=2") == "view.php"
+  expect visit("view.php?id=2") == "no /view.php?id=2"
+  expect visit("a.html?id=2") == "a.html"
   expect visit("A.html") == "no /A.html"
   expect visit("a.html/") == "no /a.html/"
 }
