@@ -29,10 +29,10 @@ fn any_address(known: [Address], edit rng: Rng) -> Address {
   match rng.below(8) {
     0 => address.path = "{folder}/"
     1 if not folder.is_empty() => address.path = folder
-    2 => address.query = pick(queries, edit rng)
     else => {}
   }
 
+  if rng.below(4) == 0 { address.query = pick(queries, edit rng) }
   address
 }
 
@@ -58,9 +58,20 @@ fn any_base(edit rng: Rng) -> Link {
   Link { start, path: pick(folders, edit rng) + pick(["", "base.html"], edit rng) }
 }
 
+// A copy of one of these files with a query. A folder's may be saved beside it, as news?id=1 is.
+fn any_query_copy(saved: [Address], edit rng: Rng) -> Address {
+  path = pick(saved, edit rng).path
+  folder = path.cut_last('/').0
+  Address {
+    path: if rng.below(4) == 0 and not folder.is_empty() { folder } else { path[..] },
+    query: pick(queries.filter(query => not query.is_empty()), edit rng),
+  }
+}
+
 pub fn generate(edit rng: Rng) -> Model {
-  saved = [Address { path: "/index.html" }]
+  firsts = [Address { path: "/index.html" }]
     + List.filled_by(rng.below(12), _ => any_file_address(edit rng))
+  saved = firsts + List.filled_by(rng.below(4), _ => any_query_copy(firsts, edit rng))
   moved = List.filled_by(rng.below(8), _ => any_address(saved, edit rng))
   known = saved + moved
   menu = List.filled_by(rng.below(8), _ => any_link(known, edit rng))
@@ -151,7 +162,14 @@ fn saved_name(address: Address, edit rng: Rng) -> Text {
     escape(encode(path, is_tis_620), byte => byte >= 0x80).utf8_lossy()
   }
 
-  if address.query.is_empty() { name } else { "{name}?{address.query}" }
+  if address.query.is_empty() { return name }
+  query = if rng.below(4) > 0 {
+    copy address.query
+  } else {
+    escape(encode(address.query, is_tis_620), _ => true).utf8_lossy()
+  }
+
+  "{name}?{query}"
 }
 
 // Returns the files of the folder "site", and the redirect table "table". A link is spelled the

@@ -341,6 +341,13 @@ spec fn Site.route_for(self, path: [u8], query: [u8]?) -> Route {
   }
 }
 
+// Whether a file was saved with this path and a query.
+spec fn Site.was_saved_with_query(self, path: [u8]) -> Bool {
+  any file, key in @keys.strings.items {
+    file < @file_count and key.size > path.size + 1 and key.starts_with(path + ['?'])
+  }
+}
+
 // An address that matches nothing may be a folder's, without its final slash.
 pub fn Site.route(self, target: Target) -> Route {
   // The answer only depends on the keys, so all of an address's spellings have the same one.
@@ -351,6 +358,18 @@ pub fn Site.route(self, target: Target) -> Route {
   // With no query, it's what an ordinary link finds by just looking up its key.
   claim if target is :inside(address) and address.query.is_empty() and @has_slashless_folders() {
     result == @route_at(names.key_for(address.path))
+  }
+
+  // If the address or the file that it reaches was saved with queries, a request with a query only
+  // gets the copy that has that query.
+  claim if target is :inside(address)
+      and query_key(address) is some(query)
+      and result is :file(file) {
+    path = names.key_for(address.path)
+    if @was_saved_with_query(path)
+        or @was_saved_with_query(@keys.strings.items.get(file) else path) {
+      result == @route_at(path + ['?'] + query) or result == @route_at(path + ['/', '?'] + query)
+    }
   }
 
   :inside(address) = target else return if target is :outside { :outside } else { :local_file }

@@ -80,6 +80,12 @@ fn Model.file_at(self, address: Address) -> Address? {
   none
 }
 
+// Whether any query finds a copy of its own at this path.
+fn Model.has_queries(self, path: Str) -> Bool {
+  queries = @files.map(file => file.address.query).filter(query => not query.is_empty())
+  queries.any(query => @file_at(Address { path, query }) is not none)
+}
+
 type Answer = redirect(Redirect) | file(Address) | missing
 
 fn Model.answer(self, asked: Address) -> Answer {
@@ -94,8 +100,9 @@ fn Model.answer(self, asked: Address) -> Answer {
       }
     }
 
-    for address in tried {
-      if @file_at(address) is some(file) { return :file(file) }
+    if @file_at(tried[0]) is some(file) { return :file(file) }
+    if @file_at(tried[1]) is some(plain) {
+      return if @has_queries(path) or @has_queries(asked.path) { :missing } else { :file(plain) }
     }
   }
 
