@@ -8,9 +8,6 @@
   `/a.html`. If the server sends it as it's written, that's a loop. Such lines could be refused.
 - **Are pages that refresh to each other a redirect loop?** For now a meta refresh is just a link, so
   they pass. One with no delay, such as `content="no-cache"`, is a link too, though browsers ignore it.
-- **Should `view.php?id=9` work if only `view.php` was saved?** For now it does, which hides a missing
-  article. It could be broken wherever other queries of that page were saved. And a page that was
-  saved as `view.php?id=9.html` isn't found by `view.php?id=9`.
 - **Should every file that begins with a tag be a page?** For now one with an unknown extension, such
   as `พ.ร.บ.ICT`, is skipped without a word. Otherwise every file would have to be opened, and SVG and
   XML files would be listed as unreachable.
@@ -31,6 +28,8 @@
 7. The saved copy is never changed, and a check that couldn't read all of it never passes.
 8. Changing the case of any tag or attribute names in a page never changes the report or the exit
    code. So a start tag needn't have the same case as its end tag.
+9. Where a file was saved with queries, a link with a query only reaches the copy with that query,
+   however either is spelled, unless it's redirected.
 
 ## Other rules
 Pages and links:
@@ -58,8 +57,10 @@ Names:
 - Each name in a path has one encoding, and so does the query, which needn't be the same one. A
   character reference, such as `&#8211;`, takes the encoding of the name that it's in.
 - `%2F` and a backslash are slashes, and `//` in a path is `/`.
-- A link with a query goes to a file that was saved with it, such as `view.php?id=1`, and otherwise
-  to `view.php`. An address that matches nothing is tried again with a final slash.
+- A query is ignored if no query of the file was saved, and an empty one is no query. Otherwise a
+  request, or a redirect's new address, is "not found" unless its own query was saved.
+- A folder has the queries of all of its index pages. Those of `news?page=2` count for `/news` too.
+- An address that matches nothing is tried again with a final slash.
 - A symbolic link to a file in the copy is a file of its own. One to a folder, or out of the copy, is
   skipped with a warning, and makes the check incomplete.
 

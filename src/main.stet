@@ -97,7 +97,7 @@ table verdict_for(is_complete: Bool, is_clean: Bool) -> Verdict {
 
 fn load_site(options: Options, edit skipped: List<Text>) -> Site {
   claim if succeeds {
-    result.follows_its_table() and result.has_slashless_folders()
+    result.follows_its_table() and result.has_slashless_folders() and result.knows_its_queries()
   }
 
   redirect_table = if options.redirects is some(file) { io.read(file.path()) } else { [] }

@@ -102,13 +102,14 @@ fn index_files(files: [File], index_keys: [names.Key]) -> Map<names.Key, Size> {
 
 // An address that matches nothing may be a folder's, without its final slash.
 fn Site.route(self, address: Address) -> Route {
-  exact = @exact_route(address)
-  if exact is not :nothing or address.path.ends_with("/") { return exact }
-  @exact_route(Address { path: concat([address.path, "/"]), query: address.query })
+  if @exact_route(address, address.path) is some(exact) { return exact }
+  if address.path.ends_with("/") { return :nothing }
+  folder = Address { path: concat([address.path, "/"]), query: address.query }
+  @exact_route(folder, address.path) else Route.nothing
 }
 
 // A redirect comes before a file, and a match with the query before one without it.
-fn Site.exact_route(self, address: Address) -> Route {
+fn Site.exact_route(self, address: Address, asked: [u8]) -> Route? {
   request = address.key()
   has_query = not address.query.is_empty()
   if @rule_by_key.get(request) is some(rule) { return :redirect(rule) }
@@ -117,8 +118,13 @@ fn Site.exact_route(self, address: Address) -> Route {
   }
 
   if @file_by_key.get(request) is some(file) { return :file(file) }
-  if has_query and @file_by_key.get(names.key(address.path)) is some(file) { return :file(file) }
-  :nothing
+  plain = try @file_by_key.get(names.key(address.path))
+  paths = [names.key(asked), names.key(address.path), @files[plain].address.key()]
+  if paths.any(path => @has_queries(path)) { Route.nothing } else { Route.file(plain) }
+}
+
+fn Site.has_queries(self, path: [u8]) -> Bool {
+  @file_by_key.any((key, _) => key.strip_prefix(path) is some(['?', _, ..]))
 }
 
 pub fn Site.first_rule(self, target: Target) -> Size? {

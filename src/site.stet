@@ -24,6 +24,7 @@ pub type Site {
   pub readonly file_count: Size = 0,
   exact_count: Size = 0,
   unusual: Map<Size, List<Text>> = Map(),  // a file's paths, unless it has just the ordinary one
+  queried: Set<names.Key> = Set(),         // the paths at which some query has a copy of its own
   pub readonly pages: List<Page> = [],
   pub readonly rules: List<Rule> = [],
   pub readonly hosts: List<Text>,
@@ -51,7 +52,7 @@ pub type Landing =
 
 // A folder is served by the first of `index_names` that it has. Call `add_rules` next.
 pub fn Site.new(take runs: List<Run>, take hosts: List<Text>, index_names: [Text]) -> Site {
-  claim result.is_routed()
+  claim result.is_routed() and result.knows_its_queries()
 
   // A file is found by its key.
   claim every run in old runs {
@@ -64,6 +65,7 @@ pub fn Site.new(take runs: List<Run>, take hosts: List<Text>, index_names: [Text
   site.add_files(runs)
   site.add_literal_names()
   site.add_folders()
+  site.queried = queried_paths(site.keys.strings)
   site
 }
 
@@ -150,6 +152,37 @@ fn Site.index_rank(self, file: Size) -> u32? {
   u32(try rank)
 }
 
+// A path may have a ? of its own, so any of a key's may be the one that begins a query.
+fn queried_paths(keys: Strings) -> Set<names.Key> {
+  claim every key in keys.items { has_paths_of(result, key, key.size) }
+
+  var paths = Set<names.Key>()
+  for number in 0..keys.count() {
+    invariant every done in 0..number {
+      has_paths_of(paths, keys.items[done], keys.items[done].size)
+    }
+
+    key = keys.at(number)
+    for at in key.find_or_end('?')..key.size - 1 {
+      invariant every done in 0..number {
+        has_paths_of(paths, keys.items[done], keys.items[done].size)
+      }
+
+      invariant has_paths_of(paths, key, at)
+
+      if key[at] == '?' { paths.add(key[..at]) }
+    }
+  }
+
+  paths
+}
+
+pub spec fn Site.knows_its_queries(self) -> Bool {
+  @file_count <= @keys.strings.items.size and every file in 0..@file_count {
+    has_paths_of(@queried, @keys.strings.items[file], @keys.strings.items[file].size)
+  }
+}
+
 // What happens to a request that has this key.
 pub spec fn Site.route_at(self, key: [u8]) -> Route {
   number = @keys.strings.items.find_where(item => item == key) else return :nothing
@@ -201,6 +234,7 @@ spec fn is_landing(landing: Landing, last: Int, end: Route, giver: Size?) -> Boo
 pub fn Site.add_rules(edit self, take rules: List<Rule>) {
   require @routes.size == @keys.count()
   claim @rules == old rules and @follows_its_table() and @has_slashless_folders()
+  claim if (old self).knows_its_queries() { @knows_its_queries() }
 
   // The other keys keep their routes.
   claim every number in 0..old @routes.size {
@@ -333,12 +367,16 @@ spec fn Site.exact_route_for(self, path: [u8], query: [u8]?) -> Route {
 }
 
 spec fn Site.route_for(self, path: [u8], query: [u8]?) -> Route {
-  exact = @exact_route_for(path, query)
-  if exact is :nothing and path.last() != '/' {
-    @exact_route_for(path + ['/'], query)
-  } else {
-    exact
-  }
+  is_folder = @exact_route_for(path, query) is :nothing and path.last() != '/'
+  matched = if is_folder { path + ['/'] } else { path }
+  found = @exact_route_for(matched, query)
+  is_missing = found is :file(file)
+    and query is some(key)
+    and @exact_route_at(matched + ['?'] + key) is :nothing
+    and (@queried.has(path)
+      or @queried.has(matched)
+      or @keys.strings.items.get(file) is some(own) and @queried.has(own))
+  if is_missing { :nothing } else { found }
 }
 
 // Whether a file was saved with this path and a query.
@@ -364,7 +402,8 @@ pub fn Site.route(self, target: Target) -> Route {
   // gets the copy that has that query.
   claim if target is :inside(address)
       and query_key(address) is some(query)
-      and result is :file(file) {
+      and result is :file(file)
+      and @knows_its_queries() {
     path = names.key_for(address.path)
     if @was_saved_with_query(path)
         or @was_saved_with_query(@keys.strings.items.get(file) else path) {
@@ -381,8 +420,25 @@ pub fn Site.route(self, target: Target) -> Route {
   }
 
   exact = @exact_route(address)
-  if exact is not :nothing or address.path.ends_with("/") { return exact }
-  @exact_route(Address { path: concat([address.path, "/"]), query: address.query })
+  is_folder = exact is :nothing and not address.path.ends_with("/")
+  matched = if is_folder {
+    Address { path: concat([address.path, "/"]), query: address.query }
+  } else {
+    address
+  }
+
+  found = if is_folder { @exact_route(matched) } else { exact }
+  if found is :file(file) and @lacks_query(address, matched, file) { :nothing } else { found }
+}
+
+// Where other queries were saved, the plain file can't stand in for one that wasn't. They may have
+// been saved at the path that was asked for, at the one that it matched, or at the file's own.
+fn Site.lacks_query(self, asked: Address, matched: Address, file: u32) -> Bool {
+  if matched.query.is_empty() or @queried.is_empty() { return false }
+  @route_of(matched.key()) is :nothing
+    and (@queried.has(names.key(asked.path))
+      or @queried.has(names.key(matched.path))
+      or @queried.has(@keys.at(file)))
 }
 
 // A redirect comes before a file, and a match with the query before one without it.

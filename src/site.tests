@@ -5,8 +5,9 @@ const saved: List<Text> = [
 
 fn Site.paths_of(self, file: Size) -> Text { @unusual.get(file)?.join(" ") else @usual_path(file) }
 
-fn visit(link: Str, redirect_table: Str = "") -> Text {
-  var site = Site([Run([], saved.map(name => name.bytes))], [], ["index.html", "index.htm"])
+fn visit(link: Str, redirect_table: Str = "", also_saved: [Text] = []) -> Text {
+  paths = saved + also_saved
+  var site = Site([Run([], paths.map(path => path.bytes))], [], ["index.html", "index.htm"])
   site.add_rules(redirects.parse(redirect_table, []))
   :inside(asked) = addresses.resolve(link, :inside(addresses.root()), []) else return "outside"
   match site.landing(site.route(:inside(asked))) {
@@ -34,6 +35,34 @@ test "a file is found by any spelling, and by its query" {
 test "a query needn't have the encoding of its path" {
   expect visit("{each("ก", "%A1")}.php?{each("ข", "%A2")}") == "ก.php?ข"
   expect visit("ก?%A4", "/ก?ค /ก?ค") == "loop"
+}
+
+test "a file that was saved with a query only stands in for an empty one" {
+  copy_name = each("ก.pdf?v=1", "%A1.pdf?v=%31", "ก.pdf%3Fv=1")
+  also_saved: List<Text> = ["ก.pdf", copy_name]
+  expect visit("ก.pdf?v=1", also_saved: also_saved) == copy_name
+  expect visit("ก.pdf?", also_saved: also_saved) == "ก.pdf"
+  expect visit("%A1.pdf?v=2", also_saved: also_saved) == "no /ก.pdf?v=2"
+  expect visit("a.html?v=2", also_saved: ["a.html?"]) == "a.html a.html?"
+}
+
+test "a file's literal name doesn't get round its queries" {
+  expect visit("50%2525.pdf?v=2", also_saved: ["50%.pdf?v=1"]) == "no /50%2525.pdf?v=2"
+}
+
+test "a folder's queries count, whichever file has them" {
+  copy_name = each("news/index.html?page=2", "news/index.htm?page=2", "news?page=2")
+  expect visit("news?page=2", also_saved: [copy_name]) == copy_name
+  expect visit("news?page=3", also_saved: [copy_name]) == "no /news?page=3"
+  expect visit("news/?page=3", also_saved: ["news/index.html?page=2"]) == "no /news/?page=3"
+  expect visit("news/index.html?page=3", also_saved: ["news/index.htm?page=2"]) == "news/index.html"
+}
+
+test "a missing query may be redirected, or be where a redirect ends" {
+  expect visit("view.php?id=2", "/view.php{each("", "?id=2")} /a.html") == "a.html"
+  expect visit("x", "/x /view.php?id=2") == "no /view.php?id=2"
+  expect visit("view.php?id=2", "/view.php?id=1 /a.html") == "no /view.php?id=2"
+  expect visit("view.php?id=2", "/view.php/ /view.php") == "no /view.php?id=2"
 }
 
 test "a folder is served by its first index page" {

@@ -15,6 +15,13 @@ spec fn Site.has_files(self, runs: [Run]) -> Bool {
     }
 }
 
+// Whether `paths` has what comes before each query that begins in the key's first `count` bytes.
+spec fn has_paths_of(paths: Set<names.Key>, key: [u8], count: Int) -> Bool {
+  every at in 0..min(count, key.size - 1) {
+    if key[at] == '?' { paths.has(key[..at]) }
+  }
+}
+
 // Whether the keys after the exact ones are just those of the first `count` without a final slash.
 spec fn Site.has_slashless(self, count: Int) -> Bool {
   items = @keys.strings.items
