@@ -217,6 +217,21 @@ test "a query may be empty, redirected, or on a file that was saved with none" w
   })
 }
 
+test "a page whose ? was saved as %3F is still the copy for its query" with scenarios {
+  files = [
+    ("site/index.html", "<a href=/?page=2><a href=why%3F.html>".bytes),
+    ("site/index.html%3Fpage=2", "<a href=?page=2>\n<a href=?page=3>".bytes),
+    ("site/why%3F.html", "<a href=?print=1>".bytes),
+  ]
+  with_site(files, () => {
+    expect read_report(run_command("site").stdout) == site_model.Report {
+      broken: [("/index.html?page=3: not found", ["index.html%3Fpage=2:2"])],
+      page_count: 3,
+      link_count: 5,
+    }
+  })
+}
+
 // Reads a report back, in the form that the model gives it.
 fn read_report(text: Str) -> site_model.Report {
   var read = site_model.Report {}
