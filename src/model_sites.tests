@@ -169,7 +169,10 @@ fn saved_name(address: Address, edit rng: Rng) -> Text {
     escape(encode(address.query, is_tis_620), _ => true).utf8_lossy()
   }
 
-  "{name}?{query}"
+  // An escaped ? makes one name of both parts, which then need one encoding.
+  has_extension = path.cut_last('/').1?.has('.') == true
+  may_escape = has_extension and (name.is_ascii() == query.is_ascii() or address.query.is_ascii())
+  name + (if may_escape and rng.below(3) == 0 { "%3F" } else { "?" }) + query
 }
 
 // Returns the files of the folder "site", and the redirect table "table". A link is spelled the
