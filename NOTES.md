@@ -53,7 +53,7 @@ Names:
 - Case matters in paths: `News.html` and `news.html` are different pages.
 - A Thai name is one page in TIS-620 and in UTF-8.
 - Files' own names may have escapes too. Two files whose names are spellings of one name are one
-  page, with the links and sections of both.
+  page, with the links and sections of both. A `%3F` after a dot begins the file's query.
 - Each name in a path has one encoding, and so does the query, which needn't be the same one. A
   character reference, such as `&#8211;`, takes the encoding of the name that it's in.
 - `%2F` and a backslash are slashes, and `//` in a path is `/`.

@@ -59,6 +59,14 @@ pub fn address_of(saved_as: Str) -> Address {
   }
 }
 
+// Returns the address at which a visitor sees the file that was saved under this one. A tool may
+// escape the ? before a query too, but one that comes before any dot is part of the name.
+pub fn served_at(take saved: Address) -> Address {
+  (name, some(query)) = saved.name().cut('?') else return saved
+  served = Address { path: concat([saved.folder(), name]), query }
+  if name.has('.') and served.key() == saved.key() { served } else { saved }
+}
+
 pub fn kind_of(saved_as: Str) -> pages.Kind {
   pages.kind_of(names.unescape(saved_as.cut_last('/').1 else saved_as))
 }

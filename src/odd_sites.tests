@@ -16,7 +16,8 @@ const stems =
     + "news|nwes|News|café|ก–ข|ก^96ข|ก^A2|50%|50%25|50%2525|a%3Fb|a%23b|a&b|^E0^B8|^E0^B9^BF|%0A|10:30|"
     + "รายงานผลการดำเนินงานประจำปีงบประมาณ|รายงานผลการดำเนินงานประจำปีงบปะรมาณ"
 
-const endings = ".html|.html|.html|.html|.html|.htm|.pdf||.php|.php?id=1|.php?ก|.html?^A1"
+const endings =
+  ".html|.html|.html|.html|.html|.htm|.pdf||.php|.php?id=1|.php?ก|.html?^A1|.html%3Fid=1"
 
 const link_starts = "||||/|/|/|/|../|../../|./|a/../|%2e%2e/|//moe.example/|http://moe.example/|"
   + "https://moe.example/|HTTPS://MOE.example:443/|https://moe.example|https://other.example/|"

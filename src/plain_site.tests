@@ -2,6 +2,7 @@
 import system
 import ./addresses { Address, Target }
 import ./chains
+import ./file_names
 import ./names
 import ./plain_redirects { Rule }
 
@@ -91,8 +92,9 @@ fn index_files(files: [File], index_keys: [names.Key]) -> Map<names.Key, Size> {
 
   for index_key in index_keys {
     for number, file in files {
-      if names.key(file.address.name()) != index_key { continue }
-      folder = Address { path: file.address.folder(), query: file.address.query }
+      served = file_names.served_at(file.address)
+      if names.key(served.name()) != index_key { continue }
+      folder = Address { path: served.folder(), query: served.query }
       _ = by_key.position_or_insert(folder.key(), number)
     }
   }

@@ -1,5 +1,6 @@
 // The plain version of surveys.stet, which follows each link by itself.
 import ./addresses { Target }
+import ./file_names
 import ./names
 import ./pages
 import ./plain_scan
@@ -20,7 +21,7 @@ pub data Survey {
 
 pub fn survey(site: Site, file: Size, saved_as: Str, contents: [u8]) -> Survey {
   page = parse(contents)
-  own = Target.inside(site.files[file].address)
+  own = Target.inside(file_names.served_at(site.files[file].address))
   base = addresses.resolve(page.base else [], own, site.hosts)
   var found = Survey { file, saved_as, link_count: page.links.size }
 

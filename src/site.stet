@@ -135,7 +135,7 @@ fn Site.add_folders(edit self) {
   }
 
   for (_, file) in index_pages.sorted() {
-    address = @address(file)
+    address = @served_at(file)
     @add_route(Address { path: address.folder(), query: address.query }.key(), :file(file))
   }
 }
@@ -146,7 +146,7 @@ fn Site.index_rank(self, file: Size) -> u32? {
     name = @keys.at(file).cut_last('/').1 else []
     @index_keys.find_where(key => key == name)
   } else {
-    @index_keys.find(names.key(@address(file).name()))
+    @index_keys.find(names.key(@served_at(file).name()))
   }
 
   u32(try rank)
@@ -336,6 +336,8 @@ pub fn Site.address(self, file: Size) -> Address {
   paths = @unusual.get(file) else return Address { path: ordinary.spelling(@keys.at(file)) }
   file_names.address_of(paths[0])
 }
+
+pub fn Site.served_at(self, file: Size) -> Address { file_names.served_at(@address(file)) }
 
 // Returns the page's path in the copy.
 pub fn Site.saved_as(self, page: Page) -> Text {

@@ -125,7 +125,7 @@ fn base_of(site: Site, file: u32, written: [u8]?) -> Base {
     return Base { file, target: none, folder: site.keys.at(file).cut_last('/').0 }
   }
 
-  own = Target.inside(site.address(file))
+  own = Target.inside(site.served_at(file))
   target = addresses.resolve(pages.decode_references(written else []), own, site.hosts)
   folder = if target is :inside(address) { ordinary.key_of(address.folder()) } else { none }
   Base {
@@ -221,7 +221,7 @@ fn Checker.section(edit self, written: [u8]) -> u32 {
 
 fn Checker.add_unusual_link(edit self, site: Site, mark: Mark, link: [u8], base: Base) -> Outcome {
   var target =
-    addresses.resolve(link, base.target else :inside(site.address(base.file)), site.hosts)
+    addresses.resolve(link, base.target else :inside(site.served_at(base.file)), site.hosts)
   name = if edit target is :inside(address) { address.section.take() } else { none }
   section = name.map(spelled => @survey.section_names.add(spelled))
 
