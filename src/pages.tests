@@ -14,6 +14,8 @@ test links_of {
   `<meta http-equiv=refresh content="0.5 ; URL = 'a b'">` => "1:a b"
   `<meta http-equiv=refresh content="0;2550.php?a=b">`    => "1:2550.php?a=b"
   `<meta http-equiv=refresh content="30">`                => ""
+  `<meta http-equiv=refresh content="no-cache">`          => ""
+  `<meta http-equiv=refresh content="0 2550.php">`        => "1:2550.php"
 }
 
 // Each character, with its byte in Windows-874.
