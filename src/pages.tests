@@ -18,6 +18,18 @@ test links_of {
   `<meta http-equiv=refresh content="0 2550.php">`        => "1:2550.php"
 }
 
+test "a refresh is a link to its address exactly if it begins with a delay" {
+  (start, is_delay) = each(
+    (each("0", "00.99", ".5", ".", "1", "1.0.0", "300"), true),
+    (each(";", "url=", "-1", "+0", "now", "๐"), false),
+  )
+
+  address = each("a.html", "2550.html", "../a.html")
+  content = each("", " \t") + start + each(";", " , ", " ", "; url=", ";URL = ") + address
+  expect links_of(`<meta http-equiv=refresh content="` + content + `">`)
+    == if is_delay { "1:{address}" } else { "" }
+}
+
 // Each character, with its byte in Windows-874.
 const characters: List<(Char, u8)> = [
   ('a', 0x61),
