@@ -7,7 +7,7 @@
 - **Where does a relative new address start?** For now at the root, so `/news/a.html a.html` leads to
   `/a.html`. If the server sends it as it's written, that's a loop. Such lines could be refused.
 - **Are pages that refresh to each other a redirect loop?** For now a meta refresh is just a link, so
-  they pass. One with no delay, such as `content="no-cache"`, is a link too, though browsers ignore it.
+  they pass.
 - **Should every file that begins with a tag be a page?** For now one with an unknown extension, such
   as `พ.ร.บ.ICT`, is skipped without a word. Otherwise every file would have to be opened, and SVG and
   XML files would be listed as unreachable.
@@ -39,6 +39,8 @@ Pages and links:
 - An extension has a Latin letter, and no Thai, space or hyphen, so `v1.0-news` has none.
 - Links are `href`, `src`, `srcset`, `background`, `poster`, an object's `data` and a meta refresh.
   Forms, CSS and scripts aren't searched.
+- A refresh is only a link if it has an address, and begins with a delay: a digit or a dot, after any
+  spaces.
 - There are no links inside `script`, `style`, `title`, `textarea` or `xmp`, or in a tag that the end
   of the file cuts off. Those inside `noframes`, `noscript` and `iframe` do count.
 - A `script`, `style`, `title`, `textarea` or `xmp` that's never closed runs to the end of the page.

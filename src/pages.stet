@@ -4,7 +4,7 @@ import ./names
 
 const spaces = ascii_set(" \t\n\r\u{c}")
 const between_images = ascii_set(" \t\n\r\u{c},")
-const delay_bytes = ascii_set(" \t\n\r\u{c}0123456789.")
+const delay_bytes = ascii_set("0123456789.")
 
 // Decodes a file that begins with UTF-16's byte order mark, as Notepad's "Unicode" files do.
 pub fn from_utf16(contents: [u8]) -> Text? {
@@ -66,9 +66,14 @@ pub fn image_addresses(srcset: [u8]) -> List<[u8]> {
   found
 }
 
-// Reads a value such as "5; url='a.html'". It has no address if the page only reloads itself.
+// Reads a value such as "5; url='a.html'". It has no address if the page only reloads itself, or if
+// it doesn't begin with a delay, since a browser then ignores it.
 pub fn refresh_address(content: [u8]) -> [u8]? {
-  var address = content[content.skip(0, delay_bytes)..]
+  start = content.skip(0, spaces)
+  delay = content[start..content.skip(start, delay_bytes)]
+  if delay.is_empty() { return none }
+
+  var address = content[content.skip(start + delay.size, spaces)..]
   if address is [';' | ',', ..] { address = address[1..].trim() }
   if address.cut('=') is (label, some(rest)) and label.trim().equals_no_case_ascii("url") {
     address = rest.trim()
