@@ -232,6 +232,55 @@ test "a page whose ? was saved as %3F is still the copy for its query" with scen
   })
 }
 
+fn refresh(content: Str) -> List<u8> {
+  concat([`<meta http-equiv="refresh" content="`, content, "\">\n"])
+}
+
+test "pages that refresh to each other at once are a loop, but links to them work" with scenarios {
+  saved = [
+    ("site/index.html", concat(["<a href=a.html><a href=old.html>"])),
+    ("site/old.html", refresh("0; url=a.html")),
+    ("site/a.html", refresh("0; url=%E0%B8%82.html#gone")),
+    ("site/ข.html", concat(["<head>\n", `<META HTTP-EQUIV="Refresh" CONTENT="0.5;URL=/a.html">`])),
+  ]
+  with_site(saved.map(file => (file.0, file.1[..])), () => {
+    entries = "/a.html: refresh loop\n  from ข.html:2\n\n/ข.html: refresh loop\n  from a.html:1\n"
+    expect run_command("site") == CommandResult {
+      exit_code: 1,
+      stdout: "Broken links\n\n{entries}\n{totals(4, 5, 0, 2, "0")}",
+    }
+  })
+}
+
+test "a loop may have both a refresh and a redirect" with scenarios {
+  page = refresh("0; url=b.html")
+  files = [
+    ("site/index.html", "<a href=b.html>".bytes),
+    ("site/a.html", page[..]),
+    ("table", "/b.html /a.html\n".bytes),
+  ]
+  with_site(files, () => {
+    entry = "/b.html: refresh loop\n  redirects to /a.html\n  from a.html:1\n"
+    expect run_command("site --redirects table") == CommandResult {
+      exit_code: 1,
+      stdout: "Broken links\n\n{entry}\n{totals(2, 2, 0, 1, "0")}",
+    }
+  })
+}
+
+test "a refresh that's slow, in a comment or to its own section is on no loop" with scenarios {
+  saved = [
+    ("site/index.html", refresh("no-cache") + "<a href=a.html><a href=live.html><a href=c.html>"),
+    ("site/a.html", refresh("0; url=b.html")),
+    ("site/b.html", refresh("5; url=a.html") + "<!-- " + refresh("0; url=a.html") + " -->"),
+    ("site/live.html", refresh("300; url=live.html")),
+    ("site/c.html", refresh("0; url=c.html#end") + "<p id=end>"),
+  ]
+  with_site(saved.map(file => (file.0, file.1[..])), () => {
+    expect run_command("site") == CommandResult { stdout: totals(5, 7, 0, 0, "0") }
+  })
+}
+
 // Reads a report back, in the form that the model gives it.
 fn read_report(text: Str) -> site_model.Report {
   var read = site_model.Report {}
