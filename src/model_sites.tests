@@ -52,6 +52,10 @@ fn any_link(known: [Address], edit rng: Rng) -> Link {
   Link { start, path, query: to.query, section: any_section(edit rng), is_commented }
 }
 
+fn any_refresh(known: [Address], edit rng: Rng) -> Link {
+  Link { ..any_link(known, edit rng), delay: pick([0s, 0s, 0s, 999ms, 1s, 10s], edit rng) }
+}
+
 // It never names a page of the site.
 fn any_base(edit rng: Rng) -> Link {
   start = pick(starts.filter(start => start is not :same_page), edit rng)
@@ -74,7 +78,13 @@ pub fn generate(edit rng: Rng) -> Model {
   saved = firsts + List.filled_by(rng.below(4), _ => any_query_copy(firsts, edit rng))
   moved = List.filled_by(rng.below(8), _ => any_address(saved, edit rng))
   known = saved + moved
-  menu = List.filled_by(rng.below(8), _ => any_link(known, edit rng))
+  menu = List.filled_by(rng.below(8), _ => if rng.below(8) == 0 {
+    any_refresh(known, edit rng)
+  } else {
+    any_link(known, edit rng)
+  })
+
+  most_refreshes = rng.below(6)
   var model = Model { files: [] }
   for address in saved {
     saved_as = saved_name(address, edit rng)
@@ -84,7 +94,9 @@ pub fn generate(edit rng: Rng) -> Model {
       saved_as,
       base: if rng.below(4) == 0 { any_base(edit rng) } else { none },
       sections: List.filled_by(rng.below(3), _ => pick(sections, edit rng)),
-      links: menu + List.filled_by(rng.below(4), _ => any_link(known, edit rng)),
+      links: menu
+        + List.filled_by(rng.between(0, most_refreshes), _ => any_refresh(known, edit rng))
+        + List.filled_by(rng.below(4), _ => any_link(known, edit rng)),
     })
   }
 
@@ -209,11 +221,18 @@ pub fn write(model: Model, edit rng: Rng) -> List<(Text, List<u8>)> {
   files + [("table", lines)]
 }
 
+const link_tags: List<(Text, Text)> = [
+  (`<a href="`, `">`),
+  (`<A class=menu HREF='`, `'>`),
+  (`<iframe src="`, `"></iframe>`),
+]
+
 fn any_tag(link: Link, edit rng: Rng) -> List<u8> {
-  (opening, closing) = pick(
-    [(`<a href="`, `">`), (`<A class=menu HREF='`, `'>`), (`<iframe src="`, `"></iframe>`)],
-    edit rng,
-  )
+  (opening, closing): (Text, Text) = if link.delay is some(delay) {
+    (`<meta http-equiv=refresh content="` + "{spell_delay(delay, edit rng)}; url=", `">`)
+  } else {
+    pick(link_tags, edit rng)
+  }
 
   tag = concat([
     `<li class="menu-item">`,
@@ -223,6 +242,14 @@ fn any_tag(link: Link, edit rng: Rng) -> List<u8> {
     "หน้าแรก</li>",
   ])
   concat(if link.is_commented { ["<!-- ", tag, " -->\n"] } else { ["", tag, "\n"] })
+}
+
+fn spell_delay(delay: Duration, edit rng: Rng) -> Text {
+  (seconds, ms) = (delay.ms() / 1000, delay.ms() % 1000)
+  whole = if seconds > 0 { "{seconds}" } else { "" }
+  fraction = if ms > 0 or rng.below(2) == 0 { ".{ms.zero_pad(3)}" } else { "" }
+  zeros = rng.between(Int(whole.is_empty() and fraction.is_empty()), 2)
+  " ".repeat(rng.below(2)) + "0".repeat(zeros) + whole + fraction
 }
 
 fn spell_link(link: Link, edit rng: Rng) -> List<u8> {

@@ -7,12 +7,13 @@ pub data Address { path: Text, query: Text = "" }
 // Where a link starts from. `up` is the base's folder, or one that many above it.
 pub type Start = root | own_host | other_host | up(Size) | same_page
 
-// The path has no first slash, and is empty for the `same_page`.
+// The path has no first slash, and is empty for the `same_page`. Only a refresh has a delay.
 pub data Link {
   start: Start,
   path: Text = "",
   query: Text = "",
   section: Text? = none,
+  delay: Duration? = none,
   is_commented: Bool = false,
 }
 
@@ -127,6 +128,46 @@ fn Model.visit(self, start: Address, first_section: Text?) -> Landing {
   :endless
 }
 
+data Click { asked: Address, landing: Landing, is_redirected: Bool }
+
+// It's none if the link is to another site.
+fn Model.click(self, page: File, link: Link) -> Click? {
+  base = if page.base is some(given) { given.resolve(page.address) } else { page.address }
+  asked = try link.resolve(base)
+
+  // A browser moves within a page without asking the server.
+  if link.start is :same_page and link.query.is_empty() and page.base is none {
+    return Click { asked, landing: :file(page.address, link.section), is_redirected: false }
+  }
+
+  is_redirected = @answer(asked) is :redirect(_)
+  Click { asked, landing: @visit(asked, link.section), is_redirected }
+}
+
+// The file that a link makes a browser load at once, if any.
+fn Model.sends_to(self, page: File, link: Link) -> Address? {
+  if link.is_commented or not page.address.is_page() or (try link.delay) >= 1s { return none }
+  click = try @click(page, link)
+  :file(file, _) = click.landing else return none
+  only_scrolls = file == page.address and link.section is not none and not click.is_redirected
+  if only_scrolls { none } else { file }
+}
+
+// Whether a visitor who's sent on by this link could be back at its page without waiting.
+fn Model.comes_back(self, page: File, link: Link) -> Bool {
+  var visited: List<Address> = [@sends_to(page, link) else return false]
+  for _ in @files {
+    for file in @files {
+      if not visited.has(file.address) { continue }
+      for next in file.links.filter_map(later => @sends_to(file, later)) {
+        visited.push_unique(next)
+      }
+    }
+  }
+
+  visited.has(page.address)
+}
+
 // `section` is the one that the link has.
 fn Model.complaint(self, asked: Address, section: Text?, landing: Landing) -> Text? {
   match landing {
@@ -152,24 +193,19 @@ type Tally {
 
 fn Tally.add_link(edit self, model: Model, page: File, link: Link, place: Text) {
   @link_count += 1
-  base = if page.base is some(given) { given.resolve(page.address) } else { page.address }
-  asked = link.resolve(base) else {
+  Click { asked, landing, is_redirected } = model.click(page, link) else {
     @outside_count += 1
     return
   }
 
-  // A browser moves within a page without asking the server.
-  is_within = link.start is :same_page and link.query.is_empty() and page.base is none
-  landing: Landing = if is_within {
-    :file(page.address, link.section)
-  } else {
-    model.visit(asked, link.section)
-  }
-
   if landing is :outside { @outside_count += 1 }
   if landing is :file(file, _) { @leads_to.push((page.address, file)) }
-  heading = model.complaint(asked, link.section, landing) else return
-  is_redirected = not is_within and model.answer(asked) is :redirect(_)
+  heading = if model.comes_back(page, link) {
+    "{asked.text()}: refresh loop"
+  } else {
+    model.complaint(asked, link.section, landing) else return
+  }
+
   @places.get_or_insert((heading, is_redirected), []).push(place)
 }
 
