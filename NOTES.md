@@ -6,8 +6,6 @@
   and one from `http://…/news/` to `https://…/news` is a loop. Each host could have its own redirects.
 - **Where does a relative new address start?** For now at the root, so `/news/a.html a.html` leads to
   `/a.html`. If the server sends it as it's written, that's a loop. Such lines could be refused.
-- **Are pages that refresh to each other a redirect loop?** For now a meta refresh is just a link, so
-  they pass.
 - **Should every file that begins with a tag be a page?** For now one with an unknown extension, such
   as `พ.ร.บ.ICT`, is skipped without a word. Otherwise every file would have to be opened, and SVG and
   XML files would be listed as unreachable.
@@ -21,7 +19,8 @@
 ## Rules that must always hold
 1. A name is the same page whether it's written directly or with percent escapes.
 2. A link inside a comment is ignored.
-3. A redirect loop is always reported as broken.
+3. A loop that sends visitors round at once is always reported as broken, whether it's made of
+   redirects, instant refreshes or both.
 4. The links and sections that are found are exactly those that a plain scan finds, a byte at a time.
 5. Every broken link is reported once, under its target, and no working link is.
 6. A page is listed as unreachable exactly when no links lead to it from home.
@@ -39,8 +38,6 @@ Pages and links:
 - An extension has a Latin letter, and no Thai, space or hyphen, so `v1.0-news` has none.
 - Links are `href`, `src`, `srcset`, `background`, `poster`, an object's `data` and a meta refresh.
   Forms, CSS and scripts aren't searched.
-- A refresh is only a link if it has an address, and begins with a delay: a digit or a dot, after any
-  spaces.
 - There are no links inside `script`, `style`, `title`, `textarea` or `xmp`, or in a tag that the end
   of the file cuts off. Those inside `noframes`, `noscript` and `iframe` do count.
 - A `script`, `style`, `title`, `textarea` or `xmp` that's never closed runs to the end of the page.
@@ -77,6 +74,16 @@ Redirects:
 - Each line of the table is checked as a link to its old address, but doesn't make a page reachable.
 - A table that sends one address to two places is refused, though all other sites count as one
   place. A line that only repeats an earlier one isn't listed again.
+
+Refreshes:
+- A refresh is only a link if it has an address, and begins with a delay: a digit or a dot, after any
+  spaces. It's instant if that's under one second.
+- An instant refresh is on a loop if it leads back to its own page, through any instant refreshes and
+  redirects. Each of a page's refreshes counts, and not just the first.
+- One on a loop is listed once, as a `refresh loop` under its target without any section, and has no
+  suggestions. It still reaches its page, and whatever else leads to that page still works.
+- A slower refresh is never part of a loop. Nor is one that goes to a section of its own page with no
+  redirect on the way, even if that's just `#`.
 
 The report:
 - The targets with the most links come first. Every link is listed, and up to eight hops of a chain.

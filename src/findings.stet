@@ -5,6 +5,7 @@ import ./groups { Groups }
 import ./names
 import ./ordinary
 import ./reach { Reach, Web }
+import ./refreshes { Hop }
 import ./sections { Sections }
 import ./site { Route, Site }
 import ./strings { Table }
@@ -12,12 +13,12 @@ import ./surveys { Aim, Doubt, Survey, Visit }
 
 // A target, as the first link to it is written. `order` is that link's place among all those in
 // doubt. An `unknown` aim has the target's own number.
-pub data Broken { aim: Aim, route: Route, section: u32?, order: Int }
+pub data Broken { aim: Aim, route: Route, section: u32?, order: Int, is_refresh_loop: Bool = false }
 
 // Where a broken link is written: in one of the site's pages, or else in the redirect table.
 pub data Place { target: u32, page: u32?, line: Int }
 
-data Link { aim: Aim, section: u32?, order: Int, page: u32?, line: Int }
+data Link { aim: Aim, section: u32?, order: Int, page: u32?, line: Int, may_loop: Bool = false }
 
 // A link that works if `file` has the section `wanted`.
 data Waiting { file: u32, wanted: u32, link: Link }
@@ -33,13 +34,16 @@ pub type Findings {
   pub readonly outside_count: Int = 0,
   reach: Reach,
   waiting: List<Waiting> = [],
-  left_waiting: Size = 0,  // how many there were after they were last checked
+  left_waiting: Size = 0,             // how many there were after they were last checked
+  refreshes: List<(Hop, Link)> = [],  // those that may be on a loop
+  refreshing: Set<u32> = Set(),       // the files that have any of them
   doubt_count: Int = 0,
 }
   claim @targets.strings.items.size == @broken.size
   claim every place in @places { place.target < @broken.size }
   claim every target in 0..@broken.size {
     via_in(@targets.strings.items[target]) == via_of(@broken[target].route)
+      and is_refresh_loop_in(@targets.strings.items[target]) == @broken[target].is_refresh_loop
   }
 
   // What has been found broken stays so.
@@ -134,6 +138,7 @@ pub fn Findings.add(edit self, site: Site, take survey: Survey) {
       order: @doubt_count,
       page: doubt.page,
       line: doubt.line,
+      may_loop: doubt.may_loop,
     }
 
     @doubt_count += 1
@@ -180,6 +185,7 @@ pub fn Findings.finish(edit self, site: Site) {
     })
   }
 
+  @add_refresh_loops(site)
   @check_sections(site, before: site.file_count)
   @waiting.shrink_to_fit()
   @reach.finish()
@@ -194,6 +200,13 @@ fn Findings.add_link(edit self, site: Site, take link: Link) {
     // As in a browser, the link's section is kept unless a redirect gives another.
     wanted =
       giver.map(rule => @sections.number(site.sent_to(rule).section else [])) else link.section
+    if link.may_loop {
+      from = site.pages[link.page else panic("a refresh is in a page")].file
+      @refreshes.push((Hop { from, to: file }, link))
+      @refreshing.add(from)
+      if wanted is none { return }
+    }
+
     @waiting.push(Waiting {
       file,
       wanted: wanted else panic("a doubt about a file has a section"),
@@ -205,12 +218,28 @@ fn Findings.add_link(edit self, site: Site, take link: Link) {
   }
 }
 
+// A refresh on a loop is only listed as that, whatever section it names.
+fn Findings.add_refresh_loops(edit self, site: Site) {
+  candidates = @refreshes.take()
+  var listed = Set<Int>()
+  for index, is_on_loop in refreshes.are_on_loops(candidates.map(((hop, _)) => hop)) {
+    if not is_on_loop { continue }
+    link = candidates[index].1
+    listed.add(link.order)
+    @add_broken(site, Link { ..link, section: none }, is_refresh_loop: true)
+  }
+
+  @waiting.retain(next => not listed.has(next.link.order))
+  @refreshing.clear()
+}
+
 // Checks the links to the files before this one, all of whose pages have been added. Only pages
 // have sections. In another file, such as a PDF, what follows the # is for its viewer.
 fn Findings.check_sections(edit self, site: Site, before: Size) {
   var waiting = @waiting.take()
   waiting.retain(next => {
-    if next.file >= before { return true }
+    // A link to a page that refreshes may be on a loop. The others wait too, to stay in order.
+    if next.file >= before or @refreshing.has(next.file) { return true }
     if @is_page[next.file] and not @sections.has(next.file, next.wanted) {
       @add_broken(site, next.link)
     }
@@ -222,16 +251,25 @@ fn Findings.check_sections(edit self, site: Site, before: Size) {
   @waiting = waiting
 }
 
-fn Findings.add_broken(edit self, site: Site, link: Link) {
+fn Findings.add_broken(edit self, site: Site, link: Link, is_refresh_loop: Bool = false) {
   // Such a link never gets the reason of one that goes another way.
   claim if link.aim.route(site) returns route and route is :redirect(_) | :local_file {
     @lists(link.page, link.line, route)
   }
 
+  // A refresh on a loop never shares its entry with another kind of link to the same address.
+  claim @places.last() is some(place) and @broken[place.target].is_refresh_loop == is_refresh_loop
+
   route = link.aim.route(site)
-  target = @targets.add(@target_key(site, link, route))
+  target = @targets.add(@target_key(site, link, route, is_refresh_loop))
   if target == @broken.size {
-    @broken.push(Broken { aim: link.aim, route, section: link.section, order: link.order })
+    @broken.push(Broken {
+      aim: link.aim,
+      route,
+      section: link.section,
+      order: link.order,
+      is_refresh_loop,
+    })
   }
 
   @places.push(Place { target, page: link.page, line: link.line })
@@ -259,11 +297,19 @@ spec fn via_in(key: [u8]) -> Int {
   if key.first() == '#' { Int(key.le32(1) else 0) } else { 0 }
 }
 
-// Links belong together if they have the same request, section and first redirect, and are both in
-// the site or both on the author's computer. Most have only a request in the site, whose key begins
+spec fn is_refresh_loop_in(key: [u8]) -> Bool { key.first() == '#' and key.get(9) == 1 }
+
+// Links belong together if they have the same request, section and first redirect, and agree on
+// being in the site and on a refresh loop. Most have only a request in the site, whose key begins
 // with a slash, and that's then the whole key.
-fn Findings.target_key(self, site: Site, link: Link, route: Route) -> List<u8> {
-  claim via_in(result) == via_of(route)
+fn Findings.target_key(
+  self,
+  site: Site,
+  link: Link,
+  route: Route,
+  is_refresh_loop: Bool,
+) -> List<u8> {
+  claim via_in(result) == via_of(route) and is_refresh_loop_in(result) == is_refresh_loop
 
   request = match link.aim {
     :known(key) => copy site.keys.at(key)
@@ -277,14 +323,17 @@ fn Findings.target_key(self, site: Site, link: Link, route: Route) -> List<u8> {
 
   via = if route is :redirect(rule) { rule + 2 } else { u32(Int(route is :local_file)) }
   section = link.section.map(name => @sections.key(name) + 1) else 0
-  if via == 0 and section == 0 and request.starts_with("/") { return request }
-  concat(["#", via.le_bytes(), section.le_bytes(), request])
+  if via == 0 and section == 0 and not is_refresh_loop and request.starts_with("/") {
+    return request
+  }
+
+  concat(["#", via.le_bytes(), section.le_bytes(), [u8(Int(is_refresh_loop))], request])
 }
 
 // Returns the key of the request that a broken target makes.
 pub inline fn Findings.request(self, target: Size) -> [u8] {
   key = @targets.at(target)
-  if key[0] == '/' { key } else { key[9..] }
+  if key[0] == '/' { key } else { key[10..] }
 }
 
 pub fn Findings.prefetch(self, targets: [u32]) {

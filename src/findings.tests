@@ -126,3 +126,30 @@ test "a line of the table is broken exactly when a link to its new address is" {
   (by_line, _) = findings_of([("a", ""), saved[1]], "{old_path} {new_address}")
   expect by_line.size == by_link.size
 }
+
+fn refresh_to(address: Str) -> Text { "<meta http-equiv=refresh content='0; url={address}'>" }
+
+test "a refresh to its own page is a loop, unless it goes straight to a section" {
+  (address, broken): (Str, List<Text>) = each(
+    ("a", ["/a a:1"]),
+    ("a?q", ["/a?q a:1"]),
+    ("old#x", ["/old a:1"]),
+    ("to-x", ["/to-x a:1"]),
+    (each("#x", "a#x", "a#"), []),
+    ("#gone", ["/a#gone a:1"]),
+  )
+
+  page = refresh_to(address) + "<p id=x>"
+  expect findings_of([("a", page[..])], "/old /a\n/to-x /a#x") == (broken, [])
+}
+
+test "a refresh on a loop isn't listed with the links that miss a section at its address" {
+  page = refresh_to("old") + "\n<a href=old>"
+  expect findings_of([("a", page[..])], "/old /a#gone") == (["/old a:2 table:1", "/old a:1"], [])
+}
+
+test "a refresh that only leads to a loop is an ordinary link, and keeps its place" {
+  (first, second) = (refresh_to("b#gone"), refresh_to("b") + "<a href=#gone>")
+  saved = [("a", first[..]), ("b", second[..]), ("c", "<a href=b#gone>")]
+  expect findings_of(saved) == (["/b#gone a:1 b:1 c:1", "/b b:1"], ["c"])
+}

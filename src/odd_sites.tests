@@ -80,7 +80,13 @@ fn any_tag(paths: [List<u8>], edit rng: Rng) -> List<u8> {
   tag = match rng.below(60) {
     0 => concat([`<base href="`, link, `">`])
     1 => concat([`<img srcset="`, link, ` 1x, `, any_link(paths, edit rng), `">`])
-    2 => concat([`<meta http-equiv=refresh content="0;url=`, link, `">`])
+    2 | 20..=24 => concat([
+      `<meta http-equiv=refresh content="`,
+      pick("0|0|.5|1|", edit rng),
+      ";url=",
+      link,
+      `">`,
+    ])
     3 => concat([`<script src="`, link, `">`, pick("</script>|</script>|</scripts>", edit rng)])
     4 => pick("<!--|-->|-->|<p title='|'>|</script>", edit rng)
     5..=9 => concat([`<a name="`, pick(sections, edit rng), `" href='`, link, `'>`])

@@ -66,9 +66,12 @@ pub fn image_addresses(srcset: [u8]) -> List<[u8]> {
   found
 }
 
-// Reads a value such as "5; url='a.html'". It has no address if the page only reloads itself, or if
-// it doesn't begin with a delay, since a browser then ignores it.
-pub fn refresh_address(content: [u8]) -> [u8]? {
+// A refresh is instant if its delay is under one second.
+pub data Refresh { address: [u8], is_instant: Bool }
+
+// Reads a value such as "5; url='a.html'". It's none if the page only reloads itself, or if it
+// doesn't begin with a delay, since a browser then ignores it.
+pub fn read_refresh(content: [u8]) -> Refresh? {
   start = content.skip(0, spaces)
   delay = content[start..content.skip(start, delay_bytes)]
   if delay.is_empty() { return none }
@@ -80,7 +83,10 @@ pub fn refresh_address(content: [u8]) -> [u8]? {
   }
 
   first = try address.first()
-  if first is '"' | '\'' { address[1..].cut(first).0 } else { address }
+  Refresh {
+    address: if first is '"' | '\'' { address[1..].cut(first).0 } else { address },
+    is_instant: delay.cut('.').0.all(digit => digit == '0'),
+  }
 }
 
 const page_extensions: List<Text> = [

@@ -9,6 +9,7 @@ pub type Fault =
   | missing(Address)
   | no_section(page: Size, section: List<u8>)
   | redirect_loop
+  | refresh_loop
   | local_file
 
 // Where a link is written: in the page that's `saved_as` this, or else in the redirect table.
@@ -37,7 +38,11 @@ pub fn sections_by_page(surveys: [Survey]) -> SectionsByPage {
 pub fn broken_links(site: Site, surveys: [Survey], sections: SectionsByPage) -> List<Broken> {
   var groups = Groups {}
   for survey in surveys {
-    for visit in survey.doubtful { groups.add_if_broken(visit, survey.saved_as, sections) }
+    for visit in survey.doubtful {
+      is_on_loop = visit.loads is some(file) and loaded_from(file, surveys).has(survey.file)
+      fault = if is_on_loop { some(Fault.refresh_loop) } else { fault_of(visit.landing, sections) }
+      groups.add_if_broken(visit, survey.saved_as, fault)
+    }
   }
 
   for rule in site.rules {
@@ -50,7 +55,7 @@ pub fn broken_links(site: Site, surveys: [Survey], sections: SectionsByPage) -> 
       landing: site.follow(target),
     }
 
-    groups.add_if_broken(visit, none, sections)
+    groups.add_if_broken(visit, none, fault_of(visit.landing, sections))
   }
 
   var entries = groups.by_target.into_list()
@@ -58,16 +63,32 @@ pub fn broken_links(site: Site, surveys: [Survey], sections: SectionsByPage) -> 
   entries.map(entry => entry.1)
 }
 
-data GroupKey { request: names.Key, section: names.Key?, via: Size?, is_local: Bool = false }
+// Returns the file, and all that its instant refreshes lead on to.
+fn loaded_from(start: Size, surveys: [Survey]) -> Set<Size> {
+  graph.reachable([start], file => {
+    surveys
+      .filter(survey => survey.file == file)
+      .flat_map(survey => survey.doubtful.filter_map(visit => visit.loads))
+  })
+}
+
+data GroupKey {
+  request: names.Key,
+  section: names.Key?,
+  via: Size?,
+  is_local: Bool = false,
+  is_refresh_loop: Bool = false,
+}
+
 type Groups { by_target: Map<GroupKey, Broken> = Map() }
 
-fn Groups.add_if_broken(edit self, visit: Visit, saved_as: Str?, sections: SectionsByPage) {
-  fault = fault_of(visit.landing, sections) else return
+fn Groups.add_if_broken(edit self, visit: Visit, saved_as: Str?, found: Fault?) {
+  fault = found else return
 
   // If the page itself is at fault, the links to all of its sections belong together.
   var target = visit.target
   if edit target is :inside(address) and fault is not :no_section(_, _) { address.section = none }
-  key = group_key(target, visit.via)
+  key = GroupKey { ..group_key(target, visit.via), is_refresh_loop: fault is :refresh_loop }
   edit broken = @by_target.get_or_insert(key, Broken { target, via: visit.via, fault })
   broken.places.push(Place { saved_as, line: visit.line })
 }

@@ -70,6 +70,7 @@ table reason(fault: Fault) -> Str {
   :missing(_)       => "not found"
   :no_section(_, _) => "no such section"
   :redirect_loop    => "redirect loop"
+  :refresh_loop     => "refresh loop"
   :local_file       => "a file on the author's computer"
 }
 

@@ -6,15 +6,16 @@ import ./pages
 import ./plain_scan
 import ./plain_site { Landing, Site }
 
-// A link that has been followed. `via` is the first redirect that it met.
-pub data Visit { line: Int, target: Target, via: Size?, landing: Landing }
+// A link that has been followed. `via` is the first redirect that it met. It `loads` a file if
+// it's an instant refresh to one, and doesn't just move within its page.
+pub data Visit { line: Int, target: Target, via: Size?, landing: Landing, loads: Size? = none }
 
 pub data Survey {
   file: Size,
   saved_as: Text,
   sections: List<List<u8>> = [],
   leads_to: List<Size> = [],   // the files that its links reach
-  doubtful: List<Visit> = [],  // the links that are broken, or need a section to be looked up
+  doubtful: List<Visit> = [],  // the links that are broken, need a section or load a file
   link_count: Int = 0,
   outside_count: Int = 0,
 }
@@ -37,7 +38,7 @@ pub fn survey(site: Site, file: Size, saved_as: Str, contents: [u8]) -> Survey {
         landing: :file(file, address.section),
       })
     } else {
-      found.add_link(site, link.line, target)
+      found.add_link(site, link, target)
     }
   }
 
@@ -50,19 +51,26 @@ pub fn survey(site: Site, file: Size, saved_as: Str, contents: [u8]) -> Survey {
   found
 }
 
-fn Survey.add_link(edit self, site: Site, line: Int, take target: Target) {
+fn Survey.add_link(edit self, site: Site, link: Link, take target: Target) {
   landing = site.follow(target)
   if landing is :file(file, _) { @leads_to.push(file) }
+  via = site.first_rule(target)
+  loads = match landing {
+    :file(file, some(_)) if file == @file and via is none => none
+    :file(file, _) if link.is_instant => some(file)
+    else => none
+  }
+
   match landing {
     :outside => @outside_count += 1
-    :file(_, none) => {}
-    :file(_, some(_)) | :missing(_) | :redirect_loop | :local_file => {
-      @doubtful.push(Visit { line, via: site.first_rule(target), target, landing })
+    :file(_, none) if loads is none => {}
+    :file(_, _) | :missing(_) | :redirect_loop | :local_file => {
+      @doubtful.push(Visit { line: link.line, via, target, landing, loads })
     }
   }
 }
 
-pub data Link { line: Int, written: List<u8> }
+pub data Link { line: Int, written: List<u8>, is_instant: Bool = false }
 pub data Page { links: List<Link> = [], sections: List<List<u8>> = [], base: List<u8>? = none }
 
 pub fn parse(contents: [u8]) -> Page {
@@ -80,8 +88,8 @@ fn parse_bytes(contents: [u8]) -> Page {
       :image_list => for written in pages.image_addresses(value) {
         page.links.push(Link { line, written })
       }
-      :refresh => if pages.refresh_address(value) is some(written) {
-        page.links.push(Link { line, written })
+      :refresh => if pages.read_refresh(value) is some(refresh) {
+        page.links.push(Link { line, written: refresh.address, is_instant: refresh.is_instant })
       }
       :base => if page.base is none { page.base = value }
       :section => page.sections.push(value)

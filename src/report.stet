@@ -155,7 +155,7 @@ fn Report.add_entry(self, edit out: List<u8>, target: u32, suggested: [Suggestio
   }
 
   spec name_end = out.size
-  out.extend(": {reason(@site.landing(route))}\n")
+  out.extend(": {reason(@site.landing(route), broken.is_refresh_loop)}\n")
   spec heading = out
   prove if @site.is_loop(route) { appears_at(heading, ": redirect loop\n", name_end) }
   if route is :redirect(rule) {
@@ -202,12 +202,13 @@ fn Report.add_page_name(self, edit out: List<u8>, number: u32) {
   }
 }
 
-table reason(landing: Landing) -> Str {
-  :missing(_)    => "not found"
-  :file(_, _)    => "no such section"
-  :redirect_loop => "redirect loop"
-  :local_file    => "a file on the author's computer"
-  :outside       => panic("a link to another site is never broken")
+table reason(landing: Landing, is_refresh_loop: Bool) -> Str {
+  :missing(_)    | _     => "not found"
+  :file(_, _)    | true  => "refresh loop"
+  :file(_, _)    | false => "no such section"
+  :redirect_loop | _     => "redirect loop"
+  :local_file    | _     => "a file on the author's computer"
+  :outside       | _     => panic("a link to another site is never broken")
 }
 
 // Returns the addresses that a chain goes through, until it ends or comes back on itself.

@@ -51,6 +51,7 @@ pub fn Suggester.suggest(
   var missing_pages = Missing {}, missing_others = Missing {}
   for position, target in targets {
     broken = found.broken[target]
+    if broken.is_refresh_loop { continue }
     match site.landing(broken.route) {
       :missing(last_rule) => {
         (path_key, request_key) = missing_keys(site, found, target, last_rule)

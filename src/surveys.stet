@@ -24,9 +24,9 @@ pub fn Aim.route(self, site: Site) -> Route {
   }
 }
 
-// A link that's broken, or needs a section to be looked up. `page` is its place in the site's
-// pages.
-pub data Doubt { page: u32, line: Int, aim: Aim, section: u32? }
+// A link that's broken, or needs a section to be looked up, or is a refresh that `may_loop`. `page`
+// is its place in the site's pages.
+pub data Doubt { page: u32, line: Int, aim: Aim, section: u32?, may_loop: Bool }
 
 // Says where a page's part of each of the survey's lists ends.
 pub data Surveyed { page: u32, leads_to_end: Size, defined_end: Size }
@@ -195,8 +195,8 @@ fn Checker.add_other_mark(edit self, site: Site, mark: Mark, written: [u8], base
     :image_list => for link in pages.image_addresses(pages.decode_references(written)) {
       _ = @add_unusual_link(site, mark, link, base)
     }
-    :refresh => if pages.refresh_address(pages.decode_references(written)) is some(link) {
-      _ = @add_unusual_link(site, mark, link, base)
+    :refresh => if pages.read_refresh(pages.decode_references(written)) is some(refresh) {
+      _ = @add_unusual_link(site, mark, refresh.address, base, refresh.is_instant)
     }
     :base | :section => {}
   }
@@ -219,7 +219,14 @@ fn Checker.section(edit self, written: [u8]) -> u32 {
   @survey.section_names.add(names.unescape(written))
 }
 
-fn Checker.add_unusual_link(edit self, site: Site, mark: Mark, link: [u8], base: Base) -> Outcome {
+fn Checker.add_unusual_link(
+  edit self,
+  site: Site,
+  mark: Mark,
+  link: [u8],
+  base: Base,
+  is_instant: Bool = false,
+) -> Outcome {
   var target =
     addresses.resolve(link, base.target else :inside(site.served_at(base.file)), site.hosts)
   name = if edit target is :inside(address) { address.section.take() } else { none }
@@ -230,8 +237,12 @@ fn Checker.add_unusual_link(edit self, site: Site, mark: Mark, link: [u8], base:
   route = if is_within { Route.file(base.file) } else { site.route(target) }
   is_relative = target is not :outside and not link.starts_with("/")
   outcome = @follow(site, route, section, is_relative)
-  if outcome is :unsettled {
-    @doubt(mark, :unusual(Box.of(Visit { target, route })), section)
+
+  // A refresh that goes straight to a section of its own page doesn't load the page again.
+  only_scrolls = route == :file(base.file) and section is not none
+  may_loop = is_instant and not only_scrolls and site.landing(route) is :file(_, _)
+  if outcome is :unsettled or may_loop {
+    @doubt(mark, :unusual(Box.of(Visit { target, route })), section, may_loop)
   }
 
   // A link with no path depends on its page's name, and any may depend on its base's host.
@@ -268,8 +279,8 @@ inline fn Checker.follow(
 }
 
 // Its `line` is a position in the page until `count_lines` replaces that.
-fn Checker.doubt(edit self, mark: Mark, take aim: Aim, section: u32?) {
-  @survey.doubts.push(Doubt { page: @page, line: mark.start, aim, section })
+fn Checker.doubt(edit self, mark: Mark, take aim: Aim, section: u32?, may_loop: Bool = false) {
+  @survey.doubts.push(Doubt { page: @page, line: mark.start, aim, section, may_loop })
 }
 
 fn count_lines(text: [u8], edit doubts: [Doubt]) {

@@ -46,3 +46,22 @@ code=0
 [ "$code" = 1 ]
 [ "$(grep -c ': redirect loop$' out)" = "$pages" ]
 expect_line "Unreachable pages: $pages"
+
+# Every page refreshes to the next, by way of a redirect. That's only a loop once the ring is closed.
+mkdir ring
+awk -v pages="$pages" 'BEGIN {
+  for (n = 0; n < pages; n++) {
+    file = "ring/" n ".html"
+    print "<meta http-equiv=refresh content=\"0; url=/to" (n + 1) "#top\">" > file
+    close(file)
+    print "/to" (n + 1), (n + 1 < pages ? "/" (n + 1) ".html" : "https://other.example/") > "hops"
+  }
+}'
+"$PROGRAM" ring --redirects hops --home 0.html > out
+
+sed '$s| .*| /0.html|' hops > looped
+code=0
+"$PROGRAM" ring --redirects looped --home 0.html > out || code=$?
+[ "$code" = 1 ]
+[ "$(grep -c ': refresh loop$' out)" = "$pages" ]
+expect_line "Unreachable pages: 0"
