@@ -409,6 +409,34 @@ test "a redirect to another scheme, host or encoding isn't a loop" with scenario
   })
 }
 
+test "a redirect whose new address could mean two places is refused" with scenarios {
+  files = [
+    ("site/index.html", "<a href=news/a.html>".bytes),
+    ("site/a.html", "".bytes),
+    ("table", "# moved\n/news/a.html a.html\n".bytes),
+  ]
+  with_site(files, () => {
+    expect run_command("site --redirects table") == CommandResult {
+      exit_code: 2,
+      stderr: "linkcheck: table:2: the new address should begin with /, or it could mean two places\n",
+    }
+  })
+}
+
+test "a new address is read from the root if that's plain, or the old one is relative"
+    with scenarios {
+  files = [
+    ("site/index.html", "<a href=old.html><a href=news/a.html>".bytes),
+    ("site/new.html", "".bytes),
+    ("site/news/b.html", "".bytes),
+    ("table", "/old.html new.html\nnews/a.html news/b.html\n".bytes),
+  ]
+  with_site(files, () => {
+    expect run_command("site --redirects table")
+      == CommandResult { stdout: totals(3, 2, 0, 0, "0") }
+  })
+}
+
 test "a check that couldn't read everything doesn't pass" with scenarios {
   with_site([("site/index.html", ""), ("site/old/a.html", "")], () => {
     denied = each("site/old", "site/old/a.html")
