@@ -1,4 +1,5 @@
 import random
+import url
 import ./odd_sites
 import ./plain_redirects
 
@@ -66,6 +67,26 @@ test "a rule that isn't followed still can't send its address to a second place"
 test "a scheme or a host that's only written differently doesn't get out of a loop" {
   target = each("HTTP://Moe.Example.:80/a", `http:\\moe.example\a`, "//u@moe.example/a", "a")
   expect parsed("http://moe.example/a {target}") == ["1: /a > /a"]
+}
+
+// The library's RFC 3986 resolver stands for a browser.
+test "a line is refused exactly if a browser would read its new address in another way" {
+  start = each("/", "//moe.example/", "HTTP://moe.example/", "./", "")
+  from = start + each("a", "a?q", "?q", "news", "news/", "news/a", "news/2550/a", "news/../a")
+  to = each("a", "news/a", ".", "../a", "../../a", "../news/a", "?p", "#s", "a?p#s", "/a")
+  top = "http://moe.example/"
+  as_sent = url.resolve(url.resolve(top, from.lower_ascii()) else panic("it's valid"), to)
+  is_doubtful = start is not "./" | "" and as_sent != url.resolve(top, to)
+  expect refusal("{from} {to}", hosts)?.line == if is_doubtful { some(1) } else { none }
+}
+
+test "any spelling of a first slash makes a relative new address doubtful" {
+  from = each(`\news\a`, "%2Fnews/a", "%2fnews%2Fa", "\u{1}/news/a", "/ก/a", "/%A1/a")
+  expect refusal("{from} a", hosts)?.line == 1
+  expect refusal(
+    "{from} {each(`\a`, "//moe.example/a", "https://other.example", "mailto:a")}",
+    hosts,
+  ) is none
 }
 
 // The addresses of one page, as a server tells them apart. A URL may leave out its first parts.
