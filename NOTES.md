@@ -4,8 +4,6 @@
 - **Is a redirect for one host meant for all of them?** For now every scheme and `--host` is one site.
   So a redirect from `http://old.example/` to `https://www.moe.example/old/` moves the home page too,
   and one from `http://…/news/` to `https://…/news` is a loop. Each host could have its own redirects.
-- **Where does a relative new address start?** For now at the root, so `/news/a.html a.html` leads to
-  `/a.html`. If the server sends it as it's written, that's a loop. Such lines could be refused.
 - **Should every file that begins with a tag be a page?** For now one with an unknown extension, such
   as `พ.ร.บ.ICT`, is skipped without a word. Otherwise every file would have to be opened, and SVG and
   XML files would be listed as unreachable.
@@ -65,6 +63,9 @@ Names:
 
 Redirects:
 - A line of the table has an old address, a new one and perhaps a 3xx status, with no wildcards.
+- A relative address in the table is read from the root. If the old address has a first slash or a
+  host, and the new one would lead elsewhere when read from there, the table is refused. So
+  `/news/a.html a.html` and `/a.html ?x` are, but not `/old.html new.html` or `news/a.html a.html`.
 - A redirect that only changes the scheme, the host or a Thai name's encoding is a loop only if such
   redirects lead back. Otherwise links pass it by, and its line is checked with any section that it
   gives. An old address with no host matches every scheme and host, so a redirect from `/a` to

@@ -157,6 +157,12 @@ inline fn scheme_of(link: [u8]) -> [u8]? {
   if link.get(scheme.size) == ':' and link[0].is_letter() { scheme } else { none }
 }
 
+// Whether it's written with no scheme, no host and no first slash, however that's spelled.
+pub fn is_relative(written: [u8]) -> Bool {
+  link = clean(written.trim_chars(padding))
+  scheme_of(link) is none and not names.unescape(link).starts_with("/")
+}
+
 fn resolve_with_host(after_scheme: [u8], hosts: [Text]) -> Target {
   (host, rest) = cut_host(after_scheme)
   if not hosts.any(own => host.equals_no_case_ascii(bare_host(own))) { return :outside }

@@ -50,10 +50,16 @@ fn parse_rule(text: [u8], line: Int, hosts: [Text]) -> Rule {
   :inside(source) = addresses.resolve(fields[0], root, hosts) else fail Problem.outside
   if source.section is not none { fail Problem.has_section }
   if fields[0].has('*') { fail Problem.has_wildcard }
+  target = addresses.resolve(fields[1], root, hosts)
+  as_sent = addresses.resolve(fields[1], :inside(source), hosts)
+  if not addresses.is_relative(fields[0]) and not is_same_place(as_sent, target) {
+    fail Problem.ambiguous
+  }
+
   Rule {
     line,
     source,
-    target: addresses.resolve(fields[1], root, hosts),
+    target,
     from: addresses.url_of(fields[0], hosts),
     to: addresses.url_of(fields[1], hosts),
   }

@@ -43,6 +43,7 @@ pub table Problem | message: LogLine {
   outside         | "the old address isn't in the site (name its host with --host)"
   has_section     | "the old address has a #section, which a server never sees"
   has_wildcard    | "wildcards aren't supported (write %2A for a * in a name)"
+  ambiguous       | "the new address should begin with /, or it could mean two places"
   conflict        | "an earlier line sends this address somewhere else"
 }
 
@@ -80,7 +81,16 @@ fn parse_line(text: [u8], line: Int, hosts: [Text], edit resolver: Resolver) -> 
   if source is :unusual(place) and place is not :inside(_) { fail Problem.outside }
   if source.has_section() { fail Problem.has_section }
   if from.has('*') { fail Problem.has_wildcard }
-  Line { rule: Rule { line, source, target: resolve(to, hosts, edit resolver) }, from, to }
+  target = resolve(to, hosts, edit resolver)
+
+  // A server may send the new address as it's written, and a browser then reads it from the old
+  // one. If that's relative too, both are plainly meant from the root.
+  if not to.starts_with("/") and not addresses.is_relative(from) {
+    as_sent = addresses.resolve(to, source.target(), hosts)
+    if not is_same_place(as_sent, target.target()) { fail Problem.ambiguous }
+  }
+
+  Line { rule: Rule { line, source, target }, from, to }
 }
 
 fn resolve(field: [u8], hosts: [Text], edit resolver: Resolver) -> Endpoint {
