@@ -100,6 +100,13 @@ test "a textarea in capitals that's never closed runs to the end of the page" wi
   with_site([("site/index.html", home)], () => { expect run_command("site") == gone_from([1]) })
 }
 
+test "CR, LF and CR LF each end one line of a page" with scenarios {
+  home = "<html>\r<a href=gone.html>\r\n<a href=gone.html>\n\r<a href=gone.html>\r"
+  with_site([("site/index.html", home)], () => {
+    expect run_command("site") == gone_from([2, 3, 5])
+  })
+}
+
 test "pages in capitals reach each other" with scenarios {
   home = """
     <HTML><HEAD><TITLE>กระทรวง</TITLE></HEAD>
