@@ -241,7 +241,8 @@ fn any_tag(link: Link, edit rng: Rng) -> List<u8> {
     closing,
     "หน้าแรก</li>",
   ])
-  concat(if link.is_commented { ["<!-- ", tag, " -->\n"] } else { ["", tag, "\n"] })
+  line_end = pick(["\n", "\r\n", "\r"], edit rng)
+  concat(if link.is_commented { ["<!-- ", tag, " -->", line_end] } else { ["", tag, "", line_end] })
 }
 
 fn spell_delay(delay: Duration, edit rng: Rng) -> Text {

@@ -19,6 +19,15 @@ test "newlines are counted" (line_sizes: List<u8>) {
   expect count_newlines(text) == line_sizes.size
 }
 
+test "each kind of line end counts once, wherever it falls in a block" {
+  (ends, count) = each(("\n", 1), ("\r", 1), ("\r\n", 1), ("\n\r", 2), ("\r\r\n", 2), ("\r\n\n", 2))
+  for before in 0..140 {
+    for after in 0..140 {
+      expect count_newlines("x".repeat(before) + ends + "x".repeat(after)) == count
+    }
+  }
+}
+
 test "the first difference is found" (shared: u8, first: List<u8>, second: List<u8>) {
   start = List.filled(shared, u8('.'))
   expect shared_size(start + first, start + second) == shared + first.common_prefix(second).size
