@@ -10,9 +10,9 @@
 - **Can one name mix raw TIS-620 with UTF-8 escapes?** A browser follows such a link, but for now it's
   reported as not found. Matching it means guessing, which would break names such as เอเธนส์. A short
   TIS-620 name that's also Thai in UTF-8, such as เธน, is already misread.
-- **Should three rare forms be read as a browser does?** For now `http:news.html` leaves the site, so
+- **Should two rare forms be read as a browser does?** For now `http:news.html` leaves the site, so
   it isn't checked. Any `<script>` tag that ends in `/>` is empty, even if the slash ends an unquoted
-  address. And in a page whose lines end in CR alone, every link is on line 1.
+  address.
 
 ## Rules that must always hold
 1. A name is the same page whether it's written directly or with percent escapes.
@@ -40,8 +40,8 @@ Pages and links:
   of the file cuts off. Those inside `noframes`, `noscript` and `iframe` do count.
 - A `script`, `style`, `title`, `textarea` or `xmp` that's never closed runs to the end of the page.
   One that's written like `<title/>` is empty.
-- A page or the table may be in UTF-16 if it has a byte order mark. A page's lines are counted by
-  LF. The table's may end in a CR too, and any of them may begin with a byte order mark.
+- A page or the table may be in UTF-16 if it has a byte order mark. In both, CR, LF and CR LF each
+  end one line. Any of the table's lines may begin with a byte order mark.
 - A `file:` or `C:\` link is always broken.
 - A section is an `id` or an `<a name>`. `#` and `#top` always work, and a `#` on a file that isn't a
   page is ignored. A link to a missing section still reaches its page.

@@ -94,7 +94,7 @@ fn any_tag(paths: [List<u8>], edit rng: Rng) -> List<u8> {
     else => concat([`<a href="`, link, `">`])
   }
 
-  tag + pick("\n|\n||</a></li>\n<li>ประกาศกระทรวงเรื่องการรับสมัคร", edit rng)
+  tag + pick("\n|\r|\r\n||</a></li>\n<li>ประกาศกระทรวงเรื่องการรับสมัคร", edit rng)
 }
 
 fn any_page(paths: [List<u8>], menu: [List<u8>], edit rng: Rng) -> List<u8> {

@@ -78,10 +78,9 @@ pub fn parse(contents: [u8]) -> Page {
 }
 
 fn parse_bytes(contents: [u8]) -> Page {
-  var page = Page {}, line = 1, counted_to = 0
+  var page = Page {}
   for mark in plain_scan.scan(contents) {
-    line += contents[counted_to..mark.start].count(byte => byte == '\n')
-    counted_to = mark.start
+    line = 1 + contents[..mark.start].replace("\r\n", "\n").count(byte => byte is '\r' | '\n')
     value = pages.decode_references(contents[mark.start..mark.end])
     match mark.kind {
       :link => page.links.push(Link { line, written: value })

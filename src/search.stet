@@ -25,19 +25,29 @@ pub inline fn next(text: [u8], from: Size, is_wanted: fn(u8) -> Bool) -> Size {
   at
 }
 
+// CR, LF and CR LF each end one line.
 pub simd fn count_newlines(text: [u8]) -> Int {
   simd512.enable()
-  var count = 0, at: Size = 0
+  first = text.first() else return 0
+  var count = Int(first is '\r' | '\n'), at: Size = 1
   while at + block_size <= text.size {
-    count += masks.bitmask_x64(lane => text[at + lane] == '\n').count_ones()
+    count += masks.bitmask_x64(lane => ends_line(text, at + lane)).count_ones()
     at += block_size
   }
 
-  if at == 0 { return text.count(byte => byte == '\n') }
+  if at == 1 {
+    for position in 1..text.size { count += Int(ends_line(text, position)) }
+    return count
+  }
 
   // The last block overlaps the one before it.
-  last = masks.bitmask_x64(lane => text[text.size - block_size + lane] == '\n')
+  last = masks.bitmask_x64(lane => ends_line(text, text.size - block_size + lane))
   count + (last >> 1 >> (block_size - 1 - (text.size - at))).count_ones()
+}
+
+// A CR LF is counted at its CR.
+inline fn ends_line(text: [u8], at: Int) -> Bool {
+  (text[at] == '\r') | ((text[at] == '\n') & (text[at - 1] != '\r'))
 }
 
 // Counts the bytes at the start that are the same in both.

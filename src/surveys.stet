@@ -283,6 +283,7 @@ fn Checker.doubt(edit self, mark: Mark, take aim: Aim, section: u32?, may_loop: 
   @survey.doubts.push(Doubt { page: @page, line: mark.start, aim, section, may_loop })
 }
 
+// No value begins between a CR and its LF, so the stretches can be counted apart.
 fn count_lines(text: [u8], edit doubts: [Doubt]) {
   var line = 1, counted_to = 0
   for edit doubt in doubts {
