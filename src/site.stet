@@ -421,36 +421,28 @@ pub fn Site.route(self, target: Target) -> Route {
     one_lookup_is_enough(self, names.key_for(address.path))
   }
 
-  exact = @exact_route(address)
-  is_folder = exact is :nothing and not address.path.ends_with("/")
-  matched = if is_folder {
-    Address { path: concat([address.path, "/"]), query: address.query }
-  } else {
-    address
-  }
-
-  found = if is_folder { @exact_route(matched) } else { exact }
-  if found is :file(file) and @lacks_query(address, matched, file) { :nothing } else { found }
+  path = names.key(address.path)
+  query = if address.query.is_empty() { none } else { some(names.key(address.query)) }
+  if @exact_route(path, query, path) is some(exact) { return exact }
+  if address.path.ends_with("/") { return :nothing }
+  @exact_route(concat([path, "/"]), query, path) else Route.nothing
 }
 
-// Where other queries were saved, the plain file can't stand in for one that wasn't. They may have
-// been saved at the path that was asked for, at the one that it matched, or at the file's own.
-fn Site.lacks_query(self, asked: Address, matched: Address, file: u32) -> Bool {
-  if matched.query.is_empty() or @queried.is_empty() { return false }
-  @route_of(matched.key()) is :nothing
-    and (@queried.has(names.key(asked.path))
-      or @queried.has(names.key(matched.path))
-      or @queried.has(@keys.at(file)))
-}
+// A redirect comes before a file, and a match with the query before one without it. It's none if
+// neither matches. `path` is the key that was `asked` for, perhaps with a slash added.
+fn Site.exact_route(self, path: [u8], query: [u8]?, asked: [u8]) -> Route? {
+  with_query = if query is some(key) { @route_of(concat([path, "?", key])) } else { Route.nothing }
+  if with_query is :redirect(_) { return with_query }
+  without_query = @route_of(path)
+  if without_query is :redirect(_) { return without_query }
+  if with_query is not :nothing { return with_query }
+  if without_query is :nothing { return none }
 
-// A redirect comes before a file, and a match with the query before one without it.
-fn Site.exact_route(self, address: Address) -> Route {
-  claim result == @exact_route_for(names.key_for(address.path), query_key(address))
-
-  with_query = @route_of(address.key())
-  if address.query.is_empty() or with_query is :redirect(_) { return with_query }
-  without_query = @route_of(names.key(address.path))
-  if without_query is :redirect(_) or with_query is :nothing { without_query } else { with_query }
+  // Where other queries were saved, the plain file can't stand in for one that wasn't.
+  is_missing = query is not none
+    and without_query is :file(file)
+    and (@queried.has(asked) or @queried.has(path) or @queried.has(@keys.at(file)))
+  if is_missing { Route.nothing } else { without_query }
 }
 
 fn Site.route_of(self, key: [u8]) -> Route {
