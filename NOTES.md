@@ -1,19 +1,5 @@
 # Notes
 
-## Open questions
-- **Is a redirect for one host meant for all of them?** For now every scheme and `--host` is one site.
-  So a redirect from `http://old.example/` to `https://www.moe.example/old/` moves the home page too,
-  and one from `http://…/news/` to `https://…/news` is a loop. Each host could have its own redirects.
-- **Should every file that begins with a tag be a page?** For now one with an unknown extension, such
-  as `พ.ร.บ.ICT`, is skipped without a word. Otherwise every file would have to be opened, and SVG and
-  XML files would be listed as unreachable.
-- **Can one name mix raw TIS-620 with UTF-8 escapes?** A browser follows such a link, but for now it's
-  reported as not found. Matching it means guessing, which would break names such as เอเธนส์. A short
-  TIS-620 name that's also Thai in UTF-8, such as เธน, is already misread.
-- **Should two rare forms be read as a browser does?** For now `http:news.html` leaves the site, so
-  it isn't checked. Any `<script>` tag that ends in `/>` is empty, even if the slash ends an unquoted
-  address.
-
 ## Rules that must always hold
 1. A name is the same page whether it's written directly or with percent escapes.
 2. A link inside a comment is ignored.

@@ -47,11 +47,25 @@ That prints:
 | `--index NAME` | The page that serves a folder, in place of `index.html`, `default.asp` and the like. It can be repeated. |
 
 Each line of the table has an old address, a new one and perhaps a 3xx status. Separate them with
-spaces, or with tabs if a name has a space in it. A line that begins with `#` is a comment.
+spaces, or with tabs if a name has a space in it. A line that begins with `#` is a comment. Begin
+each new address with `/` or a host, since a table is refused if one could mean two places.
+
+A loop is broken whether it's made of redirects, of meta refreshes that wait less than a second, or
+of both. Once a file was saved with a query, as `view.php?id=1` is, a link to it with a query that
+wasn't saved is broken too.
 
 The exit code is 0 if nothing is wrong, and 1 if a link is broken or a page is unreachable. It's 2
 if the check is incomplete: something couldn't be read, an option or the table is wrong, or there's
 no home page.
+
+## Limits
+- All schemes and named hosts are one site, with one set of redirects.
+- A name that a downloader lengthened, such as `view.php?id=9.html`, isn't found by the original
+  address. Save the site without renaming, or with its links converted.
+- A file with an unknown extension isn't a page.
+- A name that mixes two encodings isn't found, and a short TIS-620 name that's also Thai in UTF-8 is
+  read as UTF-8.
+- `http:news.html` leaves the site, and any `<script>` tag that ends in `/>` is empty.
 
 ## Speed
 On four cores, it checks a generated site of 100,000 cached pages (3 GB, with 11 million links, 20,000
@@ -106,6 +120,13 @@ Proved:
 Only tested: making the keys of the saved files and of a page's folder, matching hosts, finding
 sections, folders' index pages, and the links that the first rule leaves out.
 
+### Queries
+Proved: where a file was saved with queries, a request for it with a query reaches no file but the
+one that's found by that query, unless it's redirected. That goes for a redirect's new address too.
+
+Only tested: reading the query in a saved file's name, which index page a folder's query finds, that
+a folder has the queries of all its index pages, and that a query is ignored where none was saved.
+
 ### Redirect loops
 Proved:
 - Each redirect leads on to the one that a request for its new address meets, and a redirect wins
@@ -118,10 +139,18 @@ Proved:
 - The report's parts have each broken target once, and a loop's entry says "redirect loop".
 
 Only tested:
-- Reading the table, and choosing which redirects to follow. One that only changes a scheme, a host
-  or an encoding is followed only if it's part of a loop, which is compared with a model of a server.
+- Reading the table. Which new addresses could mean two places is compared with the library's URL
+  resolver.
+- Choosing which redirects to follow. One that only changes a scheme, a host or an encoding is
+  followed only if it's part of a loop, which is compared with a model of a server.
 - That a survey hands on each link that it didn't settle.
 - The rest of each entry, printing the parts, and the exit code of a check that doesn't pass.
+
+### Refresh loops
+Proved: a link that's listed as being on a refresh loop never shares its entry with one that isn't.
+
+Only tested: finding those loops, and listing each of their refreshes once. That's compared with a
+model that follows each refresh as a visitor would, and tried on a ring of 5,000 pages.
 
 ### Unreachable pages
 Proved:
@@ -137,7 +166,8 @@ survey is added.
 Only tested:
 - That every broken link is reported once, and no working link is. The broken links, unreachable
   pages, totals and exit code of random sites match a separate model's (src/site_model.tests). Its
-  sites have queries, index pages, bases, hosts, shared menus and redirects that give a section.
+  sites have queries, index pages, bases, hosts, shared menus, refreshes, all three kinds of line
+  end, and redirects that give a section.
 - On random sites full of odd names and links, the report matches that of a plain version of the
   check (src/plain_*.tests), byte for byte.
 - A check that couldn't read everything exits with 2, including when the disk fails partway.
