@@ -158,10 +158,6 @@ fn queried_paths(keys: Strings) -> Set<names.Key> {
 
   var paths = Set<names.Key>()
   for number in 0..keys.count() {
-    invariant every done in 0..number {
-      has_paths_of(paths, keys.items[done], keys.items[done].size)
-    }
-
     key = keys.at(number)
     for at in key.find_or_end('?')..key.size - 1 {
       invariant every done in 0..number {
