@@ -1,10 +1,16 @@
 # Notes
 
+## Open questions
+- Should an exception also stop the second try, with a final slash? The ticket tries any address
+  that finds no file or redirect, so it doesn't. With `/old/a.html -` and no such file, a link to it
+  is tried as `/old/a.html/`, which `/old/* /closed.html` catches, and so the link works.
+
 ## Rules that must always hold
 1. A name is the same page whether it's written directly or with percent escapes.
 2. A link inside a comment is ignored.
-3. A loop that sends visitors round at once is always reported as broken, whether it's made of
-   redirects, instant refreshes or both.
+3. A loop that sends visitors round at once is always reported as broken, whatever mix of folder
+   lines, ordinary lines and instant refreshes makes it, even if no page links to it. The check
+   always ends.
 4. The links and sections that are found are exactly those that a plain scan finds, a byte at a time.
 5. Every broken link is reported once, under its target, and no working link is.
 6. A page is listed as unreachable exactly when no links lead to it from home.
@@ -13,6 +19,10 @@
    code. So a start tag needn't have the same case as its end tag.
 9. Where a file was saved with queries, a link with a query only reaches the copy with that query,
    however either is spelled, unless it's redirected.
+10. Within 20 hops by folder lines, a link ends where it would if each folder line were written out
+    as an ordinary line for every address that it wins, however the names are spelled.
+11. Reordering a table's lines never changes which of the pages' links are broken, or which pages
+    are unreachable.
 
 ## Other rules
 Pages and links:
@@ -43,12 +53,11 @@ Names:
 - A query is ignored if no query of the file was saved, and an empty one is no query. Otherwise a
   request, or a redirect's new address, is "not found" unless its own query was saved.
 - A folder has the queries of all of its index pages. Those of `news?page=2` count for `/news` too.
-- An address that matches nothing is tried again with a final slash.
+- An address that finds no file or redirect is tried again with a final slash.
 - A symbolic link to a file in the copy is a file of its own. One to a folder, or out of the copy, is
   skipped with a warning, and makes the check incomplete.
 
 Redirects:
-- A line of the table has an old address, a new one and perhaps a 3xx status, with no wildcards.
 - A relative address in the table is read from the root. If the old address has a first slash or a
   host, and the new one would lead elsewhere when read from there, the table is refused. So
   `/news/a.html a.html` and `/a.html ?x` are, but not `/old.html new.html` or `news/a.html a.html`.
@@ -61,6 +70,22 @@ Redirects:
 - Each line of the table is checked as a link to its old address, but doesn't make a page reachable.
 - A table that sends one address to two places is refused, though all other sites count as one
   place. A line that only repeats an earlier one isn't listed again.
+- If repeated lines differ by a bare `#` or an escaped `?` in the new address, the one without counts.
+
+Folder lines and exceptions:
+- A starred address begins with `/` or a host and ends in `/*`, however those slashes are spelled,
+  and has no query or section. Any other `*` is refused, as is a starred new address on an ordinary
+  line, or a relative one on a folder line.
+- A line with the request's query wins first, then one with its path, then the deepest folder line.
+  Exceptions rank in the same way, and conflict with a redirect from the same old address.
+- A line that's passed by wins nothing, and isn't one of the 20 hops. A folder line that sends all to
+  one address in its own folder is passed by just there, if it only respells that address.
+- A folder line that only respells can lead back to a deeper or an ordinary line that does, unless a
+  redirect or an exception beats it there. Only the deeper line's addresses are then a loop.
+- A folder line is checked as a link to its old address, where `*` is a name that no file or line
+  has, so it never shares an entry with a page's link. If the `*` is still there at the end, that
+  folder has to hold a file or a redirected address, and there are no suggestions.
+- An exception isn't checked, and neither it nor a line that's passed by makes an address redirected.
 
 Refreshes:
 - A refresh is only a link if it has an address, and begins with a delay: a digit or a dot, after any
