@@ -100,6 +100,11 @@ fn without_repeats(rules: [Rule]) -> List<Rule> {
     if not is_same_place(first.target, rule.target) {
       fail BadLine { line: rule.line, problem: :conflict }
     }
+
+    (:inside(kept), :inside(repeat)) = (first.target, rule.target) else continue
+    (kept_size, size) = (names.key(kept.path).size, names.key(repeat.path).size)
+    drops_section = kept.section is not none and repeat.section is none
+    if size < kept_size or size == kept_size and drops_section { first.target = rule.target }
   }
 
   by_source.values() + rules.filter(rule => not rule.is_followed)

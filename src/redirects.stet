@@ -140,6 +140,8 @@ fn without_repeats(take rules: List<Rule>) -> List<Rule> {
       kept += 1
     } else if not is_same_place(rules[first].target.target(), rules[index].target.target()) {
       fail BadLine { line: rules[index].line, problem: :conflict }
+    } else if oddness(rules[index].target) < oddness(rules[first].target) {
+      rules[first].target = rules[index].target
     }
   }
 
@@ -150,4 +152,11 @@ fn without_repeats(take rules: List<Rule>) -> List<Rule> {
 fn is_same_place(first: Target, second: Target) -> Bool {
   (:inside(one), :inside(other)) = (first, second) else return first == second
   one.key() == other.key() and names.key(one.section else []) == names.key(other.section else [])
+}
+
+// A bare # or an escaped ? doesn't make another place, but may change where a link ends. So the
+// plainest of a rule's repeats counts, in whatever order they come.
+fn oddness(endpoint: Endpoint) -> (Size, Bool) {
+  :inside(address) = endpoint.target() else return (0, false)
+  (address.path.count(byte => byte == '?'), address.section is not none)
 }

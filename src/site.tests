@@ -88,3 +88,9 @@ test "a loop is a loop even if a file is in it" {
   expect visit("x", "/x /a.html\n/a.html /ก.html\n/%E0%B8%81.html /a.html") == "loop"
   expect visit("news", "/news/ /news") == "loop"
 }
+
+test "the order of repeated lines doesn't change where a link ends" {
+  (first, second, end) =
+    each(("/x /a.html", "/x /a.html#", "a.html#s"), ("/x /a.html?q", "/x /a.html%3Fq", "a.html#s"))
+  expect visit("x#s", "{first}\n{second}") == end and visit("x#s", "{second}\n{first}") == end
+}
