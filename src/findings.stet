@@ -156,8 +156,8 @@ pub fn Findings.add(edit self, site: Site, take survey: Survey) {
   }
 }
 
-// Each line of the redirect table counts as a link to its old address, so a loop is found even if
-// no page links to it.
+// Each line of the redirect table but an exception counts as a link to its old address, so a loop
+// is found even if no page links to it.
 pub fn Findings.finish(edit self, site: Site) {
   claim @reach.web == old @reach.web and @pages == old @pages
   claim @lists_loops(site, site.rules.size)
@@ -165,6 +165,7 @@ pub fn Findings.finish(edit self, site: Site) {
   for number, rule in site.rules {
     invariant @lists_loops(site, number)
 
+    if rule.action is :keep { continue }
     route: Route = if rule.is_followed {
       :redirect(u32(number))
     } else {

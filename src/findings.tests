@@ -100,6 +100,8 @@ test "a loop is reported even if nothing links to it" {
   expect findings_of([("a", "")], "/x /y\n/y /x") == (["/x table:1", "/y table:2"], [])
 }
 
+test "an exception isn't checked" { expect findings_of([("a", "")], "/gone -") == ([], []) }
+
 test "pages that only link to each other are unreachable" {
   saved = [
     ("a", "<!-- <a href=b> --><a href=d#x>"),

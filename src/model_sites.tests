@@ -103,6 +103,11 @@ pub fn generate(edit rng: Rng) -> Model {
   for from in moved {
     is_home = from == Address { path: "/" }
     if is_home or model.redirects.any(earlier => earlier.from == from) { continue }
+    if rng.below(6) == 0 {
+      model.redirects.push(Redirect { from, to: none, is_exception: true })
+      continue
+    }
+
     model.redirects.push(Redirect {
       from,
       to: if rng.below(8) == 0 { none } else { any_address(known + moved, edit rng) },
@@ -212,7 +217,7 @@ pub fn write(model: Model, edit rng: Rng) -> List<(Text, List<u8>)> {
     lines += if redirect.to is some(to) {
       spell_address(to, redirect.is_to_tis_620, edit rng)
     } else {
-      concat(["https://other.example/"])
+      concat([if redirect.is_exception { "-" } else { "https://other.example/" }])
     }
 
     lines += concat([spell_section(redirect.section, edit rng), "\n"])

@@ -125,6 +125,13 @@ pub fn recase(page: [u8], edit rng: Rng) -> List<u8> {
   changed
 }
 
+// A line for the redirect table, which may be one that's refused.
+pub fn any_line(paths: [List<u8>], edit rng: Rng) -> List<u8> {
+  from = any_link(paths, edit rng)
+  to = if rng.below(6) == 0 { pick("-| -", edit rng) } else { any_link(paths, edit rng) }
+  concat([from, "\t", to, "\n"])
+}
+
 pub fn generate(edit rng: Rng) -> OddSite {
   paths = [concat(["index.html"])] + List.filled_by(rng.below(25), _ => any_path(edit rng))
   menu = List.filled_by(rng.below(15), _ => any_tag(paths, edit rng))
@@ -137,7 +144,7 @@ pub fn generate(edit rng: Rng) -> OddSite {
   }
 
   for _ in 0..rng.below(15) {
-    longer = concat([lines, any_link(paths, edit rng), "\t", any_link(paths, edit rng), "\n"])
+    longer = lines + any_line(paths, edit rng)
     _ = redirects.parse(longer, ["moe.example"]) catch _ { continue }
     lines = longer
   }

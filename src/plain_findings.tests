@@ -46,6 +46,7 @@ pub fn broken_links(site: Site, surveys: [Survey], sections: SectionsByPage) -> 
   }
 
   for rule in site.rules {
+    if rule.is_exception { continue }
     given = if not rule.is_followed and rule.target is :inside(to) { to.section } else { none }
     target = Target.inside(Address { ..rule.source, section: given })
     visit = Visit {

@@ -13,7 +13,10 @@ pub data Rule {
   from: Url?,
   to: Url?,
   is_followed: Bool = true,
+  is_exception: Bool = false,
 }
+
+pub fn Rule.can_win(self) -> Bool { @is_followed or @is_exception }
 
 // No two of the rules that are followed have the same old address, however that's spelled.
 pub fn parse(contents: [u8], hosts: [Text]) -> List<Rule> {
@@ -29,8 +32,8 @@ pub fn parse(contents: [u8], hosts: [Text]) -> List<Rule> {
 
   set_aside_respellings(edit rules, hosts)
   for later, rule in rules {
-    is_refused = rules.any(other => not other.is_followed) and rules[..later].any(earlier => {
-      earlier.from == rule.from and not is_same_place(earlier.target, rule.target)
+    is_refused = rules.any(other => not other.can_win()) and rules[..later].any(earlier => {
+      earlier.from == rule.from and not do_the_same(earlier, rule)
     })
 
     if is_refused { fail BadLine { line: rule.line, problem: :conflict } }
@@ -50,19 +53,26 @@ fn parse_rule(text: [u8], line: Int, hosts: [Text]) -> Rule {
   :inside(source) = addresses.resolve(fields[0], root, hosts) else fail Problem.outside
   if source.section is not none { fail Problem.has_section }
   if fields[0].has('*') { fail Problem.has_wildcard }
+  from = addresses.url_of(fields[0], hosts)
+  if fields[1].trim() == "-".bytes {
+    return Rule {
+      line,
+      source,
+      target: :outside,
+      from,
+      to: none,
+      is_followed: false,
+      is_exception: true,
+    }
+  }
+
   target = addresses.resolve(fields[1], root, hosts)
   as_sent = addresses.resolve(fields[1], :inside(source), hosts)
   if not addresses.is_relative(fields[0]) and not is_same_place(as_sent, target) {
     fail Problem.ambiguous
   }
 
-  Rule {
-    line,
-    source,
-    target,
-    from: addresses.url_of(fields[0], hosts),
-    to: addresses.url_of(fields[1], hosts),
-  }
+  Rule { line, source, target, from, to: addresses.url_of(fields[1], hosts) }
 }
 
 // A rule from an address to another spelling of it is only followed if such rules lead back.
@@ -95,11 +105,9 @@ fn seen_from(written: Url?, current: Url?) -> Url {
 fn without_repeats(rules: [Rule]) -> List<Rule> {
   var by_source = Map<names.Key, Rule>()
   for rule in rules {
-    if not rule.is_followed { continue }
+    if not rule.can_win() { continue }
     edit first = by_source.get_or_insert(rule.source.key(), rule)
-    if not is_same_place(first.target, rule.target) {
-      fail BadLine { line: rule.line, problem: :conflict }
-    }
+    if not do_the_same(first, rule) { fail BadLine { line: rule.line, problem: :conflict } }
 
     (:inside(kept), :inside(repeat)) = (first.target, rule.target) else continue
     (kept_size, size) = (names.key(kept.path).size, names.key(repeat.path).size)
@@ -107,7 +115,11 @@ fn without_repeats(rules: [Rule]) -> List<Rule> {
     if size < kept_size or size == kept_size and drops_section { first.target = rule.target }
   }
 
-  by_source.values() + rules.filter(rule => not rule.is_followed)
+  by_source.values().sorted_by(rule => rule.is_exception) + rules.filter(rule => not rule.can_win())
+}
+
+fn do_the_same(first: Rule, second: Rule) -> Bool {
+  first.is_exception == second.is_exception and is_same_place(first.target, second.target)
 }
 
 fn is_same_place(first: Target, second: Target) -> Bool {

@@ -44,7 +44,7 @@ pub fn Site.new(
   file_by_key = index_files(files, index_keys)
   var rule_by_key = Map<names.Key, Size>()
   for number, rule in rules {
-    if rule.is_followed { rule_by_key[rule.source.key()] = number }
+    if rule.can_win() { rule_by_key[rule.source.key()] = number }
   }
 
   unlinked = Site { files, rules, hosts, index_keys, file_by_key, rule_by_key }
@@ -113,16 +113,19 @@ fn Site.route(self, address: Address) -> Route {
 // A redirect comes before a file, and a match with the query before one without it.
 fn Site.exact_route(self, address: Address, asked: [u8]) -> Route? {
   request = address.key()
-  has_query = not address.query.is_empty()
-  if @rule_by_key.get(request) is some(rule) { return :redirect(rule) }
-  if has_query and @rule_by_key.get(names.key(address.path)) is some(rule) {
-    return :redirect(rule)
-  }
-
+  if @winner(address) is some(rule) and not @rules[rule].is_exception { return :redirect(rule) }
   if @file_by_key.get(request) is some(file) { return :file(file) }
   plain = try @file_by_key.get(names.key(address.path))
   paths = [names.key(asked), names.key(address.path), @files[plain].address.key()]
   if paths.any(path => @has_queries(path)) { Route.nothing } else { Route.file(plain) }
+}
+
+fn Site.winner(self, address: Address) -> Size? {
+  for key in [address.key(), names.key(address.path)] {
+    if @rule_by_key.get(key) is some(rule) { return rule }
+  }
+
+  none
 }
 
 fn Site.has_queries(self, path: [u8]) -> Bool {

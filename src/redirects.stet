@@ -34,8 +34,26 @@ pub fn Endpoint.has_section(self) -> Bool {
   self is :unusual(target) and target is :inside(address) and address.section is not none
 }
 
-// A rule that isn't followed is still checked, since its page or its section may be missing.
-pub data Rule { line: Int, source: Endpoint, target: Endpoint, is_followed: Bool = true }
+// What a line does with an address that it wins.
+pub type Action =
+  | send  // sends it to the target
+  | keep  // doesn't redirect it. That's an exception, whose target is its source.
+
+pub data Rule {
+  line: Int,
+  source: Endpoint,
+  target: Endpoint,
+  action: Action = :send,
+  is_followed: Bool = true,
+}
+
+// Such a rule is still checked, since its page or its section may be missing.
+fn Rule.is_passed_by(self) -> Bool { not @is_followed and @action is not :keep }
+
+fn Rule.agrees_with(self, other: Rule) -> Bool {
+  @action == other.action and is_same_place(@target.target(), other.target.target())
+}
+
 pub data BadLine { line: Int, problem: Problem }
 
 pub table Problem | message: LogLine {
@@ -47,8 +65,8 @@ pub table Problem | message: LogLine {
   conflict        | "an earlier line sends this address somewhere else"
 }
 
-// The rules that are followed come first, and no two of them have the same old address, however
-// that's spelled.
+// The rules that are followed come first. Only those that are passed by may share an old address
+// with another, however that's spelled.
 pub fn parse(contents: [u8], hosts: [Text]) -> List<Rule> {
   text = pages.from_utf16(contents)?.into_bytes() else copy contents
   var lines = List<Line>(), resolver = Resolver(hosts)
@@ -62,7 +80,7 @@ pub fn parse(contents: [u8], hosts: [Text]) -> List<Rule> {
   }
 
   set_aside_respellings(edit lines, hosts)
-  if lines.any(line => not line.rule.is_followed) { refuse_conflicts(lines, hosts) }
+  if lines.any(line => line.rule.is_passed_by()) { refuse_conflicts(lines, hosts) }
   without_repeats(lines.map(line => line.rule))
 }
 
@@ -81,6 +99,11 @@ fn parse_line(text: [u8], line: Int, hosts: [Text], edit resolver: Resolver) -> 
   if source is :unusual(place) and place is not :inside(_) { fail Problem.outside }
   if source.has_section() { fail Problem.has_section }
   if from.has('*') { fail Problem.has_wildcard }
+  if to.trim() is ['-'] {
+    exception = Rule { line, source, target: source, action: :keep, is_followed: false }
+    return Line { rule: exception, from, to }
+  }
+
   target = resolve(to, hosts, edit resolver)
 
   // A server may send the new address as it's written, and a browser then reads it from the old
@@ -104,7 +127,7 @@ fn resolve(field: [u8], hosts: [Text], edit resolver: Resolver) -> Endpoint {
 fn set_aside_respellings(edit lines: [Line], hosts: [Text]) {
   var numbers = List<Size>(), found = List<Respelling>()
   for number, line in lines {
-    if line.rule.source.key() != line.rule.target.key() { continue }
+    if line.rule.action is :keep or line.rule.source.key() != line.rule.target.key() { continue }
     numbers.push(number)
     found.push(Respelling { from: url_of(line.from, hosts), to: url_of(line.to, hosts) })
   }
@@ -119,7 +142,7 @@ fn refuse_conflicts(lines: [Line], hosts: [Text]) {
   var first_lines = Map<Url, Size>()
   for number, line in lines {
     first = first_lines.get_or_insert(url_of(line.from, hosts), number)
-    if not is_same_place(lines[first].rule.target.target(), line.rule.target.target()) {
+    if not lines[first].rule.agrees_with(line.rule) {
       fail BadLine { line: line.rule.line, problem: :conflict }
     }
   }
@@ -131,14 +154,14 @@ fn url_of(field: [u8], hosts: [Text]) -> Url {
 
 // Choosing between two rules for one address could hide a loop, so they have to agree.
 fn without_repeats(take rules: List<Rule>) -> List<Rule> {
-  set_aside = rules.filter(rule => not rule.is_followed)
-  rules.retain(rule => rule.is_followed)
+  set_aside = rules.filter(rule => rule.is_passed_by())
+  rules.retain(rule => not rule.is_passed_by())
   var sources = Table(), kept = 0
   for index, first in sources.add_each(Strings.of(rules, rule => rule.source.key())) {
     if first == kept {
       rules.swap(kept, index)
       kept += 1
-    } else if not is_same_place(rules[first].target.target(), rules[index].target.target()) {
+    } else if not rules[first].agrees_with(rules[index]) {
       fail BadLine { line: rules[index].line, problem: :conflict }
     } else if oddness(rules[index].target) < oddness(rules[first].target) {
       rules[first].target = rules[index].target
@@ -146,7 +169,9 @@ fn without_repeats(take rules: List<Rule>) -> List<Rule> {
   }
 
   rules.truncate(kept)
-  rules + set_aside
+  others = rules.filter(rule => not rule.is_followed)
+  rules.retain(rule => rule.is_followed)
+  rules + others + set_aside
 }
 
 fn is_same_place(first: Target, second: Target) -> Bool {

@@ -54,6 +54,14 @@ test "two spellings of an old address have to agree" {
   expect parsed("/ก /b\n/%E0%B8%81 /c") fails BadLine { line: 2, problem: :conflict }
 }
 
+test "only a bare - makes an exception, which has to agree with the other lines" {
+  expect parsed("/a -\n/%61\t - \t301\n/b {each("/-", "%2D")}") == ["3: /b > /-"]
+  expect parsed("/%A1 -\n/%A1 {each("/b", "/%A1", "/ก")}") fails BadLine {
+    line: 2,
+    problem: :conflict,
+  }
+}
+
 test "a rule that only changes a name's encoding isn't followed, unless it loops" {
   expect parsed("/%A1 /ก\n/ก /b") == ["2: /ก > /b"]
   expect parsed("/%A1 /ก\n/ก /%A1") == ["1: /ก > /ก"]
@@ -166,8 +174,7 @@ test "an odd table is refused at the same line as by the plain version" (seed: u
   var rng = random.new(seed), lines = List<u8>()
   paths = [concat(["ก"]), [0xa1]]
   for _ in 0..30 {
-    (source, target) = (odd_sites.any_link(paths, edit rng), odd_sites.any_link(paths, edit rng))
-    longer = concat([lines, source, "\t", target, "\n"])
+    longer = lines + odd_sites.any_line(paths, edit rng)
     expected = plain_redirects.parse(longer, ["moe.example"]) catch bad {
       expect refusal(longer, ["moe.example"]) == bad
       continue

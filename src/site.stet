@@ -27,6 +27,8 @@ pub type Site {
   queried: Set<names.Key> = Set(),         // the paths at which some query has a copy of its own
   pub readonly pages: List<Page> = [],
   pub readonly rules: List<Rule> = [],
+  exceptions: Set<names.Key> = Set(),
+  hidden: Map<u32, u32> = Map(),  // the file at a rule's old address, which an exception may reach
   pub readonly hosts: List<Text>,
   pub readonly index_keys: List<names.Key>,
   pub readonly next_rule: List<Size?> = [],
@@ -263,7 +265,12 @@ pub fn Site.add_rules(edit self, take rules: List<Rule>) {
         and numbers[met] == numbers[earlier]
     }
 
+    if @routes[number] is :file(file) { @hidden[u32(rule)] = file }
     @routes[number] = :redirect(u32(rule))
+  }
+
+  for rule in rules {
+    if rule.action is :keep { @exceptions.add(rule.source.key()) }
   }
 
   @rules = rules
@@ -355,7 +362,14 @@ spec fn Site.exact_route_at(self, key: [u8]) -> Route {
 }
 
 spec fn Site.exact_route_for(self, path: [u8], query: [u8]?) -> Route {
-  bare = @exact_route_at(path)
+  bare = if query is some(key)
+      and @exceptions.has(path + ['?'] + key)
+      and @exact_route_at(path) is :redirect(rule) {
+    @hidden_by(rule)
+  } else {
+    @exact_route_at(path)
+  }
+
   whole = if query is some(key) { @exact_route_at(path + ['?'] + key) } else { bare }
   if whole is :redirect(_) or whole is not :nothing and bare is not :redirect(_) {
     whole
@@ -427,10 +441,16 @@ pub fn Site.route(self, target: Target) -> Route {
 // A redirect comes before a file, and a match with the query before one without it. It's none if
 // neither matches. `path` is the key that was `asked` for, perhaps with a slash added.
 fn Site.exact_route(self, path: [u8], query: [u8]?, asked: [u8]) -> Route? {
-  with_query = if query is some(key) { @route_of(concat([path, "?", key])) } else { Route.nothing }
+  request = query.map(key => concat([path, "?", key]))
+  with_query = if request is some(key) { @route_of(key) } else { Route.nothing }
   if with_query is :redirect(_) { return with_query }
-  without_query = @route_of(path)
-  if without_query is :redirect(_) { return without_query }
+  is_query_kept = request is some(key) and @exceptions.has(key)
+  var without_query = @route_of(path)
+  if without_query is :redirect(rule) {
+    if not is_query_kept { return without_query }
+    without_query = @hidden_by(rule)
+  }
+
   if with_query is not :nothing { return with_query }
   if without_query is :nothing { return none }
 
@@ -439,6 +459,10 @@ fn Site.exact_route(self, path: [u8], query: [u8]?, asked: [u8]) -> Route? {
     and without_query is :file(file)
     and (@queried.has(asked) or @queried.has(path) or @queried.has(@keys.at(file)))
   if is_missing { Route.nothing } else { without_query }
+}
+
+fn Site.hidden_by(self, rule: u32) -> Route {
+  if @hidden.get(rule) is some(file) { :file(file) } else { :nothing }
 }
 
 fn Site.route_of(self, key: [u8]) -> Route {

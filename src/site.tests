@@ -94,3 +94,11 @@ test "the order of repeated lines doesn't change where a link ends" {
     each(("/x /a.html", "/x /a.html#", "a.html#s"), ("/x /a.html?q", "/x /a.html%3Fq", "a.html#s"))
   expect visit("x#s", "{first}\n{second}") == end and visit("x#s", "{second}\n{first}") == end
 }
+
+test "an exception for a query beats the line for its path, and finds the file behind that" {
+  expect visit("news/?q", "/news/ /a.html\n/news/?q -") == "news/index.html"
+  expect visit("news/?p", "/news/ /a.html\n/news/?q -") == "a.html"
+  expect visit("x?q", "/x /a.html\n/x?q -") == "no /x?q"
+  expect visit("view.php?id=2", "/view.php /a.html\n/view.php?id=2 -") == "no /view.php?id=2"
+  expect visit("view.php?id=1", "/view.php -\n/view.php?id=1 /a.html") == "a.html"
+}

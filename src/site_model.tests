@@ -26,11 +26,12 @@ pub data File {
   links: List<Link> = [],
 }
 
-// With no `to`, it leads to another site.
+// With no `to`, it leads to another site, unless it's an exception.
 pub data Redirect {
   from: Address,
   to: Address?,
   section: Text? = none,
+  is_exception: Bool = false,
   is_from_tis_620: Bool = false,
   is_to_tis_620: Bool = false,
 }
@@ -87,6 +88,12 @@ fn Model.has_queries(self, path: Str) -> Bool {
   queries.any(query => @file_at(Address { path, query }) is not none)
 }
 
+fn Model.winner(self, asked: Address) -> Redirect? {
+  lines = @redirects.filter(line => not line.only_recodes())
+  lines.first_where(line => line.from == asked)
+    else lines.first_where(line => line.from == Address { path: asked.path })
+}
+
 type Answer = redirect(Redirect) | file(Address) | missing
 
 fn Model.answer(self, asked: Address) -> Answer {
@@ -95,12 +102,7 @@ fn Model.answer(self, asked: Address) -> Answer {
     if asked.path.ends_with("/") { asked.path } else { asked.path + "/" },
   ] {
     tried = [Address { path, query: asked.query }, Address { path }]
-    for address in tried {
-      for redirect in @redirects {
-        if redirect.from == address and not redirect.only_recodes() { return :redirect(redirect) }
-      }
-    }
-
+    if @winner(tried[0]) is some(line) and not line.is_exception { return :redirect(line) }
     if @file_at(tried[0]) is some(file) { return :file(file) }
     if @file_at(tried[1]) is some(plain) {
       return if @has_queries(path) or @has_queries(asked.path) { :missing } else { :file(plain) }
@@ -210,6 +212,7 @@ fn Tally.add_link(edit self, model: Model, page: File, link: Link, place: Text) 
 }
 
 fn Tally.add_redirect(edit self, model: Model, redirect: Redirect, place: Text) {
+  if redirect.is_exception { return }
   (from, section) = (redirect.from, if redirect.only_recodes() { redirect.section } else { none })
   heading = model.complaint(from, section, model.visit(from, section)) else return
   @places.get_or_insert((heading, model.answer(from) is :redirect(_)), []).push(place)
