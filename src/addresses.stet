@@ -14,6 +14,7 @@ const scheme_bytes = ascii_set_where(c => c is 'a'..='z' | 'A'..='Z' | '0'..='9'
 const padding = ascii_set_where(c => c <= ' ')
 const needs_cleaning = ascii_set("\t\n\r\\")
 const after_host = ascii_set("/?#")
+const ends_folder = ascii_set("*?#")
 
 pub fn root() -> Address { Address { path: ['/'] } }
 
@@ -161,6 +162,20 @@ inline fn scheme_of(link: [u8]) -> [u8]? {
 pub fn is_relative(written: [u8]) -> Bool {
   link = clean(written.trim_chars(padding))
   scheme_of(link) is none and not names.unescape(link).starts_with("/")
+}
+
+// Whether it begins with a slash or a host and ends in "/*", however the slashes are spelled, and
+// has no other *, no query and no section.
+pub fn is_starred(written: [u8]) -> Bool {
+  link = clean(written.trim_chars(padding))
+  if link.find_in(ends_folder) != link.size - 1 or resolve(link, :outside, []) is :local_file(_) {
+    return false
+  }
+
+  after_scheme = if scheme_of(link) is some(scheme) { link[scheme.size + 1..] } else { link[..] }
+  path =
+    names.unescape(if after_scheme.starts_with("//") { cut_host(after_scheme).1 } else { link[..] })
+  path.starts_with("/") and path.ends_with("/*")
 }
 
 fn resolve_with_host(after_scheme: [u8], hosts: [Text]) -> Target {

@@ -176,7 +176,12 @@ pub fn Findings.finish(edit self, site: Site) {
     given = if rule.is_followed { none } else { rule.target.section() }
     landing = site.landing(route)
     if landing is :outside or landing is :file(_, none) and given is none { continue }
-    aim = Aim.unusual(Box.of(Visit { target: rule.source.target(), route }))
+    aim = Aim.unusual(Box.of(Visit {
+      target: rule.source.target(),
+      route,
+      is_starred: rule.is_folder,
+    }))
+
     @add_link(site, Link {
       aim,
       section: given.map(name => @sections.number(name)),
@@ -301,8 +306,8 @@ spec fn via_in(key: [u8]) -> Int {
 spec fn is_refresh_loop_in(key: [u8]) -> Bool { key.first() == '#' and key.get(9) == 1 }
 
 // Links belong together if they have the same request, section and first redirect, and agree on
-// being in the site and on a refresh loop. Most have only a request in the site, whose key begins
-// with a slash, and that's then the whole key.
+// being in the site, starred and on a refresh loop. Most have only a request in the site, whose key
+// begins with a slash, and that's then the whole key.
 fn Findings.target_key(
   self,
   site: Site,
@@ -324,17 +329,16 @@ fn Findings.target_key(
 
   via = if route is :redirect(rule) { rule + 2 } else { u32(Int(route is :local_file)) }
   section = link.section.map(name => @sections.key(name) + 1) else 0
-  if via == 0 and section == 0 and not is_refresh_loop and request.starts_with("/") {
-    return request
-  }
+  flags = [u8(Int(is_refresh_loop)), u8(Int(link.aim.is_starred()))]
+  if via == 0 and section == 0 and flags == [0, 0] and request.starts_with("/") { return request }
 
-  concat(["#", via.le_bytes(), section.le_bytes(), [u8(Int(is_refresh_loop))], request])
+  concat(["#", via.le_bytes(), section.le_bytes(), flags, request])
 }
 
 // Returns the key of the request that a broken target makes.
 pub inline fn Findings.request(self, target: Size) -> [u8] {
   key = @targets.at(target)
-  if key[0] == '/' { key } else { key[10..] }
+  if key[0] == '/' { key } else { key[11..] }
 }
 
 pub fn Findings.prefetch(self, targets: [u32]) {

@@ -100,7 +100,14 @@ test "a loop is reported even if nothing links to it" {
   expect findings_of([("a", "")], "/x /y\n/y /x") == (["/x table:1", "/y table:2"], [])
 }
 
-test "an exception isn't checked" { expect findings_of([("a", "")], "/gone -") == ([], []) }
+test "an exception isn't checked" {
+  expect findings_of([("a", "")], "/gone -\n/gone/* -") == ([], [])
+}
+
+test "a folder line is listed apart from a link to a name that's a star" {
+  expect findings_of([("a", "<a href=d/*><a href=d/b>"), ("d/b", "")], "/d/* /gone")
+    == (["/d/* a:1", "/d/* table:1", "/d/b a:1"], ["d/b"])
+}
 
 test "pages that only link to each other are unreachable" {
   saved = [

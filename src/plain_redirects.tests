@@ -52,7 +52,7 @@ fn parse_rule(text: [u8], line: Int, hosts: [Text]) -> Rule {
   root = Target.inside(addresses.root())
   :inside(source) = addresses.resolve(fields[0], root, hosts) else fail Problem.outside
   if source.section is not none { fail Problem.has_section }
-  if fields[0].has('*') { fail Problem.has_wildcard }
+  if fields[0].has('*') { fail Problem.stray_star }
   from = addresses.url_of(fields[0], hosts)
   if fields[1].trim() == "-".bytes {
     return Rule {

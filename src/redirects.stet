@@ -39,16 +39,20 @@ pub type Action =
   | send  // sends it to the target
   | keep  // doesn't redirect it. That's an exception, whose target is its source.
 
+// A folder line has a source whose last name is a *, which stands for all that's in its folder.
 pub data Rule {
   line: Int,
   source: Endpoint,
   target: Endpoint,
   action: Action = :send,
+  is_folder: Bool = false,
   is_followed: Bool = true,
 }
 
 // Such a rule is still checked, since its page or its section may be missing.
-fn Rule.is_passed_by(self) -> Bool { not @is_followed and @action is not :keep }
+pub fn Rule.is_passed_by(self) -> Bool { not @is_followed and @action is not :keep }
+
+pub fn Rule.redirects_one(self) -> Bool { @is_followed and not @is_folder }
 
 fn Rule.agrees_with(self, other: Rule) -> Bool {
   @action == other.action and is_same_place(@target.target(), other.target.target())
@@ -60,13 +64,14 @@ pub table Problem | message: LogLine {
   malformed       | "expected an old address, a new one and perhaps a 3xx status"
   outside         | "the old address isn't in the site (name its host with --host)"
   has_section     | "the old address has a #section, which a server never sees"
-  has_wildcard    | "wildcards aren't supported (write %2A for a * in a name)"
+  stray_star      | "a * has to end a folder's address, as in /old/* (write %2A for a * in a name)"
+  new_star        | "the new address has a *, but the old one doesn't"
   ambiguous       | "the new address should begin with /, or it could mean two places"
   conflict        | "an earlier line sends this address somewhere else"
 }
 
-// The rules that are followed come first. Only those that are passed by may share an old address
-// with another, however that's spelled.
+// The rules that each redirect one address come first. Only those that are passed by may share an
+// old address with another, however that's spelled.
 pub fn parse(contents: [u8], hosts: [Text]) -> List<Rule> {
   text = pages.from_utf16(contents)?.into_bytes() else copy contents
   var lines = List<Line>(), resolver = Resolver(hosts)
@@ -98,22 +103,31 @@ fn parse_line(text: [u8], line: Int, hosts: [Text], edit resolver: Resolver) -> 
   source = resolve(from, hosts, edit resolver)
   if source is :unusual(place) and place is not :inside(_) { fail Problem.outside }
   if source.has_section() { fail Problem.has_section }
-  if from.has('*') { fail Problem.has_wildcard }
+  is_folder = has_star(from)
   if to.trim() is ['-'] {
-    exception = Rule { line, source, target: source, action: :keep, is_followed: false }
+    exception = Rule { line, source, target: source, action: :keep, is_folder, is_followed: false }
     return Line { rule: exception, from, to }
   }
 
+  if has_star(to) { fail Problem.new_star }
   target = resolve(to, hosts, edit resolver)
 
   // A server may send the new address as it's written, and a browser then reads it from the old
-  // one. If that's relative too, both are plainly meant from the root.
+  // one. If that's relative too, both are plainly meant from the root. A folder line has old
+  // addresses at every depth.
+  if is_folder and addresses.is_relative(to) { fail Problem.ambiguous }
   if not to.starts_with("/") and not addresses.is_relative(from) {
     as_sent = addresses.resolve(to, source.target(), hosts)
     if not is_same_place(as_sent, target.target()) { fail Problem.ambiguous }
   }
 
-  Line { rule: Rule { line, source, target }, from, to }
+  Line { rule: Rule { line, source, target, is_folder }, from, to }
+}
+
+fn has_star(field: [u8]) -> Bool {
+  if not field.has('*') { return false }
+  if not addresses.is_starred(field) { fail Problem.stray_star }
+  true
 }
 
 fn resolve(field: [u8], hosts: [Text], edit resolver: Resolver) -> Endpoint {
@@ -127,7 +141,8 @@ fn resolve(field: [u8], hosts: [Text], edit resolver: Resolver) -> Endpoint {
 fn set_aside_respellings(edit lines: [Line], hosts: [Text]) {
   var numbers = List<Size>(), found = List<Respelling>()
   for number, line in lines {
-    if line.rule.action is :keep or line.rule.source.key() != line.rule.target.key() { continue }
+    if line.rule.action is :keep or line.rule.is_folder { continue }
+    if line.rule.source.key() != line.rule.target.key() { continue }
     numbers.push(number)
     found.push(Respelling { from: url_of(line.from, hosts), to: url_of(line.to, hosts) })
   }
@@ -139,9 +154,9 @@ fn set_aside_respellings(edit lines: [Line], hosts: [Text]) {
 
 // A rule that's set aside only has to agree with those whose old address is spelled as its own is.
 fn refuse_conflicts(lines: [Line], hosts: [Text]) {
-  var first_lines = Map<Url, Size>()
+  var first_lines = Map<(Url, Bool), Size>()
   for number, line in lines {
-    first = first_lines.get_or_insert(url_of(line.from, hosts), number)
+    first = first_lines.get_or_insert((url_of(line.from, hosts), line.rule.is_folder), number)
     if not lines[first].rule.agrees_with(line.rule) {
       fail BadLine { line: line.rule.line, problem: :conflict }
     }
@@ -157,7 +172,7 @@ fn without_repeats(take rules: List<Rule>) -> List<Rule> {
   set_aside = rules.filter(rule => rule.is_passed_by())
   rules.retain(rule => not rule.is_passed_by())
   var sources = Table(), kept = 0
-  for index, first in sources.add_each(Strings.of(rules, rule => rule.source.key())) {
+  for index, first in sources.add_each(Strings.of(rules, source_id)) {
     if first == kept {
       rules.swap(kept, index)
       kept += 1
@@ -169,9 +184,14 @@ fn without_repeats(take rules: List<Rule>) -> List<Rule> {
   }
 
   rules.truncate(kept)
-  others = rules.filter(rule => not rule.is_followed)
-  rules.retain(rule => rule.is_followed)
+  others = rules.filter(rule => not rule.redirects_one())
+  rules.retain(rule => rule.redirects_one())
   rules + others + set_aside
+}
+
+// The folder /a/* has the same key as the one address /a/%2A.
+fn source_id(rule: Rule) -> List<u8> {
+  if rule.is_folder { concat(["*", rule.source.key()]) } else { rule.source.key() }
 }
 
 fn is_same_place(first: Target, second: Target) -> Bool {

@@ -46,7 +46,50 @@ test "a bad line is refused by its number" {
   expect parsed("http://other.example/ /a") fails BadLine { line: 1, problem: :outside }
   expect parsed("/a /b\t301") fails BadLine { line: 1, problem: :malformed }
   expect parsed("/a#b /c") fails BadLine { line: 1, problem: :has_section }
-  expect parsed("/a/* /c") fails BadLine { line: 1, problem: :has_wildcard }
+  expect parsed("/a* /c") fails BadLine { line: 1, problem: :stray_star }
+}
+
+test "a starred address may have a host, and any spelling of its slashes" {
+  from = each("/a/*", "//moe.example/a/*", "HTTP://moe.example:80/a/*", `\a\*`, "/%61%2F*", "/a/* ")
+  expect parse("{from}\t/b", hosts).map(rule => (rule.source.key(), rule.is_folder))
+    == [(concat(["/a/*"]), true)]
+}
+
+test "any other * is refused, in either address" {
+  odd = each("*", "a/*", "./*", "/a*", "/a/*.htm", "/a/*/", "/*/*", "/a/**", "/a/*?q", "/a?q=/*")
+  expect parsed(each("{odd} /b", "{odd} -", "/b/* {odd}", "/b {odd}")) fails BadLine {
+    line: 1,
+    problem: :stray_star,
+  }
+}
+
+test "a * in a new address is never a host, a section or a local file" {
+  odd = each(
+    "//*",
+    "https://*",
+    "https:///*",
+    "https://*.example/*",
+    "/a#/*",
+    "/a/*#",
+    "mailto:/*",
+    "file:///C:/*",
+    `C:\*`,
+  )
+  expect parsed("/b/* {odd}") fails BadLine { line: 1, problem: :stray_star }
+  expect parsed("{each("/b", "/b/", "/b/%2A")} /a/*") fails BadLine { line: 1, problem: :new_star }
+}
+
+test "a folder line's new address can't be relative" {
+  expect parsed("{each("/*", "/a/*")} {each("b", "../b", "?q")}") fails BadLine {
+    line: 1,
+    problem: :ambiguous,
+  }
+}
+
+test "folder lines have to agree with each other, but not with ordinary lines" {
+  expect parsed("/ก/* /b\n/%A1/* /%62\n/ก/%2A /c\n/ก/ /d")
+    == ["3: /ก/* > /c", "4: /ก/ > /d", "1: /ก/* > /b"]
+  expect parsed("/ก/* /b\n/%A1/* {each("/c", "-")}") fails BadLine { line: 2, problem: :conflict }
 }
 
 test "two spellings of an old address have to agree" {

@@ -4,6 +4,7 @@ import system
 import ./addresses { Address, Target }
 import ./chains
 import ./file_names { Run }
+import ./folder_lines { FolderLines }
 import ./names
 import ./ordinary
 import ./pages
@@ -15,9 +16,9 @@ part proofs/site
 // A file on the disk that may be a page. The copy may have one `file` under several spellings.
 pub data Page { file: u32, spelling: u32, kind: pages.Kind }
 
-// `keys` has every request that leads somewhere, and `routes` says where. The files' own come
-// first, so a file has its key's number. Those after `exact_count` only match once a slash is
-// added.
+// Leaving folder lines aside, `keys` has every request that leads somewhere, and `routes` says
+// where. The files' own come first, so a file has its key's number. Those after `exact_count` only
+// match once a slash is added.
 pub type Site {
   pub readonly keys: Table = Table(),
   pub readonly routes: List<Route> = [],
@@ -27,7 +28,8 @@ pub type Site {
   queried: Set<names.Key> = Set(),         // the paths at which some query has a copy of its own
   pub readonly pages: List<Page> = [],
   pub readonly rules: List<Rule> = [],
-  exceptions: Set<names.Key> = Set(),
+  folder_lines: FolderLines = FolderLines([]),
+  exceptions: Set<names.Key> = Set(),  // those for one address
   hidden: Map<u32, u32> = Map(),  // the file at a rule's old address, which an exception may reach
   pub readonly hosts: List<Text>,
   pub readonly index_keys: List<names.Key>,
@@ -190,7 +192,7 @@ pub spec fn Site.route_at(self, key: [u8]) -> Route {
 // Whether `route` is what happens first to a request for this address.
 spec fn Site.is_route_to(self, endpoint: Endpoint, route: Route) -> Bool {
   match endpoint {
-    :ordinary(key) => route == @route_at(key)
+    :ordinary(key) => route == @route_for_key(key)
     :unusual(target) => if @route(target) returns found { route == found }
   }
 }
@@ -238,19 +240,19 @@ pub fn Site.add_rules(edit self, take rules: List<Rule>) {
   claim every number in 0..old @routes.size {
     @keys.strings.items[number] == (old @keys.strings.items)[number]
       and (@routes[number] == (old @routes)[number]
-        or any rule in @rules[..@rules.count(each => each.is_followed)] {
+        or any rule in @rules[..@rules.count(each => each.redirects_one())] {
           rule.source.key() == @keys.strings.items[number]
         })
   }
 
   // A request for an old address meets a redirect from there, even if there's a file too.
-  claim every rule in 0..@rules.count(each => each.is_followed) {
+  claim every rule in 0..@rules.count(each => each.redirects_one()) {
     @route_at(@rules[rule].source.key()) is :redirect(met)
       and met < @rules.size
       and @rules[met].source.key() == @rules[rule].source.key()
   }
 
-  followed = rules[..rules.count(rule => rule.is_followed)]
+  followed = rules[..rules.count(rule => rule.redirects_one())]
   numbers = @keys.add_each(Strings.of(followed, rule => rule.source.key()))
   @routes.grow_to(@keys.count(), :nothing)
   for rule, number in numbers {
@@ -270,9 +272,10 @@ pub fn Site.add_rules(edit self, take rules: List<Rule>) {
   }
 
   for rule in rules {
-    if rule.action is :keep { @exceptions.add(rule.source.key()) }
+    if rule.action is :keep and not rule.is_folder { @exceptions.add(rule.source.key()) }
   }
 
+  @folder_lines = FolderLines(rules)
   @rules = rules
   @add_slashless_folders()
   @follow_chains()
@@ -305,12 +308,13 @@ fn Site.add_route(edit self, key: [u8], route: Route) {
 }
 
 fn Site.follow_chains(edit self) {
+  proved require @has_slashless_folders()
   claim @follows_its_table()
 
   targets =
     @keys.find_each(Strings.of(@rules, rule => rule.target.key()), key => @routes.prefetch(key))
   onward = parallel.filled_by(@rules.size, rule => match @rules[rule].target {
-    :ordinary(_) => targets[rule].map(key => @routes[key]) else Route.nothing
+    :ordinary(key) => @route_by_key(key, targets[rule])
     :unusual(target) => @route(target)
   })
 
@@ -371,7 +375,13 @@ spec fn Site.exact_route_for(self, path: [u8], query: [u8]?) -> Route {
   }
 
   whole = if query is some(key) { @exact_route_at(path + ['?'] + key) } else { bare }
-  if whole is :redirect(_) or whole is not :nothing and bare is not :redirect(_) {
+  has_own_line = whole is :redirect(_)
+    or bare is :redirect(_)
+    or @exceptions.has(path)
+    or query is some(key) and @exceptions.has(path + ['?'] + key)
+  if not has_own_line and @folder_lines.deepest(path, path.size) is some(rule) {
+    :redirect(rule)
+  } else if whole is :redirect(_) or whole is not :nothing and bare is not :redirect(_) {
     whole
   } else {
     bare
@@ -398,16 +408,15 @@ spec fn Site.was_saved_with_query(self, path: [u8]) -> Bool {
   }
 }
 
-// An address that matches nothing may be a folder's, without its final slash.
 pub fn Site.route(self, target: Target) -> Route {
   // The answer only depends on the keys, so all of an address's spellings have the same one.
   claim if target is :inside(address) {
     result == @route_for(names.key_for(address.path), query_key(address))
   }
 
-  // With no query, it's what an ordinary link finds by just looking up its key.
-  claim if target is :inside(address) and address.query.is_empty() and @has_slashless_folders() {
-    result == @route_at(names.key_for(address.path))
+  // With no query, it's what an ordinary link finds by its key.
+  claim if target is :inside(address) and address.query.is_empty() {
+    result == @route_for_key(names.key_for(address.path))
   }
 
   // If the address or the file that it reaches was saved with queries, a request with a query only
@@ -424,22 +433,42 @@ pub fn Site.route(self, target: Target) -> Route {
   }
 
   :inside(address) = target else return if target is :outside { :outside } else { :local_file }
-  proof names.a_final_slash_is_kept(address.path)
-  prove if @has_slashless_folders() {
-    @route_at(names.key_for(address.path)) == @route_for(names.key_for(address.path), none)
-  } by {
-    one_lookup_is_enough(self, names.key_for(address.path))
+  query = if address.query.is_empty() { none } else { some(names.key(address.query)) }
+  @first_route(names.key(address.path), query)
+}
+
+pub spec fn Site.route_for_key(self, key: [u8]) -> Route { @route_for(key, none) }
+
+// Returns the route of an ordinary link, whose key has been looked up. That's usually enough.
+pub inline fn Site.route_by_key(self, key: [u8], found: u32?) -> Route {
+  claim if @has_slashless_folders() and @keys.is_answer(key, found) {
+    result == @route_for_key(key)
   }
 
-  path = names.key(address.path)
-  query = if address.query.is_empty() { none } else { some(names.key(address.query)) }
+  prove if @has_slashless_folders() and @folder_lines.is_empty() {
+    @route_at(key) == @route_for(key, none)
+  } by {
+    one_lookup_is_enough(self, key)
+  }
+
+  route = found.map(number => @routes[number]) else Route.nothing
+  if @folder_lines.is_empty() { return route }
+  is_file = found is some(number) and number < @exact_count and route is :file(_)
+  if is_file and @folder_lines.redirect_for(key) is none { route } else { @first_route(key, none) }
+}
+
+// An address that finds no file or redirect may be a folder's, without its final slash.
+fn Site.first_route(self, path: [u8], query: [u8]?) -> Route {
+  claim result == @route_for(path, query)
+
   if @exact_route(path, query, path) is some(exact) { return exact }
-  if address.path.ends_with("/") { return :nothing }
+  if path.ends_with("/") { return :nothing }
   @exact_route(concat([path, "/"]), query, path) else Route.nothing
 }
 
-// A redirect comes before a file, and a match with the query before one without it. It's none if
-// neither matches. `path` is the key that was `asked` for, perhaps with a slash added.
+// A redirect comes before a file, and a match with the query before one without it, and that before
+// a folder line. It's none if it finds no file or redirect. `path` is the key that was `asked` for,
+// perhaps with a slash added.
 fn Site.exact_route(self, path: [u8], query: [u8]?, asked: [u8]) -> Route? {
   request = query.map(key => concat([path, "?", key]))
   with_query = if request is some(key) { @route_of(key) } else { Route.nothing }
@@ -449,6 +478,12 @@ fn Site.exact_route(self, path: [u8], query: [u8]?, asked: [u8]) -> Route? {
   if without_query is :redirect(rule) {
     if not is_query_kept { return without_query }
     without_query = @hidden_by(rule)
+  }
+
+  if @folder_lines.redirect_for(path) is some(rule)
+      and not is_query_kept
+      and not @exceptions.has(path) {
+    return :redirect(rule)
   }
 
   if with_query is not :nothing { return with_query }
@@ -491,7 +526,13 @@ pub inline fn Site.landing(self, route: Route) -> Landing {
 }
 
 pub fn Site.is_redirected(self, file: Size) -> Bool {
-  (if @is_ordinary(file) { @routes[file] } else { @route(:inside(@address(file))) }) is :redirect(_)
+  route = if @is_ordinary(file) {
+    @route_by_key(@keys.at(file), u32(file))
+  } else {
+    @route(:inside(@address(file)))
+  }
+
+  route is :redirect(_)
 }
 
 // Returns where a redirect that's named in a Landing sends its visitors.

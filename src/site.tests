@@ -102,3 +102,26 @@ test "an exception for a query beats the line for its path, and finds the file b
   expect visit("view.php?id=2", "/view.php /a.html\n/view.php?id=2 -") == "no /view.php?id=2"
   expect visit("view.php?id=1", "/view.php -\n/view.php?id=1 /a.html") == "a.html"
 }
+
+test "a folder line catches all that's under its folder, and nothing else" {
+  expect visit(each("news", "news/", "news/index.html", "news/a/b?q"), "/news/* /a.html")
+    == "a.html"
+  expect visit("newsy", "/news/* /a.html") == "no /newsy"
+  expect visit("view.php", "/view.php/* /a.html") == "view.php"
+  expect visit("%A2/x?id=2#s", "/ข/* /view.php") == "view.php#s"
+}
+
+test "an ordinary line beats a folder line, and a deeper folder a shallower one, in any order" {
+  var lines = [
+    "/* /a.html#1",
+    "/a.html -",
+    "/news/* -",
+    "/news/x/* /a.html#2",
+    "/news/x/y /a.html#3",
+  ]
+  for last in 1..lines.size { lines.swap(last, each(0..=last)) }
+  ends = ["ก.html", "a.html", "news/", "news/x", "news/x/z", "news/x/y?q"].map(
+    link => visit(link, lines.join("\n"))
+  )
+  expect ends == ["a.html#1", "a.html", "news/index.html", "a.html#2", "a.html#2", "a.html#3"]
+}

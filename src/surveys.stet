@@ -1,6 +1,6 @@
 // Checks as much of a batch of pages as can be checked without reading the others, so that batches
 // can be surveyed side by side, and working links needn't be kept.
-import ./addresses { Target }
+import ./addresses { Address, Target }
 import ./links { Link, Resolver }
 import ./names
 import ./ordinary
@@ -12,9 +12,11 @@ import ./tags { Mark }
 import ./templates { Outcome, Scan, Templates }
 
 // Where a link points, apart from its section. An ordinary link only needs its key's number, which
-// is in the site's keys if it's `known`.
+// is in the site's keys if it's `known`, unless a folder line changes its route.
 pub type Aim = known(u32) | unknown(u32) | unusual(Box<Visit>)
-pub data Visit { target: Target, route: Route }
+
+// It `is_starred` if it's the check of a folder line, whose * is a name that nothing has.
+pub data Visit { target: Target, route: Route, is_starred: Bool = false }
 
 pub fn Aim.route(self, site: Site) -> Route {
   match self {
@@ -23,6 +25,8 @@ pub fn Aim.route(self, site: Site) -> Route {
     :unusual(visit) => visit.route
   }
 }
+
+pub fn Aim.is_starred(self) -> Bool { self is :unusual(visit) and visit.is_starred }
 
 // A link that's broken, or needs a section to be looked up, or is a refresh that `may_loop`. `page`
 // is its place in the site's pages.
@@ -168,23 +172,33 @@ fn Checker.add_links(
       return @add_other_mark(site, mark, text[mark.start..mark.end], base)
     }
 
-    aim = @survey.aim(site, @resolver.keys, next, found[next])
+    route = site.route_by_key(@resolver.keys.at(next), found[next])
     Link { path_end, is_relative, .. } = @resolver.links[next]
     section = if path_end < mark.end { some(@section(text[path_end + 1..mark.end])) } else { none }
-    outcome = @follow(site, aim.route(site), section, is_relative)
-    if outcome is :unsettled { @doubt(mark, aim, section) }
+    outcome = @follow(site, route, section, is_relative)
+    if outcome is :unsettled {
+      aim = @survey.aim(site, @resolver.keys.at(next), found[next], route)
+      @doubt(mark, aim, section)
+    }
+
     next += 1
     outcome
   })
 }
 
-// Returns the aim of the ordinary link with this number.
-inline fn Survey.aim(edit self, site: Site, keys: Strings, link: Size, found: u32?) -> Aim {
-  proved require link < keys.items.size and site.keys.is_answer(keys.items[link], found)
-  claim if result.route(site) returns route { route == site.route_at(keys.items[link]) }
+// Returns the aim of an ordinary link, whose key may have been `found` among the site's.
+inline fn Survey.aim(edit self, site: Site, key: [u8], found: u32?, route: Route) -> Aim {
+  claim if result.route(site) returns kept { kept == route }
 
-  if found is some(key) { return :known(key) }
-  @unknown_keys.push(keys.at(link))
+  if found is some(number) and site.routes[number] == route { return :known(number) }
+  if route is not :nothing {
+    return :unusual(Box.of(Visit {
+      target: :inside(Address { path: ordinary.spelling(key) }),
+      route,
+    }))
+  }
+
+  @unknown_keys.push(key)
   :unknown(u32(@unknown_keys.count() - 1))
 }
 

@@ -38,7 +38,7 @@ spec fn Site.has_slashless(self, count: Int) -> Bool {
 }
 
 proof fn one_lookup_is_enough(site: Site, key: [u8]) {
-  require site.has_slashless_folders()
+  require site.has_slashless_folders(), site.folder_lines.is_empty()
   claim site.route_at(key) == site.route_for(key, none)
 
   items = site.keys.strings.items

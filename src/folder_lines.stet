@@ -1,0 +1,53 @@
+// Finds which of the table's folder lines wins a path. That takes a lookup for each folder in the
+// path, however many lines there are.
+import ./names
+import ./redirects { Endpoint, Rule }
+
+// An exception has no `rule`.
+data FolderLine { rule: u32? }
+
+// A folder's key has its final slash.
+pub type FolderLines { by_folder: Map<names.Key, FolderLine> = Map(), longest: Size = 0 }
+  claim every folder, _ in @by_folder { folder.size <= @longest }
+
+pub fn FolderLines.new(rules: [Rule]) -> FolderLines {
+  var by_folder = Map<names.Key, FolderLine>(), longest: Size = 0
+  for number, rule in rules {
+    if not rule.is_folder or rule.is_passed_by() { continue }
+    folder = folder_key(rule.source)
+    longest = max(longest, folder.size)
+    by_folder[folder] = FolderLine { rule: if rule.is_followed { u32(number) } else { none } }
+  }
+
+  FolderLines { by_folder, longest }
+}
+
+fn folder_key(starred: Endpoint) -> names.Key {
+  starred.key().strip_suffix("*") else panic("a starred address ends in its star")
+}
+
+pub fn FolderLines.is_empty(self) -> Bool { @by_folder.is_empty() }
+
+// The line for the folder that ends with the path's byte at `slash`.
+spec fn FolderLines.line_at(self, path: [u8], slash: Int) -> FolderLine? {
+  if path.get(slash) == '/' { @by_folder.get(path[..slash + 1]) } else { none }
+}
+
+// The redirect of the deepest folder that has a line, among those in the path's first `size` bytes.
+pub spec fn FolderLines.deepest(self, path: [u8], size: Int) -> u32? {
+  decreases max(size, 0)
+
+  if size <= 0 { return none }
+  if @line_at(path, size - 1) is some(line) { line.rule } else { @deepest(path, size - 1) }
+}
+
+// Returns the rule that redirects the path with this key, if no ordinary line wins it.
+pub fn FolderLines.redirect_for(self, path: [u8]) -> u32? {
+  claim result == @deepest(path, path.size)
+
+  for slash in reverse 0..min(path.size, @longest) {
+    if path[slash] == '/' and @by_folder.get(path[..slash + 1]) is some(line) { return line.rule }
+  }
+
+  none
+}
