@@ -144,3 +144,41 @@ pub fn last_marked(next: [Size?], is_marked: [Bool]) -> List<Size?> {
 fn if_marked(rule: Size?, is_marked: [Bool]) -> Size? {
   if is_marked[try rule] { rule } else { none }
 }
+
+// The weight of the redirects that a visitor is sent on to, in this many hops.
+pub spec fn weight_after(next: [Size?], weights: [Int], rule: Int, hops: Int) -> Int {
+  decreases max(hops, 0)
+
+  if hops <= 0 { return 0 }
+  last = if next.get(after(next, rule, hops - 1)) is some(some(following)) {
+    weights.get(following) else 0
+  } else {
+    0
+  }
+
+  weight_after(next, weights, rule, hops - 1) + last
+}
+
+// Returns the total weight of the chain that starts at each redirect, for the chains that end.
+pub fn total_weights(next: [Size?], weights: [Int]) -> List<Int> {
+  require weights.size == next.size, every following in next { (following else 0) < next.size }
+  claim result.size == next.size
+  claim every rule in 0..next.size {
+    every hops: Int {
+      if is_last(next, after(next, rule, hops)) {
+        result[rule] == weights[rule] + weight_after(next, weights, rule, hops)
+      }
+    }
+  }
+
+  if weights.all(weight => weight == 0) { return copy weights }
+  var ahead = List.filled_by(next.size, rule => next[rule] else Size(rule)), hops = 1
+  var passed = next.map(following => following.map(rule => weights[rule]) else 0)
+  while hops < next.size {
+    passed = List.filled_by(next.size, rule => passed[rule] + passed[ahead[rule]])
+    ahead = ahead.map(rule => ahead[rule])
+    hops *= 2
+  }
+
+  List.filled_by(next.size, rule => weights[rule] + passed[rule])
+}

@@ -27,3 +27,4 @@ test "a long chain is a loop only if it's closed" {
 }
 
 expect last_marked([1, 2, 3, 4, none], [false, true, false, true, false]) == [3, 3, 3, 3, none]
+expect total_weights([1, 2, 3, 4, none, 3], [1, 0, 2, 0, 4, 8]) == [7, 6, 6, 4, 4, 12]

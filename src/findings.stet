@@ -1,6 +1,5 @@
 // Puts the surveys together as they come, to find the broken links and the unreachable pages.
 import ./addresses { Address, Target }
-import ./chains
 import ./groups { Groups }
 import ./names
 import ./ordinary
@@ -58,10 +57,10 @@ pub spec fn Findings.lists(self, page: u32?, line: Int, route: Route) -> Bool {
   }
 }
 
-// Whether each line of the table whose chain never ends is listed under its own redirect.
+// Whether each line of the table whose chain is a loop is listed under its own redirect.
 pub spec fn Findings.lists_loops(self, site: Site, rule_count: Int) -> Bool {
   every number, rule in site.rules {
-    if number < rule_count and rule.is_followed and chains.never_ends(site.next_rule, number) {
+    if number < rule_count and rule.is_followed and site.is_loop_from(number, 0) {
       u32.of(number) is some(own) and @lists(none, rule.line, :redirect(own))
     }
   }

@@ -5,7 +5,6 @@ import io
 import parallel
 import system
 import ./addresses
-import ./chains
 import ./redirects { Rule }
 import ./report { Report }
 import ./saved_copy
@@ -63,12 +62,10 @@ fn main() -> u8 {
 }
 
 fn check_site(options: Options) -> Verdict {
-  // A check never passes if a chain of redirects never ends.
+  // A check never passes if a chain of redirects never ends, or follows folder lines too often.
   claim if succeeds and result is :clean {
     any load_site(_, _) returned site {
-      every number, rule in site.rules {
-        not (rule.is_followed and chains.never_ends(site.next_rule, number))
-      }
+      every number, rule in site.rules { not (rule.is_followed and site.is_loop_from(number, 0)) }
     }
   }
 

@@ -13,6 +13,9 @@ import ./strings { Strings, Table }
 
 part proofs/site
 
+// Browsers give up after about this many redirects. Ordinary lines have no limit.
+const max_folder_hops = 20
+
 // A file on the disk that may be a page. The copy may have one `file` under several spellings.
 pub data Page { file: u32, spelling: u32, kind: pages.Kind }
 
@@ -34,7 +37,8 @@ pub type Site {
   pub readonly hosts: List<Text>,
   pub readonly index_keys: List<names.Key>,
   pub readonly next_rule: List<Size?> = [],
-  landings: List<Landing> = [],
+  landings: List<Landing> = [],  // where each rule's chain ends, however long it is
+  folder_hops: List<Int> = [],  // how often each chain that ends follows a folder line
   onward: ProofOnly<List<Route>> = proof_only([]),  // what happens at each rule's new address
 }
   claim every route in @routes { route is not :nothing }
@@ -199,6 +203,7 @@ spec fn Site.is_route_to(self, endpoint: Endpoint, route: Route) -> Bool {
 
 // Whether each redirect leads on to the one at its new address, and lands where its chain ends.
 pub spec fn Site.follows_its_table(self) -> Bool {
+  weights = @rules.map(rule => Int(rule.is_folder))
   @next_rule.size == @rules.size and @onward.size == @rules.size and every rule in 0..@rules.size {
     @is_route_to(@rules[rule].target, @onward[rule])
       and @next_rule[rule]
@@ -208,6 +213,8 @@ pub spec fn Site.follows_its_table(self) -> Bool {
         giver = chains.last_mark(@next_rule, section_givers(@rules), rule, hops)
         if chains.is_last(@next_rule, last) {
           is_landing(@landings[rule], last, @onward[last], giver)
+            and @folder_hops.get(rule)
+              == weights[rule] + chains.weight_after(@next_rule, weights, rule, hops)
         }
       }
   }
@@ -323,6 +330,7 @@ fn Site.follow_chains(edit self) {
   has_section = @rules.map(rule => rule.target.has_section())
   prove has_section == section_givers(@rules)
   givers = chains.last_marked(@next_rule, has_section)
+  @folder_hops = chains.total_weights(@next_rule, @rules.map(rule => Int(rule.is_folder)))
   last_rules = chains.last_rules(@next_rule)
   @landings = List.filled_by(@rules.size, rule => {
     last = last_rules[rule] else return Landing.redirect_loop
@@ -506,19 +514,28 @@ fn Site.route_of(self, key: [u8]) -> Route {
   if @keys.find(key) is some(number) and number < @exact_count { @routes[number] } else { :nothing }
 }
 
+// Whether it's a loop for a visitor who comes to this rule after some `earlier` folder lines.
+pub spec fn Site.is_loop_from(self, rule: Int, earlier: Int) -> Bool {
+  chains.never_ends(@next_rule, rule) or earlier + (@folder_hops.get(rule) else 0) > 20
+}
+
 pub spec fn Site.is_loop(self, route: Route) -> Bool {
-  route is :redirect(rule) and chains.never_ends(@next_rule, rule)
+  route is :redirect(rule) and @is_loop_from(rule, 0)
 }
 
 pub inline fn Site.landing(self, route: Route) -> Landing {
   claim (result is :redirect_loop) == @is_loop(route)
-  claim if route is :redirect(rule) { result == @landings[rule] }
+  claim if route is :redirect(rule) and not @is_loop(route) { result == @landings[rule] }
   claim if route is :file(file) { result == :file(file, none) }
   claim if route is :nothing { result is :missing(_) }
 
   match route {
     :file(file) => :file(file, none)
-    :redirect(rule) => @landings[rule]
+    :redirect(rule) => if @folder_hops[rule] > max_folder_hops {
+      :redirect_loop
+    } else {
+      @landings[rule]
+    }
     :nothing => :missing(none)
     :outside => :outside
     :local_file => :local_file

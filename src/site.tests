@@ -125,3 +125,9 @@ test "an ordinary line beats a folder line, and a deeper folder a shallower one,
   )
   expect ends == ["a.html#1", "a.html", "news/index.html", "a.html#2", "a.html#2", "a.html#3"]
 }
+
+test "a chain may follow 20 folder lines, with any number of ordinary ones among them" {
+  lines = List.filled_by(21, n => "/{n}/* /x{n}\n/x{n} /y{n}\n/y{n} /{n + 1}/\n").join("")
+  expect visit(each("1/a", "x0"), lines) == "no /21/"
+  expect visit("0/a", lines) == "loop"
+}
