@@ -35,10 +35,27 @@ pub fn Address.key(self) -> names.Key {
   }
 }
 
+pub fn Address.query_key(self) -> names.Key? {
+  if @query.is_empty() { none } else { names.key(@query) }
+}
+
 // Returns the path up to and including its last slash.
 pub fn Address.folder(self) -> [u8] { @path[..@path.cut_last('/').0.size + 1] }
 
 pub fn Address.name(self) -> [u8] { @path[@folder().size..] }
+
+// Returns the part of a path that the * stands for, in a `starred` path that may be spelled
+// differently.
+pub fn below(path: [u8], starred: [u8]) -> [u8] {
+  from path
+
+  var rest = path
+  for _ in 0..starred.count(byte => byte == '/') {
+    rest = rest.cut('/').1 else panic("the path is in the folder")
+  }
+
+  rest
+}
 
 // Returns the address as a link that a person can read, with only the escapes that it needs.
 pub fn Address.display(self) -> Text {

@@ -9,6 +9,7 @@ import ./sections { Sections }
 import ./site { Route, Site }
 import ./strings { Table }
 import ./surveys { Aim, Doubt, Survey, Visit }
+import ./trails { Request }
 
 // A target, as the first link to it is written. `order` is that link's place among all those in
 // doubt. An `unknown` aim has the target's own number.
@@ -42,6 +43,7 @@ pub type Findings {
   claim every place in @places { place.target < @broken.size }
   claim every target in 0..@broken.size {
     via_in(@targets.strings.items[target]) == via_of(@broken[target].route)
+      and moves_in(@targets.strings.items[target]) == @broken[target].route.moves()
       and is_refresh_loop_in(@targets.strings.items[target]) == @broken[target].is_refresh_loop
   }
 
@@ -161,6 +163,7 @@ pub fn Findings.finish(edit self, site: Site) {
   claim @reach.web == old @reach.web and @pages == old @pages
   claim @lists_loops(site, site.rules.size)
 
+  occupied = if site.rules.any(rule => rule.is_folder) { site.occupied_folders() } else { Set() }
   for number, rule in site.rules {
     invariant @lists_loops(site, number)
 
@@ -175,6 +178,15 @@ pub fn Findings.finish(edit self, site: Site) {
     given = if rule.is_followed { none } else { rule.target.section() }
     landing = site.landing(route)
     if landing is :outside or landing is :file(_, none) and given is none { continue }
+
+    // If a folder line's * is still there at the end, it only needs something to stand for.
+    if rule.is_folder
+        and landing is :missing(last_rule)
+        and rule.source.target() is :inside(address) {
+      end = trails.missing_end(site, Request { address, is_starred: true }, last_rule)
+      if end.is_starred and occupied.has(names.key(end.address.folder())) { continue }
+    }
+
     aim = Aim.unusual(Box.of(Visit {
       target: rule.source.target(),
       route,
@@ -258,7 +270,8 @@ fn Findings.check_sections(edit self, site: Site, before: Size) {
 
 fn Findings.add_broken(edit self, site: Site, link: Link, is_refresh_loop: Bool = false) {
   // Such a link never gets the reason of one that goes another way.
-  claim if link.aim.route(site) returns route and route is :redirect(_) | :local_file {
+  claim if link.aim.route(site) returns route
+      and route is :redirect(_) | :local_file | :moved(_, :redirect(_) | :nothing) {
     @lists(link.page, link.line, route)
   }
 
@@ -293,13 +306,21 @@ fn Findings.add_unknown(edit self, request: [u8], order: Int) -> u32 {
   target
 }
 
-// Links only share a target if their routes have the same number here.
+// Links only share a target if their routes have the same number here, and as many moves.
 spec fn via_of(route: Route) -> Int {
-  if route is :redirect(rule) { rule + 2 } else { Int(route is :local_file) }
+  if route.rule() is some(rule) {
+    rule + 2
+  } else {
+    Int(route is :local_file | :moved(_, :nothing))
+  }
 }
 
 spec fn via_in(key: [u8]) -> Int {
   if key.first() == '#' { Int(key.le32(1) else 0) } else { 0 }
+}
+
+spec fn moves_in(key: [u8]) -> u8 {
+  if key.first() == '#' { key.get(11) else 0 } else { 0 }
 }
 
 spec fn is_refresh_loop_in(key: [u8]) -> Bool { key.first() == '#' and key.get(9) == 1 }
@@ -314,7 +335,8 @@ fn Findings.target_key(
   route: Route,
   is_refresh_loop: Bool,
 ) -> List<u8> {
-  claim via_in(result) == via_of(route) and is_refresh_loop_in(result) == is_refresh_loop
+  claim via_in(result) == via_of(route) and moves_in(result) == route.moves()
+  claim is_refresh_loop_in(result) == is_refresh_loop
 
   request = match link.aim {
     :known(key) => copy site.keys.at(key)
@@ -326,18 +348,25 @@ fn Findings.target_key(
     }
   }
 
-  via = if route is :redirect(rule) { rule + 2 } else { u32(Int(route is :local_file)) }
-  section = link.section.map(name => @sections.key(name) + 1) else 0
-  flags = [u8(Int(is_refresh_loop)), u8(Int(link.aim.is_starred()))]
-  if via == 0 and section == 0 and flags == [0, 0] and request.starts_with("/") { return request }
+  via = if route.rule() is some(rule) {
+    rule + 2
+  } else {
+    u32(Int(route is :local_file | :moved(_, :nothing)))
+  }
 
-  concat(["#", via.le_bytes(), section.le_bytes(), flags, request])
+  section = link.section.map(name => @sections.key(name) + 1) else 0
+  details = [u8(Int(is_refresh_loop)), u8(Int(link.aim.is_starred())), route.moves()]
+  if via == 0 and section == 0 and details == [0, 0, 0] and request.starts_with("/") {
+    return request
+  }
+
+  concat(["#", via.le_bytes(), section.le_bytes(), details, request])
 }
 
 // Returns the key of the request that a broken target makes.
 pub inline fn Findings.request(self, target: Size) -> [u8] {
   key = @targets.at(target)
-  if key[0] == '/' { key } else { key[11..] }
+  if key[0] == '/' { key } else { key[12..] }
 }
 
 pub fn Findings.prefetch(self, targets: [u32]) {
@@ -358,6 +387,12 @@ pub fn Findings.target(self, target: Size) -> Target {
   }
 
   written
+}
+
+// Returns what a broken target in the site asks the server for.
+pub fn Findings.asked(self, target: Size) -> Request {
+  :inside(address) = @target(target) else panic("only a link in the site is missing or redirected")
+  Request { address, is_starred: @broken[target].aim.is_starred() }
 }
 
 // Returns each broken target's numbers in `places`.

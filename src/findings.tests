@@ -109,6 +109,17 @@ test "a folder line is listed apart from a link to a name that's a star" {
     == (["/d/* a:1", "/d/* table:1", "/d/b a:1"], ["d/b"])
 }
 
+test "a folder line's * is no file's name, and no line's" {
+  expect findings_of([("a", ""), ("e/*", "")], "/d/* /e/*\n/e/%2A /gone")
+    == (["/e/* table:2"], ["e/*"])
+}
+
+test "a folder holds the addresses that are redirected in it, but not its exceptions" {
+  expect findings_of([("a", "")], "/d/* /ก/*\n/%A1/{each("", "x/y", "x/*", "?q")} /a") == ([], [])
+  expect findings_of([("a", "")], "/d/* /e/*\n{each("/e/x -", "/e/x/* -", "/e /a", "/ex/* /a")}")
+    == (["/d/* table:1"], [])
+}
+
 test "pages that only link to each other are unreachable" {
   saved = [
     ("a", "<!-- <a href=b> --><a href=d#x>"),

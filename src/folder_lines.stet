@@ -6,27 +6,37 @@ import ./redirects { Endpoint, Rule }
 // An exception has no `rule`.
 data FolderLine { rule: u32? }
 
+data Move { from: names.Key, to: names.Key }
+
 // A folder's key has its final slash.
-pub type FolderLines { by_folder: Map<names.Key, FolderLine> = Map(), longest: Size = 0 }
+pub type FolderLines {
+  by_folder: Map<names.Key, FolderLine>,
+  longest: Size,
+  moves: Map<u32, Move>,  // by their rules
+}
   claim every folder, _ in @by_folder { folder.size <= @longest }
 
 pub fn FolderLines.new(rules: [Rule]) -> FolderLines {
-  var by_folder = Map<names.Key, FolderLine>(), longest: Size = 0
+  var by_folder = Map<names.Key, FolderLine>(), longest: Size = 0, moves = Map<u32, Move>()
   for number, rule in rules {
     if not rule.is_folder or rule.is_passed_by() { continue }
     folder = folder_key(rule.source)
     longest = max(longest, folder.size)
+    if rule.action is :move {
+      moves[u32(number)] = Move { from: folder, to: folder_key(rule.target) }
+    }
+
     by_folder[folder] = FolderLine { rule: if rule.is_followed { u32(number) } else { none } }
   }
 
-  FolderLines { by_folder, longest }
+  FolderLines { by_folder, longest, moves }
 }
 
 fn folder_key(starred: Endpoint) -> names.Key {
   starred.key().strip_suffix("*") else panic("a starred address ends in its star")
 }
 
-pub fn FolderLines.is_empty(self) -> Bool { @by_folder.is_empty() }
+pub fn FolderLines.is_empty(self) -> Bool { @by_folder.is_empty() and @moves.is_empty() }
 
 // The line for the folder that ends with the path's byte at `slash`.
 spec fn FolderLines.line_at(self, path: [u8], slash: Int) -> FolderLine? {
@@ -50,4 +60,22 @@ pub fn FolderLines.redirect_for(self, path: [u8]) -> u32? {
   }
 
   none
+}
+
+pub spec fn FolderLines.moved_path(self, rule: u32, path: [u8]) -> [u8]? {
+  Move { from, to } = try @moves.get(rule)
+  to + path[min(from.size, path.size)..]
+}
+
+// Returns the new key of a path that the rule wins, perhaps once it has a final slash. It's none
+// unless the rule is one that moves.
+pub fn FolderLines.move(self, rule: u32, path: [u8], adds_slash: Bool) -> names.Key? {
+  claim result == @moved_path(rule, if adds_slash { path + ['/'] } else { path })
+
+  found = try @moves.get(rule)
+  if adds_slash {
+    return concat([found.to, concat([path, "/"])[found.from.size..]])
+  }
+
+  concat([found.to, path[found.from.size..]])
 }

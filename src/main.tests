@@ -518,3 +518,195 @@ test "a reader that goes away ends the tool with 141" with scenarios {
     expect process.wait_for_exit(1m) == 141
   })
 }
+
+test "a moved folder is followed in any spelling, and hides what's left in it" with scenarios {
+  home = """
+    <a href="เก่า/2550/แผน.html#สรุป">x</a>
+    <a href="%E0%B9%80%E0%B8%81%E0%B9%88%E0%B8%B2">x</a>
+    <a href="%E0%A1%E8%D2/2550/%E0%B9%81%E0%B8%9C%E0%B8%99.html#zzzzzz">x</a>
+    <a href="เก่า/budgte.pdf">x</a>
+    <a href="เก่ากว่า.html">x</a>
+    """
+  files = [
+    ("site/index.html", home.bytes),
+    ("site/ใหม่/index.html", "<p>x</p>".bytes),
+    ("site/ใหม่/2550/แผน.html", `<p id="สรุป">x</p>`.bytes),
+    ("site/ใหม่/budget.pdf", "x".bytes),
+    ("site/เก่า/budget.pdf", "x".bytes),
+    ("site/เก่า/2550/แผน.html", "<p>x</p>".bytes),
+    ("site/เก่ากว่า.html", "<p>x</p>".bytes),
+    ("table", "/เก่า/* /%E0%B9%83%E0%B8%AB%E0%B8%A1%E0%B9%88/* 301".bytes),
+  ]
+  listed = """
+    Broken links
+
+    /เก่า/2550/แผน.html#zzzzzz: no such section
+      redirects to /ใหม่/2550/แผน.html
+      from index.html:3
+
+    /เก่า/budgte.pdf: not found
+      redirects to /ใหม่/budgte.pdf
+      try /ใหม่/budget.pdf
+      from index.html:4
+
+    Pages that can't be reached from home
+
+      เก่า/2550/แผน.html
+    """
+  with_site(files, () => {
+    expect run_command("site --redirects table")
+      == CommandResult { exit_code: 1, stdout: "{listed}\n\n{totals(5, 5, 0, 2, "1")}" }
+  })
+}
+
+test "each hop chooses its own line, and a folder may move to another site" with scenarios {
+  home = """
+    <a href="old/a.html">x</a>
+    <a href="old/jobs/2550/b.html#gone">x</a>
+    <a href="old/jobs/form.html">x</a>
+    <a href="old/tv/c.html">x</a>
+    <a href="older/a.html">x</a>
+    """
+  lines = """
+    /old/* /new/*
+    /old/jobs/form.html /apply.html
+    /old/jobs/* /closed.html#jobs
+    /old/tv/* https://tv.example/*
+    /older/* /old/*
+    """
+  files = [
+    ("site/index.html", home.bytes),
+    ("site/new/a.html", "<p>x</p>".bytes),
+    ("site/closed.html", `<p id="jobs">x</p>`.bytes),
+    ("site/apply.html", "<p>x</p>".bytes),
+    ("table", lines.bytes),
+  ]
+  with_site(files, () => {
+    expect run_command("site --redirects table")
+      == CommandResult { stdout: totals(4, 5, 1, 0, "0") }
+  })
+}
+
+test "a folder that moves keeps the query, and one that's sent to one address drops it"
+    with scenarios {
+  home = """
+    <a href="old/view.php?id=1">x</a>
+    <a href="old/view.php?id=9">x</a>
+    <a href="board/topic.php?id=9">x</a>
+    """
+  lines = """
+    /old/* /new/*
+    /board/* /new/view.php
+    """
+  files = [
+    ("site/index.html", home.bytes),
+    ("site/new/view.php", "<p>x</p>".bytes),
+    ("site/new/view.php?id=1", "<p>x</p>".bytes),
+    ("table", lines.bytes),
+  ]
+  listed = """
+    Broken links
+
+    /old/view.php?id=9: not found
+      redirects to /new/view.php?id=9
+      try /new/view.php?id=1
+      try /new/view.php
+      from index.html:2
+    """
+  with_site(files, () => {
+    expect run_command("site --redirects table")
+      == CommandResult { exit_code: 1, stdout: "{listed}\n\n{totals(3, 3, 0, 1, "0")}" }
+  })
+}
+
+test "a folder line works if the folder that it ends in holds anything" with scenarios {
+  lines = """
+    /old/* /nwe/*
+    /plans/* /new/*
+    /board/* /zzzzzzzz.html
+    /b/* /c/*
+    /c/x.html /index.html
+    """
+  files = [
+    ("site/index.html", "<p>x</p>".bytes),
+    ("site/new/2550/plan.html", "<p>x</p>".bytes),
+    ("table", lines.bytes),
+  ]
+  listed = """
+    Broken links
+
+    /board/*: not found
+      redirects to /zzzzzzzz.html
+      from table:3
+
+    /old/*: not found
+      redirects to /nwe/*
+      from table:1
+
+    Pages that can't be reached from home
+
+      new/2550/plan.html
+    """
+  with_site(files, () => {
+    expect run_command("site --redirects table")
+      == CommandResult { exit_code: 1, stdout: "{listed}\n\n{totals(2, 0, 0, 2, "1")}" }
+  })
+}
+
+test "a stray * is refused by its line" with scenarios {
+  lines = """
+    /old/* /new/*
+    /%6Fld/* /new/*
+    /a%2A.html /index.html
+    /news/*.htm /new/*
+    """
+  files = [("site/index.html", "<p>x</p>".bytes), ("table", lines.bytes)]
+  with_site(files, () => {
+    expect run_command("site --redirects table") == CommandResult {
+      exit_code: 2,
+      stderr: "linkcheck: table:4: a * has to end a folder's address, as in /old/* "
+        + "(write %2A for a * in a name)\n",
+    }
+  })
+}
+
+test "a loop of folder lines, ordinary lines or refreshes is reported, even if it never repeats"
+    with scenarios {
+  page = refresh("0; url=/moved/p.html")
+  files = [
+    ("site/index.html", "<a href=th/a.html>\n<a href=new/p.html>".bytes),
+    ("site/new/p.html", page[..]),
+    ("table", "/th/* /th/old/*\n/moved/* /new/*\n/new/q.html /moved/q.html\n".bytes),
+  ]
+  entries = [
+    "/moved/p.html: refresh loop\n  redirects to /new/p.html\n  from new/p.html:1\n",
+    "/new/q.html: redirect loop\n  redirects to /moved/q.html -> /new/q.html\n  from table:3\n",
+    long_loop_entry(hops => "/th/{"old/".repeat(hops)}*", "table:1"),
+    long_loop_entry(hops => "/th/{"old/".repeat(hops)}a.html", "index.html:1"),
+  ]
+  with_site(files, () => {
+    expect run_command("site --redirects table") == CommandResult {
+      exit_code: 1,
+      stdout: "Broken links\n\n{entries.join("\n")}\n{totals(2, 3, 0, 4, "0")}",
+    }
+  })
+}
+
+fn long_loop_entry(address_after: fn(Int) -> Text, place: Str) -> Text {
+  shown = List.filled_by(8, hop => address_after(hop + 1)).join(" -> ")
+  "{address_after(0)}: redirect loop\n  redirects to {shown} -> ...\n  from {place}\n"
+}
+
+test "a link may be moved 20 times, but not 21" with scenarios {
+  home = "<a href={"/a".repeat(20)}/p.html>\n<a href={"/a".repeat(21)}/p.html>"
+  with_site(
+    [("site/index.html", home.bytes), ("site/p.html", "".bytes), ("table", "/a/* /*".bytes)],
+    () => {
+      entry = long_loop_entry(hops => "{"/a".repeat(21 - hops)}/p.html", "index.html:2")
+      expect run_command("site --redirects table") == CommandResult {
+        exit_code: 1,
+        stdout: "Broken links\n\n{entry}\n{totals(2, 2, 0, 1, "0")}",
+      }
+    },
+  )
+}

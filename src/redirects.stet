@@ -37,9 +37,11 @@ pub fn Endpoint.has_section(self) -> Bool {
 // What a line does with an address that it wins.
 pub type Action =
   | send  // sends it to the target
+  | move  // sends it to the same place in the target's folder, with its query
   | keep  // doesn't redirect it. That's an exception, whose target is its source.
 
 // A folder line has a source whose last name is a *, which stands for all that's in its folder.
+// So has the target of one that moves.
 pub data Rule {
   line: Int,
   source: Endpoint,
@@ -109,7 +111,8 @@ fn parse_line(text: [u8], line: Int, hosts: [Text], edit resolver: Resolver) -> 
     return Line { rule: exception, from, to }
   }
 
-  if has_star(to) { fail Problem.new_star }
+  keeps_place = has_star(to)
+  if keeps_place and not is_folder { fail Problem.new_star }
   target = resolve(to, hosts, edit resolver)
 
   // A server may send the new address as it's written, and a browser then reads it from the old
@@ -121,7 +124,9 @@ fn parse_line(text: [u8], line: Int, hosts: [Text], edit resolver: Resolver) -> 
     if not is_same_place(as_sent, target.target()) { fail Problem.ambiguous }
   }
 
-  Line { rule: Rule { line, source, target, is_folder }, from, to }
+  // All other sites count as one place.
+  action: Action = if keeps_place and target.target() is :inside(_) { :move } else { :send }
+  Line { rule: Rule { line, source, target, action, is_folder }, from, to }
 }
 
 fn has_star(field: [u8]) -> Bool {

@@ -90,6 +90,12 @@ test "folder lines have to agree with each other, but not with ordinary lines" {
   expect parsed("/ก/* /b\n/%A1/* /%62\n/ก/%2A /c\n/ก/ /d")
     == ["3: /ก/* > /c", "4: /ก/ > /d", "1: /ก/* > /b"]
   expect parsed("/ก/* /b\n/%A1/* {each("/c", "-")}") fails BadLine { line: 2, problem: :conflict }
+  expect parsed("/a/* /b/*\n/a/* /b/{each("", "%2A")}") fails BadLine {
+    line: 2,
+    problem: :conflict,
+  }
+
+  expect parsed("/a/* //other.example/*\n/a/* mailto:a") == ["1: /a/* > elsewhere"]
 }
 
 test "two spellings of an old address have to agree" {

@@ -9,6 +9,7 @@ import ./names
 import ./ordinary
 import ./site { Landing, Site }
 import ./suggestions { Suggester, Suggestion }
+import ./trails
 
 // Each redirect of a long chain has its own entry, so showing whole chains would square the report.
 const max_shown_hops = 8
@@ -158,9 +159,7 @@ fn Report.add_entry(self, edit out: List<u8>, target: u32, suggested: [Suggestio
   out.extend(": {reason(@site.landing(route), broken.is_refresh_loop)}\n")
   spec heading = out
   prove if @site.is_loop(route) { appears_at(heading, ": redirect loop\n", name_end) }
-  if route is :redirect(rule) {
-    out.extend("  redirects to {hops(@site, rule).join(" -> ")}\n")
-  }
+  if route.is_redirected() { out.extend("  redirects to {@hops(target).join(" -> ")}\n") }
 
   for suggestion in suggested {
     invariant out.starts_with(heading)
@@ -211,17 +210,10 @@ table reason(landing: Landing, is_refresh_loop: Bool) -> Str {
   :outside       | _     => panic("a link to another site is never broken")
 }
 
-// Returns the addresses that a chain goes through, until it ends or comes back on itself.
-fn hops(site: Site, first: Size) -> List<Text> {
-  var shown = List<Text>(), followed = List<Size>(), next = some(first)
-  while next is some(rule) and not followed.has(rule) {
-    if shown.size == max_shown_hops { return shown + ["..."] }
-    shown.push(target_name(site.rules[rule].target.target()))
-    followed.push(rule)
-    next = site.next_rule[rule]
-  }
-
-  shown
+fn Report.hops(self, target: u32) -> List<Text> {
+  passed = trails.addresses_after(@site, @found.asked(target), max_shown_hops + 1)
+  shown = passed.first_items(max_shown_hops).map(to => target_name(to))
+  if passed.size > max_shown_hops { shown + ["..."] } else { shown }
 }
 
 fn target_name(target: Target) -> Text {

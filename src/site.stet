@@ -14,7 +14,7 @@ import ./strings { Strings, Table }
 part proofs/site
 
 // Browsers give up after about this many redirects. Ordinary lines have no limit.
-const max_folder_hops = 20
+pub const max_folder_hops = 20
 
 // A file on the disk that may be a page. The copy may have one `file` under several spellings.
 pub data Page { file: u32, spelling: u32, kind: pages.Kind }
@@ -47,8 +47,40 @@ pub type Site {
     (@landings[rule] is :redirect_loop) == chains.never_ends(@next_rule, rule)
   }
 
-// What happens to a request first.
-pub type Route = redirect(u32) | file(u32) | nothing | outside | local_file
+// What happens to a request first. A rule that moves a folder sends each request to its own place,
+// so all such rules in a row count as one step.
+pub type Route =
+  | redirect(u32)
+  | file(u32)
+  | nothing
+  | outside
+  | local_file
+  | moved(count: Moves, then: Arrival)
+
+// A request that's moved too often is given up on, and arrives at `nothing`.
+pub type Moves = u8 where 1 <= it <= max_folder_hops + 1
+pub type Arrival = redirect(u32) | file(u32) | nothing
+
+pub fn Route.moves(self) -> u8 {
+  if self is :moved(count, _) { count } else { 0 }
+}
+
+pub fn Route.is_redirected(self) -> Bool { self is :redirect(_) | :moved(_, _) }
+
+// Returns the redirect that it meets after any moves.
+pub fn Route.rule(self) -> u32? {
+  if self is :redirect(rule) | :moved(_, :redirect(rule)) { rule } else { none }
+}
+
+fn Route.after_moves(self, moves: u8) -> Route {
+  count = Moves.of(moves) else return self
+  match self {
+    :redirect(rule) => :moved(count, :redirect(rule))
+    :file(file) => :moved(count, :file(file))
+    :nothing => :moved(count, :nothing)
+    :outside | :local_file | :moved(_, _) => self
+  }
+}
 
 // Where a visitor ends up, after any redirects. `giver` is the last of those to give a #section.
 pub type Landing =
@@ -193,9 +225,14 @@ pub spec fn Site.route_at(self, key: [u8]) -> Route {
   @routes.get(number) else Route.nothing
 }
 
-// Whether `route` is what happens first to a request for this address.
-spec fn Site.is_route_to(self, endpoint: Endpoint, route: Route) -> Bool {
-  match endpoint {
+// Whether `route` is what happens first at the rule's new address. A rule that moves only has its
+// own chain for the check of its line.
+spec fn Site.is_route_after(self, rule: Rule, route: Route) -> Bool {
+  if rule.action is :move {
+    return if @starred_route(rule.target) returns found { route == found }
+  }
+
+  match rule.target {
     :ordinary(key) => route == @route_for_key(key)
     :unusual(target) => if @route(target) returns found { route == found }
   }
@@ -203,11 +240,10 @@ spec fn Site.is_route_to(self, endpoint: Endpoint, route: Route) -> Bool {
 
 // Whether each redirect leads on to the one at its new address, and lands where its chain ends.
 pub spec fn Site.follows_its_table(self) -> Bool {
-  weights = @rules.map(rule => Int(rule.is_folder))
+  weights = hop_weights(@rules, @onward)
   @next_rule.size == @rules.size and @onward.size == @rules.size and every rule in 0..@rules.size {
-    @is_route_to(@rules[rule].target, @onward[rule])
-      and @next_rule[rule]
-        == (if @onward[rule] is :redirect(next) { some(Size(next)) } else { none })
+    @is_route_after(@rules[rule], @onward[rule])
+      and @next_rule[rule] == @onward[rule].rule().map(next => Size(next))
       and every hops: Int {
         last = chains.after(@next_rule, rule, hops)
         giver = chains.last_mark(@next_rule, section_givers(@rules), rule, hops)
@@ -220,6 +256,12 @@ pub spec fn Site.follows_its_table(self) -> Bool {
   }
 }
 
+// Each rule's own hop if it's a folder line, and the moves that come straight after it.
+spec fn hop_weights(rules: [Rule], onward: [Route]) -> [Int] {
+  range_list(0, min(rules.size, onward.size))
+    .map(rule => Int(rules[rule].is_folder) + onward[rule].moves())
+}
+
 spec fn section_givers(rules: [Rule]) -> [Bool] {
   rules.map(
     rule => rule.target is :unusual(to) and to is :inside(address) and address.section is not none
@@ -229,8 +271,11 @@ spec fn section_givers(rules: [Rule]) -> [Bool] {
 // `end` is what happens at the new address of the chain's `last` redirect.
 spec fn is_landing(landing: Landing, last: Int, end: Route, giver: Size?) -> Bool {
   match landing {
-    :file(file, named) => end == :file(file) and named.map(rule => Size(rule)) == giver
-    :missing(named) => end is :nothing and named is some(rule) and rule == last
+    :file(file, named) => end is :file(met) | :moved(_, :file(met))
+      and met == file
+      and named.map(rule => Size(rule)) == giver
+    :missing(named) =>
+      end is :nothing | :moved(_, :nothing) and named is some(rule) and rule == last
     :outside => end is :outside
     :local_file => end is :local_file
     :redirect_loop => false
@@ -321,25 +366,27 @@ fn Site.follow_chains(edit self) {
   targets =
     @keys.find_each(Strings.of(@rules, rule => rule.target.key()), key => @routes.prefetch(key))
   onward = parallel.filled_by(@rules.size, rule => match @rules[rule].target {
+    _ if @rules[rule].action is :move => @starred_route(@rules[rule].target)
     :ordinary(key) => @route_by_key(key, targets[rule])
     :unusual(target) => @route(target)
   })
 
   @onward = proof_only(onward)
-  @next_rule = onward.map(route => if route is :redirect(rule) { some(Size(rule)) } else { none })
+  @next_rule = onward.map(route => route.rule().map(rule => Size(rule)))
   has_section = @rules.map(rule => rule.target.has_section())
   prove has_section == section_givers(@rules)
   givers = chains.last_marked(@next_rule, has_section)
-  @folder_hops = chains.total_weights(@next_rule, @rules.map(rule => Int(rule.is_folder)))
+  weights = List.filled_by(@rules.size, rule => Int(@rules[rule].is_folder) + onward[rule].moves())
+  @folder_hops = chains.total_weights(@next_rule, weights)
   last_rules = chains.last_rules(@next_rule)
   @landings = List.filled_by(@rules.size, rule => {
     last = last_rules[rule] else return Landing.redirect_loop
     match onward[last] {
-      :file(file) => :file(file, givers[rule].map(giver => u32(giver)))
-      :nothing => :missing(u32(last))
+      :file(file) | :moved(_, :file(file)) => :file(file, givers[rule].map(giver => u32(giver)))
+      :nothing | :moved(_, :nothing) => :missing(u32(last))
       :outside => :outside
       :local_file => :local_file
-      :redirect(_) => panic("a chain's last redirect leads to no other")
+      :redirect(_) | :moved(_, :redirect(_)) => panic("a chain's last redirect leads to no other")
     }
   })
 }
@@ -396,9 +443,12 @@ spec fn Site.exact_route_for(self, path: [u8], query: [u8]?) -> Route {
   }
 }
 
+spec fn Site.needs_slash(self, path: [u8], query: [u8]?) -> Bool {
+  @exact_route_for(path, query) is :nothing and path.last() != '/'
+}
+
 spec fn Site.route_for(self, path: [u8], query: [u8]?) -> Route {
-  is_folder = @exact_route_for(path, query) is :nothing and path.last() != '/'
-  matched = if is_folder { path + ['/'] } else { path }
+  matched = if @needs_slash(path, query) { path + ['/'] } else { path }
   found = @exact_route_for(matched, query)
   is_missing = found is :file(file)
     and query is some(key)
@@ -409,6 +459,25 @@ spec fn Site.route_for(self, path: [u8], query: [u8]?) -> Route {
   if is_missing { :nothing } else { found }
 }
 
+spec fn Site.first_route_for(self, path: [u8], query: [u8]?, is_starred: Bool) -> Route {
+  if not is_starred { return @route_for(path, query) }
+  if @folder_lines.deepest(path, path.size) is some(rule) { :redirect(rule) } else { :nothing }
+}
+
+// Each move chooses afresh, with the same query.
+spec fn Site.whole_route(self, path: [u8], query: [u8]?, is_starred: Bool, moves: u8) -> Route {
+  decreases max(21 - Int(moves), 0)
+
+  if moves > 20 { return Route.nothing.after_moves(moves) }
+  first = @first_route_for(path, query, is_starred)
+  matched = if not is_starred and @needs_slash(path, query) { path + ['/'] } else { path }
+  if first is :redirect(rule) and @folder_lines.moved_path(rule, matched) is some(moved) {
+    @whole_route(moved, query, is_starred, moves + 1)
+  } else {
+    first.after_moves(moves)
+  }
+}
+
 // Whether a file was saved with this path and a query.
 spec fn Site.was_saved_with_query(self, path: [u8]) -> Bool {
   any file, key in @keys.strings.items {
@@ -416,10 +485,21 @@ spec fn Site.was_saved_with_query(self, path: [u8]) -> Bool {
   }
 }
 
+// If the address or the file that it reaches was saved with queries, a request with a query only
+// gets the copy that has that query.
+spec fn Site.keeps_to_query(self, path: [u8], query: [u8]?, route: Route) -> Bool {
+  if query is some(key)
+      and route is :file(file)
+      and (@was_saved_with_query(path)
+        or @was_saved_with_query(@keys.strings.items.get(file) else path)) {
+    route == @route_at(path + ['?'] + key) or route == @route_at(path + ['/', '?'] + key)
+  }
+}
+
 pub fn Site.route(self, target: Target) -> Route {
   // The answer only depends on the keys, so all of an address's spellings have the same one.
   claim if target is :inside(address) {
-    result == @route_for(names.key_for(address.path), query_key(address))
+    result == @whole_route(names.key_for(address.path), query_key(address), false, 0)
   }
 
   // With no query, it's what an ordinary link finds by its key.
@@ -427,25 +507,15 @@ pub fn Site.route(self, target: Target) -> Route {
     result == @route_for_key(names.key_for(address.path))
   }
 
-  // If the address or the file that it reaches was saved with queries, a request with a query only
-  // gets the copy that has that query.
-  claim if target is :inside(address)
-      and query_key(address) is some(query)
-      and result is :file(file)
-      and @knows_its_queries() {
-    path = names.key_for(address.path)
-    if @was_saved_with_query(path)
-        or @was_saved_with_query(@keys.strings.items.get(file) else path) {
-      result == @route_at(path + ['?'] + query) or result == @route_at(path + ['/', '?'] + query)
-    }
+  claim if target is :inside(address) and @knows_its_queries() {
+    @keeps_to_query(names.key_for(address.path), query_key(address), result)
   }
 
   :inside(address) = target else return if target is :outside { :outside } else { :local_file }
-  query = if address.query.is_empty() { none } else { some(names.key(address.query)) }
-  @first_route(names.key(address.path), query)
+  @follow_moves(names.key(address.path), address.query_key(), false, 0)
 }
 
-pub spec fn Site.route_for_key(self, key: [u8]) -> Route { @route_for(key, none) }
+pub spec fn Site.route_for_key(self, key: [u8]) -> Route { @whole_route(key, none, false, 0) }
 
 // Returns the route of an ordinary link, whose key has been looked up. That's usually enough.
 pub inline fn Site.route_by_key(self, key: [u8], found: u32?) -> Route {
@@ -462,16 +532,48 @@ pub inline fn Site.route_by_key(self, key: [u8], found: u32?) -> Route {
   route = found.map(number => @routes[number]) else Route.nothing
   if @folder_lines.is_empty() { return route }
   is_file = found is some(number) and number < @exact_count and route is :file(_)
-  if is_file and @folder_lines.redirect_for(key) is none { route } else { @first_route(key, none) }
+  if is_file and @folder_lines.redirect_for(key) is none {
+    route
+  } else {
+    @follow_moves(key, none, false, 0)
+  }
 }
 
-// An address that finds no file or redirect may be a folder's, without its final slash.
-fn Site.first_route(self, path: [u8], query: [u8]?) -> Route {
-  claim result == @route_for(path, query)
+// Returns the route of a starred address, whose * is a name that no file or line has.
+pub fn Site.starred_route(self, starred: Endpoint) -> Route {
+  @follow_moves(starred.key(), none, true, 0)
+}
 
-  if @exact_route(path, query, path) is some(exact) { return exact }
-  if path.ends_with("/") { return :nothing }
-  @exact_route(concat([path, "/"]), query, path) else Route.nothing
+fn Site.follow_moves(self, path: [u8], query: [u8]?, is_starred: Bool, moves: u8) -> Route {
+  decreases max(max_folder_hops + 1 - Int(moves), 0)
+  claim result == @whole_route(path, query, is_starred, moves)
+
+  if moves > max_folder_hops { return Route.nothing.after_moves(moves) }
+  (first, adds_slash) = @first_route(path, query, is_starred)
+  if first is :redirect(rule) and @folder_lines.move(rule, path, adds_slash) is some(moved) {
+    return @follow_moves(moved, query, is_starred, moves + 1)
+  }
+
+  first.after_moves(moves)
+}
+
+// Returns what the request with these keys meets, even if that's a rule that moves it, and whether
+// a final slash was added. An address that finds no file or redirect may be a folder's without one.
+pub fn Site.first_route(self, path: [u8], query: [u8]?, is_starred: Bool) -> (Route, Bool) {
+  claim result.0 == @first_route_for(path, query, is_starred)
+  claim result.1 == (not is_starred and @needs_slash(path, query))
+  claim if @knows_its_queries() { @keeps_to_query(path, query, result.0) }
+
+  if is_starred {
+    return (
+      @folder_lines.redirect_for(path).map(rule => Route.redirect(rule)) else Route.nothing,
+      false,
+    )
+  }
+
+  if @exact_route(path, query, path) is some(exact) { return (exact, false) }
+  if path.ends_with("/") { return (:nothing, false) }
+  (@exact_route(concat([path, "/"]), query, path) else Route.nothing, true)
 }
 
 // A redirect comes before a file, and a match with the query before one without it, and that before
@@ -520,25 +622,47 @@ pub spec fn Site.is_loop_from(self, rule: Int, earlier: Int) -> Bool {
 }
 
 pub spec fn Site.is_loop(self, route: Route) -> Bool {
-  route is :redirect(rule) and @is_loop_from(rule, 0)
+  route.rule() is some(rule) and @is_loop_from(rule, route.moves())
+    or route is :moved(count, :nothing) and count > 20
 }
 
 pub inline fn Site.landing(self, route: Route) -> Landing {
   claim (result is :redirect_loop) == @is_loop(route)
-  claim if route is :redirect(rule) and not @is_loop(route) { result == @landings[rule] }
-  claim if route is :file(file) { result == :file(file, none) }
-  claim if route is :nothing { result is :missing(_) }
+  claim if route.rule() is some(rule) and not @is_loop(route) { result == @landings[rule] }
+  claim if route is :file(file) | :moved(_, :file(file)) { result == :file(file, none) }
+  claim if route is :nothing | :moved(1..=20, :nothing) { result is :missing(_) }
 
   match route {
-    :file(file) => :file(file, none)
-    :redirect(rule) => if @folder_hops[rule] > max_folder_hops {
+    :file(file) | :moved(_, :file(file)) => :file(file, none)
+    :redirect(rule) | :moved(_, :redirect(rule)) => if @folder_hops[rule] + route.moves()
+        > max_folder_hops {
       :redirect_loop
     } else {
       @landings[rule]
     }
-    :nothing => :missing(none)
+    :moved(count, :nothing) if count > max_folder_hops => :redirect_loop
+    :nothing | :moved(_, :nothing) => :missing(none)
     :outside => :outside
     :local_file => :local_file
+  }
+}
+
+// Returns the keys of the folders that hold a file or a redirected address, at any depth.
+pub fn Site.occupied_folders(self) -> Set<names.Key> {
+  var folders = Set<names.Key>()
+  for number in 0..@exact_count { add_folders_of(edit folders, @keys.at(number)) }
+  for rule in @rules {
+    if rule.is_folder and rule.is_followed { add_folders_of(edit folders, rule.source.key()) }
+  }
+
+  folders
+}
+
+fn add_folders_of(edit folders: Set<names.Key>, key: [u8]) {
+  var end = key.size
+  while key[..end].find_last('/') is some(slash) and not folders.has(key[..slash + 1]) {
+    folders.add(key[..slash + 1])
+    end = slash
   }
 }
 
@@ -549,7 +673,7 @@ pub fn Site.is_redirected(self, file: Size) -> Bool {
     @route(:inside(@address(file)))
   }
 
-  route is :redirect(_)
+  route.is_redirected()
 }
 
 // Returns where a redirect that's named in a Landing sends its visitors.

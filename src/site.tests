@@ -131,3 +131,17 @@ test "a chain may follow 20 folder lines, with any number of ordinary ones among
   expect visit(each("1/a", "x0"), lines) == "no /21/"
   expect visit("0/a", lines) == "loop"
 }
+
+test "moves count toward the 20, before, between and after other lines" {
+  (before, between) = (each(0, 1, 9), each(0, 1, 10))
+  (total, end) = each((20, "a.html"), (21, "loop"))
+  after = total - before - between - 1
+  lines = "/m/* /*\n/x {"/m".repeat(between)}/y/z\n/y/* {"/m".repeat(after)}/a.html"
+  expect visit("{"/m".repeat(before)}/x", lines) == end
+  expect visit("x", "/m/* /*\n/x {"/m".repeat(total)}/a.html") == end
+}
+
+test "an exception that finds no file is still tried with a final slash" {
+  expect visit("x", "/* -\n/x/* /news/*") == "news/index.html"
+  expect visit("x/news", "/x/* /*\n/x/news -") == "news/index.html"
+}

@@ -8,6 +8,7 @@ import ./pages
 import ./sections { Sections }
 import ./site { Site }
 import ./strings { Strings, Table }
+import ./trails
 import ./typos
 
 const max_suggestions = 3
@@ -54,7 +55,7 @@ pub fn Suggester.suggest(
     if broken.is_refresh_loop { continue }
     match site.landing(broken.route) {
       :missing(last_rule) => {
-        (path_key, request_key) = missing_keys(site, found, target, last_rule)
+        (path_key, request_key) = missing_keys(site, found, target, last_rule) else continue
         is_other = pages.kind_of(path_key.cut_last('/').1 else []) is :other
         edit missing = if is_other { missing_others } else { missing_pages }
         missing.positions.push(position)
@@ -82,22 +83,20 @@ pub fn Suggester.suggest(
 // Missing files, each with its position among the targets.
 data Missing { positions: List<Size> = [], titles: Strings = Strings(), keys: Strings = Strings() }
 
-// Returns the keys of a missing address, without its query and with it.
+// Returns the keys of a missing address, without its query and with it. It's none if what's missing
+// is a whole folder.
 fn missing_keys(
   site: Site,
   found: Findings,
   target: u32,
   last_rule: u32?,
-) -> (names.Key, names.Key) {
-  address = if last_rule is some(rule) {
-    site.sent_to(rule)
-  } else if found.broken[target].aim is :unusual(visit) and visit.target is :inside(written) {
-    written
-  } else {
+) -> (names.Key, names.Key)? {
+  if found.broken[target].aim is :unknown(_) {
     return (found.request(target), found.request(target))
   }
 
-  (names.key(address.path), address.key())
+  end = trails.missing_end(site, found.asked(target), last_rule)
+  if end.is_starred { none } else { (names.key(end.address.path), end.address.key()) }
 }
 
 fn Index.suggest_files(self, site: Site, missing: Missing, edit suggested: [List<Suggestion>]) {
