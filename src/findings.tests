@@ -120,6 +120,11 @@ test "a folder holds the addresses that are redirected in it, but not its except
     == (["/d/* table:1"], [])
 }
 
+test "a folder line that's passed by is still checked, once" {
+  expect findings_of([("ก/a", "")], "/%A1/* /ก/*\n/%A2/* /ข/*\n/%a2/* /ข/*")
+    == (["/ข/* table:2"], [])
+}
+
 test "pages that only link to each other are unreachable" {
   saved = [
     ("a", "<!-- <a href=b> --><a href=d#x>"),

@@ -1,10 +1,10 @@
 // Finds which of the table's folder lines wins a path. That takes a lookup for each folder in the
 // path, however many lines there are.
 import ./names
-import ./redirects { Endpoint, Rule }
+import ./redirects { Rule }
 
-// An exception has no `rule`.
-data FolderLine { rule: u32? }
+// An exception has no `rule`. A line is passed by for the request that's `spared`.
+data FolderLine { rule: u32?, spared: names.Key? }
 
 data Move { from: names.Key, to: names.Key }
 
@@ -20,43 +20,51 @@ pub fn FolderLines.new(rules: [Rule]) -> FolderLines {
   var by_folder = Map<names.Key, FolderLine>(), longest: Size = 0, moves = Map<u32, Move>()
   for number, rule in rules {
     if not rule.is_folder or rule.is_passed_by() { continue }
-    folder = folder_key(rule.source)
+    folder = rule.source.folder_key()
     longest = max(longest, folder.size)
     if rule.action is :move {
-      moves[u32(number)] = Move { from: folder, to: folder_key(rule.target) }
+      moves[u32(number)] = Move { from: folder, to: rule.target.folder_key() }
     }
 
-    by_folder[folder] = FolderLine { rule: if rule.is_followed { u32(number) } else { none } }
+    by_folder[folder] = FolderLine {
+      rule: if rule.is_followed { u32(number) } else { none },
+      spared: if rule.spares_target { rule.target.key() } else { none },
+    }
   }
 
   FolderLines { by_folder, longest, moves }
 }
 
-fn folder_key(starred: Endpoint) -> names.Key {
-  starred.key().strip_suffix("*") else panic("a starred address ends in its star")
-}
-
 pub fn FolderLines.is_empty(self) -> Bool { @by_folder.is_empty() and @moves.is_empty() }
 
-// The line for the folder that ends with the path's byte at `slash`.
-spec fn FolderLines.line_at(self, path: [u8], slash: Int) -> FolderLine? {
-  if path.get(slash) == '/' { @by_folder.get(path[..slash + 1]) } else { none }
+// The line for the folder that ends with the path's byte at `slash`, unless it's passed by.
+spec fn FolderLines.line_at(self, path: [u8], request: [u8], slash: Int) -> FolderLine? {
+  if path.get(slash) != '/' { return none }
+  line = try @by_folder.get(path[..slash + 1])
+  if line.spared is some(key) and key == request { none } else { line }
 }
 
 // The redirect of the deepest folder that has a line, among those in the path's first `size` bytes.
-pub spec fn FolderLines.deepest(self, path: [u8], size: Int) -> u32? {
+pub spec fn FolderLines.deepest(self, path: [u8], request: [u8], size: Int) -> u32? {
   decreases max(size, 0)
 
   if size <= 0 { return none }
-  if @line_at(path, size - 1) is some(line) { line.rule } else { @deepest(path, size - 1) }
+  if @line_at(path, request, size - 1) is some(line) {
+    line.rule
+  } else {
+    @deepest(path, request, size - 1)
+  }
 }
 
-// Returns the rule that redirects the path with this key, if no ordinary line wins it.
-pub fn FolderLines.redirect_for(self, path: [u8]) -> u32? {
-  claim result == @deepest(path, path.size)
+// Returns the rule that redirects the path with this key, if no ordinary line wins it. `request` is
+// its key with any query, or is empty for a starred address, which is no line's target.
+pub fn FolderLines.redirect_for(self, path: [u8], request: [u8]) -> u32? {
+  claim result == @deepest(path, request, path.size)
 
   for slash in reverse 0..min(path.size, @longest) {
-    if path[slash] == '/' and @by_folder.get(path[..slash + 1]) is some(line) { return line.rule }
+    if path[slash] != '/' { continue }
+    line = @by_folder.get(path[..slash + 1]) else continue
+    if not (line.spared is some(key) and key == request) { return line.rule }
   }
 
   none

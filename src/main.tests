@@ -710,3 +710,30 @@ test "a link may be moved 20 times, but not 21" with scenarios {
     },
   )
 }
+
+test "a whole site may move to HTTPS and into a folder, with exceptions" with scenarios {
+  home = """
+    <a href="http://www.moe.example/news.html">x</a>
+    <a href="/logo.gif">x</a>
+    <a href="/en/">x</a>
+    """
+  lines = """
+    http://www.moe.example/* https://www.moe.example/*
+    /* /th/*
+    /th/* -
+    /en/* -
+    /logo.gif -
+    /unused/* -
+    """
+  files = [
+    ("site/th/index.html", home.bytes),
+    ("site/th/news.html", "<p>x</p>".bytes),
+    ("site/logo.gif", "x".bytes),
+    ("site/en/index.html", "<p>x</p>".bytes),
+    ("table", lines.bytes),
+  ]
+  with_site(files, () => {
+    expect run_command("site --redirects table --host www.moe.example")
+      == CommandResult { stdout: totals(3, 3, 0, 0, "0") }
+  })
+}

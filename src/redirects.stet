@@ -4,7 +4,7 @@ import ./links { Resolver }
 import ./names
 import ./ordinary
 import ./pages
-import ./respellings { Respelling }
+import ./respellings { Respelling, Source }
 import ./strings { Strings, Table }
 import ./tags { Mark }
 
@@ -24,6 +24,11 @@ pub fn Endpoint.key(self) -> names.Key {
     :ordinary(key) => key
     :unusual(target) => if target is :inside(address) { address.key() } else { [] }
   }
+}
+
+// Returns the key of a starred address's folder, with its final slash.
+pub fn Endpoint.folder_key(self) -> names.Key {
+  @key().strip_suffix("*") else panic("a starred address ends in its star")
 }
 
 pub fn Endpoint.section(self) -> List<u8>? {
@@ -49,6 +54,7 @@ pub data Rule {
   action: Action = :send,
   is_folder: Bool = false,
   is_followed: Bool = true,
+  spares_target: Bool = false,  // whether it's passed by at just that one of its folder's addresses
 }
 
 // Such a rule is still checked, since its page or its section may be missing.
@@ -88,6 +94,7 @@ pub fn parse(contents: [u8], hosts: [Text]) -> List<Rule> {
 
   set_aside_respellings(edit lines, hosts)
   if lines.any(line => line.rule.is_passed_by()) { refuse_conflicts(lines, hosts) }
+  drop_repeated_folder_lines(edit lines, hosts)
   without_repeats(lines.map(line => line.rule))
 }
 
@@ -144,17 +151,45 @@ fn resolve(field: [u8], hosts: [Text], edit resolver: Resolver) -> Endpoint {
 // A rule whose two addresses have one key is a loop if it's followed, so it's only followed if it
 // really is one.
 fn set_aside_respellings(edit lines: [Line], hosts: [Text]) {
-  var numbers = List<Size>(), found = List<Respelling>()
+  var found = Map<Size, Respelling>()
   for number, line in lines {
-    if line.rule.action is :keep or line.rule.is_folder { continue }
-    if line.rule.source.key() != line.rule.target.key() { continue }
-    numbers.push(number)
-    found.push(Respelling { from: url_of(line.from, hosts), to: url_of(line.to, hosts) })
+    if respelling_in(line, hosts) is some(respelling) { found[number] = respelling }
   }
 
-  for index, is_in_loop in respellings.are_in_loops(found, hosts) {
-    lines[numbers[index]].rule.is_followed = is_in_loop
+  passed = respellings.passed_by(
+    found,
+    lines.size,
+    number => Source {
+      key: lines[number].rule.source.key(),
+      is_folder: lines[number].rule.is_folder,
+    },
+    hosts,
+  )
+  for number in passed {
+    edit rule = lines[number].rule
+    if rule.is_folder and rule.action is :send {
+      rule.spares_target = true
+    } else {
+      rule.is_followed = false
+    }
   }
+}
+
+fn respelling_in(line: Line, hosts: [Text]) -> Respelling? {
+  rule = line.rule
+  gathers = rule.is_folder and rule.action is :send
+  if rule.action is :keep or not gathers and rule.source.key() != rule.target.key() { return none }
+  :inside(address) = rule.target.target() else return none
+  var from = url_of(line.from, hosts)
+
+  // A line that sends a folder to one of its own addresses only respells that one.
+  if gathers {
+    if not names.key(address.path).starts_with(rule.source.folder_key()) { return none }
+    rest = addresses.below(address.request(), from.request)
+    from.request = concat([from.request[..from.request.size - 1], rest])
+  }
+
+  Respelling { from, to: url_of(line.to, hosts), address, is_starred: rule.action is :move }
 }
 
 // A rule that's set aside only has to agree with those whose old address is spelled as its own is.
@@ -166,6 +201,15 @@ fn refuse_conflicts(lines: [Line], hosts: [Text]) {
       fail BadLine { line: line.rule.line, problem: :conflict }
     }
   }
+}
+
+// One that's passed by only repeats those whose old address is spelled as its own is.
+fn drop_repeated_folder_lines(edit lines: List<Line>, hosts: [Text]) {
+  var first_lines = Map<Url, Int>()
+  lines.retain(line => {
+    if not (line.rule.is_folder and line.rule.is_passed_by()) { return true }
+    first_lines.get_or_insert(url_of(line.from, hosts), line.rule.line) == line.rule.line
+  })
 }
 
 fn url_of(field: [u8], hosts: [Text]) -> Url {
@@ -183,8 +227,13 @@ fn without_repeats(take rules: List<Rule>) -> List<Rule> {
       kept += 1
     } else if not rules[first].agrees_with(rules[index]) {
       fail BadLine { line: rules[index].line, problem: :conflict }
-    } else if oddness(rules[index].target) < oddness(rules[first].target) {
-      rules[first].target = rules[index].target
+    } else {
+      repeat = copy rules[index]
+      if oddness(repeat.target) < oddness(rules[first].target) {
+        rules[first].target = repeat.target
+      }
+
+      if not repeat.spares_target { rules[first].spares_target = false }
     }
   }
 

@@ -434,7 +434,8 @@ spec fn Site.exact_route_for(self, path: [u8], query: [u8]?) -> Route {
     or bare is :redirect(_)
     or @exceptions.has(path)
     or query is some(key) and @exceptions.has(path + ['?'] + key)
-  if not has_own_line and @folder_lines.deepest(path, path.size) is some(rule) {
+  request = if query is some(key) { path + ['?'] + key } else { path }
+  if not has_own_line and @folder_lines.deepest(path, request, path.size) is some(rule) {
     :redirect(rule)
   } else if whole is :redirect(_) or whole is not :nothing and bare is not :redirect(_) {
     whole
@@ -461,7 +462,7 @@ spec fn Site.route_for(self, path: [u8], query: [u8]?) -> Route {
 
 spec fn Site.first_route_for(self, path: [u8], query: [u8]?, is_starred: Bool) -> Route {
   if not is_starred { return @route_for(path, query) }
-  if @folder_lines.deepest(path, path.size) is some(rule) { :redirect(rule) } else { :nothing }
+  if @folder_lines.deepest(path, [], path.size) is some(rule) { :redirect(rule) } else { :nothing }
 }
 
 // Each move chooses afresh, with the same query.
@@ -532,7 +533,7 @@ pub inline fn Site.route_by_key(self, key: [u8], found: u32?) -> Route {
   route = found.map(number => @routes[number]) else Route.nothing
   if @folder_lines.is_empty() { return route }
   is_file = found is some(number) and number < @exact_count and route is :file(_)
-  if is_file and @folder_lines.redirect_for(key) is none {
+  if is_file and @folder_lines.redirect_for(key, key) is none {
     route
   } else {
     @follow_moves(key, none, false, 0)
@@ -566,7 +567,7 @@ pub fn Site.first_route(self, path: [u8], query: [u8]?, is_starred: Bool) -> (Ro
 
   if is_starred {
     return (
-      @folder_lines.redirect_for(path).map(rule => Route.redirect(rule)) else Route.nothing,
+      @folder_lines.redirect_for(path, []).map(rule => Route.redirect(rule)) else Route.nothing,
       false,
     )
   }
@@ -590,7 +591,7 @@ fn Site.exact_route(self, path: [u8], query: [u8]?, asked: [u8]) -> Route? {
     without_query = @hidden_by(rule)
   }
 
-  if @folder_lines.redirect_for(path) is some(rule)
+  if @folder_lines.redirect_for(path, request else path) is some(rule)
       and not is_query_kept
       and not @exceptions.has(path) {
     return :redirect(rule)

@@ -7,8 +7,8 @@ fn Site.paths_of(self, file: Size) -> Text { @unusual.get(file)?.join(" ") else 
 
 fn visit(link: Str, redirect_table: Str = "", also_saved: [Text] = []) -> Text {
   paths = saved + also_saved
-  var site = Site([Run([], paths.map(path => path.bytes))], [], ["index.html", "index.htm"])
-  site.add_rules(redirects.parse(redirect_table, []))
+  var site = Site([Run([], paths.map(path => path.bytes))], ["h"], ["index.html", "index.htm"])
+  site.add_rules(redirects.parse(redirect_table, site.hosts))
   :inside(asked) = addresses.resolve(link, :inside(addresses.root()), []) else return "outside"
   match site.landing(site.route(:inside(asked))) {
     :file(file, giver) => {
@@ -144,4 +144,30 @@ test "moves count toward the 20, before, between and after other lines" {
 test "an exception that finds no file is still tried with a final slash" {
   expect visit("x", "/* -\n/x/* /news/*") == "news/index.html"
   expect visit("x/news", "/x/* /*\n/x/news -") == "news/index.html"
+}
+
+test "a folder line that only respells is passed by, for the next line that matches" {
+  expect visit("news/", "http://h/* https://h/*") == "news/index.html"
+  expect visit("x/ก/y", "/x/%A1/* /x/ก/*\n/x/* /a.html") == "a.html"
+  expect visit("news/", "/news/* {each("/%6Eews/*", "https://h/news/*")}") == "loop"
+}
+
+test "lines that respell back are only a loop where both apply, and neither is beaten" {
+  (link, back) = each(("news/", "news/*"), ("news/", "news/"), ("news/?q", "news/?q"))
+  lines = "http://h/* https://h/*\nhttps://h/{back} http://h/{back}\n"
+  expect visit(link, lines) == "loop" and visit("a.html", lines) == "a.html"
+  expect visit(link, "{lines}http://h/{each(back, "news/*")} -") == "news/index.html"
+}
+
+test "a loop may respell each of its folders in turn" {
+  lines = "/%A1/* /ก/*\n/ก/%A2/* /ก/ข/*\n"
+  expect visit("ก/ข/x", "{lines}/ก/ข/x /%A1/%A2/x") == "loop"
+  expect visit("ก/ข/x", "{lines}/%A1/ข/x /%A1/%A2/x") == "no /ก/ข/x"
+}
+
+test "a folder may be sent to another spelling of one of its own addresses" {
+  line = "http://h/* https://h/a.html\n"
+  expect visit(each("news/", "a.html", "a.html?q"), line) == "a.html"
+  back = each("https://h/a.html http://h/a.html\n", "https://h/* http://h/*\n", "/* /a.html\n")
+  expect visit("news/", each(line + back, back + line)) == "loop"
 }
