@@ -323,6 +323,13 @@ test "the report on a random site matches the model's" (seed: u64) with scenario
   expect_model_report(model_sites.generate(edit rng), edit rng)
 }
 
+test "the report on a random site with folder lines matches the model's" (seed: u64)
+    with scenarios {
+  var rng = random.new(seed)
+  plain = model_sites.generate(edit rng)
+  expect_model_report(model_sites.with_folder_lines(plain, edit rng), edit rng)
+}
+
 // The first page becomes a template, and the others can reuse what became of its menu's links.
 // Random sites seldom have the two bases that would show a mistake in that.
 test "every kind of link in a menu matches the model, under every pair of bases" with scenarios {

@@ -72,6 +72,44 @@ fn any_query_copy(saved: [Address], edit rng: Rng) -> Address {
   }
 }
 
+// Some of these folders have no files.
+const old_folders: List<Text> = ["กอง/", "กอง/แผน/", "news/", "เก่า/", "เก่า/กอง/", "news/แผน/", ""]
+
+// Adds folder lines to a site, and links into their folders. Home stays where it is.
+pub fn with_folder_lines(take plain: Model, edit rng: Rng) -> Model {
+  var model = plain
+  known = model.files.map(file => file.address) + model.redirects.map(line => line.from)
+  model.redirects.push(Redirect { from: Address { path: "/" }, to: none, is_exception: true })
+  for folder in old_folders {
+    if rng.below(if folder.is_empty() { 5 } else { 2 }) > 0 { continue }
+    from = Address { path: "/{folder}*" }
+    line = match rng.below(10) {
+      0 | 1 => Redirect { from, to: none, is_exception: rng.below(4) > 0 }
+      2 | 3 => Redirect { from, to: any_address(known, edit rng), section: any_section(edit rng) }
+      4 | 5 => Redirect { from, to: from }
+      else => Redirect { from, to: Address { path: "/{pick(old_folders, edit rng)}*" } }
+    }
+
+    model.redirects.push(Redirect {
+      ..line,
+      is_from_tis_620: rng.below(2) == 0,
+      is_to_tis_620: rng.below(2) == 0,
+    })
+  }
+
+  rng.shuffle(edit model.redirects)
+  old_addresses = known.map(address => Address {
+    ..address,
+    path: "/{pick(old_folders, edit rng)}{address.path[1..].trim_prefix(pick(folders, edit rng))}",
+  })
+
+  for edit file in model.files {
+    file.links += [any_link(old_addresses, edit rng), any_refresh(old_addresses, edit rng)]
+  }
+
+  model
+}
+
 pub fn generate(edit rng: Rng) -> Model {
   firsts = [Address { path: "/index.html" }]
     + List.filled_by(rng.below(12), _ => any_file_address(edit rng))
@@ -287,7 +325,7 @@ fn spell_any(name: Str, edit rng: Rng) -> List<u8> { spell(name, rng.below(4) ==
 // Escapes none of the bytes, or some, or all.
 fn spell(name: Str, is_tis_620: Bool, edit rng: Rng) -> List<u8> {
   escaped_in_two = rng.between(0, 2)
-  escape(encode(name, is_tis_620), byte => byte != '/' and rng.below(2) < escaped_in_two)
+  escape(encode(name, is_tis_620), byte => byte is not '/' | '*' and rng.below(2) < escaped_in_two)
 }
 
 fn encode(name: Str, is_tis_620: Bool) -> List<u8> {

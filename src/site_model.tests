@@ -1,7 +1,7 @@
 // Works out a site's report from the rules in SPEC.md and NOTES.md, without any of the program's
 // code. Its names are plain Thai text, and model_sites.tests spells them out for the program.
 
-// The path begins with a slash.
+// The path begins with a slash. Only the addresses of a folder line have a *.
 pub data Address { path: Text, query: Text = "" }
 
 // Where a link starts from. `up` is the base's folder, or one that many above it.
@@ -49,6 +49,8 @@ pub data Report {
 
 pub fn Address.is_page(self) -> Bool { not @path.ends_with(".pdf") }
 
+pub fn Address.is_starred(self) -> Bool { @path.ends_with("*") }
+
 fn Address.text(self) -> Text {
   if @query.is_empty() { @path } else { "{@path}?{@query}" }
 }
@@ -67,9 +69,61 @@ fn Link.resolve(self, base: Address?) -> Address? {
   }
 }
 
-// A redirect from a name to itself in the other encoding doesn't count.
-fn Redirect.only_recodes(self) -> Bool {
-  @to == @from and @is_from_tis_620 != @is_to_tis_620 and not @from.text().is_ascii()
+// Returns what the * stands for, if the text is in the starred folder.
+fn below(text: Str, starred: Str) -> Text? { text.strip_prefix(starred.trim_suffix("*")) }
+
+fn Redirect.new_address(self, asked: Address) -> Address? {
+  to = try @to
+  folder = to.path.strip_suffix("*") else return to
+  Address { path: folder + try below(asked.path, @from.path), query: asked.query }
+}
+
+// Returns the lines that match, those that would win first.
+fn Model.lines_for(self, asked: Address) -> List<Redirect> {
+  @redirects
+    .filter(line => if line.from.is_starred() {
+      below(asked.path, line.from.path) is not none
+    } else {
+      line.from == asked or line.from == Address { path: asked.path }
+    })
+    .sorted_by(line => (line.from.is_starred(), -line.from.text().size))
+}
+
+// A ^ marks each character that's in TIS-620.
+fn spelled(text: Str, is_tis_620: Bool) -> Text {
+  text.char_list()
+    .map(char => if is_tis_620 and Int(char) >= 0x80 { "^{char}" } else { "{char}" })
+    .join("")
+}
+
+// Where a server that tells encodings apart sends this request.
+fn Redirect.respell(self, request: Str) -> Text? {
+  (from, to) = (spelled(@from.text(), @is_from_tis_620), spelled((try @to).text(), @is_to_tis_620))
+  if @from.is_starred() { return to.replace("*", try below(request, from)) }
+  if request == from { to } else { none }
+}
+
+// A redirect from an address to itself doesn't count, unless such redirects lead back.
+fn Model.passes_by(self, line: Redirect, asked: Address) -> Bool {
+  address = if line.from.is_starred() { asked } else { line.from }
+  if line.new_address(address) != address { return false }
+  var respelling = List<Redirect>()
+  for other in @lines_for(address) {
+    if other.new_address(address) != address and other.to != other.from { break }
+    respelling.push(other)
+  }
+
+  rest = spelled(below(address.text(), line.from.text()) else "", line.is_to_tis_620)
+  start = spelled(line.from.text(), line.is_from_tis_620).replace("*", rest)
+  var requests: List<Text> = [start]
+  for _ in 0..16 {
+    requests = Set.of(
+      requests.flat_map(request => respelling.filter_map(other => other.respell(request)))
+    ).keys()
+    if requests.has(start) { return false }
+  }
+
+  true
 }
 
 fn Model.file_at(self, address: Address) -> Address? {
@@ -89,9 +143,7 @@ fn Model.has_queries(self, path: Str) -> Bool {
 }
 
 fn Model.winner(self, asked: Address) -> Redirect? {
-  lines = @redirects.filter(line => not line.only_recodes())
-  lines.first_where(line => line.from == asked)
-    else lines.first_where(line => line.from == Address { path: asked.path })
+  @lines_for(asked).first_where(line => not @passes_by(line, asked))
 }
 
 type Answer = redirect(Redirect) | file(Address) | missing
@@ -102,7 +154,10 @@ fn Model.answer(self, asked: Address) -> Answer {
     if asked.path.ends_with("/") { asked.path } else { asked.path + "/" },
   ] {
     tried = [Address { path, query: asked.query }, Address { path }]
-    if @winner(tried[0]) is some(line) and not line.is_exception { return :redirect(line) }
+    if @winner(tried[0]) is some(line) and not line.is_exception {
+      return :redirect(Redirect { ..line, to: line.new_address(tried[0]) })
+    }
+
     if @file_at(tried[0]) is some(file) { return :file(file) }
     if @file_at(tried[1]) is some(plain) {
       return if @has_queries(path) or @has_queries(asked.path) { :missing } else { :file(plain) }
@@ -112,15 +167,17 @@ fn Model.answer(self, asked: Address) -> Answer {
   :missing
 }
 
-type Landing = file(Address, section: Text?) | missing | outside | endless
+type Landing = file(Address, section: Text?) | missing(Address) | outside | endless
 
 fn Model.visit(self, start: Address, first_section: Text?) -> Landing {
-  var address = copy start, section = copy first_section
-  for _ in 0..=@redirects.size {
+  var address = copy start, section = copy first_section, folder_hops = 0
+  for _ in 0..=@redirects.size + 20 {
     match @answer(address) {
-      :missing => return :missing
+      :missing => return :missing(address)
       :file(file) => return :file(file, section)
       :redirect(redirect) => {
+        if redirect.from.is_starred() { folder_hops += 1 }
+        if folder_hops > 20 { break }
         address = redirect.to else return :outside
         if redirect.section is some(given) { section = given }
       }
@@ -128,6 +185,12 @@ fn Model.visit(self, start: Address, first_section: Text?) -> Landing {
   }
 
   :endless
+}
+
+fn Model.holds_anything(self, starred: Address) -> Bool {
+  redirected = @redirects.filter(line => not line.is_exception and not @passes_by(line, line.from))
+  held = @files.map(file => file.address) + redirected.map(line => line.from)
+  held.any(address => below(address.path, starred.path) is not none)
 }
 
 data Click { asked: Address, landing: Landing, is_redirected: Bool }
@@ -173,7 +236,8 @@ fn Model.comes_back(self, page: File, link: Link) -> Bool {
 // `section` is the one that the link has.
 fn Model.complaint(self, asked: Address, section: Text?, landing: Landing) -> Text? {
   match landing {
-    :missing => "{asked.text()}: not found"
+    :missing(end) if end.is_starred() and @holds_anything(end) => none
+    :missing(_) => "{asked.text()}: not found"
     :endless => "{asked.text()}: redirect loop"
     :file(file, some(wanted)) if file.is_page() and not @has_section(file, wanted) =>
       "{asked.text()}{section.map(name => "#{name}") else ""}: no such section"
@@ -213,7 +277,8 @@ fn Tally.add_link(edit self, model: Model, page: File, link: Link, place: Text) 
 
 fn Tally.add_redirect(edit self, model: Model, redirect: Redirect, place: Text) {
   if redirect.is_exception { return }
-  (from, section) = (redirect.from, if redirect.only_recodes() { redirect.section } else { none })
+  (from, section) =
+    (redirect.from, if model.passes_by(redirect, redirect.from) { redirect.section } else { none })
   heading = model.complaint(from, section, model.visit(from, section)) else return
   @places.get_or_insert((heading, model.answer(from) is :redirect(_)), []).push(place)
 }
