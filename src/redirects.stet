@@ -181,15 +181,15 @@ fn respelling_in(line: Line, hosts: [Text]) -> Respelling? {
   if rule.action is :keep or not gathers and rule.source.key() != rule.target.key() { return none }
   :inside(address) = rule.target.target() else return none
   var from = url_of(line.from, hosts)
+  folder = if rule.is_folder { copy from.request[..from.request.size - 1] } else { [] }
 
   // A line that sends a folder to one of its own addresses only respells that one.
   if gathers {
     if not names.key(address.path).starts_with(rule.source.folder_key()) { return none }
-    rest = addresses.below(address.request(), from.request)
-    from.request = concat([from.request[..from.request.size - 1], rest])
+    from.request = concat([folder, addresses.below(address.request(), folder)])
   }
 
-  Respelling { from, to: url_of(line.to, hosts), address, is_starred: rule.action is :move }
+  Respelling { from, to: url_of(line.to, hosts), address, is_starred: rule.action is :move, folder }
 }
 
 // A rule that's set aside only has to agree with those whose old address is spelled as its own is.

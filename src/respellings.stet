@@ -6,7 +6,8 @@ import ./addresses { Address, Url }
 import ./names
 
 // Both URLs spell the `address`, which stands for all that's in its folder if it `is_starred`.
-pub data Respelling { from: Url, to: Url, address: Address, is_starred: Bool }
+// A folder line's `folder` is as its old address spells it.
+pub data Respelling { from: Url, to: Url, address: Address, is_starred: Bool, folder: List<u8> }
 
 // A line's old address. The folder /a/* has the same key as the one address /a/%2A.
 pub data Source { key: names.Key, is_folder: Bool }
@@ -29,21 +30,26 @@ pub fn passed_by(
     }
   }
 
-  var numbers = List<Size>(), written = List<Respelling>()
+  // Each hop has an owner if it's made by the line that's being judged.
+  var judged = List<Size>(), hops = List<Respelling>(), owners = List<Size?>()
   for number, own in found {
     around = folder_lines_for(own, lines)
     if source_of(number).is_folder and not around.has(own) { continue }
-    numbers.push(number)
-    written.append(write_out(around, own))
+    judged.push(number)
+    hops.push(own)
+    owners.push(number)
+    for (line, hop) in write_out(around, own) {
+      hops.push(hop)
+      owners.push(if line == own { number } else { none })
+    }
   }
 
-  in_loops = are_in_loops(numbers.map(number => found[number]) + written, hosts)
-  var passed = List<Size>()
-  for index, number in numbers {
-    if not in_loops[index] { passed.push(number) }
+  var looping = Set<Size>()
+  for index, is_in_loop in are_in_loops(hops, hosts) {
+    if is_in_loop and owners[index] is some(number) { looping.add(number) }
   }
 
-  passed
+  judged.filter(number => not looping.has(number))
 }
 
 // Returns the folder lines that respell the same address, but not those that another kind of line
@@ -69,14 +75,19 @@ fn folder_lines_for(own: Respelling, lines: Lines) -> List<Respelling> {
   found
 }
 
-// Writes the starred lines out for each spelling that they can lead to, after the `first`.
-fn write_out(folder_lines: [Respelling], first: Respelling) -> List<Respelling> {
-  var written = List<Respelling>()
+// Writes the folder lines out for each spelling that they can lead to, after the `first`. Each hop
+// comes after its line.
+fn write_out(folder_lines: [Respelling], first: Respelling) -> List<(Respelling, Respelling)> {
+  var written = List<(Respelling, Respelling)>()
+  if folder_lines.is_empty() { return written }
   _ = graph.reachable([first.to.request], request => folder_lines.filter_map(line => {
-    if not line.is_starred { return none }
-    rest = try request.strip_prefix(line.from.request[..line.from.request.size - 1])
-    to = Url { ..line.to, request: concat([line.to.request[..line.to.request.size - 1], rest]) }
-    written.push(Respelling { ..first, from: Url { ..line.from, request }, to })
+    rest = try request.strip_prefix(line.folder)
+    var to = copy line.to
+    if line.is_starred {
+      to.request = concat([to.request[..to.request.size - 1], rest])
+    }
+
+    written.push((line, Respelling { ..first, from: Url { ..line.from, request }, to }))
     some(to.request)
   }))
 

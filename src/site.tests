@@ -171,3 +171,8 @@ test "a folder may be sent to another spelling of one of its own addresses" {
   back = each("https://h/a.html http://h/a.html\n", "https://h/* http://h/*\n", "/* /a.html\n")
   expect visit("news/", each(line + back, back + line)) == "loop"
 }
+
+test "a loop may come back to a folder line in another spelling than its target's" {
+  back = each("https://h/ก/c http://h/%A1/c", "https://h/ก/* http://h/%A1/*")
+  expect visit("ก/c", "http://h/* https://h/ก/c\n{back}") == "loop"
+}
