@@ -4,6 +4,7 @@ import ./groups { Groups }
 import ./names
 import ./ordinary
 import ./reach { Reach, Web }
+import ./redirects { Rule }
 import ./refreshes { Hop }
 import ./sections { Sections }
 import ./site { Route, Site }
@@ -168,11 +169,7 @@ pub fn Findings.finish(edit self, site: Site) {
     invariant @lists_loops(site, number)
 
     if rule.action is :keep { continue }
-    route: Route = if rule.is_followed {
-      :redirect(u32(number))
-    } else {
-      site.route(rule.source.target())
-    }
+    route: Route = if rule.is_followed { :redirect(u32(number)) } else { route_past(site, rule) }
 
     // The landing of a rule that's followed already has the section that it gives.
     given = if rule.is_followed { none } else { rule.target.section() }
@@ -206,6 +203,16 @@ pub fn Findings.finish(edit self, site: Site) {
   @check_sections(site, before: site.file_count)
   @waiting.shrink_to_fit()
   @reach.finish()
+}
+
+// Returns the route for the old address of a line that's passed by. If another line for the same
+// folder wins that, they have one route, so that they share an entry.
+fn route_past(site: Site, rule: Rule) -> Route {
+  if not rule.is_folder { return site.route(rule.source.target()) }
+  key = rule.source.key()
+  (first, _) = site.first_route(key, none, true)
+  is_shared = first is :redirect(winner) and site.rules[winner].source.key() == key
+  if is_shared { first } else { site.starred_route(rule.source) }
 }
 
 fn Findings.add_link(edit self, site: Site, take link: Link) {

@@ -125,6 +125,11 @@ test "a folder line that's passed by is still checked, once" {
     == (["/ข/* table:2"], [])
 }
 
+test "a folder line that's passed by is checked as a starred address, with the line that wins it" {
+  expect findings_of([("a", "")], "/%A1/* /ก/*\n/ก/* /gone/*\n/ก/%2A /a")
+    == (["/ก/* table:2 table:1"], [])
+}
+
 test "pages that only link to each other are unreachable" {
   saved = [
     ("a", "<!-- <a href=b> --><a href=d#x>"),
