@@ -13,7 +13,7 @@ const folders =
 
 const stems =
   "index|index|ก|^A1|%A1|ข่าว|ข่าว|ข้าว|^A2^E8^D2^C7|%E0%B8%82\u{0e48}าว|เขต|^E0^A2^B5|a|a b|"
-    + "news|nwes|News|café|ก–ข|ก^96ข|ก^A2|50%|50%25|50%2525|a%3Fb|a%23b|a&b|^E0^B8|^E0^B9^BF|%0A|10:30|"
+    + "news|nwes|News|café|ก–ข|ก^96ข|ก^A2|50%|50%25|50%2525|a%3Fb|a%23b|a&b|^E0^B8|^E0^B9^BF|%0A|10:30|*|"
     + "รายงานผลการดำเนินงานประจำปีงบประมาณ|รายงานผลการดำเนินงานประจำปีงบปะรมาณ"
 
 const endings =
@@ -127,9 +127,26 @@ pub fn recase(page: [u8], edit rng: Rng) -> List<u8> {
 
 // A line for the redirect table, which may be one that's refused.
 pub fn any_line(paths: [List<u8>], edit rng: Rng) -> List<u8> {
-  from = any_link(paths, edit rng)
-  to = if rng.below(6) == 0 { pick("-| -", edit rng) } else { any_link(paths, edit rng) }
+  is_folder = rng.below(3) == 0
+  from = if is_folder { any_starred(edit rng) } else { any_link(paths, edit rng) }
+  to = match rng.below(6) {
+    0 => pick("-| -", edit rng)
+    1..=3 if is_folder => any_starred(edit rng)
+    else => any_link(paths, edit rng)
+  }
+
   concat([from, "\t", to, "\n"])
+}
+
+fn any_starred(edit rng: Rng) -> List<u8> {
+  starts = if rng.below(4) == 0 {
+    link_starts[..]
+  } else {
+    "/|/|http://moe.example/|https://moe.example/"
+  }
+
+  folder = pick(folders, edit rng)
+  pick(starts, edit rng) + respell(folder, edit rng) + pick("*|*|*|*|*|*|*|%2A|*.html", edit rng)
 }
 
 pub fn generate(edit rng: Rng) -> OddSite {
@@ -143,7 +160,7 @@ pub fn generate(edit rng: Rng) -> OddSite {
     }
   }
 
-  for _ in 0..rng.below(15) {
+  for _ in 0..rng.below(22) {
     longer = lines + any_line(paths, edit rng)
     _ = redirects.parse(longer, ["moe.example"]) catch _ { continue }
     lines = longer

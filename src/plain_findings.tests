@@ -7,6 +7,7 @@ import ./plain_surveys { Survey, Visit }
 
 pub type Fault =
   | missing(Address)
+  | empty_folder
   | no_section(page: Size, section: List<u8>)
   | redirect_loop
   | refresh_loop
@@ -15,7 +16,13 @@ pub type Fault =
 // Where a link is written: in the page that's `saved_as` this, or else in the redirect table.
 pub data Place { saved_as: Text?, line: Int }
 
-pub data Broken { target: Target, via: Size?, fault: Fault, places: List<Place> = [] }
+pub data Broken {
+  target: Target,
+  via: Size?,
+  is_starred: Bool,
+  fault: Fault,
+  places: List<Place> = [],
+}
 
 // A page's sections, by their keys.
 pub type Sections = Map<names.Key, List<u8>>
@@ -52,10 +59,12 @@ pub fn broken_links(site: Site, surveys: [Survey], sections: SectionsByPage) -> 
     visit = Visit {
       line: rule.line,
       target,
-      via: site.first_rule(target),
-      landing: site.follow(target),
+      via: site.first_rule(target, rule.is_folder),
+      landing: site.trail(target, rule.is_folder).landing,
+      is_starred: rule.is_folder,
     }
 
+    if visit.landing is :folder(end) and site.holds_anything(end) { continue }
     groups.add_if_broken(visit, none, fault_of(visit.landing, sections))
   }
 
@@ -78,6 +87,7 @@ data GroupKey {
   section: names.Key?,
   via: Size?,
   is_local: Bool = false,
+  is_starred: Bool = false,
   is_refresh_loop: Bool = false,
 }
 
@@ -89,8 +99,19 @@ fn Groups.add_if_broken(edit self, visit: Visit, saved_as: Str?, found: Fault?) 
   // If the page itself is at fault, the links to all of its sections belong together.
   var target = visit.target
   if edit target is :inside(address) and fault is not :no_section(_, _) { address.section = none }
-  key = GroupKey { ..group_key(target, visit.via), is_refresh_loop: fault is :refresh_loop }
-  edit broken = @by_target.get_or_insert(key, Broken { target, via: visit.via, fault })
+  key = GroupKey {
+    ..group_key(target, visit.via),
+    is_starred: visit.is_starred,
+    is_refresh_loop: fault is :refresh_loop,
+  }
+
+  edit broken = @by_target.get_or_insert(key, Broken {
+    target,
+    via: visit.via,
+    is_starred: visit.is_starred,
+    fault,
+  })
+
   broken.places.push(Place { saved_as, line: visit.line })
 }
 
@@ -111,6 +132,7 @@ fn group_key(target: Target, via: Size?) -> GroupKey {
 fn fault_of(landing: Landing, sections: SectionsByPage) -> Fault? {
   match landing {
     :missing(address) => :missing(address)
+    :folder(_) => :empty_folder
     :redirect_loop => :redirect_loop
     :local_file => :local_file
     :outside | :file(_, none) => none

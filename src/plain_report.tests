@@ -57,7 +57,10 @@ fn write(site: Site, surveys: [Survey], home: Size?, table_name: Str) -> Text {
 
 fn entry(site: Site, broken: Broken, suggested: [Address], table_name: Str) -> Text {
   var text = "{target_name(broken.target)}: {reason(broken.fault)}\n"
-  if broken.via is some(rule) { text.add("  redirects to {hops(site, rule).join(" -> ")}\n") }
+  if broken.via is not none {
+    text.add("  redirects to {hops(site, broken).join(" -> ")}\n")
+  }
+
   for address in suggested { text.add("  try {address.display()}\n") }
   for place in broken.places {
     text.add("  from {file_name(place.saved_as else table_name)}:{place.line}\n")
@@ -68,6 +71,7 @@ fn entry(site: Site, broken: Broken, suggested: [Address], table_name: Str) -> T
 
 table reason(fault: Fault) -> Str {
   :missing(_)       => "not found"
+  :empty_folder     => "not found"
   :no_section(_, _) => "no such section"
   :redirect_loop    => "redirect loop"
   :refresh_loop     => "refresh loop"
@@ -75,13 +79,13 @@ table reason(fault: Fault) -> Str {
 }
 
 // Returns the addresses that a chain goes through, until it ends or comes back on itself.
-fn hops(site: Site, first: Size) -> List<Text> {
-  var shown = List<Text>(), followed = List<Size>(), next = some(first)
-  while next is some(rule) and not followed.has(rule) {
+fn hops(site: Site, broken: Broken) -> List<Text> {
+  var shown = List<Text>()
+  all = site.trail(broken.target, broken.is_starred).hops
+  for index, hop in all {
+    if all[..index].any(earlier => earlier.from == hop.from) { break }
     if shown.size == max_shown_hops { return shown + ["..."] }
-    shown.push(target_name(site.rules[rule].target))
-    followed.push(rule)
-    next = site.next_rule[rule]
+    shown.push(target_name(hop.to))
   }
 
   shown

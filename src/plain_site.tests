@@ -1,7 +1,6 @@
 // The plain version of site.stet, for plain_report.
 import system
 import ./addresses { Address, Target }
-import ./chains
 import ./file_names
 import ./names
 import ./plain_redirects { Rule }
@@ -15,18 +14,15 @@ pub type Site {
   pub readonly hosts: List<Text>,
   pub readonly index_keys: List<names.Key>,
   file_by_key: Map<names.Key, Size>,
-  rule_by_key: Map<names.Key, Size>,
-  pub readonly next_rule: List<Size?> = [],
-  last_rule: List<Size?> = [],
-  section_rule: List<Size?> = [],  // the last rule of each chain that gives a #section
 }
 
-type Route = redirect(Size) | file(Size) | nothing
+type Route = redirect(rule: Size, matched: Address) | file(Size) | nothing
 
 // Where a visitor ends up, after any redirects.
 pub type Landing =
   | file(file: Size, section: List<u8>?)
   | missing(Address)
+  | folder(Address)  // a folder line's * is still there
   | redirect_loop
   | outside
   | local_file
@@ -42,18 +38,7 @@ pub fn Site.new(
   files = group_spellings(saved_names)
   index_keys = index_names.map(name => names.key(names.unescape(name)))
   file_by_key = index_files(files, index_keys)
-  var rule_by_key = Map<names.Key, Size>()
-  for number, rule in rules {
-    if rule.can_win() { rule_by_key[rule.source.key()] = number }
-  }
-
-  unlinked = Site { files, rules, hosts, index_keys, file_by_key, rule_by_key }
-
-  next_rule = unlinked.rules.map(rule => unlinked.first_rule(rule.target))
-  has_section = unlinked.rules.map(rule => rule.target is :inside(to) and to.section is not none)
-  last_rule = chains.last_rules(next_rule)
-  section_rule = chains.last_marked(next_rule, has_section)
-  Site { ..unlinked, next_rule, last_rule, section_rule }
+  Site { files, rules, hosts, index_keys, file_by_key }
 }
 
 // A tool that saves a site may escape its files' names, and puts a page's query after a ? in them.
@@ -103,7 +88,11 @@ fn index_files(files: [File], index_keys: [names.Key]) -> Map<names.Key, Size> {
 }
 
 // An address that matches nothing may be a folder's, without its final slash.
-fn Site.route(self, address: Address) -> Route {
+fn Site.route(self, address: Address, is_starred: Bool) -> Route {
+  if is_starred {
+    return if @winner(address, true) is some(rule) { :redirect(rule, address) } else { :nothing }
+  }
+
   if @exact_route(address, address.path) is some(exact) { return exact }
   if address.path.ends_with("/") { return :nothing }
   folder = Address { path: concat([address.path, "/"]), query: address.query }
@@ -113,49 +102,76 @@ fn Site.route(self, address: Address) -> Route {
 // A redirect comes before a file, and a match with the query before one without it.
 fn Site.exact_route(self, address: Address, asked: [u8]) -> Route? {
   request = address.key()
-  if @winner(address) is some(rule) and not @rules[rule].is_exception { return :redirect(rule) }
+  if @winner(address, false) is some(rule) { return :redirect(rule, address) }
   if @file_by_key.get(request) is some(file) { return :file(file) }
   plain = try @file_by_key.get(names.key(address.path))
   paths = [names.key(asked), names.key(address.path), @files[plain].address.key()]
   if paths.any(path => @has_queries(path)) { Route.nothing } else { Route.file(plain) }
 }
 
-fn Site.winner(self, address: Address) -> Size? {
-  for key in [address.key(), names.key(address.path)] {
-    if @rule_by_key.get(key) is some(rule) { return rule }
+fn Site.winner(self, address: Address, is_starred: Bool) -> Size? {
+  var ranked = List<((Bool, Size), Size)>()
+  for number, rule in @rules {
+    rank = rule.rank(address, is_starred) else continue
+    is_spared = rule.spares_target and rule.respells(address, is_starred)
+    if rule.can_win() and not is_spared { ranked.push((rank, number)) }
   }
 
-  none
+  (_, best) = try ranked.max()
+  if @rules[best].is_exception { none } else { best }
 }
 
 fn Site.has_queries(self, path: [u8]) -> Bool {
   @file_by_key.any((key, _) => key.strip_prefix(path) is some(['?', _, ..]))
 }
 
-pub fn Site.first_rule(self, target: Target) -> Size? {
-  if target is :inside(address) and @route(address) is :redirect(rule) { rule } else { none }
-}
-
-pub fn Site.follow(self, target: Target) -> Landing {
-  match target {
-    :outside => :outside
-    :local_file(_) => :local_file
-    :inside(address) => match @route(address) {
-      :nothing => :missing(address)
-      :file(file) => :file(file, address.section)
-      :redirect(rule) => @follow_redirect(rule, address.section)
-    }
+pub fn Site.first_rule(self, target: Target, is_starred: Bool = false) -> Size? {
+  if target is :inside(address) and @route(address, is_starred) is :redirect(rule, _) {
+    rule
+  } else {
+    none
   }
 }
+
+// `from` is the old address of the line, as it would be written out.
+pub data Hop { from: (names.Key, Bool), to: Target }
+pub data Trail { hops: List<Hop>, landing: Landing }
+
+pub fn Site.follow(self, target: Target) -> Landing { @trail(target, false).landing }
 
 // As in a browser, the link's section is kept unless a redirect gives another.
-fn Site.follow_redirect(self, rule: Size, section: List<u8>?) -> Landing {
-  last = @last_rule[rule] else return :redirect_loop
-  landing = @follow(@rules[last].target)
-  :file(file, _) = landing else return landing
-  if @section_rule[rule] is some(giver) and @rules[giver].target is :inside(given) {
-    return :file(file, given.section)
+pub fn Site.trail(self, start: Target, starts_starred: Bool) -> Trail {
+  var hops = List<Hop>(), target = copy start, is_starred = starts_starred, folder_hops = 0
+  var section: List<u8>? = none
+  while folder_hops <= 20 and hops.size - folder_hops <= @rules.size {
+    :inside(address) = target
+      else return Trail { hops, landing: if target is :outside { :outside } else { :local_file } }
+
+    section = address.section else section
+    match @route(address, is_starred) {
+      :nothing => return Trail {
+        hops,
+        landing: if is_starred { :folder(address) } else { :missing(address) },
+      }
+      :file(file) => return Trail { hops, landing: :file(file, section) }
+      :redirect(number, matched) => {
+        rule = @rules[number]
+        target = rule.new_address(matched)
+        hops.push(Hop {
+          from: (if rule.is_folder { matched.key() } else { rule.source.key() }, is_starred),
+          to: target,
+        })
+
+        folder_hops += Int(rule.is_folder)
+        is_starred = is_starred and rule.moves
+      }
+    }
   }
 
-  :file(file, section)
+  Trail { hops, landing: :redirect_loop }
+}
+
+pub fn Site.holds_anything(self, starred: Address) -> Bool {
+  redirected = @rules.filter(rule => rule.is_followed).map(rule => rule.source.key())
+  (@file_by_key.keys() + redirected).any(key => key.starts_with(names.key(starred.folder())))
 }

@@ -30,7 +30,7 @@ pub fn suggest(site: Site, sections: SectionsByPage, broken: [Broken]) -> List<L
         Address { ..site.files[page].address, section: sections[page].value_at(number) }
       })
     }
-    :redirect_loop | :refresh_loop | :local_file => List<Address>()
+    :empty_folder | :redirect_loop | :refresh_loop | :local_file => List<Address>()
   })
 }
 

@@ -8,7 +8,14 @@ import ./plain_site { Landing, Site }
 
 // A link that has been followed. `via` is the first redirect that it met. It `loads` a file if
 // it's an instant refresh to one, and doesn't just move within its page.
-pub data Visit { line: Int, target: Target, via: Size?, landing: Landing, loads: Size? = none }
+pub data Visit {
+  line: Int,
+  target: Target,
+  via: Size?,
+  landing: Landing,
+  loads: Size? = none,
+  is_starred: Bool = false,
+}
 
 pub data Survey {
   file: Size,
@@ -62,6 +69,7 @@ fn Survey.add_link(edit self, site: Site, link: Link, take target: Target) {
   }
 
   match landing {
+    :folder(_) => panic("a link is never starred")
     :outside => @outside_count += 1
     :file(_, none) if loads is none => {}
     :file(_, _) | :missing(_) | :redirect_loop | :local_file => {
