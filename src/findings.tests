@@ -1,3 +1,4 @@
+import random
 import ./file_names { Run }
 import ./redirects
 import ./surveys { Surveyor }
@@ -182,4 +183,57 @@ test "a refresh that only leads to a loop is an ordinary link, and keeps its pla
   (first, second) = (refresh_to("b#gone"), refresh_to("b") + "<a href=#gone>")
   saved = [("a", first[..]), ("b", second[..]), ("c", "<a href=b#gone>")]
   expect findings_of(saved) == (["/b#gone a:1 b:1 c:1", "/b b:1"], ["c"])
+}
+
+const small_folders: List<Text> = ["/", "/a/", "/b/", "/a/a/", "/a/b/", "/b/a/", "/b/b/"]
+
+// Returns the number of the line that wins the address, and where it sends that.
+fn plain_hop(lines: [(Text, Text)], address: Str) -> (Size, Text)? {
+  for asked in [address + "", address.trim_suffix("/") + "/"] {
+    matching = lines.filter(
+      ((from, _)) => from == asked
+        or from.strip_suffix("*") is some(folder) and asked.starts_with(folder)
+    )
+    winner = matching.max_by(((from, _)) => (not from.has('*'), from.size)) else continue
+    (from, to) = winner
+    if to != "-" {
+      return (try lines.find(winner), to.replace("*", asked[from.size - 1..]))
+    }
+  }
+
+  none
+}
+
+// This has no 20-hop limit and no name for a * to stand for. It sends visitors to real addresses.
+test "each endless chain goes through a line that's listed as a loop, though nothing links to it" (
+  seed: u64,
+) {
+  var rng = random.new(seed), by_source = Map<Text, Text>()
+  for _ in 0..rng.below(8) {
+    [from, to] = List.filled_by(
+      2,
+      _ => small_folders[rng.below(7)] + ["*", "*", "*", "", "a"][rng.below(5)],
+    ) else panic("there are two")
+    by_source[from] = if to.has('*') and not from.has('*') or rng.below(6) == 0 { "-" } else { to }
+  }
+
+  lines = by_source.into_list()
+  var served = Site([], [], [])
+  served.add_rules(redirects.parse(lines.map(((from, to)) => "{from} {to}\n").join(""), []))
+  var found = Findings(served, none)
+  found.finish(served)
+  listed = found.places
+    .filter(place => served.landing(found.broken[place.target].route) is :redirect_loop)
+    .map(place => place.line)
+  for start in small_folders.flat_map(
+    folder => ["", "a", "b", "c", "a/b/"].map(rest => folder + rest)
+  ) {
+    var address = copy start, followed = List<Int>()
+    while followed.size < 200 and plain_hop(lines, address) is some((number, to)) {
+      followed.push(number + 1)
+      address = to
+    }
+
+    expect followed.size < 200 or followed[100..].any(line => listed.has(line))
+  }
 }

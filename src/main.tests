@@ -355,6 +355,26 @@ test "the case of tag and attribute names changes neither the report nor the exi
   })
 }
 
+test "reordering a table changes neither the pages' broken links nor the unreachable pages" (
+  seed: u64,
+) with scenarios {
+  var rng = random.new(seed)
+  odd = odd_sites.generate(edit rng)
+  var lines = odd.redirects.split('\n').map(line => concat([line, "\n"]))
+  rng.shuffle(edit lines)
+  with_odd_site(odd, () => {
+    before = faults_of_pages(run_command(odd_command).stdout)
+    write_file("table", lines.flatten())
+    expect faults_of_pages(run_command(odd_command).stdout) == before
+  })
+}
+
+fn faults_of_pages(printed: Str) -> (List<Text>, List<Text>) {
+  read = read_report(printed)
+  links = read.broken.flat_map(((heading, places)) => places.map(place => "{place} {heading}"))
+  (links.filter(link => not link.starts_with("table:")).sorted(), read.unreachable)
+}
+
 test "a report of several parts, with many sections and a long chain, is the plain version's"
     with scenarios {
   var home = "", chain = "", saved = Map<Text, List<u8>>()

@@ -65,3 +65,26 @@ code=0
 [ "$code" = 1 ]
 [ "$(grep -c ': refresh loop$' out)" = "$pages" ]
 expect_line "Unreachable pages: 0"
+
+# Thousands of folder lines move each of the site's folders 20 times, and then one time too many.
+echo '<a href="/1/กอง0/ข่าว0.html">' > site/index.html
+awk -v folders="$((pages / 100))" 'BEGIN {
+  for (n = 0; n < folders; n++) {
+    for (hop = 1; hop <= 20; hop++) print "/" hop "/กอง" n "/*", (hop < 20 ? "/" (hop + 1) : "") "/กอง" n "/*"
+    for (year = 2500; year < 2580; year++) print "/กอง" n "/" year "/*", "/กอง" n "/*"
+  }
+}' > moves
+code=0
+"$PROGRAM" site --redirects moves > out || code=$?
+[ "$code" = 1 ]
+expect_line "Broken targets: $((pages / 10))"
+expect_line "Unreachable pages: 0"
+
+echo '<a href="/0/กอง0/ข่าว0.html">' > site/index.html
+echo '/0/* /1/*' >> moves
+code=0
+"$PROGRAM" site --redirects moves > out || code=$?
+[ "$code" = 1 ]
+expect_line "/0/กอง0/ข่าว0.html: redirect loop"
+expect_line "Broken targets: $((pages / 10 + 1))"
+expect_line "Unreachable pages: $pages"
