@@ -189,7 +189,13 @@ fn respelling_in(line: Line, hosts: [Text]) -> Respelling? {
     from.request = concat([folder, addresses.below(address.request(), folder)])
   }
 
-  Respelling { from, to: url_of(line.to, hosts), address, is_starred: rule.action is :move, folder }
+  Respelling {
+    from,
+    to: url_of(line.to, hosts),
+    address,
+    is_starred: rule.action is :move,
+    folder_size: folder.size,
+  }
 }
 
 // A rule that's set aside only has to agree with those whose old address is spelled as its own is.

@@ -211,7 +211,12 @@ table reason(landing: Landing, is_refresh_loop: Bool) -> Str {
 }
 
 fn Report.hops(self, target: u32) -> List<Text> {
-  passed = trails.addresses_after(@site, @found.asked(target), max_shown_hops + 1)
+  passed = if @found.broken[target].route is :redirect(rule) and @site.is_ordinary_chain(rule) {
+    trails.ordinary_addresses(@site, rule, max_shown_hops + 1)
+  } else {
+    trails.addresses_after(@site, @found.asked(target), max_shown_hops + 1)
+  }
+
   shown = passed.first_items(max_shown_hops).map(to => target_name(to))
   if passed.size > max_shown_hops { shown + ["..."] } else { shown }
 }

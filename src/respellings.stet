@@ -6,8 +6,10 @@ import ./addresses { Address, Url }
 import ./names
 
 // Both URLs spell the `address`, which stands for all that's in its folder if it `is_starred`.
-// A folder line's `folder` is as its old address spells it.
-pub data Respelling { from: Url, to: Url, address: Address, is_starred: Bool, folder: List<u8> }
+// For a folder line, the first `folder_size` bytes of the old request are its folder.
+pub data Respelling { from: Url, to: Url, address: Address, is_starred: Bool, folder_size: Size }
+
+fn Respelling.is_folder(self) -> Bool { @folder_size > 0 }
 
 // A line's old address. The folder /a/* has the same key as the one address /a/%2A.
 pub data Source { key: names.Key, is_folder: Bool }
@@ -24,31 +26,22 @@ pub fn passed_by(
   hosts: [Text],
 ) -> List<Size> {
   var lines = Lines()
-  if found.any((number, _) => source_of(number).is_folder) {
+  if found.any((_, own) => own.is_folder()) {
     for number in 0..line_count {
       lines.get_or_insert(source_of(number), Set()).add(found.get(number))
     }
   }
 
-  // Each hop has an owner if it's made by the line that's being judged.
-  var judged = List<Size>(), hops = List<Respelling>(), owners = List<Size?>()
+  var judged = List<Size>(), hops = Hops(hosts)
   for number, own in found {
     around = folder_lines_for(own, lines)
-    if source_of(number).is_folder and not around.has(own) { continue }
+    if own.is_folder() and not around.has(own) { continue }
     judged.push(number)
-    hops.push(own)
-    owners.push(number)
-    for (line, hop) in write_out(around, own) {
-      hops.push(hop)
-      owners.push(if line == own { number } else { none })
-    }
+    hops.add(own.from, own.to, own.is_starred, number)
+    if not around.is_empty() { hops.write_out(around, own, number) }
   }
 
-  var looping = Set<Size>()
-  for index, is_in_loop in are_in_loops(hops, hosts) {
-    if is_in_loop and owners[index] is some(number) { looping.add(number) }
-  }
-
+  looping = hops.owners_on_loops()
   judged.filter(number => not looping.has(number))
 }
 
@@ -75,38 +68,55 @@ fn folder_lines_for(own: Respelling, lines: Lines) -> List<Respelling> {
   found
 }
 
-// Writes the folder lines out for each spelling that they can lead to, after the `first`. Each hop
-// comes after its line.
-fn write_out(folder_lines: [Respelling], first: Respelling) -> List<(Respelling, Respelling)> {
-  var written = List<(Respelling, Respelling)>()
-  if folder_lines.is_empty() { return written }
-  _ = graph.reachable([first.to.request], request => folder_lines.filter_map(line => {
-    rest = try request.strip_prefix(line.folder)
+// The hops between URLs, for a visitor with any scheme and any of the hosts. Where several lines
+// match a request, the server might follow any of them.
+type Hops {
+  origins: List<Url>,
+  numbers: Map<(Url, Bool), Bool> = Map(),  // of each URL, with whether it's starred
+  edges: List<(Int, Int)> = [],
+  owners: List<Size?> = [],  // for each edge, the line that leads back if the edge does
+}
+
+fn Hops.new(hosts: [Text]) -> Hops {
+  tops = ["/"] + hosts.flat_map(host => ["http://{host}", "https://{host}"])
+  Hops { origins: tops.filter_map(top => addresses.url_of(top, hosts)) }
+}
+
+fn Hops.add(edit self, from: Url, to: Url, is_starred: Bool, owner: Size?) {
+  for origin in @origins {
+    asked = from.seen_from(origin)
+    sent_to = @numbers.position_or_insert((to.seen_from(asked), is_starred), true)
+    @edges.push((@numbers.position_or_insert((asked, is_starred), true), sent_to))
+    @owners.push(owner)
+  }
+}
+
+// Writes the folder lines out for each spelling that they can lead to after the owner's `own` hop.
+fn Hops.write_out(edit self, folder_lines: [Respelling], own: Respelling, owner: Size) {
+  _ = graph.reachable([own.to.request], request => folder_lines.filter_map(line => {
+    rest = try request.strip_prefix(line.from.request[..line.folder_size])
     var to = copy line.to
     if line.is_starred {
       to.request = concat([to.request[..to.request.size - 1], rest])
     }
 
-    written.push((line, Respelling { ..first, from: Url { ..line.from, request }, to }))
+    @add(
+      Url { ..line.from, request: copy request },
+      to,
+      own.is_starred,
+      if line == own { owner } else { none },
+    )
     some(to.request)
   }))
-
-  written
 }
 
-// Returns whether each is part of a loop, for a visitor with any scheme and any of the hosts.
-// Where several lines match a request, the server might follow any of them.
-fn are_in_loops(respellings: [Respelling], hosts: [Text]) -> List<Bool> {
-  tops = ["/"] + hosts.flat_map(host => ["http://{host}", "https://{host}"])
-  origins = tops.filter_map(top => addresses.url_of(top, hosts))
-  var numbers = Map<(Url, Bool), Bool>()
-  hops = respellings.map(respelling => origins.map(origin => {
-    asked = (respelling.from.seen_from(origin), respelling.is_starred)
-    sent_to = (respelling.to.seen_from(asked.0), respelling.is_starred)
-    (numbers.position_or_insert(asked, true), numbers.position_or_insert(sent_to, true))
-  }))
-
-  urls = graph.Graph.from_edges(numbers.size, hops.flatten()) else panic("every URL has a number")
+fn Hops.owners_on_loops(self) -> Set<Size> {
+  urls = graph.Graph.from_edges(@numbers.size, @edges) else panic("every URL has a number")
   loops = urls.strongly_connected_components().labels
-  hops.map(own => own.any(((from, to)) => loops[from] == loops[to]))
+  var looping = Set<Size>()
+  for index, (from, to) in @edges {
+    if loops[from] == loops[to] and @owners[index] is some(owner) { looping.add(owner) }
+  }
+
+  looping
 }

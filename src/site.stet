@@ -38,7 +38,7 @@ pub type Site {
   pub readonly index_keys: List<names.Key>,
   pub readonly next_rule: List<Size?> = [],
   landings: List<Landing> = [],  // where each rule's chain ends, however long it is
-  folder_hops: List<Int> = [],  // how often each chain that ends follows a folder line
+  folder_hops: List<Int> = [],  // the folder lines on each chain, or on a few laps of a loop
   onward: ProofOnly<List<Route>> = proof_only([]),  // what happens at each rule's new address
 }
   claim every route in @routes { route is not :nothing }
@@ -647,6 +647,9 @@ pub inline fn Site.landing(self, route: Route) -> Landing {
     :local_file => :local_file
   }
 }
+
+// Whether the rule's chain has only ordinary lines, so that `next_rule` gives each of its hops.
+pub fn Site.is_ordinary_chain(self, rule: u32) -> Bool { @folder_hops[rule] == 0 }
 
 // Returns the keys of the folders that hold a file or a redirected address, at any depth.
 pub fn Site.occupied_folders(self) -> Set<names.Key> {

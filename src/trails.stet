@@ -52,6 +52,17 @@ pub fn addresses_after(site: Site, take start: Request, limit: Size) -> List<Tar
   passed
 }
 
+// The same, more quickly, for a chain that has only ordinary lines.
+pub fn ordinary_addresses(site: Site, first: Size, limit: Size) -> List<Target> {
+  var followed = List<Size>(), next = some(first)
+  while followed.size < limit and next is some(rule) and not followed.has(rule) {
+    followed.push(rule)
+    next = site.next_rule[rule]
+  }
+
+  followed.map(rule => site.rules[rule].target.target())
+}
+
 // Returns the request that finds nothing, for a chain that lands on `:missing(last_rule)`.
 pub fn missing_end(site: Site, take start: Request, last_rule: u32?) -> Request {
   var request = start
