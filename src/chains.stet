@@ -171,13 +171,48 @@ pub fn total_weights(next: [Size?], weights: [Int]) -> List<Int> {
     }
   }
 
-  if weights.all(weight => weight == 0) { return copy weights }
+  if weights.all(weight => weight == 0) {
+    prove every rule in 0..next.size {
+      every hops: Int { weight_after(next, weights, rule, hops) == 0 }
+    } by {
+      nothing_adds_up_to_nothing(next, weights, rule, hops)
+    }
+
+    return copy weights
+  }
+
   var ahead = List.filled_by(next.size, rule => next[rule] else Size(rule)), hops = 1
   var passed = next.map(following => following.map(rule => weights[rule]) else 0)
   while hops < next.size {
+    invariant hops >= 1 and ahead.size == next.size and passed.size == next.size
+    invariant every rule in 0..next.size {
+      ahead[rule] < next.size
+        and ahead[rule] == after(next, rule, hops)
+        and passed[rule] == weight_after(next, weights, rule, hops)
+    }
+
+    prove every rule in 0..next.size {
+      ahead[ahead[rule]] == after(next, rule, hops * 2)
+        and passed[rule] + passed[ahead[rule]] == weight_after(next, weights, rule, hops * 2)
+    } by {
+      hops_add_up(next, rule, hops, hops)
+      weights_add_up(next, weights, rule, hops, hops)
+    }
+
     passed = List.filled_by(next.size, rule => passed[rule] + passed[ahead[rule]])
     ahead = ahead.map(rule => ahead[rule])
     hops *= 2
+  }
+
+  prove every rule in 0..next.size {
+    every other: Int {
+      if is_last(next, after(next, rule, other)) {
+        passed[rule] == weight_after(next, weights, rule, other)
+      }
+    }
+  } by {
+    if not is_last(next, after(next, rule, hops)) { a_long_chain_never_ends(next, rule, hops) }
+    an_end_adds_no_weight(next, weights, rule, min(hops, other), max(hops, other))
   }
 
   List.filled_by(next.size, rule => weights[rule] + passed[rule])

@@ -61,6 +61,17 @@ pub spec fn FolderLines.deepest(self, path: [u8], request: [u8], size: Int) -> u
 pub fn FolderLines.redirect_for(self, path: [u8], request: [u8]) -> u32? {
   claim result == @deepest(path, request, path.size)
 
+  // A line only loses to a deeper one, and never catches what's outside its folder.
+  claim every slash in 0..path.size {
+    if @line_at(path, request, slash) is some(line) and line.rule != result {
+      any deeper in slash + 1..path.size { @line_at(path, request, deeper) is not none }
+    }
+  }
+
+  claim if result is not none {
+    any folder, line in @by_folder { path.starts_with(folder) and line.rule == result }
+  }
+
   for slash in reverse 0..min(path.size, @longest) {
     if path[slash] != '/' { continue }
     line = @by_folder.get(path[..slash + 1]) else continue

@@ -55,7 +55,7 @@ pub data Rule {
   is_folder: Bool = false,
   is_followed: Bool = true,
   spares_target: Bool = false,  // whether it's passed by at just that one of its folder's addresses
-}
+} where not (action is :keep and is_followed)
 
 // Such a rule is still checked, since its page or its section may be missing.
 pub fn Rule.is_passed_by(self) -> Bool { not @is_followed and @action is not :keep }

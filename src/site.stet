@@ -371,6 +371,7 @@ fn Site.follow_chains(edit self) {
     :unusual(target) => @route(target)
   })
 
+  spec before = self
   @onward = proof_only(onward)
   @next_rule = onward.map(route => route.rule().map(rule => Size(rule)))
   has_section = @rules.map(rule => rule.target.has_section())
@@ -389,6 +390,22 @@ fn Site.follow_chains(edit self) {
       :redirect(_) | :moved(_, :redirect(_)) => panic("a chain's last redirect leads to no other")
     }
   })
+
+  prove weights == hop_weights(@rules, @onward)
+  prove every rule in 0..@rules.size { @is_route_after(@rules[rule], onward[rule]) } by {
+    target = @rules[rule].target
+    chains_leave_routes_alone(before, self, target.key(), none, @rules[rule].action is :move, 0)
+    if target is :unusual(place) and place is :inside(address) {
+      chains_leave_routes_alone(
+        before,
+        self,
+        names.key_for(address.path),
+        query_key(address),
+        false,
+        0,
+      )
+    }
+  }
 }
 
 // Whether the file's key stands for its address and its only path.
@@ -468,6 +485,7 @@ spec fn Site.first_route_for(self, path: [u8], query: [u8]?, is_starred: Bool) -
 // Each move chooses afresh, with the same query.
 spec fn Site.whole_route(self, path: [u8], query: [u8]?, is_starred: Bool, moves: u8) -> Route {
   decreases max(21 - Int(moves), 0)
+  claim if 1 <= moves <= 21 { result is not :file(_) }
 
   if moves > 20 { return Route.nothing.after_moves(moves) }
   first = @first_route_for(path, query, is_starred)
@@ -542,6 +560,8 @@ pub inline fn Site.route_by_key(self, key: [u8], found: u32?) -> Route {
 
 // Returns the route of a starred address, whose * is a name that no file or line has.
 pub fn Site.starred_route(self, starred: Endpoint) -> Route {
+  claim result == @whole_route(starred.key(), none, true, 0)
+
   @follow_moves(starred.key(), none, true, 0)
 }
 

@@ -106,3 +106,32 @@ proof fn marks_lead_to_the_last(
     marks_lead_to_the_last(next, is_marked, next_marks, lasts, following, hops - 1)
   }
 }
+
+proof fn weights_add_up(next: [Size?], weights: [Int], rule: Int, first: Int, second: Int) {
+  require first >= 0, second >= 0
+  decreases second
+  claim weight_after(next, weights, rule, first + second)
+    == weight_after(next, weights, rule, first)
+      + weight_after(next, weights, after(next, rule, first), second)
+
+  if second > 0 {
+    hops_add_up(next, rule, first, second - 1)
+    weights_add_up(next, weights, rule, first, second - 1)
+  }
+}
+
+proof fn an_end_adds_no_weight(next: [Size?], weights: [Int], rule: Int, sooner: Int, later: Int) {
+  require sooner <= later, is_last(next, after(next, rule, sooner))
+  decreases later - sooner
+  claim weight_after(next, weights, rule, later) == weight_after(next, weights, rule, sooner)
+
+  if sooner < later {
+    an_end_is_final(next, rule, sooner, later - 1)
+    an_end_adds_no_weight(next, weights, rule, sooner, later - 1)
+  }
+}
+
+proof fn nothing_adds_up_to_nothing(next: [Size?], weights: [Int], rule: Int, hops: Int) {
+  require every weight in weights { weight == 0 }
+  claim weight_after(next, weights, rule, hops) == 0
+}

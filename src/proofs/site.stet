@@ -46,3 +46,31 @@ proof fn one_lookup_is_enough(site: Site, key: [u8]) {
     prove items[number][..key.size] == key
   }
 }
+
+// Working out the chains doesn't change any request's route.
+proof fn chains_leave_routes_alone(
+  before: Site,
+  after: Site,
+  path: [u8],
+  query: [u8]?,
+  is_starred: Bool,
+  moves: u8,
+) {
+  require identical(before.keys, after.keys), before.routes == after.routes
+  require before.exact_count == after.exact_count, identical(before.queried, after.queried)
+  require identical(before.folder_lines, after.folder_lines)
+  require identical(before.exceptions, after.exceptions), identical(before.hidden, after.hidden)
+  decreases max(21 - Int(moves), 0)
+  claim before.whole_route(path, query, is_starred, moves)
+    == after.whole_route(path, query, is_starred, moves)
+
+  first = before.first_route_for(path, query, is_starred)
+  prove first == after.first_route_for(path, query, is_starred)
+  prove before.needs_slash(path, query) == after.needs_slash(path, query)
+  matched = if not is_starred and before.needs_slash(path, query) { path + ['/'] } else { path }
+  if moves <= 20
+      and first is :redirect(rule)
+      and before.folder_lines.moved_path(rule, matched) is some(moved) {
+    chains_leave_routes_alone(before, after, moved, query, is_starred, moves + 1)
+  }
+}
