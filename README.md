@@ -50,6 +50,20 @@ Each line of the table has an old address, a new one and perhaps a 3xx status. S
 spaces, or with tabs if a name has a space in it. A line that begins with `#` is a comment. Begin
 each new address with `/` or a host, since a table is refused if one could mean two places.
 
+A *folder line* covers all that's under a folder, at any depth:
+
+| Line | Meaning |
+|-|-|
+| `/old/* /new/*` | Sends each address to the same place under `/new/`, and keeps its query. |
+| `/old/* /closed.html` | Sends them all to one address, and drops the query. |
+| `/old/img/* -` or `/old/a.html -` | An exception: what this line wins isn't redirected. |
+
+An ordinary line beats a folder line, and a deeper folder beats a shallower one, in any order. `/*`
+is the whole site. A starred address begins with `/` or a host and ends in `/*`. Any other `*` is
+refused, so write `%2A` for one in a name. An address that finds no file or redirect is tried again
+with a final slash, even after an exception. A line such as `/old/* /nwe/*` is listed as broken if
+the folder that it ends in holds no file and no redirected address.
+
 A loop is broken whether it's made of redirects, of meta refreshes that wait less than a second, or
 of both. Once a file was saved with a query, as `view.php?id=1` is, a link to it with a query that
 wasn't saved is broken too.
@@ -59,6 +73,8 @@ if the check is incomplete: something couldn't be read, an option or the table i
 no home page.
 
 ## Limits
+- A chain that would follow folder lines more than 20 times is a `redirect loop`, since browsers give
+  up at about that point. Ordinary lines have no limit.
 - All schemes and named hosts are one site, with one set of redirects.
 - A name that a downloader lengthened, such as `view.php?id=9.html`, isn't found by the original
   address. Save the site without renaming, or with its links converted.
@@ -78,6 +94,9 @@ fifths of that. To make that site and time it:
 A menu that pages repeat byte for byte is only checked a few times. Links with only Thai and everyday
 ASCII in them are resolved by vector code. Others, such as those with a query, take several times as
 long.
+
+Adding 5,000 folder lines costs that site about a tenth more time. If the whole site is moved, so
+that most links go through a folder line, it takes about 60% longer.
 
 ## What's proved and what's tested
 The proofs are about calls that return, so they don't rule out a panic.
@@ -114,7 +133,7 @@ Proved:
   does, if it's given the key of the page's folder. For a full URL, it gives the key of what follows
   the host.
 - Which file or redirect a request meets depends only on the keys of its path and query, and the
-  shortcut's single lookup meets the same one. Each file is found by its key, unless a redirect is
+  shortcut meets the same one. Each file is found by its key, unless a redirect is
   there, whatever the keys' hashes are.
 
 Only tested: making the keys of the saved files and of a page's folder, matching hosts, finding
@@ -127,13 +146,17 @@ one that's found by that query, unless it's redirected. That goes for a redirect
 Only tested: reading the query in a saved file's name, which index page a folder's query finds, that
 a folder has the queries of all its index pages, and that a query is ignored where none was saved.
 
-### Redirect loops
+### Redirects and their loops
 Proved:
 - Each redirect leads on to the one that a request for its new address meets, and a redirect wins
-  over a file. A request lands in a loop exactly when its chain never ends. Otherwise it lands where
-  the chain does, with the last section that was given on the way.
-- Every redirect that's followed and whose chain never ends is listed as broken, with its line in
-  the table, and the check then doesn't pass.
+  over a file. A request lands in a loop exactly when its chain never ends, or follows more than 20
+  folder lines. Otherwise it lands where the chain does, with the last section that was given on the
+  way.
+- Of the lines that were indexed, an ordinary line or exception beats a folder line, and the deepest
+  folder line wins. None catches a path outside its folder. A folder that moves keeps the rest of the
+  path and the query, and the next hop chooses afresh.
+- Every redirect that's followed and whose own chain is a loop is listed as broken, with its line in
+  the table, and the check then doesn't pass. A folder line's own chain is that of its `*`.
 - A link into a loop is never settled. Each one that a page's survey hands on is listed, with its
   page and line.
 - The report's parts have each broken target once, and a loop's entry says "redirect loop".
@@ -143,6 +166,11 @@ Only tested:
   resolver.
 - Choosing which redirects to follow. One that only changes a scheme, a host or an encoding is
   followed only if it's part of a loop, which is compared with a model of a server.
+- Indexing the folder lines and exceptions, and that reordering a table changes neither the pages'
+  broken links nor the unreachable pages.
+- That checking each folder line's `*` is enough to find every endless chain. That's compared with
+  visitors who are sent to real addresses.
+- Whether a folder holds anything, and the addresses that "redirects to" shows.
 - That a survey hands on each link that it didn't settle.
 - The rest of each entry, printing the parts, and the exit code of a check that doesn't pass.
 
@@ -167,7 +195,7 @@ Only tested:
 - That every broken link is reported once, and no working link is. The broken links, unreachable
   pages, totals and exit code of random sites match a separate model's (src/site_model.tests). Its
   sites have queries, index pages, bases, hosts, shared menus, refreshes, all three kinds of line
-  end, and redirects that give a section.
+  end, redirects that give a section, folder lines and exceptions.
 - On random sites full of odd names and links, the report matches that of a plain version of the
   check (src/plain_*.tests), byte for byte.
 - A check that couldn't read everything exits with 2, including when the disk fails partway.
