@@ -152,9 +152,9 @@ Proved:
   over a file. A request lands in a loop exactly when its chain never ends, or follows more than 20
   folder lines. Otherwise it lands where the chain does, with the last section that was given on the
   way.
-- Of the lines that were indexed, an ordinary line or exception beats a folder line, and the deepest
-  folder line wins. None catches a path outside its folder. A folder that moves keeps the rest of the
-  path and the query, and the next hop chooses afresh.
+- Once the lines are filed under their old addresses, an ordinary line or exception beats a folder
+  line, and the deepest folder line wins. None catches a path outside its folder. A folder that moves
+  keeps the rest of the path and the query, and the next hop chooses afresh.
 - Every redirect that's followed and whose own chain is a loop is listed as broken, with its line in
   the table, and the check then doesn't pass. A folder line's own chain is that of its `*`.
 - A link into a loop is never settled. Each one that a page's survey hands on is listed, with its
@@ -166,7 +166,7 @@ Only tested:
   resolver.
 - Choosing which redirects to follow. One that only changes a scheme, a host or an encoding is
   followed only if it's part of a loop, which is compared with a model of a server.
-- Indexing the folder lines and exceptions, and that reordering a table changes neither the pages'
+- Filing the folder lines and exceptions, and that reordering a table changes neither the pages'
   broken links nor the unreachable pages.
 - That checking each folder line's `*` is enough to find every endless chain. That's compared with
   visitors who are sent to real addresses.

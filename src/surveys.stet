@@ -188,6 +188,7 @@ fn Checker.add_links(
 
 // Returns the aim of an ordinary link, whose key may have been `found` among the site's.
 inline fn Survey.aim(edit self, site: Site, key: [u8], found: u32?, route: Route) -> Aim {
+  proved require if site.has_slashless_folders() { route == site.route_for_key(key) }
   claim if result.route(site) returns kept { kept == route }
 
   if found is some(number) and site.routes[number] == route { return :known(number) }

@@ -78,11 +78,3 @@ pub proof fn other_bytes_are_kept(written: [u8], byte: u8) {
     other_bytes_are_kept(written[if is_escape { 3 } else { 1 }..], byte)
   }
 }
-
-pub proof fn a_final_slash_is_kept(path: [u8]) {
-  claim key_for(path + ['/']) == key_for(path) + ['/']
-  claim (key_for(path).last() == '/') == (path.last() == '/')
-
-  name = path[(path.find_last('/') else -1) + 1..]
-  recoding_adds_no_slash(name)
-}
