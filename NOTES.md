@@ -1,19 +1,20 @@
 # Notes
 
 ## Open questions
-- Should an exception also stop the second try, with a final slash? The ticket tries any address
-  that finds no file or redirect, so it doesn't. With `/old/a.html -` and no such file, a link to it
-  is tried as `/old/a.html/`, which `/old/* /closed.html` catches, and so the link works.
+- Should `--archive` leave out loops too? Its ticket leaves out all that's broken in an archive, but
+  doesn't mention loops, which SPEC.md and rule 3 say are always reported. So a table line whose
+  chain is a loop, and a refresh that's on one, are still listed. A refresh loop between pages that
+  may not be edited then fails the check until a redirect breaks it.
 
 ## Rules that must always hold
 1. A name is the same page whether it's written directly or with percent escapes.
 2. A link inside a comment is ignored.
 3. A loop that sends visitors round at once is always reported as broken, whatever mix of folder
-   lines, ordinary lines and instant refreshes makes it, even if no page links to it. The check
-   always ends.
+   lines, ordinary lines and instant refreshes makes it, even if no page links to it or it's in an
+   archive. The check always ends.
 4. The links and sections that are found are exactly those that a plain scan finds, a byte at a time.
-5. Every broken link is reported once, under its target, and no working link is.
-6. A page is listed as unreachable exactly when no links lead to it from home.
+5. Every broken link outside the archives is reported once, under its target, and no working link is.
+6. A page is listed as unreachable exactly when no links lead to it from home and it isn't archived.
 7. The saved copy is never changed, and a check that couldn't read all of it never passes.
 8. Changing the case of any tag or attribute names in a page never changes the report or the exit
    code. So a start tag needn't have the same case as its end tag.
@@ -23,6 +24,10 @@
     as an ordinary line for every address that it wins, however the names are spelled.
 11. Reordering a table's lines never changes which of the pages' links are broken, or which pages
     are unreachable.
+12. An address that an exception wins is never redirected.
+13. Whatever is listed without `--archive`, for a page or table line outside the archives, is still
+    listed with it, with the same reason and suggestions.
+14. The report is the same however the archives are spelled, ordered or repeated.
 
 ## Other rules
 Pages and links:
@@ -86,6 +91,8 @@ Folder lines and exceptions:
   has, so it never shares an entry with a page's link. If the `*` is still there at the end, that
   folder has to hold a file or a redirected address, and there are no suggestions.
 - An exception isn't checked, and neither it nor a line that's passed by makes an address redirected.
+- An exception for a folder wins its subfolders' addresses that have no final slash. So with `/a/* -`
+  and `/a/b/* /c/*`, a link to `/a/b` is "not found".
 
 Refreshes:
 - A refresh is only a link if it has an address, and begins with a delay: a digit or a dot, after any
@@ -97,9 +104,21 @@ Refreshes:
 - A slower refresh is never part of a loop. Nor is one that goes to a section of its own page with no
   redirect on the way, even if that's just `#`.
 
+Archives:
+- A folder is read as a link from the root is, so `//2540/` names a host. One with a query or a
+  section is refused.
+- The address `/2540` isn't under `/2540/`, so a table line from there isn't archived. Nor is a
+  folder line for a folder above the archive.
+- A folder whose addresses are redirected by a folder line above it holds redirected addresses, so
+  it isn't refused.
+- A page is archived by where its file is, whatever redirects lead to it or away from it.
+- An archived page's link to a `redirect loop` is left out, since a chain that never ends is listed
+  by its table lines. That goes for a link that only takes more than 20 hops too.
+
 The report:
-- The targets with the most links come first. Every link is listed, and up to eight hops of a chain.
+- The targets with the most `from` lines come first. Ties go by address, and then by the first link
+  that's listed. Up to eight hops of a chain are shown.
 - There are up to three suggestions, from the closest names, ignoring case, folder and extension.
   A name may be one typo away if it has three characters, and two if it has six. If more than 256
   files share a name, only those whose addresses begin or end most like the link's are considered.
-- With no home page, the broken links are still reported.
+- With no home page, the broken links are still reported, and no page counts as left out.
