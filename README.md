@@ -61,8 +61,9 @@ A *folder line* covers all that's under a folder, at any depth:
 An ordinary line beats a folder line, and a deeper folder beats a shallower one, in any order. `/*`
 is the whole site. A starred address begins with `/` or a host and ends in `/*`. Any other `*` is
 refused, so write `%2A` for one in a name. An address that finds no file or redirect is tried again
-with a final slash, even after an exception. A line such as `/old/* /nwe/*` is listed as broken if
-the folder that it ends in holds no file and no redirected address.
+with a final slash. If an exception won it, that try may find an index page, but a redirect there
+makes it `not found`. A line such as `/old/* /nwe/*` is listed as broken if the folder that it ends
+in holds no file and no redirected address.
 
 A loop is broken whether it's made of redirects, of meta refreshes that wait less than a second, or
 of both. Once a file was saved with a query, as `view.php?id=1` is, a link to it with a query that
@@ -154,7 +155,8 @@ Proved:
   way.
 - Once the lines are filed under their old addresses, an ordinary line or exception beats a folder
   line, and the deepest folder line wins. None catches a path outside its folder. A folder that moves
-  keeps the rest of the path and the query, and the next hop chooses afresh.
+  keeps the rest of the path and the query, and the next hop chooses afresh. A request that an
+  exception wins finds a file or nothing, even on its second try.
 - Every redirect that's followed and whose own chain is a loop is listed as broken, with its line in
   the table, and the check then doesn't pass. A folder line's own chain is that of its `*`.
 - A link into a loop is never settled. Each one that a page's survey hands on is listed, with its

@@ -196,9 +196,8 @@ fn plain_hop(lines: [(Text, Text)], address: Str) -> (Size, Text)? {
     )
     winner = matching.max_by(((from, _)) => (not from.has('*'), from.size)) else continue
     (from, to) = winner
-    if to != "-" {
-      return (try lines.find(winner), to.replace("*", asked[from.size - 1..]))
-    }
+    if to == "-" { return none }
+    return (try lines.find(winner), to.replace("*", asked[from.size - 1..]))
   }
 
   none

@@ -44,16 +44,21 @@ spec fn FolderLines.line_at(self, path: [u8], request: [u8], slash: Int) -> Fold
   if line.spared is some(key) and key == request { none } else { line }
 }
 
-// The redirect of the deepest folder that has a line, among those in the path's first `size` bytes.
-pub spec fn FolderLines.deepest(self, path: [u8], request: [u8], size: Int) -> u32? {
+// The line of the deepest folder that has one, among those in the path's first `size` bytes.
+spec fn FolderLines.deepest_line(self, path: [u8], request: [u8], size: Int) -> FolderLine? {
   decreases max(size, 0)
 
   if size <= 0 { return none }
-  if @line_at(path, request, size - 1) is some(line) {
-    line.rule
-  } else {
-    @deepest(path, request, size - 1)
-  }
+  @line_at(path, request, size - 1) else @deepest_line(path, request, size - 1)
+}
+
+// That line's redirect.
+pub spec fn FolderLines.deepest(self, path: [u8], request: [u8], size: Int) -> u32? {
+  (try @deepest_line(path, request, size)).rule
+}
+
+pub spec fn FolderLines.is_deepest_an_exception(self, path: [u8], request: [u8]) -> Bool {
+  @deepest_line(path, request, path.size) is some(line) and line.rule is none
 }
 
 // Returns the rule that redirects the path with this key, if no ordinary line wins it. `request` is
@@ -72,10 +77,21 @@ pub fn FolderLines.redirect_for(self, path: [u8], request: [u8]) -> u32? {
     any folder, line in @by_folder { path.starts_with(folder) and line.rule == result }
   }
 
+  (try @winner(path, request)).rule
+}
+
+// Whether an exception wins the path with this key, if no ordinary line does.
+pub fn FolderLines.excepts(self, path: [u8], request: [u8]) -> Bool {
+  claim result == @is_deepest_an_exception(path, request)
+
+  @winner(path, request) is some(line) and line.rule is none
+}
+
+inline fn FolderLines.winner(self, path: [u8], request: [u8]) -> read FolderLine? {
   for slash in reverse 0..min(path.size, @longest) {
     if path[slash] != '/' { continue }
     line = @by_folder.get(path[..slash + 1]) else continue
-    if not (line.spared is some(key) and key == request) { return line.rule }
+    if not (line.spared is some(key) and key == request) { return line }
   }
 
   none

@@ -764,3 +764,24 @@ test "a whole site may move to HTTPS and into a folder, with exceptions" with sc
       == CommandResult { stdout: totals(3, 3, 0, 0, "0") }
   })
 }
+
+test "an exception with no file isn't caught by its folder's line" with scenarios {
+  home = """
+    <a href="old/form.html">x</a>
+    <a href="old/staff.html">x</a>
+    <a href="old/keep">x</a>
+    """
+  files = [
+    ("site/index.html", home.bytes),
+    ("site/closed.html", "<p>x</p>".bytes),
+    ("site/old/keep/index.html", "<p>x</p>".bytes),
+    ("table", "/old/* /closed.html\n/old/form.html -\n/old/keep -\n/old/keep/* -\n".bytes),
+  ]
+  with_site(files, () => {
+    entry = "/old/form.html: not found\n  from index.html:1\n"
+    expect run_command("site --redirects table") == CommandResult {
+      exit_code: 1,
+      stdout: "Broken links\n\n{entry}\n{totals(3, 3, 0, 1, "0")}",
+    }
+  })
+}

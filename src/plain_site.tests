@@ -96,7 +96,9 @@ fn Site.route(self, address: Address, is_starred: Bool) -> Route {
   if @exact_route(address, address.path) is some(exact) { return exact }
   if address.path.ends_with("/") { return :nothing }
   folder = Address { path: concat([address.path, "/"]), query: address.query }
-  @exact_route(folder, address.path) else Route.nothing
+  second = @exact_route(folder, address.path) else Route.nothing
+  is_excepted = @best_line(address, false) is some(line) and @rules[line].is_exception
+  if is_excepted and second is :redirect(_, _) { :nothing } else { second }
 }
 
 // A redirect comes before a file, and a match with the query before one without it.
@@ -110,6 +112,11 @@ fn Site.exact_route(self, address: Address, asked: [u8]) -> Route? {
 }
 
 fn Site.winner(self, address: Address, is_starred: Bool) -> Size? {
+  best = try @best_line(address, is_starred)
+  if @rules[best].is_exception { none } else { best }
+}
+
+fn Site.best_line(self, address: Address, is_starred: Bool) -> Size? {
   var ranked = List<((Bool, Size), Size)>()
   for number, rule in @rules {
     rank = rule.rank(address, is_starred) else continue
@@ -117,8 +124,7 @@ fn Site.winner(self, address: Address, is_starred: Bool) -> Size? {
     if rule.can_win() and not is_spared { ranked.push((rank, number)) }
   }
 
-  (_, best) = try ranked.max()
-  if @rules[best].is_exception { none } else { best }
+  (try ranked.max()).1
 }
 
 fn Site.has_queries(self, path: [u8]) -> Bool {

@@ -41,7 +41,7 @@ pub type Site {
   folder_hops: List<Int> = [],  // the folder lines on each chain, or on a few laps of a loop
   onward: ProofOnly<List<Route>> = proof_only([]),  // what happens at each rule's new address
 }
-  claim every route in @routes { route is not :nothing }
+  claim every route in @routes { route is :file(_) | :redirect(_) }
   claim @landings.size == @next_rule.size
   claim every rule in 0..@landings.size {
     (@landings[rule] is :redirect_loop) == chains.never_ends(@next_rule, rule)
@@ -343,7 +343,9 @@ fn Site.add_slashless_folders(edit self) {
   for number in 0..@exact_count {
     invariant @extends(old self) and @has_slashless(number)
 
-    if @keys.at(number).strip_suffix("/") is some(folder) and not folder.ends_with("/") {
+    if @keys.at(number).strip_suffix("/") is some(folder)
+        and not folder.ends_with("/")
+        and not (@routes[number] is :redirect(_) and @exceptions.has(folder)) {
       @add_route(copy folder, @routes[number])
     }
   }
@@ -351,7 +353,7 @@ fn Site.add_slashless_folders(edit self) {
 
 // A key keeps the first route that it's given.
 fn Site.add_route(edit self, key: [u8], route: Route) {
-  proved require @is_routed() and route is not :nothing
+  proved require @is_routed() and route is :file(_) | :redirect(_)
   claim @extends(old self) and @keys.strings.items.has(key)
   claim @routes == old @routes
     or @routes == old @routes + [route] and @keys.strings.items[old @routes.size] == key
@@ -465,6 +467,15 @@ spec fn Site.needs_slash(self, path: [u8], query: [u8]?) -> Bool {
   @exact_route_for(path, query) is :nothing and path.last() != '/'
 }
 
+// Whether the line that ranks first for a request is an exception.
+spec fn Site.is_won_by_exception(self, path: [u8], query: [u8]?) -> Bool {
+  request = if query is some(key) { path + ['?'] + key } else { path }
+  if @exact_route_at(request) is :redirect(_) { return false }
+  if @exceptions.has(request) { return true }
+  if @exact_route_at(path) is :redirect(_) { return false }
+  @exceptions.has(path) or @folder_lines.is_deepest_an_exception(path, request)
+}
+
 spec fn Site.route_for(self, path: [u8], query: [u8]?) -> Route {
   matched = if @needs_slash(path, query) { path + ['/'] } else { path }
   found = @exact_route_for(matched, query)
@@ -474,7 +485,9 @@ spec fn Site.route_for(self, path: [u8], query: [u8]?) -> Route {
     and (@queried.has(path)
       or @queried.has(matched)
       or @keys.strings.items.get(file) is some(own) and @queried.has(own))
-  if is_missing { :nothing } else { found }
+  is_stopped =
+    found is :redirect(_) and @needs_slash(path, query) and @is_won_by_exception(path, query)
+  if is_missing or is_stopped { :nothing } else { found }
 }
 
 spec fn Site.first_route_for(self, path: [u8], query: [u8]?, is_starred: Bool) -> Route {
@@ -528,6 +541,12 @@ pub fn Site.route(self, target: Target) -> Route {
 
   claim if target is :inside(address) and @knows_its_queries() {
     @keeps_to_query(names.key_for(address.path), query_key(address), result)
+  }
+
+  // An address that an exception wins is never redirected.
+  claim if target is :inside(address)
+      and @is_won_by_exception(names.key_for(address.path), query_key(address)) {
+    result is :file(_) | :nothing
   }
 
   :inside(address) = target else return if target is :outside { :outside } else { :local_file }
@@ -594,7 +613,17 @@ pub fn Site.first_route(self, path: [u8], query: [u8]?, is_starred: Bool) -> (Ro
 
   if @exact_route(path, query, path) is some(exact) { return (exact, false) }
   if path.ends_with("/") { return (:nothing, false) }
-  (@exact_route(concat([path, "/"]), query, path) else Route.nothing, true)
+  second = @exact_route(concat([path, "/"]), query, path) else Route.nothing
+  if second is :redirect(_) and @is_excepted(path, query) { return (:nothing, true) }
+  (second, true)
+}
+
+// Whether an exception wins a request that no redirect does.
+fn Site.is_excepted(self, path: [u8], query: [u8]?) -> Bool {
+  request = query.map(key => concat([path, "?", key]))
+  @exceptions.has(path)
+    or request is some(key) and @exceptions.has(key)
+    or @folder_lines.excepts(path, request else path)
 }
 
 // A redirect comes before a file, and a match with the query before one without it, and that before

@@ -120,10 +120,11 @@ test "an ordinary line beats a folder line, and a deeper folder a shallower one,
     "/news/x/y /a.html#3",
   ]
   for last in 1..lines.size { lines.swap(last, each(0..=last)) }
-  ends = ["ก.html", "a.html", "news/", "news/x", "news/x/z", "news/x/y?q"].map(
+  ends = ["ก.html", "a.html", "news/", "news/x/", "news/x/z", "news/x/y?q"].map(
     link => visit(link, lines.join("\n"))
   )
   expect ends == ["a.html#1", "a.html", "news/index.html", "a.html#2", "a.html#2", "a.html#3"]
+  expect visit("news/x", lines.join("\n")) == "no /news/x"
 }
 
 test "a chain may follow 20 folder lines, with any number of ordinary ones among them" {
@@ -141,9 +142,28 @@ test "moves count toward the 20, before, between and after other lines" {
   expect visit("x", "/m/* /*\n/x {"/m".repeat(total)}/a.html") == end
 }
 
-test "an exception that finds no file is still tried with a final slash" {
-  expect visit("x", "/* -\n/x/* /news/*") == "news/index.html"
-  expect visit("x/news", "/x/* /*\n/x/news -") == "news/index.html"
+test "an exception's second try, with a final slash, may find an index page" {
+  expect visit("news", each("/news -", "/* -", "/* /a.html\n/news -\n/news/* -"))
+    == "news/index.html"
+}
+
+test "an exception's address isn't found if its second try meets a redirect" {
+  expect visit("x", "/* -\n/x/* /news/*") == "no /x"
+  expect visit("x/news", "/x/* /*\n/x/news -") == "no /x/news"
+
+  lines = "/{each("news", "%6Eews", "*")} -\n/news/{each("", "*")} /a.html\n"
+  expect visit("news", lines) == "no /news" and visit("news?q", lines) == "no /news?q"
+  expect visit("news/", lines) == "a.html"
+  expect visit("x", "{lines}/x /news") == "no /news"
+  expect visit("x/news", "{lines}/x/* /*") == "no /x/news"
+}
+
+test "only an exception that wins an address stops its second try" {
+  lines = "/news?q -\n/news/ /a.html"
+  expect visit("news?q", lines) == "no /news?q" and visit(each("news", "news?p"), lines) == "a.html"
+
+  passed_by = each("http://h/news https://h/news", "http://h/* https://h/{each("*", "news")}")
+  expect visit("news", "{passed_by}\n/news/ https://other.example/") == "outside"
 }
 
 test "a folder line that only respells is passed by, for the next line that matches" {

@@ -155,6 +155,7 @@ fn Model.answer(self, asked: Address) -> Answer {
   ] {
     tried = [Address { path, query: asked.query }, Address { path }]
     if @winner(tried[0]) is some(line) and not line.is_exception {
+      if @winner(asked)?.is_exception == true { return :missing }
       return :redirect(Redirect { ..line, to: line.new_address(tried[0]) })
     }
 

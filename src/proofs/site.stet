@@ -23,17 +23,22 @@ spec fn has_paths_of(paths: Set<names.Key>, key: [u8], count: Int) -> Bool {
 }
 
 // Whether the keys after the exact ones are just those of the first `count` without a final slash.
+// An exception's address never gets its folder's redirect.
 spec fn Site.has_slashless(self, count: Int) -> Bool {
   items = @keys.strings.items
   @is_routed()
     and count <= @exact_count <= items.size
     and (every number in @exact_count..items.size {
-      items[number].last() != '/' and any folder in 0..count {
-        items[folder] == items[number] + ['/'] and @routes[folder] == @routes[number]
-      }
+      items[number].last() != '/'
+        and not (@routes[number] is :redirect(_) and @exceptions.has(items[number]))
+        and any folder in 0..count {
+          items[folder] == items[number] + ['/'] and @routes[folder] == @routes[number]
+        }
     })
     and every folder in 0..count {
-      if items[folder].strip_suffix("/") is some(bare) and bare.last() != '/' { items.has(bare) }
+      if items[folder].strip_suffix("/") is some(bare) and bare.last() != '/' {
+        items.has(bare) or @routes[folder] is :redirect(_) and @exceptions.has(bare)
+      }
     }
 }
 
