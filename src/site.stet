@@ -719,6 +719,24 @@ fn add_folders_of(edit folders: Set<names.Key>, key: [u8]) {
   }
 }
 
+// Whether a folder line, for this folder or one above it, redirects addresses in it.
+pub fn Site.redirects_folder(self, folder: [u8]) -> Bool {
+  @folder_lines.redirect_for(folder, []) is not none
+}
+
+// Returns the files that have a wanted key, even if a redirect hides them. One with a % in its path
+// has two keys.
+pub fn Site.files_where(self, is_wanted: fn([u8]) -> Bool) -> Set<u32> {
+  var files = Set<u32>()
+  for number in 0..@exact_count {
+    if not is_wanted(@keys.at(number)) { continue }
+    route = if @routes[number] is :redirect(rule) { @hidden_by(rule) } else { @routes[number] }
+    if route is :file(file) { files.add(file) }
+  }
+
+  files
+}
+
 pub fn Site.is_redirected(self, file: Size) -> Bool {
   route = if @is_ordinary(file) {
     @route_by_key(@keys.at(file), u32(file))
