@@ -12,12 +12,12 @@ import ./strings { Table }
 import ./surveys { Aim, Doubt, Survey, Visit }
 import ./trails { Request }
 
-// A target, as the first link to it is written. `order` is that link's place among all those in
-// doubt. An `unknown` aim has the target's own number.
-pub data Broken { aim: Aim, route: Route, section: u32?, order: Int, is_refresh_loop: Bool = false }
+// A target, as the first link to it is written. An `unknown` aim has the target's own number.
+pub data Broken { aim: Aim, route: Route, section: u32?, is_refresh_loop: Bool = false }
 
 // Where a broken link is written: in one of the site's pages, or else in the redirect table.
-pub data Place { target: u32, page: u32?, line: Int }
+// `order` is its place among all the links in doubt.
+pub data Place { target: u32, page: u32?, line: Int, order: Int }
 
 data Link { aim: Aim, section: u32?, order: Int, page: u32?, line: Int, may_loop: Bool = false }
 
@@ -145,8 +145,8 @@ pub fn Findings.add(edit self, site: Site, take survey: Survey) {
 
     @doubt_count += 1
     if link.aim is :unknown(key) {
-      target = earlier_targets[key] else @add_unknown(survey.unknown_keys.at(key), link.order)
-      @places.push(Place { target, page: link.page, line: link.line })
+      target = earlier_targets[key] else @add_unknown(survey.unknown_keys.at(key))
+      @places.push(Place { target, page: link.page, line: link.line, order: link.order })
     } else {
       @add_link(site, link)
     }
@@ -288,26 +288,20 @@ fn Findings.add_broken(edit self, site: Site, link: Link, is_refresh_loop: Bool 
   route = link.aim.route(site)
   target = @targets.add(@target_key(site, link, route, is_refresh_loop))
   if target == @broken.size {
-    @broken.push(Broken {
-      aim: link.aim,
-      route,
-      section: link.section,
-      order: link.order,
-      is_refresh_loop,
-    })
+    @broken.push(Broken { aim: link.aim, route, section: link.section, is_refresh_loop })
   }
 
-  @places.push(Place { target, page: link.page, line: link.line })
+  @places.push(Place { target, page: link.page, line: link.line, order: link.order })
 }
 
 // Returns the target for a request that matches nothing.
-fn Findings.add_unknown(edit self, request: [u8], order: Int) -> u32 {
+fn Findings.add_unknown(edit self, request: [u8]) -> u32 {
   require request.starts_with("/")
   claim result < @broken.size
 
   target = @targets.add(request)
   if target == @broken.size {
-    @broken.push(Broken { aim: :unknown(target), route: :nothing, section: none, order })
+    @broken.push(Broken { aim: :unknown(target), route: :nothing, section: none })
   }
 
   target
@@ -402,20 +396,25 @@ pub fn Findings.asked(self, target: Size) -> Request {
   Request { address, is_starred: @broken[target].aim.is_starred() }
 }
 
-// Returns each broken target's numbers in `places`.
-pub fn Findings.places_by_target(self) -> Groups {
-  Groups(@broken.size, @places.size, place => @places[place].target, place => u32(place))
+// Returns each broken target's numbers in `places`, from those that are `listed`.
+pub fn Findings.places_by_target(self, listed: [u32]) -> Groups {
+  Groups(@broken.size, listed.size, index => @places[listed[index]].target, index => listed[index])
 }
 
-// Returns the numbers of the broken targets, those with the most links first.
-pub fn Findings.ranked_targets(self, places: Groups) -> List<u32> {
-  claim result.size == @broken.size
-  claim every target in 0..@broken.size {
-    any ranked in result { ranked == target }
+// Returns the targets of the `listed` places, those with the most of them first.
+pub fn Findings.ranked_targets(self, listed: [u32], places: Groups) -> List<u32> {
+  claim every target: u32 {
+    result.count(ranked => ranked == target)
+      == Int(any number in listed { @places.get(number)?.target == target })
   }
 
-  var ranked = List.filled_by(@broken.size, target => u32(target))
-  ranked.sort_by_int(target => @broken[target].order)
+  var ranked = List<u32>(), is_ranked = List.filled(@broken.size, false)
+  for number in listed {
+    target = @places[number].target
+    if not replace(edit is_ranked[target], true) { ranked.push(target) }
+  }
+
+  ranked.sort_by_int(target => @places[places.at(target)[0]].order)
   ranked.sort_by(target => @request(target))
   ranked.sort_by_int(target => -places.at(target).size)
   ranked

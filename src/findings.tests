@@ -19,7 +19,8 @@ fn findings_of(saved: [(Str, Str)], redirect_table: Str = "") -> (List<Text>, Li
 
   found.add(served, surveyor.finish())
   found.finish(served)
-  broken = found.ranked_targets(found.places_by_target()).map(target => {
+  listed = List.filled_by(found.places.size, number => u32(number))
+  broken = found.ranked_targets(listed, found.places_by_target(listed)).map(target => {
     name = if found.target(target) is :inside(address) { address.display() } else { "local" }
     places = found.places.filter(place => place.target == target).map(place => {
       "{place.page.map(page => saved[page].0) else "table"}:{place.line}"

@@ -1,10 +1,12 @@
 // linkcheck SITE [--redirects FILE] [--host NAME]... [--home ADDRESS] [--index NAME]...
+//   [--archive FOLDER]...
 import cli
 import cores
 import io
 import parallel
 import system
 import ./addresses
+import ./archives { Archives }
 import ./redirects { Rule }
 import ./report { Report }
 import ./saved_copy
@@ -20,6 +22,7 @@ data Options {
   hosts: List<Host>,        // a host name of the site, so that full URLs to it are checked
   home: Text = "/",         // the home page
   index_names: List<Text>,  // a page that serves its folder, in place of index.html and the like
+  archives: List<Text>,     // a folder, such as /2540/, whose problems aren't listed, except loops
 }
 
 type Host = Text
@@ -30,7 +33,8 @@ Options is cli.Cli {
   redirects as "--redirects FILE",
   hosts as "--host NAME",
   home as "--home ADDRESS",
-  index_names as "--index NAME"
+  index_names as "--index NAME",
+  archives as "--archive FOLDER"
 }
 
 const usual_index_names = "index.html index.htm index.shtml index.php index.asp index.aspx "
@@ -71,13 +75,14 @@ fn check_site(options: Options) -> Verdict {
 
   var skipped = List<Text>()
   served = load_site(options, edit skipped)
+  archived = find_archives(served, options.archives, skipped)
   if served.file_count >= many_files { cores.use_huge_pages() }
   home = find_home(served, options.home)
   found = saved_copy.check_pages(options.folder.path(), served, home, edit skipped)
-  for message in skipped { warn("skipped {message}") }
+  warn_of_skipped(skipped)
 
   has_home = home is some(file) and found.is_page[file]
-  written = Report(served, found, has_home, options.redirects?.text() else "")
+  written = Report(served, found, archived, has_home, options.redirects?.text() else "")
   print(written)
   if not has_home {
     fail CannotCheck { message: "no page is at {options.home}, so name the home page with --home" }
@@ -125,6 +130,14 @@ fn parse_rules(contents: [u8], options: Options) -> List<Rule> {
   }
 }
 
+fn find_archives(served: Site, folders: [Text], skipped: [Text]) -> Archives? {
+  if folders.is_empty() { return none }
+  Archives(served, folders) catch bad {
+    warn_of_skipped(skipped)  // That may be why the folder seems empty.
+    fail CannotCheck { message: "--archive {bad.written}: {bad.problem.message}" }
+  }
+}
+
 fn find_home(served: Site, address: Str) -> u32? {
   target =
     addresses.resolve(system.raw_name_bytes(address), :inside(addresses.root()), served.hosts)
@@ -145,6 +158,10 @@ fn print(written: Report) {
       (edit _, take text) => Stdout.write(text),
     )
   })
+}
+
+fn warn_of_skipped(messages: [Text]) {
+  for message in messages { warn("skipped {message}") }
 }
 
 fn warn(message: Str) { Log.line("linkcheck: {system.unquoted_line(message)}") }

@@ -785,3 +785,205 @@ test "an exception with no file isn't caught by its folder's line" with scenario
     }
   })
 }
+
+fn left_out(count: Int) -> Text { "Left out (archived): {count}\n" }
+
+test "a check passes if all of its problems are archived" with scenarios {
+  record = """
+    <a href="missing.pdf">x</a>
+    <a href="/index.html#nowhere">x</a>
+    <a href="C:\\scan.gif">x</a>
+    <a href="https://other.example/">x</a>
+    """
+  files = [
+    ("site/index.html", `<a href="2540/">x</a>`.bytes),
+    ("site/2540/index.html", record.bytes),
+    ("site/2540/deep/lost.html", "<p>x</p>".bytes),
+  ]
+  with_site(files, () => {
+    expect run_command("site --archive /2540/")
+      == CommandResult { stdout: "{totals(3, 5, 1, 0, "0")}{left_out(4)}" }
+  })
+}
+
+test "targets are ordered by the lines that an archive leaves" with scenarios {
+  home = """
+    <a href="2540/orders.html">x</a>
+    <a href="aaaa.pdf">x</a>
+    <a href="zzzz.pdf">x</a>
+    """
+  record = """
+    <a href="/aaaa.pdf">x</a>
+    <a href="../aaaa.pdf">x</a>
+    <a href="mmmm.pdf">x</a>
+    """
+  listed = """
+    Broken links
+
+    /zzzz.pdf: not found
+      from 2540-plan.html:1
+      from index.html:3
+
+    /aaaa.pdf: not found
+      from index.html:2
+
+    Pages that can't be reached from home
+
+      2540-plan.html
+    """
+  files = [
+    ("site/index.html", home.bytes),
+    ("site/2540/orders.html", record.bytes),
+    ("site/2540-plan.html", `<a href="zzzz.pdf">x</a>`.bytes),
+  ]
+  with_site(files, () => {
+    expect run_command("site --archive /2540") == CommandResult {
+      exit_code: 1,
+      stdout: "{listed}\n\n{totals(3, 7, 0, 2, "1")}{left_out(3)}",
+    }
+  })
+}
+
+test "an archived page is still checked against, suggested and followed" with scenarios {
+  home = """
+    <a href="2540/report.html#budgte">x</a>
+    <a href="2540/reprot.html">x</a>
+    """
+  record = """
+    <h1 id="budget">x</h1>
+    <a href="/history.html">x</a>
+    """
+  listed = """
+    Broken links
+
+    /2540/report.html#budgte: no such section
+      try /2540/report.html#budget
+      from index.html:1
+
+    /2540/reprot.html: not found
+      try /2540/report.html
+      from index.html:2
+    """
+  files = [
+    ("site/index.html", home.bytes),
+    ("site/2540/report.html", record.bytes),
+    ("site/history.html", "<p>x</p>".bytes),
+  ]
+  with_site(files, () => {
+    expect run_command("site --archive /2540/") == CommandResult {
+      exit_code: 1,
+      stdout: "{listed}\n\n{totals(3, 3, 0, 2, "0")}{left_out(0)}",
+    }
+  })
+}
+
+test "archives may overlap, and have any spelling" with scenarios {
+  listed = """
+    Pages that can't be reached from home
+
+      th/เก่า/ระเบียบ.html
+    """
+  command = "site --archive /%E0%B9%80%E0%B8%81%E0%B9%88%E0%B8%B2"
+    + " --archive /เก่า/2540/ --archive /%A1%CD%A7/"
+  files = [
+    ("site/index.html", "<p>x</p>".bytes),
+    ("site/เก่า/ข่าว.html", `<a href="missing.pdf">x</a>`.bytes),
+    ("site/เก่า/2540/แผน.html", `<a href="missing.pdf">x</a>`.bytes),
+    ("site/กอง/ประกาศ.html", "<p>x</p>".bytes),
+    ("site/th/เก่า/ระเบียบ.html", "<p>x</p>".bytes),
+  ]
+  with_site(files, () => {
+    expect run_command(command) == CommandResult {
+      exit_code: 1,
+      stdout: "{listed}\n\n{totals(5, 2, 0, 0, "1")}{left_out(5)}",
+    }
+  })
+}
+
+test "a table line is left out if its old address is archived" with scenarios {
+  home = """
+    <a href="2540/">x</a>
+    <a href="2540/staff.html">x</a>
+    """
+  lines = """
+    /2540/staff.html /people.html
+    /2540/img/* /pictures/*
+    /minister.html /2540/biography.html
+    """
+  listed = """
+    Broken links
+
+    /2540/staff.html: not found
+      redirects to /people.html
+      from index.html:2
+
+    /minister.html: not found
+      redirects to /2540/biography.html
+      from table:3
+    """
+  files = [
+    ("site/index.html", home.bytes),
+    ("site/2540/index.html", `<a href="/minister.html">x</a>`.bytes),
+    ("table", lines.bytes),
+  ]
+  with_site(files, () => {
+    expect run_command("site --redirects table --archive /2540/") == CommandResult {
+      exit_code: 1,
+      stdout: "{listed}\n\n{totals(2, 3, 0, 2, "0")}{left_out(3)}",
+    }
+  })
+}
+
+test "an archive that's relative or holds nothing is refused by name" with scenarios {
+  (folder, problem) = each(
+    ("/2450/", "the folder holds no file and no redirected address"),
+    ("/เก่า/", "the folder holds no file and no redirected address"),
+    ("2540/", "the folder has to begin with /"),
+  )
+
+  with_site(
+    [("site/index.html", `<a href="2540/">x</a>`), ("site/2540/index.html", "<p>x</p>")],
+    () => {
+      expect run_command("site {each("", "--archive /2540/")} --archive {folder}")
+        == CommandResult { exit_code: 2, stderr: "linkcheck: --archive {folder}: {problem}\n" }
+    },
+  )
+}
+
+test "targets that tie come in the order of the first links that an archive leaves" with scenarios {
+  files = [
+    ("site/2540/a.html", "<a href=/index.html#y>".bytes),
+    ("site/index.html", "<a href=#x><a href=#y>".bytes),
+  ]
+  entries = ["x", "y"].map(name => "/index.html#{name}: no such section\n  from index.html:1\n\n")
+  with_site(files, () => {
+    expect run_command("site --archive /2540").stdout
+      == "Broken links\n\n{entries.join("")}{totals(2, 3, 0, 2, "0")}{left_out(2)}"
+  })
+}
+
+test "an archive doesn't hide that there's no home, or that a page can't be read" with scenarios {
+  with_site([("site/index.html", ""), ("site/2540/a.html", "<a href=gone>")], () => {
+    homeless = run_command("site --archive /2540 --home /gone")
+    expect homeless.exit_code == 2
+    expect homeless.stdout == totals(2, 1, 0, 0, "not checked") + left_out(1)
+
+    main_host().edit_disk(disk => { disk.denied = ["site/2540/a.html"] })
+    expect run_command("site --archive /2540") == CommandResult {
+      exit_code: 2,
+      stdout: totals(1, 0, 0, 0, "0") + left_out(0),
+      stderr: "linkcheck: skipped \"site/2540/a.html\": access is denied\n",
+    }
+  })
+}
+
+test "an archive that can't be listed is refused with the reason" with scenarios {
+  with_site([("site/index.html", ""), ("site/2540/a.html", "")], () => {
+    main_host().edit_disk(disk => { disk.denied = ["site/2540"] })
+    expect run_command("site --archive /2540") == CommandResult {
+      exit_code: 2,
+      stderr: "linkcheck: skipped \"site/2540\": access is denied\n"
+        + "linkcheck: --archive /2540: the folder holds no file and no redirected address\n",
+    }
+  })
+}

@@ -3,7 +3,8 @@
 import parallel
 import system
 import ./addresses { Address, Target }
-import ./findings { Findings }
+import ./archives { Archives }
+import ./findings { Findings, Place }
 import ./groups { Groups }
 import ./names
 import ./ordinary
@@ -22,36 +23,68 @@ pub type Report {
   ranked: List<u32>,
   places: Groups,
   suggester: Suggester,
+  left_out: Int?,  // none if there are no archives
 }
-  claim @ranked.size == @found.broken.size
-  claim every target in 0..@found.broken.size {
-    any ranked in @ranked { ranked == target }
-  }
+  claim every target: u32 { @ranked.count(ranked => ranked == target) <= 1 }
 
 // The numbers are places in `ranked` or in `unreachable`.
 pub type Part = targets(Size, Size) | unreachable_pages(Size, Size) | summary
 
 // `table_name` is what to call the redirect table's file. With no home page, it only reports the
 // broken links, which may show why there's none.
-pub fn Report.new(site: Site, found: Findings, has_home: Bool, table_name: Str) -> Report {
+pub fn Report.new(
+  site: Site,
+  found: Findings,
+  archived: Archives?,
+  has_home: Bool,
+  table_name: Str,
+) -> Report {
   claim identical(result.found, found) and identical(result.site, site)
-  claim result.unreachable == if has_home { some(found.unreachable_pages(site)) } else { none }
 
-  (suggester, (ranked, places)) = parallel.both_complete(
+  (suggester, (ranked, places, places_left_out)) = parallel.both_complete(
     () => Suggester(site, found),
     () => {
-      by_target = found.places_by_target()
-      (found.ranked_targets(by_target), by_target)
+      listed = listed_places(site, found, archived)
+      by_target = found.places_by_target(listed)
+      (found.ranked_targets(listed, by_target), by_target, found.places.size - listed.size)
     },
   )
 
-  unreachable = if has_home { some(found.unreachable_pages(site)) } else { none }
-  shown_name = names.display(system.raw_name_bytes(table_name))
-  Report { site, found, table_name: shown_name, unreachable, ranked, places, suggester }
+  lost = if has_home { found.unreachable_pages(site) } else { [] }
+  unreachable = lost.filter(page => archived?.has_file(site.pages[page].file) != true)
+  Report {
+    site,
+    found,
+    table_name: names.display(system.raw_name_bytes(table_name)),
+    left_out: archived.map(_ => places_left_out + lost.size - unreachable.size),
+    unreachable: if has_home { unreachable } else { none },
+    ranked,
+    places,
+    suggester,
+  }
+}
+
+// Returns the numbers of the places that get a "from" line.
+fn listed_places(site: Site, found: Findings, archived: Archives?) -> List<u32> {
+  var listed = List<u32>()
+  for number, place in found.places {
+    if archived is some(given) and is_left_out(site, given, place) { continue }
+    listed.push(u32(number))
+  }
+
+  listed
+}
+
+fn is_left_out(site: Site, archived: Archives, place: Place) -> Bool {
+  if place.page is some(page) {
+    archived.has_file(site.pages[page].file)
+  } else {
+    archived.has_line(place.line)
+  }
 }
 
 pub fn Report.is_clean(self) -> Bool {
-  claim result == (@found.broken.is_empty() and @unreachable is some(pages) and pages.is_empty())
+  claim result == (@ranked.is_empty() and @unreachable is some(pages) and pages.is_empty())
 
   @ranked.is_empty() and @unreachable?.size == 0
 }
@@ -129,7 +162,10 @@ pub fn Report.write(self, part: Part) -> List<u8> {
 
       if end == pages.size { out.push('\n') }
     }
-    :summary => out.extend(@summary())
+    :summary => {
+      out.extend(@summary())
+      if @left_out is some(count) { out.extend("Left out (archived): {count}\n") }
+    }
   }
 
   out

@@ -18,8 +18,9 @@ fn suggested(link: Str) -> Text {
 
   found.add(served, surveyor.finish())
   found.finish(served)
+  listed = List.filled_by(found.places.size, number => u32(number))
   best = Suggester(served, found)
-    .suggest(served, found, found.ranked_targets(found.places_by_target()))[0]
+    .suggest(served, found, found.ranked_targets(listed, found.places_by_target(listed)))[0]
   best
     .map(suggestion => {
       section = suggestion.section.map(name => copy found.sections.spelling(name))
