@@ -403,13 +403,26 @@ pub fn Findings.places_by_target(self, listed: [u32]) -> Groups {
 
 // Returns the targets of the `listed` places, those with the most of them first.
 pub fn Findings.ranked_targets(self, listed: [u32], places: Groups) -> List<u32> {
-  claim every target: u32 {
-    result.count(ranked => ranked == target)
-      == Int(any number in listed { @places.get(number)?.target == target })
+  claim every target: u32 { result.count(ranked => ranked == target) <= 1 }
+  claim every number in listed { number < @places.size and result.has(@places[number].target) }
+  claim every target in result {
+    any number in listed { number < @places.size and @places[number].target == target }
   }
 
   var ranked = List<u32>(), is_ranked = List.filled(@broken.size, false)
-  for number in listed {
+  for done, number in listed {
+    invariant every target: u32 {
+      ranked.count(other => other == target) == Int(is_ranked.get(target) == true)
+    }
+
+    invariant every earlier in listed[..done] {
+      earlier < @places.size and ranked.has(@places[earlier].target)
+    }
+
+    invariant every target in ranked {
+      any earlier in listed { earlier < @places.size and @places[earlier].target == target }
+    }
+
     target = @places[number].target
     if not replace(edit is_ranked[target], true) { ranked.push(target) }
   }

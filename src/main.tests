@@ -987,3 +987,40 @@ test "an archive that can't be listed is refused with the reason" with scenarios
     }
   })
 }
+
+test "an archive's table lines are listed if they loop, but not its links to them" with scenarios {
+  files = [
+    ("site/index.html", "".bytes),
+    ("site/2540/p.html", "<a href=a><a href=th/p.html>".bytes),
+    ("table", "/2540/a /2540/b\n/2540/b /2540/a\n/2540/th/* /2540/th/x/*\n/2540/c /gone".bytes),
+  ]
+  entries = [
+    "/2540/a: redirect loop\n  redirects to /2540/b -> /2540/a\n  from table:1\n",
+    "/2540/b: redirect loop\n  redirects to /2540/a -> /2540/b\n  from table:2\n",
+    long_loop_entry(hops => "/2540/th/{"x/".repeat(hops)}*", "table:3"),
+  ]
+  with_site(files, () => {
+    expect run_command("site --redirects table --archive {each("/2540", "/")}") == CommandResult {
+      exit_code: 1,
+      stdout: "Broken links\n\n{entries.join("\n")}\n{totals(2, 2, 0, 3, "0")}{left_out(4)}",
+    }
+  })
+}
+
+test "a refresh loop in an archive is listed, until a redirect breaks it" with scenarios {
+  page = refresh("0; url=a.html") + refresh("0; url=gone")
+  with_site(
+    [("site/index.html", "<a href=2540/a.html>".bytes), ("site/2540/a.html", page[..])],
+    () => {
+      entry = "/2540/a.html: refresh loop\n  from 2540/a.html:1\n"
+      expect run_command("site --archive /2540") == CommandResult {
+        exit_code: 1,
+        stdout: "Broken links\n\n{entry}\n{totals(2, 3, 0, 1, "0")}{left_out(1)}",
+      }
+
+      write_file("table", "/2540/a.html /")
+      expect run_command("site --archive /2540 --redirects table")
+        == CommandResult { stdout: totals(2, 3, 0, 0, "0") + left_out(2) }
+    },
+  )
+}

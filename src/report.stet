@@ -30,6 +30,19 @@ pub type Report {
 // The numbers are places in `ranked` or in `unreachable`.
 pub type Part = targets(Size, Size) | unreachable_pages(Size, Size) | summary
 
+spec fn is_archived(site: Site, archived: Archives?, page: u32) -> Bool {
+  archived is some(given) and site.pages.get(page) is some(own) and given.has_file(own.file)
+}
+
+// Whether the place is outside the archives, or is a table line or a refresh that loops.
+spec fn must_be_listed(site: Site, found: Findings, archived: Archives?, place: Place) -> Bool {
+  broken = found.broken.get(place.target) else return true
+  match place.page {
+    some(page) => not is_archived(site, archived, page) or broken.is_refresh_loop
+    none => archived?.has_line(place.line) != true or site.is_loop(broken.route)
+  }
+}
+
 // `table_name` is what to call the redirect table's file. With no home page, it only reports the
 // broken links, which may show why there's none.
 pub fn Report.new(
@@ -40,6 +53,20 @@ pub fn Report.new(
   table_name: Str,
 ) -> Report {
   claim identical(result.found, found) and identical(result.site, site)
+  claim every place in found.places {
+    if must_be_listed(site, found, archived, place) { result.ranked.has(place.target) }
+  }
+
+  claim every target in result.ranked {
+    any place in found.places {
+      place.target == target and must_be_listed(site, found, archived, place)
+    }
+  }
+
+  claim (result.unreachable is not none) == has_home
+  claim if result.unreachable is some(pages) {
+    pages == found.unreachable_pages(site).filter(page => not is_archived(site, archived, page))
+  }
 
   (suggester, (ranked, places, places_left_out)) = parallel.both_complete(
     () => Suggester(site, found),
@@ -66,20 +93,32 @@ pub fn Report.new(
 
 // Returns the numbers of the places that get a "from" line.
 fn listed_places(site: Site, found: Findings, archived: Archives?) -> List<u32> {
+  claim every number, place in found.places {
+    if must_be_listed(site, found, archived, place) {
+      any kept in result { kept == number }
+    }
+  }
+
+  claim every number in result {
+    number < found.places.size and must_be_listed(site, found, archived, found.places[number])
+  }
+
   var listed = List<u32>()
   for number, place in found.places {
-    if archived is some(given) and is_left_out(site, given, place) { continue }
+    if archived is some(given) and is_left_out(site, found, given, place) { continue }
     listed.push(u32(number))
   }
 
   listed
 }
 
-fn is_left_out(site: Site, archived: Archives, place: Place) -> Bool {
+// A loop is always reported, so its table lines and refreshes are listed even in an archive.
+fn is_left_out(site: Site, found: Findings, archived: Archives, place: Place) -> Bool {
+  broken = found.broken[place.target]
   if place.page is some(page) {
-    archived.has_file(site.pages[page].file)
+    archived.has_file(site.pages[page].file) and not broken.is_refresh_loop
   } else {
-    archived.has_line(place.line)
+    archived.has_line(place.line) and site.landing(broken.route) is not :redirect_loop
   }
 }
 
