@@ -301,6 +301,7 @@ fn read_report(text: Str) -> site_model.Report {
     } else if paragraph.starts_with("Pages: ") {
       counts = lines.filter_map(line => (try line.cut_last(' ').1).to_int())
       (read.page_count, read.link_count, read.outside_count) = (counts[0], counts[1], counts[2])
+      read.left_out = lines.last()?.strip_prefix("Left out (archived): ")?.to_int()
     }
   }
 
@@ -308,10 +309,12 @@ fn read_report(text: Str) -> site_model.Report {
   read
 }
 
+const model_command = "site --redirects table --host moe.example"
+
 fn expect_model_report(model: Model, edit rng: random.Rng) {
   (files, expected) = (model_sites.write(model, edit rng), model.report())
   with_site(files.map(file => (file.0[..], file.1[..])), () => {
-    ran = run_command("site --redirects table --host moe.example")
+    ran = run_command(model_command + model_sites.archive_options(model, edit rng))
     expect read_report(ran.stdout) == expected
     expect ran.exit_code
       == if expected.broken.is_empty() and expected.unreachable.is_empty() { 0 } else { 1 }
@@ -330,6 +333,60 @@ test "the report on a random site with folder lines matches the model's" (seed: 
   expect_model_report(model_sites.with_folder_lines(plain, edit rng), edit rng)
 }
 
+fn any_archived_site(edit rng: random.Rng) -> Model {
+  var model = model_sites.generate(edit rng)
+  if rng.below(2) == 0 { model = model_sites.with_folder_lines(model, edit rng) }
+  model_sites.with_archives(model, edit rng)
+}
+
+test "the report on a random site with archives matches the model's" (seed: u64) with scenarios {
+  var rng = random.new(seed)
+  expect_model_report(any_archived_site(edit rng), edit rng)
+}
+
+test "the report is the same however the archives are spelled, ordered or repeated" (seed: u64)
+    with scenarios {
+  var rng = random.new(seed)
+  model = any_archived_site(edit rng)
+  files = model_sites.write(model, edit rng)
+  with_site(files.map(file => (file.0[..], file.1[..])), () => {
+    first = run_command(model_command + model_sites.archive_options(model, edit rng))
+    expect run_command(model_command + model_sites.archive_options(model, edit rng)) == first
+  })
+}
+
+// Returns each "from" line and unreachable page that isn't archived, with all that heads it.
+fn listed_outside_archives(model: Model, printed: Str) -> List<Text> {
+  archived = model.files.filter(file => model.is_archived(file.address)).map(file => file.saved_as)
+  var listed = read_report(printed).unreachable.filter(page => not archived.has(page))
+  for paragraph in printed.split_text("\n\n") {
+    parts = paragraph.split_text("\n  from ").list()
+    for place in parts[1..] {
+      is_archived = if place.strip_prefix("table:")?.to_int() is some(line) {
+        model.is_archived(model.redirects[line - 1].from)
+      } else {
+        archived.has(place.cut_last(':').0)
+      }
+
+      if not is_archived { listed.push("{place} {parts[0]}") }
+    }
+  }
+
+  listed.sorted()
+}
+
+test "what's outside the archives is still listed, with its reason and suggestions" (seed: u64)
+    with scenarios {
+  var rng = random.new(seed)
+  model = any_archived_site(edit rng)
+  files = model_sites.write(model, edit rng)
+  with_site(files.map(file => (file.0[..], file.1[..])), () => {
+    whole = run_command(model_command).stdout
+    shorter = run_command(model_command + model_sites.archive_options(model, edit rng)).stdout
+    expect listed_outside_archives(model, shorter) == listed_outside_archives(model, whole)
+  })
+}
+
 // The first page becomes a template, and the others can reuse what became of its menu's links.
 // Random sites seldom have the two bases that would show a mistake in that.
 test "every kind of link in a menu matches the model, under every pair of bases" with scenarios {
@@ -342,6 +399,17 @@ test "every kind of link in a menu matches the model, under every pair of bases"
 test "the report on an odd site is the plain version's" (seed: u64) with scenarios {
   var rng = random.new(seed)
   expect_plain_report(odd_sites.generate(edit rng))
+}
+
+test "the report on an odd site with archives is the plain version's" (seed: u64) with scenarios {
+  var rng = random.new(seed), odd = odd_sites.generate(edit rng), chosen = List<Text>()
+  for folder in ["กอง/", "กอง/2550/", "แผน/", "a/"] {
+    if rng.below(2) == 0 { continue }
+    odd.saved["{folder}record.pdf"] = []
+    chosen.push("/{folder}")
+  }
+
+  expect_plain_report(odd, chosen)
 }
 
 test "the case of tag and attribute names changes neither the report nor the exit code" (seed: u64)
@@ -395,10 +463,16 @@ fn with_odd_site(odd: odd_sites.OddSite, scene: fn()) {
   with_site(files.map(file => (file.0[..], file.1[..])), scene)
 }
 
-fn expect_plain_report(odd: odd_sites.OddSite) {
+fn expect_plain_report(odd: odd_sites.OddSite, archived: [Text] = []) {
+  options = archived.map(folder => " --archive {folder}").join("")
   with_odd_site(odd, () => {
-    expect run_command(odd_command).stdout
-      == plain_report.check(odd.saved, odd.redirects, ["moe.example"], ["index.html", "ก.html"])
+    expect run_command(odd_command + options).stdout == plain_report.check(
+      odd.saved,
+      odd.redirects,
+      ["moe.example"],
+      ["index.html", "ก.html"],
+      archived,
+    )
   })
 }
 

@@ -110,6 +110,30 @@ pub fn with_folder_lines(take plain: Model, edit rng: Rng) -> Model {
   model
 }
 
+// Archives some of the folders that have files, or the whole site if none is chosen.
+pub fn with_archives(take plain: Model, edit rng: Rng) -> Model {
+  chosen = old_folders
+    .filter(folder => not folder.is_empty() and rng.below(3) > 0)
+    .map(folder => "/{folder}")
+    .filter(folder => plain.files.any(file => file.address.path.starts_with(folder)))
+  Model { ..plain, archives: if chosen.is_empty() { ["/"] } else { chosen } }
+}
+
+// Names each archive once or twice, in any order and any spelling.
+pub fn archive_options(model: Model, edit rng: Rng) -> Text {
+  var options = List<Text>()
+  for folder in model.archives {
+    for _ in 0..rng.between(1, 2) {
+      name = if rng.below(2) == 0 { folder[1..] } else { folder[1..].trim_suffix("/") }
+      escaped = escape(encode(name, rng.below(2) == 0), byte => byte >= 0x80 or rng.below(2) == 0)
+      options.push(" --archive /{pick([name + "", escaped.utf8_lossy()], edit rng)}")
+    }
+  }
+
+  rng.shuffle(edit options)
+  options.join("")
+}
+
 pub fn generate(edit rng: Rng) -> Model {
   firsts = [Address { path: "/index.html" }]
     + List.filled_by(rng.below(12), _ => any_file_address(edit rng))

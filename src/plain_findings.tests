@@ -14,7 +14,8 @@ pub type Fault =
   | local_file
 
 // Where a link is written: in the page that's `saved_as` this, or else in the redirect table.
-pub data Place { saved_as: Text?, line: Int }
+// `order` counts the broken links before it.
+pub data Place { saved_as: Text?, line: Int, order: Int }
 
 pub data Broken {
   target: Target,
@@ -42,7 +43,13 @@ pub fn sections_by_page(surveys: [Survey]) -> SectionsByPage {
 
 // Returns the broken links by target, those with the most links first. Each line of the redirect
 // table counts as a link to its old address, so a loop is found even if no page links to it.
-pub fn broken_links(site: Site, surveys: [Survey], sections: SectionsByPage) -> List<Broken> {
+// Also returns how many links were left out.
+pub fn broken_links(
+  site: Site,
+  surveys: [Survey],
+  sections: SectionsByPage,
+  archives: [Text],
+) -> (List<Broken>, Int) {
   var groups = Groups {}
   for survey in surveys {
     for visit in survey.doubtful {
@@ -69,8 +76,26 @@ pub fn broken_links(site: Site, surveys: [Survey], sections: SectionsByPage) -> 
   }
 
   var entries = groups.by_target.into_list()
-  entries.sort_by(((key, broken)) => (-broken.places.size, key.request[..]))
-  entries.map(entry => entry.1)
+  for edit entry in entries {
+    entry.1.places = entry.1.places.filter(place => is_listed(site, archives, entry.1.fault, place))
+  }
+
+  entries.retain(entry => not entry.1.places.is_empty())
+  entries.sort_by(((key, broken)) => (-broken.places.size, key.request[..], broken.places[0].order))
+  (entries.map(entry => entry.1), groups.count - entries.sum(entry => entry.1.places.size))
+}
+
+fn is_listed(site: Site, archives: [Text], fault: Fault, place: Place) -> Bool {
+  if place.saved_as is some(name) {
+    return fault is :refresh_loop or not is_archived(site.keys_of(name), archives)
+  }
+
+  sources = site.rules.filter(rule => rule.line == place.line).map(rule => rule.source.key())
+  fault is :redirect_loop or not is_archived(sources, archives)
+}
+
+pub fn is_archived(keys: [names.Key], archives: [Text]) -> Bool {
+  keys.any(key => archives.any(folder => key.starts_with(names.key(folder))))
 }
 
 // Returns the file, and all that its instant refreshes lead on to.
@@ -91,7 +116,7 @@ data GroupKey {
   is_refresh_loop: Bool = false,
 }
 
-type Groups { by_target: Map<GroupKey, Broken> = Map() }
+type Groups { by_target: Map<GroupKey, Broken> = Map(), count: Int = 0 }
 
 fn Groups.add_if_broken(edit self, visit: Visit, saved_as: Str?, found: Fault?) {
   fault = found else return
@@ -112,7 +137,8 @@ fn Groups.add_if_broken(edit self, visit: Visit, saved_as: Str?, found: Fault?) 
     fault,
   })
 
-  broken.places.push(Place { saved_as, line: visit.line })
+  broken.places.push(Place { saved_as, line: visit.line, order: @count })
+  @count += 1
 }
 
 fn group_key(target: Target, via: Size?) -> GroupKey {

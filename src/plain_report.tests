@@ -13,11 +13,13 @@ import ./plain_surveys { Survey }
 const max_shown_hops = 8
 
 // `saved` has the path and the contents of each file. Home is "/", and the table is called "table".
+// Each of the `archives` has its final slash, and no escapes.
 pub fn check(
   saved: Map<Text, List<u8>>,
   redirect_table: [u8],
   hosts: [Text],
   index_names: [Text],
+  archives: [Text],
 ) -> Text {
   site =
     Site(saved.keys().sorted(), plain_redirects.parse(redirect_table, hosts), hosts, index_names)
@@ -33,14 +35,16 @@ pub fn check(
 
   landing = site.follow(:inside(addresses.root()))
   home = surveys.first_where(survey => landing is :file(file, _) and file == survey.file)?.file
-  write(site, surveys, home, "table")
+  write(site, surveys, home, archives, "table")
 }
 
-fn write(site: Site, surveys: [Survey], home: Size?, table_name: Str) -> Text {
+fn write(site: Site, surveys: [Survey], home: Size?, archives: [Text], table_name: Str) -> Text {
   sections = plain_findings.sections_by_page(surveys)
-  broken = plain_findings.broken_links(site, surveys, sections)
+  (broken, links_left_out) = plain_findings.broken_links(site, surveys, sections, archives)
   suggested = plain_suggestions.suggest(site, sections, broken)
-  unreachable = home.map(page => plain_findings.unreachable_pages(site, surveys, page))
+  lost = home.map(page => plain_findings.unreachable_pages(site, surveys, page))
+  unreachable = lost?.filter(name => not plain_findings.is_archived(site.keys_of(name), archives))
+  left_out = links_left_out + (lost?.size else 0) - (unreachable?.size else 0)
 
   var text = ""
   if not broken.is_empty() { text.add("Broken links\n\n") }
@@ -52,6 +56,7 @@ fn write(site: Site, surveys: [Survey], home: Size?, table_name: Str) -> Text {
   }
 
   text.add(summary(surveys, broken, unreachable?.size))
+  if not archives.is_empty() { text.add("Left out (archived): {left_out}\n") }
   text
 }
 

@@ -177,6 +177,10 @@ pub fn Site.trail(self, start: Target, starts_starred: Bool) -> Trail {
   Trail { hops, landing: :redirect_loop }
 }
 
+pub fn Site.keys_of(self, saved_as: Text) -> List<names.Key> {
+  @file_by_key.keys().filter(key => @files[@file_by_key[key]].saved_as.has(saved_as))
+}
+
 pub fn Site.holds_anything(self, starred: Address) -> Bool {
   redirected = @rules.filter(rule => rule.is_followed).map(rule => rule.source.key())
   (@file_by_key.keys() + redirected).any(key => key.starts_with(names.key(starred.folder())))

@@ -36,7 +36,8 @@ pub data Redirect {
   is_to_tis_620: Bool = false,
 }
 
-pub data Model { files: List<File>, redirects: List<Redirect> = [] }
+// Each of the archives has both its first and its final slash.
+pub data Model { files: List<File>, redirects: List<Redirect> = [], archives: List<Text> = [] }
 
 // A heading for each broken target, with its places, and the unreachable pages. All are sorted.
 pub data Report {
@@ -45,6 +46,7 @@ pub data Report {
   page_count: Int = 0,
   link_count: Int = 0,
   outside_count: Int = 0,
+  left_out: Int? = none,
 }
 
 pub fn Address.is_page(self) -> Bool { not @path.ends_with(".pdf") }
@@ -250,12 +252,17 @@ fn Model.has_section(self, page: Address, name: Text) -> Bool {
   name is "" | "top" or @files.any(file => file.address == page and file.sections.has(name))
 }
 
+pub fn Model.is_archived(self, address: Address) -> Bool {
+  @archives.any(folder => address.path.starts_with(folder))
+}
+
 // Links are grouped by their heading, and by whether they meet a redirect.
 type Tally {
   places: Map<(Text, Bool), List<Text>> = Map(),
   leads_to: List<(Address, Address)> = [],
   link_count: Int = 0,
   outside_count: Int = 0,
+  left_out: Int = 0,
 }
 
 fn Tally.add_link(edit self, model: Model, page: File, link: Link, place: Text) {
@@ -273,7 +280,11 @@ fn Tally.add_link(edit self, model: Model, page: File, link: Link, place: Text) 
     model.complaint(asked, link.section, landing) else return
   }
 
-  @places.get_or_insert((heading, is_redirected), []).push(place)
+  if model.is_archived(page.address) and not heading.ends_with("refresh loop") {
+    @left_out += 1
+  } else {
+    @places.get_or_insert((heading, is_redirected), []).push(place)
+  }
 }
 
 fn Tally.add_redirect(edit self, model: Model, redirect: Redirect, place: Text) {
@@ -281,7 +292,11 @@ fn Tally.add_redirect(edit self, model: Model, redirect: Redirect, place: Text) 
   (from, section) =
     (redirect.from, if model.passes_by(redirect, redirect.from) { redirect.section } else { none })
   heading = model.complaint(from, section, model.visit(from, section)) else return
-  @places.get_or_insert((heading, model.answer(from) is :redirect(_)), []).push(place)
+  if model.is_archived(from) and not heading.ends_with("redirect loop") {
+    @left_out += 1
+  } else {
+    @places.get_or_insert((heading, model.answer(from) is :redirect(_)), []).push(place)
+  }
 }
 
 // Home is /index.html, and the table is in the file "table".
@@ -305,14 +320,17 @@ pub fn Model.report(self) -> Report {
     }
   }
 
+  lost = pages.filter(page => not reached.has(page.address))
+  left_out = tally.left_out + lost.count(page => @is_archived(page.address))
   Report {
     broken: tally.places.map((group, places) => (group.0, places.sorted())).sorted(),
-    unreachable: pages
-      .filter(page => not reached.has(page.address))
+    unreachable: lost
+      .filter(page => not @is_archived(page.address))
       .map(page => page.saved_as)
       .sorted(),
     page_count: pages.size,
     link_count: tally.link_count,
     outside_count: tally.outside_count,
+    left_out: if @archives.is_empty() { none } else { left_out },
   }
 }
