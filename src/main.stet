@@ -7,6 +7,7 @@ import parallel
 import system
 import ./addresses
 import ./archives { Archives }
+import ./names
 import ./redirects { Rule }
 import ./report { Report }
 import ./saved_copy
@@ -134,7 +135,8 @@ fn find_archives(served: Site, folders: [Text], skipped: [Text]) -> Archives? {
   if folders.is_empty() { return none }
   Archives(served, folders) catch bad {
     warn_of_skipped(skipped)  // That may be why the folder seems empty.
-    fail CannotCheck { message: "--archive {bad.written}: {bad.problem.message}" }
+    shown = names.display(system.raw_name_bytes(bad.written))
+    fail CannotCheck { message: "--archive {shown}: {bad.problem.message}" }
   }
 }
 

@@ -1,6 +1,6 @@
 #!/bin/sh
 # Checks a generated site with the built program, $PROGRAM, in the working folder. Set PAGES to a
-# multiple of 100 to try another size.
+# multiple of 100, from 200 up, to try another size.
 set -eu
 pages=${PAGES:-5000}
 
@@ -39,6 +39,14 @@ expect_line "Broken targets: $((pages / 10))"
 expect_line "Unreachable pages: 0"
 expect_line "  try /กอง0/ข่าว10.html"
 
+# Every folder but the first is an archive.
+code=0
+"$PROGRAM" site --redirects table $(seq -f '--archive /กอง%g' 1 $((pages / 100 - 1))) > out || code=$?
+[ "$code" = 1 ]
+expect_line "Links: $((pages * 53 + 1))"
+expect_line "Broken targets: 10"
+expect_line "Left out (archived): $((pages / 10 - 10))"
+
 # Closing the chain makes each of its redirects a loop, and cuts the ring off.
 sed '$s| .*| /old0|' table > looped
 code=0
@@ -46,6 +54,13 @@ code=0
 [ "$code" = 1 ]
 [ "$(grep -c ': redirect loop$' out)" = "$pages" ]
 expect_line "Unreachable pages: $pages"
+
+# The loops are still listed if the whole site is an archive.
+code=0
+"$PROGRAM" site --redirects looped --archive / > out || code=$?
+[ "$code" = 1 ]
+[ "$(grep -c ': redirect loop$' out)" = "$pages" ]
+expect_line "Left out (archived): $((pages + pages / 10 + 1))"
 
 # Every page refreshes to the next, by way of a redirect. That's only a loop once the ring is closed.
 mkdir ring

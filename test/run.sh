@@ -33,6 +33,15 @@ expect_exit 1 "$PROGRAM" site/
 expect_text out '/เขต.pdf: not found'
 expect_text out '/alias.pdf: not found'
 
+# An archive may be named in TIS-620, with no escapes.
+mkdir -p records/กอง
+: > records/index.html
+echo '<a href="gone">' > records/กอง/a.html
+expect_exit 0 "$PROGRAM" records --archive "$(printf '/\241\315\247')"
+expect_text out 'Left out (archived): 2'
+expect_exit 2 "$PROGRAM" records --archive "$(printf '/\241\315/')"
+expect_text err '--archive /กอ/:'
+
 # Symbolic links that lead out of the copy, or around in a circle, aren't followed.
 echo '<a href="secret">' > outside.html
 ln -s ../outside.html site/outside.html
