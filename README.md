@@ -45,6 +45,7 @@ That prints:
 | `--host NAME` | A host name of the site. Full URLs are only checked if their host is named, and so are the links of a page whose `<base>` is one. It can be repeated. |
 | `--home ADDRESS` | The home page, which is `/` by default. |
 | `--index NAME` | The page that serves a folder, in place of `index.html`, `default.asp` and the like. It can be repeated. |
+| `--archive FOLDER` | A folder, such as `/2540/`, whose problems are left out of the report. It can be repeated. |
 
 Each line of the table has an old address, a new one and perhaps a 3xx status. Separate them with
 spaces, or with tabs if a name has a space in it. A line that begins with `#` is a comment. Begin
@@ -69,9 +70,20 @@ A loop is broken whether it's made of redirects, of meta refreshes that wait les
 of both. Once a file was saved with a query, as `view.php?id=1` is, a link to it with a query that
 wasn't saved is broken too.
 
-The exit code is 0 if nothing is wrong, and 1 if a link is broken or a page is unreachable. It's 2
-if the check is incomplete: something couldn't be read, an option or the table is wrong, or there's
-no home page.
+An *archive* is a folder of records that may not be edited. Name it from the root, in any spelling,
+with or without its final slash. It's refused if it holds no file and no redirected address.
+- The report leaves out the broken links on the pages under it, those of its pages that are
+  unreachable, and the broken table lines whose old address is under it. A last line,
+  `Left out (archived): N`, counts them. `Broken targets` and `Unreachable pages` count what's listed.
+- **Loops are still listed:** a table line whose chain is a loop, and a refresh that's on one. An
+  archived page's other links to them are left out. To mend a refresh loop without editing its pages,
+  redirect one of them.
+- Its pages are still read. Links to them are checked, their own links make pages reachable, and they
+  can be suggested.
+
+The exit code is 0 if nothing is listed, and 1 if a broken link or an unreachable page is. It's 2 if
+the check is incomplete: something couldn't be read, an option or the table is wrong, or there's no
+home page.
 
 ## Limits
 - A chain that would follow folder lines more than 20 times is a `redirect loop`, since browsers give
@@ -86,7 +98,7 @@ no home page.
 
 ## Speed
 On four cores, it checks a generated site of 100,000 cached pages (3 GB, with 11 million links, 20,000
-redirects and 70,000 broken targets) in about 0.55 seconds and 75 MB. Reading the files is about two
+redirects and 70,000 broken targets) in about 0.55 seconds and 80 MB. Reading the files is about two
 fifths of that. To make that site and time it:
 
     python3 bench/make_site.py tmp/load
@@ -97,7 +109,8 @@ ASCII in them are resolved by vector code. Others, such as those with a query, t
 long.
 
 Adding 5,000 folder lines costs that site about a tenth more time. If the whole site is moved, so
-that most links go through a folder line, it takes about 60% longer.
+that most links go through a folder line, it takes about 60% longer. Naming 1,500 archives adds no
+time that can be measured.
 
 ## What's proved and what's tested
 The proofs are about calls that return, so they don't rule out a panic.
@@ -158,10 +171,11 @@ Proved:
   keeps the rest of the path and the query, and the next hop chooses afresh. A request that an
   exception wins finds a file or nothing, even on its second try.
 - Every redirect that's followed and whose own chain is a loop is listed as broken, with its line in
-  the table, and the check then doesn't pass. A folder line's own chain is that of its `*`.
+  the table, even in an archive, and the check then doesn't pass. A folder line's own chain is that
+  of its `*`.
 - A link into a loop is never settled. Each one that a page's survey hands on is listed, with its
-  page and line.
-- The report's parts have each broken target once, and a loop's entry says "redirect loop".
+  page and line, unless its page is archived.
+- The report's parts have each listed target once, and a loop's entry says "redirect loop".
 
 Only tested:
 - Reading the table. Which new addresses could mean two places is compared with the library's URL
@@ -184,20 +198,34 @@ model that follows each refresh as a visitor would, and tried on a ring of 5,000
 
 ### Unreachable pages
 Proved:
-- A page is listed as unreachable exactly when no chain of the surveyed links leads to it from home,
-  in whatever order the pages come. A file that isn't a page counts as reached, and has no links.
+- A page is listed as unreachable exactly when it isn't archived and no chain of the surveyed links
+  leads to it from home, in whatever order the pages come. A file that isn't a page counts as
+  reached, and has no links.
 - A link that lands on a file counts as leading to it, even if its section is missing.
 - The report's parts have each of those pages once.
 
 Only tested: finding home, that each page's links are surveyed under that page, and that every
 survey is added.
 
+### Archives
+Proved:
+- Once it's known which pages and table lines are archived, a broken link is kept for the report
+  exactly if it's outside them, or is a table line or a refresh that loops. A target is listed
+  exactly if a link to it is kept.
+- A key is under the archives exactly if it begins with one of their keys, final slash included.
+
+Only tested:
+- Reading and refusing the folders, and finding the files and lines that have those keys.
+- That the report is the same however the archives are spelled, ordered or repeated.
+- That what's left has the same reason and suggestions as without the option.
+- Filing the kept links under their targets, the order of those, and the count of what's left out.
+
 ### The report as a whole
 Only tested:
 - That every broken link is reported once, and no working link is. The broken links, unreachable
   pages, totals and exit code of random sites match a separate model's (src/site_model.tests). Its
   sites have queries, index pages, bases, hosts, shared menus, refreshes, all three kinds of line
-  end, redirects that give a section, folder lines and exceptions.
+  end, redirects that give a section, folder lines, exceptions and archives.
 - On random sites full of odd names and links, the report matches that of a plain version of the
   check (src/plain_*.tests), byte for byte.
 - A check that couldn't read everything exits with 2, including when the disk fails partway.

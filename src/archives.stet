@@ -47,6 +47,8 @@ fn folder_key(written: Str, hosts: [Text]) -> names.Key {
 
 // This takes a lookup for each folder in the key, however many archives there are.
 fn is_under(key: [u8], folders: Set<names.Key>) -> Bool {
+  claim result == any folder in folders { folder.last() == '/' and key.starts_with(folder) }
+
   for at, byte in key {
     if byte == '/' and folders.has(key[..at + 1]) { return true }
   }
