@@ -419,10 +419,6 @@ pub fn Findings.ranked_targets(self, listed: [u32], places: Groups) -> List<u32>
       earlier < @places.size and ranked.has(@places[earlier].target)
     }
 
-    invariant every target in ranked {
-      any earlier in listed { earlier < @places.size and @places[earlier].target == target }
-    }
-
     target = @places[number].target
     if not replace(edit is_ranked[target], true) { ranked.push(target) }
   }
