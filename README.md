@@ -113,82 +113,82 @@ that most links go through a folder line, it takes about 60% longer. Naming 1,50
 time that can be measured.
 
 ## What's proved and what's tested
-The proofs are about calls that return, so they don't rule out a panic.
+The proofs cover single steps of the check, and don't rule out a panic. REVIEWS.md lists known bugs.
+
+These jobs join the steps together. The rules below rely on them, and they're only tested:
+- Telling which files are pages, and reading each of them.
+- Checking each link that's found, and recording the result under its own page.
+- Writing and printing the report, including its `from`, `try` and `redirects to` lines, its order
+  and its totals.
+- Choosing between exit codes 1 and 2.
 
 ### Links and comments
 Proved:
-- The links and sections that are found on a page are exactly those that a plain scan finds. That
-  includes the masks that skip tags, and the menus that are reused. The plain scan is
-  src/markup.stet, which goes a byte at a time, reads names in lower case and shares no code with
-  the scanner.
+- The links and sections that are found on a page are exactly those that a plain scan finds, even
+  where masks skip tags or a repeated menu is reused. The plain scan is src/markup.stet, which goes a
+  byte at a time, ignores the case of tag and attribute names, and shares no code with the scanner.
 - That scan finds nothing in a comment: from a `<!--` that's between tags to the first `-->` or
   `--!>`, or else to the end of the page.
-- A link in a menu is only passed over if one with the same text was settled on an earlier page,
-  and in the same folder if it was settled as relative.
+- A link in a repeated menu is only skipped if one with the same text passed on an earlier page. If
+  that one was noted as relative, both have to start from the same folder.
 
 Only tested:
-- Which files are pages, that each of them is scanned, and that each link that's found is checked.
 - That the plain scan reads HTML as the standard says. The scanner is compared with a second plain
   scan and with the library's tokenizer, on random and damaged pages.
-- That a settled link would lead to the same place from the later page. Every kind of link is tried
+- That a skipped link would lead to the same place from the later page. Every kind of link is tried
   in a menu, under every pair of kinds of `<base>`.
 - Reading UTF-16, character references, `srcset` and meta refreshes, and counting lines.
 - That changing the case of tag and attribute names changes neither the report nor the exit code.
 
 ### Spellings of a name
-Proved:
-- Two links that spell the same path and query in the same encoding make the same request, whichever
-  bytes are escaped. That's for relative links and those from the root that have a path with no `:`
-  or backslash in it, no tab or line break anywhere, and no space or control character at either
-  end.
-- A path of Thai and ASCII has one key in UTF-8 and in TIS-620, unless three of its TIS-620 bytes in
-  a row would also be Thai in UTF-8.
-- The vector shortcut gives a relative link, or one from the root, the key that the general code
-  does, if it's given the key of the page's folder. For a full URL, it gives the key of what follows
-  the host.
-- Which file or redirect a request meets depends only on the keys of its path and query, and the
-  shortcut meets the same one. Each file is found by its key, unless a redirect is
-  there, whatever the keys' hashes are.
+Links, files and table lines are matched by their *keys*. A key is an address with its escapes
+decoded and its Thai in one encoding.
 
-Only tested: making the keys of the saved files and of a page's folder, matching hosts, finding
-sections, folders' index pages, and the links that the first rule leaves out.
+Proved:
+- Escaping any of the bytes in a link's path or query doesn't change the address that it asks for.
+  That's for relative links and those from the root. It leaves out a link with no path, such as
+  `?id=1`, one with a `:` or a backslash in its path, one with a tab or a line break, and one that
+  begins or ends with a space or a control character.
+- A path of Thai and ASCII has the same key in UTF-8 and in TIS-620, unless three of its TIS-620
+  bytes in a row would also be Thai in UTF-8.
+- The fast vector code gives a relative link, or one from the root, the same key as the general code.
+  For a full URL, it gives the key of what follows the host.
+- Addresses whose paths and queries have the same keys find the same file or redirect. Each file is
+  found by its key, unless it's redirected.
+
+Only tested:
+- Working out a saved file's address from its name, and so where its relative links start from.
+- The links that the first rule leaves out, matching hosts, and finding sections and index pages.
 
 ### Queries
-Proved: where a file was saved with queries, a request for it with a query reaches no file but the
-one that's found by that query, unless it's redirected. That goes for a redirect's new address too.
+Proved: once a file is known to have been saved with queries, an address with a query reaches only
+the copy with that query, unless it's redirected. That goes for a redirect's new address too.
 
 Only tested: reading the query in a saved file's name, which index page a folder's query finds, that
 a folder has the queries of all its index pages, and that a query is ignored where none was saved.
 
 ### Redirects and their loops
-Proved:
-- Each redirect leads on to the one that a request for its new address meets, and a redirect wins
-  over a file. A request lands in a loop exactly when its chain never ends, or follows more than 20
-  folder lines. Otherwise it lands where the chain does, with the last section that was given on the
-  way.
-- Once the lines are filed under their old addresses, an ordinary line or exception beats a folder
-  line, and the deepest folder line wins. None catches a path outside its folder. A folder that moves
-  keeps the rest of the path and the query, and the next hop chooses afresh. A request that an
-  exception wins finds a file or nothing, even on its second try.
-- Every redirect that's followed and whose own chain is a loop is listed as broken, with its line in
-  the table, even in an archive, and the check then doesn't pass. A folder line's own chain is that
-  of its `*`.
-- A link into a loop is never settled. Each one that a page's survey hands on is listed, with its
-  page and line, unless its page is archived.
-- The report's parts have each listed target once, and a loop's entry says "redirect loop".
+Proved, once the table has been read and its lines have been filed under their old addresses:
+- An address is a redirect loop exactly when its chain never ends, or follows folder lines more than
+  20 times. Otherwise it leads to the chain's end, with the last section that was given on the way.
+- A redirect beats a file, a line for one address beats a folder line, and a deeper folder beats a
+  shallower one. Exceptions rank in the same way. No folder line catches a path outside its folder.
+- A line such as `/old/* /new/*` keeps the rest of the path and the query, and the next hop chooses
+  its line afresh.
+- An address that an exception wins is never redirected, even when it's tried with a final slash.
+- If a table line's chain is a loop, the report has an entry for it, even in an archive, and the check
+  doesn't pass. For a folder line, that's the chain of its `*`.
+- A link into a loop never counts as working, and a loop's entry says "redirect loop".
 
 Only tested:
-- Reading the table. Which new addresses could mean two places is compared with the library's URL
-  resolver.
-- Choosing which redirects to follow. One that only changes a scheme, a host or an encoding is
-  followed only if it's part of a loop, which is compared with a model of a server.
-- Filing the folder lines and exceptions, and that reordering a table changes neither the pages'
-  broken links nor the unreachable pages.
+- Reading the table, and filing its folder lines and exceptions. Which new addresses could mean two
+  places is compared with the library's URL resolver.
+- Finding the loops among lines that only change a scheme, a host or an encoding. The other such
+  lines are ignored by the rules above. This is compared with a model of a server.
 - That checking each folder line's `*` is enough to find every endless chain. That's compared with
   visitors who are sent to real addresses.
-- Whether a folder holds anything, and the addresses that "redirects to" shows.
-- That a survey hands on each link that it didn't settle.
-- The rest of each entry, printing the parts, and the exit code of a check that doesn't pass.
+- That reordering a table changes neither the pages' broken links nor the unreachable pages.
+- Whether the folder that a line leads to holds anything.
 
 ### Refresh loops
 Proved: a link that's listed as being on a refresh loop never shares its entry with one that isn't.
@@ -198,27 +198,25 @@ model that follows each refresh as a visitor would, and tried on a ring of 5,000
 
 ### Unreachable pages
 Proved:
-- A page is listed as unreachable exactly when it isn't archived and no chain of the surveyed links
-  leads to it from home, in whatever order the pages come. A file that isn't a page counts as
-  reached, and has no links.
-- A link that lands on a file counts as leading to it, even if its section is missing.
-- The report's parts have each of those pages once.
+- If there's a home page, a page is listed as unreachable exactly when it isn't archived and no chain
+  of the recorded links leads to it from home.
+- A link counts as leading to its page even if its section is missing.
 
-Only tested: finding home, that each page's links are surveyed under that page, and that every
-survey is added.
+Only tested: finding the home page.
 
 ### Archives
 Proved:
-- Once it's known which pages and table lines are archived, a broken link is kept for the report
-  exactly if it's outside them, or is a table line or a refresh that loops. A target is listed
-  exactly if a link to it is kept.
-- A key is under the archives exactly if it begins with one of their keys, final slash included.
+- An archive covers exactly the addresses that begin with its folder and a slash, so `/2540/` doesn't
+  cover `/2540-plan.html`.
+- Once it's known which pages and table lines are archived, their broken links are left out, and no
+  others are. A table line whose chain is a loop stays in, and so does a refresh that was found to be
+  on one.
+- A broken target is listed once if any link to it is left, and otherwise not at all.
 
 Only tested:
-- Reading and refusing the folders, and finding the files and lines that have those keys.
+- Reading and refusing the folders, and finding the pages and table lines that are under them.
 - That the report is the same however the archives are spelled, ordered or repeated.
 - That what's left has the same reason and suggestions as without the option.
-- Filing the kept links under their targets, the order of those, and the count of what's left out.
 
 ### The report as a whole
 Only tested:
