@@ -82,3 +82,103 @@ The check fails, and the webmaster may have nothing to mend:
 - **Is `+` a space in a query?** `s.php?q=a+b` doesn't find the file `s.php?q=a b`.
 - **Should hosts still share their redirects, now that there are folder lines?** With both hosts
   named, `http://old.example/* https://www.example/old/*` makes every address a `redirect loop`.
+
+## 2027-01-08, a second review, at 92dd5f8
+The code hasn't changed, so the bugs and questions above still stand. Tried on the built program:
+- Five copies that wget saved, with different options, of a site with 26 awkward addresses.
+- 1,000 random sites, each with repeated menus and again with every tag made unique. No two reports
+  differed.
+- Suggestions for about 3,600 missing Thai and ASCII names, against a plain count of typos. None
+  differed.
+- By hand: the command line, Thai host names, extensions, other alphabets, character references,
+  `srcset`, malformed refreshes, a piped table and a full disk.
+- 300 runs while a page with a broken link was being replaced and deleted. None passed.
+- A link of 50 MB, 100,000 missing sections, 100,000 missing pictures among 150,000 with similar
+  names, and 50,000 redirects between encodings with 100 hosts. The slowest took 11 seconds.
+
+### Bugs, worst first
+Rules are numbered as in NOTES.md. A file is empty unless its contents are given.
+
+**6. If `--redirects` is given twice, the first table is dropped without warning.**
+- Input: `index.html`, and `--redirects t1 --redirects t2`, where t1 is `/a /a` and t2 is `/b /`.
+- Right answer: exit code 2, which README.md gives for a wrong option, or else `/a: redirect loop`
+  (rule 3). It's an easy mistake, since three of the other four options can be repeated.
+- The program lists nothing, and exits with 0. In the other order, it lists the loop.
+
+**7. A Thai host name isn't recognized in TIS-620, so its broken links and loops pass.**
+- Input: `--host ศธ.ไทย`. `index.html` is in TIS-620, and links to `http://ศธ.ไทย/gone.html`.
+- Right answer: `/gone.html: not found`, as when the page is in UTF-8. The host is named, and a
+  browser makes the same request from both pages (rule 5).
+- The program counts the link as leaving the site, and exits with 0.
+- Likewise, the table `/a http://ศธ.ไทย/a` is a `redirect loop` in UTF-8, but passes in TIS-620.
+
+**8. A page that wget saved isn't found if its query holds an escaped Thai address.**
+- Input: `index.html` links to `print.php?u=%2F%25E0%25B8%2581.html`, as a print or login link to
+  `/ก.html` would. The file is `print.php?u=%2F%E0%B8%81.html`, as wget names it by default.
+- Right answer: exit code 0, since that query was saved (rules 5 and 9). It passes if the `%2F` is
+  taken out of both.
+- The program lists the link as `not found`, and the page as unreachable.
+
+**9. A link that wget converted isn't found if its name is in UTF-8 and its query is in TIS-620.**
+This is bug 3 the other way round: here the link has the `%3F`, and the file has a plain `?`.
+- Input, as `wget -k -E` saves it: `index.html` links to `ข่าว.php%3Fq=%A1%CD%A7.html`. The file is
+  `ข่าว.php?q=กอง.html`, with just `กอง` in TIS-620.
+- Right answer: exit code 0, as when both are all in UTF-8. README.md advises converting the links,
+  and NOTES.md lets a query have its own encoding.
+- The program lists the link as `not found`, and the page as unreachable.
+- It also garbles the file's name, even if nothing links to it: `เธ%82เน%88เธฒเธง.php?q=กอง.html`.
+
+**10. Suggestions miss the right file, and may offer a wrong one.** By NOTES.md, they ignore the
+extension, an extension has no Thai or hyphen, and a name of three characters may be one typo away.
+So each of these links from `index.html` should get the file beside it:
+
+| Link | File | The program suggests |
+|-|-|-|
+| `พ.ร.บ.การศึกษา` | `พ.ร.บ.การศึกษา.html` | only another act, the page `พ.ร.บ.งบประมาณ` (which has `<p>`) |
+| `v1.0-news` | `v1.0-news.html` | nothing |
+| `contact.hmtl` | `contact.html` | nothing, though `contact.htm` gets it |
+| `news/indx.html` | `news/index.html` | nothing |
+| `ข่าว&#8203;ใหม่.html`, with a zero-width space | `ข่าวใหม่.html` | nothing, though a hyphen there gets it |
+
+The last is printed with its space unescaped, so the report seems to say that an existing file is
+`not found`.
+
+**11. Some UTF-8 names that aren't Thai are printed as Thai nonsense.**
+- Input: the files `ລາວ.html` (in Lao) and `30°.html`. `index.html` links to `old/ລາວ.html`.
+- Right answer: those names, and `try /ລາວ.html`.
+- The program lists `เบฅเบฒเบง.html` and `30ยฐ.html`, which don't exist, and says `try /เบฅเบฒเบง.html`.
+- If that suggestion is copied into a UTF-8 page, the link passes, though no file has that name.
+
+**12. A refresh whose delay runs straight into other text is read as a link.**
+- Input: `index.html` has `<meta http-equiv="refresh" content="30s">`.
+- Right answer: exit code 0. NOTES.md says that a refresh is only a link if it has an address, and
+  by the HTML standard a browser ignores this one.
+- The program lists `/s: not found`.
+- `content="0url=a.html"`, which a browser ignores too, makes `a.html` count as reachable.
+
+**13. A symbolic link to a file in the copy is refused if it goes by way of the copy's parent.**
+- Input: the copy is `s`. `s/l.html` is a symbolic link to `../s/index.html`, which links to `l.html`.
+- Right answer: exit code 0, as when the link has the file's absolute path. NOTES.md says that a link
+  to a file in the copy is a file of its own.
+- The program lists `/l.html: not found`, says that access is denied, and exits with 2.
+
+### For the owner to decide
+Each of these was seen, and may be deliberate.
+
+The check passes, though something is wrong:
+- **Is a Thai host the same as its `xn--` spelling?** `--host ศธ.ไทย` leaves links to
+  `xn--p3c5a.xn--o3cw4h` unchecked, and the other way round.
+- **Should a link that no visitor can follow count as leaving the site?** `\\server\share\a.doc` and
+  `htp://h.example/gone.html` do, though `C:\` links are broken.
+
+The check fails, and the webmaster may have nothing to mend:
+- **Should two spellings of one file be told apart?** With `ก.html` saved in both encodings, the same
+  line is printed twice, and the one page counts as two unreachable ones. If the TIS-620 file only
+  refreshes to the UTF-8 one, that's a `refresh loop`.
+- **Should a table line that mixes tabs and spaces be refused?** `/a`, a tab and `/b.html 301`
+  redirects to the missing `/b.html 301`.
+- **Should `INDEX.HTM` and `index.cfm` serve their folders by default?** They don't.
+
+Memory:
+- **Should a large download need its size in memory?** A check with a 5 GB `video.ashx?id=1` took
+  5 GB, though that file isn't a page.
