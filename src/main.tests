@@ -1098,3 +1098,22 @@ test "a refresh loop in an archive is listed, until a redirect breaks it" with s
     },
   )
 }
+
+test "a redirected index page's links are read from its folder's address" with scenarios {
+  news = refresh("0;url=?lang=th")
+  files = [
+    ("site/index.php", "<a href=?id=1>\n<a href=?id=9>\n<a href=news/>\n".bytes),
+    ("site/index.php?id=1", "<a href=?id=2>".bytes),
+    ("site/index.php?id=2", "".bytes),
+    ("site/news/index.php", news[..]),
+    ("site/news/index.php?lang=th", "".bytes),
+    ("table", "/index.php /\n/news/index.php /news/\n".bytes),
+  ]
+  with_site(files, () => {
+    entry = "/?id=9: not found\n  from index.php:2\n"
+    expect run_command("site --redirects table") == CommandResult {
+      exit_code: 1,
+      stdout: "Broken links\n\n{entry}\n{totals(5, 5, 0, 1, "0")}",
+    }
+  })
+}
