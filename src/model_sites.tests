@@ -110,6 +110,32 @@ pub fn with_folder_lines(take plain: Model, edit rng: Rng) -> Model {
   model
 }
 
+// Redirects the own addresses of the index pages, mostly to their folders, and gives those pages
+// links that have no path.
+pub fn with_redirected_index_pages(take plain: Model, edit rng: Rng) -> Model {
+  var model = plain
+  known = model.files.map(file => file.address)
+  for edit file in model.files {
+    (folder, some("index.html" | "default.htm")) = file.address.path.cut_last('/') else continue
+    from = Address { path: file.address.path, query: pick(queries, edit rng) }
+    to = if rng.below(4) > 0 { Address { path: "{folder}/" } } else { any_address(known, edit rng) }
+    if not model.redirects.any(line => line.from == from) {
+      model.redirects.push(Redirect { from, to })
+    }
+
+    for query in Set.of(queries) {
+      file.links.push(Link {
+        start: :same_page,
+        query,
+        section: pick(sections, edit rng),
+        delay: pick([none, some(0s)], edit rng),
+      })
+    }
+  }
+
+  model
+}
+
 // Archives some of the folders that have files, or the whole site if none is chosen.
 pub fn with_archives(take plain: Model, edit rng: Rng) -> Model {
   chosen = old_folders

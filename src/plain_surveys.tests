@@ -1,5 +1,5 @@
 // The plain version of surveys.stet, which follows each link by itself.
-import ./addresses { Target }
+import ./addresses { Address, Target }
 import ./file_names
 import ./names
 import ./pages
@@ -29,7 +29,11 @@ pub data Survey {
 
 pub fn survey(site: Site, file: Size, saved_as: Str, contents: [u8]) -> Survey {
   page = parse(contents)
-  own = Target.inside(file_names.served_at(site.files[file].address))
+  named = file_names.served_at(site.files[file].address)
+  ways_in = [Target.inside(named), :inside(Address { path: named.folder(), query: named.query })]
+  own = ways_in.first_where(
+    way => site.first_rule(way) is none and site.follow(way) == :file(file, none)
+  ) else ways_in[0]
   base = addresses.resolve(page.base else [], own, site.hosts)
   var found = Survey { file, saved_as, link_count: page.links.size }
 

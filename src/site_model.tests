@@ -198,9 +198,16 @@ fn Model.holds_anything(self, starred: Address) -> Bool {
 
 data Click { asked: Address, landing: Landing, is_redirected: Bool }
 
+// What's in the address bar of a visitor who's looking at this page.
+fn Model.seen_at(self, page: Address) -> Address {
+  folder = Address { ..page, path: "{page.path.cut_last('/').0}/" }
+  [page, folder].first_where(asked => @answer(asked) == :file(page)) else page
+}
+
 // It's none if the link is to another site.
 fn Model.click(self, page: File, link: Link) -> Click? {
-  base = if page.base is some(given) { given.resolve(page.address) } else { page.address }
+  own = @seen_at(page.address)
+  base = if page.base is some(given) { given.resolve(own) } else { own }
   asked = try link.resolve(base)
 
   // A browser moves within a page without asking the server.
