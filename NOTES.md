@@ -28,6 +28,8 @@
 13. Whatever is listed without `--archive`, for a page or table line outside the archives, is still
     listed with it, with the same reason and suggestions.
 14. The report is the same however the archives are spelled, ordered or repeated.
+15. A link gets the answer that a visitor to its page would get, however its host, name and query are
+    spelled, within README.md's limits.
 
 ## Other rules
 Pages and links:
@@ -43,6 +45,8 @@ Pages and links:
   One that's written like `<title/>` is empty.
 - A page or the table may be in UTF-16 if it has a byte order mark. In both, CR, LF and CR LF each
   end one line. Any of the table's lines may begin with a byte order mark.
+- If an index page's own address is redirected, and its folder's still serves it with the same query,
+  its links and its `<base>` are read from the folder's. So its `#gone` is listed as `/news/#gone`.
 - A `file:` or `C:\` link is always broken.
 - A section is an `id` or an `<a name>`. `#` and `#top` always work, and a `#` on a file that isn't a
   page is ignored. A link to a missing section still reaches its page.

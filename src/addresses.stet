@@ -44,6 +44,9 @@ pub fn Address.folder(self) -> [u8] { @path[..@path.cut_last('/').0.size + 1] }
 
 pub fn Address.name(self) -> [u8] { @path[@folder().size..] }
 
+// Returns its folder's address, with the same query.
+pub fn Address.without_name(self) -> Address { Address { path: @folder(), query: @query } }
+
 // Returns the part of a path that the * stands for, in a `starred` path that may be spelled
 // differently.
 pub fn below(path: [u8], starred: [u8]) -> [u8] {

@@ -59,7 +59,7 @@ pub fn address_of(saved_as: Str) -> Address {
   }
 }
 
-// Returns the address at which a visitor sees the file that was saved under this one. A tool may
+// Returns the address at which the server has the file that was saved under this one. A tool may
 // escape the ? before a query too, but one that comes before any dot is part of the name.
 pub fn served_at(take saved: Address) -> Address {
   (name, some(query)) = saved.name().cut('?') else return saved

@@ -175,8 +175,7 @@ fn Site.add_folders(edit self) {
   }
 
   for (_, file) in index_pages.sorted() {
-    address = @served_at(file)
-    @add_route(Address { path: address.folder(), query: address.query }.key(), :file(file))
+    @add_route(@served_at(file).without_name().key(), :file(file))
   }
 }
 
@@ -419,6 +418,15 @@ pub fn Site.address(self, file: Size) -> Address {
 }
 
 pub fn Site.served_at(self, file: Size) -> Address { file_names.served_at(@address(file)) }
+
+// Returns the address that a page's links are read from. Visitors see an index page at its folder's
+// address if its own is redirected.
+pub fn Site.seen_at(self, file: u32) -> Address {
+  own = @served_at(file)
+  if @index_rank(file) is none or not @route(:inside(own)).is_redirected() { return own }
+  folder = own.without_name()
+  if @route(:inside(folder)) == :file(file) { folder } else { own }
+}
 
 // Returns the page's path in the copy.
 pub fn Site.saved_as(self, page: Page) -> Text {

@@ -55,12 +55,12 @@ type Checker {
   defined_on: List<u32?> = [],  // the latest page to have each section
 }
 
-// What a page's links are relative to: the page itself, unless it names a `target` that differs.
-// `folder` is as the Resolver takes it.
-data Base { file: u32, target: Target?, folder: List<u8>? }
+// What a page's links are relative to. It `is_own` unless the page names a `target` other than the
+// address where it's seen. `folder` is as the Resolver takes it.
+data Base { file: u32, target: Target, is_own: Bool, folder: List<u8>? }
 
 // If it isn't, then even a link from the root leaves the site.
-fn Base.is_inside(self) -> Bool { @target is none | some(:inside(_)) }
+fn Base.is_inside(self) -> Bool { @target is :inside(_) }
 
 pub fn Surveyor.new(site: Site) -> Surveyor {
   Surveyor { checker: Checker { resolver: Resolver(site.hosts) } }
@@ -125,18 +125,14 @@ fn Checker.check(
 }
 
 fn base_of(site: Site, file: u32, written: [u8]?) -> Base {
+  own = Target.inside(site.seen_at(file))
   if written is none and site.is_ordinary(file) {
-    return Base { file, target: none, folder: site.keys.at(file).cut_last('/').0 }
+    return Base { file, target: own, is_own: true, folder: site.keys.at(file).cut_last('/').0 }
   }
 
-  own = Target.inside(site.served_at(file))
   target = addresses.resolve(pages.decode_references(written else []), own, site.hosts)
   folder = if target is :inside(address) { ordinary.key_of(address.folder()) } else { none }
-  Base {
-    file,
-    target: if target == own { none } else { target },
-    folder: folder.map(key => copy key[..key.size - 1]),
-  }
+  Base { file, is_own: target == own, target, folder: folder.map(key => copy key[..key.size - 1]) }
 }
 
 const escape_signs = ascii_set("%&")
@@ -205,7 +201,7 @@ inline fn Survey.aim(edit self, site: Site, key: [u8], found: u32?, route: Route
 
 fn Checker.add_other_mark(edit self, site: Site, mark: Mark, written: [u8], base: Base) -> Outcome {
   match mark.kind {
-    :link if base.target is none and @is_to_own_section(written) => @survey.link_count += 1
+    :link if base.is_own and @is_to_own_section(written) => @survey.link_count += 1
     :link => return @add_unusual_link(site, mark, pages.decode_references(written), base)
     :image_list => for link in pages.image_addresses(pages.decode_references(written)) {
       _ = @add_unusual_link(site, mark, link, base)
@@ -242,13 +238,12 @@ fn Checker.add_unusual_link(
   base: Base,
   is_instant: Bool = false,
 ) -> Outcome {
-  var target =
-    addresses.resolve(link, base.target else :inside(site.served_at(base.file)), site.hosts)
+  var target = addresses.resolve(link, base.target, site.hosts)
   name = if edit target is :inside(address) { address.section.take() } else { none }
   section = name.map(spelled => @survey.section_names.add(spelled))
 
   // A browser moves within a page without asking the server, so no redirect applies.
-  is_within = link.starts_with("#") and base.target is none
+  is_within = link.starts_with("#") and base.is_own
   route = if is_within { Route.file(base.file) } else { site.route(target) }
   is_relative = target is not :outside and not link.starts_with("/")
   outcome = @follow(site, route, section, is_relative)
