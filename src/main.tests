@@ -1124,3 +1124,12 @@ test "a redirected index page's links are read from its folder's address" with s
     }
   })
 }
+
+test "a second table or home page is refused, even if it's the same" with scenarios {
+  (option, second) = (each("--redirects", "--home"), each(" t1", " t2", "=t2"))
+  with_site([("site/index.html", ""), ("t1", "/a /a\n"), ("t2", "/b /\n")], () => {
+    ran = run_command("{option} t1 site {option}{second}")
+    expect ran.exit_code == 2 and ran.stdout.is_empty()
+    expect ran.stderr.contains("{option} was given twice")
+  })
+}
