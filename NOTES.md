@@ -30,6 +30,7 @@
 14. The report is the same however the archives are spelled, ordered or repeated.
 15. A link gets the answer that a visitor to its page would get, however its host, name and query are
     spelled, within README.md's limits.
+16. The check never passes without reading every table that the command line names.
 
 ## Other rules
 Pages and links:

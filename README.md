@@ -41,9 +41,9 @@ That prints:
 
 | Option | Meaning |
 |-|-|
-| `--redirects FILE` | The redirect table. |
+| `--redirects FILE` | The redirect table. A second one is refused, so join your tables into one file. |
 | `--host NAME` | A host name of the site. Full URLs are only checked if their host is named, and so are the links of a page whose `<base>` is one. It can be repeated. |
-| `--home ADDRESS` | The home page, which is `/` by default. |
+| `--home ADDRESS` | The home page, which is `/` by default. A second one is refused. |
 | `--index NAME` | The page that serves a folder, in place of `index.html`, `default.asp` and the like. It can be repeated. |
 | `--archive FOLDER` | A folder, such as `/2540/`, whose problems are left out of the report. It can be repeated. |
 
