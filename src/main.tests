@@ -1133,3 +1133,24 @@ test "a second table or home page is refused, even if it's the same" with scenar
     expect ran.stderr.contains("{option} was given twice")
   })
 }
+
+test "a Thai host is the site's in TIS-620 too, but not as xn--" with scenarios {
+  home = """
+    <a href="http://%C8%B8.%E4%B7%C2/gone.html">x</a>
+    <a href="http://%C8%B8.%E4%B7%C2/plan.html">x</a>
+    <a href="http://xn--p3c5a.xn--o3cw4h/gone.html">x</a>
+    """
+  files = [
+    ("site/index.html", home.bytes),
+    ("site/plan.html", "".bytes),
+    ("table", "/a http://%C8%B8.%E4%B7%C2/a\n".bytes),
+  ]
+  entries = "/a: redirect loop\n  redirects to /a\n  from table:1\n\n"
+    + "/gone.html: not found\n  from index.html:1\n"
+  with_site(files, () => {
+    expect run_command("site --redirects table --host ศธ.ไทย") == CommandResult {
+      exit_code: 1,
+      stdout: "Broken links\n\n{entries}\n{totals(2, 3, 1, 2, "0")}",
+    }
+  })
+}
