@@ -1,5 +1,6 @@
 // These tests run the real main on a simulated machine.
 import random
+import system
 import server/scenarios { CommandResult, main_host, run_command, start_command, write_file }
 import ./model_sites
 import ./odd_sites
@@ -1152,5 +1153,36 @@ test "a Thai host is the site's in TIS-620 too, but not as xn--" with scenarios 
       exit_code: 1,
       stdout: "Broken links\n\n{entries}\n{totals(2, 3, 1, 2, "0")}",
     }
+  })
+}
+
+fn as_arguments(name: Str) -> List<Text> {
+  model_sites.spellings_of(name).map(bytes => system.decode_file_name(bytes))
+}
+
+// In TIS-620, the second host is also valid UTF-8.
+test "a host is the same however the option, a page and the table spell it" with scenarios {
+  host = each("www.ศธ.ไทย", "เขต.th")
+  spellings = [host + "", host.upper_ascii() + "."].flat_map(name => model_sites.spellings_of(name))
+  var home = List<u8>(), lines = List<u8>(), broken = List<(Text, List<Text>)>()
+  for index, spelled in spellings {
+    next = spellings[(index + 1) % spellings.size]
+    home += concat(["<a href=http://", spelled, "/gone{index}>\n"])
+    lines += concat(["http://", spelled, "/a{index} http://", next, ":80/a{index}\n"])
+    broken.push(("/gone{index}: not found", ["index.html:{index + 1}"]))
+    broken.push(("/a{index}: redirect loop", ["table:{index + 1}"]))
+  }
+
+  with_site([("site/index.html", home[..]), ("table", lines[..])], () => {
+    ran = run_command("site --redirects table --host {each(as_arguments(host))}")
+    expect read_report(ran.stdout)
+      == site_model.Report { broken: broken.sorted(), page_count: 1, link_count: spellings.size }
+  })
+}
+
+test "a home page or an index page may be named in any spelling" with scenarios {
+  with_site([("site/แรก.html", "")], () => {
+    expect run_command("site {each("--home", "--index")} {each(as_arguments("แรก.html"))}")
+      == CommandResult { stdout: totals(1, 0, 0, 0, "0") }
   })
 }

@@ -378,6 +378,15 @@ fn spell(name: Str, is_tis_620: Bool, edit rng: Rng) -> List<u8> {
   escape(encode(name, is_tis_620), byte => byte is not '/' | '*' and rng.below(2) < escaped_in_two)
 }
 
+// Returns a name in each encoding, with none of its bytes escaped, with its Thai, and with all.
+pub fn spellings_of(name: Str) -> List<List<u8>> {
+  [encode(name, false), encode(name, true)].flat_map(bytes => [
+    bytes,
+    escape(bytes, byte => byte >= 0x80),
+    escape(bytes, _ => true),
+  ])
+}
+
 fn encode(name: Str, is_tis_620: Bool) -> List<u8> {
   if not is_tis_620 { return copy name.bytes }
   name.char_list().map(char => u8(if Int(char) < 0x80 { Int(char) } else { Int(char) - 0x0d60 }))
