@@ -55,6 +55,8 @@ Pages and links:
 Names:
 - Case matters in paths: `News.html` and `news.html` are different pages.
 - A Thai name is one page in TIS-620 and in UTF-8.
+- A host is the same in either encoding and any case, escaped or not. Its `xn--` spelling is another
+  host.
 - Files' own names may have escapes too. Two files whose names are spellings of one name are one
   page, with the links and sections of both. A `%3F` after a dot begins the file's query.
 - Each name in a path has one encoding, and so does the query, which needn't be the same one. A

@@ -200,25 +200,28 @@ pub fn is_starred(written: [u8]) -> Bool {
 
 fn resolve_with_host(after_scheme: [u8], hosts: [Text]) -> Target {
   (host, rest) = cut_host(after_scheme)
-  if not hosts.any(own => host.equals_no_case_ascii(bare_host(own))) { return :outside }
+  if not hosts.any(own => host == host_key(own)) { return :outside }
   :inside(root().join(rest))
 }
 
-fn cut_host(after_scheme: [u8]) -> (List<u8>, [u8]) {
+fn cut_host(after_scheme: [u8]) -> (names.Key, [u8]) {
   link = after_scheme.trim_start_chars("/")
   end = link.find_in_or_end(after_host)
-  (bare_host(link[..end]), link[end..])
+  (host_key(link[..end]), link[end..])
 }
 
-// Leaves out what doesn't change the site: a user's name, a standard port and a final dot.
-fn bare_host(authority: [u8]) -> List<u8> {
+// Leaves out what doesn't change the site: a user's name, a standard port, a final dot, and the
+// name's case and spelling.
+fn host_key(authority: [u8]) -> names.Key {
   host = authority.cut_last('@').1 else authority
   name = host.strip_suffix(":80") else host.strip_suffix(":443") else host
-  names.unescape(name.trim_end_chars("."))
+  var key = names.key(names.unescape(name).trim_end_chars("."))
+  for edit byte in key { byte = byte.lower_ascii() }
+  key
 }
 
 // What a server can tell apart in an address of the site. A part that isn't written is none.
-pub data Url { scheme: List<u8>?, host: List<u8>?, request: List<u8> }
+pub data Url { scheme: List<u8>?, host: names.Key?, request: List<u8> }
 
 // Fills in the parts that it leaves out, as a browser does that's at `current`.
 pub fn Url.seen_from(self, current: Url) -> Url {
@@ -231,9 +234,9 @@ pub fn url_of(written: [u8], hosts: [Text]) -> Url? {
   link = clean(written.trim_chars(padding))
   scheme = scheme_of(link)
   host = if scheme is some(name) {
-    some(cut_host(link[name.size + 1..]).0.lower_ascii())
+    some(cut_host(link[name.size + 1..]).0)
   } else if link.starts_with("//") {
-    cut_host(link).0.lower_ascii()
+    cut_host(link).0
   } else {
     none
   }

@@ -112,11 +112,11 @@ fn load_site(options: Options, edit skipped: List<Text>) -> Site {
   index_names = if options.index_names.is_empty() {
     usual_index_names.words().map(name => "{name}")
   } else {
-    options.index_names
+    as_spellings(options.index_names)
   }
 
   var (served, rules) = parallel.both_complete(
-    () => Site(runs.take(), options.hosts, index_names),
+    () => Site(runs.take(), as_spellings(options.hosts), index_names),
     () => parse_rules(redirect_table, options),
   )
 
@@ -125,10 +125,20 @@ fn load_site(options: Options, edit skipped: List<Text>) -> Site {
 }
 
 fn parse_rules(contents: [u8], options: Options) -> List<Rule> {
-  redirects.parse(contents, options.hosts) catch bad {
+  redirects.parse(contents, as_spellings(options.hosts)) catch bad {
     name = options.redirects?.text() else ""
     fail CannotCheck { message: "{name}:{bad.line}: {bad.problem.message}" }
   }
+}
+
+const ascii = ascii_set_where(_ => true)
+
+// An argument that isn't UTF-8, such as a name in TIS-620, gets percent escapes for its bytes.
+fn as_spellings(arguments: [Text]) -> List<Text> {
+  arguments.map(argument => {
+    typed = system.raw_name_bytes(argument)
+    if typed.utf8() is none { typed.percent_encode(ascii) } else { argument }
+  })
 }
 
 fn find_archives(served: Site, folders: [Text], skipped: [Text]) -> Archives? {
