@@ -1186,3 +1186,14 @@ test "a home page or an index page may be named in any spelling" with scenarios 
       == CommandResult { stdout: totals(1, 0, 0, 0, "0") }
   })
 }
+
+test "a page that wget saved is found if its query holds an escaped Thai address" with scenarios {
+  files = [
+    ("site/index.html", `<a href="print.php?u=%2F%25E0%25B8%2581.html">x</a>`.bytes),
+    ("site/print.php?u=%2F%E0%B8%81.html", `<a href="ก.html">x</a>`.bytes),
+    ("site/ก.html", "".bytes),
+  ]
+  with_site(files, () => {
+    expect run_command("site") == CommandResult { stdout: totals(3, 2, 0, 0, "0") }
+  })
+}
