@@ -1,3 +1,6 @@
+import random
+import system
+
 const saved: List<Text> = [
   "a.html", "news/index.htm", "news/index.html", "%E0%B8%81.html", "ก.html", "view.php",
   "view.php?id=1", "50%25.pdf", "ก.php?ข",
@@ -6,8 +9,8 @@ const saved: List<Text> = [
 fn Site.paths_of(self, file: Size) -> Text { @unusual.get(file)?.join(" ") else @usual_path(file) }
 
 fn visit(link: Str, redirect_table: Str = "", also_saved: [Text] = []) -> Text {
-  paths = saved + also_saved
-  var site = Site([Run([], paths.map(path => path.bytes))], ["h"], ["index.html", "index.htm"])
+  paths = (saved + also_saved).map(path => system.raw_name_bytes(path))
+  var site = Site([Run([], paths.map(path => path[..]))], ["h"], ["index.html", "index.htm"])
   site.add_rules(redirects.parse(redirect_table, site.hosts))
   :inside(asked) = addresses.resolve(link, :inside(addresses.root()), []) else return "outside"
   match site.landing(site.route(:inside(asked))) {
@@ -48,6 +51,39 @@ test "a file that was saved with a query only stands in for an empty one" {
 
 test "a file's literal name doesn't get round its queries" {
   expect visit("50%2525.pdf?v=2", also_saved: ["50%.pdf?v=1"]) == "no /50%2525.pdf?v=2"
+}
+
+// wget decodes an address once, and then escapes what a file's name can't have.
+fn saved_by_wget(path: Str, query: Str) -> Text {
+  name = if path.ends_with("/") { "{path}index.html" } else { path + "" }
+  escaped = query.percent_decode_lenient().flat_map(byte => if byte is '/' | 0..=0x1f | 0x7f {
+    concat([[byte].percent_encode()])
+  } else {
+    [byte]
+  })
+
+  system.decode_file_name(concat([name[1..].percent_decode_lenient(), "?", escaped]))
+}
+
+// An address in a query has been escaped once more, and may have another in its own query.
+const query_parts: List<Text> = [
+  "a", "/", "%2F", "%2f", "%252F", "%3F", "%0A", "%25", "ก", "%A1", "%25E0%25B8%2581", "%25A1",
+  "%2525E0%2525B8%252581", "%2520",
+]
+
+test "whatever query wget saved, its link finds it, and a link with another doesn't" (seed: u64) {
+  var rng = random.new(seed), query = "u="
+  for _ in 0..rng.below(6) { query.add(query_parts[rng.below(query_parts.size)]) }
+  for path in ["/view.php", "/ก.php", "/%A1/a.php", "/", "/news/", "/a%2520b/"] {
+    name = saved_by_wget(path, query)
+    expect visit("{path}?{query}", also_saved: [name]) == name
+    expect visit("{path}?{query}%2F", also_saved: [name]).starts_with("no ")
+  }
+}
+
+test "a query that's escaped twice doesn't find the copy for one that's escaped once" {
+  expect visit("view.php?u=%2F%25E0%25B8%2581", also_saved: ["view.php?u=%2Fก"])
+    == "no /view.php?u=/%25E0%25B8%2581"
 }
 
 test "a folder's queries count, whichever file has them" {
