@@ -59,6 +59,9 @@ Names:
   host.
 - Files' own names may have escapes too. Two files whose names are spellings of one name are one
   page, with the links and sections of both. A `%3F` after a dot begins the file's query.
+- A file is also found if its escapes are taken as they're written, by a link that has `%25` for each
+  `%` in its name, or just in its query. That goes for an index page at its folder's address too.
+  wget escapes a query's slashes and control characters, so each such escape may be read either way.
 - Each name in a path has one encoding, and so does the query, which needn't be the same one. A
   character reference, such as `&#8211;`, takes the encoding of the name that it's in.
 - `%2F` and a backslash are slashes, and `//` in a path is `/`.

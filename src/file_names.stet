@@ -50,13 +50,23 @@ pub fn Run.new(folder: [u8], saved_names: [[u8]]) -> Run {
 
 // A tool that saves a site may escape its files' names, and puts a page's query after a ? in them.
 pub fn address_of(saved_as: Str) -> Address {
+  written = as_written(saved_as)
+  Address { path: names.unescape(written.path), query: names.unescape(written.query) }
+}
+
+// Returns the addresses that the file has if the % signs in its query are the server's own, and
+// perhaps those in its path too.
+pub fn literal_addresses(saved_as: Str) -> List<Address> {
+  written = as_written(saved_as)
+  query = names.unescape_unsavable(written.query)
+  [written.path, names.unescape(written.path)].map(path => Address { path, query })
+}
+
+fn as_written(saved_as: Str) -> Address {
   raw = system.raw_name_bytes("/{saved_as}")
   name_start = raw.cut_last('/').0.size
   (name, query) = raw[name_start..].cut('?')
-  Address {
-    path: names.unescape(raw[..name_start + name.size]),
-    query: names.unescape(query else []),
-  }
+  Address { path: raw[..name_start + name.size], query: query else [] }
 }
 
 // Returns the address at which the server has the file that was saved under this one. A tool may

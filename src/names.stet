@@ -26,6 +26,23 @@ const punctuation: List<(u8, Char)> = [
 // Decodes percent escapes once. As in a browser, a % that doesn't begin an escape is kept.
 pub fn unescape(written: [u8]) -> List<u8> { written.percent_decode_lenient() }
 
+// Decodes just the escapes of slashes and control characters. wget adds those to a query to make it
+// a file's name, where they can't be told from the query's own.
+pub fn unescape_unsavable(query: [u8]) -> List<u8> {
+  var out = List<u8>()
+  for byte in query {
+    out.push(byte)
+    if out is [.., '%', _, _]
+        and out.last_items(2).parse_digits(16) is some(code)
+        and code is 0..=0x1f | 0x2f | 0x7f {
+      out.truncate(out.size - 3)
+      out.push(u8(code))
+    }
+  }
+
+  out
+}
+
 pub spec fn unescaped(written: [u8]) -> [u8] { written.percent_decoded_leniently(false) }
 
 // Whether `written` is `name` with any of its bytes escaped, in either case. A % has to be escaped.

@@ -17,7 +17,8 @@ const stems =
     + "รายงานผลการดำเนินงานประจำปีงบประมาณ|รายงานผลการดำเนินงานประจำปีงบปะรมาณ"
 
 const endings =
-  ".html|.html|.html|.html|.html|.htm|.pdf||.php|.php?id=1|.php?ก|.html?^A1|.html%3Fid=1"
+  ".html|.html|.html|.html|.html|.htm|.pdf||.php|.php?id=1|.php?ก|.html?^A1|.html%3Fid=1|"
+    + ".html?%2F%A1%2F"
 
 const link_starts = "||||/|/|/|/|../|../../|./|a/../|%2e%2e/|//moe.example/|http://moe.example/|"
   + "https://moe.example/|HTTPS://MOE.example:443/|https://moe.example|https://other.example/|"

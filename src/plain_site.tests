@@ -42,14 +42,39 @@ pub fn Site.new(
 }
 
 // A tool that saves a site may escape its files' names, and puts a page's query after a ? in them.
-fn address_of(saved_name: Str) -> Address {
+fn address_of(
+  saved_name: Str,
+  is_path_literal: Bool = false,
+  is_query_literal: Bool = false,
+) -> Address {
   raw = system.raw_name_bytes("/{saved_name}")
   name_start = raw.cut_last('/').0.size
   (name, query) = raw[name_start..].cut('?')
+  path = raw[..name_start + name.size]
   Address {
-    path: names.unescape(raw[..name_start + name.size]),
-    query: names.unescape(query else []),
+    path: if is_path_literal { copy path } else { names.unescape(path) },
+    query: if is_query_literal {
+      before_wget(query else [])
+    } else {
+      names.unescape(query else [])
+    },
   }
+}
+
+// wget escapes a query's slashes and control characters, and no others.
+fn before_wget(query: [u8]) -> List<u8> {
+  var out = copy query
+  for at in query.find_all_bytes("%") {
+    escape = query[at..].first_items(3)
+    decoded = names.unescape(escape)
+    if decoded is ['/' | 0..=0x1f | 0x7f] { out = out.replace(escape, decoded) }
+  }
+
+  out
+}
+
+fn literal_addresses(saved_name: Str) -> List<Address> {
+  [address_of(saved_name, true, true), address_of(saved_name, false, true)]
 }
 
 fn group_spellings(saved_names: [Text]) -> List<File> {
@@ -71,16 +96,27 @@ fn index_files(files: [File], index_keys: [names.Key]) -> Map<names.Key, Size> {
     for name in file.saved_as {
       if name.has('%') {
         _ = by_key.position_or_insert(names.key(system.raw_name_bytes("/{name}")), number)
+        for address in literal_addresses(name) {
+          _ = by_key.position_or_insert(address.key(), number)
+        }
       }
     }
   }
 
-  for index_key in index_keys {
-    for number, file in files {
-      served = file_names.served_at(file.address)
-      if names.key(served.name()) != index_key { continue }
-      folder = Address { path: served.folder(), query: served.query }
-      _ = by_key.position_or_insert(folder.key(), number)
+  for is_literal in [false, true] {
+    for index_key in index_keys {
+      for number, file in files {
+        found: List<Address> = if is_literal {
+          file.saved_as.flat_map(name => literal_addresses(name))
+        } else {
+          [file_names.served_at(file.address)]
+        }
+
+        for served in found.filter(address => names.key(address.name()) == index_key) {
+          folder = Address { path: served.folder(), query: served.query }
+          _ = by_key.position_or_insert(folder.key(), number)
+        }
+      }
     }
   }
 
@@ -105,7 +141,11 @@ fn Site.route(self, address: Address, is_starred: Bool) -> Route {
 fn Site.exact_route(self, address: Address, asked: [u8]) -> Route? {
   request = address.key()
   if @winner(address, false) is some(rule) { return :redirect(rule, address) }
-  if @file_by_key.get(request) is some(file) { return :file(file) }
+  as_saved = Address { ..address, query: before_wget(address.query) }.key()
+  if (@file_by_key.get(request) else @file_by_key.get(as_saved)) is some(file) {
+    return :file(file)
+  }
+
   plain = try @file_by_key.get(names.key(address.path))
   paths = [names.key(asked), names.key(address.path), @files[plain].address.key()]
   if paths.any(path => @has_queries(path)) { Route.nothing } else { Route.file(plain) }

@@ -158,10 +158,18 @@ fn Site.add_literal_names(edit self) {
   for file in @unusual.keys().sorted() {
     invariant @extends(old self)
 
-    for path in @unusual[file].filter(path => path.has('%')) {
+    for path in @paths_with_percent(file) {
       @add_route(names.key(system.raw_name_bytes("/{path}")), :file(u32(file)))
+      if not path.has('?') { continue }
+      for address in file_names.literal_addresses(path) {
+        @add_route(address.key(), :file(u32(file)))
+      }
     }
   }
+}
+
+fn Site.paths_with_percent(self, file: Size) -> List<Text> {
+  @unusual.get(file)?.filter(path => path.has('%')) else []
 }
 
 fn Site.add_folders(edit self) {
@@ -174,8 +182,17 @@ fn Site.add_folders(edit self) {
     if rank is some(found) { index_pages.push((found, u32(file))) }
   }
 
-  for (_, file) in index_pages.sorted() {
+  index_pages.sort()
+  for (_, file) in index_pages {
     @add_route(@served_at(file).without_name().key(), :file(file))
+  }
+
+  for (_, file) in index_pages {
+    for address in @paths_with_percent(file).flat_map(file_names.literal_addresses) {
+      if @index_keys.has(names.key(address.name())) {
+        @add_route(address.without_name().key(), :file(file))
+      }
+    }
   }
 }
 
@@ -447,6 +464,14 @@ spec fn Site.exact_route_at(self, key: [u8]) -> Route {
   if is_exact { @route_at(key) } else { :nothing }
 }
 
+// A file's name doesn't tell a slash in its query from a %2F, so a query with both needs another
+// try.
+spec fn Site.query_route_at(self, path: [u8], query: [u8]) -> Route {
+  own = @exact_route_at(path + ['?'] + query)
+  as_saved = @exact_route_at(path + ['?'] + names.unescape_unsavable(query))
+  if own is :nothing and query.has('%') and as_saved is :file(_) { as_saved } else { own }
+}
+
 spec fn Site.exact_route_for(self, path: [u8], query: [u8]?) -> Route {
   bare = if query is some(key)
       and @exceptions.has(path + ['?'] + key)
@@ -456,7 +481,7 @@ spec fn Site.exact_route_for(self, path: [u8], query: [u8]?) -> Route {
     @exact_route_at(path)
   }
 
-  whole = if query is some(key) { @exact_route_at(path + ['?'] + key) } else { bare }
+  whole = if query is some(key) { @query_route_at(path, key) } else { bare }
   has_own_line = whole is :redirect(_)
     or bare is :redirect(_)
     or @exceptions.has(path)
@@ -489,7 +514,7 @@ spec fn Site.route_for(self, path: [u8], query: [u8]?) -> Route {
   found = @exact_route_for(matched, query)
   is_missing = found is :file(file)
     and query is some(key)
-    and @exact_route_at(matched + ['?'] + key) is :nothing
+    and @query_route_at(matched, key) is :nothing
     and (@queried.has(path)
       or @queried.has(matched)
       or @keys.strings.items.get(file) is some(own) and @queried.has(own))
@@ -526,14 +551,18 @@ spec fn Site.was_saved_with_query(self, path: [u8]) -> Bool {
 }
 
 // If the address or the file that it reaches was saved with queries, a request with a query only
-// gets the copy that has that query.
+// gets the copy that has that query, as far as a file's name can tell.
 spec fn Site.keeps_to_query(self, path: [u8], query: [u8]?, route: Route) -> Bool {
   if query is some(key)
       and route is :file(file)
       and (@was_saved_with_query(path)
         or @was_saved_with_query(@keys.strings.items.get(file) else path)) {
-    route == @route_at(path + ['?'] + key) or route == @route_at(path + ['/', '?'] + key)
+    @is_copy(route, path, key) or @is_copy(route, path, names.unescape_unsavable(key))
   }
+}
+
+spec fn Site.is_copy(self, route: Route, path: [u8], query: [u8]) -> Bool {
+  route == @route_at(path + ['?'] + query) or route == @route_at(path + ['/', '?'] + query)
 }
 
 pub fn Site.route(self, target: Target) -> Route {
@@ -655,6 +684,12 @@ fn Site.exact_route(self, path: [u8], query: [u8]?, asked: [u8]) -> Route? {
   }
 
   if with_query is not :nothing { return with_query }
+  if query is some(key)
+      and key.has('%')
+      and @route_of(concat([path, "?", names.unescape_unsavable(key)])) is :file(file) {
+    return :file(file)
+  }
+
   if without_query is :nothing { return none }
 
   // Where other queries were saved, the plain file can't stand in for one that wasn't.
