@@ -1197,3 +1197,21 @@ test "a page that wget saved is found if its query holds an escaped Thai address
     expect run_command("site") == CommandResult { stdout: totals(3, 2, 0, 0, "0") }
   })
 }
+
+test "a dotted name, a zero-width space or a typo in an ending gets the obvious file"
+    with scenarios {
+  (link, shown, meant) = each(
+    ("พ.ร.บ.การศึกษา", "พ.ร.บ.การศึกษา", "พ.ร.บ.การศึกษา.html"),
+    ("v1.0-news", "v1.0-news", "v1.0-news.html"),
+    ("ข่าว&#8203;ใหม่.html", "ข่าว%E2%80%8Bใหม่.html", "ข่าวใหม่.html"),
+    ("contact.hmtl", "contact.hmtl", "contact.html"),
+    ("news/indx.html", "news/indx.html", "news/index.html"),
+  )
+
+  home = "<a href='{link}'>"
+  others = [meant, "พ.ร.บ.งบประมาณ", "plan/index.html"].map(name => "site/{name}")
+  with_site([("site/index.html", home.bytes)] + others.map(path => (path[..], "<p>".bytes)), () => {
+    expect run_command("site").stdout.split_text("\n\n").get(1)
+      == "/{shown}: not found\n  try /{meant}\n  from index.html:1"
+  })
+}
