@@ -52,3 +52,8 @@ test shown {
 test "a name is always safe to print" (name: List<u8>) {
   expect not display(name).char_list().any(char => char.is_unsafe_to_print())
 }
+
+test "a zero-width space is shown as its escape, and leaves the rest of its name alone" {
+  (before, after) = each(("ข่าว", "ใหม่"), ("%A2%E8", "%D2%C7"), ("%E1%BC%B9", ".pdf"), ("", "é"))
+  expect shown("{before}\u{200b}{after}") == "{shown(before)}%E2%80%8B{shown(after)}"
+}
