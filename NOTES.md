@@ -131,4 +131,6 @@ The report:
 - There are up to three suggestions, from the closest names, ignoring case, folder and extension.
   A name may be one typo away if it has three characters, and two if it has six. If more than 256
   files share a name, only those whose addresses begin or end most like the link's are considered.
+- A missing page only gets pages, and any other file only gets files that aren't pages. A name whose
+  extension seems mistyped gets both, with the pages first.
 - With no home page, the broken links are still reported, and no page counts as left out.

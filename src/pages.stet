@@ -1,6 +1,7 @@
 // Tells pages from other files, and reads the links in the values of their attributes.
 import html
 import ./names
+import ./typos
 
 const spaces = ascii_set(" \t\n\r\u{c}")
 const between_images = ascii_set(" \t\n\r\u{c},")
@@ -118,6 +119,21 @@ pub fn kind_of(name: [u8]) -> Kind {
 // Thai abbreviations and version numbers have dots in them too.
 fn is_extension(ending: [u8]) -> Bool {
   ending.any(byte => byte.is_letter()) and not ending.any(byte => byte is ' ' | '-' | 0x80..=0xff)
+}
+
+// Returns a name without its extension, which a query that was saved after %3F may follow.
+pub fn stem(name: [u8]) -> [u8] {
+  (start, some(ending)) = name.cut_last('.') else return name
+  if is_extension(ending.cut('?').0) { start } else { name }
+}
+
+// Whether a name that isn't a page's was likely meant as one, as a.hmtl and a.php-old are. Only
+// html and htm may have typos, since .js is one away from .jsp.
+pub fn has_mistyped_extension(name: [u8]) -> Bool {
+  if kind_of(name) is :page { return false }
+  ending = name.cut_last('.').1?.lower_ascii() else return false
+  page_extensions.any(known => ending.starts_with(known))
+    or ["html", "htm"].any(known => typos.is_within(known, ending, 1))
 }
 
 fn has_extension(name: [u8], extensions: [Text]) -> Bool {

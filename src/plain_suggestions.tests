@@ -22,7 +22,14 @@ pub fn suggest(site: Site, sections: SectionsByPage, broken: [Broken]) -> List<L
   parallel.map(broken, group => match group.fault {
     :missing(address) => {
       index = if pages.kind_of(address.name()) is :other { other_index } else { page_index }
-      index.best(title(site, address), address.key()).map(file => site.files[file].address)
+      name = names.key(address.name()).lower_ascii()
+      var files = index.best(title(site, address), address.key())
+      if pages.has_mistyped_extension(name) {
+        as_page = page_index.best(name.cut_last('.').0, address.key())
+        files = if pages.kind_of(name) is :other { as_page + files } else { files + as_page }
+      }
+
+      Set.of(files).keys().first_items(max_suggestions).map(file => site.files[file].address)
     }
     :no_section(page, section) => {
       key = names.key(section)
@@ -70,7 +77,7 @@ fn title(site: Site, address: Address) -> names.Key {
     return names.key(address.folder().trim_end_chars("/").cut_last('/').1 else []).lower_ascii()
   }
 
-  name.cut_last('.').0
+  pages.stem(name)
 }
 
 fn Index.best(self, wanted_title: [u8], wanted_key: [u8]) -> List<Size> {

@@ -56,11 +56,14 @@ pub fn Suggester.suggest(
     match site.landing(broken.route) {
       :missing(last_rule) => {
         (path_key, request_key) = missing_keys(site, found, target, last_rule) else continue
-        is_other = pages.kind_of(path_key.cut_last('/').1 else []) is :other
+        name = path_key.cut_last('/').1 else []
+        (is_other, is_mistyped) =
+          (pages.kind_of(name) is :other, pages.has_mistyped_extension(name))
         edit missing = if is_other { missing_others } else { missing_pages }
-        missing.positions.push(position)
-        missing.titles.push(title(site, path_key).lower_ascii())
-        missing.keys.push(request_key)
+        missing.add(position, title(site, path_key), request_key)
+        if is_mistyped {
+          missing_pages.add(position, name.cut_last('.').0, request_key)
+        }
       }
       :file(file, giver) => {
         key = if giver is some(rule) {
@@ -80,8 +83,14 @@ pub fn Suggester.suggest(
   suggested
 }
 
-// Missing files, each with its position among the targets.
+// Missing files, each with its position among the targets. One may come twice, with two titles.
 data Missing { positions: List<Size> = [], titles: Strings = Strings(), keys: Strings = Strings() }
+
+fn Missing.add(edit self, position: Size, wanted: [u8], key: [u8]) {
+  @positions.push(position)
+  @titles.push(wanted.lower_ascii())
+  @keys.push(key)
+}
 
 // Returns the keys of a missing address, without its query and with it. It's none if what's missing
 // is a whole folder.
@@ -105,7 +114,8 @@ fn Index.suggest_files(self, site: Site, missing: Missing, edit suggested: [List
   for index, position in missing.positions {
     key = missing.keys.at(index)
     best = @best(closest[index], key, file => difference(site.keys.at(file), key))
-    suggested[position] = best.map(file => Suggestion { file })
+    for file in best { suggested[position].push_unique(Suggestion { file }) }
+    suggested[position].truncate(max_suggestions)
   }
 }
 
@@ -191,7 +201,7 @@ fn title(site: Site, path_key: [u8]) -> [u8] {
     return folder.trim_end_chars("/").cut_last('/').1 else []
   }
 
-  name.cut_last('.').0
+  pages.stem(name)
 }
 
 // `spelled` has the last of the page's names for each of its sections' keys.

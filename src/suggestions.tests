@@ -21,9 +21,8 @@ fn suggested_among(paths: Str, link: Str) -> Text {
 
   found.add(served, surveyor.finish())
   found.finish(served)
-  listed = List.filled_by(found.places.size, number => u32(number))
-  best = Suggester(served, found)
-    .suggest(served, found, found.ranked_targets(listed, found.places_by_target(listed)))[0]
+  linked = found.places.first_where(place => place.page is not none) else panic("it's broken")
+  best = Suggester(served, found).suggest(served, found, [linked.target])[0]
   best
     .map(suggestion => {
       section = suggestion.section.map(name => copy found.sections.spelling(name))

@@ -54,7 +54,7 @@ fn Dictionary.closest_misspelled(self, typed: [u8], limit: Limit) -> List<u32> {
   found
 }
 
-fn is_within(whole_word: [u8], whole_typed: [u8], typos: Int) -> Bool {
+pub fn is_within(whole_word: [u8], whole_typed: [u8], typos: Int) -> Bool {
   if (whole_word.size - whole_typed.size).abs() > typos { return false }
   if typos == 0 { return whole_word == whole_typed }
   shared = whole_word.common_prefix(whole_typed).size
