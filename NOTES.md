@@ -133,4 +133,6 @@ The report:
   files share a name, only those whose addresses begin or end most like the link's are considered.
 - A missing page only gets pages, and any other file only gets files that aren't pages. A name whose
   extension seems mistyped gets both, with the pages first.
+- A zero-width space is printed as `%E2%80%8B`. It makes a name or a section a different one, but
+  suggestions ignore it.
 - With no home page, the broken links are still reported, and no page counts as left out.

@@ -214,26 +214,43 @@ pub fn from_windows_874(byte: u8) -> Char? {
   punctuation.first_where(pair => pair.0 == byte)?.1
 }
 
-// Returns a path as a person would read it. What isn't safe for a terminal is shown as escapes.
+// It marks where Thai words end, and can't be seen. Windows-874 has no byte for it, so it's the
+// same three in a name of either encoding, and in a key.
+const zero_width_space = "\u{200b}"
+
+pub fn without_zero_width(name: [u8]) -> List<u8> { name.replace(zero_width_space, "") }
+
+// Returns a path as a person would read it. A zero-width space, and what isn't safe for a terminal,
+// are shown as escapes.
 pub fn display(path: [u8]) -> Text { path.split('/').map(name => display_name(name)).join("/") }
 
 fn display_name(name: [u8]) -> Text {
+  is_utf8_name = not is_in_windows_874(name)
+  name.split_bytes(zero_width_space)
+    .map(word => if is_utf8_name { display_utf8(word) } else { display_windows_874(word) })
+    .join("%E2%80%8B")
+}
+
+fn is_in_windows_874(name: [u8]) -> Bool {
+  without_zero_width(name).utf8().map(text => looks_like_windows_874(text)) else true
+}
+
+fn display_utf8(name: [u8]) -> Text {
   var out = ""
-  if name.utf8() is some(text) and not looks_like_windows_874(text) {
-    for char in text.chars {
-      if char.is_unsafe_to_print() {
-        out.add("{char}".percent_encode())
-      } else {
-        out.push_char(char)
-      }
-    }
-  } else {
-    for byte in name {
-      if from_windows_874(byte) is some(char) and not char.is_unsafe_to_print() {
-        out.push_char(char)
-      } else {
-        out.add_percent_encoded([byte])
-      }
+  for char in name.utf8_lossy().chars {
+    if char.is_unsafe_to_print() { out.add("{char}".percent_encode()) } else { out.push_char(char) }
+  }
+
+  out
+}
+
+fn display_windows_874(name: [u8]) -> Text {
+  var out = ""
+  for byte in name {
+    if from_windows_874(byte) is some(char) and not char.is_unsafe_to_print() {
+      out.push_char(char)
+    } else {
+      out.add_percent_encoded([byte])
     }
   }
 

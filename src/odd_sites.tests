@@ -14,11 +14,11 @@ const folders =
 const stems =
   "index|index|ก|^A1|%A1|ข่าว|ข่าว|ข้าว|^A2^E8^D2^C7|%E0%B8%82\u{0e48}าว|เขต|^E0^A2^B5|a|a b|"
     + "news|nwes|News|café|ก–ข|ก^96ข|ก^A2|50%|50%25|50%2525|a%3Fb|a%23b|a&b|^E0^B8|^E0^B9^BF|%0A|10:30|*|"
-    + "รายงานผลการดำเนินงานประจำปีงบประมาณ|รายงานผลการดำเนินงานประจำปีงบปะรมาณ"
+    + "รายงานผลการดำเนินงานประจำปีงบประมาณ|รายงานผลการดำเนินงานประจำปีงบปะรมาณ|ข่า\u{200b}ว|indx"
 
 const endings =
   ".html|.html|.html|.html|.html|.htm|.pdf||.php|.php?id=1|.php?ก|.html?^A1|.html%3Fid=1|"
-    + ".html?%2F%A1%2F"
+    + ".html?%2F%A1%2F|.hmtl"
 
 const link_starts = "||||/|/|/|/|../|../../|./|a/../|%2e%2e/|//moe.example/|http://moe.example/|"
   + "https://moe.example/|HTTPS://MOE.example:443/|https://moe.example|https://other.example/|"

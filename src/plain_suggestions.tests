@@ -21,8 +21,8 @@ pub fn suggest(site: Site, sections: SectionsByPage, broken: [Broken]) -> List<L
 
   parallel.map(broken, group => match group.fault {
     :missing(address) => {
-      index = if pages.kind_of(address.name()) is :other { other_index } else { page_index }
-      name = names.key(address.name()).lower_ascii()
+      name = simplified(names.key(address.name()))
+      index = if pages.kind_of(name) is :other { other_index } else { page_index }
       var files = index.best(title(site, address), address.key())
       if pages.has_mistyped_extension(name) {
         as_page = page_index.best(name.cut_last('.').0, address.key())
@@ -33,7 +33,7 @@ pub fn suggest(site: Site, sections: SectionsByPage, broken: [Broken]) -> List<L
     }
     :no_section(page, section) => {
       key = names.key(section)
-      section_indexes[page].best(key.lower_ascii(), key).map(number => {
+      section_indexes[page].best(simplified(key), key).map(number => {
         Address { ..site.files[page].address, section: sections[page].value_at(number) }
       })
     }
@@ -64,17 +64,19 @@ fn index_files(site: Site, is_wanted: fn(Size) -> Bool) -> Index {
 fn index_sections(sections: plain_findings.Sections) -> Index {
   var candidates = Map<names.Key, List<Candidate>>()
   for number, key in sections.keys() {
-    candidates.get_or_insert(key.lower_ascii(), []).push(Candidate { number, key })
+    candidates.get_or_insert(simplified(key), []).push(Candidate { number, key })
   }
 
   Index(candidates)
 }
 
+fn simplified(key: [u8]) -> names.Key { key.lower_ascii().replace("\u{200b}", "") }
+
 // A file's name in lower case, without its extension. An index page goes by its folder's name.
 fn title(site: Site, address: Address) -> names.Key {
-  name = names.key(address.name()).lower_ascii()
+  name = simplified(names.key(address.name()))
   if name.is_empty() or site.index_keys.any(index_key => name.equals_no_case_ascii(index_key)) {
-    return names.key(address.folder().trim_end_chars("/").cut_last('/').1 else []).lower_ascii()
+    return simplified(names.key(address.folder())).trim_end_chars("/").cut_last('/').1 else []
   }
 
   pages.stem(name)

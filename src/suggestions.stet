@@ -56,11 +56,12 @@ pub fn Suggester.suggest(
     match site.landing(broken.route) {
       :missing(last_rule) => {
         (path_key, request_key) = missing_keys(site, found, target, last_rule) else continue
-        name = path_key.cut_last('/').1 else []
+        path = names.without_zero_width(path_key)
+        name = path.cut_last('/').1 else []
         (is_other, is_mistyped) =
           (pages.kind_of(name) is :other, pages.has_mistyped_extension(name))
         edit missing = if is_other { missing_others } else { missing_pages }
-        missing.add(position, title(site, path_key), request_key)
+        missing.add(position, title(site, path), request_key)
         if is_mistyped {
           missing_pages.add(position, name.cut_last('.').0, request_key)
         }
@@ -185,7 +186,7 @@ fn index_files(site: Site, found: Findings, are_pages: Bool) -> Index {
     (file, edit titles) => if site.is_ordinary(file) {
       titles.push(title(site, site.keys.at(file)))
     } else {
-      titles.push(title(site, names.key(site.address(file).path)))
+      titles.push(title(site, names.without_zero_width(names.key(site.address(file).path))))
     },
     file => copy site.keys.at(file),
   )
@@ -213,7 +214,9 @@ fn SectionIndex.new(sections: Sections, file: u32) -> SectionIndex {
   numbers = List.filled_by(spelled.size, number => u32(number))
   index = Index(
     numbers,
-    (number, edit titles) => titles.push(sections.spelling(spelled.key_at(number))),
+    (number, edit titles) => titles.push(
+      names.without_zero_width(sections.spelling(spelled.key_at(number)))
+    ),
     number => copy sections.spelling(spelled.key_at(number)),
   )
 
@@ -222,7 +225,7 @@ fn SectionIndex.new(sections: Sections, file: u32) -> SectionIndex {
 
 fn SectionIndex.best(self, sections: Sections, key: [u8]) -> List<u32> {
   var wanted = Strings()
-  wanted.push(key.lower_ascii())
+  wanted.push(names.without_zero_width(key).lower_ascii())
   closest = @index.closest_titles(wanted)[0]
   best =
     @index.best(closest, key, number => difference(sections.spelling(@spelled.key_at(number)), key))
