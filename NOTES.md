@@ -133,6 +133,8 @@ The report:
   files share a name, only those whose addresses begin or end most like the link's are considered.
 - A missing page only gets pages, and any other file only gets files that aren't pages. A name whose
   extension seems mistyped gets both, with the pages first.
+- An index page goes by its folder's name. It also comes first for a typo of its own name in its own
+  folder, with no other folder's index page, unless another page has the link's very name.
 - A zero-width space is printed as `%E2%80%8B`. It makes a name or a section a different one, but
   suggestions ignore it.
 - With no home page, the broken links are still reported, and no page counts as left out.

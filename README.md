@@ -94,6 +94,10 @@ home page.
 - A file with an unknown extension isn't a page.
 - A name that mixes two encodings isn't found, and a short TIS-620 name that's also Thai in UTF-8 is
   read as UTF-8.
+- For suggestions, an extension is only mistyped if it's one typo from `html` or `htm`, as in
+  `contact.hmtl`, or is a page's with more after it, as in `contact.php-old`.
+- A mistyped index name, as in `news/indx.html`, only gets its own folder's index page, and only if
+  it's one typo away, apart from case and extension. A file that's redirected is never suggested.
 - `http:news.html` leaves the site, and any `<script>` tag that ends in `/>` is empty.
 
 ## Speed

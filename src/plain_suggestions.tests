@@ -1,7 +1,8 @@
 // The plain version of suggestions.stet, for plain_report.
 import parallel
-import ./addresses { Address }
+import ./addresses { Address, Target }
 import ./plain_findings { Broken, SectionsByPage }
+import ./file_names
 import ./names
 import ./pages
 import ./plain_site { Site }
@@ -29,6 +30,12 @@ pub fn suggest(site: Site, sections: SectionsByPage, broken: [Broken]) -> List<L
         files = if pages.kind_of(name) is :other { as_page + files } else { files + as_page }
       }
 
+      own = own_index_pages(site, address)
+      others = files.filter(file => not is_index(site, served_name(site, file)))
+      has_namesake = others.any(
+        file => sections.has(file) and pages.stem(served_name(site, file)) == pages.stem(name)
+      )
+      if not own.is_empty() and not has_namesake { files = own + others }
       Set.of(files).keys().first_items(max_suggestions).map(file => site.files[file].address)
     }
     :no_section(page, section) => {
@@ -39,6 +46,31 @@ pub fn suggest(site: Site, sections: SectionsByPage, broken: [Broken]) -> List<L
     }
     :empty_folder | :redirect_loop | :refresh_loop | :local_file => List<Address>()
   })
+}
+
+// The index pages of a missing page's folder, if their names are a typo away from its own.
+fn own_index_pages(site: Site, missing: Address) -> List<Size> {
+  name = simplified(names.key(missing.name()))
+  is_page = pages.kind_of(name) is not :other or pages.has_mistyped_extension(name)
+  if not is_page or is_index(site, name) { return [] }
+  (stem, folder) = (pages.stem(name), names.without_zero_width(missing.folder()))
+  site.index_keys.filter_map(key => {
+    _ = try plain_typos.closest([pages.stem(key).lower_ascii()], stem, Int(stem.size >= 3)).first()
+    page = Target.inside(Address { path: folder + key, query: missing.query })
+    if site.first_rule(page) is none and site.follow(page) is :file(file, _) {
+      some(file)
+    } else {
+      none
+    }
+  })
+}
+
+fn served_name(site: Site, file: Size) -> names.Key {
+  simplified(names.key(file_names.served_at(site.files[file].address).name()))
+}
+
+fn is_index(site: Site, name: [u8]) -> Bool {
+  site.index_keys.any(index_key => name.equals_no_case_ascii(index_key))
 }
 
 // A file or a section, by its number. It's looked up by its title, and ranked by its whole key.
@@ -75,7 +107,7 @@ fn simplified(key: [u8]) -> names.Key { key.lower_ascii().replace("\u{200b}", ""
 // A file's name in lower case, without its extension. An index page goes by its folder's name.
 fn title(site: Site, address: Address) -> names.Key {
   name = simplified(names.key(address.name()))
-  if name.is_empty() or site.index_keys.any(index_key => name.equals_no_case_ascii(index_key)) {
+  if name.is_empty() or is_index(site, name) {
     return simplified(names.key(address.folder())).trim_end_chars("/").cut_last('/').1 else []
   }
 

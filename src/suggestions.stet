@@ -21,7 +21,12 @@ const max_compared = 256
 
 pub data Suggestion { file: u32, section: u32? = none }
 
-pub type Suggester { pages: Index, others: Index, long_pages: Map<u32, SectionIndex> }
+pub type Suggester {
+  pages: Index,
+  others: Index,
+  long_pages: Map<u32, SectionIndex>,
+  index_stems: List<names.Key>,  // the site's index names, in lower case and without extensions
+}
 
 pub fn Suggester.new(site: Site, found: Findings) -> Suggester {
   (page_index, other_index) = parallel.both_complete(
@@ -37,7 +42,8 @@ pub fn Suggester.new(site: Site, found: Findings) -> Suggester {
     }
   }
 
-  Suggester { pages: page_index, others: other_index, long_pages }
+  index_stems = site.index_keys.map(key => pages.stem(key).lower_ascii())
+  Suggester { pages: page_index, others: other_index, long_pages, index_stems }
 }
 
 // Returns the suggestions for each of these broken targets, best first. Their files are looked up
@@ -49,7 +55,7 @@ pub fn Suggester.suggest(
   targets: [u32],
 ) -> List<List<Suggestion>> {
   var suggested = List.filled(targets.size, List<Suggestion>())
-  var missing_pages = Missing {}, missing_others = Missing {}
+  var missing_pages = Missing {}, missing_others = Missing {}, near_index = List<NearIndex>()
   for position, target in targets {
     broken = found.broken[target]
     if broken.is_refresh_loop { continue }
@@ -65,6 +71,13 @@ pub fn Suggester.suggest(
         if is_mistyped {
           missing_pages.add(position, name.cut_last('.').0, request_key)
         }
+
+        if is_other and not is_mistyped or is_index_name(site, name) { continue }
+
+        stem = pages.stem(name).lower_ascii()
+        query = request_key[path_key.size..].strip_prefix("?")
+        files = @index_pages_like(site, path[..path.size - name.size], stem, query)
+        if not files.is_empty() { near_index.push(NearIndex { position, stem, files }) }
       }
       :file(file, giver) => {
         key = if giver is some(rule) {
@@ -81,7 +94,44 @@ pub fn Suggester.suggest(
 
   @pages.suggest_files(site, missing_pages, edit suggested)
   @others.suggest_files(site, missing_others, edit suggested)
+  for near in near_index { near.put_first(site, found, edit suggested[near.position]) }
   suggested
+}
+
+// Returns the folder's index pages whose names are within a typo of this one, extensions aside.
+fn Suggester.index_pages_like(
+  self,
+  site: Site,
+  folder: [u8],
+  stem: [u8],
+  query: [u8]?,
+) -> List<u32> {
+  var files = List<u32>()
+  for rank, index_stem in @index_stems {
+    if typos.is_within(index_stem, stem, min(typo_limit(stem.size), 1))
+        and site.first_route(concat([folder, site.index_keys[rank]]), query, false).0
+          is :file(file) {
+      files.push_unique(file)
+    }
+  }
+
+  files
+}
+
+// A missing page whose name is like that of these index pages, in its own folder.
+data NearIndex { position: Size, stem: names.Key, files: List<u32> }
+
+// They replace any other folder's index page, but a page with the link's very name is still closer.
+fn NearIndex.put_first(self, site: Site, found: Findings, edit suggested: List<Suggestion>) {
+  var best = @files.map(file => Suggestion { file })
+  for other in suggested {
+    name = names.without_zero_width(names.key(site.served_at(other.file).name()))
+    if is_index_name(site, name) { continue }
+    if found.is_page[other.file] and pages.stem(name).equals_no_case_ascii(@stem) { return }
+    best.push_unique(other)
+  }
+
+  suggested = best.first_items(max_suggestions)
 }
 
 // Missing files, each with its position among the targets. One may come twice, with two titles.
@@ -197,12 +247,15 @@ fn title(site: Site, path_key: [u8]) -> [u8] {
   from path_key
 
   (folder, some(name)) = path_key.cut_last('/') else panic("a path begins with a slash")
-  if name.is_empty()
-      or site.index_keys.any(key => key.size == name.size and name.equals_no_case_ascii(key)) {
+  if name.is_empty() or is_index_name(site, name) {
     return folder.trim_end_chars("/").cut_last('/').1 else []
   }
 
   pages.stem(name)
+}
+
+fn is_index_name(site: Site, name: [u8]) -> Bool {
+  site.index_keys.any(key => key.size == name.size and name.equals_no_case_ascii(key))
 }
 
 // `spelled` has the last of the page's names for each of its sections' keys.
@@ -233,9 +286,11 @@ fn SectionIndex.best(self, sections: Sections, key: [u8]) -> List<u32> {
 }
 
 fn Index.closest_titles(self, wanted: Strings) -> List<List<u32>> {
-  // A short name is a typo or two away from too many others.
-  @titles.closest(wanted, size => min(size / 3, 2))
+  @titles.closest(wanted, typo_limit)
 }
+
+// A short name is a typo or two away from too many others.
+fn typo_limit(size: Size) -> typos.Limit { min(size / 3, 2) }
 
 // Returns the few that are nearest to `key`, of the candidates that have one of these titles.
 fn Index.best(self, titles: [u32], key: [u8], distance: fn(u32) -> Int) -> List<u32> {

@@ -106,9 +106,9 @@ test "a file of another kind is never taken for a mistyped page" {
   expect suggested_among("index.html app.html app.jsp app.asp", link) == ""
 }
 
-test "a name that's near an index page's still gets the pages that are nearer" {
-  expect suggested_among("index.html old/index2.html", "/index2.html")
-    == "/index.html /old/index2.html"
+test "a name that's near an index page's still gets the pages that are as near, or nearer" {
+  expect suggested_among("index.html index1.html", "/index2.html") == "/index.html /index1.html"
+  expect suggested_among("index.html old/index2.html", "/index2.html") == "/old/index2.html"
 }
 
 test "a query that was saved after %3F isn't part of the name" {
