@@ -1215,3 +1215,41 @@ test "a dotted name, a zero-width space or a typo in an ending gets the obvious 
       == "/{shown}: not found\n  try /{meant}\n  from index.html:1"
   })
 }
+
+test "a refresh to its own section is a loop if the server has to add a slash" with scenarios {
+  saved = [
+    ("site/index.html", concat(["<a href=news/><a href=plan/>"])),
+    ("site/news/index.html", refresh("0; url=/news#top")),
+    ("site/plan/index.html", refresh("0; url=/plan/#top")),
+  ]
+  with_site(saved.map(file => (file.0, file.1[..])), () => {
+    entry = "/news: refresh loop\n  from news/index.html:1\n"
+    expect run_command("site") == CommandResult {
+      exit_code: 1,
+      stdout: "Broken links\n\n{entry}\n{totals(3, 4, 0, 1, "0")}",
+    }
+  })
+}
+
+test "a refresh to its own section is a loop if it's sent back to HTTPS or UTF-8" with scenarios {
+  (address, is_loop): (List<u8>, Bool) = each(
+    (concat([each("http://moe.example/ก.html", "%A1.html", "%A1.html?q")]), true),
+    (concat([each("https://moe.example/ก.html", "//moe.example/ก.html", "ก.html", "")]), false),
+    (concat([[0xa1], ".html"]), false),  // A browser sends that in UTF-8.
+  )
+
+  page = concat([`<meta http-equiv=refresh content="0;url=`, address, `#top">`])
+  files = [
+    ("site/index.html", "<a href=ก.html>".bytes),
+    ("site/ก.html", page[..]),
+    ("table", "http://moe.example/* https://moe.example/*\n/%A1.html /ก.html".bytes),
+  ]
+  with_site(files, () => {
+    expect read_report(run_command(model_command).stdout).broken
+      == if is_loop {
+        [("/ก.html{if address.has('?') { "?q" } else { "" }}: refresh loop", ["ก.html:1"])]
+      } else {
+        []
+      }
+  })
+}
