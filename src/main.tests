@@ -341,6 +341,13 @@ test "the report on a random site with redirected index pages matches the model'
   expect_model_report(model_sites.with_redirected_index_pages(plain, edit rng), edit rng)
 }
 
+test "the report on a random site whose pages refresh to themselves matches the model's" (seed: u64)
+    with scenarios {
+  var rng = random.new(seed), plain = model_sites.generate(edit rng)
+  if rng.below(4) == 0 { plain = model_sites.with_folder_lines(plain, edit rng) }
+  expect_model_report(model_sites.with_own_refreshes(plain, edit rng), edit rng)
+}
+
 fn any_archived_site(edit rng: random.Rng) -> Model {
   var model = model_sites.generate(edit rng)
   if rng.below(2) == 0 { model = model_sites.with_folder_lines(model, edit rng) }

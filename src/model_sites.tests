@@ -53,13 +53,24 @@ fn any_link(known: [Address], edit rng: Rng) -> Link {
 }
 
 fn any_refresh(known: [Address], edit rng: Rng) -> Link {
-  Link { ..any_link(known, edit rng), delay: pick([0s, 0s, 0s, 999ms, 1s, 10s], edit rng) }
+  link = with_spelling(any_link(known, edit rng), edit rng)
+  Link { ..link, delay: pick([0s, 0s, 0s, 999ms, 1s, 10s], edit rng) }
+}
+
+// Chooses what a browser will send in TIS-620: none, some or all of the path, and perhaps the
+// query.
+fn with_spelling(link: Link, edit rng: Rng) -> Link {
+  in_two = pick([0, 0, 0, 1, 2, 2], edit rng)
+  path = link.path.char_list().map(char => site_model.spelled("{char}", rng.below(2) < in_two))
+  query = site_model.spelled(link.query, rng.below(4) == 0)
+  Link { ..link, sent: Address { path: path.join(""), query } }
 }
 
 // It never names a page of the site.
 fn any_base(edit rng: Rng) -> Link {
   start = pick(starts.filter(start => start is not :same_page), edit rng)
-  Link { start, path: pick(folders, edit rng) + pick(["", "base.html"], edit rng) }
+  path = pick(folders, edit rng) + pick(["", "base.html"], edit rng)
+  with_spelling(Link { start, path }, edit rng)
 }
 
 // A copy of one of these files with a query. A folder's may be saved beside it, as news?id=1 is.
@@ -131,6 +142,28 @@ pub fn with_redirected_index_pages(take plain: Model, edit rng: Rng) -> Model {
         delay: pick([none, some(0s)], edit rng),
       })
     }
+  }
+
+  model
+}
+
+// Gives each page refreshes to its own sections, and perhaps a line that only changes its encoding.
+pub fn with_own_refreshes(take plain: Model, edit rng: Rng) -> Model {
+  var model = plain
+  for edit file in model.files {
+    for _ in 0..4 {
+      file.links.push(Link { ..any_refresh([file.address], edit rng), section: "top" })
+    }
+
+    from = pick([file.address, Address { path: "{file.address.path.cut_last('/').0}/*" }], edit rng)
+    if from.path.is_ascii() or model.redirects.any(line => line.from == from) { continue }
+    is_to_tis_620 = rng.below(2) == 0
+    model.redirects.push(Redirect {
+      from,
+      to: from,
+      is_from_tis_620: not is_to_tis_620,
+      is_to_tis_620,
+    })
   }
 
   model
@@ -356,8 +389,27 @@ fn spell_link(link: Link, edit rng: Rng) -> List<u8> {
     :same_page => ""
   }
 
-  query = if link.query.is_empty() { [] } else { concat(["?", spell_any(link.query, edit rng)]) }
-  concat([start, spell_any(link.path, edit rng), query, spell_section(link.section, edit rng)])
+  (path, query) = if link.sent is some(sent) {
+    (spell_sent(sent.path, edit rng), spell(link.query, sent.query.has('^'), edit rng))
+  } else {
+    (spell_any(link.path, edit rng), spell_any(link.query, edit rng))
+  }
+
+  sign = if query.is_empty() { "" } else { "?" }
+  concat([start, path, sign, query, spell_section(link.section, edit rng)])
+}
+
+// A browser only sends a path's character in TIS-620 if it's written as that escape.
+fn spell_sent(sent: Str, edit rng: Rng) -> List<u8> {
+  if not sent.has('^') and rng.below(4) > 0 { return spell(sent, false, edit rng) }
+  var written = List<u8>()
+  for index, part in encode(sent, true).split('^').list() {
+    marked = min(index, 1)
+    written += escape(part[..marked], _ => true)
+    written += escape(part[marked..], byte => byte < 0x80 and byte != '/' and rng.below(2) == 0)
+  }
+
+  written
 }
 
 fn spell_address(address: Address, is_tis_620: Bool, edit rng: Rng) -> List<u8> {

@@ -1,7 +1,11 @@
 import random
 import url
+import ./file_names { Run }
+import ./findings { Findings }
 import ./odd_sites
 import ./plain_redirects
+import ./site { Site }
+import ./surveys { Surveyor }
 
 fn parsed(text: Str) -> List<Text> {
   parse(text, ["moe.example"]).filter(rule => rule.is_followed).map(rule => {
@@ -167,12 +171,13 @@ fn Spelled.seen_from(self, current: Spelled) -> Spelled {
   Spelled {
     scheme: if @scheme.is_empty() { current.scheme } else { @scheme },
     host: if @host.is_empty() { current.host } else { @host },
-    path: @path,
+    path: if @path.is_empty() { current.path } else { @path },
   }
 }
 
-// Starts a visitor at every address, and has a server follow any line that matches.
-fn can_redirect_forever(lines: [(Spelled, Spelled)]) -> Bool {
+// Starts a visitor at every address, and has a server follow any line that matches. If none does,
+// the page sends the visitor on by each of its `refresh` addresses, unless that changes nothing.
+fn can_redirect_forever(lines: [(Spelled, Spelled)], refresh: [Spelled] = []) -> Bool {
   var visitors = Set<Spelled>()
   for scheme in ["http:", "https:"] {
     for host in hosts {
@@ -182,11 +187,13 @@ fn can_redirect_forever(lines: [(Spelled, Spelled)]) -> Bool {
     }
   }
 
-  for _ in 0..=visitors.size {
+  for _ in 0..=2 * visitors.size {
     visitors = Set.of(visitors.keys().flat_map(visitor => {
-      lines
-        .filter(line => line.0.seen_from(visitor) == visitor)
-        .map(line => line.1.seen_from(visitor))
+      matching = lines.filter(line => line.0.seen_from(visitor) == visitor)
+      if not matching.is_empty() { return matching.map(line => line.1.seen_from(visitor)) }
+      var next = copy visitor
+      for address in refresh { next = address.seen_from(next) }
+      if next == visitor { [] } else { [next] }
     }))
   }
 
@@ -201,6 +208,36 @@ test "a page's redirects to itself are a loop exactly if a visitor could go roun
   lines = List.filled_by(rng.between(1, 5), _ => (any_spelled(edit rng), any_spelled(edit rng)))
   text = lines.map(((from, to)) => "{from.text()} {to.text()}\n").join("")
   expect parse(text, hosts).any(rule => rule.is_followed) == can_redirect_forever(lines)
+}
+
+fn has_refresh_loop(redirect_table: Str, page: Str) -> Bool {
+  var served = Site([Run([], ["ก/ข".bytes])], hosts, [])
+  served.add_rules(parse(redirect_table, hosts))
+  var surveyor = Surveyor(served), found = Findings(served, 0)
+  surveyor.add_page(served, 0, copy page.bytes)
+  found.add(served, surveyor.finish())
+  found.finish(served)
+  found.broken.any(broken => broken.is_refresh_loop)
+}
+
+test "a refresh to its own section is a loop exactly if a visitor could go round forever" (
+  seed: u64,
+) {
+  var rng = random.new(seed)
+  lines = List.filled_by(rng.between(1, 3), _ => (any_spelled(edit rng), any_spelled(edit rng)))
+  if can_redirect_forever(lines) { return }  // That's a redirect loop.
+  text = lines.map(((from, to)) => "{from.text()} {to.text()}\n").join("")
+  for _ in 0..10 {
+    written = List.filled_by(2, _ => if rng.below(3) == 0 {
+      Spelled { scheme: "", host: "", path: "" }
+    } else {
+      any_spelled(edit rng)
+    })
+
+    page = "<base href='{written[0].text()}'>"
+      + "<meta http-equiv=refresh content='0;url={written[1].text()}#top'>"
+    expect has_refresh_loop(text, page) == can_redirect_forever(lines, written)
+  }
 }
 
 test "two lines for one old address are refused exactly if they lead to different places" (

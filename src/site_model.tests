@@ -8,6 +8,7 @@ pub data Address { path: Text, query: Text = "" }
 pub type Start = root | own_host | other_host | up(Size) | same_page
 
 // The path has no first slash, and is empty for the `same_page`. Only a refresh has a delay.
+// `sent` is the path and the query as a browser spells them, if that has been chosen.
 pub data Link {
   start: Start,
   path: Text = "",
@@ -15,6 +16,7 @@ pub data Link {
   section: Text? = none,
   delay: Duration? = none,
   is_commented: Bool = false,
+  sent: Address? = none,
 }
 
 // Each link has a line of its own. Several files may have one address.
@@ -92,7 +94,7 @@ fn Model.lines_for(self, asked: Address) -> List<Redirect> {
 }
 
 // A ^ marks each character that's in TIS-620.
-fn spelled(text: Str, is_tis_620: Bool) -> Text {
+pub fn spelled(text: Str, is_tis_620: Bool) -> Text {
   text.char_list()
     .map(char => if is_tis_620 and Int(char) >= 0x80 { "^{char}" } else { "{char}" })
     .join("")
@@ -102,7 +104,7 @@ fn spelled(text: Str, is_tis_620: Bool) -> Text {
 fn Redirect.respell(self, request: Str) -> Text? {
   (from, to) = (spelled(@from.text(), @is_from_tis_620), spelled((try @to).text(), @is_to_tis_620))
   if @from.is_starred() { return to.replace("*", try below(request, from)) }
-  if request == from { to } else { none }
+  if request == from or request.cut('?').0 == from { to } else { none }
 }
 
 // A redirect from an address to itself doesn't count, unless such redirects lead back.
@@ -225,7 +227,38 @@ fn Model.sends_to(self, page: File, link: Link) -> Address? {
   click = try @click(page, link)
   :file(file, _) = click.landing else return none
   only_scrolls = file == page.address and link.section is not none and not click.is_redirected
-  if only_scrolls { none } else { file }
+  if only_scrolls and not @is_always_redirected(page, link, click.asked) { none } else { file }
+}
+
+fn Link.as_sent(self) -> Link {
+  Link { ..self, path: @sent?.path else @path, query: @sent?.query else @query }
+}
+
+// Whether a visitor who follows this link to its own page, over and over, may be sent back each
+// time by a server that adds slashes and tells encodings apart.
+fn Model.is_always_redirected(self, page: File, link: Link, asked: Address) -> Bool {
+  if @answer(asked) != :file(page.address) { return false }
+  if page.address.path.starts_with("{asked.path}/") { return true }
+
+  ranked = @lines_for(asked)
+  beater = ranked.find_where(line => line.new_address(asked) != asked and line.to != line.from)
+  lines = ranked[..beater else ranked.size]
+  var requests = lines.map(line => {
+    spelled(line.from.text(), line.is_from_tis_620)
+      .replace("*", below(asked.text(), line.from.text()) else "")
+  })
+
+  for _ in 0..16 {
+    requests = Set.of(requests.flat_map(request => {
+      sent_to = lines.filter_map(line => line.respell(request))
+      if not sent_to.is_empty() { return sent_to }
+      here = Address { path: request.cut('?').0, query: request.cut('?').1 else "" }
+      next = link.as_sent().resolve(page.base?.as_sent().resolve(here) else here) else here
+      if next == here { [] } else { [next.text()] }
+    })).keys()
+  }
+
+  not requests.is_empty()
 }
 
 // Whether a visitor who's sent on by this link could be back at its page without waiting.
