@@ -112,7 +112,7 @@ Refreshes:
 - One on a loop is listed once, as a `refresh loop` under its target without any section, and has no
   suggestions. It still reaches its page, and whatever else leads to that page still works.
 - A slower refresh is never part of a loop. Nor is one that goes to a section of its own page with no
-  redirect on the way, even if that's just `#`.
+  redirect on the way, even if that's just `#`. Adding a folder's final slash is a redirect.
 
 Archives:
 - A folder is read as a link from the root is, so `//2540/` names a host. One with a query or a

@@ -217,6 +217,10 @@ pub fn Site.trail(self, start: Target, starts_starred: Bool) -> Trail {
   Trail { hops, landing: :redirect_loop }
 }
 
+pub fn Site.adds_slash(self, target: Target) -> Bool {
+  target is :inside(address) and @exact_route(address, address.path) is none
+}
+
 pub fn Site.keys_of(self, saved_as: Text) -> List<names.Key> {
   @file_by_key.keys().filter(key => @files[@file_by_key[key]].saved_as.has(saved_as))
 }

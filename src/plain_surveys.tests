@@ -67,7 +67,7 @@ fn Survey.add_link(edit self, site: Site, link: Link, take target: Target) {
   if landing is :file(file, _) { @leads_to.push(file) }
   via = site.first_rule(target)
   loads = match landing {
-    :file(file, some(_)) if file == @file and via is none => none
+    :file(file, some(_)) if file == @file and via is none and not site.adds_slash(target) => none
     :file(file, _) if link.is_instant => some(file)
     else => none
   }

@@ -790,6 +790,12 @@ pub fn Site.is_redirected(self, file: Size) -> Bool {
   route.is_redirected()
 }
 
+// Whether a visitor who follows a link to a file is redirected, though its route shows no redirect.
+pub fn Site.keeps_redirecting(self, target: Target) -> Bool {
+  :inside(address) = target else return false
+  @first_route(names.key(address.path), address.query_key(), false) is (:file(_), true)
+}
+
 // Returns where a redirect that's named in a Landing sends its visitors.
 pub fn Site.sent_to(self, rule: u32) -> Address {
   :inside(address) =

@@ -249,8 +249,10 @@ fn Checker.add_unusual_link(
   outcome = @follow(site, route, section, is_relative)
 
   // A refresh that goes straight to a section of its own page doesn't load the page again.
-  only_scrolls = route == :file(base.file) and section is not none
-  may_loop = is_instant and not only_scrolls and site.landing(route) is :file(_, _)
+  is_own_section = route == :file(base.file) and section is not none
+  may_loop = is_instant
+    and site.landing(route) is :file(_, _)
+    and (not is_own_section or site.keeps_redirecting(target))
   if outcome is :unsettled or may_loop {
     @doubt(mark, :unusual(Box.of(Visit { target, route })), section, may_loop)
   }
