@@ -113,6 +113,9 @@ Refreshes:
   suggestions. It still reaches its page, and whatever else leads to that page still works.
 - A slower refresh is never part of a loop. Nor is one that goes to a section of its own page with no
   redirect on the way, even if that's just `#`. Adding a folder's final slash is a redirect.
+- So is a line that links pass by, if it could send a visitor back every time. With
+  `http://h/* https://h/*`, a refresh from `a.html` to `http://h/a.html#top` is a loop, but one to
+  `a.html#top` isn't. As in a browser, a path is only asked for in TIS-620 if it has those escapes.
 
 Archives:
 - A folder is read as a link from the root is, so `//2540/` names a host. One with a query or a

@@ -14,6 +14,7 @@ const scheme_bytes = ascii_set_where(c => c is 'a'..='z' | 'A'..='Z' | '0'..='9'
 const padding = ascii_set_where(c => c <= ' ')
 const needs_cleaning = ascii_set("\t\n\r\\")
 const after_host = ascii_set("/?#")
+const after_path = ascii_set("?#")
 const ends_folder = ascii_set("*?#")
 
 pub fn root() -> Address { Address { path: ['/'] } }
@@ -228,9 +229,21 @@ pub fn Url.seen_from(self, current: Url) -> Url {
   Url { scheme: @scheme else current.scheme, host: @host else current.host, request: @request }
 }
 
+pub fn Url.address(self) -> Address {
+  (path, query) = @request.cut('?')
+  Address { path, query: query else [] }
+}
+
+// Returns what a browser asks for, if it follows this link from here.
+pub fn Url.follow(self, link: [u8], hosts: [Text]) -> Url? {
+  path_end = link.find_in_or_end(after_path)
+  sent = concat([names.as_sent(link[..path_end]), link[path_end..]])
+  url_of(sent, hosts, @address())?.seen_from(self)
+}
+
 // Returns none if the address isn't in the site.
-pub fn url_of(written: [u8], hosts: [Text]) -> Url? {
-  :inside(address) = resolve(written, :inside(root()), hosts) else return none
+pub fn url_of(written: [u8], hosts: [Text], take base: Address = root()) -> Url? {
+  :inside(address) = resolve(written, :inside(base), hosts) else return none
   link = clean(written.trim_chars(padding))
   scheme = scheme_of(link)
   host = if scheme is some(name) {

@@ -8,7 +8,7 @@ import system
 import ./addresses
 import ./archives { Archives }
 import ./names
-import ./redirects { Rule }
+import ./redirects { Redirects }
 import ./report { Report }
 import ./saved_copy
 import ./site { Site }
@@ -124,7 +124,7 @@ fn load_site(options: Options, edit skipped: List<Text>) -> Site {
   served
 }
 
-fn parse_rules(contents: [u8], options: Options) -> List<Rule> {
+fn parse_rules(contents: [u8], options: Options) -> Redirects {
   redirects.parse(contents, as_spellings(options.hosts)) catch bad {
     name = options.redirects?.text() else ""
     fail CannotCheck { message: "{name}:{bad.line}: {bad.problem.message}" }

@@ -231,6 +231,17 @@ fn display_name(name: [u8]) -> Text {
     .join("%E2%80%8B")
 }
 
+// A browser sends a link's path in UTF-8 whatever its page is in, but leaves its escapes alone.
+pub fn as_sent(written: [u8]) -> List<u8> {
+  written.split('/')
+    .map(name => if is_in_windows_874(unescape(name)) {
+      display_windows_874(name).into_bytes()
+    } else {
+      copy name
+    })
+    .join("/")
+}
+
 fn is_in_windows_874(name: [u8]) -> Bool {
   without_zero_width(name).utf8().map(text => looks_like_windows_874(text)) else true
 }
@@ -258,7 +269,7 @@ fn display_windows_874(name: [u8]) -> Text {
 }
 
 // Guesses whether a name is valid UTF-8 only by chance. An accent is told from Thai by the Latin
-// letter beside it. A wrong guess changes how the name is shown, and never what it matches.
+// letter beside it. A wrong guess never changes which file the name finds.
 fn looks_like_windows_874(name: Str) -> Bool {
   if name.char_list().any(char => is_thai(Int(char) - thai_offset)) { return false }
   for at, byte in name.bytes {

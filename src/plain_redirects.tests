@@ -117,7 +117,7 @@ pub fn Rule.respells(self, asked: Address, is_starred: Bool) -> Bool {
 }
 
 // Where a server that tells spellings apart would send this URL.
-fn Rule.send(self, url: Url) -> Url? {
+pub fn Rule.send(self, url: Url) -> Url? {
   (from, to) = (seen_from(@from, url), seen_from(@to, url))
   if not @is_folder {
     return if from == url { to } else { none }

@@ -1,6 +1,7 @@
 // The plain version of site.stet, for plain_report.
+import graph
 import system
-import ./addresses { Address, Target }
+import ./addresses { Address, Target, Url }
 import ./file_names
 import ./names
 import ./plain_redirects { Rule }
@@ -217,8 +218,47 @@ pub fn Site.trail(self, start: Target, starts_starred: Bool) -> Trail {
   Trail { hops, landing: :redirect_loop }
 }
 
-pub fn Site.adds_slash(self, target: Target) -> Bool {
-  target is :inside(address) and @exact_route(address, address.path) is none
+// Whether a visitor who keeps following the `written` base and link, to the page at this address,
+// may be redirected each time, to add a slash or to respell it.
+pub fn Site.always_redirects(self, address: Address, written: [List<u8>]) -> Bool {
+  if @route(address, false) is not :file(_) { return false }
+  if @exact_route(address, address.path) is none { return true }
+
+  beater = @best_line(address, false)
+    .map(line => @rules[line].rank(address, false) else panic("it matches"))
+  lines = @rules.filter(rule => {
+    rule.rank(address, false) is some(rank)
+      and rank >= (beater else rank)
+      and rule.respells(address, false)
+  })
+
+  tops = ["/"] + @hosts.flat_map(host => ["http://{host}/", "https://{host}/"])
+  lines.any(line => tops.any(top => {
+    (some(from), some(origin)) =
+      (line.from, addresses.url_of(top, @hosts)) else panic("they're inside")
+    folder = from.request.cut_last('*').0
+    request = if line.is_folder {
+      folder + addresses.below(address.request(), folder)
+    } else {
+      from.request
+    }
+
+    start = Url { ..from, request }.seen_from(origin)
+    graph.reachable([start], url => @next_urls(lines, written, url)).any(url => {
+      graph
+        .reachable(@next_urls(lines, written, url), later => @next_urls(lines, written, later))
+        .has(url)
+    })
+  }))
+}
+
+fn Site.next_urls(self, lines: [Rule], written: [List<u8>], url: Url) -> List<Url> {
+  bare = Url { ..url, request: url.request.cut('?').0 }
+  sent_to = lines.filter_map(line => line.send(url) else line.send(bare))
+  if not sent_to.is_empty() { return sent_to }
+  var next = copy url
+  for link in written { next = next.follow(link, @hosts) else return [] }
+  if next == url { [] } else { [next] }
 }
 
 pub fn Site.keys_of(self, saved_as: Text) -> List<names.Key> {

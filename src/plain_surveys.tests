@@ -39,6 +39,11 @@ pub fn survey(site: Site, file: Size, saved_as: Str, contents: [u8]) -> Survey {
 
   for link in page.links {
     target = addresses.resolve(link.written, base, site.hosts)
+    is_sent_back = link.is_instant
+      and target is :inside(asked)
+      and site.follow(target) is :file(met, _)
+      and met == file
+      and site.always_redirects(asked, [page.base else [], link.written])
 
     // A browser moves within a page without asking the server, so no redirect applies.
     if link.written.starts_with("#") and base == own and target is :inside(address) {
@@ -47,9 +52,10 @@ pub fn survey(site: Site, file: Size, saved_as: Str, contents: [u8]) -> Survey {
         target,
         via: none,
         landing: :file(file, address.section),
+        loads: if is_sent_back { file } else { none },
       })
     } else {
-      found.add_link(site, link, target)
+      found.add_link(site, link, target, is_sent_back)
     }
   }
 
@@ -62,12 +68,12 @@ pub fn survey(site: Site, file: Size, saved_as: Str, contents: [u8]) -> Survey {
   found
 }
 
-fn Survey.add_link(edit self, site: Site, link: Link, take target: Target) {
+fn Survey.add_link(edit self, site: Site, link: Link, take target: Target, is_sent_back: Bool) {
   landing = site.follow(target)
   if landing is :file(file, _) { @leads_to.push(file) }
   via = site.first_rule(target)
   loads = match landing {
-    :file(file, some(_)) if file == @file and via is none and not site.adds_slash(target) => none
+    :file(file, some(_)) if file == @file and via is none and not is_sent_back => none
     :file(file, _) if link.is_instant => some(file)
     else => none
   }

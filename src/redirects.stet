@@ -4,7 +4,7 @@ import ./links { Resolver }
 import ./names
 import ./ordinary
 import ./pages
-import ./respellings { Respelling, Source }
+import ./respellings { Respelling, Respellings, Source }
 import ./strings { Strings, Table }
 import ./tags { Mark }
 
@@ -80,7 +80,9 @@ pub table Problem | message: LogLine {
 
 // The rules that each redirect one address come first. Only those that are passed by may share an
 // old address with another, however that's spelled.
-pub fn parse(contents: [u8], hosts: [Text]) -> List<Rule> {
+pub data Redirects { rules: List<Rule>, respellings: Respellings }
+
+pub fn parse(contents: [u8], hosts: [Text]) -> Redirects {
   text = pages.from_utf16(contents)?.into_bytes() else copy contents
   var lines = List<Line>(), resolver = Resolver(hosts)
   for index, written in text.lines().flat_map(line => line.split('\r').list()) {
@@ -92,10 +94,10 @@ pub fn parse(contents: [u8], hosts: [Text]) -> List<Rule> {
     })
   }
 
-  set_aside_respellings(edit lines, hosts)
+  respelling = set_aside_respellings(edit lines, hosts)
   if lines.any(line => line.rule.is_passed_by()) { refuse_conflicts(lines, hosts) }
   drop_repeated_folder_lines(edit lines, hosts)
-  without_repeats(lines.map(line => line.rule))
+  Redirects { rules: without_repeats(lines.map(line => line.rule)), respellings: respelling }
 }
 
 // A rule, with its two addresses as they're written.
@@ -150,13 +152,13 @@ fn resolve(field: [u8], hosts: [Text], edit resolver: Resolver) -> Endpoint {
 
 // A rule whose two addresses have one key is a loop if it's followed, so it's only followed if it
 // really is one.
-fn set_aside_respellings(edit lines: [Line], hosts: [Text]) {
+fn set_aside_respellings(edit lines: [Line], hosts: [Text]) -> Respellings {
   var found = Map<Size, Respelling>()
   for number, line in lines {
     if respelling_in(line, hosts) is some(respelling) { found[number] = respelling }
   }
 
-  passed = respellings.passed_by(
+  all = Respellings(
     found,
     lines.size,
     number => Source {
@@ -165,7 +167,7 @@ fn set_aside_respellings(edit lines: [Line], hosts: [Text]) {
     },
     hosts,
   )
-  for number in passed {
+  for number in all.passed_by(found) {
     edit rule = lines[number].rule
     if rule.is_folder and rule.action is :send {
       rule.spares_target = true
@@ -173,6 +175,8 @@ fn set_aside_respellings(edit lines: [Line], hosts: [Text]) {
       rule.is_followed = false
     }
   }
+
+  all
 }
 
 fn respelling_in(line: Line, hosts: [Text]) -> Respelling? {

@@ -8,7 +8,7 @@ import ./site { Site }
 import ./surveys { Surveyor }
 
 fn parsed(text: Str) -> List<Text> {
-  parse(text, ["moe.example"]).filter(rule => rule.is_followed).map(rule => {
+  parse(text, ["moe.example"]).rules.filter(rule => rule.is_followed).map(rule => {
     target = if rule.target.target() is :inside(address) { address.display() } else { "elsewhere" }
     :inside(source) = rule.source.target() else panic("an old address is in the site")
     "{rule.line}: {source.display()} > {target}"
@@ -55,7 +55,7 @@ test "a bad line is refused by its number" {
 
 test "a starred address may have a host, and any spelling of its slashes" {
   from = each("/a/*", "//moe.example/a/*", "HTTP://moe.example:80/a/*", `\a\*`, "/%61%2F*", "/a/* ")
-  expect parse("{from}\t/b", hosts).map(rule => (rule.source.key(), rule.is_folder))
+  expect parse("{from}\t/b", hosts).rules.map(rule => (rule.source.key(), rule.is_folder))
     == [(concat(["/a/*"]), true)]
 }
 
@@ -207,7 +207,7 @@ test "a page's redirects to itself are a loop exactly if a visitor could go roun
   var rng = random.new(seed)
   lines = List.filled_by(rng.between(1, 5), _ => (any_spelled(edit rng), any_spelled(edit rng)))
   text = lines.map(((from, to)) => "{from.text()} {to.text()}\n").join("")
-  expect parse(text, hosts).any(rule => rule.is_followed) == can_redirect_forever(lines)
+  expect parse(text, hosts).rules.any(rule => rule.is_followed) == can_redirect_forever(lines)
 }
 
 fn has_refresh_loop(redirect_table: Str, page: Str) -> Bool {
@@ -266,7 +266,7 @@ test "an odd table is refused at the same line as by the plain version" (seed: u
       continue
     }
 
-    expect parse(longer, ["moe.example"]).map(rule => (rule.line, rule.is_followed))
+    expect parse(longer, ["moe.example"]).rules.map(rule => (rule.line, rule.is_followed))
       == expected.map(rule => (rule.line, rule.is_followed))
     lines = longer
   }

@@ -11,30 +11,63 @@ pub data Respelling { from: Url, to: Url, address: Address, is_starred: Bool, fo
 
 fn Respelling.is_folder(self) -> Bool { @folder_size > 0 }
 
+// Returns the new address of a request that the line matches, whatever its scheme and host.
+fn Respelling.new_address(self, request: [u8]) -> Url? {
+  if not @is_folder() {
+    return if request == @from.request or request.cut('?').0 == @from.request { @to } else { none }
+  }
+
+  rest = try request.strip_prefix(@from.request[..@folder_size])
+  if not @is_starred { return @to }
+  Url { ..@to, request: concat([@to.request[..@to.request.size - 1], rest]) }
+}
+
+fn Respelling.send(self, url: Url) -> Url? {
+  if Url { ..@from, request: url.request }.seen_from(url) != url { return none }
+  @new_address(url.request)?.seen_from(url)
+}
+
+// Returns its old address, which for a folder line is written out for this one.
+fn Respelling.old_address(self, address: Address) -> Url {
+  if not @is_folder() { return @from }
+  folder = @from.request[..@folder_size]
+  Url { ..@from, request: concat([folder, addresses.below(address.request(), folder)]) }
+}
+
 // A line's old address. The folder /a/* has the same key as the one address /a/%2A.
 pub data Source { key: names.Key, is_folder: Bool }
 
 // What the lines for each old address do. It's none for one that doesn't respell anything.
 type Lines = Map<Source, Set<Respelling?>>
 
-// Returns the numbers of the lines whose respellings don't lead back. `found` has the respellings
-// among a table's `line_count` lines.
-pub fn passed_by(
+// `origins` has the site's top with each scheme and host, and with neither.
+pub type Respellings { lines: Lines = Map(), hosts: List<Text> = [], origins: List<Url> = [] }
+
+pub fn Respellings.empty() -> Respellings { Respellings {} }
+
+// `found` has the respellings among a table's `line_count` lines.
+pub fn Respellings.new(
   found: Map<Size, Respelling>,
   line_count: Size,
   source_of: fn(Size) -> Source,
   hosts: [Text],
-) -> List<Size> {
+) -> Respellings {
+  if found.is_empty() { return Respellings.empty() }
   var lines = Lines()
-  if found.any((_, own) => own.is_folder()) {
-    for number in 0..line_count {
-      lines.get_or_insert(source_of(number), Set()).add(found.get(number))
-    }
+  for number in 0..line_count {
+    lines.get_or_insert(source_of(number), Set()).add(found.get(number))
   }
 
-  var judged = List<Size>(), hops = Hops(hosts)
+  tops = ["/"] + hosts.flat_map(host => ["http://{host}", "https://{host}"])
+  Respellings { lines, hosts, origins: tops.filter_map(top => addresses.url_of(top, hosts)) }
+}
+
+// Returns the numbers of the lines whose respellings don't lead back.
+pub fn Respellings.passed_by(self, found: Map<Size, Respelling>) -> List<Size> {
+  has_folder_lines = found.any((_, own) => own.is_folder())
+  var judged = List<Size>(), hops = Hops { origins: @origins }
   for number, own in found {
-    around = folder_lines_for(own, lines)
+    around = if has_folder_lines { @folder_lines_for(own.address, own.is_starred) } else { [] }
     if own.is_folder() and not around.has(own) { continue }
     judged.push(number)
     hops.add(own.from, own.to, own.is_starred, number)
@@ -45,22 +78,56 @@ pub fn passed_by(
   judged.filter(number => not looping.has(number))
 }
 
-// Returns the folder lines that respell the same address, but not those that another kind of line
-// beats there.
-fn folder_lines_for(own: Respelling, lines: Lines) -> List<Respelling> {
-  if lines.is_empty() { return [] }
-  (path, request) = (names.key(own.address.path), own.address.key())
+// Whether a visitor could be redirected forever, if the page at this address refreshes to itself by
+// `link`, under its `base`. One who's already where the link leads stays there.
+pub fn Respellings.send_round(self, address: Address, base: [u8], link: [u8]) -> Bool {
+  lines = @lines_for(address)
+  starts =
+    lines.flat_map(line => @origins.map(origin => line.old_address(address).seen_from(origin)))
+  var hops = List<(Url, Url)>()
+  visited = graph.reachable(starts, url => {
+    var next = lines.filter_map(line => line.send(url))
+    if next.is_empty()
+        and url.follow(base, @hosts)?.follow(link, @hosts) is some(asked)
+        and asked != url
+        and asked.address().key() == address.key() {
+      next.push(asked)
+    }
+
+    for to in next { hops.push((url, to)) }
+    next
+  })
+
+  graph.dependency_order(visited.keys(), hops) is :cycle(_)
+}
+
+// Returns the lines that respell an address, but not those that another kind of line beats there.
+fn Respellings.lines_for(self, address: Address) -> List<Respelling> {
+  var found = List<Respelling>()
+  for key in Set.of([address.key(), names.key(address.path)]) {
+    rivals = @lines.get(Source { key, is_folder: false }) else continue
+    found.extend(rivals.filter_map(rival => rival))
+    if rivals.has(none) { break }
+  }
+
+  found + @folder_lines_for(address, false)
+}
+
+// The same, for just the folder lines.
+fn Respellings.folder_lines_for(self, address: Address, is_starred: Bool) -> List<Respelling> {
+  (path, request) = (names.key(address.path), address.key())
   has_own_line =
-    [path, request].any(key => lines.get(Source { key, is_folder: false })?.has(none) == true)
-  if has_own_line and not own.is_starred { return [] }
+    [path, request].any(key => @lines.get(Source { key, is_folder: false })?.has(none) == true)
+  if has_own_line and not is_starred { return [] }
 
   var found = List<Respelling>()
   for slash in reverse 0..path.size {
     if path[slash] != '/' { continue }
-    rivals = lines.get(Source { key: concat([path[..slash], "/*"]), is_folder: true }) else continue
+    rivals =
+      @lines.get(Source { key: concat([path[..slash], "/*"]), is_folder: true }) else continue
     respelling = rivals
       .filter_map(rival => rival)
-      .filter(rival => rival.is_starred or not own.is_starred and rival.address.key() == request)
+      .filter(rival => rival.is_starred or not is_starred and rival.address.key() == request)
     found.extend(respelling)
     if respelling.size < rivals.size { break }
   }
@@ -77,11 +144,6 @@ type Hops {
   owners: List<Size?> = [],  // for each edge, the line that leads back if the edge does
 }
 
-fn Hops.new(hosts: [Text]) -> Hops {
-  tops = ["/"] + hosts.flat_map(host => ["http://{host}", "https://{host}"])
-  Hops { origins: tops.filter_map(top => addresses.url_of(top, hosts)) }
-}
-
 fn Hops.add(edit self, from: Url, to: Url, is_starred: Bool, owner: Size?) {
   for origin in @origins {
     asked = from.seen_from(origin)
@@ -94,12 +156,7 @@ fn Hops.add(edit self, from: Url, to: Url, is_starred: Bool, owner: Size?) {
 // Writes the folder lines out for each spelling that they can lead to after the owner's `own` hop.
 fn Hops.write_out(edit self, folder_lines: [Respelling], own: Respelling, owner: Size) {
   _ = graph.reachable([own.to.request], request => folder_lines.filter_map(line => {
-    rest = try request.strip_prefix(line.from.request[..line.folder_size])
-    var to = copy line.to
-    if line.is_starred {
-      to.request = concat([to.request[..to.request.size - 1], rest])
-    }
-
+    to = try line.new_address(request)
     @add(
       Url { ..line.from, request: copy request },
       to,

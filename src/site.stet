@@ -8,7 +8,8 @@ import ./folder_lines { FolderLines }
 import ./names
 import ./ordinary
 import ./pages
-import ./redirects { Endpoint, Rule }
+import ./redirects { Endpoint, Redirects, Rule }
+import ./respellings { Respellings }
 import ./strings { Strings, Table }
 
 part proofs/site
@@ -32,6 +33,7 @@ pub type Site {
   pub readonly pages: List<Page> = [],
   pub readonly rules: List<Rule> = [],
   folder_lines: FolderLines = FolderLines([]),
+  respellings: Respellings = Respellings.empty(),
   exceptions: Set<names.Key> = Set(),  // those for one address
   hidden: Map<u32, u32> = Map(),  // the file at a rule's old address, which an exception may reach
   pub readonly hosts: List<Text>,
@@ -299,9 +301,9 @@ spec fn is_landing(landing: Landing, last: Int, end: Route, giver: Size?) -> Boo
 }
 
 // This isn't part of `new`, so that the table can be parsed meanwhile.
-pub fn Site.add_rules(edit self, take rules: List<Rule>) {
+pub fn Site.add_rules(edit self, take parsed: Redirects) {
   require @routes.size == @keys.count()
-  claim @rules == old rules and @follows_its_table() and @has_slashless_folders()
+  claim @rules == (old parsed).rules and @follows_its_table() and @has_slashless_folders()
   claim if (old self).knows_its_queries() { @knows_its_queries() }
 
   // The other keys keep their routes.
@@ -320,6 +322,8 @@ pub fn Site.add_rules(edit self, take rules: List<Rule>) {
       and @rules[met].source.key() == @rules[rule].source.key()
   }
 
+  rules = take parsed.rules
+  @respellings = take parsed.respellings
   followed = rules[..rules.count(rule => rule.redirects_one())]
   numbers = @keys.add_each(Strings.of(followed, rule => rule.source.key()))
   @routes.grow_to(@keys.count(), :nothing)
@@ -790,10 +794,13 @@ pub fn Site.is_redirected(self, file: Size) -> Bool {
   route.is_redirected()
 }
 
-// Whether a visitor who follows a link to a file is redirected, though its route shows no redirect.
-pub fn Site.keeps_redirecting(self, target: Target) -> Bool {
+// Whether a visitor who keeps following a page's link to itself may be redirected each time, in a
+// way that no route shows: to add a slash, or to respell the `target`.
+pub fn Site.keeps_redirecting(self, target: Target, base: [u8], link: [u8]) -> Bool {
   :inside(address) = target else return false
-  @first_route(names.key(address.path), address.query_key(), false) is (:file(_), true)
+  (:file(_), adds_slash) =
+    @first_route(names.key(address.path), address.query_key(), false) else return false
+  adds_slash or @respellings.send_round(address, base, link)
 }
 
 // Returns where a redirect that's named in a Landing sends its visitors.

@@ -55,9 +55,9 @@ type Checker {
   defined_on: List<u32?> = [],  // the latest page to have each section
 }
 
-// What a page's links are relative to. It `is_own` unless the page names a `target` other than the
-// address where it's seen. `folder` is as the Resolver takes it.
-data Base { file: u32, target: Target, is_own: Bool, folder: List<u8>? }
+// What a page's links are relative to. It `is_own` unless the `link` in its <base> has a `target`
+// other than the address where it's seen. `folder` is as the Resolver takes it.
+data Base { file: u32, link: List<u8> = [], target: Target, is_own: Bool, folder: List<u8>? }
 
 // If it isn't, then even a link from the root leaves the site.
 fn Base.is_inside(self) -> Bool { @target is :inside(_) }
@@ -130,9 +130,16 @@ fn base_of(site: Site, file: u32, written: [u8]?) -> Base {
     return Base { file, target: own, is_own: true, folder: site.keys.at(file).cut_last('/').0 }
   }
 
-  target = addresses.resolve(pages.decode_references(written else []), own, site.hosts)
+  link = pages.decode_references(written else [])
+  target = addresses.resolve(link, own, site.hosts)
   folder = if target is :inside(address) { ordinary.key_of(address.folder()) } else { none }
-  Base { file, is_own: target == own, target, folder: folder.map(key => copy key[..key.size - 1]) }
+  Base {
+    file,
+    link,
+    is_own: target == own,
+    target,
+    folder: folder.map(key => copy key[..key.size - 1]),
+  }
 }
 
 const escape_signs = ascii_set("%&")
@@ -252,7 +259,7 @@ fn Checker.add_unusual_link(
   is_own_section = route == :file(base.file) and section is not none
   may_loop = is_instant
     and site.landing(route) is :file(_, _)
-    and (not is_own_section or site.keeps_redirecting(target))
+    and (not is_own_section or site.keeps_redirecting(target, base.link, link))
   if outcome is :unsettled or may_loop {
     @doubt(mark, :unusual(Box.of(Visit { target, route })), section, may_loop)
   }
