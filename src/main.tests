@@ -1260,3 +1260,19 @@ test "a refresh to its own section is a loop if it's sent back to HTTPS or UTF-8
       }
   })
 }
+
+test "a refresh that a browser ignores isn't counted, and reaches nothing" with scenarios {
+  home = ["5sec; url=a.html", "30s", "0url=a.html", "5 url=b.html"].flat_map(text => refresh(text))
+  saved = [
+    ("site/index.html", home),
+    ("site/a.html", []),
+    ("site/b.html", refresh("2.5,c.html")),
+    ("site/c.html", []),
+  ]
+  with_site(saved.map(file => (file.0, file.1[..])), () => {
+    expect run_command("site") == CommandResult {
+      exit_code: 1,
+      stdout: "Pages that can't be reached from home\n\n  a.html\n\n{totals(4, 2, 0, 0, "1")}",
+    }
+  })
+}
