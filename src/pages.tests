@@ -30,6 +30,16 @@ test "a refresh is a link to its address exactly if it begins with a delay" {
     == if is_delay { "1:{address}" } else { "" }
 }
 
+test "a refresh is a link exactly if a semicolon, a comma or white space follows its delay" {
+  delay = each("0", "30", ".", " 2.5.")
+  for code in 0..256 {
+    next = u8(code)
+    refresh = concat([delay, [next], "url=a.html"])
+    expect (read_refresh(refresh) is not none) == ";, \t\n\r\u{c}".bytes.has(next)
+    if read_refresh(refresh) is some(read) { expect read.address == "a.html".bytes }
+  }
+}
+
 // Each character, with its byte in Windows-874.
 const characters: List<(Char, u8)> = [
   ('a', 0x61),
