@@ -105,8 +105,8 @@ Folder lines and exceptions:
   and `/a/b/* /c/*`, a link to `/a/b` is "not found".
 
 Refreshes:
-- A refresh is only a link if it has an address, and begins with a delay: a digit or a dot, after any
-  spaces. It's instant if that's under one second.
+- A refresh is only a link if it has an address, and begins with a delay, after any spaces: a run of
+  digits and dots, followed by `;`, `,` or white space. It's instant if that's under one second.
 - An instant refresh is on a loop if it leads back to its own page, through any instant refreshes and
   redirects. Each of a page's refreshes counts, and not just the first.
 - One on a loop is listed once, as a `refresh loop` under its target without any section, and has no

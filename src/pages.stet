@@ -6,6 +6,7 @@ import ./typos
 const spaces = ascii_set(" \t\n\r\u{c}")
 const between_images = ascii_set(" \t\n\r\u{c},")
 const delay_bytes = ascii_set("0123456789.")
+const after_delay = ascii_set(" \t\n\r\u{c};,")
 
 // Decodes a file that begins with UTF-16's byte order mark, as Notepad's "Unicode" files do.
 pub fn from_utf16(contents: [u8]) -> Text? {
@@ -71,11 +72,11 @@ pub fn image_addresses(srcset: [u8]) -> List<[u8]> {
 pub data Refresh { address: [u8], is_instant: Bool }
 
 // Reads a value such as "5; url='a.html'". It's none if the page only reloads itself, or if it
-// doesn't begin with a delay, since a browser then ignores it.
+// doesn't begin with a delay and a separator, since a browser then ignores it.
 pub fn read_refresh(content: [u8]) -> Refresh? {
   start = content.skip(0, spaces)
   delay = content[start..content.skip(start, delay_bytes)]
-  if delay.is_empty() { return none }
+  if delay.is_empty() or not after_delay.has(try content.get(start + delay.size)) { return none }
 
   var address = content[content.skip(start + delay.size, spaces)..]
   if address is [';' | ',', ..] { address = address[1..].trim() }
