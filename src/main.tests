@@ -1276,3 +1276,13 @@ test "a refresh that a browser ignores isn't counted, and reaches nothing" with 
     }
   })
 }
+
+test "a repeated line that only changes the scheme is listed once" with scenarios {
+  lines = "http://moe.example/a.html https://moe.example/a.html\n".repeat(2)
+  with_site([("site/index.html", "".bytes), ("table", lines.bytes)], () => {
+    expect run_command(model_command) == CommandResult {
+      exit_code: 1,
+      stdout: "Broken links\n\n/a.html: not found\n  from table:1\n\n{totals(1, 0, 0, 1, "0")}",
+    }
+  })
+}
