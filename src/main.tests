@@ -452,6 +452,23 @@ test "reordering a table changes neither the pages' broken links nor the unreach
   })
 }
 
+test "writing a table's lines a second time changes nothing" (seed: u64) with scenarios {
+  var rng = random.new(seed), odd = odd_sites.generate(edit rng)
+  for _ in 0..3 {
+    link = odd_sites.any_link([], edit rng)
+    longer =
+      odd.redirects + concat(["http://moe.example/", link, "\thttps://moe.example/", link, "\n"])
+    _ = redirects.parse(longer, ["moe.example"]) catch _ { continue }
+    odd.redirects = longer
+  }
+
+  with_odd_site(odd, () => {
+    before = run_command(odd_command)
+    write_file("table", odd.redirects + odd.redirects)
+    expect run_command(odd_command) == before
+  })
+}
+
 fn faults_of_pages(printed: Str) -> (List<Text>, List<Text>) {
   read = read_report(printed)
   links = read.broken.flat_map(((heading, places)) => places.map(place => "{place} {heading}"))
