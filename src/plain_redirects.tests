@@ -176,7 +176,7 @@ fn without_repeats(rules: [Rule]) -> List<Rule> {
   for rule in rules {
     if not rule.can_win() {
       is_repeat =
-        rule.is_folder and passed_by.any(other => other.is_folder and other.from == rule.from)
+        passed_by.any(other => other.is_folder == rule.is_folder and other.from == rule.from)
       if not is_repeat { passed_by.push(rule) }
       continue
     }

@@ -96,7 +96,7 @@ pub fn parse(contents: [u8], hosts: [Text]) -> Redirects {
 
   respelling = set_aside_respellings(edit lines, hosts)
   if lines.any(line => line.rule.is_passed_by()) { refuse_conflicts(lines, hosts) }
-  drop_repeated_folder_lines(edit lines, hosts)
+  drop_repeated_respellings(edit lines, hosts)
   Redirects { rules: without_repeats(lines.map(line => line.rule)), respellings: respelling }
 }
 
@@ -213,12 +213,13 @@ fn refuse_conflicts(lines: [Line], hosts: [Text]) {
   }
 }
 
-// One that's passed by only repeats those whose old address is spelled as its own is.
-fn drop_repeated_folder_lines(edit lines: List<Line>, hosts: [Text]) {
-  var first_lines = Map<Url, Int>()
+// A line that's passed by only repeats those whose old address is spelled as its own is.
+fn drop_repeated_respellings(edit lines: List<Line>, hosts: [Text]) {
+  var first_lines = Map<(Url, Bool), Int>()
   lines.retain(line => {
-    if not (line.rule.is_folder and line.rule.is_passed_by()) { return true }
-    first_lines.get_or_insert(url_of(line.from, hosts), line.rule.line) == line.rule.line
+    if not line.rule.is_passed_by() { return true }
+    old_address = (url_of(line.from, hosts), line.rule.is_folder)
+    first_lines.get_or_insert(old_address, line.rule.line) == line.rule.line
   })
 }
 
