@@ -216,7 +216,9 @@ fn cut_host(after_scheme: [u8]) -> (names.Key, [u8]) {
 fn host_key(authority: [u8]) -> names.Key {
   host = authority.cut_last('@').1 else authority
   name = host.strip_suffix(":80") else host.strip_suffix(":443") else host
-  var key = names.key(names.unescape(name).trim_end_chars("."))
+  var key = names.unescape(name)
+  key.truncate(key.trim_end_chars(".").size)
+  if not key.is_ascii() { key = names.key(key) }
   for edit byte in key { byte = byte.lower_ascii() }
   key
 }

@@ -165,9 +165,10 @@ fn set_aside_respellings(edit lines: [Line], hosts: [Text]) -> Respellings {
       key: lines[number].rule.source.key(),
       is_folder: lines[number].rule.is_folder,
     },
+    number => lines[number].rule.action is :keep,
     hosts,
   )
-  for number in all.passed_by(found) {
+  for number in all.passed_by() {
     edit rule = lines[number].rule
     if rule.is_folder and rule.action is :send {
       rule.spares_target = true

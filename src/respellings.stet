@@ -37,37 +37,50 @@ fn Respelling.old_address(self, address: Address) -> Url {
 // A line's old address. The folder /a/* has the same key as the one address /a/%2A.
 pub data Source { key: names.Key, is_folder: Bool }
 
-// What the lines for each old address do. It's none for one that doesn't respell anything.
-type Lines = Map<Source, Set<Respelling?>>
+// The lines for one old address: the numbers of its respellings, and whether it has another kind.
+data Rivals { numbers: List<Size> = [], has_other: Bool = false }
 
-// `origins` has the site's top with each scheme and host, and with neither.
-pub type Respellings { lines: Lines = Map(), hosts: List<Text> = [], origins: List<Url> = [] }
+pub type Respellings {
+  found: Map<Size, Respelling> = Map(),  // by the numbers of their lines
+  lines: Map<Source, Rivals> = Map(),
+  has_folder_lines: Bool = false,
+  hosts: List<Text> = [],
+  origins: List<Url> = [],  // the site's top with each scheme and host, and with neither
+}
 
 pub fn Respellings.empty() -> Respellings { Respellings {} }
 
 // `found` has the respellings among a table's `line_count` lines.
 pub fn Respellings.new(
-  found: Map<Size, Respelling>,
+  take found: Map<Size, Respelling>,
   line_count: Size,
   source_of: fn(Size) -> Source,
+  is_exception: fn(Size) -> Bool,
   hosts: [Text],
 ) -> Respellings {
   if found.is_empty() { return Respellings.empty() }
-  var lines = Lines()
+  has_folder_lines = found.any((_, own) => own.is_folder())
+  var lines = Map<Source, Rivals>()
   for number in 0..line_count {
-    lines.get_or_insert(source_of(number), Set()).add(found.get(number))
+    if found.get(number) is some(own) {
+      edit rivals = lines.get_or_insert(source_of(number), Rivals {})
+      is_repeat = own.is_folder() and rivals.numbers.any(earlier => found[earlier] == own)
+      if not is_repeat { rivals.numbers.push(number) }
+    } else if has_folder_lines or is_exception(number) {
+      lines.get_or_insert(source_of(number), Rivals {}).has_other = true
+    }
   }
 
   tops = ["/"] + hosts.flat_map(host => ["http://{host}", "https://{host}"])
-  Respellings { lines, hosts, origins: tops.filter_map(top => addresses.url_of(top, hosts)) }
+  origins = tops.filter_map(top => addresses.url_of(top, hosts))
+  Respellings { found, lines, has_folder_lines, hosts, origins }
 }
 
 // Returns the numbers of the lines whose respellings don't lead back.
-pub fn Respellings.passed_by(self, found: Map<Size, Respelling>) -> List<Size> {
-  has_folder_lines = found.any((_, own) => own.is_folder())
+pub fn Respellings.passed_by(self) -> List<Size> {
   var judged = List<Size>(), hops = Hops { origins: @origins }
-  for number, own in found {
-    around = if has_folder_lines { @folder_lines_for(own.address, own.is_starred) } else { [] }
+  for number, own in @found {
+    around = @folder_lines_for(own.address, own.is_starred)
     if own.is_folder() and not around.has(own) { continue }
     judged.push(number)
     hops.add(own.from, own.to, own.is_starred, number)
@@ -82,6 +95,7 @@ pub fn Respellings.passed_by(self, found: Map<Size, Respelling>) -> List<Size> {
 // `link`, under its `base`. One who's already where the link leads stays there.
 pub fn Respellings.send_round(self, address: Address, base: [u8], link: [u8]) -> Bool {
   lines = @lines_for(address)
+  if lines.is_empty() { return false }
   starts =
     lines.flat_map(line => @origins.map(origin => line.old_address(address).seen_from(origin)))
   var hops = List<(Url, Url)>()
@@ -106,8 +120,8 @@ fn Respellings.lines_for(self, address: Address) -> List<Respelling> {
   var found = List<Respelling>()
   for key in Set.of([address.key(), names.key(address.path)]) {
     rivals = @lines.get(Source { key, is_folder: false }) else continue
-    found.extend(rivals.filter_map(rival => rival))
-    if rivals.has(none) { break }
+    found.extend(rivals.numbers.map(number => @found[number]))
+    if rivals.has_other { break }
   }
 
   found + @folder_lines_for(address, false)
@@ -115,9 +129,10 @@ fn Respellings.lines_for(self, address: Address) -> List<Respelling> {
 
 // The same, for just the folder lines.
 fn Respellings.folder_lines_for(self, address: Address, is_starred: Bool) -> List<Respelling> {
+  if not @has_folder_lines { return [] }
   (path, request) = (names.key(address.path), address.key())
   has_own_line =
-    [path, request].any(key => @lines.get(Source { key, is_folder: false })?.has(none) == true)
+    [path, request].any(key => @lines.get(Source { key, is_folder: false })?.has_other == true)
   if has_own_line and not is_starred { return [] }
 
   var found = List<Respelling>()
@@ -125,11 +140,11 @@ fn Respellings.folder_lines_for(self, address: Address, is_starred: Bool) -> Lis
     if path[slash] != '/' { continue }
     rivals =
       @lines.get(Source { key: concat([path[..slash], "/*"]), is_folder: true }) else continue
-    respelling = rivals
-      .filter_map(rival => rival)
+    respelling = rivals.numbers
+      .map(number => @found[number])
       .filter(rival => rival.is_starred or not is_starred and rival.address.key() == request)
     found.extend(respelling)
-    if respelling.size < rivals.size { break }
+    if rivals.has_other or respelling.size < rivals.numbers.size { break }
   }
 
   found
