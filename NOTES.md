@@ -1,10 +1,7 @@
 # Notes
 
 ## Open questions
-- Should `--archive` leave out loops too? Its ticket leaves out all that's broken in an archive, but
-  doesn't mention loops, which SPEC.md and rule 3 say are always reported. So a table line whose
-  chain is a loop, and a refresh that's on one, are still listed. A refresh loop between pages that
-  may not be edited then fails the check until a redirect breaks it.
+None.
 
 ## Rules that must always hold
 1. A name is the same page whether it's written directly or with percent escapes.

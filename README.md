@@ -70,6 +70,10 @@ A loop is broken whether it's made of redirects, of meta refreshes that wait les
 of both. Once a file was saved with a query, as `view.php?id=1` is, a link to it with a query that
 wasn't saved is broken too.
 
+A refresh to a section of its own page only scrolls, unless visitors are redirected on the way, even
+just to add a slash or to reach HTTPS. If an index page's own address is redirected, as by
+`/index.php /`, and its folder's still serves it, its links are read from the folder's address.
+
 An *archive* is a folder of records that may not be edited. Name it from the root, in any spelling,
 with or without its final slash. It's refused if it holds no file and no redirected address.
 - The report leaves out the broken links on the pages under it, those of its pages that are
@@ -86,19 +90,52 @@ the check is incomplete: something couldn't be read, an option or the table is w
 home page.
 
 ## Limits
-- A chain that would follow folder lines more than 20 times is a `redirect loop`, since browsers give
-  up at about that point. Ordinary lines have no limit.
-- All schemes and named hosts are one site, with one set of redirects.
+What isn't checked:
+- Nothing after a `<title>` or a comment that's never closed is checked, nor are the relative links of
+  a page whose `<base>` has a host that isn't named. Neither gets a warning.
+- A host's `xn--` spelling needs its own `--host`.
+- `http:news.html`, `htp://…` and `\\server\share` leave the site, and any `<script>` tag that ends
+  in `/>` is empty.
+- A refresh with no address, such as `content="0"`, isn't a loop.
+- Some wrongly escaped links pass. `ทำไม?.html` finds the file `ทำไม%3F.html`, and
+  `%25E0%25B8%2581.html` finds `%E0%B8%81.html`.
+
+Files and names:
 - A name that a downloader lengthened, such as `view.php?id=9.html`, isn't found by the original
   address. Save the site without renaming, or with its links converted.
-- A file with an unknown extension isn't a page.
+- A file with an unknown extension isn't a page, but a download such as `download.php?id=1` is.
+- A file that may be a page is read whole, so a 5 GB `video.ashx?id=1` takes 5 GB of memory.
+- `INDEX.HTM` and `index.cfm` only serve their folders if `--index` names them.
+- `+` isn't a space in a query.
 - A name that mixes two encodings isn't found, and a short TIS-620 name that's also Thai in UTF-8 is
   read as UTF-8.
-- For suggestions, an extension is only mistyped if it's one typo from `html` or `htm`, as in
-  `contact.hmtl`, or is a page's with more after it, as in `contact.php-old`.
-- A mistyped index name, as in `news/indx.html`, only gets its own folder's index page, and only if
-  it's one typo away, apart from case and extension. A file that's redirected is never suggested.
-- `http:news.html` leaves the site, and any `<script>` tag that ends in `/>` is empty.
+- A page that's saved in two spellings is printed and counted twice, and a refresh from one to the
+  other is a loop.
+
+Redirects and archives:
+- A chain that would follow folder lines more than 20 times is a `redirect loop`, since browsers give
+  up at about that point. Ordinary lines have no limit. If such a chain does end, and only archived
+  pages link to it, it's left out.
+- All schemes and named hosts are one site, with one set of redirects. So with both hosts named,
+  `http://old.example/* https://www.example/old/*` is a loop.
+- A line with a tab is only split at tabs, so a status after a space becomes part of its new address.
+- The line `/2540 /gone` isn't in the archive `/2540`. A mistyped archive isn't refused if a folder
+  line above it, such as `/* /th/*`, redirects its addresses.
+
+Suggestions:
+- An extension only counts as mistyped if it's one typo from `html` or `htm`, as in `contact.hmtl`,
+  or is a page's with more after it, as in `contact.php-old`.
+- A mistyped index name, as in `news/indx.html`, gets its own folder's index page if it's at most one
+  typo away, apart from case and extension.
+- A file that's redirected is never suggested, even an index page that its folder still serves.
+
+Known bugs, by their numbers in REVIEWS.md:
+- A page whose `?` was saved as `%3F` has its relative links misread if its query has a slash, and
+  then doesn't serve its folder (2).
+- If a name is in UTF-8 and its query is in TIS-620, it isn't found when just the file (3) or just
+  the link (9) has `%3F` for the `?`. Such a file's name may be garbled in the report too.
+- Some UTF-8 names that aren't Thai, such as `ລາວ.html` and `30°.html`, are printed as Thai (11).
+- A symbolic link within the copy is refused if it goes by way of the copy's parent (13).
 
 ## Speed
 On four cores, it checks a generated site of 100,000 cached pages (3 GB, with 11 million links, 20,000
@@ -117,14 +154,14 @@ that most links go through a folder line, it takes about 60% longer. Naming 1,50
 time that can be measured.
 
 ## What's proved and what's tested
-The proofs cover single steps of the check, and don't rule out a panic. REVIEWS.md lists known bugs.
+The proofs cover single steps of the check, and don't rule out a panic.
 
 These jobs join the steps together. The rules below rely on them, and they're only tested:
 - Telling which files are pages, and reading each of them.
 - Checking each link that's found, and recording the result under its own page.
 - Writing and printing the report, including its `from`, `try` and `redirects to` lines, its order
   and its totals.
-- Choosing between exit codes 1 and 2.
+- Choosing between exit codes 1 and 2, and refusing a second table or home page.
 
 ### Links and comments
 Proved:
@@ -162,14 +199,18 @@ Proved:
 
 Only tested:
 - Working out a saved file's address from its name, and so where its relative links start from.
-- The links that the first rule leaves out, matching hosts, and finding sections and index pages.
+  That includes reading a redirected index page's links from its folder's address.
+- The links that the first rule leaves out, matching hosts in every spelling, and finding sections
+  and index pages.
 
 ### Queries
 Proved: once a file is known to have been saved with queries, an address with a query reaches only
-the copy with that query, unless it's redirected. That goes for a redirect's new address too.
+the copy with that query, unless it's redirected. That goes for a redirect's new address too. The
+copy may instead have the query's second reading, for the escapes that wget adds to a file's name.
 
-Only tested: reading the query in a saved file's name, which index page a folder's query finds, that
-a folder has the queries of all its index pages, and that a query is ignored where none was saved.
+Only tested: that the second reading just decodes slashes and control characters, reading the query
+in a saved file's name, which index page a folder's query finds, that a folder has the queries of
+all its index pages, and that a query is ignored where none was saved.
 
 ### Redirects and their loops
 Proved, once the table has been read and its lines have been filed under their old addresses:
@@ -191,14 +232,16 @@ Only tested:
   lines are ignored by the rules above. This is compared with a model of a server.
 - That checking each folder line's `*` is enough to find every endless chain. That's compared with
   visitors who are sent to real addresses.
-- That reordering a table changes neither the pages' broken links nor the unreachable pages.
+- That reordering a table changes neither the pages' broken links nor the unreachable pages, and
+  that repeating its lines changes nothing.
 - Whether the folder that a line leads to holds anything.
 
 ### Refresh loops
 Proved: a link that's listed as being on a refresh loop never shares its entry with one that isn't.
 
 Only tested: finding those loops, and listing each of their refreshes once. That's compared with a
-model that follows each refresh as a visitor would, and tried on a ring of 5,000 pages.
+model that follows each refresh as a visitor would, and tried on a ring of 5,000 pages. Whether a
+refresh to its own page's section loops is compared with a model of a server too.
 
 ### Unreachable pages
 Proved:

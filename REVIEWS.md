@@ -1,4 +1,6 @@
 # Reviews
+Bugs 1, 4 to 8, 10 and 12 have since been fixed, and `/news#top` is now a refresh loop. The owner
+left the other questions as built. README.md's limits give those, and the bugs that remain.
 
 ## 2027-01-08, at 4b3b0e6
 Tried on the built program:

@@ -50,7 +50,8 @@ pub type Respellings {
 
 pub fn Respellings.empty() -> Respellings { Respellings {} }
 
-// `found` has the respellings among a table's `line_count` lines.
+// `found` has the respellings among a table's `line_count` lines. Another redirect only matters
+// where it could beat a folder line.
 pub fn Respellings.new(
   take found: Map<Size, Respelling>,
   line_count: Size,

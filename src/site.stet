@@ -189,6 +189,7 @@ fn Site.add_folders(edit self) {
     @add_route(@served_at(file).without_name().key(), :file(file))
   }
 
+  // As with the files, a literal % only gets an address that no other index page has.
   for (_, file) in index_pages {
     for address in @paths_with_percent(file).flat_map(file_names.literal_addresses) {
       if @index_keys.has(names.key(address.name())) {
