@@ -236,11 +236,18 @@ pub fn Url.address(self) -> Address {
   Address { path, query: query else [] }
 }
 
-// Returns what a browser asks for, if it follows this link from here.
-pub fn Url.follow(self, link: [u8], hosts: [Text]) -> Url? {
+// Returns what a browser asks for, if it follows this link from here. Another site's URL only keeps
+// its scheme, which is all that a link back to the site can take from it.
+pub fn Url.follow(self, link: [u8], hosts: [Text]) -> Url {
   path_end = link.find_in_or_end(after_path)
   sent = concat([names.as_sent(link[..path_end]), link[path_end..]])
-  url_of(sent, hosts, @address())?.seen_from(self)
+  asked = url_of(sent, hosts, @address()) else Url {
+    scheme: scheme_of(clean(link.trim_chars(padding)))?.lower_ascii(),
+    host: some([]),
+    request: ['/'],
+  }
+
+  asked.seen_from(self)
 }
 
 // Returns none if the address isn't in the site.

@@ -257,7 +257,7 @@ fn Site.next_urls(self, lines: [Rule], written: [List<u8>], url: Url) -> List<Ur
   sent_to = lines.filter_map(line => line.send(url) else line.send(bare))
   if not sent_to.is_empty() { return sent_to }
   var next = copy url
-  for link in written { next = next.follow(link, @hosts) else return [] }
+  for link in written { next = next.follow(link, @hosts) }
   if next == url { [] } else { [next] }
 }
 

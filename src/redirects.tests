@@ -240,6 +240,14 @@ test "a refresh to its own section is a loop exactly if a visitor could go round
   }
 }
 
+test "a refresh to its own section may be a loop under another site's base" {
+  (scheme, start, is_loop) =
+    each(("https:", "http:", true), ("http:", "", true), ("https:", "", false))
+  page = "<base href={scheme}//other.example/>"
+    + "<meta http-equiv=refresh content='0;url={start}//moe.example/ก/ข#top'>"
+  expect has_refresh_loop("http://moe.example/* https://moe.example/*", page) == is_loop
+}
+
 test "two lines for one old address are refused exactly if they lead to different places" (
   seed: u64,
 ) {

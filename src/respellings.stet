@@ -102,11 +102,9 @@ pub fn Respellings.send_round(self, address: Address, base: [u8], link: [u8]) ->
   var hops = List<(Url, Url)>()
   visited = graph.reachable(starts, url => {
     var next = lines.filter_map(line => line.send(url))
-    if next.is_empty()
-        and url.follow(base, @hosts)?.follow(link, @hosts) is some(asked)
-        and asked != url
-        and asked.address().key() == address.key() {
-      next.push(asked)
+    if next.is_empty() {
+      asked = url.follow(base, @hosts).follow(link, @hosts)
+      if asked != url and asked.address().key() == address.key() { next.push(asked) }
     }
 
     for to in next { hops.push((url, to)) }
