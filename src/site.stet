@@ -471,9 +471,11 @@ spec fn Site.exact_route_at(self, key: [u8]) -> Route {
 
 // A file's name doesn't tell a slash in its query from a %2F, so a query with both needs another
 // try.
+spec fn second_reading(query: [u8]) -> [u8] { names.key_for(names.unescape_unsavable(query)) }
+
 spec fn Site.query_route_at(self, path: [u8], query: [u8]) -> Route {
   own = @exact_route_at(path + ['?'] + query)
-  as_saved = @exact_route_at(path + ['?'] + names.unescape_unsavable(query))
+  as_saved = @exact_route_at(path + ['?'] + second_reading(query))
   if own is :nothing and query.has('%') and as_saved is :file(_) { as_saved } else { own }
 }
 
@@ -562,7 +564,7 @@ spec fn Site.keeps_to_query(self, path: [u8], query: [u8]?, route: Route) -> Boo
       and route is :file(file)
       and (@was_saved_with_query(path)
         or @was_saved_with_query(@keys.strings.items.get(file) else path)) {
-    @is_copy(route, path, key) or @is_copy(route, path, names.unescape_unsavable(key))
+    @is_copy(route, path, key) or @is_copy(route, path, second_reading(key))
   }
 }
 
@@ -691,7 +693,7 @@ fn Site.exact_route(self, path: [u8], query: [u8]?, asked: [u8]) -> Route? {
   if with_query is not :nothing { return with_query }
   if query is some(key)
       and key.has('%')
-      and @route_of(concat([path, "?", names.unescape_unsavable(key)])) is :file(file) {
+      and @route_of(concat([path, "?", names.key(names.unescape_unsavable(key))])) is :file(file) {
     return :file(file)
   }
 

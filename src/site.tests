@@ -81,6 +81,11 @@ test "whatever query wget saved, its link finds it, and a link with another does
   }
 }
 
+test "a saved query is found if its encoding changes at a %2F of its own" {
+  name = saved_by_wget("/ก.php", "u=ก%252F%A1")
+  expect visit("ก.php?u=ก%252F%A1", also_saved: [name]) == name
+}
+
 test "a query that's escaped twice doesn't find the copy for one that's escaped once" {
   expect visit("view.php?u=%2F%25E0%25B8%2581", also_saved: ["view.php?u=%2Fก"])
     == "no /view.php?u=/%25E0%25B8%2581"
