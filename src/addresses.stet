@@ -231,7 +231,7 @@ pub fn Url.seen_from(self, current: Url) -> Url {
   Url { scheme: @scheme else current.scheme, host: @host else current.host, request: @request }
 }
 
-pub fn Url.address(self) -> Address {
+fn Url.address(self) -> Address {
   (path, query) = @request.cut('?')
   Address { path, query: query else [] }
 }

@@ -248,6 +248,13 @@ test "a refresh to its own section may be a loop under another site's base" {
   expect has_refresh_loop("http://moe.example/* https://moe.example/*", page) == is_loop
 }
 
+test "a refresh to its own section may be a loop if a TIS-620 name in it is partly escaped" {
+  var served = Site([Run([], ["ก/ขค".bytes])], [], [])
+  served.add_rules(parse("/ก/* /%A1/*", []))
+  link = concat(["/", [0xa1], "/", [0xa2], "%A4#top"])
+  expect served.keeps_redirecting(addresses.resolve(link, :inside(addresses.root()), []), [], link)
+}
+
 test "two lines for one old address are refused exactly if they lead to different places" (
   seed: u64,
 ) {

@@ -103,8 +103,9 @@ pub fn Respellings.send_round(self, address: Address, base: [u8], link: [u8]) ->
   visited = graph.reachable(starts, url => {
     var next = lines.filter_map(line => line.send(url))
     if next.is_empty() {
+      // Keeping to the page's depth leaves only so many URLs to visit.
       asked = url.follow(base, @hosts).follow(link, @hosts)
-      if asked != url and asked.address().key() == address.key() { next.push(asked) }
+      if asked != url and depth(asked.request) == depth(address.request()) { next.push(asked) }
     }
 
     for to in next { hops.push((url, to)) }
@@ -113,6 +114,8 @@ pub fn Respellings.send_round(self, address: Address, base: [u8], link: [u8]) ->
 
   graph.dependency_order(visited.keys(), hops) is :cycle(_)
 }
+
+fn depth(request: [u8]) -> Size { request.count(byte => byte == '/') }
 
 // Returns the lines that respell an address, but not those that another kind of line beats there.
 fn Respellings.lines_for(self, address: Address) -> List<Respelling> {
