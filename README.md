@@ -129,13 +129,13 @@ Suggestions:
   typo away, apart from case and extension.
 - A file that's redirected is never suggested, even an index page that its folder still serves.
 
-Known bugs, by their numbers in REVIEWS.md:
+Known bugs:
 - A page whose `?` was saved as `%3F` has its relative links misread if its query has a slash, and
-  then doesn't serve its folder (2).
-- If a name is in UTF-8 and its query is in TIS-620, it isn't found when just the file (3) or just
-  the link (9) has `%3F` for the `?`. Such a file's name may be garbled in the report too.
-- Some UTF-8 names that aren't Thai, such as `ລາວ.html` and `30°.html`, are printed as Thai (11).
-- A symbolic link within the copy is refused if it goes by way of the copy's parent (13).
+  then doesn't serve its folder.
+- If a name is in UTF-8 and its query is in TIS-620, it isn't found when just the file or just
+  the link has `%3F` for the `?`. Such a file's name may be garbled in the report too.
+- Some UTF-8 names that aren't Thai, such as `ລາວ.html` and `30°.html`, are printed as Thai.
+- A symbolic link within the copy is refused if it goes by way of the copy's parent.
 
 ## Speed
 On four cores, it checks a generated site of 100,000 cached pages (3 GB, with 11 million links, 20,000
