@@ -206,9 +206,9 @@ Only tested:
 ### Queries
 Proved: once a file is known to have been saved with queries, an address with a query reaches only
 the copy with that query, unless it's redirected. That goes for a redirect's new address too. The
-copy may instead have the query's second reading, for the escapes that wget adds to a file's name.
+copy may instead have the query with just its slashes and control characters decoded once more.
 
-Only tested: that the second reading just decodes slashes and control characters, reading the query
+Only tested: reading the query
 in a saved file's name, which index page a folder's query finds, that a folder has the queries of
 all its index pages, and that a query is ignored where none was saved.
 

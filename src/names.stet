@@ -29,18 +29,60 @@ pub fn unescape(written: [u8]) -> List<u8> { written.percent_decode_lenient() }
 // Decodes just the escapes of slashes and control characters. wget adds those to a query to make it
 // a file's name, where they can't be told from the query's own.
 pub fn unescape_unsavable(query: [u8]) -> List<u8> {
-  var out = List<u8>()
-  for byte in query {
-    out.push(byte)
-    if out is [.., '%', _, _]
-        and out.last_items(2).parse_digits(16) is some(code)
-        and code is 0..=0x1f | 0x2f | 0x7f {
-      out.truncate(out.size - 3)
-      out.push(u8(code))
+  claim result == unsavable_unescaped(query)
+
+  var out = List<u8>(), at: Size = 0
+  while at < query.size {
+    invariant at <= query.size
+    invariant out + unsavable_unescaped(query[at..]) == unsavable_unescaped(query)
+
+    if query[at..] is ['%', high, low, ..]
+        and hex_byte(high, low) is some(byte)
+        and byte is 0..=0x1f | '/' | 0x7f {
+      out.push(byte)
+      at += 3
+    } else {
+      out.push(query[at])
+      at += 1
     }
   }
 
   out
+}
+
+fn hex_byte(high: u8, low: u8) -> u8? { u8((try high.to_digit(16)) * 16 + try low.to_digit(16)) }
+
+// The query with %00 to %1F, %2F and %7F decoded, in either case, and every other byte kept.
+pub spec fn unsavable_unescaped(query: [u8]) -> [u8] {
+  decreases query.size
+
+  if query.size == 0 { return [] }
+  if unsavable_escape(query) is some(byte) { return [byte] + unsavable_unescaped(query[3..]) }
+  [query[0]] + unsavable_unescaped(query[1..])
+}
+
+// The slash or control character whose escape begins the text, if one does.
+spec fn unsavable_escape(text: [u8]) -> u8? {
+  match text {
+    ['%', '0', low, ..] if digit_of(low) < 16 => u8(digit_of(low))
+    ['%', '1', low, ..] if digit_of(low) < 16 => u8(16 + digit_of(low))
+    ['%', '2', 'F' | 'f', ..] => '/'
+    ['%', '7', 'F' | 'f', ..] => 0x7f
+    else => none
+  }
+}
+
+// Undoing wget's escapes can't turn one article's query into another's. Both still spell the same
+// text, and a query with no slash or control character, such as id=1, only comes from itself.
+pub proof fn no_query_passes_as_another(query: [u8]) {
+  decreases query.size
+  claim unescaped(unsavable_unescaped(query)) == unescaped(query)
+  claim unsavable_unescaped(query) == query
+    or any byte in unsavable_unescaped(query) { byte == '/' or byte < ' ' or byte == 0x7f }
+
+  if query.size > 0 {
+    no_query_passes_as_another(query[if unsavable_escape(query) is none { 1 } else { 3 }..])
+  }
 }
 
 pub spec fn unescaped(written: [u8]) -> [u8] { written.percent_decoded_leniently(false) }

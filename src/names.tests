@@ -39,6 +39,15 @@ test "any of a name's bytes may be escaped" (spelled: List<(u8, Spelling)>) {
   expect unescape(written) == spelled.map(pair => pair.0)
 }
 
+test "only the escapes of a slash and of control characters are taken to be wget's" {
+  for code in 0..256 {
+    for escape in ["%{code.hex(2)}".lower_ascii(), "%{code.hex(2)}".upper_ascii()] {
+      read = if code < 32 or code is 47 | 127 { [u8(code)] } else { concat([escape]) }
+      expect unescape_unsavable("id=%{escape}2F%2") == concat(["id=%", read, "2F%2"])
+    }
+  }
+}
+
 fn shown(written: Str) -> Text { display(unescape(written)) }
 
 test shown {

@@ -471,7 +471,7 @@ spec fn Site.exact_route_at(self, key: [u8]) -> Route {
 
 // A file's name doesn't tell a slash in its query from a %2F, so a query with both needs another
 // try.
-spec fn second_reading(query: [u8]) -> [u8] { names.key_for(names.unescape_unsavable(query)) }
+spec fn second_reading(query: [u8]) -> [u8] { names.key_for(names.unsavable_unescaped(query)) }
 
 spec fn Site.query_route_at(self, path: [u8], query: [u8]) -> Route {
   own = @exact_route_at(path + ['?'] + query)
@@ -564,7 +564,7 @@ spec fn Site.keeps_to_query(self, path: [u8], query: [u8]?, route: Route) -> Boo
       and route is :file(file)
       and (@was_saved_with_query(path)
         or @was_saved_with_query(@keys.strings.items.get(file) else path)) {
-    @is_copy(route, path, key) or @is_copy(route, path, second_reading(key))
+    @is_copy(route, path, key) or key.has('%') and @is_copy(route, path, second_reading(key))
   }
 }
 
