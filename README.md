@@ -268,7 +268,7 @@ Only tested:
 ### The report as a whole
 Only tested:
 - That every broken link is reported once, and no working link is. The broken links, unreachable
-  pages, totals and exit code of random sites match a separate model's (src/site_model.tests). Its
+  pages, totals and exit code of random sites match a separate model's (src/report_model.tests). Its
   sites have queries, index pages, bases, hosts, shared menus, refreshes, all three kinds of line
   end, redirects that give a section, folder lines, exceptions and archives.
 - On random sites full of odd names and links, the report matches that of a plain version of the

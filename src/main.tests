@@ -2,10 +2,10 @@
 import random
 import system
 import server/scenarios { CommandResult, main_host, run_command, start_command, write_file }
-import ./model_sites
+import ./random_sites
 import ./odd_sites
 import ./plain_report
-import ./site_model { Model }
+import ./report_model { Model }
 
 fn with_site(files: [(Str, [u8])], scene: fn()) {
   scenarios.run(main, autostart: false, files: files, scene)
@@ -232,7 +232,7 @@ test "a page whose ? was saved as %3F is still the copy for its query" with scen
     ("site/why%3F.html", "<a href=?print=1>".bytes),
   ]
   with_site(files, () => {
-    expect read_report(run_command("site").stdout) == site_model.Report {
+    expect read_report(run_command("site").stdout) == report_model.Report {
       broken: [("/index.html?page=3: not found", ["index.html%3Fpage=2:2"])],
       page_count: 3,
       link_count: 5,
@@ -290,8 +290,8 @@ test "a refresh that's slow, in a comment or to its own section is on no loop" w
 }
 
 // Reads a report back, in the form that the model gives it.
-fn read_report(text: Str) -> site_model.Report {
-  var read = site_model.Report {}
+fn read_report(text: Str) -> report_model.Report {
+  var read = report_model.Report {}
   for paragraph in text.split_text("\n\n") {
     lines = paragraph.lines()
     if paragraph.starts_with("/") {
@@ -313,9 +313,9 @@ fn read_report(text: Str) -> site_model.Report {
 const model_command = "site --redirects table --host moe.example"
 
 fn expect_model_report(model: Model, edit rng: random.Rng) {
-  (files, expected) = (model_sites.write(model, edit rng), model.report())
+  (files, expected) = (random_sites.write(model, edit rng), model.report())
   with_site(files.map(file => (file.0[..], file.1[..])), () => {
-    ran = run_command(model_command + model_sites.archive_options(model, edit rng))
+    ran = run_command(model_command + random_sites.archive_options(model, edit rng))
     expect read_report(ran.stdout) == expected
     expect ran.exit_code
       == if expected.broken.is_empty() and expected.unreachable.is_empty() { 0 } else { 1 }
@@ -324,34 +324,34 @@ fn expect_model_report(model: Model, edit rng: random.Rng) {
 
 test "the report on a random site matches the model's" (seed: u64) with scenarios {
   var rng = random.new(seed)
-  expect_model_report(model_sites.generate(edit rng), edit rng)
+  expect_model_report(random_sites.generate(edit rng), edit rng)
 }
 
 test "the report on a random site with folder lines matches the model's" (seed: u64)
     with scenarios {
   var rng = random.new(seed)
-  plain = model_sites.generate(edit rng)
-  expect_model_report(model_sites.with_folder_lines(plain, edit rng), edit rng)
+  plain = random_sites.generate(edit rng)
+  expect_model_report(random_sites.with_folder_lines(plain, edit rng), edit rng)
 }
 
 test "the report on a random site with redirected index pages matches the model's" (seed: u64)
     with scenarios {
-  var rng = random.new(seed), plain = model_sites.generate(edit rng)
-  if rng.below(4) == 0 { plain = model_sites.with_folder_lines(plain, edit rng) }
-  expect_model_report(model_sites.with_redirected_index_pages(plain, edit rng), edit rng)
+  var rng = random.new(seed), plain = random_sites.generate(edit rng)
+  if rng.below(4) == 0 { plain = random_sites.with_folder_lines(plain, edit rng) }
+  expect_model_report(random_sites.with_redirected_index_pages(plain, edit rng), edit rng)
 }
 
 test "the report on a random site whose pages refresh to themselves matches the model's" (seed: u64)
     with scenarios {
-  var rng = random.new(seed), plain = model_sites.generate(edit rng)
-  if rng.below(4) == 0 { plain = model_sites.with_folder_lines(plain, edit rng) }
-  expect_model_report(model_sites.with_own_refreshes(plain, edit rng), edit rng)
+  var rng = random.new(seed), plain = random_sites.generate(edit rng)
+  if rng.below(4) == 0 { plain = random_sites.with_folder_lines(plain, edit rng) }
+  expect_model_report(random_sites.with_own_refreshes(plain, edit rng), edit rng)
 }
 
 fn any_archived_site(edit rng: random.Rng) -> Model {
-  var model = model_sites.generate(edit rng)
-  if rng.below(2) == 0 { model = model_sites.with_folder_lines(model, edit rng) }
-  model_sites.with_archives(model, edit rng)
+  var model = random_sites.generate(edit rng)
+  if rng.below(2) == 0 { model = random_sites.with_folder_lines(model, edit rng) }
+  random_sites.with_archives(model, edit rng)
 }
 
 test "the report on a random site with archives matches the model's" (seed: u64) with scenarios {
@@ -363,10 +363,10 @@ test "the report is the same however the archives are spelled, ordered or repeat
     with scenarios {
   var rng = random.new(seed)
   model = any_archived_site(edit rng)
-  files = model_sites.write(model, edit rng)
+  files = random_sites.write(model, edit rng)
   with_site(files.map(file => (file.0[..], file.1[..])), () => {
-    first = run_command(model_command + model_sites.archive_options(model, edit rng))
-    expect run_command(model_command + model_sites.archive_options(model, edit rng)) == first
+    first = run_command(model_command + random_sites.archive_options(model, edit rng))
+    expect run_command(model_command + random_sites.archive_options(model, edit rng)) == first
   })
 }
 
@@ -394,10 +394,10 @@ test "what's outside the archives is still listed, with its reason and suggestio
     with scenarios {
   var rng = random.new(seed)
   model = any_archived_site(edit rng)
-  files = model_sites.write(model, edit rng)
+  files = random_sites.write(model, edit rng)
   with_site(files.map(file => (file.0[..], file.1[..])), () => {
     whole = run_command(model_command).stdout
-    shorter = run_command(model_command + model_sites.archive_options(model, edit rng)).stdout
+    shorter = run_command(model_command + random_sites.archive_options(model, edit rng)).stdout
     expect listed_outside_archives(model, shorter) == listed_outside_archives(model, whole)
   })
 }
@@ -405,9 +405,9 @@ test "what's outside the archives is still listed, with its reason and suggestio
 // The first page becomes a template, and the others can reuse what became of its menu's links.
 // Random sites seldom have the two bases that would show a mistake in that.
 test "every kind of link in a menu matches the model, under every pair of bases" with scenarios {
-  bases = model_sites.every_base()
+  bases = random_sites.every_base()
   var rng = random.new(0)
-  model = model_sites.with_menu(first_base: each(bases), later_bases: bases)
+  model = random_sites.with_menu(first_base: each(bases), later_bases: bases)
   expect_model_report(model, edit rng)
 }
 
@@ -606,8 +606,8 @@ test "a page that can't be read is reported, whichever batch it's in" with scena
 // has no result to look at.
 test "a check either gives the whole report or says that it's incomplete" with scenarios {
   var rng = random.new(0)
-  model = model_sites.with_menu(first_base: none, later_bases: List.filled(6, none))
-  files = model_sites.write(model, edit rng)
+  model = random_sites.with_menu(first_base: none, later_bases: List.filled(6, none))
+  files = random_sites.write(model, edit rng)
   with_site(files.map(file => (file.0[..], file.1[..])), () => {
     simulate(except: [:crash, :power_loss], () => {
       ran = run_command("site --redirects table --host moe.example")
@@ -1181,13 +1181,14 @@ test "a Thai host is the site's in TIS-620 too, but not as xn--" with scenarios 
 }
 
 fn as_arguments(name: Str) -> List<Text> {
-  model_sites.spellings_of(name).map(bytes => system.decode_file_name(bytes))
+  random_sites.spellings_of(name).map(bytes => system.decode_file_name(bytes))
 }
 
 // In TIS-620, the second host is also valid UTF-8.
 test "a host is the same however the option, a page and the table spell it" with scenarios {
   host = each("www.ศธ.ไทย", "เขต.th")
-  spellings = [host + "", host.upper_ascii() + "."].flat_map(name => model_sites.spellings_of(name))
+  spellings =
+    [host + "", host.upper_ascii() + "."].flat_map(name => random_sites.spellings_of(name))
   var home = List<u8>(), lines = List<u8>(), broken = List<(Text, List<Text>)>()
   for index, spelled in spellings {
     next = spellings[(index + 1) % spellings.size]
@@ -1200,7 +1201,7 @@ test "a host is the same however the option, a page and the table spell it" with
   with_site([("site/index.html", home[..]), ("table", lines[..])], () => {
     ran = run_command("site --redirects table --host {each(as_arguments(host))}")
     expect read_report(ran.stdout)
-      == site_model.Report { broken: broken.sorted(), page_count: 1, link_count: spellings.size }
+      == report_model.Report { broken: broken.sorted(), page_count: 1, link_count: spellings.size }
   })
 }
 

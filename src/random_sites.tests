@@ -1,7 +1,7 @@
-// Makes up sites for site_model.tests, and writes out their files, with each name in any spelling.
+// Makes up sites for report_model.tests, and writes out their files, with names in any spelling.
 import random { Rng }
 import ./odd_sites
-import ./site_model { Address, File, Link, Model, Redirect, Start }
+import ./report_model { Address, File, Link, Model, Redirect, Start }
 
 const folders: List<Text> = ["", "", "กอง/", "กอง/", "กอง/แผน/", "news/"]
 
@@ -61,8 +61,8 @@ fn any_refresh(known: [Address], edit rng: Rng) -> Link {
 // query.
 fn with_spelling(link: Link, edit rng: Rng) -> Link {
   in_two = pick([0, 0, 0, 1, 2, 2], edit rng)
-  path = link.path.char_list().map(char => site_model.spelled("{char}", rng.below(2) < in_two))
-  query = site_model.spelled(link.query, rng.below(4) == 0)
+  path = link.path.char_list().map(char => report_model.spelled("{char}", rng.below(2) < in_two))
+  query = report_model.spelled(link.query, rng.below(4) == 0)
   Link { ..link, sent: Address { path: path.join(""), query } }
 }
 

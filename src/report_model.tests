@@ -1,5 +1,5 @@
 // Works out a site's report from the rules in SPEC.md and NOTES.md, without any of the program's
-// code. Its names are plain Thai text, and model_sites.tests spells them out for the program.
+// code. Its names are plain Thai text, and random_sites.tests spells them out for the program.
 
 // The path begins with a slash. Only the addresses of a folder line have a *.
 pub data Address { path: Text, query: Text = "" }
