@@ -1,5 +1,4 @@
-import ./file_names { Run }
-import ./redirects
+import ./test_sites { site_of }
 
 const saved: List<Text> = [
   "2540-plan.html", "2540/a.html", "2540/deep/b.pdf", "2540?page=2", "th/2540/c.html", "กอง/d.html",
@@ -8,9 +7,7 @@ const saved: List<Text> = [
 
 // Returns the archived files, and then the archived lines of the table.
 fn archived(folders: [Text], redirect_table: Str = "") -> Text {
-  var served = Site([Run([], saved.map(path => path.bytes))], ["h"], [])
-  served.add_rules(redirects.parse(redirect_table, served.hosts))
-  found = Archives(served, folders)
+  found = Archives(site_of(saved, redirect_table, ["h"]), folders)
   var listed = List<Text>()
   for file, path in saved {
     if found.has_file(u32(file)) { listed.push(path) }

@@ -1,24 +1,10 @@
 import random
-import ./file_names { Run }
-import ./redirects
-import ./surveys { Surveyor }
+import ./test_sites { Files, refresh, site_of }
 
 // The first page is home. Returns a line for each broken target, and the unreachable pages.
-fn findings_of(saved: [(Str, Str)], redirect_table: Str = "") -> (List<Text>, List<Text>) {
-  saved_names = saved.map(page => page.0.bytes) + ["form.pdf".bytes]
-  var served = Site([Run([], saved_names)], [], [])
-  served.add_rules(redirects.parse(redirect_table, []))
-  var found = Findings(served, 0), surveyor = Surveyor(served)
-  is_one_batch = each(false, true)
-  for page, (_, contents) in saved {
-    surveyor.add_page(served, u32(page), copy contents.bytes)
-    if not is_one_batch {
-      found.add(served, replace(edit surveyor, Surveyor(served)).finish())
-    }
-  }
-
-  found.add(served, surveyor.finish())
-  found.finish(served)
+fn findings_of(saved: Files, redirect_table: Str = "") -> (List<Text>, List<Text>) {
+  served = site_of(saved.map(page => page.0) + ["form.pdf"], redirect_table)
+  found = test_sites.survey(served, saved.map(page => page.1), is_one_batch: each(false, true))
   listed = List.filled_by(found.places.size, number => u32(number))
   broken = found.ranked_targets(listed, found.places_by_target(listed)).map(target => {
     name = if found.target(target) is :inside(address) { address.display() } else { "local" }
@@ -29,18 +15,18 @@ fn findings_of(saved: [(Str, Str)], redirect_table: Str = "") -> (List<Text>, Li
     "{name} {places.join(" ")}"
   })
 
-  (broken, found.unreachable_pages(served).map(page => "{saved[page].0}"))
+  (broken, found.unreachable_pages(served).map(page => saved[page].0))
 }
 
 test "broken links are grouped by target, however it's spelled" {
-  saved = [("a", "<a href=b><a href=c>\n<a href=ก#x>"), ("b", "<a href=/%E0%B8%81>")]
+  saved: Files = [("a", "<a href=b><a href=c>\n<a href=ก#x>"), ("b", "<a href=/%E0%B8%81>")]
   expect findings_of(saved) == (["/ก a:2 b:1", "/c a:1"], [])
 }
 
 test "a section has to be on the page that the link lands on" {
   links = "<a href=old#%A1><a href=b#ข><a href=#><a href=b#Top><a href=b#:~:text=x>"
     + "<a href=form.pdf#page=2>\n<a href=#ก>"
-  saved = [("a", links[..]), ("b", "<p id=ก><a name=%E0%B8%82>")]
+  saved: Files = [("a", links), ("b", "<p id=ก><a name=%E0%B8%82>")]
   expect findings_of(saved, "/old /b") == (["/a#ก a:2"], [])
 }
 
@@ -49,7 +35,7 @@ test "a missing section is one target, however it's spelled" {
 }
 
 test "a section may be in the later of a page's two files" {
-  saved = [("a", "<a href=ก#x>"), ("%E0%B8%81", "<a href=ก#x>"), ("ก", "<p id=x>")]
+  saved: Files = [("a", "<a href=ก#x>"), ("%E0%B8%81", "<a href=ก#x>"), ("ก", "<p id=x>")]
   expect findings_of(saved) == ([], [])
 }
 
@@ -82,13 +68,13 @@ test "a menu's link with no path is to each page that has it" {
   link = each("", " ", "?q", " ?q", "\n")
   menu = `<a href="/form.pdf#page=1234567890">Home page</a>`
     + "<a href='{link}'>{"<a href=/a>".repeat(3)}</ul></nav></div>"
-  (broken, _) = findings_of([("a", menu[..]), ("b", menu[..])], "/b /gone")
+  (broken, _) = findings_of([("a", menu), ("b", menu)], "/b /gone")
   expect broken.join(", ") == if link.has('?') { "/b table:1, /b?q b:1" } else { "/b b:1 table:1" }
 }
 
 test "no link is in the site if its page's base isn't" {
   menu = `<a href="/a#a-section-that-is-missing">Home page</a><a href=/c></ul></nav></div>`
-  saved = [("a", "<base href=//other.example>{menu}"[..]), ("b", menu), ("c", "")]
+  saved: Files = [("a", "<base href=//other.example>{menu}"), ("b", menu), ("c", "")]
   expect findings_of(saved) == (["/a#a-section-that-is-missing b:1"], ["b", "c"])
 }
 
@@ -133,7 +119,7 @@ test "a folder line that's passed by is checked as a starred address, with the l
 }
 
 test "pages that only link to each other are unreachable" {
-  saved = [
+  saved: Files = [
     ("a", "<!-- <a href=b> --><a href=d#x>"),
     ("b", "<a href=c>"),
     ("c", "<a href=b>"),
@@ -153,13 +139,11 @@ test "a redirect that only changes the encoding is broken if the section that it
 test "a line of the table is broken exactly when a link to its new address is" {
   old_path = each("/%A1", "/%A2", "/old")
   new_address = each("/ก", "/ข", "/form.pdf") + each("", "#x", "#y", "#top")
-  saved = [("a", "<a href={new_address}>"[..]), ("ก", "<p id=x>")]
+  saved: Files = [("a", "<a href={new_address}>"), ("ก", "<p id=x>")]
   (by_link, _) = findings_of(saved)
   (by_line, _) = findings_of([("a", ""), saved[1]], "{old_path} {new_address}")
   expect by_line.size == by_link.size
 }
-
-fn refresh_to(address: Str) -> Text { "<meta http-equiv=refresh content='0; url={address}'>" }
 
 test "a refresh to its own page is a loop, unless it goes straight to a section" {
   (address, broken): (Str, List<Text>) = each(
@@ -171,18 +155,18 @@ test "a refresh to its own page is a loop, unless it goes straight to a section"
     ("#gone", ["/a#gone a:1"]),
   )
 
-  page = refresh_to(address) + "<p id=x>"
-  expect findings_of([("a", page[..])], "/old /a\n/to-x /a#x") == (broken, [])
+  page = refresh("0; url={address}") + "<p id=x>"
+  expect findings_of([("a", page)], "/old /a\n/to-x /a#x") == (broken, [])
 }
 
 test "a refresh on a loop isn't listed with the links that miss a section at its address" {
-  page = refresh_to("old") + "\n<a href=old>"
-  expect findings_of([("a", page[..])], "/old /a#gone") == (["/old a:2 table:1", "/old a:1"], [])
+  page = refresh("0; url=old") + "\n<a href=old>"
+  expect findings_of([("a", page)], "/old /a#gone") == (["/old a:2 table:1", "/old a:1"], [])
 }
 
 test "a refresh that only leads to a loop is an ordinary link, and keeps its place" {
-  (first, second) = (refresh_to("b#gone"), refresh_to("b") + "<a href=#gone>")
-  saved = [("a", first[..]), ("b", second[..]), ("c", "<a href=b#gone>")]
+  (first, second) = (refresh("0; url=b#gone"), refresh("0; url=b") + "<a href=#gone>")
+  saved: Files = [("a", first), ("b", second), ("c", "<a href=b#gone>")]
   expect findings_of(saved) == (["/b#gone a:1 b:1 c:1", "/b b:1"], ["c"])
 }
 
@@ -218,10 +202,8 @@ test "each endless chain goes through a line that's listed as a loop, though not
   }
 
   lines = by_source.into_list()
-  var served = Site([], [], [])
-  served.add_rules(redirects.parse(lines.map(((from, to)) => "{from} {to}\n").join(""), []))
-  var found = Findings(served, none)
-  found.finish(served)
+  served = site_of([], lines.map(((from, to)) => "{from} {to}\n").join(""))
+  found = test_sites.survey(served, [])
   listed = found.places
     .filter(place => served.landing(found.broken[place.target].route) is :redirect_loop)
     .map(place => place.line)

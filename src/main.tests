@@ -6,9 +6,16 @@ import ./random_sites
 import ./odd_sites
 import ./plain_report
 import ./report_model { Model }
+import ./test_sites { Files, refresh }
 
-fn with_site(files: [(Str, [u8])], scene: fn()) {
-  scenarios.run(main, autostart: false, files: files, scene)
+fn with_site(files: Files, scene: fn()) {
+  with_raw_site(files.map(((path, text)) => (path, copy text.bytes)), scene)
+}
+
+// The same, for files that needn't be in UTF-8.
+fn with_raw_site(files: [(Text, List<u8>)], scene: fn()) {
+  borrowed = files.map(file => (file.0[..], file.1[..]))
+  scenarios.run(main, autostart: false, files: borrowed, scene)
 }
 
 fn totals(pages: Int, links: Int, outside: Int, broken: Int, unreachable: Str) -> Text {
@@ -53,11 +60,11 @@ const problems = """
   """
 
 test "a site with every kind of problem" with scenarios {
-  files = [
-    ("site/index.html", home_page.bytes),
-    ("site/ข่าว.html", "<h1 id=budget>".bytes),
-    ("site/2540.html", "<a href=%A2%E8%D2%C7.htm>".bytes),
-    ("table", "/a /b\n/b /a\n".bytes),
+  files: Files = [
+    ("site/index.html", home_page),
+    ("site/ข่าว.html", "<h1 id=budget>"),
+    ("site/2540.html", "<a href=%A2%E8%D2%C7.htm>"),
+    ("table", "/a /b\n/b /a\n"),
   ]
   with_site(files, () => {
     expect run_command("site --redirects table")
@@ -150,14 +157,14 @@ test "a script in capitals may write another, and hides no loop after it" with s
 
 test "a link in TIS-620 may have a reference to a dash, which that encoding lacks" with scenarios {
   home = concat([`<a href="`, [0xa2, 0xe8, 0xd2, 0xc7], ` &#8211; 2550.html">`])
-  with_site([("site/index.html", home[..]), ("site/ข่าว – 2550.html", "".bytes)], () => {
+  with_raw_site([("site/index.html", home), ("site/ข่าว – 2550.html", [])], () => {
     expect run_command("site") == CommandResult { stdout: totals(2, 1, 0, 0, "0") }
   })
 }
 
 fn expect_checked_as_a_page(name: Str, contents: [u8]) {
-  home = "<a href='{name}'>"
-  with_site([("site/index.html", home.bytes), ("site/{name}", contents)], () => {
+  home = concat(["<a href='{name}'>"])
+  with_raw_site([("site/index.html", home), ("site/{name}", contents)], () => {
     entry = "/gone: not found\n  from {name}:1\n"
     expect run_command("site") == CommandResult {
       exit_code: 1,
@@ -179,9 +186,9 @@ test "a page may come from any usual kind of server script" with scenarios {
 }
 
 test "a missing page isn't confused with the same path under a file: base" with scenarios {
-  files = [
-    ("site/a.html", "<base href=file:///C:/web/><a href=/gone>".bytes),
-    ("site/index.html", "<a href=a.html><a href=/gone>".bytes),
+  files: Files = [
+    ("site/a.html", "<base href=file:///C:/web/><a href=/gone>"),
+    ("site/index.html", "<a href=a.html><a href=/gone>"),
   ]
   with_site(files, () => {
     expect read_report(run_command("site").stdout).broken == [
@@ -211,13 +218,13 @@ test "a missing article isn't found, though its script was saved" with scenarios
 test "a query may be empty, redirected, or on a file that was saved with none" with scenarios {
   home = `<a href="view.php?"><a href="view.php?id=9"><a href="list.php?page=4">`
     + `<a href="site.css?v=2">`
-  files = [
-    ("site/index.html", home.bytes),
-    ("site/view.php", "".bytes),
-    ("site/view.php?id=1", "".bytes),
-    ("site/list.php", "".bytes),
-    ("site/site.css", "".bytes),
-    ("table", "/view.php?id=9 /view.php?id=1\n".bytes),
+  files: Files = [
+    ("site/index.html", home),
+    ("site/view.php", ""),
+    ("site/view.php?id=1", ""),
+    ("site/list.php", ""),
+    ("site/site.css", ""),
+    ("table", "/view.php?id=9 /view.php?id=1\n"),
   ]
   with_site(files, () => {
     expect run_command("site --redirects table")
@@ -226,10 +233,10 @@ test "a query may be empty, redirected, or on a file that was saved with none" w
 }
 
 test "a page whose ? was saved as %3F is still the copy for its query" with scenarios {
-  files = [
-    ("site/index.html", "<a href=/?page=2><a href=why%3F.html>".bytes),
-    ("site/index.html%3Fpage=2", "<a href=?page=2>\n<a href=?page=3>".bytes),
-    ("site/why%3F.html", "<a href=?print=1>".bytes),
+  files: Files = [
+    ("site/index.html", "<a href=/?page=2><a href=why%3F.html>"),
+    ("site/index.html%3Fpage=2", "<a href=?page=2>\n<a href=?page=3>"),
+    ("site/why%3F.html", "<a href=?print=1>"),
   ]
   with_site(files, () => {
     expect read_report(run_command("site").stdout) == report_model.Report {
@@ -240,18 +247,14 @@ test "a page whose ? was saved as %3F is still the copy for its query" with scen
   })
 }
 
-fn refresh(content: Str) -> List<u8> {
-  concat([`<meta http-equiv="refresh" content="`, content, "\">\n"])
-}
-
 test "pages that refresh to each other at once are a loop, but links to them work" with scenarios {
-  saved = [
-    ("site/index.html", concat(["<a href=a.html><a href=old.html>"])),
+  files: Files = [
+    ("site/index.html", "<a href=a.html><a href=old.html>"),
     ("site/old.html", refresh("0; url=a.html")),
     ("site/a.html", refresh("0; url=%E0%B8%82.html#gone")),
-    ("site/ข.html", concat(["<head>\n", `<META HTTP-EQUIV="Refresh" CONTENT="0.5;URL=/a.html">`])),
+    ("site/ข.html", "<head>\n" + `<META HTTP-EQUIV="Refresh" CONTENT="0.5;URL=/a.html">`),
   ]
-  with_site(saved.map(file => (file.0, file.1[..])), () => {
+  with_site(files, () => {
     entries = "/a.html: refresh loop\n  from ข.html:2\n\n/ข.html: refresh loop\n  from a.html:1\n"
     expect run_command("site") == CommandResult {
       exit_code: 1,
@@ -262,10 +265,10 @@ test "pages that refresh to each other at once are a loop, but links to them wor
 
 test "a loop may have both a refresh and a redirect" with scenarios {
   page = refresh("0; url=b.html")
-  files = [
-    ("site/index.html", "<a href=b.html>".bytes),
-    ("site/a.html", page[..]),
-    ("table", "/b.html /a.html\n".bytes),
+  files: Files = [
+    ("site/index.html", "<a href=b.html>"),
+    ("site/a.html", page),
+    ("table", "/b.html /a.html\n"),
   ]
   with_site(files, () => {
     entry = "/b.html: refresh loop\n  redirects to /a.html\n  from a.html:1\n"
@@ -277,14 +280,14 @@ test "a loop may have both a refresh and a redirect" with scenarios {
 }
 
 test "a refresh that's slow, in a comment or to its own section is on no loop" with scenarios {
-  saved = [
+  files: Files = [
     ("site/index.html", refresh("no-cache") + "<a href=a.html><a href=live.html><a href=c.html>"),
     ("site/a.html", refresh("0; url=b.html")),
     ("site/b.html", refresh("5; url=a.html") + "<!-- " + refresh("0; url=a.html") + " -->"),
     ("site/live.html", refresh("300; url=live.html")),
     ("site/c.html", refresh("0; url=c.html#end") + "<p id=end>"),
   ]
-  with_site(saved.map(file => (file.0, file.1[..])), () => {
+  with_site(files, () => {
     expect run_command("site") == CommandResult { stdout: totals(5, 7, 0, 0, "0") }
   })
 }
@@ -314,7 +317,7 @@ const model_command = "site --redirects table --host moe.example"
 
 fn expect_model_report(model: Model, edit rng: random.Rng) {
   (files, expected) = (random_sites.write(model, edit rng), model.report())
-  with_site(files.map(file => (file.0[..], file.1[..])), () => {
+  with_raw_site(files, () => {
     ran = run_command(model_command + random_sites.archive_options(model, edit rng))
     expect read_report(ran.stdout) == expected
     expect ran.exit_code
@@ -364,7 +367,7 @@ test "the report is the same however the archives are spelled, ordered or repeat
   var rng = random.new(seed)
   model = any_archived_site(edit rng)
   files = random_sites.write(model, edit rng)
-  with_site(files.map(file => (file.0[..], file.1[..])), () => {
+  with_raw_site(files, () => {
     first = run_command(model_command + random_sites.archive_options(model, edit rng))
     expect run_command(model_command + random_sites.archive_options(model, edit rng)) == first
   })
@@ -395,7 +398,7 @@ test "what's outside the archives is still listed, with its reason and suggestio
   var rng = random.new(seed)
   model = any_archived_site(edit rng)
   files = random_sites.write(model, edit rng)
-  with_site(files.map(file => (file.0[..], file.1[..])), () => {
+  with_raw_site(files, () => {
     whole = run_command(model_command).stdout
     shorter = run_command(model_command + random_sites.archive_options(model, edit rng)).stdout
     expect listed_outside_archives(model, shorter) == listed_outside_archives(model, whole)
@@ -492,7 +495,7 @@ const odd_command = "site --redirects table --host moe.example --index index.htm
 
 fn with_odd_site(odd: odd_sites.OddSite, scene: fn()) {
   files = odd.saved.map((name, contents) => ("site/{name}", contents)) + [("table", odd.redirects)]
-  with_site(files.map(file => (file.0[..], file.1[..])), scene)
+  with_raw_site(files, scene)
 }
 
 fn expect_plain_report(odd: odd_sites.OddSite, archived: [Text] = []) {
@@ -509,10 +512,10 @@ fn expect_plain_report(odd: odd_sites.OddSite, archived: [Text] = []) {
 }
 
 test "the host, the home page and the index pages can be named" with scenarios {
-  files = [
-    ("site/main.htm", "<a href=//moe.example/about>".bytes),
-    ("site/about", "<p>".bytes),
-    ("site/LICENSE", "text".bytes),
+  files: Files = [
+    ("site/main.htm", "<a href=//moe.example/about>"),
+    ("site/about", "<p>"),
+    ("site/LICENSE", "text"),
   ]
   with_site(files, () => {
     expect run_command("site --host moe.example {each("--home", "--index")} main.htm")
@@ -538,10 +541,10 @@ test "a redirect to another scheme, host or encoding isn't a loop" with scenario
     "/%A1/%A2.html /ก/%A2.html\n/ก/%A2.html /ก/ข.html",
   )
 
-  files = [
-    ("site/index.html", "<a href=ก/ข.html>".bytes),
-    ("site/ก/ข.html", "".bytes),
-    ("table", redirect_table.bytes),
+  files: Files = [
+    ("site/index.html", "<a href=ก/ข.html>"),
+    ("site/ก/ข.html", ""),
+    ("table", redirect_table),
   ]
   with_site(files, () => {
     expect run_command("site --redirects table --host moe.example --host old.example")
@@ -550,10 +553,10 @@ test "a redirect to another scheme, host or encoding isn't a loop" with scenario
 }
 
 test "a redirect whose new address could mean two places is refused" with scenarios {
-  files = [
-    ("site/index.html", "<a href=news/a.html>".bytes),
-    ("site/a.html", "".bytes),
-    ("table", "# moved\n/news/a.html a.html\n".bytes),
+  files: Files = [
+    ("site/index.html", "<a href=news/a.html>"),
+    ("site/a.html", ""),
+    ("table", "# moved\n/news/a.html a.html\n"),
   ]
   with_site(files, () => {
     expect run_command("site --redirects table") == CommandResult {
@@ -565,11 +568,11 @@ test "a redirect whose new address could mean two places is refused" with scenar
 
 test "a new address is read from the root if that's plain, or the old one is relative"
     with scenarios {
-  files = [
-    ("site/index.html", "<a href=old.html><a href=news/a.html>".bytes),
-    ("site/new.html", "".bytes),
-    ("site/news/b.html", "".bytes),
-    ("table", "/old.html new.html\nnews/a.html news/b.html\n".bytes),
+  files: Files = [
+    ("site/index.html", "<a href=old.html><a href=news/a.html>"),
+    ("site/new.html", ""),
+    ("site/news/b.html", ""),
+    ("table", "/old.html new.html\nnews/a.html news/b.html\n"),
   ]
   with_site(files, () => {
     expect run_command("site --redirects table")
@@ -591,7 +594,7 @@ test "a page that can't be read is reported, whichever batch it's in" with scena
   names = List.filled_by(20, number => "{number.zero_pad(2)}.html")
   home = names.map(name => "<a href={name}>").join("")
   paths = names.map(name => "site/{name}")
-  with_site(paths.map(path => (path[..], "".bytes)) + [("site/index.html", home.bytes)], () => {
+  with_site(paths.map(path => (path, "")) + [("site/index.html", home)], () => {
     denied = each(paths)
     main_host().edit_disk(disk => { disk.denied = [denied] })
     expect run_command("site") == CommandResult {
@@ -608,7 +611,7 @@ test "a check either gives the whole report or says that it's incomplete" with s
   var rng = random.new(0)
   model = random_sites.with_menu(first_base: none, later_bases: List.filled(6, none))
   files = random_sites.write(model, edit rng)
-  with_site(files.map(file => (file.0[..], file.1[..])), () => {
+  with_raw_site(files, () => {
     simulate(except: [:crash, :power_loss], () => {
       ran = run_command("site --redirects table --host moe.example")
       if ran.stderr.is_empty() {
@@ -660,15 +663,15 @@ test "a moved folder is followed in any spelling, and hides what's left in it" w
     <a href="เก่า/budgte.pdf">x</a>
     <a href="เก่ากว่า.html">x</a>
     """
-  files = [
-    ("site/index.html", home.bytes),
-    ("site/ใหม่/index.html", "<p>x</p>".bytes),
-    ("site/ใหม่/2550/แผน.html", `<p id="สรุป">x</p>`.bytes),
-    ("site/ใหม่/budget.pdf", "x".bytes),
-    ("site/เก่า/budget.pdf", "x".bytes),
-    ("site/เก่า/2550/แผน.html", "<p>x</p>".bytes),
-    ("site/เก่ากว่า.html", "<p>x</p>".bytes),
-    ("table", "/เก่า/* /%E0%B9%83%E0%B8%AB%E0%B8%A1%E0%B9%88/* 301".bytes),
+  files: Files = [
+    ("site/index.html", home),
+    ("site/ใหม่/index.html", "<p>x</p>"),
+    ("site/ใหม่/2550/แผน.html", `<p id="สรุป">x</p>`),
+    ("site/ใหม่/budget.pdf", "x"),
+    ("site/เก่า/budget.pdf", "x"),
+    ("site/เก่า/2550/แผน.html", "<p>x</p>"),
+    ("site/เก่ากว่า.html", "<p>x</p>"),
+    ("table", "/เก่า/* /%E0%B9%83%E0%B8%AB%E0%B8%A1%E0%B9%88/* 301"),
   ]
   listed = """
     Broken links
@@ -707,12 +710,12 @@ test "each hop chooses its own line, and a folder may move to another site" with
     /old/tv/* https://tv.example/*
     /older/* /old/*
     """
-  files = [
-    ("site/index.html", home.bytes),
-    ("site/new/a.html", "<p>x</p>".bytes),
-    ("site/closed.html", `<p id="jobs">x</p>`.bytes),
-    ("site/apply.html", "<p>x</p>".bytes),
-    ("table", lines.bytes),
+  files: Files = [
+    ("site/index.html", home),
+    ("site/new/a.html", "<p>x</p>"),
+    ("site/closed.html", `<p id="jobs">x</p>`),
+    ("site/apply.html", "<p>x</p>"),
+    ("table", lines),
   ]
   with_site(files, () => {
     expect run_command("site --redirects table")
@@ -731,11 +734,11 @@ test "a folder that moves keeps the query, and one that's sent to one address dr
     /old/* /new/*
     /board/* /new/view.php
     """
-  files = [
-    ("site/index.html", home.bytes),
-    ("site/new/view.php", "<p>x</p>".bytes),
-    ("site/new/view.php?id=1", "<p>x</p>".bytes),
-    ("table", lines.bytes),
+  files: Files = [
+    ("site/index.html", home),
+    ("site/new/view.php", "<p>x</p>"),
+    ("site/new/view.php?id=1", "<p>x</p>"),
+    ("table", lines),
   ]
   listed = """
     Broken links
@@ -760,10 +763,10 @@ test "a folder line works if the folder that it ends in holds anything" with sce
     /b/* /c/*
     /c/x.html /index.html
     """
-  files = [
-    ("site/index.html", "<p>x</p>".bytes),
-    ("site/new/2550/plan.html", "<p>x</p>".bytes),
-    ("table", lines.bytes),
+  files: Files = [
+    ("site/index.html", "<p>x</p>"),
+    ("site/new/2550/plan.html", "<p>x</p>"),
+    ("table", lines),
   ]
   listed = """
     Broken links
@@ -793,7 +796,7 @@ test "a stray * is refused by its line" with scenarios {
     /a%2A.html /index.html
     /news/*.htm /new/*
     """
-  files = [("site/index.html", "<p>x</p>".bytes), ("table", lines.bytes)]
+  files: Files = [("site/index.html", "<p>x</p>"), ("table", lines)]
   with_site(files, () => {
     expect run_command("site --redirects table") == CommandResult {
       exit_code: 2,
@@ -806,10 +809,10 @@ test "a stray * is refused by its line" with scenarios {
 test "a loop of folder lines, ordinary lines or refreshes is reported, even if it never repeats"
     with scenarios {
   page = refresh("0; url=/moved/p.html")
-  files = [
-    ("site/index.html", "<a href=th/a.html>\n<a href=new/p.html>".bytes),
-    ("site/new/p.html", page[..]),
-    ("table", "/th/* /th/old/*\n/moved/* /new/*\n/new/q.html /moved/q.html\n".bytes),
+  files: Files = [
+    ("site/index.html", "<a href=th/a.html>\n<a href=new/p.html>"),
+    ("site/new/p.html", page),
+    ("table", "/th/* /th/old/*\n/moved/* /new/*\n/new/q.html /moved/q.html\n"),
   ]
   entries = [
     "/moved/p.html: refresh loop\n  redirects to /new/p.html\n  from new/p.html:1\n",
@@ -832,16 +835,13 @@ fn long_loop_entry(address_after: fn(Int) -> Text, place: Str) -> Text {
 
 test "a link may be moved 20 times, but not 21" with scenarios {
   home = "<a href={"/a".repeat(20)}/p.html>\n<a href={"/a".repeat(21)}/p.html>"
-  with_site(
-    [("site/index.html", home.bytes), ("site/p.html", "".bytes), ("table", "/a/* /*".bytes)],
-    () => {
-      entry = long_loop_entry(hops => "{"/a".repeat(21 - hops)}/p.html", "index.html:2")
-      expect run_command("site --redirects table") == CommandResult {
-        exit_code: 1,
-        stdout: "Broken links\n\n{entry}\n{totals(2, 2, 0, 1, "0")}",
-      }
-    },
-  )
+  with_site([("site/index.html", home), ("site/p.html", ""), ("table", "/a/* /*")], () => {
+    entry = long_loop_entry(hops => "{"/a".repeat(21 - hops)}/p.html", "index.html:2")
+    expect run_command("site --redirects table") == CommandResult {
+      exit_code: 1,
+      stdout: "Broken links\n\n{entry}\n{totals(2, 2, 0, 1, "0")}",
+    }
+  })
 }
 
 test "a whole site may move to HTTPS and into a folder, with exceptions" with scenarios {
@@ -858,12 +858,12 @@ test "a whole site may move to HTTPS and into a folder, with exceptions" with sc
     /logo.gif -
     /unused/* -
     """
-  files = [
-    ("site/th/index.html", home.bytes),
-    ("site/th/news.html", "<p>x</p>".bytes),
-    ("site/logo.gif", "x".bytes),
-    ("site/en/index.html", "<p>x</p>".bytes),
-    ("table", lines.bytes),
+  files: Files = [
+    ("site/th/index.html", home),
+    ("site/th/news.html", "<p>x</p>"),
+    ("site/logo.gif", "x"),
+    ("site/en/index.html", "<p>x</p>"),
+    ("table", lines),
   ]
   with_site(files, () => {
     expect run_command("site --redirects table --host www.moe.example")
@@ -877,11 +877,11 @@ test "an exception with no file isn't caught by its folder's line" with scenario
     <a href="old/staff.html">x</a>
     <a href="old/keep">x</a>
     """
-  files = [
-    ("site/index.html", home.bytes),
-    ("site/closed.html", "<p>x</p>".bytes),
-    ("site/old/keep/index.html", "<p>x</p>".bytes),
-    ("table", "/old/* /closed.html\n/old/form.html -\n/old/keep -\n/old/keep/* -\n".bytes),
+  files: Files = [
+    ("site/index.html", home),
+    ("site/closed.html", "<p>x</p>"),
+    ("site/old/keep/index.html", "<p>x</p>"),
+    ("table", "/old/* /closed.html\n/old/form.html -\n/old/keep -\n/old/keep/* -\n"),
   ]
   with_site(files, () => {
     entry = "/old/form.html: not found\n  from index.html:1\n"
@@ -901,10 +901,10 @@ test "a check passes if all of its problems are archived" with scenarios {
     <a href="C:\\scan.gif">x</a>
     <a href="https://other.example/">x</a>
     """
-  files = [
-    ("site/index.html", `<a href="2540/">x</a>`.bytes),
-    ("site/2540/index.html", record.bytes),
-    ("site/2540/deep/lost.html", "<p>x</p>".bytes),
+  files: Files = [
+    ("site/index.html", `<a href="2540/">x</a>`),
+    ("site/2540/index.html", record),
+    ("site/2540/deep/lost.html", "<p>x</p>"),
   ]
   with_site(files, () => {
     expect run_command("site --archive /2540/")
@@ -937,10 +937,10 @@ test "targets are ordered by the lines that an archive leaves" with scenarios {
 
       2540-plan.html
     """
-  files = [
-    ("site/index.html", home.bytes),
-    ("site/2540/orders.html", record.bytes),
-    ("site/2540-plan.html", `<a href="zzzz.pdf">x</a>`.bytes),
+  files: Files = [
+    ("site/index.html", home),
+    ("site/2540/orders.html", record),
+    ("site/2540-plan.html", `<a href="zzzz.pdf">x</a>`),
   ]
   with_site(files, () => {
     expect run_command("site --archive /2540") == CommandResult {
@@ -970,10 +970,10 @@ test "an archived page is still checked against, suggested and followed" with sc
       try /2540/report.html
       from index.html:2
     """
-  files = [
-    ("site/index.html", home.bytes),
-    ("site/2540/report.html", record.bytes),
-    ("site/history.html", "<p>x</p>".bytes),
+  files: Files = [
+    ("site/index.html", home),
+    ("site/2540/report.html", record),
+    ("site/history.html", "<p>x</p>"),
   ]
   with_site(files, () => {
     expect run_command("site --archive /2540/") == CommandResult {
@@ -991,12 +991,12 @@ test "archives may overlap, and have any spelling" with scenarios {
     """
   command = "site --archive /%E0%B9%80%E0%B8%81%E0%B9%88%E0%B8%B2"
     + " --archive /เก่า/2540/ --archive /%A1%CD%A7/"
-  files = [
-    ("site/index.html", "<p>x</p>".bytes),
-    ("site/เก่า/ข่าว.html", `<a href="missing.pdf">x</a>`.bytes),
-    ("site/เก่า/2540/แผน.html", `<a href="missing.pdf">x</a>`.bytes),
-    ("site/กอง/ประกาศ.html", "<p>x</p>".bytes),
-    ("site/th/เก่า/ระเบียบ.html", "<p>x</p>".bytes),
+  files: Files = [
+    ("site/index.html", "<p>x</p>"),
+    ("site/เก่า/ข่าว.html", `<a href="missing.pdf">x</a>`),
+    ("site/เก่า/2540/แผน.html", `<a href="missing.pdf">x</a>`),
+    ("site/กอง/ประกาศ.html", "<p>x</p>"),
+    ("site/th/เก่า/ระเบียบ.html", "<p>x</p>"),
   ]
   with_site(files, () => {
     expect run_command(command) == CommandResult {
@@ -1027,10 +1027,10 @@ test "a table line is left out if its old address is archived" with scenarios {
       redirects to /2540/biography.html
       from table:3
     """
-  files = [
-    ("site/index.html", home.bytes),
-    ("site/2540/index.html", `<a href="/minister.html">x</a>`.bytes),
-    ("table", lines.bytes),
+  files: Files = [
+    ("site/index.html", home),
+    ("site/2540/index.html", `<a href="/minister.html">x</a>`),
+    ("table", lines),
   ]
   with_site(files, () => {
     expect run_command("site --redirects table --archive /2540/") == CommandResult {
@@ -1057,9 +1057,9 @@ test "an archive that's relative or holds nothing is refused by name" with scena
 }
 
 test "targets that tie come in the order of the first links that an archive leaves" with scenarios {
-  files = [
-    ("site/2540/a.html", "<a href=/index.html#y>".bytes),
-    ("site/index.html", "<a href=#x><a href=#y>".bytes),
+  files: Files = [
+    ("site/2540/a.html", "<a href=/index.html#y>"),
+    ("site/index.html", "<a href=#x><a href=#y>"),
   ]
   entries = ["x", "y"].map(name => "/index.html#{name}: no such section\n  from index.html:1\n\n")
   with_site(files, () => {
@@ -1095,10 +1095,10 @@ test "an archive that can't be listed is refused with the reason" with scenarios
 }
 
 test "an archive's table lines are listed if they loop, but not its links to them" with scenarios {
-  files = [
-    ("site/index.html", "".bytes),
-    ("site/2540/p.html", "<a href=a><a href=th/p.html>".bytes),
-    ("table", "/2540/a /2540/b\n/2540/b /2540/a\n/2540/th/* /2540/th/x/*\n/2540/c /gone".bytes),
+  files: Files = [
+    ("site/index.html", ""),
+    ("site/2540/p.html", "<a href=a><a href=th/p.html>"),
+    ("table", "/2540/a /2540/b\n/2540/b /2540/a\n/2540/th/* /2540/th/x/*\n/2540/c /gone"),
   ]
   entries = [
     "/2540/a: redirect loop\n  redirects to /2540/b -> /2540/a\n  from table:1\n",
@@ -1115,31 +1115,28 @@ test "an archive's table lines are listed if they loop, but not its links to the
 
 test "a refresh loop in an archive is listed, until a redirect breaks it" with scenarios {
   page = refresh("0; url=a.html") + refresh("0; url=gone")
-  with_site(
-    [("site/index.html", "<a href=2540/a.html>".bytes), ("site/2540/a.html", page[..])],
-    () => {
-      entry = "/2540/a.html: refresh loop\n  from 2540/a.html:1\n"
-      expect run_command("site --archive /2540") == CommandResult {
-        exit_code: 1,
-        stdout: "Broken links\n\n{entry}\n{totals(2, 3, 0, 1, "0")}{left_out(1)}",
-      }
+  with_site([("site/index.html", "<a href=2540/a.html>"), ("site/2540/a.html", page)], () => {
+    entry = "/2540/a.html: refresh loop\n  from 2540/a.html:1\n"
+    expect run_command("site --archive /2540") == CommandResult {
+      exit_code: 1,
+      stdout: "Broken links\n\n{entry}\n{totals(2, 3, 0, 1, "0")}{left_out(1)}",
+    }
 
-      write_file("table", "/2540/a.html /")
-      expect run_command("site --archive /2540 --redirects table")
-        == CommandResult { stdout: totals(2, 3, 0, 0, "0") + left_out(2) }
-    },
-  )
+    write_file("table", "/2540/a.html /")
+    expect run_command("site --archive /2540 --redirects table")
+      == CommandResult { stdout: totals(2, 3, 0, 0, "0") + left_out(2) }
+  })
 }
 
 test "a redirected index page's links are read from its folder's address" with scenarios {
   news = refresh("0;url=?lang=th")
-  files = [
-    ("site/index.php", "<a href=?id=1>\n<a href=?id=9>\n<a href=news/>\n".bytes),
-    ("site/index.php?id=1", "<a href=?id=2>".bytes),
-    ("site/index.php?id=2", "".bytes),
-    ("site/news/index.php", news[..]),
-    ("site/news/index.php?lang=th", "".bytes),
-    ("table", "/index.php /\n/news/index.php /news/\n".bytes),
+  files: Files = [
+    ("site/index.php", "<a href=?id=1>\n<a href=?id=9>\n<a href=news/>\n"),
+    ("site/index.php?id=1", "<a href=?id=2>"),
+    ("site/index.php?id=2", ""),
+    ("site/news/index.php", news),
+    ("site/news/index.php?lang=th", ""),
+    ("table", "/index.php /\n/news/index.php /news/\n"),
   ]
   with_site(files, () => {
     entry = "/?id=9: not found\n  from index.php:2\n"
@@ -1165,10 +1162,10 @@ test "a Thai host is the site's in TIS-620 too, but not as xn--" with scenarios 
     <a href="http://%C8%B8.%E4%B7%C2/plan.html">x</a>
     <a href="http://xn--p3c5a.xn--o3cw4h/gone.html">x</a>
     """
-  files = [
-    ("site/index.html", home.bytes),
-    ("site/plan.html", "".bytes),
-    ("table", "/a http://%C8%B8.%E4%B7%C2/a\n".bytes),
+  files: Files = [
+    ("site/index.html", home),
+    ("site/plan.html", ""),
+    ("table", "/a http://%C8%B8.%E4%B7%C2/a\n"),
   ]
   entries = "/a: redirect loop\n  redirects to /a\n  from table:1\n\n"
     + "/gone.html: not found\n  from index.html:1\n"
@@ -1198,7 +1195,7 @@ test "a host is the same however the option, a page and the table spell it" with
     broken.push(("/a{index}: redirect loop", ["table:{index + 1}"]))
   }
 
-  with_site([("site/index.html", home[..]), ("table", lines[..])], () => {
+  with_raw_site([("site/index.html", home), ("table", lines)], () => {
     ran = run_command("site --redirects table --host {each(as_arguments(host))}")
     expect read_report(ran.stdout)
       == report_model.Report { broken: broken.sorted(), page_count: 1, link_count: spellings.size }
@@ -1213,10 +1210,10 @@ test "a home page or an index page may be named in any spelling" with scenarios 
 }
 
 test "a page that wget saved is found if its query holds an escaped Thai address" with scenarios {
-  files = [
-    ("site/index.html", `<a href="print.php?u=%2F%25E0%25B8%2581.html">x</a>`.bytes),
-    ("site/print.php?u=%2F%E0%B8%81.html", `<a href="ก.html">x</a>`.bytes),
-    ("site/ก.html", "".bytes),
+  files: Files = [
+    ("site/index.html", `<a href="print.php?u=%2F%25E0%25B8%2581.html">x</a>`),
+    ("site/print.php?u=%2F%E0%B8%81.html", `<a href="ก.html">x</a>`),
+    ("site/ก.html", ""),
   ]
   with_site(files, () => {
     expect run_command("site") == CommandResult { stdout: totals(3, 2, 0, 0, "0") }
@@ -1235,19 +1232,19 @@ test "a dotted name, a zero-width space or a typo in an ending gets the obvious 
 
   home = "<a href='{link}'>"
   others = [meant, "พ.ร.บ.งบประมาณ", "plan/index.html"].map(name => "site/{name}")
-  with_site([("site/index.html", home.bytes)] + others.map(path => (path[..], "<p>".bytes)), () => {
+  with_site([("site/index.html", home)] + others.map(path => (path, "<p>")), () => {
     expect run_command("site").stdout.split_text("\n\n").get(1)
       == "/{shown}: not found\n  try /{meant}\n  from index.html:1"
   })
 }
 
 test "a refresh to its own section is a loop if the server has to add a slash" with scenarios {
-  saved = [
-    ("site/index.html", concat(["<a href=news/><a href=plan/>"])),
+  files: Files = [
+    ("site/index.html", "<a href=news/><a href=plan/>"),
     ("site/news/index.html", refresh("0; url=/news#top")),
     ("site/plan/index.html", refresh("0; url=/plan/#top")),
   ]
-  with_site(saved.map(file => (file.0, file.1[..])), () => {
+  with_site(files, () => {
     entry = "/news: refresh loop\n  from news/index.html:1\n"
     expect run_command("site") == CommandResult {
       exit_code: 1,
@@ -1264,12 +1261,12 @@ test "a refresh to its own section is a loop if it's sent back to HTTPS or UTF-8
   )
 
   page = concat([`<meta http-equiv=refresh content="0;url=`, address, `#top">`])
-  files = [
-    ("site/index.html", "<a href=ก.html>".bytes),
-    ("site/ก.html", page[..]),
-    ("table", "http://moe.example/* https://moe.example/*\n/%A1.html /ก.html".bytes),
+  files: Files = [
+    ("site/index.html", "<a href=ก.html>"),
+    ("table", "http://moe.example/* https://moe.example/*\n/%A1.html /ก.html"),
   ]
   with_site(files, () => {
+    write_file("site/ก.html", page)
     expect read_report(run_command(model_command).stdout).broken
       == if is_loop {
         [("/ก.html{if address.has('?') { "?q" } else { "" }}: refresh loop", ["ก.html:1"])]
@@ -1280,14 +1277,14 @@ test "a refresh to its own section is a loop if it's sent back to HTTPS or UTF-8
 }
 
 test "a refresh that a browser ignores isn't counted, and reaches nothing" with scenarios {
-  home = ["5sec; url=a.html", "30s", "0url=a.html", "5 url=b.html"].flat_map(text => refresh(text))
-  saved = [
-    ("site/index.html", home),
-    ("site/a.html", []),
+  home = ["5sec; url=a.html", "30s", "0url=a.html", "5 url=b.html"].map(text => refresh(text))
+  files: Files = [
+    ("site/index.html", home.join("\n")),
+    ("site/a.html", ""),
     ("site/b.html", refresh("2.5,c.html")),
-    ("site/c.html", []),
+    ("site/c.html", ""),
   ]
-  with_site(saved.map(file => (file.0, file.1[..])), () => {
+  with_site(files, () => {
     expect run_command("site") == CommandResult {
       exit_code: 1,
       stdout: "Pages that can't be reached from home\n\n  a.html\n\n{totals(4, 2, 0, 0, "1")}",
@@ -1297,7 +1294,7 @@ test "a refresh that a browser ignores isn't counted, and reaches nothing" with 
 
 test "a repeated line that only changes the scheme is listed once" with scenarios {
   lines = "http://moe.example/a.html https://moe.example/a.html\n".repeat(2)
-  with_site([("site/index.html", "".bytes), ("table", lines.bytes)], () => {
+  with_site([("site/index.html", ""), ("table", lines)], () => {
     expect run_command(model_command) == CommandResult {
       exit_code: 1,
       stdout: "Broken links\n\n/a.html: not found\n  from table:1\n\n{totals(1, 0, 0, 1, "0")}",

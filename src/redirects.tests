@@ -1,11 +1,8 @@
 import random
 import url
-import ./file_names { Run }
-import ./findings { Findings }
 import ./odd_sites
 import ./plain_redirects
-import ./site { Site }
-import ./surveys { Surveyor }
+import ./test_sites { refresh, site_of }
 
 fn parsed(text: Str) -> List<Text> {
   parse(text, ["moe.example"]).rules.filter(rule => rule.is_followed).map(rule => {
@@ -176,8 +173,8 @@ fn Spelled.seen_from(self, current: Spelled) -> Spelled {
 }
 
 // Starts a visitor at every address, and has a server follow any line that matches. If none does,
-// the page sends the visitor on by each of its `refresh` addresses, unless that changes nothing.
-fn can_redirect_forever(lines: [(Spelled, Spelled)], refresh: [Spelled] = []) -> Bool {
+// the page sends the visitor on by each of its `links`, unless that changes nothing.
+fn can_redirect_forever(lines: [(Spelled, Spelled)], links: [Spelled] = []) -> Bool {
   var visitors = Set<Spelled>()
   for scheme in ["http:", "https:"] {
     for host in hosts {
@@ -192,7 +189,7 @@ fn can_redirect_forever(lines: [(Spelled, Spelled)], refresh: [Spelled] = []) ->
       matching = lines.filter(line => line.0.seen_from(visitor) == visitor)
       if not matching.is_empty() { return matching.map(line => line.1.seen_from(visitor)) }
       var next = copy visitor
-      for address in refresh { next = address.seen_from(next) }
+      for address in links { next = address.seen_from(next) }
       if next == visitor { [] } else { [next] }
     }))
   }
@@ -211,12 +208,7 @@ test "a page's redirects to itself are a loop exactly if a visitor could go roun
 }
 
 fn has_refresh_loop(redirect_table: Str, page: Str) -> Bool {
-  var served = Site([Run([], ["ก/ข".bytes])], hosts, [])
-  served.add_rules(parse(redirect_table, hosts))
-  var surveyor = Surveyor(served), found = Findings(served, 0)
-  surveyor.add_page(served, 0, copy page.bytes)
-  found.add(served, surveyor.finish())
-  found.finish(served)
+  found = test_sites.survey(site_of(["ก/ข"], redirect_table, hosts), [page])
   found.broken.any(broken => broken.is_refresh_loop)
 }
 
@@ -234,8 +226,7 @@ test "a refresh to its own section is a loop exactly if a visitor could go round
       any_spelled(edit rng)
     })
 
-    page = "<base href='{written[0].text()}'>"
-      + "<meta http-equiv=refresh content='0;url={written[1].text()}#top'>"
+    page = "<base href='{written[0].text()}'>" + refresh("0;url={written[1].text()}#top")
     expect has_refresh_loop(text, page) == can_redirect_forever(lines, written)
   }
 }
@@ -243,14 +234,12 @@ test "a refresh to its own section is a loop exactly if a visitor could go round
 test "a refresh to its own section may be a loop under another site's base" {
   (scheme, start, is_loop) =
     each(("https:", "http:", true), ("http:", "", true), ("https:", "", false))
-  page = "<base href={scheme}//other.example/>"
-    + "<meta http-equiv=refresh content='0;url={start}//moe.example/ก/ข#top'>"
+  page = "<base href={scheme}//other.example/>" + refresh("0;url={start}//moe.example/ก/ข#top")
   expect has_refresh_loop("http://moe.example/* https://moe.example/*", page) == is_loop
 }
 
 test "a refresh to its own section may be a loop if a TIS-620 name in it is partly escaped" {
-  var served = Site([Run([], ["ก/ขค".bytes])], [], [])
-  served.add_rules(parse("/ก/* /%A1/*", []))
+  served = site_of(["ก/ขค"], "/ก/* /%A1/*")
   link = concat(["/", [0xa1], "/", [0xa2], "%A4#top"])
   expect served.keeps_redirecting(addresses.resolve(link, :inside(addresses.root()), []), [], link)
 }

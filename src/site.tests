@@ -1,5 +1,6 @@
 import random
 import system
+import ./test_sites { site_of }
 
 const saved: List<Text> = [
   "a.html", "news/index.htm", "news/index.html", "%E0%B8%81.html", "ก.html", "view.php",
@@ -9,9 +10,7 @@ const saved: List<Text> = [
 fn Site.paths_of(self, file: Size) -> Text { @unusual.get(file)?.join(" ") else @usual_path(file) }
 
 fn visit(link: Str, redirect_table: Str = "", also_saved: [Text] = []) -> Text {
-  paths = (saved + also_saved).map(path => system.raw_name_bytes(path))
-  var site = Site([Run([], paths.map(path => path[..]))], ["h"], ["index.html", "index.htm"])
-  site.add_rules(redirects.parse(redirect_table, site.hosts))
+  site = site_of(saved + also_saved, redirect_table, ["h"], ["index.html", "index.htm"])
   :inside(asked) = addresses.resolve(link, :inside(addresses.root()), []) else return "outside"
   match site.landing(site.route(:inside(asked))) {
     :file(file, giver) => {

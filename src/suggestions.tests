@@ -1,8 +1,6 @@
 import random
 import ./addresses { Address }
-import ./file_names { Run }
-import ./redirects
-import ./surveys
+import ./test_sites { site_of }
 
 const saved = "index.html ข่าว.html news/index.html news.gif C#.html looped.html "
   + "2548/plan.pdf 2549/plan.pdf 2550/plan.pdf 2551/plan.pdf"
@@ -11,16 +9,9 @@ fn suggested(link: Str) -> Text { suggested_among(saved, link) }
 
 // Every page has the sections "budget" and "สรุป", and the link.
 fn suggested_among(paths: Str, link: Str) -> Text {
-  rules = redirects.parse("/looped.html /looped.html\n/moved /old/ข่าว.html", [])
-  var served = Site([Run([], paths.bytes.words().list())], [], ["index.html"])
-  served.add_rules(rules)
-  var surveyor = surveys.Surveyor(served), found = Findings(served, none)
-  for page in 0..served.pages.size {
-    surveyor.add_page(served, u32(page), "<p id=budget><a name=สรุป href={link}>".into_bytes())
-  }
-
-  found.add(served, surveyor.finish())
-  found.finish(served)
+  lines = "/looped.html /looped.html\n/moved /old/ข่าว.html"
+  served = site_of(paths.words().map(path => "{path}"), lines, index_names: ["index.html"])
+  found = test_sites.survey(served, served.pages.map(_ => "<p id=budget><a name=สรุป href={link}>"))
   linked = found.places.first_where(place => place.page is not none) else panic("it's broken")
   best = Suggester(served, found).suggest(served, found, [linked.target])[0]
   best
