@@ -23,6 +23,30 @@ fn totals(pages: Int, links: Int, outside: Int, broken: Int, unreachable: Str) -
     + "Broken targets: {broken}\nUnreachable pages: {unreachable}\n"
 }
 
+fn left_out(count: Int) -> Text { "Left out (archived): {count}\n" }
+
+// The part of a report that comes before its totals.
+fn listing(entries: [Text], unreachable: [Text] = []) -> Text {
+  var paragraphs = List<Text>()
+  if not entries.is_empty() { paragraphs += ["Broken links"] + entries }
+  if not unreachable.is_empty() {
+    paragraphs.push("Pages that can't be reached from home")
+    paragraphs.push(unreachable.map(page => "  {page}").join("\n"))
+  }
+
+  paragraphs.map(paragraph => "{paragraph}\n\n").join("")
+}
+
+fn passed(summary: Str) -> CommandResult { CommandResult { stdout: summary } }
+
+fn failed(entries: [Text], summary: Str, unreachable: [Text] = []) -> CommandResult {
+  CommandResult { exit_code: 1, stdout: listing(entries, unreachable) + summary }
+}
+
+fn refused(message: Str) -> CommandResult {
+  CommandResult { exit_code: 2, stderr: "linkcheck: {message}\n" }
+}
+
 const home_page = """
   <title>กระทรวง</title><!-- <a href="2540.html"> -->
   <a href="ข่าว.html#budget">a</a> <a href='%E0%B8%82%E0%B9%88%E0%B8%B2%E0%B8%A7.html#budgte'>b</a>
@@ -31,8 +55,6 @@ const home_page = """
   """
 
 const problems = """
-  Broken links
-
   /a: redirect loop
     redirects to /b -> /a
     from index.html:3
@@ -53,10 +75,6 @@ const problems = """
 
   file:///C:/logo.gif: a file on the author's computer
     from index.html:4
-
-  Pages that can't be reached from home
-
-    2540.html
   """
 
 test "a site with every kind of problem" with scenarios {
@@ -68,17 +86,14 @@ test "a site with every kind of problem" with scenarios {
   ]
   with_site(files, () => {
     expect run_command("site --redirects table")
-      == CommandResult { exit_code: 1, stdout: "{problems}\n\n{totals(3, 7, 1, 5, "1")}" }
+      == failed([problems], totals(3, 7, 1, 5, "1"), unreachable: ["2540.html"])
   })
 }
 
 // The result for a site of one page, whose only links are to gone.html, on these lines.
 fn gone_from(lines: [Int]) -> CommandResult {
-  places = lines.map(line => "  from index.html:{line}\n").join("")
-  CommandResult {
-    exit_code: 1,
-    stdout: "Broken links\n\n/gone.html: not found\n{places}\n{totals(1, lines.size, 0, 1, "0")}",
-  }
+  entry = "/gone.html: not found" + lines.map(line => "\n  from index.html:{line}").join("")
+  failed([entry], totals(1, lines.size, 0, 1, "0"))
 }
 
 test "a link after a title in capitals is checked" with scenarios {
@@ -122,7 +137,7 @@ test "pages in capitals reach each other" with scenarios {
     """
   news = "<HTML\n><HEAD\n><TITLE\n>ข่าว</TITLE\n></HEAD\n><A\nHREF=\"index.html\"\n>home</A\n>\n"
   with_site([("site/index.html", home), ("site/ข่าว.html", news)], () => {
-    expect run_command("site") == CommandResult { stdout: totals(2, 3, 1, 0, "0") }
+    expect run_command("site") == passed(totals(2, 3, 1, 0, "0"))
   })
 }
 
@@ -133,7 +148,7 @@ test "the sections after a style in capitals are found" with scenarios {
     <A NAME="budget"></A><H2 ID="สรุป">x</H2>
     """
   with_site([("site/index.html", home), ("site/plan.html", plan)], () => {
-    expect run_command("site") == CommandResult { stdout: totals(2, 2, 0, 0, "0") }
+    expect run_command("site") == passed(totals(2, 2, 0, 0, "0"))
   })
 }
 
@@ -146,30 +161,23 @@ test "a script in capitals may write another, and hides no loop after it" with s
     <A HREF="/contact">x</A>
     """
   with_site([("site/index.html", home), ("table", "/contact /contact\n")], () => {
-    loop_entry =
-      "/contact: redirect loop\n  redirects to /contact\n  from index.html:5\n  from table:1\n"
-    expect run_command("site --redirects table") == CommandResult {
-      exit_code: 1,
-      stdout: "Broken links\n\n{loop_entry}\n{totals(1, 1, 0, 1, "0")}",
-    }
+    entry = "/contact: redirect loop\n  redirects to /contact\n  from index.html:5\n  from table:1"
+    expect run_command("site --redirects table") == failed([entry], totals(1, 1, 0, 1, "0"))
   })
 }
 
 test "a link in TIS-620 may have a reference to a dash, which that encoding lacks" with scenarios {
   home = concat([`<a href="`, [0xa2, 0xe8, 0xd2, 0xc7], ` &#8211; 2550.html">`])
   with_raw_site([("site/index.html", home), ("site/ข่าว – 2550.html", [])], () => {
-    expect run_command("site") == CommandResult { stdout: totals(2, 1, 0, 0, "0") }
+    expect run_command("site") == passed(totals(2, 1, 0, 0, "0"))
   })
 }
 
 fn expect_checked_as_a_page(name: Str, contents: [u8]) {
   home = concat(["<a href='{name}'>"])
   with_raw_site([("site/index.html", home), ("site/{name}", contents)], () => {
-    entry = "/gone: not found\n  from {name}:1\n"
-    expect run_command("site") == CommandResult {
-      exit_code: 1,
-      stdout: "Broken links\n\n{entry}\n{totals(2, 2, 0, 1, "0")}",
-    }
+    entry = "/gone: not found\n  from {name}:1"
+    expect run_command("site") == failed([entry], totals(2, 2, 0, 1, "0"))
   })
 }
 
@@ -207,11 +215,8 @@ test "a missing article isn't found, though its script was saved" with scenarios
     """
   with_site([("site/index.html", home), ("site/view.php", ""), ("site/view.php?id=1", "")], () => {
     entry = "/view.php?id=9: not found\n  try /view.php?id=1\n  try /view.php\n"
-      + "  from index.html:3\n  from index.html:4\n"
-    expect run_command("site") == CommandResult {
-      exit_code: 1,
-      stdout: "Broken links\n\n{entry}\n{totals(3, 4, 0, 1, "0")}",
-    }
+      + "  from index.html:3\n  from index.html:4"
+    expect run_command("site") == failed([entry], totals(3, 4, 0, 1, "0"))
   })
 }
 
@@ -227,8 +232,7 @@ test "a query may be empty, redirected, or on a file that was saved with none" w
     ("table", "/view.php?id=9 /view.php?id=1\n"),
   ]
   with_site(files, () => {
-    expect run_command("site --redirects table")
-      == CommandResult { stdout: totals(4, 4, 0, 0, "0") }
+    expect run_command("site --redirects table") == passed(totals(4, 4, 0, 0, "0"))
   })
 }
 
@@ -255,11 +259,11 @@ test "pages that refresh to each other at once are a loop, but links to them wor
     ("site/ข.html", "<head>\n" + `<META HTTP-EQUIV="Refresh" CONTENT="0.5;URL=/a.html">`),
   ]
   with_site(files, () => {
-    entries = "/a.html: refresh loop\n  from ข.html:2\n\n/ข.html: refresh loop\n  from a.html:1\n"
-    expect run_command("site") == CommandResult {
-      exit_code: 1,
-      stdout: "Broken links\n\n{entries}\n{totals(4, 5, 0, 2, "0")}",
-    }
+    entries: List<Text> = [
+      "/a.html: refresh loop\n  from ข.html:2",
+      "/ข.html: refresh loop\n  from a.html:1",
+    ]
+    expect run_command("site") == failed(entries, totals(4, 5, 0, 2, "0"))
   })
 }
 
@@ -271,11 +275,8 @@ test "a loop may have both a refresh and a redirect" with scenarios {
     ("table", "/b.html /a.html\n"),
   ]
   with_site(files, () => {
-    entry = "/b.html: refresh loop\n  redirects to /a.html\n  from a.html:1\n"
-    expect run_command("site --redirects table") == CommandResult {
-      exit_code: 1,
-      stdout: "Broken links\n\n{entry}\n{totals(2, 2, 0, 1, "0")}",
-    }
+    entry = "/b.html: refresh loop\n  redirects to /a.html\n  from a.html:1"
+    expect run_command("site --redirects table") == failed([entry], totals(2, 2, 0, 1, "0"))
   })
 }
 
@@ -288,7 +289,7 @@ test "a refresh that's slow, in a comment or to its own section is on no loop" w
     ("site/c.html", refresh("0; url=c.html#end") + "<p id=end>"),
   ]
   with_site(files, () => {
-    expect run_command("site") == CommandResult { stdout: totals(5, 7, 0, 0, "0") }
+    expect run_command("site") == passed(totals(5, 7, 0, 0, "0"))
   })
 }
 
@@ -519,16 +520,16 @@ test "the host, the home page and the index pages can be named" with scenarios {
   ]
   with_site(files, () => {
     expect run_command("site --host moe.example {each("--home", "--index")} main.htm")
-      == CommandResult { stdout: totals(2, 1, 0, 0, "0") }
+      == passed(totals(2, 1, 0, 0, "0"))
   })
 }
 
 test "a loop is reported even if home is in it" with scenarios {
   with_site([("site/index.html", ""), ("table", "/ /")], () => {
-    loop_entry = "/: redirect loop\n  redirects to /\n  from table:1\n"
+    entry = "/: redirect loop\n  redirects to /\n  from table:1"
     expect run_command("site --redirects table") == CommandResult {
       exit_code: 2,
-      stdout: "Broken links\n\n{loop_entry}\n{totals(1, 0, 0, 1, "not checked")}",
+      stdout: listing([entry]) + totals(1, 0, 0, 1, "not checked"),
       stderr: "linkcheck: no page is at /, so name the home page with --home\n",
     }
   })
@@ -548,7 +549,7 @@ test "a redirect to another scheme, host or encoding isn't a loop" with scenario
   ]
   with_site(files, () => {
     expect run_command("site --redirects table --host moe.example --host old.example")
-      == CommandResult { stdout: totals(2, 1, 0, 0, "0") }
+      == passed(totals(2, 1, 0, 0, "0"))
   })
 }
 
@@ -559,10 +560,8 @@ test "a redirect whose new address could mean two places is refused" with scenar
     ("table", "# moved\n/news/a.html a.html\n"),
   ]
   with_site(files, () => {
-    expect run_command("site --redirects table") == CommandResult {
-      exit_code: 2,
-      stderr: "linkcheck: table:2: the new address should begin with /, or it could mean two places\n",
-    }
+    expect run_command("site --redirects table")
+      == refused("table:2: the new address should begin with /, or it could mean two places")
   })
 }
 
@@ -575,8 +574,7 @@ test "a new address is read from the root if that's plain, or the old one is rel
     ("table", "/old.html new.html\nnews/a.html news/b.html\n"),
   ]
   with_site(files, () => {
-    expect run_command("site --redirects table")
-      == CommandResult { stdout: totals(3, 2, 0, 0, "0") }
+    expect run_command("site --redirects table") == passed(totals(3, 2, 0, 0, "0"))
   })
 }
 
@@ -613,7 +611,7 @@ test "a check either gives the whole report or says that it's incomplete" with s
   files = random_sites.write(model, edit rng)
   with_raw_site(files, () => {
     simulate(except: [:crash, :power_loss], () => {
-      ran = run_command("site --redirects table --host moe.example")
+      ran = run_command(model_command)
       if ran.stderr.is_empty() {
         expect ran.exit_code == 1 and read_report(ran.stdout) == model.report()
       } else {
@@ -635,12 +633,9 @@ test "a file that isn't a page can't be home" with scenarios {
 
 test "bad input is refused" with scenarios {
   with_site([("site/index.html", ""), ("table", "/a /b\n/a /c")], () => {
-    expect run_command("x")
-      == CommandResult { exit_code: 2, stderr: "linkcheck: \"x\": no such file or folder\n" }
-    expect run_command("site --redirects table") == CommandResult {
-      exit_code: 2,
-      stderr: "linkcheck: table:2: an earlier line sends this address somewhere else\n",
-    }
+    expect run_command("x") == refused("\"x\": no such file or folder")
+    expect run_command("site --redirects table")
+      == refused("table:2: an earlier line sends this address somewhere else")
 
     expect run_command("site --host http://moe.example/").exit_code == 2
     expect run_command("--help").stdout.contains("usage")
@@ -674,8 +669,6 @@ test "a moved folder is followed in any spelling, and hides what's left in it" w
     ("table", "/เก่า/* /%E0%B9%83%E0%B8%AB%E0%B8%A1%E0%B9%88/* 301"),
   ]
   listed = """
-    Broken links
-
     /เก่า/2550/แผน.html#zzzzzz: no such section
       redirects to /ใหม่/2550/แผน.html
       from index.html:3
@@ -684,14 +677,10 @@ test "a moved folder is followed in any spelling, and hides what's left in it" w
       redirects to /ใหม่/budgte.pdf
       try /ใหม่/budget.pdf
       from index.html:4
-
-    Pages that can't be reached from home
-
-      เก่า/2550/แผน.html
     """
   with_site(files, () => {
     expect run_command("site --redirects table")
-      == CommandResult { exit_code: 1, stdout: "{listed}\n\n{totals(5, 5, 0, 2, "1")}" }
+      == failed([listed], totals(5, 5, 0, 2, "1"), unreachable: ["เก่า/2550/แผน.html"])
   })
 }
 
@@ -718,8 +707,7 @@ test "each hop chooses its own line, and a folder may move to another site" with
     ("table", lines),
   ]
   with_site(files, () => {
-    expect run_command("site --redirects table")
-      == CommandResult { stdout: totals(4, 5, 1, 0, "0") }
+    expect run_command("site --redirects table") == passed(totals(4, 5, 1, 0, "0"))
   })
 }
 
@@ -741,8 +729,6 @@ test "a folder that moves keeps the query, and one that's sent to one address dr
     ("table", lines),
   ]
   listed = """
-    Broken links
-
     /old/view.php?id=9: not found
       redirects to /new/view.php?id=9
       try /new/view.php?id=1
@@ -750,8 +736,7 @@ test "a folder that moves keeps the query, and one that's sent to one address dr
       from index.html:2
     """
   with_site(files, () => {
-    expect run_command("site --redirects table")
-      == CommandResult { exit_code: 1, stdout: "{listed}\n\n{totals(3, 3, 0, 1, "0")}" }
+    expect run_command("site --redirects table") == failed([listed], totals(3, 3, 0, 1, "0"))
   })
 }
 
@@ -769,8 +754,6 @@ test "a folder line works if the folder that it ends in holds anything" with sce
     ("table", lines),
   ]
   listed = """
-    Broken links
-
     /board/*: not found
       redirects to /zzzzzzzz.html
       from table:3
@@ -778,14 +761,10 @@ test "a folder line works if the folder that it ends in holds anything" with sce
     /old/*: not found
       redirects to /nwe/*
       from table:1
-
-    Pages that can't be reached from home
-
-      new/2550/plan.html
     """
   with_site(files, () => {
     expect run_command("site --redirects table")
-      == CommandResult { exit_code: 1, stdout: "{listed}\n\n{totals(2, 0, 0, 2, "1")}" }
+      == failed([listed], totals(2, 0, 0, 2, "1"), unreachable: ["new/2550/plan.html"])
   })
 }
 
@@ -798,11 +777,9 @@ test "a stray * is refused by its line" with scenarios {
     """
   files: Files = [("site/index.html", "<p>x</p>"), ("table", lines)]
   with_site(files, () => {
-    expect run_command("site --redirects table") == CommandResult {
-      exit_code: 2,
-      stderr: "linkcheck: table:4: a * has to end a folder's address, as in /old/* "
-        + "(write %2A for a * in a name)\n",
-    }
+    expect run_command("site --redirects table") == refused(
+      "table:4: a * has to end a folder's address, as in /old/* (write %2A for a * in a name)"
+    )
   })
 }
 
@@ -815,32 +792,26 @@ test "a loop of folder lines, ordinary lines or refreshes is reported, even if i
     ("table", "/th/* /th/old/*\n/moved/* /new/*\n/new/q.html /moved/q.html\n"),
   ]
   entries = [
-    "/moved/p.html: refresh loop\n  redirects to /new/p.html\n  from new/p.html:1\n",
-    "/new/q.html: redirect loop\n  redirects to /moved/q.html -> /new/q.html\n  from table:3\n",
+    "/moved/p.html: refresh loop\n  redirects to /new/p.html\n  from new/p.html:1",
+    "/new/q.html: redirect loop\n  redirects to /moved/q.html -> /new/q.html\n  from table:3",
     long_loop_entry(hops => "/th/{"old/".repeat(hops)}*", "table:1"),
     long_loop_entry(hops => "/th/{"old/".repeat(hops)}a.html", "index.html:1"),
   ]
   with_site(files, () => {
-    expect run_command("site --redirects table") == CommandResult {
-      exit_code: 1,
-      stdout: "Broken links\n\n{entries.join("\n")}\n{totals(2, 3, 0, 4, "0")}",
-    }
+    expect run_command("site --redirects table") == failed(entries, totals(2, 3, 0, 4, "0"))
   })
 }
 
 fn long_loop_entry(address_after: fn(Int) -> Text, place: Str) -> Text {
   shown = List.filled_by(8, hop => address_after(hop + 1)).join(" -> ")
-  "{address_after(0)}: redirect loop\n  redirects to {shown} -> ...\n  from {place}\n"
+  "{address_after(0)}: redirect loop\n  redirects to {shown} -> ...\n  from {place}"
 }
 
 test "a link may be moved 20 times, but not 21" with scenarios {
   home = "<a href={"/a".repeat(20)}/p.html>\n<a href={"/a".repeat(21)}/p.html>"
   with_site([("site/index.html", home), ("site/p.html", ""), ("table", "/a/* /*")], () => {
     entry = long_loop_entry(hops => "{"/a".repeat(21 - hops)}/p.html", "index.html:2")
-    expect run_command("site --redirects table") == CommandResult {
-      exit_code: 1,
-      stdout: "Broken links\n\n{entry}\n{totals(2, 2, 0, 1, "0")}",
-    }
+    expect run_command("site --redirects table") == failed([entry], totals(2, 2, 0, 1, "0"))
   })
 }
 
@@ -867,7 +838,7 @@ test "a whole site may move to HTTPS and into a folder, with exceptions" with sc
   ]
   with_site(files, () => {
     expect run_command("site --redirects table --host www.moe.example")
-      == CommandResult { stdout: totals(3, 3, 0, 0, "0") }
+      == passed(totals(3, 3, 0, 0, "0"))
   })
 }
 
@@ -884,15 +855,10 @@ test "an exception with no file isn't caught by its folder's line" with scenario
     ("table", "/old/* /closed.html\n/old/form.html -\n/old/keep -\n/old/keep/* -\n"),
   ]
   with_site(files, () => {
-    entry = "/old/form.html: not found\n  from index.html:1\n"
-    expect run_command("site --redirects table") == CommandResult {
-      exit_code: 1,
-      stdout: "Broken links\n\n{entry}\n{totals(3, 3, 0, 1, "0")}",
-    }
+    entry = "/old/form.html: not found\n  from index.html:1"
+    expect run_command("site --redirects table") == failed([entry], totals(3, 3, 0, 1, "0"))
   })
 }
-
-fn left_out(count: Int) -> Text { "Left out (archived): {count}\n" }
 
 test "a check passes if all of its problems are archived" with scenarios {
   record = """
@@ -907,8 +873,7 @@ test "a check passes if all of its problems are archived" with scenarios {
     ("site/2540/deep/lost.html", "<p>x</p>"),
   ]
   with_site(files, () => {
-    expect run_command("site --archive /2540/")
-      == CommandResult { stdout: "{totals(3, 5, 1, 0, "0")}{left_out(4)}" }
+    expect run_command("site --archive /2540/") == passed(totals(3, 5, 1, 0, "0") + left_out(4))
   })
 }
 
@@ -924,18 +889,12 @@ test "targets are ordered by the lines that an archive leaves" with scenarios {
     <a href="mmmm.pdf">x</a>
     """
   listed = """
-    Broken links
-
     /zzzz.pdf: not found
       from 2540-plan.html:1
       from index.html:3
 
     /aaaa.pdf: not found
       from index.html:2
-
-    Pages that can't be reached from home
-
-      2540-plan.html
     """
   files: Files = [
     ("site/index.html", home),
@@ -943,10 +902,8 @@ test "targets are ordered by the lines that an archive leaves" with scenarios {
     ("site/2540-plan.html", `<a href="zzzz.pdf">x</a>`),
   ]
   with_site(files, () => {
-    expect run_command("site --archive /2540") == CommandResult {
-      exit_code: 1,
-      stdout: "{listed}\n\n{totals(3, 7, 0, 2, "1")}{left_out(3)}",
-    }
+    expect run_command("site --archive /2540")
+      == failed([listed], totals(3, 7, 0, 2, "1") + left_out(3), unreachable: ["2540-plan.html"])
   })
 }
 
@@ -960,8 +917,6 @@ test "an archived page is still checked against, suggested and followed" with sc
     <a href="/history.html">x</a>
     """
   listed = """
-    Broken links
-
     /2540/report.html#budgte: no such section
       try /2540/report.html#budget
       from index.html:1
@@ -976,19 +931,12 @@ test "an archived page is still checked against, suggested and followed" with sc
     ("site/history.html", "<p>x</p>"),
   ]
   with_site(files, () => {
-    expect run_command("site --archive /2540/") == CommandResult {
-      exit_code: 1,
-      stdout: "{listed}\n\n{totals(3, 3, 0, 2, "0")}{left_out(0)}",
-    }
+    expect run_command("site --archive /2540/")
+      == failed([listed], totals(3, 3, 0, 2, "0") + left_out(0))
   })
 }
 
 test "archives may overlap, and have any spelling" with scenarios {
-  listed = """
-    Pages that can't be reached from home
-
-      th/เก่า/ระเบียบ.html
-    """
   command = "site --archive /%E0%B9%80%E0%B8%81%E0%B9%88%E0%B8%B2"
     + " --archive /เก่า/2540/ --archive /%A1%CD%A7/"
   files: Files = [
@@ -999,10 +947,8 @@ test "archives may overlap, and have any spelling" with scenarios {
     ("site/th/เก่า/ระเบียบ.html", "<p>x</p>"),
   ]
   with_site(files, () => {
-    expect run_command(command) == CommandResult {
-      exit_code: 1,
-      stdout: "{listed}\n\n{totals(5, 2, 0, 0, "1")}{left_out(5)}",
-    }
+    expect run_command(command)
+      == failed([], totals(5, 2, 0, 0, "1") + left_out(5), unreachable: ["th/เก่า/ระเบียบ.html"])
   })
 }
 
@@ -1017,8 +963,6 @@ test "a table line is left out if its old address is archived" with scenarios {
     /minister.html /2540/biography.html
     """
   listed = """
-    Broken links
-
     /2540/staff.html: not found
       redirects to /people.html
       from index.html:2
@@ -1033,10 +977,8 @@ test "a table line is left out if its old address is archived" with scenarios {
     ("table", lines),
   ]
   with_site(files, () => {
-    expect run_command("site --redirects table --archive /2540/") == CommandResult {
-      exit_code: 1,
-      stdout: "{listed}\n\n{totals(2, 3, 0, 2, "0")}{left_out(3)}",
-    }
+    expect run_command("site --redirects table --archive /2540/")
+      == failed([listed], totals(2, 3, 0, 2, "0") + left_out(3))
   })
 }
 
@@ -1051,7 +993,7 @@ test "an archive that's relative or holds nothing is refused by name" with scena
     [("site/index.html", `<a href="2540/">x</a>`), ("site/2540/index.html", "<p>x</p>")],
     () => {
       expect run_command("site {each("", "--archive /2540/")} --archive {folder}")
-        == CommandResult { exit_code: 2, stderr: "linkcheck: --archive {folder}: {problem}\n" }
+        == refused("--archive {folder}: {problem}")
     },
   )
 }
@@ -1061,10 +1003,10 @@ test "targets that tie come in the order of the first links that an archive leav
     ("site/2540/a.html", "<a href=/index.html#y>"),
     ("site/index.html", "<a href=#x><a href=#y>"),
   ]
-  entries = ["x", "y"].map(name => "/index.html#{name}: no such section\n  from index.html:1\n\n")
+  entries = ["x", "y"].map(name => "/index.html#{name}: no such section\n  from index.html:1")
   with_site(files, () => {
-    expect run_command("site --archive /2540").stdout
-      == "Broken links\n\n{entries.join("")}{totals(2, 3, 0, 2, "0")}{left_out(2)}"
+    expect run_command("site --archive /2540")
+      == failed(entries, totals(2, 3, 0, 2, "0") + left_out(2))
   })
 }
 
@@ -1101,30 +1043,26 @@ test "an archive's table lines are listed if they loop, but not its links to the
     ("table", "/2540/a /2540/b\n/2540/b /2540/a\n/2540/th/* /2540/th/x/*\n/2540/c /gone"),
   ]
   entries = [
-    "/2540/a: redirect loop\n  redirects to /2540/b -> /2540/a\n  from table:1\n",
-    "/2540/b: redirect loop\n  redirects to /2540/a -> /2540/b\n  from table:2\n",
+    "/2540/a: redirect loop\n  redirects to /2540/b -> /2540/a\n  from table:1",
+    "/2540/b: redirect loop\n  redirects to /2540/a -> /2540/b\n  from table:2",
     long_loop_entry(hops => "/2540/th/{"x/".repeat(hops)}*", "table:3"),
   ]
   with_site(files, () => {
-    expect run_command("site --redirects table --archive {each("/2540", "/")}") == CommandResult {
-      exit_code: 1,
-      stdout: "Broken links\n\n{entries.join("\n")}\n{totals(2, 2, 0, 3, "0")}{left_out(4)}",
-    }
+    expect run_command("site --redirects table --archive {each("/2540", "/")}")
+      == failed(entries, totals(2, 2, 0, 3, "0") + left_out(4))
   })
 }
 
 test "a refresh loop in an archive is listed, until a redirect breaks it" with scenarios {
   page = refresh("0; url=a.html") + refresh("0; url=gone")
   with_site([("site/index.html", "<a href=2540/a.html>"), ("site/2540/a.html", page)], () => {
-    entry = "/2540/a.html: refresh loop\n  from 2540/a.html:1\n"
-    expect run_command("site --archive /2540") == CommandResult {
-      exit_code: 1,
-      stdout: "Broken links\n\n{entry}\n{totals(2, 3, 0, 1, "0")}{left_out(1)}",
-    }
+    entry = "/2540/a.html: refresh loop\n  from 2540/a.html:1"
+    expect run_command("site --archive /2540")
+      == failed([entry], totals(2, 3, 0, 1, "0") + left_out(1))
 
     write_file("table", "/2540/a.html /")
     expect run_command("site --archive /2540 --redirects table")
-      == CommandResult { stdout: totals(2, 3, 0, 0, "0") + left_out(2) }
+      == passed(totals(2, 3, 0, 0, "0") + left_out(2))
   })
 }
 
@@ -1139,11 +1077,8 @@ test "a redirected index page's links are read from its folder's address" with s
     ("table", "/index.php /\n/news/index.php /news/\n"),
   ]
   with_site(files, () => {
-    entry = "/?id=9: not found\n  from index.php:2\n"
-    expect run_command("site --redirects table") == CommandResult {
-      exit_code: 1,
-      stdout: "Broken links\n\n{entry}\n{totals(5, 5, 0, 1, "0")}",
-    }
+    entry = "/?id=9: not found\n  from index.php:2"
+    expect run_command("site --redirects table") == failed([entry], totals(5, 5, 0, 1, "0"))
   })
 }
 
@@ -1167,13 +1102,13 @@ test "a Thai host is the site's in TIS-620 too, but not as xn--" with scenarios 
     ("site/plan.html", ""),
     ("table", "/a http://%C8%B8.%E4%B7%C2/a\n"),
   ]
-  entries = "/a: redirect loop\n  redirects to /a\n  from table:1\n\n"
-    + "/gone.html: not found\n  from index.html:1\n"
+  entries: List<Text> = [
+    "/a: redirect loop\n  redirects to /a\n  from table:1",
+    "/gone.html: not found\n  from index.html:1",
+  ]
   with_site(files, () => {
-    expect run_command("site --redirects table --host ศธ.ไทย") == CommandResult {
-      exit_code: 1,
-      stdout: "Broken links\n\n{entries}\n{totals(2, 3, 1, 2, "0")}",
-    }
+    expect run_command("site --redirects table --host ศธ.ไทย")
+      == failed(entries, totals(2, 3, 1, 2, "0"))
   })
 }
 
@@ -1205,7 +1140,7 @@ test "a host is the same however the option, a page and the table spell it" with
 test "a home page or an index page may be named in any spelling" with scenarios {
   with_site([("site/แรก.html", "")], () => {
     expect run_command("site {each("--home", "--index")} {each(as_arguments("แรก.html"))}")
-      == CommandResult { stdout: totals(1, 0, 0, 0, "0") }
+      == passed(totals(1, 0, 0, 0, "0"))
   })
 }
 
@@ -1216,7 +1151,7 @@ test "a page that wget saved is found if its query holds an escaped Thai address
     ("site/ก.html", ""),
   ]
   with_site(files, () => {
-    expect run_command("site") == CommandResult { stdout: totals(3, 2, 0, 0, "0") }
+    expect run_command("site") == passed(totals(3, 2, 0, 0, "0"))
   })
 }
 
@@ -1245,11 +1180,8 @@ test "a refresh to its own section is a loop if the server has to add a slash" w
     ("site/plan/index.html", refresh("0; url=/plan/#top")),
   ]
   with_site(files, () => {
-    entry = "/news: refresh loop\n  from news/index.html:1\n"
-    expect run_command("site") == CommandResult {
-      exit_code: 1,
-      stdout: "Broken links\n\n{entry}\n{totals(3, 4, 0, 1, "0")}",
-    }
+    entry = "/news: refresh loop\n  from news/index.html:1"
+    expect run_command("site") == failed([entry], totals(3, 4, 0, 1, "0"))
   })
 }
 
@@ -1285,19 +1217,14 @@ test "a refresh that a browser ignores isn't counted, and reaches nothing" with 
     ("site/c.html", ""),
   ]
   with_site(files, () => {
-    expect run_command("site") == CommandResult {
-      exit_code: 1,
-      stdout: "Pages that can't be reached from home\n\n  a.html\n\n{totals(4, 2, 0, 0, "1")}",
-    }
+    expect run_command("site") == failed([], totals(4, 2, 0, 0, "1"), unreachable: ["a.html"])
   })
 }
 
 test "a repeated line that only changes the scheme is listed once" with scenarios {
   lines = "http://moe.example/a.html https://moe.example/a.html\n".repeat(2)
   with_site([("site/index.html", ""), ("table", lines)], () => {
-    expect run_command(model_command) == CommandResult {
-      exit_code: 1,
-      stdout: "Broken links\n\n/a.html: not found\n  from table:1\n\n{totals(1, 0, 0, 1, "0")}",
-    }
+    expect run_command(model_command)
+      == failed(["/a.html: not found\n  from table:1"], totals(1, 0, 0, 1, "0"))
   })
 }
