@@ -52,7 +52,7 @@ table Verdict  | exit_code: u8 {
 
 type CannotCheck { message: Text }
 
-fn main() -> u8 {
+pub fn main() -> u8 {
   options = cli.read<Options>("linkcheck", reject_repeats: true) catch e { return cli.report(e) }
   verdict = check_site(options) catch e {
     match e {
