@@ -184,6 +184,23 @@ test "a refresh loop in an archive is listed, until a redirect breaks it" with s
   })
 }
 
+test "both kinds of loop are listed from one archive" with scenarios {
+  files: Files = [
+    ("site/index.html", "<a href=2540/p.html>"),
+    ("site/2540/p.html", "<a href=a>\n" + refresh("0; url=p.html")),
+    ("table", "/2540/a /2540/b\n/2540/b /2540/a\n"),
+  ]
+  entries: List<Text> = [
+    "/2540/a: redirect loop\n  redirects to /2540/b -> /2540/a\n  from table:1",
+    "/2540/b: redirect loop\n  redirects to /2540/a -> /2540/b\n  from table:2",
+    "/2540/p.html: refresh loop\n  from 2540/p.html:2",
+  ]
+  with_site(files, () => {
+    expect run_command("site --redirects table --archive /2540/")
+      == failed(entries, totals(2, 3, 0, 3, "0") + left_out(1))
+  })
+}
+
 test "an archive doesn't hide that there's no home, or that a page can't be read" with scenarios {
   with_site([("site/index.html", ""), ("site/2540/a.html", "<a href=gone>")], () => {
     homeless = run_command("site --archive /2540 --home /gone")

@@ -212,6 +212,28 @@ test "an exception with no file isn't caught by its folder's line" with scenario
   })
 }
 
+test "an exception wins just its query, or a subfolder's address with no slash" with scenarios {
+  home = """
+    <a href="view.php?id=1">x</a>
+    <a href="view.php?id=2">x</a>
+    <a href="a/b">x</a>
+    <a href="a/b/">x</a>
+    """
+  files: Files = [
+    ("site/index.html", home),
+    ("site/view.php?id=1", "<p>x</p>"),
+    ("site/view.php?id=2", "<p>x</p>"),
+    ("site/closed.html", "<p>x</p>"),
+    ("site/c/index.html", "<p>x</p>"),
+    ("table", "/view.php /closed.html\n/view.php?id=1 -\n/a/* -\n/a/b/* /c/*\n"),
+  ]
+  with_site(files, () => {
+    entry = "/a/b: not found\n  from index.html:3"
+    expect run_command("site --redirects table")
+      == failed([entry], totals(5, 4, 0, 1, "1"), unreachable: ["view.php?id=2"])
+  })
+}
+
 test "the report on a random site with folder lines matches the model's" (seed: u64)
     with scenarios {
   var rng = random.new(seed)

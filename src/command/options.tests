@@ -4,7 +4,7 @@ import server/scenarios { CommandResult, run_command }
 import ../random_sites
 import ../report_model
 import ../test_sites { Files }
-import ./helpers { failed, passed, read_report, totals, with_raw_site, with_site }
+import ./helpers { failed, listing, passed, read_report, totals, with_raw_site, with_site }
 
 fn as_arguments(name: Str) -> List<Text> {
   random_sites.spellings_of(name).map(bytes => system.decode_file_name(bytes))
@@ -26,6 +26,30 @@ test "a home page or an index page may be named in any spelling" with scenarios 
   with_site([("site/แรก.html", "")], () => {
     expect run_command("site {each("--home", "--index")} {each(as_arguments("แรก.html"))}")
       == passed(totals(1, 0, 0, 0, "0"))
+  })
+}
+
+test "a named index page replaces the usual ones, and home may be a folder" with scenarios {
+  files: Files = [
+    ("site/th/main.htm", "<a href=news>\n<a href=/zzzz/>"),
+    ("site/th/news/main.htm", "<p>x</p>"),
+    ("site/zzzz/index.html", "<p>x</p>"),
+  ]
+  with_site(files, () => {
+    entry = "/zzzz/: not found\n  from th/main.htm:2"
+    expect run_command("site --home /th/ --index main.htm")
+      == failed([entry], totals(3, 2, 0, 1, "1"), unreachable: ["zzzz/index.html"])
+  })
+}
+
+test "a site with no home page still has its broken links listed" with scenarios {
+  with_site([("site/a.html", "<a href=zzzz.html>")], () => {
+    entry = "/zzzz.html: not found\n  from a.html:1"
+    expect run_command("site") == CommandResult {
+      exit_code: 2,
+      stdout: listing([entry]) + totals(1, 1, 0, 1, "not checked"),
+      stderr: "linkcheck: no page is at /, so name the home page with --home\n",
+    }
   })
 }
 

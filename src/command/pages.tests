@@ -21,6 +21,27 @@ fn expect_checked_as_a_page(name: Str, contents: [u8]) {
   })
 }
 
+test "pictures, media and noframes have links, but a form has none" with scenarios {
+  home = """
+    <body background="aaaa.gif">
+    <img srcset="logo.gif 1x, bbbb.gif 2x">
+    <video poster="cccc.gif"></video><object data="dddd.swf"></object>
+    <noframes><a href="r&amp;d.html">x</a></noframes>
+    <form action="no.cgi"><a href="file:///C:/scan.gif">x</a></form>
+    """
+  entries: List<Text> = [
+    "/aaaa.gif: not found\n  from index.html:1",
+    "/bbbb.gif: not found\n  from index.html:2",
+    "/cccc.gif: not found\n  from index.html:3",
+    "/dddd.swf: not found\n  from index.html:3",
+    "file:///C:/scan.gif: a file on the author's computer\n  from index.html:5",
+  ]
+  files: Files = [("site/index.html", home), ("site/logo.gif", "x"), ("site/r&d.html", "<p>x</p>")]
+  with_site(files, () => {
+    expect run_command("site") == failed(entries, totals(2, 7, 0, 5, "0"))
+  })
+}
+
 test "a link after a title in capitals is checked" with scenarios {
   with_site([("site/index.html", "<TITLE>x</TITLE>\n<a href=\"gone.html\">x</a>\n")], () => {
     expect run_command("site") == gone_from([2])
@@ -119,6 +140,18 @@ test "a dot in a page's name needn't begin an extension" with scenarios {
 
 test "a page may come from any usual kind of server script" with scenarios {
   expect_checked_as_a_page(each("view.cgi?id=1", "list.do", "a.php5", "a.shtm"), "<a href=gone>")
+}
+
+test "a base applies to the links before it too, and may take all out of the site" with scenarios {
+  files: Files = [
+    ("site/index.html", "<a href=a.html>\n<base href=/news/>\n<a href=../b.html>"),
+    ("site/news/a.html", "<p>x</p>"),
+    ("site/a.html", "<p>x</p>"),
+    ("site/b.html", "<base href=https://other.example/>\n<a href=gone.html>\n<a href=/a.html>"),
+  ]
+  with_site(files, () => {
+    expect run_command("site") == failed([], totals(4, 4, 2, 0, "1"), unreachable: ["a.html"])
+  })
 }
 
 test "a missing page isn't confused with the same path under a file: base" with scenarios {

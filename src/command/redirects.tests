@@ -16,6 +16,30 @@ fn faults_of_pages(printed: Str) -> (List<Text>, List<Text>) {
   (links.filter(link => not link.starts_with("table:")).sorted(), read.unreachable)
 }
 
+test "a link keeps its section through redirects, unless they give one" with scenarios {
+  home = """
+    <a href="old#zzzz">x</a>
+    <a href="plain#budgte">x</a>
+    <a href="form.pdf#page=2">x</a>
+    <a href="new.html#:~:text=x">x</a>
+    """
+  files: Files = [
+    ("site/index.html", home),
+    ("site/new.html", `<p id="budget">x</p>`),
+    ("site/form.pdf", "x"),
+    ("table", "/old /mid#aaaa\n/mid /new.html#budget\n/plain /new.html\n"),
+  ]
+  entry = """
+    /plain#budgte: no such section
+      redirects to /new.html
+      try /new.html#budget
+      from index.html:2
+    """
+  with_site(files, () => {
+    expect run_command("site --redirects table") == failed([entry], totals(2, 4, 0, 1, "0"))
+  })
+}
+
 test "a loop is reported even if home is in it" with scenarios {
   with_site([("site/index.html", ""), ("table", "/ /")], () => {
     entry = "/: redirect loop\n  redirects to /\n  from table:1"

@@ -97,6 +97,22 @@ test "a refresh to its own section is a loop if it's sent back to HTTPS or UTF-8
   })
 }
 
+test "on a site that moved to HTTPS, a relative refresh to its section scrolls" with scenarios {
+  files: Files = [
+    ("site/index.html", "<a href=a.html>\n<a href=b.html>\n<a href=#gone>"),
+    ("site/a.html", refresh("0; url=http://moe.example/a.html#top")),
+    ("site/b.html", refresh("0; url=b.html#top")),
+    ("table", "http://moe.example/* https://moe.example/*\n/index.html /\n"),
+  ]
+  entries: List<Text> = [
+    "/#gone: no such section\n  from index.html:3",
+    "/a.html: refresh loop\n  from a.html:1",
+  ]
+  with_site(files, () => {
+    expect run_command(model_command) == failed(entries, totals(3, 5, 0, 2, "0"))
+  })
+}
+
 test "the report on a random site whose pages refresh to themselves matches the model's" (seed: u64)
     with scenarios {
   var rng = random.new(seed), plain = random_sites.generate(edit rng)
