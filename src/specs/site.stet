@@ -1,0 +1,200 @@
+// Defines the terms of the site's claims. Nothing here runs.
+part of site
+
+// What happens to a request that has this key.
+pub spec fn Site.route_at(self, key: [u8]) -> Route {
+  number = @keys.strings.items.find_where(item => item == key) else return :nothing
+  @routes.get(number) else Route.nothing
+}
+
+spec fn Site.exact_route_at(self, key: [u8]) -> Route {
+  is_exact =
+    @keys.strings.items.find_where(item => item == key) is some(number) and number < @exact_count
+  if is_exact { @route_at(key) } else { :nothing }
+}
+
+spec fn query_key(address: Address) -> [u8]? {
+  if address.query.is_empty() { none } else { names.key_for(address.query) }
+}
+
+// A file's name doesn't tell a slash in its query from a %2F, so a query with both needs another
+// try.
+spec fn second_reading(query: [u8]) -> [u8] { names.key_for(names.unsavable_unescaped(query)) }
+
+spec fn Site.query_route_at(self, path: [u8], query: [u8]) -> Route {
+  own = @exact_route_at(path + ['?'] + query)
+  as_saved = @exact_route_at(path + ['?'] + second_reading(query))
+  if own is :nothing and query.has('%') and as_saved is :file(_) { as_saved } else { own }
+}
+
+spec fn Site.exact_route_for(self, path: [u8], query: [u8]?) -> Route {
+  bare = if query is some(key)
+      and @exceptions.has(path + ['?'] + key)
+      and @exact_route_at(path) is :redirect(rule) {
+    @hidden_by(rule)
+  } else {
+    @exact_route_at(path)
+  }
+
+  whole = if query is some(key) { @query_route_at(path, key) } else { bare }
+  has_own_line = whole is :redirect(_)
+    or bare is :redirect(_)
+    or @exceptions.has(path)
+    or query is some(key) and @exceptions.has(path + ['?'] + key)
+  request = if query is some(key) { path + ['?'] + key } else { path }
+  if not has_own_line and @folder_lines.deepest(path, request, path.size) is some(rule) {
+    :redirect(rule)
+  } else if whole is :redirect(_) or whole is not :nothing and bare is not :redirect(_) {
+    whole
+  } else {
+    bare
+  }
+}
+
+spec fn Site.needs_slash(self, path: [u8], query: [u8]?) -> Bool {
+  @exact_route_for(path, query) is :nothing and path.last() != '/'
+}
+
+// Whether the line that ranks first for a request is an exception.
+spec fn Site.is_won_by_exception(self, path: [u8], query: [u8]?) -> Bool {
+  request = if query is some(key) { path + ['?'] + key } else { path }
+  if @exact_route_at(request) is :redirect(_) { return false }
+  if @exceptions.has(request) { return true }
+  if @exact_route_at(path) is :redirect(_) { return false }
+  @exceptions.has(path) or @folder_lines.is_deepest_an_exception(path, request)
+}
+
+spec fn Site.route_for(self, path: [u8], query: [u8]?) -> Route {
+  matched = if @needs_slash(path, query) { path + ['/'] } else { path }
+  found = @exact_route_for(matched, query)
+  is_missing = found is :file(file)
+    and query is some(key)
+    and @query_route_at(matched, key) is :nothing
+    and (@queried.has(path)
+      or @queried.has(matched)
+      or @keys.strings.items.get(file) is some(own) and @queried.has(own))
+  is_stopped =
+    found is :redirect(_) and @needs_slash(path, query) and @is_won_by_exception(path, query)
+  if is_missing or is_stopped { :nothing } else { found }
+}
+
+spec fn Site.first_route_for(self, path: [u8], query: [u8]?, is_starred: Bool) -> Route {
+  if not is_starred { return @route_for(path, query) }
+  if @folder_lines.deepest(path, [], path.size) is some(rule) { :redirect(rule) } else { :nothing }
+}
+
+// Each move chooses afresh, with the same query.
+spec fn Site.whole_route(self, path: [u8], query: [u8]?, is_starred: Bool, moves: u8) -> Route {
+  decreases max(21 - Int(moves), 0)
+  claim if 1 <= moves <= 21 { result is not :file(_) }
+
+  if moves > 20 { return Route.nothing.after_moves(moves) }
+  first = @first_route_for(path, query, is_starred)
+  matched = if not is_starred and @needs_slash(path, query) { path + ['/'] } else { path }
+  if first is :redirect(rule) and @folder_lines.moved_path(rule, matched) is some(moved) {
+    @whole_route(moved, query, is_starred, moves + 1)
+  } else {
+    first.after_moves(moves)
+  }
+}
+
+pub spec fn Site.route_for_key(self, key: [u8]) -> Route { @whole_route(key, none, false, 0) }
+
+// Whether a file was saved with this path and a query.
+spec fn Site.was_saved_with_query(self, path: [u8]) -> Bool {
+  any file, key in @keys.strings.items {
+    file < @file_count and key.size > path.size + 1 and key.starts_with(path + ['?'])
+  }
+}
+
+// If the address or the file that it reaches was saved with queries, a request with a query only
+// gets the copy that has that query, as far as a file's name can tell.
+spec fn Site.keeps_to_query(self, path: [u8], query: [u8]?, route: Route) -> Bool {
+  if query is some(key)
+      and route is :file(file)
+      and (@was_saved_with_query(path)
+        or @was_saved_with_query(@keys.strings.items.get(file) else path)) {
+    @is_copy(route, path, key) or key.has('%') and @is_copy(route, path, second_reading(key))
+  }
+}
+
+spec fn Site.is_copy(self, route: Route, path: [u8], query: [u8]) -> Bool {
+  route == @route_at(path + ['?'] + query) or route == @route_at(path + ['/', '?'] + query)
+}
+
+// Whether `route` is what happens first at the rule's new address. A rule that moves only has its
+// own chain for the check of its line.
+spec fn Site.is_route_after(self, rule: Rule, route: Route) -> Bool {
+  if rule.action is :move {
+    return if @starred_route(rule.target) returns found { route == found }
+  }
+
+  match rule.target {
+    :ordinary(key) => route == @route_for_key(key)
+    :unusual(target) => if @route(target) returns found { route == found }
+  }
+}
+
+// Whether each redirect leads on to the one at its new address, and lands where its chain ends.
+pub spec fn Site.follows_its_table(self) -> Bool {
+  weights = hop_weights(@rules, @onward)
+  @next_rule.size == @rules.size and @onward.size == @rules.size and every rule in 0..@rules.size {
+    @is_route_after(@rules[rule], @onward[rule])
+      and @next_rule[rule] == @onward[rule].rule().map(next => Size(next))
+      and every hops: Int {
+        last = chains.after(@next_rule, rule, hops)
+        giver = chains.last_mark(@next_rule, section_givers(@rules), rule, hops)
+        if chains.is_last(@next_rule, last) {
+          is_landing(@landings[rule], last, @onward[last], giver)
+            and @folder_hops.get(rule)
+              == weights[rule] + chains.weight_after(@next_rule, weights, rule, hops)
+        }
+      }
+  }
+}
+
+// Each rule's own hop if it's a folder line, and the moves that come straight after it.
+spec fn hop_weights(rules: [Rule], onward: [Route]) -> [Int] {
+  range_list(0, min(rules.size, onward.size))
+    .map(rule => Int(rules[rule].is_folder) + onward[rule].moves())
+}
+
+spec fn section_givers(rules: [Rule]) -> [Bool] {
+  rules.map(
+    rule => rule.target is :unusual(to) and to is :inside(address) and address.section is not none
+  )
+}
+
+// `end` is what happens at the new address of the chain's `last` redirect.
+spec fn is_landing(landing: Landing, last: Int, end: Route, giver: Size?) -> Bool {
+  match landing {
+    :file(file, named) => end is :file(met) | :moved(_, :file(met))
+      and met == file
+      and named.map(rule => Size(rule)) == giver
+    :missing(named) =>
+      end is :nothing | :moved(_, :nothing) and named is some(rule) and rule == last
+    :outside => end is :outside
+    :local_file => end is :local_file
+    :redirect_loop => false
+  }
+}
+
+// Whether it's a loop for a visitor who comes to this rule after some `earlier` folder lines.
+pub spec fn Site.is_loop_from(self, rule: Int, earlier: Int) -> Bool {
+  chains.never_ends(@next_rule, rule) or earlier + (@folder_hops.get(rule) else 0) > 20
+}
+
+pub spec fn Site.is_loop(self, route: Route) -> Bool {
+  route.rule() is some(rule) and @is_loop_from(rule, route.moves())
+    or route is :moved(count, :nothing) and count > 20
+}
+
+pub spec fn Site.is_routed(self) -> Bool { @routes.size == @keys.strings.items.size }
+
+pub spec fn Site.knows_its_queries(self) -> Bool {
+  @file_count <= @keys.strings.items.size and every file in 0..@file_count {
+    has_paths_of(@queried, @keys.strings.items[file], @keys.strings.items[file].size)
+  }
+}
+
+pub spec fn Site.has_slashless_folders(self) -> Bool { @has_slashless(@exact_count) }
