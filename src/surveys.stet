@@ -175,7 +175,7 @@ fn Checker.add_links(
       return @add_other_mark(site, mark, text[mark.start..mark.end], base)
     }
 
-    route = site.route_by_key(@resolver.keys.at(next), found[next])
+    route = site.ordinary_route(@resolver.keys.at(next), found[next])
     Link { path_end, is_relative, .. } = @resolver.links[next]
     section = if path_end < mark.end { some(@section(text[path_end + 1..mark.end])) } else { none }
     outcome = @follow(site, route, section, is_relative)
@@ -191,7 +191,7 @@ fn Checker.add_links(
 
 // Returns the aim of an ordinary link, whose key may have been `found` among the site's.
 inline fn Survey.aim(edit self, site: Site, key: [u8], found: u32?, route: Route) -> Aim {
-  proved require if site.has_slashless_folders() { route == site.route_for_key(key) }
+  proved require if site.has_slashless_folders() { route == site.expected_ordinary_route(key) }
   claim if result.route(site) returns kept { kept == route }
 
   if found is some(number) and site.routes[number] == route { return :known(number) }

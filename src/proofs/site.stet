@@ -44,7 +44,7 @@ spec fn Site.has_slashless(self, count: Int) -> Bool {
 
 proof fn one_lookup_is_enough(site: Site, key: [u8]) {
   require site.has_slashless_folders(), site.folder_lines.is_empty()
-  claim site.route_at(key) == site.route_for(key, none)
+  claim site.stored_at(key) == site.expected_first_route(key, none, false)
 
   items = site.keys.strings.items
   if items.find_where(item => item == key + ['/']) is some(number) {
@@ -66,11 +66,11 @@ proof fn chains_leave_routes_alone(
   require identical(before.folder_lines, after.folder_lines)
   require identical(before.exceptions, after.exceptions), identical(before.hidden, after.hidden)
   decreases max(21 - Int(moves), 0)
-  claim before.whole_route(path, query, is_starred, moves)
-    == after.whole_route(path, query, is_starred, moves)
+  claim before.expected_route(path, query, is_starred, moves)
+    == after.expected_route(path, query, is_starred, moves)
 
-  first = before.first_route_for(path, query, is_starred)
-  prove first == after.first_route_for(path, query, is_starred)
+  first = before.expected_first_route(path, query, is_starred)
+  prove first == after.expected_first_route(path, query, is_starred)
   prove before.needs_slash(path, query) == after.needs_slash(path, query)
   matched = if not is_starred and before.needs_slash(path, query) { path + ['/'] } else { path }
   if moves <= 20

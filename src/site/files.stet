@@ -8,7 +8,7 @@ pub fn Site.new(take runs: List<Run>, take hosts: List<Text>, index_names: [Text
   // A file is found by its key.
   claim every run in old runs {
     every key in run.keys.items {
-      result.route_at(key) is :file(file) and result.keys.is_answer(key, file)
+      result.stored_at(key) is :file(file) and result.keys.is_answer(key, file)
     }
   }
 

@@ -9,7 +9,7 @@ fn Site.follow_chains(edit self) {
     @keys.find_each(Strings.of(@rules, rule => rule.target.key()), key => @routes.prefetch(key))
   onward = parallel.filled_by(@rules.size, rule => match @rules[rule].target {
     _ if @rules[rule].action is :move => @starred_route(@rules[rule].target)
-    :ordinary(key) => @route_by_key(key, targets[rule])
+    :ordinary(key) => @ordinary_route(key, targets[rule])
     :unusual(target) => @route(target)
   })
 

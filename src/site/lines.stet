@@ -18,7 +18,7 @@ pub fn Site.add_rules(edit self, take parsed: Redirects) {
 
   // A request for an old address meets a redirect from there, even if there's a file too.
   claim every rule in 0..@rules.count(each => each.redirects_one()) {
-    @route_at(@rules[rule].source.key()) is :redirect(met)
+    @stored_at(@rules[rule].source.key()) is :redirect(met)
       and met < @rules.size
       and @rules[met].source.key() == @rules[rule].source.key()
   }

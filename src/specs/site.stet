@@ -1,42 +1,46 @@
-// Defines the terms of the site's claims. Nothing here runs.
+// Defines the terms of the site's claims. Nothing here runs. Each `expected_` function says what
+// its namesake in site/requests has to return, and builds on those before it.
 part of site
 
-// What happens to a request that has this key.
-pub spec fn Site.route_at(self, key: [u8]) -> Route {
+// The route that's stored for a key, even one that only matches once a slash is added.
+pub spec fn Site.stored_at(self, key: [u8]) -> Route {
   number = @keys.strings.items.find_where(item => item == key) else return :nothing
   @routes.get(number) else Route.nothing
 }
 
-spec fn Site.exact_route_at(self, key: [u8]) -> Route {
+// The same, for just the keys that match as they are.
+spec fn Site.expected_lookup(self, key: [u8]) -> Route {
   is_exact =
     @keys.strings.items.find_where(item => item == key) is some(number) and number < @exact_count
-  if is_exact { @route_at(key) } else { :nothing }
+  if is_exact { @stored_at(key) } else { :nothing }
 }
 
 spec fn query_key(address: Address) -> [u8]? {
   if address.query.is_empty() { none } else { names.key_for(address.query) }
 }
 
-// A file's name doesn't tell a slash in its query from a %2F, so a query with both needs another
-// try.
+// A query's key once the escapes that wget could have added to a file's name are decoded. Those are
+// just its slashes and control characters, as names.no_query_passes_as_another shows.
 spec fn second_reading(query: [u8]) -> [u8] { names.key_for(names.unsavable_unescaped(query)) }
 
-spec fn Site.query_route_at(self, path: [u8], query: [u8]) -> Route {
-  own = @exact_route_at(path + ['?'] + query)
-  as_saved = @exact_route_at(path + ['?'] + second_reading(query))
+// What's stored for the path with this query, or else the file that has its second reading.
+spec fn Site.stored_for_query(self, path: [u8], query: [u8]) -> Route {
+  own = @expected_lookup(path + ['?'] + query)
+  as_saved = @expected_lookup(path + ['?'] + second_reading(query))
   if own is :nothing and query.has('%') and as_saved is :file(_) { as_saved } else { own }
 }
 
-spec fn Site.exact_route_for(self, path: [u8], query: [u8]?) -> Route {
+// The redirect or the file that matches a path as it is, even a file that's for another query.
+spec fn Site.expected_match(self, path: [u8], query: [u8]?) -> Route {
   bare = if query is some(key)
       and @exceptions.has(path + ['?'] + key)
-      and @exact_route_at(path) is :redirect(rule) {
+      and @expected_lookup(path) is :redirect(rule) {
     @hidden_by(rule)
   } else {
-    @exact_route_at(path)
+    @expected_lookup(path)
   }
 
-  whole = if query is some(key) { @query_route_at(path, key) } else { bare }
+  whole = if query is some(key) { @stored_for_query(path, key) } else { bare }
   has_own_line = whole is :redirect(_)
     or bare is :redirect(_)
     or @exceptions.has(path)
@@ -52,24 +56,30 @@ spec fn Site.exact_route_for(self, path: [u8], query: [u8]?) -> Route {
 }
 
 spec fn Site.needs_slash(self, path: [u8], query: [u8]?) -> Bool {
-  @exact_route_for(path, query) is :nothing and path.last() != '/'
+  @expected_match(path, query) is :nothing and path.last() != '/'
 }
 
 // Whether the line that ranks first for a request is an exception.
 spec fn Site.is_won_by_exception(self, path: [u8], query: [u8]?) -> Bool {
   request = if query is some(key) { path + ['?'] + key } else { path }
-  if @exact_route_at(request) is :redirect(_) { return false }
+  if @expected_lookup(request) is :redirect(_) { return false }
   if @exceptions.has(request) { return true }
-  if @exact_route_at(path) is :redirect(_) { return false }
+  if @expected_lookup(path) is :redirect(_) { return false }
   @exceptions.has(path) or @folder_lines.is_deepest_an_exception(path, request)
 }
 
-spec fn Site.route_for(self, path: [u8], query: [u8]?) -> Route {
+// What a request meets, with a final slash if it needs one, even if that's a rule that moves it.
+spec fn Site.expected_first_route(self, path: [u8], query: [u8]?, is_starred: Bool) -> Route {
+  if is_starred {
+    rule = @folder_lines.deepest(path, [], path.size) else return :nothing
+    return :redirect(rule)
+  }
+
   matched = if @needs_slash(path, query) { path + ['/'] } else { path }
-  found = @exact_route_for(matched, query)
+  found = @expected_match(matched, query)
   is_missing = found is :file(file)
     and query is some(key)
-    and @query_route_at(matched, key) is :nothing
+    and @stored_for_query(matched, key) is :nothing
     and (@queried.has(path)
       or @queried.has(matched)
       or @keys.strings.items.get(file) is some(own) and @queried.has(own))
@@ -78,27 +88,24 @@ spec fn Site.route_for(self, path: [u8], query: [u8]?) -> Route {
   if is_missing or is_stopped { :nothing } else { found }
 }
 
-spec fn Site.first_route_for(self, path: [u8], query: [u8]?, is_starred: Bool) -> Route {
-  if not is_starred { return @route_for(path, query) }
-  if @folder_lines.deepest(path, [], path.size) is some(rule) { :redirect(rule) } else { :nothing }
-}
-
-// Each move chooses afresh, with the same query.
-spec fn Site.whole_route(self, path: [u8], query: [u8]?, is_starred: Bool, moves: u8) -> Route {
+// What a request meets after any moves. Each move chooses afresh, with the same query.
+spec fn Site.expected_route(self, path: [u8], query: [u8]?, is_starred: Bool, moves: u8) -> Route {
   decreases max(21 - Int(moves), 0)
   claim if 1 <= moves <= 21 { result is not :file(_) }
 
   if moves > 20 { return Route.nothing.after_moves(moves) }
-  first = @first_route_for(path, query, is_starred)
+  first = @expected_first_route(path, query, is_starred)
   matched = if not is_starred and @needs_slash(path, query) { path + ['/'] } else { path }
   if first is :redirect(rule) and @folder_lines.moved_path(rule, matched) is some(moved) {
-    @whole_route(moved, query, is_starred, moves + 1)
+    @expected_route(moved, query, is_starred, moves + 1)
   } else {
     first.after_moves(moves)
   }
 }
 
-pub spec fn Site.route_for_key(self, key: [u8]) -> Route { @whole_route(key, none, false, 0) }
+pub spec fn Site.expected_ordinary_route(self, key: [u8]) -> Route {
+  @expected_route(key, none, false, 0)
+}
 
 // Whether a file was saved with this path and a query.
 spec fn Site.was_saved_with_query(self, path: [u8]) -> Bool {
@@ -119,7 +126,7 @@ spec fn Site.keeps_to_query(self, path: [u8], query: [u8]?, route: Route) -> Boo
 }
 
 spec fn Site.is_copy(self, route: Route, path: [u8], query: [u8]) -> Bool {
-  route == @route_at(path + ['?'] + query) or route == @route_at(path + ['/', '?'] + query)
+  route == @stored_at(path + ['?'] + query) or route == @stored_at(path + ['/', '?'] + query)
 }
 
 // Whether `route` is what happens first at the rule's new address. A rule that moves only has its
@@ -130,7 +137,7 @@ spec fn Site.is_route_after(self, rule: Rule, route: Route) -> Bool {
   }
 
   match rule.target {
-    :ordinary(key) => route == @route_for_key(key)
+    :ordinary(key) => route == @expected_ordinary_route(key)
     :unusual(target) => if @route(target) returns found { route == found }
   }
 }
