@@ -4,8 +4,8 @@ import ./groups { Groups }
 import ./names
 import ./ordinary
 import ./reach { Reach, Web }
-import ./redirects { Rule }
 import ./refreshes { Hop }
+import ./rules { Rule }
 import ./sections { Sections }
 import ./site { Route, Site }
 import ./strings { Table }
@@ -63,7 +63,7 @@ pub spec fn Findings.lists(self, page: u32?, line: Int, route: Route) -> Bool {
 // Whether each line of the table whose chain is a loop is listed under its own redirect.
 pub spec fn Findings.lists_loops(self, site: Site, rule_count: Int) -> Bool {
   every number, rule in site.rules {
-    if number < rule_count and rule.is_followed and site.is_loop_from(number, 0) {
+    if number < rule_count and rule.kind.is_followed() and site.is_loop_from(number, 0) {
       u32.of(number) is some(own) and @lists(none, rule.line, :redirect(own))
     }
   }
@@ -164,20 +164,29 @@ pub fn Findings.finish(edit self, site: Site) {
   claim @reach.web == old @reach.web and @pages == old @pages
   claim @lists_loops(site, site.rules.size)
 
-  occupied = if site.rules.any(rule => rule.is_folder) { site.occupied_folders() } else { Set() }
+  occupied = if site.rules.any(rule => rule.kind.is_folder()) {
+    site.occupied_folders()
+  } else {
+    Set()
+  }
+
   for number, rule in site.rules {
     invariant @lists_loops(site, number)
 
-    if rule.action is :keep { continue }
-    route: Route = if rule.is_followed { :redirect(u32(number)) } else { route_past(site, rule) }
+    if rule.kind.is_exception() { continue }
+    route: Route = if rule.kind.is_followed() {
+      :redirect(u32(number))
+    } else {
+      route_past(site, rule)
+    }
 
     // The landing of a rule that's followed already has the section that it gives.
-    given = if rule.is_followed { none } else { rule.target.section() }
+    given = if rule.kind is :passed_redirect(to) { to.section() } else { none }
     landing = site.landing(route)
     if landing is :outside or landing is :file(_, none) and given is none { continue }
 
     // If a folder line's * is still there at the end, it only needs something to stand for.
-    if rule.is_folder
+    if rule.kind.is_folder()
         and landing is :missing(last_rule)
         and rule.source.target() is :inside(address) {
       end = trails.missing_end(site, Request { address, is_starred: true }, last_rule)
@@ -187,7 +196,7 @@ pub fn Findings.finish(edit self, site: Site) {
     aim = Aim.unusual(Box.of(Visit {
       target: rule.source.target(),
       route,
-      is_starred: rule.is_folder,
+      is_starred: rule.kind.is_folder(),
     }))
 
     @add_link(site, Link {
@@ -208,7 +217,7 @@ pub fn Findings.finish(edit self, site: Site) {
 // Returns the route for the old address of a line that's passed by. If another line for the same
 // folder wins that, they have one route, so that they share an entry.
 fn route_past(site: Site, rule: Rule) -> Route {
-  if not rule.is_folder { return site.route(rule.source.target()) }
+  if not rule.kind.is_folder() { return site.route(rule.source.target()) }
   key = rule.source.key()
   (first, _) = site.first_route(key, none, true)
   is_shared = first is :redirect(winner) and site.rules[winner].source.key() == key

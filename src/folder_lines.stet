@@ -1,7 +1,7 @@
 // Finds which of the table's folder lines wins a path. That takes a lookup for each folder in the
 // path, however many lines there are.
 import ./names
-import ./redirects { Rule }
+import ./rules { Rule }
 
 // An exception has no `rule`. A line is passed by for the request that's `spared`.
 data FolderLine { rule: u32?, spared: names.Key? }
@@ -19,16 +19,16 @@ pub type FolderLines {
 pub fn FolderLines.new(rules: [Rule]) -> FolderLines {
   var by_folder = Map<names.Key, FolderLine>(), longest: Size = 0, moves = Map<u32, Move>()
   for number, rule in rules {
-    if not rule.is_folder or rule.is_passed_by() { continue }
+    if not rule.kind.is_folder() or rule.kind.is_passed_by() { continue }
     folder = rule.source.folder_key()
     longest = max(longest, folder.size)
-    if rule.action is :move {
-      moves[u32(number)] = Move { from: folder, to: rule.target.folder_key() }
+    if rule.kind is :move(to) {
+      moves[u32(number)] = Move { from: folder, to: to.folder_key() }
     }
 
     by_folder[folder] = FolderLine {
-      rule: if rule.is_followed { u32(number) } else { none },
-      spared: if rule.spares_target { rule.target.key() } else { none },
+      rule: if rule.kind.is_followed() { u32(number) } else { none },
+      spared: if rule.kind is :gather_others(to) { to.key() } else { none },
     }
   }
 

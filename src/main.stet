@@ -70,7 +70,9 @@ fn check_site(options: Options) -> Verdict {
   // A check never passes if a chain of redirects never ends, or follows folder lines too often.
   claim if succeeds and result is :clean {
     any load_site(_, _) returned site {
-      every number, rule in site.rules { not (rule.is_followed and site.is_loop_from(number, 0)) }
+      every number, rule in site.rules {
+        not (rule.kind.is_followed() and site.is_loop_from(number, 0))
+      }
     }
   }
 

@@ -1,70 +1,11 @@
 // Reads the redirect table. Each line has an old address, a new one and perhaps a status.
-import ./addresses { Address, Target, Url }
+import ./addresses { Target, Url }
 import ./links { Resolver }
 import ./names
-import ./ordinary
 import ./pages
-import ./respellings { Respelling, Respellings, Source }
-import ./strings { Strings, Table }
+import ./respellings { Respelling, Respellings }
+import ./rules { Endpoint, Kind, Rule, Scope }
 import ./tags { Mark }
-
-// An ordinary address with no section only needs its key.
-pub type Endpoint = ordinary(names.Key) | unusual(Box<Target>)
-
-pub fn Endpoint.target(self) -> Target {
-  match self {
-    :ordinary(key) => :inside(Address { path: ordinary.spelling(key) })
-    :unusual(target) => target
-  }
-}
-
-// It's empty if the address isn't in the site.
-pub fn Endpoint.key(self) -> names.Key {
-  match self {
-    :ordinary(key) => key
-    :unusual(target) => if target is :inside(address) { address.key() } else { [] }
-  }
-}
-
-// Returns the key of a starred address's folder, with its final slash.
-pub fn Endpoint.folder_key(self) -> names.Key {
-  @key().strip_suffix("*") else panic("a starred address ends in its star")
-}
-
-pub fn Endpoint.section(self) -> List<u8>? {
-  if @target() is :inside(address) { address.section } else { none }
-}
-
-pub fn Endpoint.has_section(self) -> Bool {
-  self is :unusual(target) and target is :inside(address) and address.section is not none
-}
-
-// What a line does with an address that it wins.
-pub type Action =
-  | send  // sends it to the target
-  | move  // sends it to the same place in the target's folder, with its query
-  | keep  // doesn't redirect it. That's an exception, whose target is its source.
-
-// A folder line has a source whose last name is a *, which stands for all that's in its folder.
-// So has the target of one that moves.
-pub data Rule {
-  line: Int,
-  source: Endpoint,
-  target: Endpoint,
-  action: Action = :send,
-  is_folder: Bool = false,
-  is_followed: Bool = true,
-  spares_target: Bool = false,  // whether it's passed by at just that one of its folder's addresses
-} where not (action is :keep and is_followed)
-
-// Such a rule is still checked, since its page or its section may be missing.
-pub fn Rule.is_passed_by(self) -> Bool { not @is_followed and @action is not :keep }
-
-pub fn Rule.redirects_one(self) -> Bool { @is_followed and not @is_folder }
-
-fn Rule.agrees_with(self, other: Rule) -> Bool {
-  @action == other.action and is_same_place(@target.target(), other.target.target())
-}
 
 pub data BadLine { line: Int, problem: Problem }
 
@@ -95,7 +36,7 @@ pub fn parse(contents: [u8], hosts: [Text]) -> Redirects {
   }
 
   respelling = set_aside_respellings(edit lines, hosts)
-  if lines.any(line => line.rule.is_passed_by()) { refuse_conflicts(lines, hosts) }
+  if lines.any(line => line.rule.kind.is_passed_by()) { refuse_conflicts(lines, hosts) }
   drop_repeated_respellings(edit lines, hosts)
   Redirects { rules: without_repeats(lines.map(line => line.rule)), respellings: respelling }
 }
@@ -116,8 +57,8 @@ fn parse_line(text: [u8], line: Int, hosts: [Text], edit resolver: Resolver) -> 
   if source.has_section() { fail Problem.has_section }
   is_folder = has_star(from)
   if to.trim() is ['-'] {
-    exception = Rule { line, source, target: source, action: :keep, is_folder, is_followed: false }
-    return Line { rule: exception, from, to }
+    kind: Kind = if is_folder { :folder_exception } else { :exception }
+    return Line { rule: Rule { line, source, kind }, from, to }
   }
 
   keeps_place = has_star(to)
@@ -134,8 +75,15 @@ fn parse_line(text: [u8], line: Int, hosts: [Text], edit resolver: Resolver) -> 
   }
 
   // All other sites count as one place.
-  action: Action = if keeps_place and target.target() is :inside(_) { :move } else { :send }
-  Line { rule: Rule { line, source, target, action, is_folder }, from, to }
+  kind: Kind = if keeps_place and target.target() is :inside(_) {
+    :move(target)
+  } else if is_folder {
+    :gather(target)
+  } else {
+    :redirect(target)
+  }
+
+  Line { rule: Rule { line, source, kind }, from, to }
 }
 
 fn has_star(field: [u8]) -> Bool {
@@ -161,19 +109,17 @@ fn set_aside_respellings(edit lines: [Line], hosts: [Text]) -> Respellings {
   all = Respellings(
     found,
     lines.size,
-    number => Source {
-      key: lines[number].rule.source.key(),
-      is_folder: lines[number].rule.is_folder,
-    },
-    number => lines[number].rule.action is :keep,
+    number => lines[number].rule.scope(),
+    number => lines[number].rule.kind.is_exception(),
     hosts,
   )
   for number in all.passed_by() {
     edit rule = lines[number].rule
-    if rule.is_folder and rule.action is :send {
-      rule.spares_target = true
-    } else {
-      rule.is_followed = false
+    rule.kind = match rule.kind {
+      :redirect(to) => :passed_redirect(to)
+      :move(to) => :passed_move(to)
+      :gather(to) => :gather_others(to)
+      else => panic("only a line that's followed can respell")
     }
   }
 
@@ -181,34 +127,25 @@ fn set_aside_respellings(edit lines: [Line], hosts: [Text]) -> Respellings {
 }
 
 fn respelling_in(line: Line, hosts: [Text]) -> Respelling? {
-  rule = line.rule
-  gathers = rule.is_folder and rule.action is :send
-  if rule.action is :keep or not gathers and rule.source.key() != rule.target.key() { return none }
-  :inside(address) = rule.target.target() else return none
-  var from = url_of(line.from, hosts)
-  folder = if rule.is_folder { copy from.request[..from.request.size - 1] } else { [] }
-
-  // A line that sends a folder to one of its own addresses only respells that one.
-  if gathers {
-    if not names.key(address.path).starts_with(rule.source.folder_key()) { return none }
-    from.request = concat([folder, addresses.below(address.request(), folder)])
+  Rule { source, kind, .. } = line.rule
+  respells = match kind {
+    :redirect(to) | :move(to) => to.key() == source.key()
+    :gather(to) =>
+      to.target() is :inside(address) and names.key(address.path).starts_with(source.folder_key())
+    else => false
   }
 
-  Respelling {
-    from,
-    to: url_of(line.to, hosts),
-    address,
-    is_starred: rule.action is :move,
-    folder_size: folder.size,
-  }
+  if not respells { return none }
+  Respelling { from: url_of(line.from, hosts), to: url_of(line.to, hosts), kind }
 }
 
 // A rule that's set aside only has to agree with those whose old address is spelled as its own is.
 fn refuse_conflicts(lines: [Line], hosts: [Text]) {
   var first_lines = Map<(Url, Bool), Size>()
   for number, line in lines {
-    first = first_lines.get_or_insert((url_of(line.from, hosts), line.rule.is_folder), number)
-    if not lines[first].rule.agrees_with(line.rule) {
+    first =
+      first_lines.get_or_insert((url_of(line.from, hosts), line.rule.kind.is_folder()), number)
+    if not agree(lines[first].rule.kind, line.rule.kind) {
       fail BadLine { line: line.rule.line, problem: :conflict }
     }
   }
@@ -218,8 +155,8 @@ fn refuse_conflicts(lines: [Line], hosts: [Text]) {
 fn drop_repeated_respellings(edit lines: List<Line>, hosts: [Text]) {
   var first_lines = Map<(Url, Bool), Int>()
   lines.retain(line => {
-    if not line.rule.is_passed_by() { return true }
-    old_address = (url_of(line.from, hosts), line.rule.is_folder)
+    if not line.rule.kind.is_passed_by() { return true }
+    old_address = (url_of(line.from, hosts), line.rule.kind.is_folder())
     first_lines.get_or_insert(old_address, line.rule.line) == line.rule.line
   })
 }
@@ -229,35 +166,23 @@ fn url_of(field: [u8], hosts: [Text]) -> Url {
 }
 
 // Choosing between two rules for one address could hide a loop, so they have to agree.
-fn without_repeats(take rules: List<Rule>) -> List<Rule> {
-  set_aside = rules.filter(rule => rule.is_passed_by())
-  rules.retain(rule => not rule.is_passed_by())
-  var sources = Table(), kept = 0
-  for index, first in sources.add_each(Strings.of(rules, source_id)) {
-    if first == kept {
-      rules.swap(kept, index)
-      kept += 1
-    } else if not rules[first].agrees_with(rules[index]) {
-      fail BadLine { line: rules[index].line, problem: :conflict }
-    } else {
-      repeat = copy rules[index]
-      if oddness(repeat.target) < oddness(rules[first].target) {
-        rules[first].target = repeat.target
-      }
-
-      if not repeat.spares_target { rules[first].spares_target = false }
-    }
+fn without_repeats(take all: List<Rule>) -> List<Rule> {
+  set_aside = all.filter(rule => rule.kind.is_passed_by())
+  var firsts = Map<Scope, Rule>()
+  for rule in all {
+    if rule.kind.is_passed_by() { continue }
+    edit first = firsts.get_or_insert(rule.scope(), rule)
+    if not agree(first.kind, rule.kind) { fail BadLine { line: rule.line, problem: :conflict } }
+    first.kind = merged(first.kind, rule.kind)
   }
 
-  rules.truncate(kept)
-  others = rules.filter(rule => not rule.redirects_one())
-  rules.retain(rule => rule.redirects_one())
-  rules + others + set_aside
+  firsts.values().sorted_by(rule => rule.kind is not :redirect(_)) + set_aside
 }
 
-// The folder /a/* has the same key as the one address /a/%2A.
-fn source_id(rule: Rule) -> List<u8> {
-  if rule.is_folder { concat(["*", rule.source.key()]) } else { rule.source.key() }
+fn agree(first: Kind, second: Kind) -> Bool {
+  (some(one), some(other)) = (first.new_address(), second.new_address()) else return first == second
+  (first is :move(_) | :passed_move(_)) == (second is :move(_) | :passed_move(_))
+    and is_same_place(one.target(), other.target())
 }
 
 fn is_same_place(first: Target, second: Target) -> Bool {
@@ -265,8 +190,23 @@ fn is_same_place(first: Target, second: Target) -> Bool {
   one.key() == other.key() and names.key(one.section else []) == names.key(other.section else [])
 }
 
-// A bare # or an escaped ? doesn't make another place, but may change where a link ends. So the
-// plainest of a rule's repeats counts, in whatever order they come.
+// Returns what a line does together with a `repeat` that agrees with it, whichever of them is
+// first.
+fn merged(first: Kind, repeat: Kind) -> Kind {
+  match (first, repeat) {
+    (:redirect(one), :redirect(other)) => :redirect(plainer(one, other))
+    (:gather_others(one), :gather_others(other)) => :gather_others(plainer(one, other))
+    (:gather(one) | :gather_others(one), :gather(other) | :gather_others(other)) =>
+      :gather(plainer(one, other))
+    else => first
+  }
+}
+
+// A bare # or an escaped ? doesn't make another place, but may change where a link ends.
+fn plainer(first: Endpoint, second: Endpoint) -> Endpoint {
+  if oddness(second) < oddness(first) { second } else { first }
+}
+
 fn oddness(endpoint: Endpoint) -> (Size, Bool) {
   :inside(address) = endpoint.target() else return (0, false)
   (address.path.count(byte => byte == '?'), address.section is not none)

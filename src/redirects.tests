@@ -5,8 +5,8 @@ import ./plain_redirects
 import ./test_sites { refresh, site_of }
 
 fn parsed(text: Str) -> List<Text> {
-  parse(text, ["moe.example"]).rules.filter(rule => rule.is_followed).map(rule => {
-    target = if rule.target.target() is :inside(address) { address.display() } else { "elsewhere" }
+  parse(text, ["moe.example"]).rules.filter(rule => rule.kind.is_followed()).map(rule => {
+    target = if rule.target() is :inside(address) { address.display() } else { "elsewhere" }
     :inside(source) = rule.source.target() else panic("an old address is in the site")
     "{rule.line}: {source.display()} > {target}"
   })
@@ -52,7 +52,7 @@ test "a bad line is refused by its number" {
 
 test "a starred address may have a host, and any spelling of its slashes" {
   from = each("/a/*", "//moe.example/a/*", "HTTP://moe.example:80/a/*", `\a\*`, "/%61%2F*", "/a/* ")
-  expect parse("{from}\t/b", hosts).rules.map(rule => (rule.source.key(), rule.is_folder))
+  expect parse("{from}\t/b", hosts).rules.map(rule => (rule.source.key(), rule.kind.is_folder()))
     == [(concat(["/a/*"]), true)]
 }
 
@@ -204,7 +204,8 @@ test "a page's redirects to itself are a loop exactly if a visitor could go roun
   var rng = random.new(seed)
   lines = List.filled_by(rng.between(1, 5), _ => (any_spelled(edit rng), any_spelled(edit rng)))
   text = lines.map(((from, to)) => "{from.text()} {to.text()}\n").join("")
-  expect parse(text, hosts).rules.any(rule => rule.is_followed) == can_redirect_forever(lines)
+  expect parse(text, hosts).rules.any(rule => rule.kind.is_followed())
+    == can_redirect_forever(lines)
 }
 
 fn has_refresh_loop(redirect_table: Str, page: Str) -> Bool {
@@ -270,7 +271,7 @@ test "an odd table is refused at the same line as by the plain version" (seed: u
       continue
     }
 
-    expect parse(longer, ["moe.example"]).rules.map(rule => (rule.line, rule.is_followed))
+    expect parse(longer, ["moe.example"]).rules.map(rule => (rule.line, rule.kind.is_followed()))
       == expected.map(rule => (rule.line, rule.is_followed))
     lines = longer
   }

@@ -4,22 +4,30 @@
 import graph
 import ./addresses { Address, Url }
 import ./names
+import ./rules { Kind, Scope }
 
-// Both URLs spell the `address`, which stands for all that's in its folder if it `is_starred`.
-// For a folder line, the first `folder_size` bytes of the old request are its folder.
-pub data Respelling { from: Url, to: Url, address: Address, is_starred: Bool, folder_size: Size }
+// A line that respells, with both of its addresses as a server tells them apart. A gather only
+// respells the one address that it sends its folder to.
+pub data Respelling { from: Url, to: Url, kind: Kind }
+  where kind is :redirect(_) | :move(_) | :gather(_)
 
-fn Respelling.is_folder(self) -> Bool { @folder_size > 0 }
+// Returns the address that it respells. A move's is starred.
+fn Respelling.address(self) -> Address {
+  some(:inside(address)) = @kind.new_address()?.target() else panic("it stays in the site")
+  address
+}
+
+fn folder_of(starred: Url) -> [u8] { starred.request[..starred.request.size - 1] }
 
 // Returns the new address of a request that the line matches, whatever its scheme and host.
 fn Respelling.new_address(self, request: [u8]) -> Url? {
-  if not @is_folder() {
+  if not @kind.is_folder() {
     return if request == @from.request or request.cut('?').0 == @from.request { @to } else { none }
   }
 
-  rest = try request.strip_prefix(@from.request[..@folder_size])
-  if not @is_starred { return @to }
-  Url { ..@to, request: concat([@to.request[..@to.request.size - 1], rest]) }
+  rest = try request.strip_prefix(folder_of(@from))
+  if @kind is not :move(_) { return @to }
+  Url { ..@to, request: concat([folder_of(@to), rest]) }
 }
 
 fn Respelling.send(self, url: Url) -> Url? {
@@ -29,20 +37,17 @@ fn Respelling.send(self, url: Url) -> Url? {
 
 // Returns its old address, which for a folder line is written out for this one.
 fn Respelling.old_address(self, address: Address) -> Url {
-  if not @is_folder() { return @from }
-  folder = @from.request[..@folder_size]
+  if not @kind.is_folder() { return @from }
+  folder = folder_of(@from)
   Url { ..@from, request: concat([folder, addresses.below(address.request(), folder)]) }
 }
-
-// A line's old address. The folder /a/* has the same key as the one address /a/%2A.
-pub data Source { key: names.Key, is_folder: Bool }
 
 // The lines for one old address: the numbers of its respellings, and whether it has another kind.
 data Rivals { numbers: List<Size> = [], has_other: Bool = false }
 
 pub type Respellings {
   found: Map<Size, Respelling> = Map(),  // by the numbers of their lines
-  lines: Map<Source, Rivals> = Map(),
+  lines: Map<Scope, Rivals> = Map(),
   has_folder_lines: Bool = false,
   hosts: List<Text> = [],
   origins: List<Url> = [],  // the site's top with each scheme and host, and with neither
@@ -55,20 +60,20 @@ pub fn Respellings.empty() -> Respellings { Respellings {} }
 pub fn Respellings.new(
   take found: Map<Size, Respelling>,
   line_count: Size,
-  source_of: fn(Size) -> Source,
+  scope_of: fn(Size) -> Scope,
   is_exception: fn(Size) -> Bool,
   hosts: [Text],
 ) -> Respellings {
   if found.is_empty() { return Respellings.empty() }
-  has_folder_lines = found.any((_, own) => own.is_folder())
-  var lines = Map<Source, Rivals>()
+  has_folder_lines = found.any((_, own) => own.kind.is_folder())
+  var lines = Map<Scope, Rivals>()
   for number in 0..line_count {
     if found.get(number) is some(own) {
-      edit rivals = lines.get_or_insert(source_of(number), Rivals {})
-      is_repeat = own.is_folder() and rivals.numbers.any(earlier => found[earlier] == own)
+      edit rivals = lines.get_or_insert(scope_of(number), Rivals {})
+      is_repeat = own.kind.is_folder() and rivals.numbers.any(earlier => found[earlier] == own)
       if not is_repeat { rivals.numbers.push(number) }
     } else if has_folder_lines or is_exception(number) {
-      lines.get_or_insert(source_of(number), Rivals {}).has_other = true
+      lines.get_or_insert(scope_of(number), Rivals {}).has_other = true
     }
   }
 
@@ -81,10 +86,11 @@ pub fn Respellings.new(
 pub fn Respellings.passed_by(self) -> List<Size> {
   var judged = List<Size>(), hops = Hops { origins: @origins }
   for number, own in @found {
-    around = @folder_lines_for(own.address, own.is_starred)
-    if own.is_folder() and not around.has(own) { continue }
+    (address, is_starred) = (own.address(), own.kind is :move(_))
+    around = @folder_lines_for(address, is_starred)
+    if own.kind.is_folder() and not around.has(own) { continue }
     judged.push(number)
-    hops.add(own.from, own.to, own.is_starred, number)
+    hops.add(own.old_address(address), own.to, is_starred, number)
     if not around.is_empty() { hops.write_out(around, own, number) }
   }
 
@@ -121,7 +127,7 @@ fn depth(request: [u8]) -> Size { request.count(byte => byte == '/') }
 fn Respellings.lines_for(self, address: Address) -> List<Respelling> {
   var found = List<Respelling>()
   for key in Set.of([address.key(), names.key(address.path)]) {
-    rivals = @lines.get(Source { key, is_folder: false }) else continue
+    rivals = @lines.get(Scope.address(key)) else continue
     found.extend(rivals.numbers.map(number => @found[number]))
     if rivals.has_other { break }
   }
@@ -133,18 +139,18 @@ fn Respellings.lines_for(self, address: Address) -> List<Respelling> {
 fn Respellings.folder_lines_for(self, address: Address, is_starred: Bool) -> List<Respelling> {
   if not @has_folder_lines { return [] }
   (path, request) = (names.key(address.path), address.key())
-  has_own_line =
-    [path, request].any(key => @lines.get(Source { key, is_folder: false })?.has_other == true)
+  has_own_line = [path, request].any(key => @lines.get(Scope.address(key))?.has_other == true)
   if has_own_line and not is_starred { return [] }
 
   var found = List<Respelling>()
   for slash in reverse 0..path.size {
     if path[slash] != '/' { continue }
-    rivals =
-      @lines.get(Source { key: concat([path[..slash], "/*"]), is_folder: true }) else continue
+    rivals = @lines.get(Scope.folder(concat([path[..slash], "/*"]))) else continue
     respelling = rivals.numbers
       .map(number => @found[number])
-      .filter(rival => rival.is_starred or not is_starred and rival.address.key() == request)
+      .filter(
+        rival => rival.kind is :move(_) or not is_starred and rival.address().key() == request
+      )
     found.extend(respelling)
     if rivals.has_other or respelling.size < rivals.numbers.size { break }
   }
@@ -177,7 +183,7 @@ fn Hops.write_out(edit self, folder_lines: [Respelling], own: Respelling, owner:
     @add(
       Url { ..line.from, request: copy request },
       to,
-      own.is_starred,
+      own.kind is :move(_),
       if line == own { owner } else { none },
     )
     some(to.request)

@@ -12,8 +12,9 @@ import ./folder_lines { FolderLines }
 import ./names
 import ./ordinary
 import ./pages
-import ./redirects { Endpoint, Redirects, Rule }
+import ./redirects { Redirects }
 import ./respellings { Respellings }
+import ./rules { Endpoint, Rule }
 import ./strings { Strings, Table }
 
 part site/files, site/lines, site/requests, site/landings, specs/site, proofs/site

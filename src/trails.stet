@@ -17,9 +17,7 @@ fn next_hop(site: Site, request: Request) -> (Hop, Target)? {
   (:redirect(number), adds_slash) =
     site.first_route(names.key(asked.path), asked.query_key(), request.is_starred) else return none
   rule = site.rules[number]
-  if not rule.is_folder {
-    return (Hop { rule: number, won: none }, rule.target.target())
-  }
+  if not rule.kind.is_folder() { return (Hop { rule: number, won: none }, rule.target()) }
 
   matched = Address {
     path: concat([asked.path, if adds_slash { "/" } else { "" }]),
@@ -27,7 +25,7 @@ fn next_hop(site: Site, request: Request) -> (Hop, Target)? {
   }
 
   hop = Hop { rule: number, won: (matched.key(), request.is_starred) }
-  if rule.action is not :move { return (hop, rule.target.target()) }
+  if rule.kind is not :move(_) { return (hop, rule.target()) }
   rest = addresses.below(matched.path, rule.source.key())
   (hop, :inside(Address { ..matched, path: concat([site.sent_to(number).folder(), rest]) }))
 }
@@ -43,7 +41,7 @@ pub fn addresses_after(site: Site, take start: Request, limit: Size) -> List<Tar
     :inside(address) = to else break
     request = Request {
       address,
-      is_starred: request.is_starred and site.rules[hop.rule].action is :move,
+      is_starred: request.is_starred and site.rules[hop.rule].kind is :move(_),
     }
 
     followed.push(hop)
@@ -60,14 +58,14 @@ pub fn ordinary_addresses(site: Site, first: Size, limit: Size) -> List<Target> 
     next = site.next_rule[rule]
   }
 
-  followed.map(rule => site.rules[rule].target.target())
+  followed.map(rule => site.rules[rule].target())
 }
 
 // Returns the request that finds nothing, for a chain that lands on `:missing(last_rule)`.
 pub fn missing_end(site: Site, take start: Request, last_rule: u32?) -> Request {
   var request = start
   if last_rule is some(rule) {
-    request = Request { address: site.sent_to(rule), is_starred: site.rules[rule].action is :move }
+    request = Request { address: site.sent_to(rule), is_starred: site.rules[rule].kind is :move(_) }
   }
 
   for _ in 0..max_folder_hops {

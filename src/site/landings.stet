@@ -5,21 +5,18 @@ fn Site.follow_chains(edit self) {
   proved require @has_slashless_folders()
   claim @follows_its_table()
 
-  targets =
-    @keys.find_each(Strings.of(@rules, rule => rule.target.key()), key => @routes.prefetch(key))
-  onward = parallel.filled_by(@rules.size, rule => match @rules[rule].target {
-    _ if @rules[rule].action is :move => @starred_route(@rules[rule].target)
-    :ordinary(key) => @ordinary_route(key, targets[rule])
-    :unusual(target) => @route(target)
-  })
+  new_keys = Strings.of(@rules, rule => rule.kind.new_address()?.key() else [])
+  found = @keys.find_each(new_keys, key => @routes.prefetch(key))
+  onward = parallel.filled_by(@rules.size, rule => @route_after(@rules[rule], found[rule]))
 
   spec before = self
   @onward = proof_only(onward)
   @next_rule = onward.map(route => route.rule().map(rule => Size(rule)))
-  has_section = @rules.map(rule => rule.target.has_section())
+  has_section = @rules.map(rule => rule.kind.new_address()?.has_section() == true)
   prove has_section == section_givers(@rules)
   givers = chains.last_marked(@next_rule, has_section)
-  weights = List.filled_by(@rules.size, rule => Int(@rules[rule].is_folder) + onward[rule].moves())
+  weights =
+    List.filled_by(@rules.size, rule => Int(@rules[rule].kind.is_folder()) + onward[rule].moves())
   @folder_hops = chains.total_weights(@next_rule, weights)
   last_rules = chains.last_rules(@next_rule)
   @landings = List.filled_by(@rules.size, rule => {
@@ -35,18 +32,23 @@ fn Site.follow_chains(edit self) {
 
   prove weights == hop_weights(@rules, @onward)
   prove every rule in 0..@rules.size { @is_route_after(@rules[rule], onward[rule]) } by {
-    target = @rules[rule].target
-    chains_leave_routes_alone(before, self, target.key(), none, @rules[rule].action is :move, 0)
-    if target is :unusual(place) and place is :inside(address) {
-      chains_leave_routes_alone(
-        before,
-        self,
-        names.key_for(address.path),
-        query_key(address),
-        false,
-        0,
-      )
+    if @rules[rule].kind.new_address() is some(to) {
+      chains_leave_routes_alone(before, self, to.key(), none, @rules[rule].kind is :move(_), 0)
+      if to is :unusual(place) and place is :inside(address) {
+        path = names.key_for(address.path)
+        chains_leave_routes_alone(before, self, path, query_key(address), false, 0)
+      }
     }
+  }
+}
+
+// Returns the route of a rule's new address, whose key has been looked up.
+inline fn Site.route_after(self, rule: Rule, found: u32?) -> Route {
+  if rule.kind is :move(starred) { return @starred_route(starred) }
+  match rule.kind.new_address() {
+    some(:ordinary(key)) => @ordinary_route(key, found)
+    some(:unusual(target)) => @route(target)
+    none => :nothing
   }
 }
 
@@ -77,6 +79,6 @@ pub fn Site.is_ordinary_chain(self, rule: u32) -> Bool { @folder_hops[rule] == 0
 // Returns where a redirect that's named in a Landing sends its visitors.
 pub fn Site.sent_to(self, rule: u32) -> Address {
   :inside(address) =
-    @rules[rule].target.target() else panic("a landing only names redirects within the site")
+    @rules[rule].target() else panic("a landing only names redirects within the site")
   address
 }

@@ -11,13 +11,13 @@ pub fn Site.add_rules(edit self, take parsed: Redirects) {
   claim every number in 0..old @routes.size {
     @keys.strings.items[number] == (old @keys.strings.items)[number]
       and (@routes[number] == (old @routes)[number]
-        or any rule in @rules[..@rules.count(each => each.redirects_one())] {
+        or any rule in @rules[..@rules.count(each => each.kind is :redirect(_))] {
           rule.source.key() == @keys.strings.items[number]
         })
   }
 
   // A request for an old address meets a redirect from there, even if there's a file too.
-  claim every rule in 0..@rules.count(each => each.redirects_one()) {
+  claim every rule in 0..@rules.count(each => each.kind is :redirect(_)) {
     @stored_at(@rules[rule].source.key()) is :redirect(met)
       and met < @rules.size
       and @rules[met].source.key() == @rules[rule].source.key()
@@ -25,7 +25,7 @@ pub fn Site.add_rules(edit self, take parsed: Redirects) {
 
   rules = take parsed.rules
   @respellings = take parsed.respellings
-  followed = rules[..rules.count(rule => rule.redirects_one())]
+  followed = rules[..rules.count(rule => rule.kind is :redirect(_))]
   numbers = @keys.add_each(Strings.of(followed, rule => rule.source.key()))
   @routes.grow_to(@keys.count(), :nothing)
   for rule, number in numbers {
@@ -45,7 +45,7 @@ pub fn Site.add_rules(edit self, take parsed: Redirects) {
   }
 
   for rule in rules {
-    if rule.action is :keep and not rule.is_folder { @exceptions.add(rule.source.key()) }
+    if rule.kind is :exception { @exceptions.add(rule.source.key()) }
   }
 
   @folder_lines = FolderLines(rules)
@@ -79,7 +79,9 @@ pub fn Site.occupied_folders(self) -> Set<names.Key> {
   var folders = Set<names.Key>()
   for number in 0..@exact_count { add_folders_of(edit folders, @keys.at(number)) }
   for rule in @rules {
-    if rule.is_folder and rule.is_followed { add_folders_of(edit folders, rule.source.key()) }
+    if rule.kind.is_folder() and rule.kind.is_followed() {
+      add_folders_of(edit folders, rule.source.key())
+    }
   }
 
   folders

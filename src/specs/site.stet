@@ -132,13 +132,14 @@ spec fn Site.is_copy(self, route: Route, path: [u8], query: [u8]) -> Bool {
 // Whether `route` is what happens first at the rule's new address. A rule that moves only has its
 // own chain for the check of its line.
 spec fn Site.is_route_after(self, rule: Rule, route: Route) -> Bool {
-  if rule.action is :move {
-    return if @starred_route(rule.target) returns found { route == found }
+  if rule.kind is :move(starred) {
+    return if @starred_route(starred) returns found { route == found }
   }
 
-  match rule.target {
-    :ordinary(key) => route == @expected_ordinary_route(key)
-    :unusual(target) => if @route(target) returns found { route == found }
+  match rule.kind.new_address() {
+    some(:ordinary(key)) => route == @expected_ordinary_route(key)
+    some(:unusual(target)) => if @route(target) returns found { route == found }
+    none => route is :nothing
   }
 }
 
@@ -163,12 +164,14 @@ pub spec fn Site.follows_its_table(self) -> Bool {
 // Each rule's own hop if it's a folder line, and the moves that come straight after it.
 spec fn hop_weights(rules: [Rule], onward: [Route]) -> [Int] {
   range_list(0, min(rules.size, onward.size))
-    .map(rule => Int(rules[rule].is_folder) + onward[rule].moves())
+    .map(rule => Int(rules[rule].kind.is_folder()) + onward[rule].moves())
 }
 
 spec fn section_givers(rules: [Rule]) -> [Bool] {
   rules.map(
-    rule => rule.target is :unusual(to) and to is :inside(address) and address.section is not none
+    rule => rule.kind.new_address() is some(:unusual(to))
+      and to is :inside(address)
+      and address.section is not none
   )
 }
 
