@@ -1,11 +1,11 @@
 // Puts the surveys together as they come, to find the broken links and the unreachable pages.
 import ./addresses { Address, Target }
 import ./groups { Groups }
+import ./line_checks
 import ./names
 import ./ordinary
 import ./reach { Reach, Web }
 import ./refreshes { Hop }
-import ./rules { Rule }
 import ./sections { Sections }
 import ./site { Route, Site }
 import ./strings { Table }
@@ -61,9 +61,9 @@ pub spec fn Findings.lists(self, page: u32?, line: Int, route: Route) -> Bool {
 }
 
 // Whether each line of the table whose chain is a loop is listed under its own redirect.
-pub spec fn Findings.lists_loops(self, site: Site, rule_count: Int) -> Bool {
+pub spec fn Findings.lists_loops(self, site: Site) -> Bool {
   every number, rule in site.rules {
-    if number < rule_count and rule.kind.is_followed() and site.is_loop_from(number, 0) {
+    if rule.kind.is_followed() and site.is_loop_from(number, 0) {
       u32.of(number) is some(own) and @lists(none, rule.line, :redirect(own))
     }
   }
@@ -158,70 +158,44 @@ pub fn Findings.add(edit self, site: Site, take survey: Survey) {
   }
 }
 
-// Each line of the redirect table but an exception counts as a link to its old address, so a loop
-// is found even if no page links to it.
+// Adds what can only be judged once all of the surveys are in.
 pub fn Findings.finish(edit self, site: Site) {
   claim @reach.web == old @reach.web and @pages == old @pages
-  claim @lists_loops(site, site.rules.size)
+  claim @lists_loops(site)
 
-  occupied = if site.rules.any(rule => rule.kind.is_folder()) {
-    site.occupied_folders()
-  } else {
-    Set()
-  }
-
-  for number, rule in site.rules {
-    invariant @lists_loops(site, number)
-
-    if rule.kind.is_exception() { continue }
-    route: Route = if rule.kind.is_followed() {
-      :redirect(u32(number))
-    } else {
-      route_past(site, rule)
-    }
-
-    // The landing of a rule that's followed already has the section that it gives.
-    given = if rule.kind is :passed_redirect(to) { to.section() } else { none }
-    landing = site.landing(route)
-    if landing is :outside or landing is :file(_, none) and given is none { continue }
-
-    // If a folder line's * is still there at the end, it only needs something to stand for.
-    if rule.kind.is_folder()
-        and landing is :missing(last_rule)
-        and rule.source.target() is :inside(address) {
-      end = trails.missing_end(site, Request { address, is_starred: true }, last_rule)
-      if end.is_starred and occupied.has(names.key(end.address.folder())) { continue }
-    }
-
-    aim = Aim.unusual(Box.of(Visit {
-      target: rule.source.target(),
-      route,
-      is_starred: rule.kind.is_folder(),
-    }))
-
-    @add_link(site, Link {
-      aim,
-      section: given.map(name => @sections.number(name)),
-      order: @doubt_count + number,
-      page: none,
-      line: rule.line,
-    })
-  }
-
+  @add_table_lines(site)
   @add_refresh_loops(site)
   @check_sections(site, before: site.file_count)
   @waiting.shrink_to_fit()
   @reach.finish()
 }
 
-// Returns the route for the old address of a line that's passed by. If another line for the same
-// folder wins that, they have one route, so that they share an entry.
-fn route_past(site: Site, rule: Rule) -> Route {
-  if not rule.kind.is_folder() { return site.route(rule.source.target()) }
-  key = rule.source.key()
-  (first, _) = site.first_route(key, none, true)
-  is_shared = first is :redirect(winner) and site.rules[winner].source.key() == key
-  if is_shared { first } else { site.starred_route(rule.source) }
+fn Findings.add_table_lines(edit self, site: Site) {
+  claim @lists_loops(site)
+
+  doubts = line_checks.doubts(site)
+  for index, doubt in doubts {
+    invariant every done in doubts[..index] {
+      if site.is_loop(done.route) and site.rules.get(done.rule) is some(own) {
+        @lists(none, own.line, done.route)
+      }
+    }
+
+    rule = site.rules[doubt.rule]
+    visit = Visit {
+      target: rule.source.target(),
+      route: doubt.route,
+      is_starred: rule.kind.is_folder(),
+    }
+
+    @add_link(site, Link {
+      aim: :unusual(Box.of(visit)),
+      section: doubt.section.map(name => @sections.number(name)),
+      order: @doubt_count + index,
+      page: none,
+      line: rule.line,
+    })
+  }
 }
 
 fn Findings.add_link(edit self, site: Site, take link: Link) {

@@ -118,6 +118,12 @@ test "a folder line that's passed by is checked as a starred address, with the l
     == (["/ก/* table:2 table:1"], [])
 }
 
+test "a target's ordinary line is listed before one that's passed by, and before a folder's" {
+  expect findings_of([("a", "")], "/%A1 /ก\n/ก /gone") == (["/ก table:2 table:1"], [])
+  expect findings_of([("a", "")], "/d/* /gone\n/d/%2A /gone")
+    == (["/d/* table:2", "/d/* table:1"], [])
+}
+
 test "pages that only link to each other are unreachable" {
   saved: Files = [
     ("a", "<!-- <a href=b> --><a href=d#x>"),

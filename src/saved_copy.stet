@@ -98,7 +98,7 @@ fn path_of(folder: Path, name: Str) -> Path {
 
 // Surveys the pages on all cores. Adds a message to `skipped` for each one that can't be read.
 pub fn check_pages(top: Path, site: Site, home: u32?, edit skipped: List<Text>) -> Findings {
-  claim if succeeds { result.lists_loops(site, site.rules.size) }
+  claim if succeeds { result.lists_loops(site) }
   claim (old skipped).is_prefix_of(skipped)
 
   // A small site still has enough batches to keep every core busy.
