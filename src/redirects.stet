@@ -19,8 +19,8 @@ pub table Problem | message: LogLine {
   conflict        | "an earlier line sends this address somewhere else"
 }
 
-// The rules that each redirect one address come first. Only those that are passed by may share an
-// old address with another, however that's spelled.
+// The rules are in the table's order. Only those that are passed by may share an old address with
+// another, however that's spelled.
 pub data Redirects { rules: List<Rule>, respellings: Respellings }
 
 pub fn parse(contents: [u8], hosts: [Text]) -> Redirects {
@@ -36,9 +36,9 @@ pub fn parse(contents: [u8], hosts: [Text]) -> Redirects {
   }
 
   respelling = set_aside_respellings(edit lines, hosts)
-  if lines.any(line => line.rule.kind.is_passed_by()) { refuse_conflicts(lines, hosts) }
-  drop_repeated_respellings(edit lines, hosts)
-  Redirects { rules: without_repeats(lines.map(line => line.rule)), respellings: respelling }
+  originals = find_originals(lines, hosts)
+  refuse_conflicts(lines, originals, hosts)
+  Redirects { rules: merge_repeats(lines, originals), respellings: respelling }
 }
 
 // A rule, with its two addresses as they're written.
@@ -139,44 +139,44 @@ fn respelling_in(line: Line, hosts: [Text]) -> Respelling? {
   Respelling { from: url_of(line.from, hosts), to: url_of(line.to, hosts), kind }
 }
 
-// A rule that's set aside only has to agree with those whose old address is spelled as its own is.
-fn refuse_conflicts(lines: [Line], hosts: [Text]) {
-  var first_lines = Map<(Url, Bool), Size>()
-  for number, line in lines {
-    first =
-      first_lines.get_or_insert((url_of(line.from, hosts), line.rule.kind.is_folder()), number)
-    if not agree(lines[first].rule.kind, line.rule.kind) {
-      fail BadLine { line: line.rule.line, problem: :conflict }
-    }
-  }
-}
-
-// A line that's passed by only repeats those whose old address is spelled as its own is.
-fn drop_repeated_respellings(edit lines: List<Line>, hosts: [Text]) {
-  var first_lines = Map<(Url, Bool), Int>()
-  lines.retain(line => {
-    if not line.rule.kind.is_passed_by() { return true }
-    old_address = (url_of(line.from, hosts), line.rule.kind.is_folder())
-    first_lines.get_or_insert(old_address, line.rule.line) == line.rule.line
-  })
-}
-
 fn url_of(field: [u8], hosts: [Text]) -> Url {
   addresses.url_of(field, hosts) else panic("an address that has a key is in the site")
 }
 
-// Choosing between two rules for one address could hide a loop, so they have to agree.
-fn without_repeats(take all: List<Rule>) -> List<Rule> {
-  set_aside = all.filter(rule => rule.kind.is_passed_by())
-  var firsts = Map<Scope, Rule>()
-  for rule in all {
-    if rule.kind.is_passed_by() { continue }
-    edit first = firsts.get_or_insert(rule.scope(), rule)
-    if not agree(first.kind, rule.kind) { fail BadLine { line: rule.line, problem: :conflict } }
-    first.kind = merged(first.kind, rule.kind)
+// Returns its old address as a server tells it apart, and whether that's a folder.
+fn Line.spelling(self, hosts: [Text]) -> (Url, Bool) {
+  (url_of(@from, hosts), @rule.kind.is_folder())
+}
+
+// Returns, for each line, the number of the first one for its old address, which may be itself. A
+// line that's passed by only repeats another that is, and whose old address is spelled alike.
+fn find_originals(lines: [Line], hosts: [Text]) -> List<Size> {
+  var by_scope = Map<Scope, Size>(), by_spelling = Map<(Url, Bool), Size>()
+  by_scope.reserve(lines.count(line => not line.rule.kind.is_passed_by()))
+  List.filled_by(lines.size, number => if lines[number].rule.kind.is_passed_by() {
+    by_spelling.get_or_insert(lines[number].spelling(hosts), number)
+  } else {
+    by_scope.get_or_insert(lines[number].rule.scope(), number)
+  })
+}
+
+// Choosing between two lines for one address could hide a loop, so they have to agree.
+fn refuse_conflicts(lines: [Line], originals: [Size], hosts: [Text]) {
+  // A line that's passed by has to agree with every kind of line that's spelled alike.
+  if lines.any(line => line.rule.kind.is_passed_by()) {
+    var by_spelling = Map<(Url, Bool), Size>()
+    for number, line in lines {
+      refuse_conflict(lines, by_spelling.get_or_insert(line.spelling(hosts), number), number)
+    }
   }
 
-  firsts.values().sorted_by(rule => rule.kind is not :redirect(_)) + set_aside
+  for number, original in originals { refuse_conflict(lines, original, number) }
+}
+
+fn refuse_conflict(lines: [Line], earlier: Size, later: Size) {
+  if earlier != later and not agree(lines[earlier].rule.kind, lines[later].rule.kind) {
+    fail BadLine { line: lines[later].rule.line, problem: :conflict }
+  }
 }
 
 fn agree(first: Kind, second: Kind) -> Bool {
@@ -188,6 +188,21 @@ fn agree(first: Kind, second: Kind) -> Bool {
 fn is_same_place(first: Target, second: Target) -> Bool {
   (:inside(one), :inside(other)) = (first, second) else return first == second
   one.key() == other.key() and names.key(one.section else []) == names.key(other.section else [])
+}
+
+// Returns a rule for each line that's its own original.
+fn merge_repeats(take lines: List<Line>, originals: [Size]) -> List<Rule> {
+  for number, original in originals {
+    if original == number { continue }
+    lines[original].rule.kind = merged(lines[original].rule.kind, lines[number].rule.kind)
+  }
+
+  var kept = List<Rule>()
+  for number, line in take lines {
+    if originals[number] == number { kept.push(line.rule) }
+  }
+
+  kept
 }
 
 // Returns what a line does together with a `repeat` that agrees with it, whichever of them is

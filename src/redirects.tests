@@ -89,7 +89,7 @@ test "a folder line's new address can't be relative" {
 
 test "folder lines have to agree with each other, but not with ordinary lines" {
   expect parsed("/ก/* /b\n/%A1/* /%62\n/ก/%2A /c\n/ก/ /d")
-    == ["3: /ก/* > /c", "4: /ก/ > /d", "1: /ก/* > /b"]
+    == ["1: /ก/* > /b", "3: /ก/* > /c", "4: /ก/ > /d"]
   expect parsed("/ก/* /b\n/%A1/* {each("/c", "-")}") fails BadLine { line: 2, problem: :conflict }
   expect parsed("/a/* /b/*\n/a/* /b/{each("", "%2A")}") fails BadLine {
     line: 2,
@@ -272,7 +272,7 @@ test "an odd table is refused at the same line as by the plain version" (seed: u
     }
 
     expect parse(longer, ["moe.example"]).rules.map(rule => (rule.line, rule.kind.is_followed()))
-      == expected.map(rule => (rule.line, rule.is_followed))
+      == expected.map(rule => (rule.line, rule.is_followed)).sorted()
     lines = longer
   }
 }

@@ -10,38 +10,39 @@ pub fn Site.add_rules(edit self, take parsed: Redirects) {
   // The other keys keep their routes.
   claim every number in 0..old @routes.size {
     @keys.strings.items[number] == (old @keys.strings.items)[number]
-      and (@routes[number] == (old @routes)[number]
-        or any rule in @rules[..@rules.count(each => each.kind is :redirect(_))] {
-          rule.source.key() == @keys.strings.items[number]
-        })
+      and (@routes[number] == (old @routes)[number] or any rule in @rules {
+        rule.kind is :redirect(_) and rule.source.key() == @keys.strings.items[number]
+      })
   }
 
   // A request for an old address meets a redirect from there, even if there's a file too.
-  claim every rule in 0..@rules.count(each => each.kind is :redirect(_)) {
-    @stored_at(@rules[rule].source.key()) is :redirect(met)
-      and met < @rules.size
-      and @rules[met].source.key() == @rules[rule].source.key()
+  claim every rule in @rules {
+    if rule.kind is :redirect(_) {
+      @stored_at(rule.source.key()) is :redirect(met)
+        and met < @rules.size
+        and @rules[met].kind is :redirect(_)
+        and @rules[met].source.key() == rule.source.key()
+    }
   }
 
   rules = take parsed.rules
   @respellings = take parsed.respellings
-  followed = rules[..rules.count(rule => rule.kind is :redirect(_))]
-  numbers = @keys.add_each(Strings.of(followed, rule => rule.source.key()))
+  filed = ordinary_redirects(rules)
+  numbers = @keys.add_each(Strings.of(filed, rule => rules[rule].source.key()))
   @routes.grow_to(@keys.count(), :nothing)
-  for rule, number in numbers {
+  for index, number in numbers {
     invariant @is_routed()
     invariant every kept in 0..old @routes.size {
       @routes[kept] == (old @routes)[kept] or any earlier in numbers { earlier == kept }
     }
 
-    invariant every earlier in 0..rule {
+    invariant every earlier in 0..index {
       @routes[numbers[earlier]] is :redirect(met)
-        and met < rule
-        and numbers[met] == numbers[earlier]
+        and any other in 0..index { filed[other] == met and numbers[other] == numbers[earlier] }
     }
 
-    if @routes[number] is :file(file) { @hidden[u32(rule)] = file }
-    @routes[number] = :redirect(u32(rule))
+    if @routes[number] is :file(file) { @hidden[filed[index]] = file }
+    @routes[number] = :redirect(filed[index])
   }
 
   for rule in rules {
@@ -52,6 +53,23 @@ pub fn Site.add_rules(edit self, take parsed: Redirects) {
   @rules = rules
   @add_slashless_folders()
   @follow_chains()
+}
+
+// Returns the numbers of the rules that each redirect one address.
+fn ordinary_redirects(rules: [Rule]) -> List<u32> {
+  claim every number in result { number < rules.size and rules[number].kind is :redirect(_) }
+  claim every number, rule in rules {
+    if rule.kind is :redirect(_) {
+      any found in result { found == number }
+    }
+  }
+
+  var numbers = List<u32>()
+  for number, rule in rules {
+    if rule.kind is :redirect(_) { numbers.push(u32(number)) }
+  }
+
+  numbers
 }
 
 fn Site.add_slashless_folders(edit self) {
