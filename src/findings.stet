@@ -5,7 +5,7 @@ import ./line_checks
 import ./names
 import ./ordinary
 import ./reach { Reach, Web }
-import ./refreshes { Hop }
+import ./refreshes { Candidates }
 import ./sections { Sections }
 import ./site { Route, Site }
 import ./strings { Table }
@@ -35,9 +35,8 @@ pub type Findings {
   pub readonly outside_count: Int = 0,
   reach: Reach,
   waiting: List<Waiting> = [],
-  left_waiting: Size = 0,             // how many there were after they were last checked
-  refreshes: List<(Hop, Link)> = [],  // those that may be on a loop
-  refreshing: Set<u32> = Set(),       // the files that have any of them
+  left_waiting: Size = 0,  // how many there were after they were last checked
+  refreshes: Candidates<Link> = Candidates(),
   doubt_count: Int = 0,
 }
   claim @targets.strings.items.size == @broken.size
@@ -209,8 +208,7 @@ fn Findings.add_link(edit self, site: Site, take link: Link) {
       giver.map(rule => @sections.number(site.sent_to(rule).section else [])) else link.section
     if link.may_loop {
       from = site.pages[link.page else panic("a refresh is in a page")].file
-      @refreshes.push((Hop { from, to: file }, link))
-      @refreshing.add(from)
+      @refreshes.add(from, file, link)
       if wanted is none { return }
     }
 
@@ -227,17 +225,13 @@ fn Findings.add_link(edit self, site: Site, take link: Link) {
 
 // A refresh on a loop is only listed as that, whatever section it names.
 fn Findings.add_refresh_loops(edit self, site: Site) {
-  candidates = @refreshes.take()
   var listed = Set<Int>()
-  for index, is_on_loop in refreshes.are_on_loops(candidates.map(((hop, _)) => hop)) {
-    if not is_on_loop { continue }
-    link = candidates[index].1
+  for link in replace(edit @refreshes, Candidates()).into_loops() {
     listed.add(link.order)
     @add_broken(site, Link { ..link, section: none }, is_refresh_loop: true)
   }
 
   @waiting.retain(next => not listed.has(next.link.order))
-  @refreshing.clear()
 }
 
 // Checks the links to the files before this one, all of whose pages have been added. Only pages
@@ -246,7 +240,7 @@ fn Findings.check_sections(edit self, site: Site, before: Size) {
   var waiting = @waiting.take()
   waiting.retain(next => {
     // A link to a page that refreshes may be on a loop. The others wait too, to stay in order.
-    if next.file >= before or @refreshing.has(next.file) { return true }
+    if next.file >= before or @refreshes.has_any_in(next.file) { return true }
     if @is_page[next.file] and not @sections.has(next.file, next.wanted) {
       @add_broken(site, next.link)
     }

@@ -2,7 +2,7 @@ import random
 import url
 import ./odd_sites
 import ./plain_redirects
-import ./test_sites { refresh, site_of }
+import ./server_model { any_spelled, can_redirect_forever, hosts }
 
 fn parsed(text: Str) -> List<Text> {
   parse(text, ["moe.example"]).rules.filter(rule => rule.kind.is_followed()).map(rule => {
@@ -147,56 +147,6 @@ test "any spelling of a first slash makes a relative new address doubtful" {
   ) is none
 }
 
-// The addresses of one page, as a server tells them apart. A URL may leave out its first parts.
-data Spelled { scheme: Text, host: Text, path: Text }
-
-const hosts: List<Text> = ["moe.example", "old.example"]
-
-fn any_spelled(edit rng: random.Rng) -> Spelled {
-  parts = rng.below(4)
-  Spelled {
-    scheme: if parts >= 2 { ["http:", "https:"][rng.below(2)] } else { "" },
-    host: if parts >= 1 { "//{hosts[rng.below(2)]}" } else { "" },
-    path: ["/ก/ข", "/%A1/ข", "/%A1/%A2"][rng.below(3)],
-  }
-}
-
-fn Spelled.text(self) -> Text { @scheme + @host + @path }
-
-// Where a browser goes, if it's given this address while it's at `current`.
-fn Spelled.seen_from(self, current: Spelled) -> Spelled {
-  Spelled {
-    scheme: if @scheme.is_empty() { current.scheme } else { @scheme },
-    host: if @host.is_empty() { current.host } else { @host },
-    path: if @path.is_empty() { current.path } else { @path },
-  }
-}
-
-// Starts a visitor at every address, and has a server follow any line that matches. If none does,
-// the page sends the visitor on by each of its `links`, unless that changes nothing.
-fn can_redirect_forever(lines: [(Spelled, Spelled)], links: [Spelled] = []) -> Bool {
-  var visitors = Set<Spelled>()
-  for scheme in ["http:", "https:"] {
-    for host in hosts {
-      for (from, _) in lines {
-        visitors.add(Spelled { scheme, host: "//{host}", path: from.path })
-      }
-    }
-  }
-
-  for _ in 0..=2 * visitors.size {
-    visitors = Set.of(visitors.keys().flat_map(visitor => {
-      matching = lines.filter(line => line.0.seen_from(visitor) == visitor)
-      if not matching.is_empty() { return matching.map(line => line.1.seen_from(visitor)) }
-      var next = copy visitor
-      for address in links { next = address.seen_from(next) }
-      if next == visitor { [] } else { [next] }
-    }))
-  }
-
-  not visitors.is_empty()
-}
-
 // A rule from a page to itself is a loop if it's followed.
 test "a page's redirects to itself are a loop exactly if a visitor could go round forever" (
   seed: u64,
@@ -206,43 +156,6 @@ test "a page's redirects to itself are a loop exactly if a visitor could go roun
   text = lines.map(((from, to)) => "{from.text()} {to.text()}\n").join("")
   expect parse(text, hosts).rules.any(rule => rule.kind.is_followed())
     == can_redirect_forever(lines)
-}
-
-fn has_refresh_loop(redirect_table: Str, page: Str) -> Bool {
-  found = test_sites.survey(site_of(["ก/ข"], redirect_table, hosts), [page])
-  found.broken.any(broken => broken.is_refresh_loop)
-}
-
-test "a refresh to its own section is a loop exactly if a visitor could go round forever" (
-  seed: u64,
-) {
-  var rng = random.new(seed)
-  lines = List.filled_by(rng.between(1, 3), _ => (any_spelled(edit rng), any_spelled(edit rng)))
-  if can_redirect_forever(lines) { return }  // That's a redirect loop.
-  text = lines.map(((from, to)) => "{from.text()} {to.text()}\n").join("")
-  for _ in 0..10 {
-    written = List.filled_by(2, _ => if rng.below(3) == 0 {
-      Spelled { scheme: "", host: "", path: "" }
-    } else {
-      any_spelled(edit rng)
-    })
-
-    page = "<base href='{written[0].text()}'>" + refresh("0;url={written[1].text()}#top")
-    expect has_refresh_loop(text, page) == can_redirect_forever(lines, written)
-  }
-}
-
-test "a refresh to its own section may be a loop under another site's base" {
-  (scheme, start, is_loop) =
-    each(("https:", "http:", true), ("http:", "", true), ("https:", "", false))
-  page = "<base href={scheme}//other.example/>" + refresh("0;url={start}//moe.example/ก/ข#top")
-  expect has_refresh_loop("http://moe.example/* https://moe.example/*", page) == is_loop
-}
-
-test "a refresh to its own section may be a loop if a TIS-620 name in it is partly escaped" {
-  served = site_of(["ก/ขค"], "/ก/* /%A1/*")
-  link = concat(["/", [0xa1], "/", [0xa2], "%A4#top"])
-  expect served.keeps_redirecting(addresses.resolve(link, :inside(addresses.root()), []), [], link)
 }
 
 test "two lines for one old address are refused exactly if they lead to different places" (

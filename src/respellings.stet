@@ -3,6 +3,7 @@
 // module tells the spellings apart as a server would, to find the ones that really are.
 import graph
 import ./addresses { Address, Url }
+import ./loops { Edges }
 import ./names
 import ./rules { Kind, Scope }
 
@@ -30,13 +31,14 @@ fn Respelling.new_address(self, request: [u8]) -> Url? {
   Url { ..@to, request: concat([folder_of(@to), rest]) }
 }
 
-fn Respelling.send(self, url: Url) -> Url? {
+// Returns where it sends this URL, if it matches.
+pub fn Respelling.send(self, url: Url) -> Url? {
   if Url { ..@from, request: url.request }.seen_from(url) != url { return none }
   @new_address(url.request)?.seen_from(url)
 }
 
 // Returns its old address, which for a folder line is written out for this one.
-fn Respelling.old_address(self, address: Address) -> Url {
+pub fn Respelling.old_address(self, address: Address) -> Url {
   if not @kind.is_folder() { return @from }
   folder = folder_of(@from)
   Url { ..@from, request: concat([folder, addresses.below(address.request(), folder)]) }
@@ -49,8 +51,8 @@ pub type Respellings {
   found: Map<Size, Respelling> = Map(),  // by the numbers of their lines
   lines: Map<Scope, Rivals> = Map(),
   has_folder_lines: Bool = false,
-  hosts: List<Text> = [],
-  origins: List<Url> = [],  // the site's top with each scheme and host, and with neither
+  // the site's top with each scheme and host, and with neither
+  pub readonly origins: List<Url> = [],
 }
 
 pub fn Respellings.empty() -> Respellings { Respellings {} }
@@ -79,7 +81,7 @@ pub fn Respellings.new(
 
   tops = ["/"] + hosts.flat_map(host => ["http://{host}", "https://{host}"])
   origins = tops.filter_map(top => addresses.url_of(top, hosts))
-  Respellings { found, lines, has_folder_lines, hosts, origins }
+  Respellings { found, lines, has_folder_lines, origins }
 }
 
 // Returns the numbers of the lines whose respellings don't lead back.
@@ -98,33 +100,8 @@ pub fn Respellings.passed_by(self) -> List<Size> {
   judged.filter(number => not looping.has(number))
 }
 
-// Whether a visitor could be redirected forever, if the page at this address refreshes to itself by
-// `link`, under its `base`. One who's already where the link leads stays there.
-pub fn Respellings.send_round(self, address: Address, base: [u8], link: [u8]) -> Bool {
-  lines = @lines_for(address)
-  if lines.is_empty() { return false }
-  starts =
-    lines.flat_map(line => @origins.map(origin => line.old_address(address).seen_from(origin)))
-  var hops = List<(Url, Url)>()
-  visited = graph.reachable(starts, url => {
-    var next = lines.filter_map(line => line.send(url))
-    if next.is_empty() {
-      // Keeping to the page's depth leaves only so many URLs to visit.
-      asked = url.follow(base, @hosts).follow(link, @hosts)
-      if asked != url and depth(asked.request) == depth(address.request()) { next.push(asked) }
-    }
-
-    for to in next { hops.push((url, to)) }
-    next
-  })
-
-  graph.dependency_order(visited.keys(), hops) is :cycle(_)
-}
-
-fn depth(request: [u8]) -> Size { request.count(byte => byte == '/') }
-
 // Returns the lines that respell an address, but not those that another kind of line beats there.
-fn Respellings.lines_for(self, address: Address) -> List<Respelling> {
+pub fn Respellings.lines_for(self, address: Address) -> List<Respelling> {
   var found = List<Respelling>()
   for key in Set.of([address.key(), names.key(address.path)]) {
     rivals = @lines.get(Scope.address(key)) else continue
@@ -162,16 +139,15 @@ fn Respellings.folder_lines_for(self, address: Address, is_starred: Bool) -> Lis
 // match a request, the server might follow any of them.
 type Hops {
   origins: List<Url>,
-  numbers: Map<(Url, Bool), Bool> = Map(),  // of each URL, with whether it's starred
-  edges: List<(Int, Int)> = [],
-  owners: List<Size?> = [],  // for each edge, the line that leads back if the edge does
+  edges: Edges<(Url, Bool)> = Edges(),  // Each URL comes with whether it's starred.
+  owners: List<Size?> = [],             // for each edge, the line that leads back if the edge does
 }
 
 fn Hops.add(edit self, from: Url, to: Url, is_starred: Bool, owner: Size?) {
   for origin in @origins {
     asked = from.seen_from(origin)
-    sent_to = @numbers.position_or_insert((to.seen_from(asked), is_starred), true)
-    @edges.push((@numbers.position_or_insert((asked, is_starred), true), sent_to))
+    sent_to = to.seen_from(asked)
+    @edges.add((asked, is_starred), (sent_to, is_starred))
     @owners.push(owner)
   }
 }
@@ -191,11 +167,9 @@ fn Hops.write_out(edit self, folder_lines: [Respelling], own: Respelling, owner:
 }
 
 fn Hops.owners_on_loops(self) -> Set<Size> {
-  urls = graph.Graph.from_edges(@numbers.size, @edges) else panic("every URL has a number")
-  loops = urls.strongly_connected_components().labels
   var looping = Set<Size>()
-  for index, (from, to) in @edges {
-    if loops[from] == loops[to] and @owners[index] is some(owner) { looping.add(owner) }
+  for index, is_on_loop in @edges.are_on_loops() {
+    if is_on_loop and @owners[index] is some(owner) { looping.add(owner) }
   }
 
   looping

@@ -38,7 +38,7 @@ pub type Site {
   pub readonly pages: List<Page> = [],
   pub readonly rules: List<Rule> = [],
   folder_lines: FolderLines = FolderLines([]),
-  respellings: Respellings = Respellings.empty(),
+  pub readonly respellings: Respellings = Respellings.empty(),
   exceptions: Set<names.Key> = Set(),  // those for one address
   hidden: Map<u32, u32> = Map(),  // the file at a rule's old address, which an exception may reach
   pub readonly hosts: List<Text>,

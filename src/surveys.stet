@@ -5,6 +5,7 @@ import ./links { Link, Resolver }
 import ./names
 import ./ordinary
 import ./pages
+import ./refreshes { Refresh }
 import ./search
 import ./site { Route, Site }
 import ./strings { Strings, Table }
@@ -243,7 +244,7 @@ fn Checker.add_unusual_link(
   mark: Mark,
   link: [u8],
   base: Base,
-  is_instant: Bool = false,
+  is_instant_refresh: Bool = false,
 ) -> Outcome {
   var target = addresses.resolve(link, base.target, site.hosts)
   name = if edit target is :inside(address) { address.section.take() } else { none }
@@ -254,12 +255,11 @@ fn Checker.add_unusual_link(
   route = if is_within { Route.file(base.file) } else { site.route(target) }
   is_relative = target is not :outside and not link.starts_with("/")
   outcome = @follow(site, route, section, is_relative)
-
-  // A refresh that goes straight to a section of its own page doesn't load the page again.
-  is_own_section = route == :file(base.file) and section is not none
-  may_loop = is_instant
-    and site.landing(route) is :file(_, _)
-    and (not is_own_section or site.keeps_redirecting(target, base.link, link))
+  has_section = section is not none
+  may_loop = is_instant_refresh
+    and Refresh { file: base.file, base: base.link, link, target, has_section, route }.loads_a_file(
+      site
+    )
   if outcome is :unsettled or may_loop {
     @doubt(mark, :unusual(Box.of(Visit { target, route })), section, may_loop)
   }

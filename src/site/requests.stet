@@ -180,12 +180,3 @@ pub fn Site.seen_at(self, file: u32) -> Address {
   folder = own.without_name()
   if @route(:inside(folder)) == :file(file) { folder } else { own }
 }
-
-// Whether a visitor who keeps following a page's link to itself may be redirected each time, in a
-// way that no route shows: to add a slash, or to respell the `target`.
-pub fn Site.keeps_redirecting(self, target: Target, base: [u8], link: [u8]) -> Bool {
-  :inside(address) = target else return false
-  (:file(_), adds_slash) =
-    @first_route(names.key(address.path), address.query_key(), false) else return false
-  adds_slash or @respellings.send_round(address, base, link)
-}
