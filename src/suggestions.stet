@@ -2,22 +2,17 @@
 // in another case or format, or else one whose name is a typo or two away.
 import parallel
 import ./findings { Findings }
-import ./groups { Groups }
 import ./names
 import ./pages
 import ./sections { Sections }
 import ./site { Site }
-import ./strings { Strings, Table }
+import ./strings { Strings }
+import ./title_index { Index, difference, max_suggestions, typo_limit }
 import ./trails
 import ./typos
 
-const max_suggestions = 3
-
 // A page with more sections is indexed just once, and not for each link that misses one.
 const max_reindexed = 32
-
-// Of the candidates that share a title, no more than this many are compared with a missing address.
-const max_compared = 256
 
 pub data Suggestion { file: u32, section: u32? = none }
 
@@ -92,8 +87,8 @@ pub fn Suggester.suggest(
     }
   }
 
-  @pages.suggest_files(site, missing_pages, edit suggested)
-  @others.suggest_files(site, missing_others, edit suggested)
+  suggest_files(@pages, site, missing_pages, edit suggested)
+  suggest_files(@others, site, missing_others, edit suggested)
   for near in near_index { near.put_first(site, found, edit suggested[near.position]) }
   suggested
 }
@@ -159,12 +154,12 @@ fn missing_keys(
   if end.is_starred { none } else { (names.key(end.address.path), end.address.key()) }
 }
 
-fn Index.suggest_files(self, site: Site, missing: Missing, edit suggested: [List<Suggestion>]) {
-  closest = @closest_titles(missing.titles)
-  site.keys.strings.prefetch(@candidates.first_members(closest.flatten(), 32))
+fn suggest_files(files: Index, site: Site, missing: Missing, edit suggested: [List<Suggestion>]) {
+  closest = files.closest_titles(missing.titles)
+  site.keys.strings.prefetch(files.first_candidates(closest.flatten()))
   for index, position in missing.positions {
     key = missing.keys.at(index)
-    best = @best(closest[index], key, file => difference(site.keys.at(file), key))
+    best = files.best(closest[index], key, file => difference(site.keys.at(file), key))
     for file in best { suggested[position].push_unique(Suggestion { file }) }
     suggested[position].truncate(max_suggestions)
   }
@@ -174,54 +169,6 @@ fn Suggester.sections_like(self, sections: Sections, file: u32, key: [u8]) -> Li
   best =
     @long_pages.get(file)?.best(sections, key) else SectionIndex(sections, file).best(sections, key)
   best.map(section => Suggestion { file, section })
-}
-
-// Files or sections, by their numbers. Each is looked up by its title, and ranked by its whole key.
-type Index { titles: typos.Dictionary, candidates: Groups, crowds: Map<u32, Crowd> }
-
-// `add_title` adds the title of each of these candidates to the list that it's given.
-fn Index.new(
-  numbers: [u32],
-  add_title: fn(u32, edit Strings),
-  key_of: fn(u32) -> names.Key,
-) -> Index {
-  var titles = Table(), batch = Strings()
-  title_numbers = numbers.chunks(64).list().flat_map(chunk => {
-    batch.clear()
-    for number in chunk { add_title(number, edit batch) }
-    batch.lower_ascii()
-    titles.add_each(batch)
-  })
-
-  candidates =
-    Groups(titles.count(), numbers.size, index => title_numbers[index], index => numbers[index])
-  var crowds = Map<u32, Crowd>()
-  for number in 0..titles.count() {
-    sharing = candidates.at(number)
-    if sharing.size > max_compared { crowds[u32(number)] = Crowd(sharing, key_of) }
-  }
-
-  Index { titles: typos.Dictionary(titles), candidates, crowds }
-}
-
-// Too many candidates with one title to compare them all, such as each view.php?id=N of a site.
-// They're sorted by their keys, and by their keys reversed.
-type Crowd { by_start: List<(names.Key, u32)>, by_end: List<(names.Key, u32)> }
-
-fn Crowd.new(candidates: [u32], key_of: fn(u32) -> names.Key) -> Crowd {
-  keyed = candidates.map(candidate => (key_of(candidate), candidate))
-  by_end = keyed.map(((key, candidate)) => (key.reversed(), candidate)).sorted()
-  Crowd { by_start: keyed.sorted(), by_end }
-}
-
-// Returns those whose keys have the most of this one's start, and the most of its end.
-fn Crowd.near(self, key: [u8]) -> List<u32> {
-  neighbors(@by_start, key) + neighbors(@by_end, key.reversed())
-}
-
-fn neighbors(sorted: [(names.Key, u32)], key: [u8]) -> List<u32> {
-  at = sorted.partition_point(entry => entry.0 < key)
-  sorted[max(at - max_compared / 4, 0)..].first_items(max_compared / 2).map(entry => entry.1)
 }
 
 fn index_files(site: Site, found: Findings, are_pages: Bool) -> Index {
@@ -283,36 +230,4 @@ fn SectionIndex.best(self, sections: Sections, key: [u8]) -> List<u32> {
   best =
     @index.best(closest, key, number => difference(sections.spelling(@spelled.key_at(number)), key))
   best.map(number => @spelled.value_at(number))
-}
-
-fn Index.closest_titles(self, wanted: Strings) -> List<List<u32>> {
-  @titles.closest(wanted, typo_limit)
-}
-
-// A short name is a typo or two away from too many others.
-fn typo_limit(size: Size) -> typos.Limit { min(size / 3, 2) }
-
-// Returns the few that are nearest to `key`, of the candidates that have one of these titles.
-fn Index.best(self, titles: [u32], key: [u8], distance: fn(u32) -> Int) -> List<u32> {
-  var best = List<(Int, u32)>()
-  for found in titles {
-    near = @crowds.get(found)?.near(key)
-    for candidate in if near is some(few) { few[..] } else { @candidates.at(found) } {
-      ranked = (distance(candidate), candidate)
-      if best.size == max_suggestions and best[max_suggestions - 1] < ranked { continue }
-      if best.has(ranked) { continue }  // A crowd may give it for both of its ends.
-      best.insert(best.partition_point(other => other < ranked), ranked)
-      best.truncate(max_suggestions)
-    }
-  }
-
-  best.map(ranked => ranked.1)
-}
-
-// Counts the bytes that are left in both keys after taking off the start and the end that they
-// share.
-fn difference(first: [u8], second: [u8]) -> Int {
-  start = first.common_prefix(second).size
-  end = first[start..].common_suffix(second[start..]).size
-  first.size + second.size - 2 * (start + end)
 }
