@@ -65,11 +65,6 @@ inline fn Strings.prefetch_bytes(self, number: u32) {
   @bytes.prefetch(@bounds[number + 1] - 1)
 }
 
-pub fn Strings.lower_ascii(edit self) {
-  for edit byte in @bytes { byte = byte.lower_ascii() }
-  @items = proof_only(range_list(0, @items.size).map(n => copy @bytes[@bounds[n]..@bounds[n + 1]]))
-}
-
 pub fn Strings.clear(edit self) {
   claim @items.is_empty()
 

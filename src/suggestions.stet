@@ -1,15 +1,16 @@
 // Suggests what a broken link was meant to point to: a file with the same name somewhere else, or
-// in another case or format, or else one whose name is a typo or two away.
+// in another case or format, or else one whose name is a typo or two away. titles.stet says how the
+// names are compared.
 import parallel
-import ./findings { Findings }
+import ./findings { Broken, Findings }
 import ./names
 import ./pages
 import ./sections { Sections }
 import ./site { Site }
 import ./strings { Strings }
-import ./title_index { Index, difference, max_suggestions, typo_limit }
+import ./title_index { Index, difference, max_suggestions }
+import ./titles { IndexNames, folded }
 import ./trails
-import ./typos
 
 // A page with more sections is indexed just once, and not for each link that misses one.
 const max_reindexed = 32
@@ -20,13 +21,14 @@ pub type Suggester {
   pages: Index,
   others: Index,
   long_pages: Map<u32, SectionIndex>,
-  index_stems: List<names.Key>,  // the site's index names, in lower case and without extensions
+  index_names: IndexNames,
 }
 
 pub fn Suggester.new(site: Site, found: Findings) -> Suggester {
+  index_names = IndexNames(site.index_keys)
   (page_index, other_index) = parallel.both_complete(
-    () => index_files(site, found, are_pages: true),
-    () => index_files(site, found, are_pages: false),
+    () => index_files(site, found, index_names, are_pages: true),
+    () => index_files(site, found, index_names, are_pages: false),
   )
 
   var long_pages = Map<u32, SectionIndex>()
@@ -37,141 +39,10 @@ pub fn Suggester.new(site: Site, found: Findings) -> Suggester {
     }
   }
 
-  index_stems = site.index_keys.map(key => pages.stem(key).lower_ascii())
-  Suggester { pages: page_index, others: other_index, long_pages, index_stems }
+  Suggester { pages: page_index, others: other_index, long_pages, index_names }
 }
 
-// Returns the suggestions for each of these broken targets, best first. Their files are looked up
-// together, so that the waits for memory overlap.
-pub fn Suggester.suggest(
-  self,
-  site: Site,
-  found: Findings,
-  targets: [u32],
-) -> List<List<Suggestion>> {
-  var suggested = List.filled(targets.size, List<Suggestion>())
-  var missing_pages = Missing {}, missing_others = Missing {}, near_index = List<NearIndex>()
-  for position, target in targets {
-    broken = found.broken[target]
-    if broken.is_refresh_loop { continue }
-    match site.landing(broken.route) {
-      :missing(last_rule) => {
-        (path_key, request_key) = missing_keys(site, found, target, last_rule) else continue
-        path = names.without_zero_width(path_key)
-        name = path.cut_last('/').1 else []
-        (is_other, is_mistyped) =
-          (pages.kind_of(name) is :other, pages.has_mistyped_extension(name))
-        edit missing = if is_other { missing_others } else { missing_pages }
-        missing.add(position, title(site, path), request_key)
-        if is_mistyped {
-          missing_pages.add(position, name.cut_last('.').0, request_key)
-        }
-
-        if is_other and not is_mistyped or is_index_name(site, name) { continue }
-
-        stem = pages.stem(name).lower_ascii()
-        query = request_key[path_key.size..].strip_prefix("?")
-        files = @index_pages_like(site, path[..path.size - name.size], stem, query)
-        if not files.is_empty() { near_index.push(NearIndex { position, stem, files }) }
-      }
-      :file(file, giver) => {
-        key = if giver is some(rule) {
-          names.key(site.sent_to(rule).section else [])
-        } else {
-          names.key(found.sections.spelling(broken.section else panic("it misses a section")))
-        }
-
-        suggested[position] = @sections_like(found.sections, file, key)
-      }
-      :redirect_loop | :outside | :local_file => {}
-    }
-  }
-
-  suggest_files(@pages, site, missing_pages, edit suggested)
-  suggest_files(@others, site, missing_others, edit suggested)
-  for near in near_index { near.put_first(site, found, edit suggested[near.position]) }
-  suggested
-}
-
-// Returns the folder's index pages whose names are within a typo of this one, extensions aside.
-fn Suggester.index_pages_like(
-  self,
-  site: Site,
-  folder: [u8],
-  stem: [u8],
-  query: [u8]?,
-) -> List<u32> {
-  var files = List<u32>()
-  for rank, index_stem in @index_stems {
-    if typos.is_within(index_stem, stem, min(typo_limit(stem.size), 1))
-        and site.first_route(concat([folder, site.index_keys[rank]]), query, false).0
-          is :file(file) {
-      files.push_unique(file)
-    }
-  }
-
-  files
-}
-
-// A missing page whose name is like that of these index pages, in its own folder.
-data NearIndex { position: Size, stem: names.Key, files: List<u32> }
-
-// They replace any other folder's index page, but a page with the link's very name is still closer.
-fn NearIndex.put_first(self, site: Site, found: Findings, edit suggested: List<Suggestion>) {
-  var best = @files.map(file => Suggestion { file })
-  for other in suggested {
-    name = names.without_zero_width(names.key(site.served_at(other.file).name()))
-    if is_index_name(site, name) { continue }
-    if found.is_page[other.file] and pages.stem(name).equals_no_case_ascii(@stem) { return }
-    best.push_unique(other)
-  }
-
-  suggested = best.first_items(max_suggestions)
-}
-
-// Missing files, each with its position among the targets. One may come twice, with two titles.
-data Missing { positions: List<Size> = [], titles: Strings = Strings(), keys: Strings = Strings() }
-
-fn Missing.add(edit self, position: Size, wanted: [u8], key: [u8]) {
-  @positions.push(position)
-  @titles.push(wanted.lower_ascii())
-  @keys.push(key)
-}
-
-// Returns the keys of a missing address, without its query and with it. It's none if what's missing
-// is a whole folder.
-fn missing_keys(
-  site: Site,
-  found: Findings,
-  target: u32,
-  last_rule: u32?,
-) -> (names.Key, names.Key)? {
-  if found.broken[target].aim is :unknown(_) {
-    return (found.request(target), found.request(target))
-  }
-
-  end = trails.missing_end(site, found.asked(target), last_rule)
-  if end.is_starred { none } else { (names.key(end.address.path), end.address.key()) }
-}
-
-fn suggest_files(files: Index, site: Site, missing: Missing, edit suggested: [List<Suggestion>]) {
-  closest = files.closest_titles(missing.titles)
-  site.keys.strings.prefetch(files.first_candidates(closest.flatten()))
-  for index, position in missing.positions {
-    key = missing.keys.at(index)
-    best = files.best(closest[index], key, file => difference(site.keys.at(file), key))
-    for file in best { suggested[position].push_unique(Suggestion { file }) }
-    suggested[position].truncate(max_suggestions)
-  }
-}
-
-fn Suggester.sections_like(self, sections: Sections, file: u32, key: [u8]) -> List<Suggestion> {
-  best =
-    @long_pages.get(file)?.best(sections, key) else SectionIndex(sections, file).best(sections, key)
-  best.map(section => Suggestion { file, section })
-}
-
-fn index_files(site: Site, found: Findings, are_pages: Bool) -> Index {
+fn index_files(site: Site, found: Findings, index_names: IndexNames, are_pages: Bool) -> Index {
   var files = List<u32>()
   for file in 0..(if found.broken.is_empty() { 0 } else { site.file_count }) {
     // A link to a file that's redirected wouldn't reach it, and might be broken too.
@@ -180,29 +51,162 @@ fn index_files(site: Site, found: Findings, are_pages: Bool) -> Index {
 
   Index(
     files,
-    (file, edit titles) => if site.is_ordinary(file) {
-      titles.push(title(site, site.keys.at(file)))
-    } else {
-      titles.push(title(site, names.without_zero_width(names.key(site.address(file).path))))
-    },
+    (file, edit batch) => batch.push(index_names.title(folded_path(site, file))),
     file => copy site.keys.at(file),
   )
 }
 
-// A file's name without its extension. An index page goes by its folder's name.
-fn title(site: Site, path_key: [u8]) -> [u8] {
-  from path_key
-
-  (folder, some(name)) = path_key.cut_last('/') else panic("a path begins with a slash")
-  if name.is_empty() or is_index_name(site, name) {
-    return folder.trim_end_chars("/").cut_last('/').1 else []
-  }
-
-  pages.stem(name)
+fn folded_path(site: Site, file: u32) -> names.Key {
+  if site.is_ordinary(file) { return folded(site.keys.at(file)) }
+  folded(names.key(site.address(file).path))
 }
 
-fn is_index_name(site: Site, name: [u8]) -> Bool {
-  site.index_keys.any(key => key.size == name.size and name.equals_no_case_ascii(key))
+// Returns the suggestions for each of these broken targets, best first.
+pub fn Suggester.suggest(
+  self,
+  site: Site,
+  found: Findings,
+  targets: [u32],
+) -> List<List<Suggestion>> {
+  all_missing = targets.map(target => @missing_file(site, found, target))
+  like_pages = @files_like(site, all_missing, are_pages: true)
+  like_others = @files_like(site, all_missing, are_pages: false)
+  List.filled_by(targets.size, position => {
+    missing = all_missing[position]
+      else return @sections_for(site, found.sections, found.broken[targets[position]])
+    by_title = first_few(like_pages[position], like_others[position])
+    @with_own_index_pages(site, found, missing, by_title).map(file => Suggestion { file })
+  })
+}
+
+fn first_few(best: [u32], next: [u32]) -> List<u32> {
+  var files = List<u32>()
+  for file in best { files.push_unique(file) }
+  for file in next { files.push_unique(file) }
+  files.truncate(max_suggestions)
+  files
+}
+
+// A file that isn't there. `request` is the key of its address, which begins with that of its path.
+// It's looked for among the pages by each of `page_titles`, and among the other files by
+// `other_titles`.
+data Missing {
+  request: names.Key,
+  path_size: Size,
+  folded_name: names.Key,
+  page_titles: List<names.Key> = [],
+  other_titles: List<names.Key> = [],
+}
+
+fn Missing.new(take request: names.Key, path_size: Size, index_names: IndexNames) -> Missing {
+  path = folded(request[..path_size])
+  name = path.cut_last('/').1 else []
+  var missing = Missing { request, path_size, folded_name: name }
+  if pages.kind_of(name) is :other {
+    missing.other_titles.push(index_names.title(path))
+  } else {
+    missing.page_titles.push(index_names.title(path))
+  }
+
+  if pages.has_mistyped_extension(name) { missing.page_titles.push(name.cut_last('.').0) }
+  missing
+}
+
+// It's none if the target is broken in another way, or if what's missing is a whole folder.
+fn Suggester.missing_file(self, site: Site, found: Findings, target: u32) -> Missing? {
+  broken = found.broken[target]
+  :missing(last_rule) = site.landing(broken.route) else return none
+  if broken.aim is :unknown(_) {
+    return Missing(found.request(target), found.request(target).size, @index_names)
+  }
+
+  end = trails.missing_end(site, found.asked(target), last_rule)
+  if end.is_starred { return none }
+  Missing(end.address.key(), names.key(end.address.path).size, @index_names)
+}
+
+// Returns the closest pages, or else the closest other files, for each that's missing. They're
+// looked up together, so that the waits for memory overlap.
+fn Suggester.files_like(
+  self,
+  site: Site,
+  all_missing: [Missing?],
+  are_pages: Bool,
+) -> List<List<u32>> {
+  var wanted = Strings(), askers = List<(Size, [u8])>()
+  for position, entry in all_missing {
+    missing = entry else continue
+    for title in if are_pages { missing.page_titles } else { missing.other_titles } {
+      wanted.push(title)
+      askers.push((position, missing.request))
+    }
+  }
+
+  index = if are_pages { @pages } else { @others }
+  closest = index.closest_titles(wanted)
+  site.keys.strings.prefetch(index.first_candidates(closest.flatten()))
+  var files = List.filled(all_missing.size, List<u32>())
+  for number, (position, key) in askers {
+    files[position].append(
+      index.best(closest[number], key, file => difference(site.keys.at(file), key))
+    )
+  }
+
+  files
+}
+
+// A page whose name is a typo of an index page's gets its own folder's first, and no other
+// folder's. But a page that has its very name is closer still.
+fn Suggester.with_own_index_pages(
+  self,
+  site: Site,
+  found: Findings,
+  missing: Missing,
+  take by_title: List<u32>,
+) -> List<u32> {
+  own = @own_index_pages(site, missing)
+  if own.is_empty() { return by_title }
+  others = by_title.filter(file => not @index_names.has(folded_name(site, file)))
+  if others.any(file => is_namesake(site, found, file, missing)) { return by_title }
+  first_few(own, others)
+}
+
+fn Suggester.own_index_pages(self, site: Site, missing: Missing) -> List<u32> {
+  if missing.page_titles.is_empty() { return [] }
+  path = missing.request[..missing.path_size]
+  folder = path[..path.cut_last('/').0.size + 1]
+  query = missing.request[path.size..].strip_prefix("?")
+  @index_names.paths_near(folder, missing.folded_name).filter_map(near => {
+    if site.first_route(near, query, false).0 is :file(file) { some(file) } else { none }
+  })
+}
+
+fn is_namesake(site: Site, found: Findings, file: u32, missing: Missing) -> Bool {
+  found.is_page[file] and pages.stem(folded_name(site, file)) == pages.stem(missing.folded_name)
+}
+
+fn folded_name(site: Site, file: u32) -> names.Key {
+  folded(names.key(site.served_at(file).name()))
+}
+
+// It's empty unless the target misses a section.
+fn Suggester.sections_for(
+  self,
+  site: Site,
+  sections: Sections,
+  broken: Broken,
+) -> List<Suggestion> {
+  if broken.is_refresh_loop { return [] }
+  :file(file, giver) = site.landing(broken.route) else return []
+  key = if giver is some(rule) {
+    names.key(site.sent_to(rule).section else [])
+  } else {
+    names.key(sections.spelling(broken.section else panic("it misses a section")))
+  }
+
+  best =
+    @long_pages.get(file)?.best(sections, key) else SectionIndex(sections, file).best(sections, key)
+  best.map(section => Suggestion { file, section })
 }
 
 // `spelled` has the last of the page's names for each of its sections' keys.
@@ -214,9 +218,7 @@ fn SectionIndex.new(sections: Sections, file: u32) -> SectionIndex {
   numbers = List.filled_by(spelled.size, number => u32(number))
   index = Index(
     numbers,
-    (number, edit titles) => titles.push(
-      names.without_zero_width(sections.spelling(spelled.key_at(number)))
-    ),
+    (number, edit batch) => batch.push(folded(sections.spelling(spelled.key_at(number)))),
     number => copy sections.spelling(spelled.key_at(number)),
   )
 
@@ -225,7 +227,7 @@ fn SectionIndex.new(sections: Sections, file: u32) -> SectionIndex {
 
 fn SectionIndex.best(self, sections: Sections, key: [u8]) -> List<u32> {
   var wanted = Strings()
-  wanted.push(names.without_zero_width(key).lower_ascii())
+  wanted.push(folded(key))
   closest = @index.closest_titles(wanted)[0]
   best =
     @index.best(closest, key, number => difference(sections.spelling(@spelled.key_at(number)), key))

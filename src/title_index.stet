@@ -3,6 +3,7 @@
 import ./groups { Groups }
 import ./names
 import ./strings { Strings, Table }
+import ./titles { typo_limit }
 import ./typos
 
 pub const max_suggestions = 3
@@ -19,23 +20,22 @@ pub fn Index.new(
   add_title: fn(u32, edit Strings),
   key_of: fn(u32) -> names.Key,
 ) -> Index {
-  var titles = Table(), batch = Strings()
+  var known = Table(), batch = Strings()
   title_numbers = numbers.chunks(64).list().flat_map(chunk => {
     batch.clear()
     for number in chunk { add_title(number, edit batch) }
-    batch.lower_ascii()
-    titles.add_each(batch)
+    known.add_each(batch)
   })
 
   candidates =
-    Groups(titles.count(), numbers.size, index => title_numbers[index], index => numbers[index])
+    Groups(known.count(), numbers.size, index => title_numbers[index], index => numbers[index])
   var crowds = Map<u32, Crowd>()
-  for number in 0..titles.count() {
+  for number in 0..known.count() {
     sharing = candidates.at(number)
     if sharing.size > max_compared { crowds[u32(number)] = Crowd(sharing, key_of) }
   }
 
-  Index { titles: typos.Dictionary(titles), candidates, crowds }
+  Index { titles: typos.Dictionary(known), candidates, crowds }
 }
 
 pub fn Index.closest_titles(self, wanted: Strings) -> List<List<u32>> {
@@ -47,13 +47,10 @@ pub fn Index.first_candidates(self, closest: [u32]) -> List<u32> {
   @candidates.first_members(closest, 32)
 }
 
-// A short name is a typo or two away from too many others.
-pub fn typo_limit(size: Size) -> typos.Limit { min(size / 3, 2) }
-
-// Returns the few that are nearest to `key`, of the candidates that have one of these titles.
-pub fn Index.best(self, titles: [u32], key: [u8], distance: fn(u32) -> Int) -> List<u32> {
+// Returns the few that are nearest to `key`, of the candidates that have a `closest` title.
+pub fn Index.best(self, closest: [u32], key: [u8], distance: fn(u32) -> Int) -> List<u32> {
   var best = List<(Int, u32)>()
-  for found in titles {
+  for found in closest {
     near = @crowds.get(found)?.near(key)
     for candidate in if near is some(few) { few[..] } else { @candidates.at(found) } {
       ranked = (distance(candidate), candidate)
