@@ -10,10 +10,15 @@ import ./sections { Sections }
 import ./site { Route, Site }
 import ./strings { Table }
 import ./surveys { Aim, Doubt, Survey, Visit }
+import ./target_keys { Details }
 import ./trails { Request }
 
-// A target, as the first link to it is written. An `unknown` aim has the target's own number.
-pub data Broken { aim: Aim, route: Route, section: u32?, is_refresh_loop: Bool = false }
+// A target. It has the `visit` of the first link to it, unless that's an ordinary link, which its
+// request's key stands for.
+pub data Broken { visit: Box<Visit>?, route: Route, section: u32?, is_refresh_loop: Bool = false }
+
+// Whether it's an ordinary link's that matches nothing, as most are.
+pub fn Broken.is_unknown(self) -> Bool { @visit is none and @route is :nothing }
 
 // Where a broken link is written: in one of the site's pages, or else in the redirect table.
 // `order` is its place among all the links in doubt.
@@ -25,7 +30,7 @@ data Link { aim: Aim, section: u32?, order: Int, page: u32?, line: Int, may_loop
 data Waiting { file: u32, wanted: u32, link: Link }
 
 pub type Findings {
-  targets: Table = Table(),  // a key for each of `broken`, from `target_key`
+  targets: Table = Table(),  // a key for each of `broken`, from target_keys.stet
   pub readonly broken: List<Broken> = [],
   pub readonly places: List<Place> = [],
   pub readonly sections: Sections = Sections(),
@@ -41,10 +46,8 @@ pub type Findings {
 }
   claim @targets.strings.items.size == @broken.size
   claim every place in @places { place.target < @broken.size }
-  claim every target in 0..@broken.size {
-    via_in(@targets.strings.items[target]) == via_of(@broken[target].route)
-      and moves_in(@targets.strings.items[target]) == @broken[target].route.moves()
-      and is_refresh_loop_in(@targets.strings.items[target]) == @broken[target].is_refresh_loop
+  claim every target, own in @broken {
+    target_keys.records(@targets.strings.items[target], own.route, own.is_refresh_loop)
   }
 
   // What has been found broken stays so.
@@ -263,9 +266,12 @@ fn Findings.add_broken(edit self, site: Site, link: Link, is_refresh_loop: Bool 
   claim @places.last() is some(place) and @broken[place.target].is_refresh_loop == is_refresh_loop
 
   route = link.aim.route(site)
-  target = @targets.add(@target_key(site, link, route, is_refresh_loop))
+  section = link.section.map(name => @sections.key(name))
+  details = Details { route, section, is_refresh_loop, is_starred: link.aim.is_starred() }
+  target = @targets.add(target_keys.key(request_of(site, link.aim), details))
   if target == @broken.size {
-    @broken.push(Broken { aim: link.aim, route, section: link.section, is_refresh_loop })
+    visit = if link.aim is :unusual(first) { some(first) } else { none }
+    @broken.push(Broken { visit, route, section: link.section, is_refresh_loop })
   }
 
   @places.push(Place { target, page: link.page, line: link.line, order: link.order })
@@ -278,73 +284,28 @@ fn Findings.add_unknown(edit self, request: [u8]) -> u32 {
 
   target = @targets.add(request)
   if target == @broken.size {
-    @broken.push(Broken { aim: :unknown(target), route: :nothing, section: none })
+    @broken.push(Broken { visit: none, route: :nothing, section: none })
   }
 
   target
 }
 
-// Links only share a target if their routes have the same number here, and as many moves.
-spec fn via_of(route: Route) -> Int {
-  if route.rule() is some(rule) {
-    rule + 2
-  } else {
-    Int(route is :local_file | :moved(_, :nothing))
-  }
-}
-
-spec fn via_in(key: [u8]) -> Int {
-  if key.first() == '#' { Int(key.le32(1) else 0) } else { 0 }
-}
-
-spec fn moves_in(key: [u8]) -> u8 {
-  if key.first() == '#' { key.get(11) else 0 } else { 0 }
-}
-
-spec fn is_refresh_loop_in(key: [u8]) -> Bool { key.first() == '#' and key.get(9) == 1 }
-
-// Links belong together if they have the same request, section and first redirect, and agree on
-// being in the site, starred and on a refresh loop. Most have only a request in the site, whose key
-// begins with a slash, and that's then the whole key.
-fn Findings.target_key(
-  self,
-  site: Site,
-  link: Link,
-  route: Route,
-  is_refresh_loop: Bool,
-) -> List<u8> {
-  claim via_in(result) == via_of(route) and moves_in(result) == route.moves()
-  claim is_refresh_loop_in(result) == is_refresh_loop
-
-  request = match link.aim {
-    :known(key) => copy site.keys.at(key)
-    :unknown(target) => copy @targets.at(target)
+// Returns the key of the request that a link makes. An unknown one's is in its survey.
+fn request_of(site: Site, aim: Aim) -> names.Key {
+  match aim {
+    :known(key) => site.keys.at(key)
+    :unknown(_) => panic("add_unknown lists those")
     :unusual(visit) => match visit.target {
       :inside(address) => address.key()
       :local_file(written) => names.key(written)
       :outside => panic("a link to another site is never broken")
     }
   }
-
-  via = if route.rule() is some(rule) {
-    rule + 2
-  } else {
-    u32(Int(route is :local_file | :moved(_, :nothing)))
-  }
-
-  section = link.section.map(name => @sections.key(name) + 1) else 0
-  details = [u8(Int(is_refresh_loop)), u8(Int(link.aim.is_starred())), route.moves()]
-  if via == 0 and section == 0 and details == [0, 0, 0] and request.starts_with("/") {
-    return request
-  }
-
-  concat(["#", via.le_bytes(), section.le_bytes(), details, request])
 }
 
 // Returns the key of the request that a broken target makes.
 pub inline fn Findings.request(self, target: Size) -> [u8] {
-  key = @targets.at(target)
-  if key[0] == '/' { key } else { key[12..] }
+  target_keys.request_in(@targets.at(target))
 }
 
 pub fn Findings.prefetch(self, targets: [u32]) {
@@ -354,7 +315,7 @@ pub fn Findings.prefetch(self, targets: [u32]) {
 
 pub fn Findings.target(self, target: Size) -> Target {
   broken = @broken[target]
-  var written = if broken.aim is :unusual(visit) {
+  var written = if broken.visit is some(visit) {
     copy visit.target
   } else {
     :inside(Address { path: ordinary.spelling(@request(target)) })
@@ -370,7 +331,7 @@ pub fn Findings.target(self, target: Size) -> Target {
 // Returns what a broken target in the site asks the server for.
 pub fn Findings.asked(self, target: Size) -> Request {
   :inside(address) = @target(target) else panic("only a link in the site is missing or redirected")
-  Request { address, is_starred: @broken[target].aim.is_starred() }
+  Request { address, is_starred: @broken[target].visit?.is_starred == true }
 }
 
 // Returns each broken target's numbers in `places`, from those that are `listed`.

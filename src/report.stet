@@ -224,7 +224,7 @@ fn Report.add_entry(self, edit out: List<u8>, target: u32, suggested: [Suggestio
 
   broken = @found.broken[target]
   route = broken.route
-  if broken.aim is :unknown(_) {
+  if broken.is_unknown() {
     ordinary.add_spelling(edit out, @found.request(target))
   } else {
     out.extend(target_name(@found.target(target)))

@@ -116,7 +116,7 @@ fn Missing.new(take request: names.Key, path_size: Size, index_names: IndexNames
 fn Suggester.missing_file(self, site: Site, found: Findings, target: u32) -> Missing? {
   broken = found.broken[target]
   :missing(last_rule) = site.landing(broken.route) else return none
-  if broken.aim is :unknown(_) {
+  if broken.is_unknown() {
     return Missing(found.request(target), found.request(target).size, @index_names)
   }
 

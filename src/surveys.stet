@@ -12,9 +12,12 @@ import ./strings { Strings, Table }
 import ./tags { Mark }
 import ./templates { Outcome, Scan, Templates }
 
-// Where a link points, apart from its section. An ordinary link only needs its key's number, which
-// is in the site's keys if it's `known`, unless a folder line changes its route.
-pub type Aim = known(u32) | unknown(u32) | unusual(Box<Visit>)
+// Where a link points, apart from its section. An ordinary link only needs its key's number, unless
+// a folder line changes its route.
+pub type Aim =
+  | known(u32)    // in the site's keys
+  | unknown(u32)  // in its survey's `unknown_keys`
+  | unusual(Box<Visit>)
 
 // It `is_starred` if it's the check of a folder line, whose * is a name that nothing has.
 pub data Visit { target: Target, route: Route, is_starred: Bool = false }
