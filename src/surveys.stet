@@ -55,8 +55,9 @@ pub type Surveyor { templates: Templates = Templates(), scan: Scan = Scan {}, ch
 type Checker {
   survey: Survey = Survey {},
   resolver: Resolver,
-  page: u32 = 0,                // the one that's being surveyed
-  defined_on: List<u32?> = [],  // the latest page to have each section
+  page: u32 = 0,                        // the one that's being surveyed
+  lines: LineCounter = LineCounter {},  // in that page
+  defined_on: List<u32?> = [],          // the latest page to have each section
 }
 
 // What a page's links are relative to. It `is_own` unless the `link` in its <base> has a `target`
@@ -109,6 +110,7 @@ fn Checker.check(
   proved require scan.is_of(text)
 
   @page = page
+  @lines = LineCounter {}
   @survey.leads_to.extend(scan.leads_to)
   @survey.link_count += scan.leads_to.size + scan.outside_count
   @survey.outside_count += scan.outside_count
@@ -116,9 +118,7 @@ fn Checker.check(
     if mark.kind is :section { @define(text[mark.start..mark.end]) }
   }
 
-  earlier_doubts = @survey.doubts.size
   outcomes = @add_links(site, text, scan.marks, base)
-  count_lines(text, edit @survey.doubts[earlier_doubts..])
   @survey.pages.push(Surveyed {
     page,
     leads_to_end: @survey.leads_to.size,
@@ -176,7 +176,7 @@ fn Checker.add_links(
   List.filled_by(marks.size, number => {
     mark = marks[number]
     if next == found.size or @resolver.links[next].mark != number {
-      return @add_other_mark(site, mark, text[mark.start..mark.end], base)
+      return @add_other_mark(site, text, mark, base)
     }
 
     route = site.ordinary_route(@resolver.keys.at(next), found[next])
@@ -185,7 +185,7 @@ fn Checker.add_links(
     outcome = @follow(site, route, section, is_relative)
     if outcome is :unsettled {
       aim = @survey.aim(site, @resolver.keys.at(next), found[next], route)
-      @doubt(mark, aim, section)
+      @doubt(@lines.line_of(text, mark), aim, section)
     }
 
     next += 1
@@ -210,15 +210,16 @@ inline fn Survey.aim(edit self, site: Site, key: [u8], found: u32?, route: Route
   :unknown(u32(@unknown_keys.count() - 1))
 }
 
-fn Checker.add_other_mark(edit self, site: Site, mark: Mark, written: [u8], base: Base) -> Outcome {
+fn Checker.add_other_mark(edit self, site: Site, text: [u8], mark: Mark, base: Base) -> Outcome {
+  written = text[mark.start..mark.end]
   match mark.kind {
     :link if base.is_own and @is_to_own_section(written) => @survey.link_count += 1
-    :link => return @add_unusual_link(site, mark, pages.decode_references(written), base)
+    :link => return @add_unusual_link(site, text, mark, pages.decode_references(written), base)
     :image_list => for link in pages.image_addresses(pages.decode_references(written)) {
-      _ = @add_unusual_link(site, mark, link, base)
+      _ = @add_unusual_link(site, text, mark, link, base)
     }
     :refresh => if pages.read_refresh(pages.decode_references(written)) is some(refresh) {
-      _ = @add_unusual_link(site, mark, refresh.address, base, refresh.is_instant)
+      _ = @add_unusual_link(site, text, mark, refresh.address, base, refresh.is_instant)
     }
     :base | :section => {}
   }
@@ -244,6 +245,7 @@ fn Checker.section(edit self, written: [u8]) -> u32 {
 fn Checker.add_unusual_link(
   edit self,
   site: Site,
+  text: [u8],
   mark: Mark,
   link: [u8],
   base: Base,
@@ -264,7 +266,7 @@ fn Checker.add_unusual_link(
       site
     )
   if outcome is :unsettled or may_loop {
-    @doubt(mark, :unusual(Box.of(Visit { target, route })), section, may_loop)
+    @doubt(@lines.line_of(text, mark), :unusual(Box.of(Visit { target, route })), section, may_loop)
   }
 
   // A link with no path depends on its page's name, and any may depend on its base's host.
@@ -300,16 +302,17 @@ inline fn Checker.follow(
   }
 }
 
-// Its `line` is a position in the page until `count_lines` replaces that.
-fn Checker.doubt(edit self, mark: Mark, take aim: Aim, section: u32?, may_loop: Bool = false) {
-  @survey.doubts.push(Doubt { page: @page, line: mark.start, aim, section, may_loop })
+fn Checker.doubt(edit self, line: Int, take aim: Aim, section: u32?, may_loop: Bool = false) {
+  @survey.doubts.push(Doubt { page: @page, line, aim, section, may_loop })
 }
 
-// No value begins between a CR and its LF, so the stretches can be counted apart.
-fn count_lines(text: [u8], edit doubts: [Doubt]) {
-  var line = 1, counted_to = 0
-  for edit doubt in doubts {
-    line += search.count_newlines(text[counted_to..doubt.line])
-    counted_to = replace(edit doubt.line, line)
-  }
+// Only the links in doubt need their lines, so a page's are only counted as far as those.
+type LineCounter { counted_to: Size = 0, line: Int = 1 }
+
+// The marks have to come in order. None begins between a CR and its LF, so the stretches between
+// them can be counted apart.
+fn LineCounter.line_of(edit self, text: [u8], mark: Mark) -> Int {
+  @line += search.count_newlines(text[@counted_to..mark.start])
+  @counted_to = mark.start
+  @line
 }
