@@ -192,7 +192,7 @@ fn Findings.add_table_lines(edit self, site: Site) {
 
     @add_link(site, Link {
       aim: :unusual(Box.of(visit)),
-      section: doubt.section.map(name => @sections.number(name)),
+      section: line_checks.own_section(rule).map(name => @sections.number(name)),
       order: @doubt_count + index,
       page: none,
       line: rule.line,

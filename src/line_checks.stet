@@ -5,9 +5,8 @@ import ./rules { Kind, Rule }
 import ./site { Route, Site }
 import ./trails { Request }
 
-// A line that's broken, or needs a section to be looked up. `section` is one that the line gives,
-// but that its route's landing doesn't show.
-pub data LineDoubt { rule: Size, route: Route, section: List<u8>? }
+// A line that's broken, or needs a section to be looked up.
+pub data LineDoubt { rule: u32, route: Route }
 
 // Whether each of the first `count` rules is in doubt, under its own redirect, if it's a loop.
 pub spec fn has_loops(doubts: [LineDoubt], site: Site, count: Int) -> Bool {
@@ -31,15 +30,14 @@ pub fn doubts(site: Site) -> List<LineDoubt> {
     invariant has_loops(found, site, number)
 
     route = route_of_line(site, number) else continue
-    section = if rule.kind is :passed_redirect(to) { to.section() } else { none }
     works = match site.landing(route) {
       :outside => true
-      :file(_, giver) => giver is none and section is none
+      :file(_, giver) => giver is none and own_section(rule) is none
       :missing(last_rule) => rule.kind.is_folder() and ends_in_any(site, rule, last_rule, occupied)
       :redirect_loop | :local_file => false
     }
 
-    if not works { found.push(LineDoubt { rule: number, route, section }) }
+    if not works { found.push(LineDoubt { rule: u32(number), route }) }
   }
 
   found.sort_by_int(doubt => listing_rank(site.rules[doubt.rule].kind))
@@ -50,6 +48,11 @@ table listing_rank(kind: Kind) -> Int {
   :redirect(_)                           => 0
   :passed_redirect(_) or :passed_move(_) => 2
   else                                   => 1
+}
+
+// Returns the section to check a line with. One that's followed has that in its landing instead.
+pub fn own_section(rule: Rule) -> List<u8>? {
+  if rule.kind is :passed_redirect(to) { to.section() } else { none }
 }
 
 // It's none for an exception, which isn't checked.

@@ -4,7 +4,8 @@ import ./links { Resolver }
 import ./names
 import ./pages
 import ./respellings { Respelling, Respellings }
-import ./rules { Endpoint, Kind, Rule, Scope }
+import ./rules { Endpoint, Kind, Rule }
+import ./strings { Strings, Table }
 import ./tags { Mark }
 
 pub data BadLine { line: Int, problem: Problem }
@@ -151,12 +152,18 @@ fn Line.spelling(self, hosts: [Text]) -> (Url, Bool) {
 // Returns, for each line, the number of the first one for its old address, which may be itself. A
 // line that's passed by only repeats another that is, and whose old address is spelled alike.
 fn find_originals(lines: [Line], hosts: [Text]) -> List<Size> {
-  var by_scope = Map<Scope, Size>(), by_spelling = Map<(Url, Bool), Size>()
-  by_scope.reserve(lines.count(line => not line.rule.kind.is_passed_by()))
-  List.filled_by(lines.size, number => if lines[number].rule.kind.is_passed_by() {
-    by_spelling.get_or_insert(lines[number].spelling(hosts), number)
-  } else {
-    by_scope.get_or_insert(lines[number].rule.scope(), number)
+  var scopes = Table()  // On a large table, its batched lookups are much quicker than a Map's.
+  scope_numbers = scopes.add_each(Strings.of(lines, line => line.rule.scope()))
+  var by_scope: List<Size?> = List.filled(scopes.count(), none)
+  var by_spelling = Map<(Url, Bool), Size>()
+  List.filled_by(lines.size, number => {
+    if lines[number].rule.kind.is_passed_by() {
+      return by_spelling.get_or_insert(lines[number].spelling(hosts), number)
+    }
+
+    if by_scope[scope_numbers[number]] is some(first) { return first }
+    by_scope[scope_numbers[number]] = number
+    number
   })
 }
 
@@ -198,6 +205,7 @@ fn merge_repeats(take lines: List<Line>, originals: [Size]) -> List<Rule> {
   }
 
   var kept = List<Rule>()
+  kept.reserve(lines.size)
   for number, line in take lines {
     if originals[number] == number { kept.push(line.rule) }
   }

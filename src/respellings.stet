@@ -104,7 +104,7 @@ pub fn Respellings.passed_by(self) -> List<Size> {
 pub fn Respellings.lines_for(self, address: Address) -> List<Respelling> {
   var found = List<Respelling>()
   for key in Set.of([address.key(), names.key(address.path)]) {
-    rivals = @lines.get(Scope.address(key)) else continue
+    rivals = @lines.get(key) else continue
     found.extend(rivals.numbers.map(number => @found[number]))
     if rivals.has_other { break }
   }
@@ -116,13 +116,13 @@ pub fn Respellings.lines_for(self, address: Address) -> List<Respelling> {
 fn Respellings.folder_lines_for(self, address: Address, is_starred: Bool) -> List<Respelling> {
   if not @has_folder_lines { return [] }
   (path, request) = (names.key(address.path), address.key())
-  has_own_line = [path, request].any(key => @lines.get(Scope.address(key))?.has_other == true)
+  has_own_line = [path, request].any(key => @lines.get(key)?.has_other == true)
   if has_own_line and not is_starred { return [] }
 
   var found = List<Respelling>()
   for slash in reverse 0..path.size {
     if path[slash] != '/' { continue }
-    rivals = @lines.get(Scope.folder(concat([path[..slash], "/*"]))) else continue
+    rivals = @lines.get(rules.folder_scope(path[..slash + 1])) else continue
     respelling = rivals.numbers
       .map(number => @found[number])
       .filter(

@@ -40,22 +40,25 @@ pub fn Kind.new_address(self) -> read Endpoint? {
 }
 
 // Returns the new address of a rule that isn't an exception.
-pub fn Rule.target(self) -> Target {
-  @kind.new_address()?.target() else panic("an exception sends nobody anywhere")
+pub inline fn Rule.target(self) -> Target {
+  to = @kind.new_address() else panic("an exception sends nobody anywhere")
+  to.target()
 }
 
-// The requests that a line is for, by the key of its old address. That key alone wouldn't tell the
-// folder /a/* from the one address /a/%2A.
-pub type Scope = address(names.Key) | folder(names.Key)
+// Stands for the requests that a line is for. An ordinary line's is the key of its old address.
+pub type Scope = List<u8>
+
+// A folder line's is marked, since the folder /a/* has the same key as the one address /a/%2A.
+pub fn folder_scope(folder_key: [u8]) -> Scope { concat(["*", folder_key]) }
 
 pub fn Rule.scope(self) -> Scope {
-  if @kind.is_folder() { :folder(@source.key()) } else { :address(@source.key()) }
+  if @kind.is_folder() { folder_scope(@source.folder_key()) } else { @source.key() }
 }
 
 // An ordinary address with no section only needs its key.
 pub type Endpoint = ordinary(names.Key) | unusual(Box<Target>)
 
-pub fn Endpoint.target(self) -> Target {
+pub inline fn Endpoint.target(self) -> Target {
   match self {
     :ordinary(key) => :inside(Address { path: ordinary.spelling(key) })
     :unusual(target) => target

@@ -53,6 +53,7 @@ pub fn addresses_after(site: Site, take start: Request, limit: Size) -> List<Tar
 // The same, more quickly, for a chain that has only ordinary lines.
 pub fn ordinary_addresses(site: Site, first: Size, limit: Size) -> List<Target> {
   var followed = List<Size>(), next = some(first)
+  followed.reserve(limit)
   while followed.size < limit and next is some(rule) and not followed.has(rule) {
     followed.push(rule)
     next = site.next_rule[rule]
