@@ -88,28 +88,29 @@ fn first_few(best: [u32], next: [u32]) -> List<u32> {
 }
 
 // A file that isn't there. `request` is the key of its address, which begins with that of its path.
-// It's looked for among the pages by each of `page_titles`, and among the other files by
-// `other_titles`.
 data Missing {
   request: names.Key,
   path_size: Size,
-  folded_name: names.Key,
-  page_titles: List<names.Key> = [],
-  other_titles: List<names.Key> = [],
+  folded_path: names.Key,
+  is_page: Bool,      // whether its name could be a page's
+  is_mistyped: Bool,  // whether its extension seems meant as a page's
 }
 
-fn Missing.new(take request: names.Key, path_size: Size, index_names: IndexNames) -> Missing {
+fn Missing.new(take request: names.Key, path_size: Size) -> Missing {
   path = folded(request[..path_size])
-  name = path.cut_last('/').1 else []
-  var missing = Missing { request, path_size, folded_name: name }
-  if pages.kind_of(name) is :other {
-    missing.other_titles.push(index_names.title(path))
-  } else {
-    missing.page_titles.push(index_names.title(path))
-  }
+  name = last_name(path)
+  (is_page, is_mistyped) = (pages.kind_of(name) is not :other, pages.has_mistyped_extension(name))
+  Missing { request, path_size, folded_path: path, is_page, is_mistyped }
+}
 
-  if pages.has_mistyped_extension(name) { missing.page_titles.push(name.cut_last('.').0) }
-  missing
+fn last_name(path: [u8]) -> [u8] { path.cut_last('/').1 else [] }
+
+// Returns the titles to look it up by, among the pages or else among the other files.
+fn Missing.titles(self, index_names: IndexNames, are_pages: Bool) -> List<[u8]> {
+  var wanted = List<[u8]>()
+  if @is_page == are_pages { wanted.push(index_names.title(@folded_path)) }
+  if @is_mistyped and are_pages { wanted.push(last_name(@folded_path).cut_last('.').0) }
+  wanted
 }
 
 // It's none if the target is broken in another way, or if what's missing is a whole folder.
@@ -117,12 +118,12 @@ fn Suggester.missing_file(self, site: Site, found: Findings, target: u32) -> Mis
   broken = found.broken[target]
   :missing(last_rule) = site.landing(broken.route) else return none
   if broken.is_unknown() {
-    return Missing(found.request(target), found.request(target).size, @index_names)
+    return Missing(found.request(target), found.request(target).size)
   }
 
   end = trails.missing_end(site, found.asked(target), last_rule)
   if end.is_starred { return none }
-  Missing(end.address.key(), names.key(end.address.path).size, @index_names)
+  Missing(end.address.key(), names.key(end.address.path).size)
 }
 
 // Returns the closest pages, or else the closest other files, for each that's missing. They're
@@ -136,7 +137,7 @@ fn Suggester.files_like(
   var wanted = Strings(), askers = List<(Size, [u8])>()
   for position, entry in all_missing {
     missing = entry else continue
-    for title in if are_pages { missing.page_titles } else { missing.other_titles } {
+    for title in missing.titles(@index_names, are_pages) {
       wanted.push(title)
       askers.push((position, missing.request))
     }
@@ -172,17 +173,18 @@ fn Suggester.with_own_index_pages(
 }
 
 fn Suggester.own_index_pages(self, site: Site, missing: Missing) -> List<u32> {
-  if missing.page_titles.is_empty() { return [] }
+  if not (missing.is_page or missing.is_mistyped) { return [] }
   path = missing.request[..missing.path_size]
   folder = path[..path.cut_last('/').0.size + 1]
   query = missing.request[path.size..].strip_prefix("?")
-  @index_names.paths_near(folder, missing.folded_name).filter_map(near => {
+  @index_names.paths_near(folder, last_name(missing.folded_path)).filter_map(near => {
     if site.first_route(near, query, false).0 is :file(file) { some(file) } else { none }
   })
 }
 
 fn is_namesake(site: Site, found: Findings, file: u32, missing: Missing) -> Bool {
-  found.is_page[file] and pages.stem(folded_name(site, file)) == pages.stem(missing.folded_name)
+  found.is_page[file]
+    and pages.stem(folded_name(site, file)) == pages.stem(last_name(missing.folded_path))
 }
 
 fn folded_name(site: Site, file: u32) -> names.Key {
