@@ -1,12 +1,15 @@
 # linkcheck
 
-Checks a saved copy of a website, offline. It finds each page's links with SIMD masks, and resolves
-them against the files, their named sections and a redirect table. The report groups broken links by
-target, suggests replacements, and lists the pages that can't be reached from home. A Thai name is
-the same page whether it's written directly or with percent escapes, in UTF-8 or in TIS-620.
+linkcheck finds the broken links in a saved copy of a website, without using the network. It checks
+each link against the copy's files, their named sections and the site's redirect table. Its report
+groups the broken links by target, suggests replacements, and lists the pages that can't be reached
+from home.
+
+It's made for old Thai sites. A name is the same page whether it's written directly or with percent
+escapes, in UTF-8 or in the older encoding TIS-620. The same goes for a host's name.
 
 ## Running it
-Build it, and try it on the sample site:
+From the project's top folder, build it and try it on the sample site:
 
     stet build -o tmp/linkcheck
     tmp/linkcheck example/site --redirects example/redirects.txt --host www.moe.example
@@ -39,6 +42,28 @@ That prints:
     Broken targets: 3
     Unreachable pages: 1
 
+### Exit codes
+| Code | Meaning |
+|-|-|
+| 0 | Nothing is listed. |
+| 1 | A broken link or an unreachable page is listed, as in the sample. |
+| 2 | The check is incomplete. Something couldn't be read, an option or the table is wrong, or there's no home page. |
+
+### Reading the report
+Each entry begins with a broken address and one of five reasons:
+
+| Reason | Meaning |
+|-|-|
+| `not found` | No file has the address, or the one that its redirects end at. |
+| `no such section` | The page is there, but has no section with the name after the `#`. |
+| `redirect loop` | The redirects never end, or go on until a browser would give up. |
+| `refresh loop` | The link is a meta refresh that leads straight back to its own page. |
+| `a file on the author's computer` | The link is like `file:///C:/scan.gif`, which no visitor can open. |
+
+Below that, `redirects to` shows where the table sends the address, and each `try` suggests a
+replacement. Each `from` names a page or the table, and the line in it that has the link.
+
+### Options
 | Option | Meaning |
 |-|-|
 | `--redirects FILE` | The redirect table. A second one is refused, so join your tables into one file. |
@@ -47,11 +72,29 @@ That prints:
 | `--index NAME` | The page that serves a folder, in place of `index.html`, `default.asp` and the like. It can be repeated. |
 | `--archive FOLDER` | A folder, such as `/2540/`, whose problems are left out of the report. It can be repeated. |
 
-Each line of the table has an old address, a new one and perhaps a 3xx status. Separate them with
-spaces, or with tabs if a name has a space in it. A line that begins with `#` is a comment. Begin
-each new address with `/` or a host, since a table is refused if one could mean two places.
+## Saving a site
+Give linkcheck the folder that stands for the site's `/`. A copy of the server's own folder is best
+for finding unreachable pages, since a downloader only saves the pages that it finds links to.
 
-A *folder line* covers all that's under a folder, at any depth:
+If you use a downloader such as wget, don't let it rename the pages, or else have it convert the
+links too. With wget, that means using `--adjust-extension` only together with `--convert-links`.
+Otherwise it saves `view.php?id=9` as `view.php?id=9.html`, which the original link doesn't find.
+
+Once a file was saved with a query, as `view.php?id=1` is, a link to it with a query that wasn't
+saved is `not found`. If none of a file's queries was saved, a link's query is ignored.
+
+## The redirect table
+Each line of the table has an old address, a new one and perhaps a 3xx status, as in
+`/old.html /new.html 301`. Separate them with spaces, or with tabs if a name has a space in it. A
+line that begins with `#` is a comment. Begin each new address with `/` or a host, since a table is
+refused if one could mean two places.
+
+A redirect wins over a file at the same address. An address that finds no file or redirect is tried
+again with a final slash. If an index page's own address is redirected, as by `/index.php /`, and its
+folder's still serves it, its links are read from the folder's address.
+
+### Folder lines and exceptions
+An *ordinary line* is for one address. A *folder line* covers all that's under a folder, at any depth:
 
 | Line | Meaning |
 |-|-|
@@ -59,21 +102,21 @@ A *folder line* covers all that's under a folder, at any depth:
 | `/old/* /closed.html` | Sends them all to one address, and drops the query. |
 | `/old/img/* -` or `/old/a.html -` | An exception: what this line wins isn't redirected. |
 
-An ordinary line beats a folder line, and a deeper folder beats a shallower one, in any order. `/*`
-is the whole site. A starred address begins with `/` or a host and ends in `/*`. Any other `*` is
-refused, so write `%2A` for one in a name. An address that finds no file or redirect is tried again
-with a final slash. If an exception won it, that try may find an index page, but a redirect there
-makes it `not found`. A line such as `/old/* /nwe/*` is listed as broken if the folder that it ends
-in holds no file and no redirected address.
+An ordinary line beats a folder line, and a deeper folder beats a shallower one, in any order. If an
+exception wins an address, the second try with a final slash may find an index page, but a redirect
+there makes it `not found`.
 
+A folder's address begins with `/` or a host and ends in `/*`, so `/*` is the whole site. Any other
+`*` is refused, so write `%2A` for one in a name. A line such as `/old/* /nwe/*` is listed as broken
+if the folder that it ends in holds no file and no redirected address.
+
+## Refreshes
 A loop is broken whether it's made of redirects, of meta refreshes that wait less than a second, or
-of both. Once a file was saved with a query, as `view.php?id=1` is, a link to it with a query that
-wasn't saved is broken too.
+of both. A slower refresh is never part of a loop. Nor is a refresh to a section of its own page,
+which only scrolls, unless visitors are redirected on the way, even just to add a slash or to reach
+HTTPS.
 
-A refresh to a section of its own page only scrolls, unless visitors are redirected on the way, even
-just to add a slash or to reach HTTPS. If an index page's own address is redirected, as by
-`/index.php /`, and its folder's still serves it, its links are read from the folder's address.
-
+## Archives
 An *archive* is a folder of records that may not be edited. Name it from the root, in any spelling,
 with or without its final slash. It's refused if it holds no file and no redirected address.
 - The report leaves out the broken links on the pages under it, those of its pages that are
@@ -85,24 +128,19 @@ with or without its final slash. It's refused if it holds no file and no redirec
 - Its pages are still read. Links to them are checked, their own links make pages reachable, and they
   can be suggested.
 
-The exit code is 0 if nothing is listed, and 1 if a broken link or an unreachable page is. It's 2 if
-the check is incomplete: something couldn't be read, an option or the table is wrong, or there's no
-home page.
-
 ## Limits
-What isn't checked:
+### What isn't checked
 - Nothing after a `<title>` or a comment that's never closed is checked, nor are the relative links of
   a page whose `<base>` has a host that isn't named. Neither gets a warning.
 - A host's `xn--` spelling needs its own `--host`.
-- `http:news.html`, `htp://…` and `\\server\share` leave the site, and any `<script>` tag that ends
-  in `/>` is empty.
+- Links such as `http:news.html`, `htp://…` and `\\server\share` count as leaving the site.
+- Any `<script>` tag that ends in `/>` is taken to be empty.
 - A refresh with no address, such as `content="0"`, isn't a loop.
 - Some wrongly escaped links pass. `ทำไม?.html` finds the file `ทำไม%3F.html`, and
   `%25E0%25B8%2581.html` finds `%E0%B8%81.html`.
 
-Files and names:
-- A name that a downloader lengthened, such as `view.php?id=9.html`, isn't found by the original
-  address. Save the site without renaming, or with its links converted.
+### Files and names
+- A name that a downloader lengthened isn't found by the original address (see "Saving a site").
 - A file with an unknown extension isn't a page, but a download such as `download.php?id=1` is.
 - A file that may be a page is read whole, so a 5 GB `video.ashx?id=1` takes 5 GB of memory.
 - `INDEX.HTM` and `index.cfm` only serve their folders if `--index` names them.
@@ -112,7 +150,7 @@ Files and names:
 - A page that's saved in two spellings is printed and counted twice, and a refresh from one to the
   other is a loop.
 
-Redirects and archives:
+### Redirects and archives
 - A chain that would follow folder lines more than 20 times is a `redirect loop`, since browsers give
   up at about that point. Ordinary lines have no limit. If such a chain does end, and only archived
   pages link to it, it's left out.
@@ -122,14 +160,14 @@ Redirects and archives:
 - The line `/2540 /gone` isn't in the archive `/2540`. A mistyped archive isn't refused if a folder
   line above it, such as `/* /th/*`, redirects its addresses.
 
-Suggestions:
+### Suggestions
 - An extension only counts as mistyped if it's one typo from `html` or `htm`, as in `contact.hmtl`,
   or is a page's with more after it, as in `contact.php-old`.
 - A mistyped index name, as in `news/indx.html`, gets its own folder's index page if it's at most one
   typo away, apart from case and extension.
 - A file that's redirected is never suggested, even an index page that its folder still serves.
 
-Known bugs:
+### Known bugs
 - A page whose `?` was saved as `%3F` has its relative links misread if its query has a slash, and
   then doesn't serve its folder.
 - If a name is in UTF-8 and its query is in TIS-620, it isn't found when just the file or just
@@ -145,6 +183,7 @@ fifths of that. To make that site and time it:
     python3 bench/make_site.py tmp/load
     time tmp/linkcheck tmp/load/site --redirects tmp/load/redirects.txt --host www.moe.example > tmp/report
 
+It finds each page's tags, quoted attributes and comments with SIMD masks, many bytes at a time.
 A menu that pages repeat byte for byte is only checked a few times. Links with only Thai and everyday
 ASCII in them are resolved by vector code. Others, such as those with a query, take several times as
 long.
@@ -154,7 +193,9 @@ that most links go through a folder line, it takes about 60% longer. Naming 1,50
 time that can be measured.
 
 ## What's proved and what's tested
-The proofs cover single steps of the check, and don't rule out a panic.
+What's *proved* holds for every input, and `stet prove --thorough` checks that. What's *only tested*
+is tried on chosen and random inputs, by `stet test --thorough --scripts`. The proofs cover single
+steps of the check, and don't rule out a crash.
 
 These jobs join the steps together. The rules below rely on them, and they're only tested:
 - Telling which files are pages, and reading each of them.
@@ -204,15 +245,21 @@ Only tested:
   and index pages.
 
 ### Queries
-Proved: once a file is known to have been saved with queries, an address with a query reaches only
-the copy with that query, unless it's redirected. That goes for a redirect's new address too. The
-copy may instead have the query with just its slashes and control characters decoded once more.
+Proved:
+- Once a file is known to have been saved with queries, an address with a query reaches only the copy
+  with that query, unless it's redirected. That goes for a redirect's new address too.
+- The one allowance is for wget, which escapes a query's slashes and control characters to make a
+  file's name. A query that still has a `%` in its key may also reach the copy whose key it gets by
+  decoding those escapes, as `?u=%252F` reaches the copy of `?u=/`. No other escape is decoded again,
+  so `?id=%2531` can't pass as `?id=1`.
 
-Only tested: reading the query
-in a saved file's name, which index page a folder's query finds, that a folder has the queries of
-all its index pages, and that a query is ignored where none was saved.
+Only tested:
+- Reading the query in a saved file's name, and ignoring a link's query where none was saved.
+- Which index page a folder's query finds, and that a folder has the queries of all its index pages.
 
 ### Redirects and their loops
+An address's *chain* is the redirects that a visitor follows from it, one after another.
+
 Proved, once the table has been read and its lines have been filed under their old addresses:
 - An address is a redirect loop exactly when its chain never ends, or follows folder lines more than
   20 times. Otherwise it leads to the chain's end, with the last section that was given on the way.
@@ -222,7 +269,8 @@ Proved, once the table has been read and its lines have been filed under their o
   its line afresh.
 - An address that an exception wins is never redirected, even when it's tried with a final slash.
 - If a table line's chain is a loop, the report has an entry for it, even in an archive, and the check
-  doesn't pass. For a folder line, that's the chain of its `*`.
+  doesn't pass. A folder line is checked by following a made-up address in its folder, with a name
+  that no file or other line has.
 - A link into a loop never counts as working, and a loop's entry says "redirect loop".
 
 Only tested:
@@ -230,8 +278,8 @@ Only tested:
   places is compared with the library's URL resolver.
 - Finding the loops among lines that only change a scheme, a host or an encoding. The other such
   lines are ignored by the rules above. This is compared with a model of a server.
-- That checking each folder line's `*` is enough to find every endless chain. That's compared with
-  visitors who are sent to real addresses.
+- That one made-up address for each folder line is enough to find every endless chain. That's
+  compared with visitors who are sent to real addresses.
 - That reordering a table changes neither the pages' broken links nor the unreachable pages, and
   that repeating its lines changes nothing.
 - Whether the folder that a line leads to holds anything.
@@ -278,3 +326,19 @@ Only tested:
 
 The compiler checks that the program only ever reads files. As it runs, it's also kept to what its
 command line names, and can't use the network.
+
+## Finding your way in the code
+A check goes through these modules of src/, in this order:
+
+| Step | Modules |
+|-|-|
+| Read the options, and list the copy's files | main, saved_copy, file_names |
+| Read the table | redirects, rules, respellings |
+| Answer requests as the server would | site and its parts in site/, folder_lines, chains |
+| Find and resolve each page's links | surveys, tags, skimming, templates, links, addresses, names |
+| Decide what's broken or unreachable | findings, line_checks, refreshes, sections, reach |
+| Write the report | report, archives, suggestions, titles |
+
+The larger sets of definitions for the claims are in src/specs/, and the lemmas are in src/proofs/.
+Each module's tests are beside it, and src/command/ tests the whole command, with a file for each
+topic. The scripts in test/ run the built program.
