@@ -33,7 +33,6 @@ pub fn unescape_unsavable(query: [u8]) -> List<u8> {
 
   var out = List<u8>(), at: Size = 0
   while at < query.size {
-    invariant at <= query.size
     invariant out + unsavable_unescaped(query[at..]) == unsavable_unescaped(query)
 
     if query[at..] is ['%', high, low, ..]

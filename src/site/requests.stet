@@ -121,6 +121,13 @@ fn Match.route(self) -> Route {
 // A redirect comes before a file, and a match with the query before one without it, and that before
 // a folder line. `path` is the key that was `asked` for, perhaps with a slash added.
 fn Site.match_path(self, path: [u8], query: [u8]?, asked: [u8]) -> Match {
+  // A query only gets another file than its own copy where no query was saved.
+  claim if result is :file(file) and query is some(key) {
+    @stored_at(path + ['?'] + key) == :file(file)
+      or key.has('%') and @stored_at(path + ['?'] + second_reading(key)) == :file(file)
+      or not @queried.has(asked) and not @queried.has(@keys.strings.items.get(file) else asked)
+  }
+
   request = query.map(key => concat([path, "?", key]))
   with_query = if request is some(key) { @lookup(key) } else { Route.nothing }
   if with_query is :redirect(rule) { return :redirect(rule) }
