@@ -121,11 +121,14 @@ fn Match.route(self) -> Route {
 // A redirect comes before a file, and a match with the query before one without it, and that before
 // a folder line. `path` is the key that was `asked` for, perhaps with a slash added.
 fn Site.match_path(self, path: [u8], query: [u8]?, asked: [u8]) -> Match {
+  claim result is :unsaved_query or result.route() == @expected_match(path, query)
+
   // A query only gets another file than its own copy where no query was saved.
-  claim if result is :file(file) and query is some(key) {
+  claim if @knows_its_queries() and result is :file(file) and query is some(key) {
     @stored_at(path + ['?'] + key) == :file(file)
       or key.has('%') and @stored_at(path + ['?'] + second_reading(key)) == :file(file)
-      or not @queried.has(asked) and not @queried.has(@keys.strings.items.get(file) else asked)
+      or not @was_saved_with_query(asked)
+        and not @was_saved_with_query(@keys.strings.items.get(file) else asked)
   }
 
   request = query.map(key => concat([path, "?", key]))
