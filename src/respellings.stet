@@ -51,8 +51,7 @@ pub type Respellings {
   found: Map<Size, Respelling> = Map(),  // by the numbers of their lines
   lines: Map<Scope, Rivals> = Map(),
   has_folder_lines: Bool = false,
-  // the site's top with each scheme and host, and with neither
-  pub readonly origins: List<Url> = [],
+  pub readonly origins: List<Url> = [],  // the root with each scheme and host, and with neither
 }
 
 pub fn Respellings.empty() -> Respellings { Respellings {} }

@@ -261,10 +261,8 @@ fn Checker.add_unusual_link(
   is_relative = target is not :outside and not link.starts_with("/")
   outcome = @follow(site, route, section, is_relative)
   has_section = section is not none
-  may_loop = is_instant_refresh
-    and Refresh { file: base.file, base: base.link, link, target, has_section, route }.loads_a_file(
-      site
-    )
+  as_refresh = Refresh { file: base.file, base: base.link, link, target, has_section, route }
+  may_loop = is_instant_refresh and as_refresh.loads_a_file(site)
   if outcome is :unsettled or may_loop {
     @doubt(@lines.line_of(text, mark), :unusual(Box.of(Visit { target, route })), section, may_loop)
   }
